@@ -1,0 +1,94 @@
+// A page of dots, one bit each, which is worked on 64 dots at a time.
+
+// The embosser's header has 16 bits for each side of the page.
+pub const max_side = 65_535
+
+pub type Side = Int where 1 <= it <= max_side
+
+// x counts from the left, and y from the top.
+pub data Dot { x: Int, y: Int }
+
+// It includes its left and top edges, and not its right and bottom ones.
+pub data Rect { left: Int, top: Int, right: Int, bottom: Int }
+
+pub fn Rect.at(corner: Dot, width: Int, height: Int) -> Rect {
+  Rect { left: corner.x, top: corner.y, right: corner.x + width, bottom: corner.y + height }
+}
+
+pub fn Rect.grown(self, by: Int) -> Rect {
+  Rect { left: @left - by, top: @top - by, right: @right + by, bottom: @bottom + by }
+}
+
+// Each row starts a new word, with its leftmost dot in the highest bit. The bits that are left over
+// at the end of a row are always 0.
+pub type Grid { pub readonly width: Side, pub readonly height: Side, words: List<u64> }
+  where words.size == words_per_row(width) * height
+
+const all_dots = u64.max_value()
+
+fn words_per_row(width: Side) -> Int { (width + 63) / 64 }
+
+pub fn Grid.new(width: Side, height: Side) -> Grid {
+  Grid { width, height, words: List.filled(words_per_row(width) * height, u64(0)) }
+}
+
+pub fn Grid.contains(self, rect: Rect) -> Bool {
+  0 <= rect.left and rect.right <= @width and 0 <= rect.top and rect.bottom <= @height
+}
+
+pub fn Grid.is_raised(self, x: Int, y: Int) -> Bool {
+  require 0 <= x < @width, 0 <= y < @height
+
+  @words[y * words_per_row(@width) + x / 64] & (u64(1) << (63 - x % 64)) != 0
+}
+
+pub fn Grid.raise(edit self, dot: Dot) {
+  require 0 <= dot.x < @width, 0 <= dot.y < @height
+
+  @words[dot.y * words_per_row(@width) + dot.x / 64] |= u64(1) << (63 - dot.x % 64)
+}
+
+// Raises the dots of `rect` that are set in `pattern`, which repeats every 64 dots from the page's
+// left edge. Like the two functions below, it ignores the part of `rect` that's off the page.
+pub fn Grid.fill(edit self, rect: Rect, pattern: u64 = all_dots) {
+  each_word(@width, @height, rect, (at, mask) => @words[at] |= mask & pattern)
+}
+
+pub fn Grid.clear(edit self, rect: Rect) {
+  each_word(@width, @height, rect, (at, mask) => @words[at] &= ~mask)
+}
+
+pub fn Grid.is_blank(self, rect: Rect) -> Bool {
+  var found = u64(0)
+  each_word(@width, @height, rect, (at, mask) => found |= @words[at] & mask)
+  found == 0
+}
+
+// Calls visit with the index of each word that `rect` reaches, and the bits that it covers there.
+inline fn each_word(width: Side, height: Side, rect: Rect, visit: fn(Int, u64)) {
+  left = max(rect.left, 0)
+  right = min(rect.right, width)
+  if left >= right { return }
+
+  first = left / 64
+  last = (right - 1) / 64
+  first_mask = all_dots >> (left % 64)
+  last_mask = leading_dots(right - last * 64)
+  for y in max(rect.top, 0)..min(rect.bottom, height) {
+    row = y * words_per_row(width)
+    if first == last {
+      visit(row + first, first_mask & last_mask)
+    } else {
+      visit(row + first, first_mask)
+      for at in row + first + 1..row + last { visit(at, all_dots) }
+      visit(row + last, last_mask)
+    }
+  }
+}
+
+// Returns a word whose leftmost `count` dots are raised.
+fn leading_dots(count: Int) -> u64 {
+  require 1 <= count <= 64
+
+  all_dots <<% (64 - count)
+}
