@@ -92,3 +92,14 @@ fn leading_dots(count: Int) -> u64 {
 
   all_dots <<% (64 - count)
 }
+
+// A packed row has eight dots to a byte, with the leftmost in the highest bit.
+pub fn packed_row_size(width: Side) -> Int { (width + 7) / 8 }
+
+pub fn Grid.pack_row(self, y: Int, edit output: List<u8>) {
+  require 0 <= y < @height
+
+  end = output.size + packed_row_size(@width)
+  for word in @words.chunk(y, words_per_row(@width)) { output.put_be64(word) }
+  output.truncate(end)
+}
