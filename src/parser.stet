@@ -1,0 +1,108 @@
+// Reads a plan's text, which README.md describes.
+import ./grid { max_side }
+import ./plan { Coordinate, Extent, Length, Page, PageSide, Plan, Point, Room, Source }
+import ./plan { max_coordinate, min_page_side }
+
+pub data Mistake { line: Int, message: Text }
+
+// A line that isn't blank, without its comment.
+data Statement { line: Int, keyword: Str, words: List<Str> }
+
+const byte_order_mark = "\u{FEFF}"
+
+pub fn parse(input: [u8]) -> Plan fails Mistake {
+  var page: Page? = none, parsed: Plan? = none, line = 0
+  for bytes in (input.strip_prefix(byte_order_mark) else input).split('\n') {
+    line += 1
+    statement = read_statement(line, bytes) else continue
+    if edit parsed is some(so_far) {
+      statement.add_to(edit so_far)
+    } else if page is some(known) {
+      parsed = Plan { page: known, extent: statement.extent() }
+    } else {
+      page = statement.page()
+    }
+  }
+
+  parsed else fail Mistake { line, message: "a plan needs a page line and an extent line" }
+}
+
+fn read_statement(line: Int, bytes: [u8]) -> Statement? {
+  text = bytes.utf8() else fail Mistake { line, message: "this line isn't UTF-8" }
+  (content, _) = text.cut('#')
+  var words = content.words().list()
+
+  // Names are printed in the report, where such a character could take over a terminal.
+  if words.any(word => word.char_list().any(char => char.is_unsafe_to_print())) {
+    fail Mistake { line, message: "this line has a control character" }
+  }
+
+  if words.is_empty() { return none }
+  keyword = words.remove(0)
+  Statement { line, keyword, words }
+}
+
+fn Statement.mistake(self, message: Str) -> Mistake { Mistake { line: @line, message } }
+
+fn Statement.source(self, name: Str) -> Source {
+  Source { line: @line, title: "{@keyword} {name}" }
+}
+
+fn Statement.add_to(self, edit parsed: Plan) {
+  match @keyword {
+    "room" => parsed.rooms.push(@room(parsed.extent))
+    "page" | "extent" => fail @mistake("a plan has only one {@keyword} line")
+    else => fail @mistake("there's no such feature as {@keyword}")
+  }
+}
+
+// Returns the two numbers of a line such as "page 100 80".
+fn Statement.size(self, keyword: Str) -> (Int, Int)? {
+  [width, height] = @words else return none
+  if @keyword != keyword { return none }
+  (try width.to_int(), try height.to_int())
+}
+
+fn Statement.page(self) -> Page {
+  (width, height) = @size("page") else fail @mistake("expected page WIDTH HEIGHT")
+  (some(across), some(down)) = (PageSide.of(width), PageSide.of(height))
+    else fail @mistake("a page has from {min_page_side} to {max_side} dots each way")
+  Page { width: across, height: down }
+}
+
+fn Statement.extent(self) -> Extent {
+  (width, height) = @size("extent") else fail @mistake("expected extent WIDTH HEIGHT")
+  (some(across), some(down)) = (Length.of(width), Length.of(height))
+    else fail @mistake("an extent is from 1 to {max_coordinate} each way")
+  Extent { width: across, height: down }
+}
+
+fn Statement.point(self, word: Str, extent: Extent) -> Point {
+  (x, y) = read_pair(word) else fail @mistake("expected two whole numbers as X,Y, and not {word}")
+  if not (0 <= x <= extent.width and 0 <= y <= extent.height) {
+    fail @mistake("{word} is outside the extent")
+  }
+
+  Point { x, y }
+}
+
+fn read_pair(word: Str) -> (Int, Int)? {
+  (x, y) = word.cut(',')
+  (try x.to_int(), try (try y).to_int())
+}
+
+// Returns the first word. One with a comma is taken for a point whose name was forgotten.
+fn Statement.name(self) -> Str {
+  if @words.is_empty() or @words[0].has(',') {
+    fail @mistake("a {@keyword} needs a name, with no comma in it")
+  }
+
+  @words[0]
+}
+
+fn Statement.room(self, extent: Extent) -> Room {
+  source = @source(@name())
+  corners = @words[1..].map(word => @point(word, extent))
+  if corners.size < 3 { fail @mistake("a room needs at least three corners") }
+  Room { source, corners }
+}

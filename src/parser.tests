@@ -1,0 +1,61 @@
+const heading = "page 40 30\nextent 400 300\n"
+
+// Returns the message for a mistake in the line that follows the heading.
+fn complaint(line: Str) -> Text {
+  _ = parse(heading + line) catch mistake {
+    expect mistake.line == 3
+    return mistake.message
+  }
+
+  "none"
+}
+
+test "a plan may have comments, blank lines, CR LF and a byte-order mark" {
+  parsed =
+    parse("\u{FEFF}page 40 30\r\n\r\n # cm\r\nextent 400 300\r\nroom\tcafé 0,0 400,0 9,300 # x")
+  expect parsed.page == Page { width: 40, height: 30 }
+  expect parsed.extent == Extent { width: 400, height: 300 }
+  expect parsed.rooms.size == 1
+  expect parsed.rooms[0].source == Source { line: 5, title: "room café" }
+  expect parsed.rooms[0].corners.map(point => (point.x, point.y)) == [(0, 0), (400, 0), (9, 300)]
+}
+
+test "a plan begins with its page and its extent" {
+  expect parse("") fails Mistake { line: 1, message: "a plan needs a page line and an extent line" }
+  expect parse("extent 4 4") fails Mistake { line: 1, message: "expected page WIDTH HEIGHT" }
+  expect parse("page 9 9\nroom a") fails Mistake {
+    line: 2,
+    message: "expected extent WIDTH HEIGHT",
+  }
+
+  expect parse("page {each("2 9", "9 65536", "-9 9")}") fails Mistake {
+    line: 1,
+    message: "a page has from 3 to 65535 dots each way",
+  }
+
+  expect parse("page 9 9\nextent {each("0 9", "9 4294967296")}") fails Mistake {
+    line: 2,
+    message: "an extent is from 1 to 4294967295 each way",
+  }
+
+  expect parse("page 3 65535\nextent 4294967295 1") succeeds
+}
+
+test "a line that isn't UTF-8 is refused" {
+  expect parse(concat([heading, [0xFF]])) fails Mistake {
+    line: 3,
+    message: "this line isn't UTF-8",
+  }
+}
+
+test complaint {
+  "page 9 9"                   => "a plan has only one page line"
+  "pond 1,1"                   => "there's no such feature as pond"
+  "room \u{1B}[2J 0,0 1,0 1,1" => "this line has a control character"
+  "room"                       => "a room needs a name, with no comma in it"
+  "room 0,0 9,0 9,9 0,9"       => "a room needs a name, with no comma in it"
+  "room a 0,0 9,9"             => "a room needs at least three corners"
+  "room a 0,0 9,0 1.5,9"       => "expected two whole numbers as X,Y, and not 1.5,9"
+  "room a 0,0 9,0 401,9"       => "401,9 is outside the extent"
+  "room a 0,0 9,0 9,-1"        => "9,-1 is outside the extent"
+}

@@ -1,0 +1,26 @@
+// A floor plan as staff describe it, in their own units.
+import ./grid { max_side }
+
+pub const max_coordinate = 0xFFFF_FFFF
+
+// A route is two dots wide, so a page needs three to show any distance at all.
+pub const min_page_side = 3
+
+pub type PageSide = Int where min_page_side <= it <= max_side
+pub type Length = Int where 1 <= it <= max_coordinate
+pub type Coordinate = Int where 0 <= it <= max_coordinate
+
+// The page's size is in dots. The extent is the size of what it shows, in the plan's units.
+pub data Page { width: PageSide, height: PageSide }
+pub data Extent { width: Length, height: Length }
+pub data Point { x: Coordinate, y: Coordinate }
+
+// Where a feature was written, and what the report calls it, as in "room hall".
+pub data Source { line: Int, title: Text }
+
+pub data Room { source: Source, corners: List<Point> }
+
+// Every point in it is within its extent.
+pub data Plan { page: Page, extent: Extent, rooms: List<Room> = [] }
+
+pub fn Extent.contains(self, point: Point) -> Bool { point.x <= @width and point.y <= @height }
