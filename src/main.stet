@@ -2,20 +2,48 @@
 import cli
 import io
 import system
+import ./drawing
 import ./embosser
+import ./parser
 
 // Draws floor plans as raised dots, for an embosser.
 data Options { command: Command }
 
 type Command =
-  | emboss(page: cli.FileOrDash)  // show a page as the simulated embosser raises it
+  | draw(plan: cli.FileOrDash, Output)  // write a plan's packed rows
+  | emboss(page: cli.FileOrDash)        // show a page as the simulated embosser raises it
+
+data Output {
+  out: cli.File,  // where to write the page
+}
 
 Options is cli.Cli { command as "COMMAND" }
+Output is cli.Cli { out as "-o --out PAGE" }
 
 type Failure = bad_input(Text) | write_failed(Text)
 
 fn read_input(file: cli.FileOrDash) -> List<u8> {
   io.reader_or_stdin(file.path()).read_all() catch e { fail Failure.bad_input("{e}") }
+}
+
+fn draw(file: cli.FileOrDash, out: cli.File) -> u8 {
+  plan = parser.parse(read_input(file)) catch parser.Mistake(mistake) {
+    fail Failure.bad_input("{file.text()}: line {mistake.line}: {mistake.message}")
+  }
+
+  if would_overwrite(file, out) { fail Failure.bad_input("the page would overwrite its plan") }
+
+  drawn = drawing.draw(plan)
+  io.save_or_print(out.path(), add => add(embosser.pack(drawn.dots))) catch e {
+    fail Failure.write_failed("the page wasn't written: {e}")
+  }
+
+  0
+}
+
+fn would_overwrite(file: cli.FileOrDash, out: cli.File) -> Bool {
+  path = file.path() else return false
+  io.is_same_file(path, out.path()) catch e { fail Failure.write_failed("{e}") }
 }
 
 fn emboss(page: cli.FileOrDash) -> u8 {
@@ -33,6 +61,7 @@ fn emboss(page: cli.FileOrDash) -> u8 {
 
 fn run(command: Command) -> u8 {
   match command {
+    :draw(plan, output) => draw(plan, output.out)
     :emboss(page) => emboss(page)
   }
 }

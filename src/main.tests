@@ -1,5 +1,5 @@
 // These tests run the real main on a simulated machine.
-import server/scenarios { CommandResult, run_command, write_file }
+import server/scenarios { CommandResult, read_file, run_command, write_file }
 
 fn with_tool(scene: fn()) { scenarios.run(main, autostart: false, scene) }
 
@@ -17,5 +17,27 @@ test "emboss shows a page, and refuses a damaged one" with scenarios {
     expect run_command("emboss short") == refusal("short: the page is cut short")
     expect run_command("emboss -", input: "hello") == refusal("-: this isn't a page of dots")
     expect run_command("emboss missing") == refusal(`"missing": no such file or folder`)
+  })
+}
+
+const triangle = "page 5 5\nextent 30 30\nroom a 0,0 30,0 0,30"
+
+test "draw writes a page that the embosser takes" with scenarios {
+  with_tool(() => {
+    write_file("plan", triangle)
+    expect run_command("draw plan -o page") == CommandResult {}
+    expect run_command("emboss page").stdout == "####.\n#.#..\n##...\n#....\n.....\n"
+  })
+}
+
+test "a draw that fails leaves the files as they were" with scenarios {
+  with_tool(() => {
+    write_file("plan", triangle)
+    write_file("page", "old")
+    expect run_command("draw - -o page", input: "{triangle} 31,0")
+      == refusal("-: line 3: 31,0 is outside the extent")
+    expect run_command("draw plan -o plan") == refusal("the page would overwrite its plan")
+    expect run_command("draw plan -o missing/page").exit_code == 3
+    expect read_file("plan") == triangle and read_file("page") == "old"
   })
 }
