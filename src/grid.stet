@@ -103,3 +103,78 @@ pub fn Grid.pack_row(self, y: Int, edit output: List<u8>) {
   for word in @words.chunk(y, words_per_row(@width)) { output.put_be64(word) }
   output.truncate(end)
 }
+
+pub fn Grid.matches(self, other: Grid) -> Bool { @width == other.width and @height == other.height }
+
+// Raises each dot that's raised in `other`.
+pub fn Grid.add(edit self, other: Grid) {
+  require @matches(other)
+
+  add_words(edit @words, other.words)
+}
+
+// Flattens each dot that's raised in `other`.
+pub fn Grid.subtract(edit self, other: Grid) {
+  require @matches(other)
+
+  subtract_words(edit @words, other.words)
+}
+
+pub fn Grid.inverted(take self) -> Grid {
+  for edit word in @words { word = ~word }
+  @clear_padding()
+  self
+}
+
+fn Grid.clear_padding(edit self) {
+  stride = words_per_row(@width)
+  mask = leading_dots(@width - (stride - 1) * 64)
+  for y in 0..@height { @words[(y + 1) * stride - 1] &= mask }
+}
+
+// A dot may spread only as far as the next word.
+pub type Reach = Int where 0 <= it < 64
+
+// Returns the dots that are at most `reach` columns and `reach` rows from a raised one.
+pub fn Grid.spread(self, reach: Reach) -> Grid {
+  stride = words_per_row(@width)
+  var wider = Grid(@width, @height), row = List.filled(stride, u64(0))
+
+  // With a blank word at each end, every word of a row has two neighbors.
+  var padded = List.filled(stride + 2, u64(0))
+  for y in 0..@height {
+    padded[1..stride + 1].copy_from(@words.chunk(y, stride))
+    spread_row(padded, reach, edit row)
+    for near in max(y - reach, 0)..min(y + reach + 1, @height) {
+      add_words(edit wider.words[near * stride..(near + 1) * stride], row)
+    }
+  }
+
+  wider.clear_padding()
+  wider
+}
+
+simd fn spread_row(padded: [u64], reach: Reach, edit row: [u64]) {
+  require padded.size == row.size + 2
+
+  row.copy_from(padded[1..row.size + 1])
+  for shift in 1..reach + 1 {
+    for at in 0..row.size {
+      moved_right = (padded[at + 1] >> shift) | (padded[at] <<% (64 - shift))
+      moved_left = (padded[at + 1] <<% shift) | (padded[at + 2] >> (64 - shift))
+      row[at] |= moved_right | moved_left
+    }
+  }
+}
+
+simd fn add_words(edit words: [u64], others: [u64]) {
+  require words.size == others.size
+
+  for at in 0..words.size { words[at] |= others[at] }
+}
+
+simd fn subtract_words(edit words: [u64], others: [u64]) {
+  require words.size == others.size
+
+  for at in 0..words.size { words[at] &= ~others[at] }
+}

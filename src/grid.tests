@@ -44,3 +44,47 @@ test "a rectangle is cut off at the page's edge" {
   dots.fill(Rect.at(Dot { x: 3, y: 2 }, 1, 1).grown(1))
   expect picture_of(dots) == "#...\n..##\n..##"
 }
+
+type Scatter = List<(u8, u8)> where it.size <= 12
+
+fn scattered(width: Side, pairs: Scatter) -> Grid {
+  var dots = Grid(width, 7)
+  for (x, y) in pairs { dots.raise(Dot { x: Int(x) % width, y: y % 7 }) }
+  dots
+}
+
+fn grid_where(width: Side, is_raised: fn(Int, Int) -> Bool) -> Grid {
+  var dots = Grid(width, 7)
+  for y in 0..7 {
+    for x in 0..width {
+      if is_raised(x, y) { dots.raise(Dot { x, y }) }
+    }
+  }
+
+  dots
+}
+
+test "spreading agrees with a plain version" (width: Width, pairs: Scatter, far: Reach) {
+  reach = each(1, 2, far)
+  expect scattered(width, pairs).spread(reach) == grid_where(width, (x, y) => {
+    pairs.any(((a, b)) => (Int(a) % width - x).abs() <= reach and (Int(b) % 7 - y).abs() <= reach)
+  })
+}
+
+test "a dot spreads across the edge of a word, and not into the next row" {
+  x = each(0, 62, 63, 64, 65, 127)
+  var expected = Grid(128, 7)
+  expected.fill(Rect.at(Dot { x, y: 3 }, 1, 1).grown(2))
+  expect scattered(128, [(u8(x), 3)]).spread(2) == expected
+}
+
+test "whole grids combine dot by dot" (width: Width, first: Scatter, second: Scatter) {
+  a = scattered(width, first)
+  b = scattered(width, second).spread(1)
+  var sum = copy a, difference = copy a
+  sum.add(b)
+  difference.subtract(b)
+  expect sum == grid_where(width, (x, y) => a.is_raised(x, y) or b.is_raised(x, y))
+  expect difference == grid_where(width, (x, y) => a.is_raised(x, y) and not b.is_raised(x, y))
+  expect a.inverted() == grid_where(width, (x, y) => not a.is_raised(x, y))
+}
