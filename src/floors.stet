@@ -1,0 +1,94 @@
+// Which room each dot of the page belongs to. Each row is kept as runs of dots, so the cost goes by
+// the length of the walls, and not by the area that they enclose.
+import ./grid { Dot, Grid, Rect, Side }
+
+// It includes `left`, and not `right`. A room is known by its position in the plan.
+data Run { left: Int, right: Int, room: Int }
+
+// A row's runs are in order, and none is empty or overlaps another.
+pub type Floors { room_count: Size, rows: List<List<Run>> }
+
+// Where rooms overlap, the smaller one is on top, so a booth can stand in a hall. Of two that are
+// the same size, the later one is.
+pub fn Floors.new(height: Side, shapes: [List<Dot>]) -> Floors {
+  var rows = List.filled(height, List<Run>())
+  areas = shapes.map(corners => twice_the_area(corners))
+  for room in areas.sorted_indexes((a, b) => a > b) {
+    for ends in crossings(shapes[room]).chunks(2) {
+      if ends[0].x < ends[1].x {
+        lay_run(edit rows[ends[0].y], Run { left: ends[0].x, right: ends[1].x, room })
+      }
+    }
+  }
+
+  Floors { room_count: shapes.size, rows }
+}
+
+fn twice_the_area(corners: [Dot]) -> Int {
+  var total = 0
+  for at, from in corners {
+    to = corners[(at + 1) % corners.size]
+    total += from.x * to.y - to.x * from.y
+  }
+
+  total.abs()
+}
+
+// Returns the first dot at or after each place where a wall crosses a row, in reading order. A wall
+// doesn't cross the row of its lower end, so each row has an even number, and the floor lies
+// between each pair.
+fn crossings(corners: [Dot]) -> List<Dot> {
+  var found = List<Dot>()
+  for at, from in corners {
+    to = corners[(at + 1) % corners.size]
+    (top, bottom) = if from.y < to.y { (from, to) } else { (to, from) }
+    for y in top.y..bottom.y {
+      found.push(Dot {
+        x: top.x + ((bottom.x - top.x) * (y - top.y)).ceil_div(bottom.y - top.y),
+        y,
+      })
+    }
+  }
+
+  found.sort_by_int(dot => dot.y * (grid.max_side + 1) + dot.x)
+  found
+}
+
+// Puts a run on top of a row, and keeps whatever sticks out at either end.
+fn lay_run(edit row: List<Run>, run: Run) {
+  first = row.partition_point(other => other.right <= run.left)
+  end = row.partition_point(other => other.left < run.right)
+  if first == end {
+    row.insert(first, run)
+    return
+  }
+
+  before = Run { ..row[first], right: run.left }
+  after = Run { ..row[end - 1], left: run.right }
+  row[first] = run
+  row.remove_range(first + 1, end)
+  if after.left < after.right { row.insert(first + 1, after) }
+  if before.left < before.right { row.insert(first, before) }
+}
+
+pub fn Floors.room_at(self, dot: Dot) -> Int? {
+  row = try @rows.get(dot.y)
+  run = try row.get(row.partition_point(other => other.right <= dot.x))
+  if run.left <= dot.x { run.room } else { none }
+}
+
+// Calls visit with a room and a strip of its floor, one dot high, until it has covered every floor.
+pub inline fn Floors.each_strip(self, visit: fn(Int, Rect)) {
+  for y, row in @rows {
+    for run in row {
+      visit(run.room, Rect { left: run.left, top: y, right: run.right, bottom: y + 1 })
+    }
+  }
+}
+
+// Returns, for each room, whether any of these dots is on its floor.
+pub fn Floors.rooms_with(self, dots: Grid) -> List<Bool> {
+  var found = List.filled(@room_count, false)
+  @each_strip((room, strip) => if not found[room] { found[room] = not dots.is_blank(strip) })
+  found
+}
