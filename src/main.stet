@@ -5,12 +5,13 @@ import system
 import ./drawing
 import ./embosser
 import ./parser
+import ./report
 
 // Draws floor plans as raised dots, for an embosser.
 data Options { command: Command }
 
 type Command =
-  | draw(plan: cli.FileOrDash, Output)  // write a plan's packed rows
+  | draw(plan: cli.FileOrDash, Output)  // write a plan's packed rows, and list its problems
   | emboss(page: cli.FileOrDash)        // show a page as the simulated embosser raises it
 
 data Output {
@@ -38,7 +39,11 @@ fn draw(file: cli.FileOrDash, out: cli.File) -> u8 {
     fail Failure.write_failed("the page wasn't written: {e}")
   }
 
-  0
+  io.write_stdout(report.write(drawn.findings)) catch e {
+    fail Failure.write_failed("the report is incomplete: {e}")
+  }
+
+  if drawn.findings.is_empty() { 0 } else { 1 }
 }
 
 fn would_overwrite(file: cli.FileOrDash, out: cli.File) -> Bool {

@@ -22,10 +22,14 @@ test "emboss shows a page, and refuses a damaged one" with scenarios {
 
 const triangle = "page 5 5\nextent 30 30\nroom a 0,0 30,0 0,30"
 
-test "draw writes a page that the embosser takes" with scenarios {
+test "draw writes a page that the embosser takes, even if it has problems" with scenarios {
   with_tool(() => {
     write_file("plan", triangle)
-    expect run_command("draw plan -o page") == CommandResult {}
+    expect run_command("draw plan -o page") == CommandResult {
+      exit_code: 1,
+      stdout: "line 3: room a is too small to feel: a fingertip doesn't fit between its walls\n1 problem\n",
+    }
+
     expect run_command("emboss page").stdout == "####.\n#.#..\n##...\n#....\n.....\n"
   })
 }
@@ -39,5 +43,12 @@ test "a draw that fails leaves the files as they were" with scenarios {
     expect run_command("draw plan -o plan") == refusal("the page would overwrite its plan")
     expect run_command("draw plan -o missing/page").exit_code == 3
     expect read_file("plan") == triangle and read_file("page") == "old"
+  })
+}
+
+test "draw exits with 0 if it finds no problem" with scenarios {
+  with_tool(() => {
+    expect run_command("draw - -o page", input: "page 20 20\nextent 9 9\nroom a 0,0 9,0 9,9 0,9")
+      == CommandResult { stdout: "0 problems\n" }
   })
 }

@@ -1,0 +1,5 @@
+// What a finger can make out, in dots that are 2.5 mm apart.
+
+// A fingertip covers a square that reaches this far from its middle dot.
+pub const fingertip_reach = 2
+pub const fingertip = 2 * fingertip_reach + 1
