@@ -92,3 +92,29 @@ pub fn Floors.rooms_with(self, dots: Grid) -> List<Bool> {
   @each_strip((room, strip) => if not found[room] { found[room] = not dots.is_blank(strip) })
   found
 }
+
+// Returns each pair of rooms that have dots at most `reach` columns and rows apart. The earlier
+// room of a pair is first, and the pairs are in order.
+pub fn Floors.touching(self, reach: Size) -> List<(Int, Int)> {
+  var pairs = Set<(Int, Int)>()
+  for y, row in @rows {
+    // A row that repeats the one above it can't bring any two rooms closer.
+    if y > 0 and row == @rows[y - 1] { continue }
+    for above in @rows[max(y - reach, 0)..y + 1] { add_touching(row, above, reach, edit pairs) }
+  }
+
+  pairs.keys().sorted()
+}
+
+fn add_touching(row: [Run], others: [Run], reach: Size, edit pairs: Set<(Int, Int)>) {
+  var first = 0
+  for run in row {
+    while first < others.size and others[first].right + reach <= run.left { first += 1 }
+    for other in others[first..] {
+      if other.left >= run.right + reach { break }
+      if other.room != run.room {
+        pairs.add((min(run.room, other.room), max(run.room, other.room)))
+      }
+    }
+  }
+}

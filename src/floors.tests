@@ -55,3 +55,33 @@ test "a booth is on top of its hall, whichever is written first" {
   expect Floors(10, [booth, hall]).rooms_with(mark) == [true, false]
   expect Floors(10, [hall, booth]).rooms_with(mark) == [false, true]
 }
+
+type Gap = Int where 0 <= it <= 4
+
+test "the rooms that touch are those that a search of every dot finds" (
+  shapes: Shapes,
+  reach: Gap,
+) {
+  var owned = List<(Int, Int, Int)>(), expected = Set<(Int, Int)>()
+  for y in 0..14 {
+    for x in 0..14 {
+      if plain_room_at(shapes, x, y) is some(room) { owned.push((x, y, room)) }
+    }
+  }
+
+  for (x1, y1, a) in owned {
+    for (x2, y2, b) in owned {
+      if a < b and (x1 - x2).abs() <= reach and (y1 - y2).abs() <= reach { expected.add((a, b)) }
+    }
+  }
+
+  floors = Floors(14, shapes.map(shape => corners_of(shape)))
+  expect floors.touching(reach) == expected.keys().sorted()
+}
+
+test "rooms touch across a thick wall or a corner, as far as the reach" {
+  (x, y) = (each(0..10), each(4..10))
+  first = corners_of([(0, 0), (4, 0), (4, 4), (0, 4)])
+  second = corners_of([(x, y), (x + 4, y), (x + 4, y + 4), (x, y + 4)])
+  expect Floors(14, [first, second]).touching(4).is_empty() == (x > 7 or y > 7)
+}
