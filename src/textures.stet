@@ -1,0 +1,139 @@
+// The textures that fill rooms, and the choice of one for each room.
+import random
+
+// A tile is four dots by four, with its rows from top to bottom.
+pub table Texture | tile: u16 {
+  dots            | 0b0000_0100_0000_0000
+  rows            | 0b0000_0000_1110_0000
+  columns         | 0b0010_0010_0010_0000
+  stipple         | 0b1010_0000_1010_0000
+  diagonal        | 0b0001_0010_0100_1000
+  smooth          | 0
+}
+
+// A room is only smooth if its plan asks for that.
+const choices: List<Texture> = [:dots, :rows, :columns, :stipple, :diagonal]
+
+// Returns 64 dots of the texture, as it runs along row y of the page.
+pub fn Texture.pattern(self, y: Int) -> u64 {
+  require y >= 0
+
+  u64((@tile >> (12 - 4 * (y % 4))) & 0xF) * 0x1111_1111_1111_1111
+}
+
+pub data Assignment { textures: List<Texture>, conflicts: List<(Int, Int)> }
+
+// Returns a texture for each room, and the touching pairs that have the same one. `requests` has an
+// entry for each room.
+pub fn assign(requests: [Texture?], touching: [(Int, Int)]) -> Assignment {
+  require every pair in touching { 0 <= pair.0 < requests.size and 0 <= pair.1 < requests.size }
+  claim result.textures.size == requests.size
+  claim every room in 0..requests.size {
+    if requests[room] is some(wanted) { result.textures[room] == wanted }
+  }
+
+  claim every pair in touching {
+    result.conflicts.has(pair) == (result.textures[pair.0] == result.textures[pair.1])
+  }
+
+  claim every pair in result.conflicts { touching.has(pair) }
+
+  found = search(requests, touching)
+  textures = List.filled_by(requests.size, room => {
+    requests[room] else found[room] else panic("the search gives every room a texture")
+  })
+
+  conflicts = touching.filter(pair => textures[pair.0] == textures[pair.1])
+  Assignment { textures, conflicts }
+}
+
+type Search { neighbors: List<List<Int>>, textures: List<Texture?> }
+
+// This is graph coloring. Nearly every room of a real plan is easy, in that some texture will be
+// free for it whatever the others take, so only the rest are searched.
+fn search(requests: [Texture?], touching: [(Int, Int)]) -> List<Texture?> {
+  var neighbors = List.filled(requests.size, List<Int>())
+  for (a, b) in touching {
+    neighbors[a].push(b)
+    neighbors[b].push(a)
+  }
+
+  var state = Search { neighbors, textures: copy requests }
+  (easy, hard) = state.split_by_difficulty()
+  state.settle(hard)
+  state.spread_evenly(easy)
+  state.textures
+}
+
+// Splits the rooms that have no texture. Each easy one touches fewer rooms than there are choices,
+// not counting the easy ones that come after it.
+fn Search.split_by_difficulty(self) -> (List<Int>, List<Int>) {
+  open = List.filled_by(@textures.size, room => room).filter(room => @textures[room] is none)
+  var counts = @neighbors.map(others => others.size)
+  var easy = open.filter(room => counts[room] < choices.size).reversed(), done = 0
+  while done < easy.size {
+    for other in @neighbors[easy[done]] {
+      counts[other] -= 1
+      if counts[other] == choices.size - 1 and @textures[other] is none { easy.push(other) }
+    }
+
+    done += 1
+  }
+
+  (easy.reversed(), open.filter(room => counts[room] >= choices.size))
+}
+
+// Counts the room's neighbors that have each texture.
+fn Search.clashes(self, room: Int) -> [Int; 6] {
+  var counts = [0; 6]
+  for other in @neighbors[room] {
+    if @textures[other] is some(texture) { counts[Int(texture)] += 1 }
+  }
+
+  counts
+}
+
+// Gives each room the free texture that's been used least, so that few rooms feel alike.
+fn Search.spread_evenly(edit self, easy: [Int]) {
+  var uses = Texture.all.map(texture => @textures.count(used => used == texture))
+  for room in easy {
+    clashes = @clashes(room)
+    best = best_choice(texture => (clashes[Int(texture)], uses[Int(texture)]))
+    @textures[room] = best
+    uses[Int(best)] += 1
+  }
+}
+
+const daring_rounds = 300
+const careful_rounds = 30
+
+// Moves each room that clashes to the texture that clashes least, over and over. In the daring
+// rounds, an occasional move is random, to get out of dead ends. The seed is fixed, so a plan
+// always gives the same page.
+fn Search.settle(edit self, hard: [Int]) {
+  for room in hard {
+    clashes = @clashes(room)
+    @textures[room] = best_choice(texture => (clashes[Int(texture)], 0))
+  }
+
+  var rng = random.new(1)
+  for round in 0..daring_rounds + careful_rounds {
+    var is_settled = true
+    for room in hard {
+      clashes = @clashes(room)
+      if @textures[room] is some(texture) and clashes[Int(texture)] == 0 { continue }
+      is_settled = false
+      @textures[room] = if round < daring_rounds and rng.below(10) == 0 {
+        choices[rng.below(choices.size)]
+      } else {
+        best_choice(texture => (clashes[Int(texture)], rng.below(1 << 16)))
+      }
+    }
+
+    if is_settled { return }
+  }
+}
+
+fn best_choice(cost: fn(Texture) -> (Int, Int)) -> Texture {
+  choices.min_by(cost) else panic("there are textures to choose from")
+}

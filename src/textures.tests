@@ -1,0 +1,64 @@
+fn no_requests(count: Int) -> List<Texture?> { List.filled(count, none) }
+
+fn pairs_where(count: Int, touch: fn(Int, Int) -> Bool) -> List<(Int, Int)> {
+  var pairs = List<(Int, Int)>()
+  for a in 0..count {
+    for b in a + 1..count {
+      if touch(a, b) { pairs.push((a, b)) }
+    }
+  }
+
+  pairs
+}
+
+// Tries every way to give textures to the rooms after those that are chosen.
+fn has_solution(requests: [Texture?], touching: [(Int, Int)], chosen: List<Texture>) -> Bool {
+  room = chosen.size
+  if room == requests.size { return true }
+  Texture.all.any(texture => {
+    is_allowed = if requests[room] is some(wanted) { texture == wanted } else { texture != :smooth }
+    is_allowed
+      and not touching.any(((a, b)) => b == room and chosen[a] == texture)
+      and has_solution(requests, touching, chosen + [texture])
+  })
+}
+
+test "a small, crowded plan has a conflict only if it can't be avoided" (seed: u16) {
+  var rng = random.new(seed)
+  requests = List.filled_by(9, _ => if rng.below(4) == 0 { rng.choice(Texture.all) } else { none })
+  touching = pairs_where(9, (_, _) => rng.below(10) < 7)
+  assignment = assign(requests, touching)
+  expect assignment.conflicts.is_empty() == has_solution(requests, touching, [])
+  for room, texture in assignment.textures {
+    expect if requests[room] is some(wanted) { texture == wanted } else { texture != :smooth }
+  }
+}
+
+test "five rooms get five textures, even if they don't touch" {
+  expect assign(no_requests(5), []).textures == choices
+}
+
+test "six rooms that all touch have just one conflict" {
+  expect assign(no_requests(6), pairs_where(6, (_, _) => true)).conflicts.size == 1
+}
+
+test "a block of offices that touch at their corners, inside a hall, has no conflict" {
+  side = each(2..=12)
+  hall = side * side
+  touching = pairs_where(hall + 1, (a, b) => {
+    if b == hall {
+      return a / side % (side - 1) == 0 or a % side % (side - 1) == 0
+    }
+
+    (a / side - b / side).abs() <= 1 and (a % side - b % side).abs() <= 1
+  })
+
+  expect assign(no_requests(hall + 1), touching).conflicts == []
+}
+
+test "no texture is another one shifted" {
+  (a, b) = (each(Texture.all), each(Texture.all))
+  (across, down) = (each(0..4), each(0..4))
+  is_same = [0, 1, 2, 3].all(y => a.pattern(y) == b.pattern(y + down).rotate_left(across))
+  if a != b { expect not is_same }
+}
