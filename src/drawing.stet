@@ -3,31 +3,28 @@ import ./floors { Floors }
 import ./geometry { Scale, trace_path }
 import ./grid { Dot, Grid }
 import ./plan { Page, Plan }
-import ./report { Finding }
+import ./report { Finding, KeyEntry }
+import ./rooms
 import ./touch
 
 // The findings are in the order of the plan's lines.
-pub data Drawing { dots: Grid, findings: List<Finding> }
+pub data Drawing { dots: Grid, key: List<KeyEntry>, findings: List<Finding> }
 
 pub fn draw(plan: Plan) -> Drawing {
   scale = Scale.to_fit(plan.page, plan.extent)
   shapes = plan.rooms.map(room => room.corners.map(corner => scale.snap(corner)))
-  floors = Floors(plan.page.height, shapes)
   outlines = draw_outlines(plan.page, shapes)
-
   var findings = List<Finding>()
-  is_large_enough = floors.rooms_with(fingertip_spots(outlines))
-  for at, room in plan.rooms {
-    if not is_large_enough[at] {
-      findings.push(Finding { source: room.source, problem: :small_room })
-    }
-  }
 
-  Drawing { dots: outlines, findings }
+  margins = outlines.spread(touch.wall_margin)
+  background =
+    rooms.fill(plan.rooms, Floors(plan.page.height, shapes), outlines, margins, edit findings)
+
+  var dots = background.dots
+  dots.add(outlines)
+  findings.sort_by_int(finding => finding.source.line)
+  Drawing { dots, key: background.key, findings }
 }
-
-// Returns the dots on which a fingertip can rest without touching any of these.
-fn fingertip_spots(obstacles: Grid) -> Grid { obstacles.spread(touch.fingertip_reach).inverted() }
 
 fn draw_outlines(page: Page, shapes: [List<Dot>]) -> Grid {
   var outlines = Grid(page.width, page.height)

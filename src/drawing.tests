@@ -36,3 +36,45 @@ test "a room that's covered by others is reported" {
   problems = drawn(30, 30, "room a {box(0, 0, 20, 20)}\nroom b {box(0, 0, 20, 18)}").problems()
   expect problems == [("room a", :small_room)]
 }
+
+test "each room has its own texture, a dot away from its walls" {
+  drawing = drawn(22, 11, "room a stipple {box(0, 0, 10, 9)}\nroom b {box(10, 0, 20, 9)}")
+  expect drawing.findings == []
+  expect drawing.key.map(entry => entry.texture) == [:stipple, :dots]
+  expect picture_of(drawing.dots) == """
+    #####################.
+    #.........#.........#.
+    #.#.#.#.#.#.........#.
+    #.........#.........#.
+    #.#.#.#.#.#.........#.
+    #.........#..#...#..#.
+    #.#.#.#.#.#.........#.
+    #.........#.........#.
+    #.........#.........#.
+    #####################.
+    ......................
+    """
+}
+
+test "touching rooms that ask for the same texture get it, and are reported" {
+  drawing = drawn(40, 12, """
+    room a rows {box(0, 0, 10, 10)}
+    room b rows {box(10, 0, 20, 10)}
+    room c rows {box(25, 0, 35, 10)}
+    """)
+  expect report.write(drawing.key, drawing.findings) == """
+    room a: rows
+    room b: rows
+    room c: rows
+    line 4: room b touches room a (line 3), and both have the texture rows
+    1 problem
+
+    """
+}
+
+test "a room with no space for its texture is reported, unless it's meant to be smooth" {
+  cramped = drawn(10, 10, "room a {box(0, 0, 7, 7)}")
+  smooth = drawn(10, 10, "room a smooth {box(0, 0, 7, 7)}")
+  expect cramped.problems() == [("room a", :no_space_for_texture)] and cramped.key == []
+  expect smooth.problems() == [] and smooth.dots == cramped.dots
+}

@@ -49,6 +49,6 @@ test "a draw that fails leaves the files as they were" with scenarios {
 test "draw exits with 0 if it finds no problem" with scenarios {
   with_tool(() => {
     expect run_command("draw - -o page", input: "page 20 20\nextent 9 9\nroom a 0,0 9,0 9,9 0,9")
-      == CommandResult { stdout: "0 problems\n" }
+      == CommandResult { stdout: "room a: dots\n0 problems\n" }
   })
 }

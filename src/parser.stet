@@ -2,6 +2,7 @@
 import ./grid { max_side }
 import ./plan { Coordinate, Extent, Length, Page, PageSide, Plan, Point, Room, Source }
 import ./plan { max_coordinate, min_page_side }
+import ./textures { Texture }
 
 pub data Mistake { line: Int, message: Text }
 
@@ -102,7 +103,22 @@ fn Statement.name(self) -> Str {
 
 fn Statement.room(self, extent: Extent) -> Room {
   source = @source(@name())
-  corners = @words[1..].map(word => @point(word, extent))
+  texture = if @words.get(1) is some(word) and not word.has(',') {
+    some(@texture(word))
+  } else {
+    none
+  }
+
+  corners = @words[if texture is none { 1 } else { 2 }..].map(word => @point(word, extent))
   if corners.size < 3 { fail @mistake("a room needs at least three corners") }
-  Room { source, corners }
+  Room { source, texture, corners }
+}
+
+fn Statement.texture(self, word: Str) -> Texture {
+  Texture.from_name(word)
+    else fail @unknown("texture", word, Texture.all.map(each => "{each.name}"))
+}
+
+fn Statement.unknown(self, kind: Str, word: Str, names: [Text]) -> Mistake {
+  @mistake("there's no {kind} called {word}. Choose from {names.join(", ")}")
 }

@@ -1,5 +1,6 @@
 // A floor plan as staff describe it, in their own units.
 import ./grid { max_side }
+import ./textures { Texture }
 
 pub const max_coordinate = 0xFFFF_FFFF
 
@@ -18,7 +19,8 @@ pub data Point { x: Coordinate, y: Coordinate }
 // Where a feature was written, and what the report calls it, as in "room hall".
 pub data Source { line: Int, title: Text }
 
-pub data Room { source: Source, corners: List<Point> }
+// If it asks for no texture, one is chosen for it.
+pub data Room { source: Source, texture: Texture?, corners: List<Point> }
 
 // Every point in it is within its extent.
 pub data Plan { page: Page, extent: Extent, rooms: List<Room> = [] }

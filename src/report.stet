@@ -1,18 +1,26 @@
 // What staff need to know about a drawing before they hand it to a voter.
 import ./plan { Source }
+import ./textures { Texture }
 
-pub type Problem = | small_room
+pub type Problem = small_room | no_space_for_texture | same_texture(other: Source, texture: Texture)
 
 pub data Finding { source: Source, problem: Problem }
+
+// Staff write the key that goes with the page from these.
+pub data KeyEntry { room: Source, texture: Texture }
 
 fn Problem.describe(self) -> Text {
   match self {
     :small_room => "is too small to feel: a fingertip doesn't fit between its walls"
+    :no_space_for_texture => "has too little open floor to feel a texture, so it's left blank"
+    :same_texture(other, texture) =>
+      "touches {other.title} (line {other.line}), and both have the texture {texture.name}"
   }
 }
 
-pub fn write(findings: [Finding]) -> Text {
+pub fn write(key: [KeyEntry], findings: [Finding]) -> Text {
   var text = ""
+  for entry in key { text.add("{entry.room.title}: {entry.texture.name}\n") }
   for finding in findings {
     text.add("line {finding.source.line}: {finding.source.title} {finding.problem.describe()}\n")
   }

@@ -3,3 +3,6 @@
 // A fingertip covers a square that reaches this far from its middle dot.
 pub const fingertip_reach = 2
 pub const fingertip = 2 * fingertip_reach + 1
+
+// How many blank dots keep texture away from a wall.
+pub const wall_margin = 1

@@ -1,0 +1,59 @@
+// Fills each room's open floor with its texture.
+import ./floors { Floors }
+import ./grid { Grid }
+import ./plan { Room }
+import ./report { Finding, KeyEntry }
+import ./textures { Texture }
+import ./touch
+
+// The key has only the rooms whose textures can be felt.
+pub data Background { dots: Grid, key: List<KeyEntry> }
+
+// `reserved` has every dot that texture has to stay off.
+pub fn fill(
+  rooms: [Room],
+  floors: Floors,
+  outlines: Grid,
+  reserved: Grid,
+  edit findings: List<Finding>,
+) -> Background {
+  chosen = choose_textures(rooms, floors, edit findings)
+  is_large_enough = floors.rooms_with(fingertip_spots(outlines))
+  open_spots = fingertip_spots(reserved)
+  has_open_floor = floors.rooms_with(open_spots)
+
+  var key = List<KeyEntry>()
+  for at, room in rooms {
+    if not is_large_enough[at] {
+      findings.push(Finding { source: room.source, problem: :small_room })
+    } else if has_open_floor[at] or chosen[at] == :smooth {
+      key.push(KeyEntry { room: room.source, texture: chosen[at] })
+    } else {
+      findings.push(Finding { source: room.source, problem: :no_space_for_texture })
+    }
+  }
+
+  var dots = Grid(outlines.width, outlines.height)
+  floors.each_strip((room, strip) => dots.fill(strip, chosen[room].pattern(strip.top)))
+
+  // A sliver of texture feels like stray braille, so it's only kept where a whole fingertip fits.
+  dots.subtract(open_spots.spread(touch.fingertip_reach).inverted())
+  Background { dots, key }
+}
+
+// Rooms touch if one fingertip can be on both of their floors.
+fn choose_textures(rooms: [Room], floors: Floors, edit findings: List<Finding>) -> List<Texture> {
+  assignment =
+    textures.assign(rooms.map(room => room.texture), floors.touching(touch.fingertip - 1))
+  for (first, second) in assignment.conflicts {
+    findings.push(Finding {
+      source: rooms[second].source,
+      problem: :same_texture(rooms[first].source, assignment.textures[first]),
+    })
+  }
+
+  assignment.textures
+}
+
+// Returns the dots on which a fingertip can rest without touching any of these.
+fn fingertip_spots(obstacles: Grid) -> Grid { obstacles.spread(touch.fingertip_reach).inverted() }
