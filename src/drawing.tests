@@ -78,3 +78,44 @@ test "a room with no space for its texture is reported, unless it's meant to be 
   expect cramped.problems() == [("room a", :no_space_for_texture)] and cramped.key == []
   expect smooth.problems() == [] and smooth.dots == cramped.dots
 }
+
+test "a door opens a wall between its posts" {
+  drawing = drawn(10, 9, "room a smooth {box(0, 0, 8, 7)}\ndoor 6,0 2,0\ndoor 8,1 8,4")
+  expect drawing.findings == []
+  expect picture_of(drawing.dots) == """
+    ###...###.
+    #.......#.
+    #.........
+    #.........
+    #.......#.
+    #.......#.
+    #.......#.
+    #########.
+    ..........
+    """
+}
+
+test "a door is reported if it's too narrow, or isn't in a wall" {
+  room = "room a {box(0, 0, 9, 9)}"
+  expect drawn(12, 12, "{room}\ndoor 2,0 4,0").problems() == [("door at 2,0", :narrow_door)]
+  expect drawn(12, 12, "{room}\ndoor 2,1 6,1").problems() == [("door at 2,1", :door_off_wall)]
+  expect drawn(12, 12, "{room}\ndoor 5,5 10,5").problems() == [("door at 5,5", :door_off_wall)]
+}
+
+type Slant = Int where 30 <= it <= 100
+type Shift = Int where 0 <= it <= 9
+
+test "a door in a slanted wall leaves a gap" (across: Slant, down: Slant, x: Shift, y: Shift) {
+  along = List.filled_by(6, fifths => "{x + across * fifths},{y + down * fifths}")
+  drawing = draw(parser.parse("""
+    page 62 62
+    extent 600 600
+    room a smooth {along[0]} {along[5]} {x},{y + down * 5}
+    door {along[1]} {along[3]}
+    """))
+
+  // Nothing is left of the wall around the middle of the door.
+  middle = grid.Dot { x: (x + across * 2 + 5) / 10, y: (y + down * 2 + 5) / 10 }
+  expect drawing.dots.is_blank(grid.Rect.at(middle, 1, 1).grown(1))
+  expect drawing.findings == []
+}

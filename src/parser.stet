@@ -1,6 +1,6 @@
 // Reads a plan's text, which README.md describes.
 import ./grid { max_side }
-import ./plan { Coordinate, Extent, Length, Page, PageSide, Plan, Point, Room, Source }
+import ./plan { Door, Extent, Length, Page, PageSide, Plan, Point, Room, Source }
 import ./plan { max_coordinate, min_page_side }
 import ./textures { Texture }
 
@@ -52,6 +52,7 @@ fn Statement.source(self, name: Str) -> Source {
 fn Statement.add_to(self, edit parsed: Plan) {
   match @keyword {
     "room" => parsed.rooms.push(@room(parsed.extent))
+    "door" => parsed.doors.push(@door(parsed.extent))
     "page" | "extent" => fail @mistake("a plan has only one {@keyword} line")
     else => fail @mistake("there's no such feature as {@keyword}")
   }
@@ -112,6 +113,13 @@ fn Statement.room(self, extent: Extent) -> Room {
   corners = @words[if texture is none { 1 } else { 2 }..].map(word => @point(word, extent))
   if corners.size < 3 { fail @mistake("a room needs at least three corners") }
   Room { source, texture, corners }
+}
+
+fn Statement.door(self, extent: Extent) -> Door {
+  [first, second] = @words else fail @mistake("expected door X,Y X,Y")
+  (from, to) = (@point(first, extent), @point(second, extent))
+  if from == to { fail @mistake("a door needs two different points") }
+  Door { source: @source("at {first}"), from, to }
 }
 
 fn Statement.texture(self, word: Str) -> Texture {

@@ -51,6 +51,8 @@ test "a line that isn't UTF-8 is refused" {
 test complaint {
   "room main hall 0,0 9,0 9,9" => "there's no texture called hall. Choose from dots, rows, columns, stipple, diagonal, smooth"
   "page 9 9"                   => "a plan has only one page line"
+  "door 1,1"                   => "expected door X,Y X,Y"
+  "door 1,1 1,1"               => "a door needs two different points"
   "pond 1,1"                   => "there's no such feature as pond"
   "room \u{1B}[2J 0,0 1,0 1,1" => "this line has a control character"
   "room"                       => "a room needs a name, with no comma in it"

@@ -1,8 +1,14 @@
 // What staff need to know about a drawing before they hand it to a voter.
 import ./plan { Source }
 import ./textures { Texture }
+import ./touch
 
-pub type Problem = small_room | no_space_for_texture | same_texture(other: Source, texture: Texture)
+pub type Problem =
+  | small_room
+  | no_space_for_texture
+  | same_texture(other: Source, texture: Texture)
+  | narrow_door
+  | door_off_wall
 
 pub data Finding { source: Source, problem: Problem }
 
@@ -15,6 +21,8 @@ fn Problem.describe(self) -> Text {
     :no_space_for_texture => "has too little open floor to feel a texture, so it's left blank"
     :same_texture(other, texture) =>
       "touches {other.title} (line {other.line}), and both have the texture {texture.name}"
+    :narrow_door => "is too small to feel: its opening is under {touch.min_opening} dots"
+    :door_off_wall => "doesn't lie along a wall"
   }
 }
 
