@@ -5,8 +5,9 @@ import ./grid { Grid }
 import ./plan { Plan }
 import ./report { Finding, KeyEntry }
 import ./rooms
+import ./routes { Trail }
 import ./touch
-import ./walls { Doorway }
+import ./walls { Doorway, Walls }
 
 // The findings are in the order of the plan's lines.
 pub data Drawing { dots: Grid, key: List<KeyEntry>, findings: List<Finding> }
@@ -17,16 +18,24 @@ pub fn draw(plan: Plan) -> Drawing {
   outlines = walls.draw_outlines(plan.page, shapes)
   var findings = List<Finding>()
 
+  trails = plan.routes.map(route => Trail(route, scale))
+  route_dots = routes.draw(plan.page, trails, edit findings)
+  route_margins = route_dots.spread(touch.route_margin)
+
   doorways = plan.doors.map(door => Doorway(door, scale))
-  standing = walls.open_doors(outlines, doorways, edit findings)
+  Walls { standing, solid } = walls.open_doors(outlines, doorways, route_dots, edit findings)
+  routes.report_cut_walls(trails, solid, edit findings)
 
   // Texture stops short of a doorway too, so two rooms' textures never run into each other.
-  margins = outlines.spread(touch.wall_margin)
-  background =
-    rooms.fill(plan.rooms, Floors(plan.page.height, shapes), outlines, margins, edit findings)
+  var reserved = outlines.spread(touch.wall_margin)
+  reserved.add(route_margins)
+  floors = Floors(plan.page.height, shapes)
+  background = rooms.fill(plan.rooms, floors, outlines, reserved, edit findings)
 
   var dots = background.dots
   dots.add(standing)
+  dots.subtract(route_margins)
+  dots.add(route_dots)
   findings.sort_by_int(finding => finding.source.line)
   Drawing { dots, key: background.key, findings }
 }

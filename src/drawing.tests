@@ -119,3 +119,52 @@ test "a door in a slanted wall leaves a gap" (across: Slant, down: Slant, x: Shi
   expect drawing.dots.is_blank(grid.Rect.at(middle, 1, 1).grown(1))
   expect drawing.findings == []
 }
+
+test "a route clears its margin of texture, and widens the door that it goes through" {
+  drawing =
+    drawn(22, 14, "room a stipple {box(0, 0, 20, 10)}\ndoor 9,10 11,10\nroute in 10,12 10,3")
+  expect drawing.findings == []
+  expect picture_of(drawing.dots) == """
+    #####################.
+    #...................#.
+    #.#.#.#.......#.#.#.#.
+    #.........##........#.
+    #.#.#.#...##..#.#.#.#.
+    #.........##........#.
+    #.#.#.#...##..#.#.#.#.
+    #.........##........#.
+    #.#.#.#...##..#.#.#.#.
+    #.........##........#.
+    ########..##..#######.
+    ..........##..........
+    ..........##..........
+    ..........##..........
+    """
+}
+
+test "a route that takes a wall away is reported, unless that only widens its door" {
+  room = "room a smooth {box(0, 0, 30, 20)}\ndoor 15,20 16,20"
+  expect drawn(32, 32, "{room}\nroute in 6,29 24,11").problems() == []
+  expect drawn(32, 32, "{room}\nroute in 24,29 6,11").problems() == []
+  expect drawn(32, 32, "{room}\nroute in 15,29 15,3 3,3").problems() == []
+  expect drawn(32, 32, "{room}\nroute in 15,29 15,3 2,3").problems()
+    == [("route in", :cuts_wall(grid.Dot { x: 2, y: 3 }))]
+  expect drawn(32, 32, "{room}\nroute in 20,29 20,9").problems()
+    == [("door at 15,20", :narrow_door), ("route in", :cuts_wall(grid.Dot { x: 20, y: 22 }))]
+}
+
+test "routes that a finger could confuse are reported, and ordinary turns aren't" {
+  expect drawn(32, 32, "route a 0,0 20,0 20,20 0,20 15,5").problems() == []
+  expect drawn(32, 32, "route a 0,0 20,0\nroute b 0,4 20,4").problems() == []
+  expect drawn(32, 32, "route a 0,0 20,0\nroute b 0,3 20,3").problems()
+    == [("route b", :crowded_route(grid.Dot { x: 0, y: 3 }))]
+  expect drawn(32, 32, "route a 0,0 20,0 20,3 0,3").problems() is [("route a", :crowded_route(_))]
+}
+
+test "a route that fits under a fingertip is drawn, and reported" {
+  drawing = drawn(4, 3, "route a 1,0 1,0")
+  expect picture_of(drawing.dots) == ".##.\n.##.\n...."
+  expect drawing.problems() == [("route a", :short_route)]
+  expect drawn(9, 9, "route a 0,0 4,4").problems() == [("route a", :short_route)]
+  expect drawn(9, 9, "route a 0,0 5,0").problems() == []
+}

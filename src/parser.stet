@@ -1,6 +1,6 @@
 // Reads a plan's text, which README.md describes.
 import ./grid { max_side }
-import ./plan { Door, Extent, Length, Page, PageSide, Plan, Point, Room, Source }
+import ./plan { Door, Extent, Length, Page, PageSide, Plan, Point, Room, Route, Source }
 import ./plan { max_coordinate, min_page_side }
 import ./textures { Texture }
 
@@ -53,6 +53,7 @@ fn Statement.add_to(self, edit parsed: Plan) {
   match @keyword {
     "room" => parsed.rooms.push(@room(parsed.extent))
     "door" => parsed.doors.push(@door(parsed.extent))
+    "route" => parsed.routes.push(@route(parsed.extent))
     "page" | "extent" => fail @mistake("a plan has only one {@keyword} line")
     else => fail @mistake("there's no such feature as {@keyword}")
   }
@@ -120,6 +121,13 @@ fn Statement.door(self, extent: Extent) -> Door {
   (from, to) = (@point(first, extent), @point(second, extent))
   if from == to { fail @mistake("a door needs two different points") }
   Door { source: @source("at {first}"), from, to }
+}
+
+fn Statement.route(self, extent: Extent) -> Route {
+  source = @source(@name())
+  points = @words[1..].map(word => @point(word, extent))
+  if points.size < 2 { fail @mistake("a route needs at least two points") }
+  Route { source, points }
 }
 
 fn Statement.texture(self, word: Str) -> Texture {

@@ -53,6 +53,7 @@ test complaint {
   "page 9 9"                   => "a plan has only one page line"
   "door 1,1"                   => "expected door X,Y X,Y"
   "door 1,1 1,1"               => "a door needs two different points"
+  "route in 1,1"               => "a route needs at least two points"
   "pond 1,1"                   => "there's no such feature as pond"
   "room \u{1B}[2J 0,0 1,0 1,1" => "this line has a control character"
   "room"                       => "a room needs a name, with no comma in it"

@@ -22,8 +22,15 @@ pub data Source { line: Int, title: Text }
 // If it asks for no texture, one is chosen for it.
 pub data Room { source: Source, texture: Texture?, corners: List<Point> }
 pub data Door { source: Source, from: Point, to: Point } where from != to
+pub data Route { source: Source, points: List<Point> }
 
 // Every point in it is within its extent.
-pub data Plan { page: Page, extent: Extent, rooms: List<Room> = [], doors: List<Door> = [] }
+pub data Plan {
+  page: Page,
+  extent: Extent,
+  rooms: List<Room> = [],
+  doors: List<Door> = [],
+  routes: List<Route> = [],
+}
 
 pub fn Extent.contains(self, point: Point) -> Bool { point.x <= @width and point.y <= @height }

@@ -1,4 +1,5 @@
 // What staff need to know about a drawing before they hand it to a voter.
+import ./grid { Dot }
 import ./plan { Source }
 import ./textures { Texture }
 import ./touch
@@ -9,6 +10,9 @@ pub type Problem =
   | same_texture(other: Source, texture: Texture)
   | narrow_door
   | door_off_wall
+  | short_route
+  | crowded_route(Dot)
+  | cuts_wall(Dot)
 
 pub data Finding { source: Source, problem: Problem }
 
@@ -23,8 +27,14 @@ fn Problem.describe(self) -> Text {
       "touches {other.title} (line {other.line}), and both have the texture {texture.name}"
     :narrow_door => "is too small to feel: its opening is under {touch.min_opening} dots"
     :door_off_wall => "doesn't lie along a wall"
+    :short_route => "is too small to feel: it fits under one fingertip"
+    :crowded_route(dot) => "is too close to itself or another route to follow, {near(dot)}"
+    :cuts_wall(dot) => "clears away a wall where there's no door, {near(dot)}"
   }
 }
+
+// These count from 1, as an editor does in what `emboss` prints.
+fn near(dot: Dot) -> Text { "near column {dot.x + 1}, row {dot.y + 1}" }
 
 pub fn write(key: [KeyEntry], findings: [Finding]) -> Text {
   var text = ""

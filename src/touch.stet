@@ -9,3 +9,7 @@ pub const wall_margin = 1
 
 // A gap of one dot in a wall feels like a fault of the embosser, and not like a door.
 pub const min_opening = 2
+
+// A route is bolder than a wall, so a finger can tell them apart, and has blank dots on each side.
+pub const route_width = 2
+pub const route_margin = 2

@@ -49,26 +49,40 @@ fn Doorway.section(self, step: Int) -> Rect {
   }
 }
 
-// Returns how many sections between the posts have any of these dots.
-fn Doorway.count_between_posts(self, dots: Grid) -> Int {
+// Returns how many of the sections from `first` up to `end` have any of these dots.
+fn Doorway.count_sections(self, first: Int, end: Int, dots: Grid) -> Int {
   var count = 0
-  for step in 1..@steps { count += Int(not dots.is_blank(@section(step))) }
+  for step in first..end { count += Int(not dots.is_blank(@section(step))) }
   count
 }
 
-// Returns the walls that are left when each door is open between its posts.
-pub fn open_doors(outlines: Grid, doorways: [Doorway], edit findings: List<Finding>) -> Grid {
-  var standing = outlines
+// How many dots a route's margin can take from a post on, if it goes through at 45 degrees.
+const max_widening = 2 * touch.route_margin + touch.route_width
+
+// `standing` is what's left when each door is open between its posts. A door is often narrower than
+// the route through it, whose margin then widens it. `solid` leaves out the dots that it may take.
+pub data Walls { standing: Grid, solid: Grid }
+
+pub fn open_doors(
+  outlines: Grid,
+  doorways: [Doorway],
+  routes: Grid,
+  edit findings: List<Finding>,
+) -> Walls {
+  var standing = outlines, solid = outlines
   for doorway in doorways {
+    has_route = doorway.count_sections(0, doorway.steps + 1, routes) > 0
+    widening = if has_route { max_widening } else { 0 }
     for step in 1..doorway.steps { standing.clear(doorway.section(step)) }
+    for step in 1 - widening..doorway.steps + widening { solid.clear(doorway.section(step)) }
 
     opening = doorway.steps - 1
-    if doorway.count_between_posts(outlines) < opening {
+    if doorway.count_sections(1, doorway.steps, outlines) < opening {
       findings.push(Finding { source: doorway.source, problem: :door_off_wall })
-    } else if opening < touch.min_opening {
+    } else if opening < touch.min_opening and not has_route {
       findings.push(Finding { source: doorway.source, problem: :narrow_door })
     }
   }
 
-  standing
+  Walls { standing, solid }
 }
