@@ -2,15 +2,21 @@
 import ./floors { Floors }
 import ./geometry { Scale }
 import ./grid { Grid }
+import ./placement
 import ./plan { Plan }
-import ./report { Finding, KeyEntry }
+import ./report { Finding, KeyEntry, Placement }
 import ./rooms
 import ./routes { Trail }
 import ./touch
 import ./walls { Doorway, Walls }
 
 // The findings are in the order of the plan's lines.
-pub data Drawing { dots: Grid, key: List<KeyEntry>, findings: List<Finding> }
+pub data Drawing {
+  dots: Grid,
+  key: List<KeyEntry>,
+  placements: List<Placement>,
+  findings: List<Finding>,
+}
 
 pub fn draw(plan: Plan) -> Drawing {
   scale = Scale.to_fit(plan.page, plan.extent)
@@ -26,16 +32,20 @@ pub fn draw(plan: Plan) -> Drawing {
   Walls { standing, solid } = walls.open_doors(outlines, doorways, route_dots, edit findings)
   routes.report_cut_walls(trails, solid, edit findings)
 
+  floors = Floors(plan.page.height, shapes)
+  stamped = placement.place(plan.labels, scale, floors, outlines, route_dots, edit findings)
+
   // Texture stops short of a doorway too, so two rooms' textures never run into each other.
   var reserved = outlines.spread(touch.wall_margin)
   reserved.add(route_margins)
-  floors = Floors(plan.page.height, shapes)
+  reserved.add(stamped.boxes.spread(touch.stamp_margin))
   background = rooms.fill(plan.rooms, floors, outlines, reserved, edit findings)
 
   var dots = background.dots
   dots.add(standing)
   dots.subtract(route_margins)
   dots.add(route_dots)
+  dots.add(stamped.dots)
   findings.sort_by_int(finding => finding.source.line)
-  Drawing { dots, key: background.key, findings }
+  Drawing { dots, key: background.key, placements: stamped.placements, findings }
 }

@@ -22,6 +22,8 @@ fn Drawing.problems(self) -> List<(Text, report.Problem)> {
   @findings.map(finding => (finding.source.title, finding.problem))
 }
 
+fn Drawing.report(self) -> Text { report.write(@key, @placements, @findings) }
+
 fn box(left: Int, top: Int, right: Int, bottom: Int) -> Text {
   "{left},{top} {right},{top} {right},{bottom} {left},{bottom}"
 }
@@ -62,7 +64,7 @@ test "touching rooms that ask for the same texture get it, and are reported" {
     room b rows {box(10, 0, 20, 10)}
     room c rows {box(25, 0, 35, 10)}
     """)
-  expect report.write(drawing.key, drawing.findings) == """
+  expect drawing.report() == """
     room a: rows
     room b: rows
     room c: rows
@@ -167,4 +169,51 @@ test "a route that fits under a fingertip is drawn, and reported" {
   expect drawing.problems() == [("route a", :short_route)]
   expect drawn(9, 9, "route a 0,0 4,4").problems() == [("route a", :short_route)]
   expect drawn(9, 9, "route a 0,0 5,0").problems() == []
+}
+
+test "a label keeps its dots at any scale, with no texture in or around it" {
+  unit = each(1, 1000)
+  drawing = draw(parser.parse("""
+    page 22 12
+    extent {20 * unit} {10 * unit}
+    room a stipple {box(0, 0, 20 * unit, 10 * unit)}
+    label {5 * unit},{5 * unit} ⠊⠝
+    """))
+  expect drawing.report() == "room a: stipple\n0 problems\n"
+  expect picture_of(drawing.dots) == """
+    #####################.
+    #...................#.
+    #.........#.#.#.#.#.#.
+    #...................#.
+    #...#.##..#.#.#.#.#.#.
+    #..#...#............#.
+    #.....#...#.#.#.#.#.#.
+    #...................#.
+    #.........#.#.#.#.#.#.
+    #...................#.
+    #####################.
+    ......................
+    """
+}
+
+test "a label steps aside for a route, another label or the page's edge" {
+  drawing = drawn(32, 32, "route a 0,20 30,20\nlabel 9,20 ⠁\nlabel 0,0 ⠃\nlabel 6,1 ⠉")
+  expect drawing.report() == """
+    label ⠁: moved 4 up
+    label ⠃: moved 1 right and 1 down
+    label ⠉: moved 1 right
+    0 problems
+
+    """
+}
+
+test "a label that doesn't fit in its own room is left off whole" {
+  room = "room a smooth {box(10, 10, 19, 18)}"
+  bare = drawn(32, 32, room)
+  too_long = drawn(32, 32, "{room}\nlabel 14,14 ⠿⠿")
+  on_wall = drawn(32, 32, "{room}\nlabel 10,14 ⠿")
+  expect too_long.dots == bare.dots and on_wall.dots == bare.dots
+  expect too_long.problems() == [("label ⠿⠿", :no_clear_space(5, 3))]
+  expect on_wall.problems() == [("label ⠿", :point_on_wall)]
+  expect drawn(32, 32, "{room}\nlabel 14,14 ⠿").problems() == []
 }

@@ -8,6 +8,8 @@ pub type Side = Int where 1 <= it <= max_side
 // x counts from the left, and y from the top.
 pub data Dot { x: Int, y: Int }
 
+pub fn Dot.plus(self, move: Dot) -> Dot { Dot { x: @x + move.x, y: @y + move.y } }
+
 // It includes its left and top edges, and not its right and bottom ones.
 pub data Rect { left: Int, top: Int, right: Int, bottom: Int }
 
@@ -18,6 +20,8 @@ pub fn Rect.at(corner: Dot, width: Int, height: Int) -> Rect {
 pub fn Rect.grown(self, by: Int) -> Rect {
   Rect { left: @left - by, top: @top - by, right: @right + by, bottom: @bottom + by }
 }
+
+pub fn Rect.widened(self, by: Int) -> Rect { Rect { ..self, left: @left - by, right: @right + by } }
 
 // Each row starts a new word, with its leftmost dot in the highest bit. The bits that are left over
 // at the end of a row are always 0.

@@ -39,7 +39,7 @@ fn draw(file: cli.FileOrDash, out: cli.File) -> u8 {
     fail Failure.write_failed("the page wasn't written: {e}")
   }
 
-  io.write_stdout(report.write(drawn.key, drawn.findings)) catch e {
+  io.write_stdout(report.write(drawn.key, drawn.placements, drawn.findings)) catch e {
     fail Failure.write_failed("the report is incomplete: {e}")
   }
 

@@ -1,6 +1,7 @@
 // Reads a plan's text, which README.md describes.
+import ./braille
 import ./grid { max_side }
-import ./plan { Door, Extent, Length, Page, PageSide, Plan, Point, Room, Route, Source }
+import ./plan { Door, Extent, Length, Mark, Page, PageSide, Plan, Point, Room, Route, Source }
 import ./plan { max_coordinate, min_page_side }
 import ./textures { Texture }
 
@@ -54,6 +55,7 @@ fn Statement.add_to(self, edit parsed: Plan) {
     "room" => parsed.rooms.push(@room(parsed.extent))
     "door" => parsed.doors.push(@door(parsed.extent))
     "route" => parsed.routes.push(@route(parsed.extent))
+    "label" => parsed.labels.push(@label(parsed.extent))
     "page" | "extent" => fail @mistake("a plan has only one {@keyword} line")
     else => fail @mistake("there's no such feature as {@keyword}")
   }
@@ -128,6 +130,15 @@ fn Statement.route(self, extent: Extent) -> Route {
   points = @words[1..].map(word => @point(word, extent))
   if points.size < 2 { fail @mistake("a route needs at least two points") }
   Route { source, points }
+}
+
+fn Statement.label(self, extent: Extent) -> Mark {
+  if @words.size < 2 { fail @mistake("expected label X,Y CELLS") }
+  point = @point(@words[0], extent)
+  cells = braille.read(@words[1..])
+    else fail @mistake("a label has to be written in Unicode braille cells, such as ⠧⠕⠞⠑")
+  if cells.all(cell => cell == 0) { fail @mistake("a label needs at least one raised dot") }
+  Mark { source: @source(@words[1..].join(" ")), point, stamp: braille.to_stamp(cells) }
 }
 
 fn Statement.texture(self, word: Str) -> Texture {

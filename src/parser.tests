@@ -54,6 +54,9 @@ test complaint {
   "door 1,1"                   => "expected door X,Y X,Y"
   "door 1,1 1,1"               => "a door needs two different points"
   "route in 1,1"               => "a route needs at least two points"
+  "label 1,1"                  => "expected label X,Y CELLS"
+  "label 1,1 vote"             => "a label has to be written in Unicode braille cells, such as ⠧⠕⠞⠑"
+  "label 1,1 \u{2800}"         => "a label needs at least one raised dot"
   "pond 1,1"                   => "there's no such feature as pond"
   "room \u{1B}[2J 0,0 1,0 1,1" => "this line has a control character"
   "room"                       => "a room needs a name, with no comma in it"

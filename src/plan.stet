@@ -1,5 +1,6 @@
 // A floor plan as staff describe it, in their own units.
 import ./grid { max_side }
+import ./stamp { Stamp }
 import ./textures { Texture }
 
 pub const max_coordinate = 0xFFFF_FFFF
@@ -24,6 +25,9 @@ pub data Room { source: Source, texture: Texture?, corners: List<Point> }
 pub data Door { source: Source, from: Point, to: Point } where from != to
 pub data Route { source: Source, points: List<Point> }
 
+// A label, whose middle belongs at the point.
+pub data Mark { source: Source, point: Point, stamp: Stamp }
+
 // Every point in it is within its extent.
 pub data Plan {
   page: Page,
@@ -31,6 +35,7 @@ pub data Plan {
   rooms: List<Room> = [],
   doors: List<Door> = [],
   routes: List<Route> = [],
+  labels: List<Mark> = [],
 }
 
 pub fn Extent.contains(self, point: Point) -> Bool { point.x <= @width and point.y <= @height }

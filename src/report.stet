@@ -1,5 +1,5 @@
 // What staff need to know about a drawing before they hand it to a voter.
-import ./grid { Dot }
+import ./grid { Dot, Rect }
 import ./plan { Source }
 import ./textures { Texture }
 import ./touch
@@ -13,11 +13,16 @@ pub type Problem =
   | short_route
   | crowded_route(Dot)
   | cuts_wall(Dot)
+  | point_on_wall
+  | no_clear_space(width: Int, height: Int)
 
 pub data Finding { source: Source, problem: Problem }
 
 // Staff write the key that goes with the page from these.
 pub data KeyEntry { room: Source, texture: Texture }
+
+// Where a label is on the page, and how far that is from where the plan put it.
+pub data Placement { source: Source, box: Rect, move: Dot }
 
 fn Problem.describe(self) -> Text {
   match self {
@@ -30,15 +35,37 @@ fn Problem.describe(self) -> Text {
     :short_route => "is too small to feel: it fits under one fingertip"
     :crowded_route(dot) => "is too close to itself or another route to follow, {near(dot)}"
     :cuts_wall(dot) => "clears away a wall where there's no door, {near(dot)}"
+    :point_on_wall => "is left off: at this scale its point is on a wall, and not in a room"
+    :no_clear_space(width, height) =>
+      "is left off: there's no clear space nearby for its {width} by {height} dots"
   }
 }
 
 // These count from 1, as an editor does in what `emboss` prints.
 fn near(dot: Dot) -> Text { "near column {dot.x + 1}, row {dot.y + 1}" }
 
-pub fn write(key: [KeyEntry], findings: [Finding]) -> Text {
+fn describe_move(move: Dot) -> Text {
+  var parts = List<Text>()
+  if move.x != 0 {
+    parts.push("{move.x.abs()} {if move.x < 0 { "left" } else { "right" }}")
+  }
+
+  if move.y != 0 {
+    parts.push("{move.y.abs()} {if move.y < 0 { "up" } else { "down" }}")
+  }
+
+  parts.join(" and ")
+}
+
+pub fn write(key: [KeyEntry], placements: [Placement], findings: [Finding]) -> Text {
   var text = ""
   for entry in key { text.add("{entry.room.title}: {entry.texture.name}\n") }
+  for placement in placements {
+    if placement.move != Dot { x: 0, y: 0 } {
+      text.add("{placement.source.title}: moved {describe_move(placement.move)}\n")
+    }
+  }
+
   for finding in findings {
     text.add("line {finding.source.line}: {finding.source.title} {finding.problem.describe()}\n")
   }

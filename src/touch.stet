@@ -13,3 +13,9 @@ pub const min_opening = 2
 // A route is bolder than a wall, so a finger can tell them apart, and has blank dots on each side.
 pub const route_width = 2
 pub const route_margin = 2
+
+// A label's margin is wider than the gap between its cells, so nothing reads as part of a cell.
+pub const stamp_margin = 2
+
+// Two labels on one line are as far apart as two words.
+pub const word_gap = 4
