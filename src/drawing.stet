@@ -33,12 +33,15 @@ pub fn draw(plan: Plan) -> Drawing {
   routes.report_cut_walls(trails, solid, edit findings)
 
   floors = Floors(plan.page.height, shapes)
-  stamped = placement.place(plan.labels, scale, floors, outlines, route_dots, edit findings)
+
+  // A symbol stands for a spot, while a label only has to be near what it names.
+  marks = plan.symbols + plan.labels
+  stamped = placement.place(marks, scale, floors, outlines, route_dots, edit findings)
 
   // Texture stops short of a doorway too, so two rooms' textures never run into each other.
   var reserved = outlines.spread(touch.wall_margin)
   reserved.add(route_margins)
-  reserved.add(stamped.boxes.spread(touch.stamp_margin))
+  reserved.add(stamped.margins)
   background = rooms.fill(plan.rooms, floors, outlines, reserved, edit findings)
 
   var dots = background.dots

@@ -183,13 +183,13 @@ test "a label keeps its dots at any scale, with no texture in or around it" {
   expect picture_of(drawing.dots) == """
     #####################.
     #...................#.
-    #.........#.#.#.#.#.#.
+    #...........#.#.#.#.#.
     #...................#.
-    #...#.##..#.#.#.#.#.#.
+    #...#.##....#.#.#.#.#.
     #..#...#............#.
-    #.....#...#.#.#.#.#.#.
+    #.....#.....#.#.#.#.#.
     #...................#.
-    #.........#.#.#.#.#.#.
+    #...........#.#.#.#.#.
     #...................#.
     #####################.
     ......................
@@ -216,4 +216,18 @@ test "a label that doesn't fit in its own room is left off whole" {
   expect too_long.problems() == [("label ⠿⠿", :no_clear_space(5, 3))]
   expect on_wall.problems() == [("label ⠿", :point_on_wall)]
   expect drawn(32, 32, "{room}\nlabel 14,14 ⠿").problems() == []
+}
+
+test "a symbol stands clear of its route's end, and has its place before a label" {
+  drawing = drawn(20, 7, "label 15,3 ⠃\nroute a 0,2 5,2\nsymbol desk 9,2")
+  expect drawing.report() == "symbol desk: moved 2 right\nlabel ⠃: moved 4 right\n0 problems\n"
+  expect picture_of(drawing.dots) == """
+    .........#####......
+    ...........#........
+    #######....#......#.
+    #######....#......#.
+    ...........#........
+    ....................
+    ....................
+    """
 }

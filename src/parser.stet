@@ -3,6 +3,7 @@ import ./braille
 import ./grid { max_side }
 import ./plan { Door, Extent, Length, Mark, Page, PageSide, Plan, Point, Room, Route, Source }
 import ./plan { max_coordinate, min_page_side }
+import ./symbols { Symbol }
 import ./textures { Texture }
 
 pub data Mistake { line: Int, message: Text }
@@ -55,6 +56,7 @@ fn Statement.add_to(self, edit parsed: Plan) {
     "room" => parsed.rooms.push(@room(parsed.extent))
     "door" => parsed.doors.push(@door(parsed.extent))
     "route" => parsed.routes.push(@route(parsed.extent))
+    "symbol" => parsed.symbols.push(@symbol(parsed.extent))
     "label" => parsed.labels.push(@label(parsed.extent))
     "page" | "extent" => fail @mistake("a plan has only one {@keyword} line")
     else => fail @mistake("there's no such feature as {@keyword}")
@@ -130,6 +132,13 @@ fn Statement.route(self, extent: Extent) -> Route {
   points = @words[1..].map(word => @point(word, extent))
   if points.size < 2 { fail @mistake("a route needs at least two points") }
   Route { source, points }
+}
+
+fn Statement.symbol(self, extent: Extent) -> Mark {
+  [name, place] = @words else fail @mistake("expected symbol NAME X,Y")
+  symbol =
+    Symbol.from_name(name) else fail @unknown("symbol", name, Symbol.all.map(each => "{each.name}"))
+  Mark { source: @source(name), point: @point(place, extent), stamp: symbol.to_stamp() }
 }
 
 fn Statement.label(self, extent: Extent) -> Mark {

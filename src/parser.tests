@@ -57,6 +57,8 @@ test complaint {
   "label 1,1"                  => "expected label X,Y CELLS"
   "label 1,1 vote"             => "a label has to be written in Unicode braille cells, such as ⠧⠕⠞⠑"
   "label 1,1 \u{2800}"         => "a label needs at least one raised dot"
+  "symbol booth"               => "expected symbol NAME X,Y"
+  "symbol tree 1,1"            => "there's no symbol called tree. Choose from entrance, exit, desk, booth, ballot_box, stairs, elevator, toilet, help"
   "pond 1,1"                   => "there's no such feature as pond"
   "room \u{1B}[2J 0,0 1,0 1,1" => "this line has a control character"
   "room"                       => "a room needs a name, with no comma in it"

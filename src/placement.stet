@@ -22,8 +22,8 @@ fn list_moves() -> List<Dot> {
   all.sorted_by(move => move.x * move.x + move.y * move.y)
 }
 
-// `boxes` has the whole rectangle of each stamp, including its flat dots.
-pub data Stamped { dots: Grid, boxes: Grid, placements: List<Placement> }
+// `margins` has the whole rectangle of each stamp, and the blank dots around it.
+pub data Stamped { dots: Grid, margins: Grid, placements: List<Placement> }
 
 // Earlier marks have the first choice of places.
 pub fn place(
@@ -37,7 +37,7 @@ pub fn place(
   var taken = copy outlines
   taken.add(routes)
 
-  var dots = Grid(taken.width, taken.height), boxes = Grid(taken.width, taken.height)
+  var dots = Grid(taken.width, taken.height), margins = Grid(taken.width, taken.height)
   var placements = List<Placement>()
   for mark in marks {
     middle = scale.snap(mark.point)
@@ -46,8 +46,9 @@ pub fn place(
     } else if find_move(mark.stamp, middle, floors, taken) is some(move) {
       box = box_around(middle.plus(move), mark.stamp)
       mark.stamp.press(Dot { x: box.left, y: box.top }, edit dots)
-      boxes.fill(box)
-      taken.fill(box.widened(touch.word_gap - touch.stamp_margin))
+      spaced = box.widened(touch.word_gap - touch.stamp_margin)
+      taken.fill(spaced)
+      margins.fill(spaced.grown(touch.stamp_margin))
       placements.push(Placement { source: mark.source, box, move })
     } else {
       findings.push(Finding {
@@ -57,7 +58,7 @@ pub fn place(
     }
   }
 
-  Stamped { dots, boxes, placements }
+  Stamped { dots, margins, placements }
 }
 
 // A stamp never moves into another room, where it would name the wrong one.

@@ -25,7 +25,7 @@ pub data Room { source: Source, texture: Texture?, corners: List<Point> }
 pub data Door { source: Source, from: Point, to: Point } where from != to
 pub data Route { source: Source, points: List<Point> }
 
-// A label, whose middle belongs at the point.
+// A symbol or a label, whose middle belongs at the point.
 pub data Mark { source: Source, point: Point, stamp: Stamp }
 
 // Every point in it is within its extent.
@@ -35,6 +35,7 @@ pub data Plan {
   rooms: List<Room> = [],
   doors: List<Door> = [],
   routes: List<Route> = [],
+  symbols: List<Mark> = [],
   labels: List<Mark> = [],
 }
 

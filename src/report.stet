@@ -21,7 +21,7 @@ pub data Finding { source: Source, problem: Problem }
 // Staff write the key that goes with the page from these.
 pub data KeyEntry { room: Source, texture: Texture }
 
-// Where a label is on the page, and how far that is from where the plan put it.
+// Where a symbol or a label is on the page, and how far that is from where the plan put it.
 pub data Placement { source: Source, box: Rect, move: Dot }
 
 fn Problem.describe(self) -> Text {

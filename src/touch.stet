@@ -17,5 +17,5 @@ pub const route_margin = 2
 // A label's margin is wider than the gap between its cells, so nothing reads as part of a cell.
 pub const stamp_margin = 2
 
-// Two labels on one line are as far apart as two words.
+// To a label's left and right, texture and other labels are as far away as the next word would be.
 pub const word_gap = 4
