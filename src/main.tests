@@ -52,3 +52,21 @@ test "draw exits with 0 if it finds no problem" with scenarios {
       == CommandResult { stdout: "room a: dots\n0 problems\n" }
   })
 }
+
+const school: [u8] = embed "../examples/school.plan"
+
+test "the school example has one room that's too small" with scenarios {
+  with_tool(() => {
+    write_file("school.plan", school)
+    expect run_command("draw school.plan -o school.dots").stdout == """
+      room gym: rows
+      room stage: columns
+      room office: dots
+      room lobby: stipple
+      room toilets: diagonal
+      line 12: room cupboard is too small to feel: a fingertip doesn't fit between its walls
+      1 problem
+
+      """
+  })
+}

@@ -22,6 +22,13 @@ printf 'DOTS\000\003\000\002\240\100' > page
 expect_exit 0 "$PROGRAM" emboss page
 printf '#.#\n.#.\n' | diff - out
 
+printf 'page 6 4\nextent 40 20\nroute short 0,10 40,10\n' > plan
+expect_exit 1 "$PROGRAM" draw plan -o page
+expect_text out 'line 3: route short is too small to feel'
+printf 'DOTS\000\006\000\004\000\374\374\000' | cmp - page
+
+expect_exit 3 "$PROGRAM" draw plan -o missing/page
+
 expect_exit 2 "$PROGRAM" emboss missing
 expect_text err 'no such file or folder'
 

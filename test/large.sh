@@ -1,0 +1,34 @@
+#!/bin/sh
+# Draws 10,000 rooms, each with a door, a label and a route, on the largest page that the format
+# allows. That takes about 6 GB of memory.
+set -eu
+
+awk 'BEGIN {
+  print "page 65535 65535"
+  print "extent 4294967295 4294967295"
+  side = 42949672
+  for (row = 0; row < 100; row++) {
+    for (column = 0; column < 100; column++) {
+      x = column * side; y = row * side
+      printf "room r %.0f,%.0f %.0f,%.0f %.0f,%.0f %.0f,%.0f\n", x, y, x + side, y, x + side, y + side, x, y + side
+      printf "door %.0f,%.0f %.0f,%.0f\n", x, y + side / 8, x, y + side * 3 / 8
+      printf "label %.0f,%.0f ⠧⠕⠞⠑\n", x + side / 2, y + side / 2
+    }
+    printf "route r 0,%.0f %.0f,%.0f\n", y + side / 4, x + side / 2, y + side / 4
+  }
+  print "route corner 4294967295,0 4294967295,4294967295"
+}' > plan
+
+# The last route runs down the page's far edge, where it clears the outer wall.
+code=0
+"$PROGRAM" draw plan -o page > report || code=$?
+[ "$code" = 1 ]
+[ "$(grep -c '^room r: ' report)" = 10000 ]
+tail -n 2 report > problems
+diff - problems <<'END'
+line 30103: route corner clears away a wall where there's no door, near column 65534, row 1
+1 problem
+END
+
+[ "$(wc -c < page)" = $((8 + 8192 * 65535)) ]
+[ "$("$PROGRAM" emboss page | tail -c 7)" = '....##' ]
