@@ -15,7 +15,7 @@ type Command =
   | emboss(page: cli.FileOrDash)        // show a page as the simulated embosser raises it
 
 data Output {
-  out: cli.File,  // where to write the page
+  out: cli.FileOrDash,  // where to write the page, or - for standard output
 }
 
 Options is cli.Cli { command as "COMMAND" }
@@ -27,7 +27,7 @@ fn read_input(file: cli.FileOrDash) -> List<u8> {
   io.reader_or_stdin(file.path()).read_all() catch e { fail Failure.bad_input("{e}") }
 }
 
-fn draw(file: cli.FileOrDash, out: cli.File) -> u8 {
+fn draw(file: cli.FileOrDash, out: cli.FileOrDash) -> u8 {
   plan = parser.parse(read_input(file)) catch parser.Mistake(mistake) {
     fail Failure.bad_input("{file.text()}: line {mistake.line}: {mistake.message}")
   }
@@ -39,16 +39,20 @@ fn draw(file: cli.FileOrDash, out: cli.File) -> u8 {
     fail Failure.write_failed("the page wasn't written: {e}")
   }
 
-  io.write_stdout(report.write(drawn.key, drawn.placements, drawn.findings)) catch e {
-    fail Failure.write_failed("the report is incomplete: {e}")
+  // An embosser would take a report that followed the rows as more of the page.
+  text = report.write(drawn.key, drawn.placements, drawn.findings)
+  if out.text() is "-" | "/dev/stdout" | "/dev/fd/1" {
+    io.print_error(text.trim_end())
+  } else {
+    io.write_stdout(text) catch e { fail Failure.write_failed("the report is incomplete: {e}") }
   }
 
   if drawn.findings.is_empty() { 0 } else { 1 }
 }
 
-fn would_overwrite(file: cli.FileOrDash, out: cli.File) -> Bool {
-  path = file.path() else return false
-  io.is_same_file(path, out.path()) catch e { fail Failure.write_failed("{e}") }
+fn would_overwrite(file: cli.FileOrDash, out: cli.FileOrDash) -> Bool {
+  (some(plan), some(page)) = (file.path(), out.path()) else return false
+  io.is_same_file(plan, page) catch e { fail Failure.write_failed("{e}") }
 }
 
 fn emboss(page: cli.FileOrDash) -> u8 {

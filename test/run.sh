@@ -27,6 +27,13 @@ expect_exit 1 "$PROGRAM" draw plan -o page
 expect_text out 'line 3: route short is too small to feel'
 printf 'DOTS\000\006\000\004\000\374\374\000' | cmp - page
 
+# When the page goes to standard output, the report mustn't be mixed into it.
+for name in - /dev/stdout; do
+  expect_exit 1 "$PROGRAM" draw plan -o "$name"
+  cmp out page
+  expect_text err '1 problem'
+done
+
 expect_exit 3 "$PROGRAM" draw plan -o missing/page
 
 expect_exit 2 "$PROGRAM" emboss missing
