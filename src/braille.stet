@@ -20,10 +20,23 @@ pub fn read(words: [Str]) -> List<u8>? {
   cells
 }
 
+spec fn has_dot(cell: u8, number: Int) -> Bool { has_bit(cell, number - 1) }
+
 // Each cell takes two columns, and a blank one parts it from the next. The fourth row is only there
 // if some cell uses it.
 pub fn to_stamp(cells: [u8]) -> Stamp {
   require not cells.is_empty()
+  claim result.width() == 3 * cells.size - 1
+  claim every at in 0..cells.size {
+    every y in 0..result.height {
+      result.is_raised(3 * at, y) == has_dot(cells[at], [1, 2, 3, 7][y])
+        and result.is_raised(3 * at + 1, y) == has_dot(cells[at], [4, 5, 6, 8][y])
+        and (at == 0 or not result.is_raised(3 * at - 1, y))
+    }
+  }
+
+  claim result.height
+    == if any cell in cells { has_dot(cell, 7) or has_dot(cell, 8) } { 4 } else { 3 }
 
   Stamp {
     columns: List.filled_by(3 * cells.size - 1, x => column(cells[x / 3], x % 3)),

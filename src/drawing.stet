@@ -44,11 +44,30 @@ pub fn draw(plan: Plan) -> Drawing {
   reserved.add(stamped.margins)
   background = rooms.fill(plan.rooms, floors, outlines, reserved, edit findings)
 
-  var dots = background.dots
-  dots.add(standing)
-  dots.subtract(route_margins)
-  dots.add(route_dots)
-  dots.add(stamped.dots)
+  dots = overlay(background.dots, standing, route_margins, route_dots, stamped.dots)
   findings.sort_by_int(finding => finding.source.line)
   Drawing { dots, key: background.key, placements: stamped.placements, findings }
+}
+
+// Puts the layers together. Routes and stamps lose no dots, and nothing else is in a route's
+// margin.
+fn overlay(take texture: Grid, standing: Grid, margins: Grid, lines: Grid, stamps: Grid) -> Grid {
+  require texture.matches(standing),
+    texture.matches(margins),
+    texture.matches(lines),
+    texture.matches(stamps)
+  claim result.matches(lines)
+  claim every y in 0..lines.height {
+    every x in 0..lines.width {
+      is_foreground = lines.is_raised(x, y) or stamps.is_raised(x, y)
+      is_background = (old texture).is_raised(x, y) or standing.is_raised(x, y)
+      result.is_raised(x, y) == (is_foreground or (is_background and not margins.is_raised(x, y)))
+    }
+  }
+
+  texture.add(standing)
+  texture.subtract(margins)
+  texture.add(lines)
+  texture.add(stamps)
+  texture
 }

@@ -18,6 +18,13 @@ pub fn Scale.snap(self, point: Point) -> Dot {
   Dot { x: nearest(point.x * @steps, @units), y: nearest(point.y * @steps, @units) }
 }
 
+// No point of a plan is cut off, and there's a spare dot to its right and below it.
+pub proof fn points_land_on_the_page(page: Page, extent: Extent, point: Point) {
+  require extent.contains(point)
+  claim 0 <= Scale.to_fit(page, extent).snap(point).x <= page.width - 2
+  claim 0 <= Scale.to_fit(page, extent).snap(point).y <= page.height - 2
+}
+
 // Divides, and rounds a half up.
 pub fn nearest(dividend: Int, divisor: Int) -> Int {
   require divisor > 0
@@ -28,9 +35,18 @@ pub fn nearest(dividend: Int, divisor: Int) -> Int {
 // Returns how many moves a chess king needs from one dot to the other.
 pub fn distance(a: Dot, b: Dot) -> Int { max((a.x - b.x).abs(), (a.y - b.y).abs()) }
 
+spec fn is_unbroken(path: [Dot]) -> Bool {
+  every at in 1..path.size {
+    -1 <= path[at].x - path[at - 1].x <= 1 and -1 <= path[at].y - path[at - 1].y <= 1
+  }
+}
+
 // Returns the dots of the straight lines from each corner to the next, in order.
 pub fn trace_path(corners: [Dot]) -> List<Dot> {
   require not corners.is_empty()
+  claim result.first() == corners.first() and result.last() == corners.last()
+  claim every corner in corners { result.has(corner) }
+  claim is_unbroken(result)
 
   var path: List<Dot> = [corners[0]]
   for at in 1..corners.size { extend_path(edit path, corners[at]) }
@@ -39,10 +55,21 @@ pub fn trace_path(corners: [Dot]) -> List<Dot> {
 
 fn extend_path(edit path: List<Dot>, to: Dot) {
   require not path.is_empty()
+  claim path.starts_with(old path) and path.last() == to
+  claim if is_unbroken(old path) { is_unbroken(path) }
 
   from = path[path.size - 1]
   steps = distance(from, to)
   for step in 1..steps + 1 {
+    invariant if is_unbroken(old path) { is_unbroken(path) }
+    invariant path.size > 0
+      and if steps > 0 {
+        path[path.size - 1].x == between(from.x, to.x, step - 1, steps)
+          and path[path.size - 1].y == between(from.y, to.y, step - 1, steps)
+      }
+
+    proof moves_one_dot_at_most(from.x, to.x, step, steps)
+    proof moves_one_dot_at_most(from.y, to.y, step, steps)
     path.push(Dot { x: between(from.x, to.x, step, steps), y: between(from.y, to.y, step, steps) })
   }
 }
@@ -52,4 +79,9 @@ fn between(from: Int, to: Int, step: Int, steps: Int) -> Int {
   require steps > 0
 
   from + nearest((to - from) * step, steps)
+}
+
+proof fn moves_one_dot_at_most(from: Int, to: Int, step: Int, steps: Int) {
+  require steps > 0, -steps <= to - from <= steps, 1 <= step <= steps
+  claim -1 <= between(from, to, step, steps) - between(from, to, step - 1, steps) <= 1
 }

@@ -48,6 +48,12 @@ pub fn Grid.is_raised(self, x: Int, y: Int) -> Bool {
 
 pub fn Grid.raise(edit self, dot: Dot) {
   require 0 <= dot.x < @width, 0 <= dot.y < @height
+  claim @matches(old self)
+  claim every y in 0..@height {
+    every x in 0..@width {
+      @is_raised(x, y) == ((old self).is_raised(x, y) or Dot { x, y } == dot)
+    }
+  }
 
   @words[dot.y * words_per_row(@width) + dot.x / 64] |= u64(1) << (63 - dot.x % 64)
 }
@@ -113,6 +119,12 @@ pub fn Grid.matches(self, other: Grid) -> Bool { @width == other.width and @heig
 // Raises each dot that's raised in `other`.
 pub fn Grid.add(edit self, other: Grid) {
   require @matches(other)
+  claim @matches(old self)
+  claim every y in 0..@height {
+    every x in 0..@width {
+      @is_raised(x, y) == ((old self).is_raised(x, y) or other.is_raised(x, y))
+    }
+  }
 
   add_words(edit @words, other.words)
 }
@@ -120,6 +132,12 @@ pub fn Grid.add(edit self, other: Grid) {
 // Flattens each dot that's raised in `other`.
 pub fn Grid.subtract(edit self, other: Grid) {
   require @matches(other)
+  claim @matches(old self)
+  claim every y in 0..@height {
+    every x in 0..@width {
+      @is_raised(x, y) == ((old self).is_raised(x, y) and not other.is_raised(x, y))
+    }
+  }
 
   subtract_words(edit @words, other.words)
 }

@@ -1,5 +1,5 @@
 // A small figure whose size is in dots, whatever the plan's scale.
-import ./grid { Dot, Grid }
+import ./grid { Dot, Grid, Rect }
 
 // Each column has its top dot in the lowest bit.
 pub data Stamp { columns: List<u8>, height: Height }
@@ -13,10 +13,44 @@ pub fn Stamp.is_raised(self, x: Int, y: Int) -> Bool {
   (@columns[x] >> y) & 1 == 1
 }
 
+spec fn Stamp.covers(self, x: Int, y: Int) -> Bool {
+  0 <= x < @columns.size and 0 <= y < @height and @is_raised(x, y)
+}
+
 pub fn Stamp.press(self, corner: Dot, edit dots: Grid) {
+  require dots.contains(Rect.at(corner, @width(), @height))
+  claim dots.matches(old dots)
+  claim every y in 0..dots.height {
+    every x in 0..dots.width {
+      dots.is_raised(x, y) == ((old dots).is_raised(x, y) or @covers(x - corner.x, y - corner.y))
+    }
+  }
+
   for x in 0..@width() {
+    invariant dots.matches(old dots) and @is_pressed_up_to(x, 0, corner, old dots, dots)
+
     for y in 0..@height {
+      invariant dots.matches(old dots) and @is_pressed_up_to(x, y, corner, old dots, dots)
+
       if @is_raised(x, y) { dots.raise(Dot { x: corner.x + x, y: corner.y + y }) }
+    }
+  }
+}
+
+// Whether `after` is `before` with the stamp's dots added, as far as this row of this column.
+spec fn Stamp.is_pressed_up_to(
+  self,
+  column: Int,
+  row: Int,
+  corner: Dot,
+  before: Grid,
+  after: Grid,
+) -> Bool {
+  before.matches(after) and every y in 0..after.height {
+    every x in 0..after.width {
+      is_done = x - corner.x < column or (x - corner.x == column and y - corner.y < row)
+      after.is_raised(x, y)
+        == (before.is_raised(x, y) or (is_done and @covers(x - corner.x, y - corner.y)))
     }
   }
 }
