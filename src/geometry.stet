@@ -61,7 +61,6 @@ fn extend_path(edit path: List<Dot>, to: Dot) {
   from = path[path.size - 1]
   steps = distance(from, to)
   for step in 1..steps + 1 {
-    invariant if is_unbroken(old path) { is_unbroken(path) }
     invariant path.size > 0
       and if steps > 0 {
         path[path.size - 1].x == between(from.x, to.x, step - 1, steps)

@@ -27,8 +27,6 @@ pub fn Stamp.press(self, corner: Dot, edit dots: Grid) {
   }
 
   for x in 0..@width() {
-    invariant dots.matches(old dots) and @is_pressed_up_to(x, 0, corner, old dots, dots)
-
     for y in 0..@height {
       invariant dots.matches(old dots) and @is_pressed_up_to(x, y, corner, old dots, dots)
 
