@@ -34,6 +34,13 @@ test "a room is too small if it has no floor of five dots by five" {
   expect problems.has(("room a", :small_room)) == (min(width, height) < 6)
 }
 
+test "a narrow arm of a large room is reported, and a sharp corner isn't" {
+  expect drawn(32, 32, "room a 0,0 30,0 30,3 10,3 10,10 0,10").problems()
+    == [("room a", :narrow_part(40))]
+  expect drawn(32, 32, "room a 0,0 30,0 30,6 10,6 10,10 0,10").problems() == []
+  expect drawn(32, 32, "room a 0,0 30,0 0,30").problems() == []
+}
+
 test "a room that's covered by others is reported" {
   problems = drawn(30, 30, "room a {box(0, 0, 20, 20)}\nroom b {box(0, 0, 20, 18)}").problems()
   expect problems == [("room a", :small_room)]
@@ -119,7 +126,9 @@ test "a door in a slanted wall leaves a gap" (across: Slant, down: Slant, x: Shi
   // Nothing is left of the wall around the middle of the door.
   middle = grid.Dot { x: (x + across * 2 + 5) / 10, y: (y + down * 2 + 5) / 10 }
   expect drawing.dots.is_blank(grid.Rect.at(middle, 1, 1).grown(1))
-  expect drawing.findings == []
+
+  // The sharpest of these triangles have a tip that's too narrow to feel.
+  expect drawing.problems() is [] | [("room a", :narrow_part(_))]
 }
 
 test "a route clears its margin of texture, and widens the door that it goes through" {

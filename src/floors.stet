@@ -93,6 +93,13 @@ pub fn Floors.rooms_with(self, dots: Grid) -> List<Bool> {
   found
 }
 
+// Returns, for each room, how many of these dots are on its floor.
+pub fn Floors.count_by_room(self, dots: Grid) -> List<Int> {
+  var counts = List.filled(@room_count, 0)
+  @each_strip((room, strip) => counts[room] += dots.count(strip))
+  counts
+}
+
 // Returns each pair of rooms that have dots at most `reach` columns and rows apart. The earlier
 // room of a pair is first, and the pairs are in order.
 pub fn Floors.touching(self, reach: Size) -> List<(Int, Int)> {

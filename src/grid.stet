@@ -59,7 +59,7 @@ pub fn Grid.raise(edit self, dot: Dot) {
 }
 
 // Raises the dots of `rect` that are set in `pattern`, which repeats every 64 dots from the page's
-// left edge. Like the two functions below, it ignores the part of `rect` that's off the page.
+// left edge. Like the three functions below, it ignores the part of `rect` that's off the page.
 pub fn Grid.fill(edit self, rect: Rect, pattern: u64 = all_dots) {
   each_word(@width, @height, rect, (at, mask) => @words[at] |= mask & pattern)
 }
@@ -72,6 +72,12 @@ pub fn Grid.is_blank(self, rect: Rect) -> Bool {
   var found = u64(0)
   each_word(@width, @height, rect, (at, mask) => found |= @words[at] & mask)
   found == 0
+}
+
+pub fn Grid.count(self, rect: Rect) -> Int {
+  var total = 0
+  each_word(@width, @height, rect, (at, mask) => total += (@words[at] & mask).count_ones())
+  total
 }
 
 // Calls visit with the index of each word that `rect` reaches, and the bits that it covers there.

@@ -30,7 +30,10 @@ test "a grid agrees with a plain set of dots" (width: Width, steps: Steps) {
         dots.clear(area.rect())
         model.retain(((x, y)) => not area.covers(x, y))
       }
-      :look(area) => expect dots.is_blank(area.rect()) != model.any(((x, y)) => area.covers(x, y))
+      :look(area) => {
+        raised = model.count(((x, y)) => area.covers(x, y))
+        expect dots.count(area.rect()) == raised and dots.is_blank(area.rect()) == (raised == 0)
+      }
     }
   }
 

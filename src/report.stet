@@ -6,6 +6,7 @@ import ./touch
 
 pub type Problem =
   | small_room
+  | narrow_part(dots: Int)
   | no_space_for_texture
   | same_texture(other: Source, texture: Texture)
   | narrow_door
@@ -27,6 +28,8 @@ pub data Placement { source: Source, box: Rect, move: Dot }
 fn Problem.describe(self) -> Text {
   match self {
     :small_room => "is too small to feel: a fingertip doesn't fit between its walls"
+    :narrow_part(dots) =>
+      "is partly too narrow to feel: a fingertip can't reach {dots} dots of its floor"
     :no_space_for_texture => "has too little open floor to feel a texture, so it's left blank"
     :same_texture(other, texture) =>
       "touches {other.title} (line {other.line}), and both have the texture {texture.name}"

@@ -18,15 +18,14 @@ pub fn fill(
   edit findings: List<Finding>,
 ) -> Background {
   chosen = choose_textures(rooms, floors, edit findings)
-  is_large_enough = floors.rooms_with(fingertip_spots(outlines))
+  is_large_enough = check_sizes(rooms, floors, outlines, edit findings)
   open_spots = fingertip_spots(reserved)
   has_open_floor = floors.rooms_with(open_spots)
 
   var key = List<KeyEntry>()
   for at, room in rooms {
-    if not is_large_enough[at] {
-      findings.push(Finding { source: room.source, problem: :small_room })
-    } else if has_open_floor[at] or chosen[at] == :smooth {
+    if not is_large_enough[at] { continue }
+    if has_open_floor[at] or chosen[at] == :smooth {
       key.push(KeyEntry { room: room.source, texture: chosen[at] })
     } else {
       findings.push(Finding { source: room.source, problem: :no_space_for_texture })
@@ -37,8 +36,33 @@ pub fn fill(
   floors.each_strip((room, strip) => dots.fill(strip, chosen[room].pattern(strip.top)))
 
   // A sliver of texture feels like stray braille, so it's only kept where a whole fingertip fits.
-  dots.subtract(open_spots.spread(touch.fingertip_reach).inverted())
+  dots.subtract(out_of_reach(open_spots))
   Background { dots, key }
+}
+
+// A sharp corner hides a few dots from a finger, so it takes a fingertip's worth to be reported.
+const min_narrow_part = touch.fingertip * touch.fingertip
+
+// Returns, for each room, whether a fingertip fits anywhere between its walls.
+fn check_sizes(
+  rooms: [Room],
+  floors: Floors,
+  outlines: Grid,
+  edit findings: List<Finding>,
+) -> List<Bool> {
+  spots = fingertip_spots(outlines)
+  is_large_enough = floors.rooms_with(spots)
+  var narrow = out_of_reach(spots)
+  narrow.subtract(outlines)
+  for at, dots in floors.count_by_room(narrow) {
+    if not is_large_enough[at] {
+      findings.push(Finding { source: rooms[at].source, problem: :small_room })
+    } else if dots >= min_narrow_part {
+      findings.push(Finding { source: rooms[at].source, problem: :narrow_part(dots) })
+    }
+  }
+
+  is_large_enough
 }
 
 // Rooms touch if one fingertip can be on both of their floors.
@@ -57,3 +81,6 @@ fn choose_textures(rooms: [Room], floors: Floors, edit findings: List<Finding>) 
 
 // Returns the dots on which a fingertip can rest without touching any of these.
 fn fingertip_spots(obstacles: Grid) -> Grid { obstacles.spread(touch.fingertip_reach).inverted() }
+
+// Returns the dots that a fingertip doesn't cover from any of these spots.
+fn out_of_reach(spots: Grid) -> Grid { spots.spread(touch.fingertip_reach).inverted() }
