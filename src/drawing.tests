@@ -164,6 +164,134 @@ test "a route that takes a wall away is reported, unless that only widens its do
     == [("door at 15,20", :narrow_door), ("route in", :cuts_wall(grid.Dot { x: 20, y: 22 }))]
 }
 
+test "a door opens both faces of a thick wall" {
+  drawing = draw(parser.parse("""
+    page 24 13
+    extent 550 275
+    room hall smooth 0,0 250,0 250,275 0,275
+    room lobby stipple 270,0 550,0 550,275 270,275
+    door 250,75 250,200
+    """))
+  expect drawing.report() == "room hall: smooth\nroom lobby: stipple\n0 problems\n"
+  expect picture_of(drawing.dots) == """
+    #######################.
+    #.........##..........#.
+    #.........##..#.#.#.#.#.
+    #.........##..........#.
+    #.............#.#.#.#.#.
+    #.....................#.
+    #.............#.#.#.#.#.
+    #.....................#.
+    #.........##..#.#.#.#.#.
+    #.........##..........#.
+    #.........##..........#.
+    #######################.
+    ........................
+    """
+}
+
+test "a door opens a 20 cm wall at 25 cm to a dot, wherever the wall falls on the grid" {
+  x = each(600..625)
+  drawing = draw(parser.parse("""
+    page 50 22
+    extent 1200 500
+    room hall {box(0, 0, x, 500)}
+    room lobby {box(x + 20, 0, 1200, 500)}
+    door {x},175 {x},325
+    """))
+  expect drawing.findings == []
+  expect drawing.dots.is_blank(grid.Rect { left: 24, top: 8, right: 27, bottom: 13 })
+}
+
+test "a route widens both faces of a thick wall" {
+  drawing = draw(parser.parse("""
+    page 26 24
+    extent 24 22
+    room hall smooth 0,0 24,0 24,10 0,10
+    room lobby stipple 0,12 24,12 24,22 0,22
+    door 13,12 16,12
+    route in 14,18 14,4
+    """))
+  expect drawing.report() == "room hall: smooth\nroom lobby: stipple\n0 problems\n"
+  expect picture_of(drawing.dots) == """
+    #########################.
+    #.......................#.
+    #.......................#.
+    #.......................#.
+    #.............##........#.
+    #.............##........#.
+    #.............##........#.
+    #.............##........#.
+    #.............##........#.
+    #.............##........#.
+    ############..##..#######.
+    ..............##..........
+    ############..##..#######.
+    #.............##........#.
+    #.#.#.#.#.#...##..#.#.#.#.
+    #.............##........#.
+    #.#.#.#.#.#...##..#.#.#.#.
+    #.............##........#.
+    #.#.#.#.#.#...##..#.#.#.#.
+    #.............##........#.
+    #.#.#.#.#.#.......#.#.#.#.
+    #.......................#.
+    #########################.
+    ..........................
+    """
+}
+
+test "a door in a wall that's too thick is blocked, until the other face has one too" {
+  plan = "room hall smooth {box(0, 0, 10, 11)}\nroom lobby stipple {box(13, 0, 23, 11)}"
+  expect drawn(25, 13, "{plan}\ndoor 10,3 10,8").report() == """
+    room hall: smooth
+    room lobby: stipple
+    line 5: door at 10,3 is blocked: a wall stands right behind it
+    1 problem
+
+    """
+  expect drawn(25, 13, "{plan}\ndoor 10,3 10,8\ndoor 13,3 13,8").report()
+    == "room hall: smooth\nroom lobby: stipple\n0 problems\n"
+}
+
+test "a door doesn't open a wall across a room's floor, and is blocked by it" {
+  drawing = draw(parser.parse("""
+    page 28 18
+    extent 26 16
+    room hall stipple 0,0 26,0 26,16 0,16
+    room store smooth 2,2 12,2 12,14 2,14
+    door 2,5 2,10
+    """))
+  expect drawing.report() == """
+    room hall: stipple
+    room store: smooth
+    line 3: room hall is partly too narrow to feel: a fingertip can't reach 37 dots of its floor
+    line 5: door at 2,5 is blocked: a wall stands right behind it
+    2 problems
+
+    """
+  expect picture_of(drawing.dots) == """
+    ###########################.
+    #.........................#.
+    #.###########.#.#.#.#.#.#.#.
+    #.#.........#.............#.
+    #.#.........#.#.#.#.#.#.#.#.
+    #.#.........#.............#.
+    #...........#.#.#.#.#.#.#.#.
+    #...........#.............#.
+    #...........#.#.#.#.#.#.#.#.
+    #...........#.............#.
+    #.#.........#.#.#.#.#.#.#.#.
+    #.#.........#.............#.
+    #.#.........#.#.#.#.#.#.#.#.
+    #.#.........#.............#.
+    #.###########.#.#.#.#.#.#.#.
+    #.........................#.
+    ###########################.
+    ............................
+    """
+}
+
 test "routes that a finger could confuse are reported, and ordinary turns aren't" {
   expect drawn(32, 32, "route a 0,0 20,0 20,20 0,20 15,5").problems() == []
   expect drawn(32, 32, "route a 0,0 20,0\nroute b 0,4 20,4").problems() == []
