@@ -14,6 +14,7 @@ SPEC.md is a brief, so these were decided without the office. Each is worth tryi
 4. There's no texture in the blank margin beside a route.
 5. Whatever is too small to feel, or was left off the page, is in the report.
 6. The embosser raises exactly the dots that were drawn.
+7. A level or upright door never opens a wall on the far side of a room's floor.
 
 ## Other rules
 - Where rooms overlap, the smaller has the floor, or the later of two that are the same size. All their walls are drawn.
@@ -21,8 +22,11 @@ SPEC.md is a brief, so these were decided without the office. Each is worth tryi
 - The search for textures isn't exhaustive. In a very crowded plan it may report a conflict that another choice would avoid. The same plan always gives the same page.
 - Texture stays one dot from a wall or a doorway, two from a route, two above and below a label or symbol, and four to its left and right. It's only laid where a whole fingertip fits. A room that's left with none is reported and isn't in the key, unless it's `smooth`.
 - A room is too small if a fingertip fits nowhere between its walls. It's partly too narrow if 25 or more dots of its floor are out of a fingertip's reach. A smaller niche, or an arm whose walls merge into one line, isn't reported.
-- A door is too small if its opening is under two dots and no route goes through it. A slanted door clears any wall within two dots of its line.
-- A route's margin clears walls too. That widens the door it goes through, and anywhere else it's reported.
+- A door is too small if its opening is under two dots and no route goes through it.
+- A door is level or upright only if it's exactly so in the plan's units.
+- A wall runs on away from a door if it's at 45 degrees or more to it, and is more than a jog of one dot. It keeps the dot where it meets the wall's other face, but not one on the door's own line.
+- A floor between two walls stops a door even if it's a sliver with no dot of its own. A room whose walls merge into one line has no floor.
+- A route's margin clears walls too. That widens each face of the door it goes through, and anywhere else it's reported.
 - A route is too small if it stays within four dots of its start. It's also reported if it crosses, joins or comes within the margin of another route, or of itself other than at a turn. Each of a route's problems is reported once, at the first place.
 - A symbol or label needs two blank dots between it and any wall or route. It may move up to eight dots each way, but never into another room. If there's no such place, or its point falls on a wall, it's left off and reported. Symbols are placed before labels, and each in the plan's order.
 - Any run of spaces in a label is one blank cell. For more, write U+2800.

@@ -29,7 +29,8 @@ pub fn draw(plan: Plan) -> Drawing {
   route_margins = route_dots.spread(touch.route_margin)
 
   doorways = plan.doors.map(door => Doorway(door, scale))
-  Walls { standing, solid } = walls.open_doors(outlines, doorways, route_dots, edit findings)
+  Walls { standing, solid } =
+    walls.open_doors(shapes, outlines, doorways, route_dots, edit findings)
   routes.report_cut_walls(trails, solid, edit findings)
 
   floors = Floors(plan.page.height, shapes)

@@ -17,6 +17,28 @@ pub fn Rect.at(corner: Dot, width: Int, height: Int) -> Rect {
   Rect { left: corner.x, top: corner.y, right: corner.x + width, bottom: corner.y + height }
 }
 
+// Returns the smallest one that has all these dots.
+pub fn Rect.around(dots: [Dot]) -> Rect {
+  require not dots.is_empty()
+
+  var rect = Rect.at(dots[0], 1, 1)
+  for dot in dots {
+    rect = Rect {
+      left: min(rect.left, dot.x),
+      top: min(rect.top, dot.y),
+      right: max(rect.right, dot.x + 1),
+      bottom: max(rect.bottom, dot.y + 1),
+    }
+  }
+
+  rect
+}
+
+pub fn Rect.overlaps(self, other: Rect) -> Bool {
+  max(@left, other.left) < min(@right, other.right)
+    and max(@top, other.top) < min(@bottom, other.bottom)
+}
+
 pub fn Rect.grown(self, by: Int) -> Rect {
   Rect { left: @left - by, top: @top - by, right: @right + by, bottom: @bottom + by }
 }

@@ -1,4 +1,5 @@
 // The rooms' walls, and the doors in them.
+import ./faces
 import ./geometry { Scale, nearest, trace_path }
 import ./grid { Dot, Grid, Rect }
 import ./plan { Door, Page, Source }
@@ -38,15 +39,19 @@ pub fn Doorway.new(door: Door, scale: Scale) -> Doorway {
 // A slanted wall and its door are rounded from different ends, so their dots can be this far apart.
 const slant_tolerance = 2
 
+// Returns the dots from step `first` up to `end`, and up to `depth` to either side of `middle`.
+fn Doorway.strip(self, first: Int, end: Int, depth: Int, middle: Int = 0) -> Rect {
+  if @is_across {
+    Rect.at(@start.plus(Dot { x: first, y: middle - depth }), end - first, 2 * depth + 1)
+  } else {
+    Rect.at(@start.plus(Dot { x: middle - depth, y: first }), 2 * depth + 1, end - first)
+  }
+}
+
 // Returns the dots where the door's wall may be, so many steps from the first post.
 fn Doorway.section(self, step: Int) -> Rect {
   tolerance = if @rise == 0 { 0 } else { slant_tolerance }
-  aside = nearest(step * @rise, @run) - tolerance
-  if @is_across {
-    Rect.at(Dot { x: @start.x + step, y: @start.y + aside }, 1, 2 * tolerance + 1)
-  } else {
-    Rect.at(Dot { x: @start.x + aside, y: @start.y + step }, 2 * tolerance + 1, 1)
-  }
+  @strip(step, step + 1, tolerance, middle: nearest(step * @rise, @run))
 }
 
 // Returns how many of the sections from `first` up to `end` have any of these dots.
@@ -54,6 +59,51 @@ fn Doorway.count_sections(self, first: Int, end: Int, dots: Grid) -> Int {
   var count = 0
   for step in first..end { count += Int(not dots.is_blank(@section(step))) }
   count
+}
+
+// A door with no dot between its posts is only a place for a route to go through, so it's judged
+// at the posts.
+fn Doorway.is_along(self, outlines: Grid) -> Bool {
+  if @steps < 2 { return @count_sections(0, @steps + 1, outlines) > 0 }
+  @count_sections(1, @steps, outlines) == @steps - 1
+}
+
+// Returns a dot as the door sees it, with x in steps from the first post and y straight behind.
+fn Doorway.view(self, dot: Dot) -> Dot {
+  (x, y) = (dot.x - @start.x, dot.y - @start.y)
+  if @is_across { Dot { x, y } } else { Dot { x: y, y: x } }
+}
+
+// The reverse of `view`.
+fn Doorway.spot(self, dot: Dot) -> Rect { @strip(dot.x, dot.x + 1, 0, middle: dot.y) }
+
+// Returns the dots of the wall's other faces, as the door sees them, from step `first` up to `end`.
+// `bounds` has the rectangle around each shape.
+fn Doorway.other_faces(
+  self,
+  first: Int,
+  end: Int,
+  outlines: Grid,
+  shapes: [List<Dot>],
+  bounds: [Rect],
+) -> List<Dot> {
+  if @rise != 0 or not @is_along(outlines) { return [] }
+
+  var behind = List<Dot>()
+  for x in first..end {
+    for y in -faces.max_depth..=faces.max_depth {
+      if y != 0 and not outlines.is_blank(@spot(Dot { x, y })) { behind.push(Dot { x, y }) }
+    }
+  }
+
+  if behind.is_empty() { return [] }
+  area = @strip(first, end, faces.max_depth)
+  var nearby = List<List<Dot>>()
+  for at, box in bounds {
+    if box.overlaps(area) { nearby.push(shapes[at].map(corner => @view(corner))) }
+  }
+
+  faces.select(behind, nearby)
 }
 
 // How many dots a route's margin can take from a post on, if it goes through at 45 degrees.
@@ -64,17 +114,27 @@ const max_widening = 2 * touch.route_margin + touch.route_width
 pub data Walls { standing: Grid, solid: Grid }
 
 pub fn open_doors(
+  shapes: [List<Dot>],
   outlines: Grid,
   doorways: [Doorway],
   routes: Grid,
   edit findings: List<Finding>,
 ) -> Walls {
+  bounds = shapes.map(corners => Rect.around(corners))
   var standing = outlines, solid = outlines
   for doorway in doorways {
     has_route = doorway.count_sections(0, doorway.steps + 1, routes) > 0
     widening = if has_route { max_widening } else { 0 }
     for step in 1..doorway.steps { standing.clear(doorway.section(step)) }
     for step in 1 - widening..doorway.steps + widening { solid.clear(doorway.section(step)) }
+
+    // Such a route has gone a dot further aside for each dot that a face is behind the door.
+    reach = if has_route { max_widening + faces.max_depth } else { 0 }
+    for dot in doorway.other_faces(1 - reach, doorway.steps + reach, outlines, shapes, bounds) {
+      outside = max(1 - dot.x, dot.x + 1 - doorway.steps)
+      if outside <= 0 { standing.clear(doorway.spot(dot)) }
+      if outside <= max_widening + dot.y.abs() { solid.clear(doorway.spot(dot)) }
+    }
 
     opening = doorway.steps - 1
     if doorway.count_sections(1, doorway.steps, outlines) < opening {
