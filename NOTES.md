@@ -14,7 +14,8 @@ SPEC.md is a brief, so these were decided without the office. Each is worth tryi
 4. There's no texture in the blank margin beside a route.
 5. Whatever is too small to feel, or was left off the page, is in the report.
 6. The embosser raises exactly the dots that were drawn.
-7. A level or upright door never opens a wall on the far side of a room's floor.
+7. Every door in my plan can be felt as a way through, or the report names it.
+8. A level or upright door never opens a wall on the far side of a room's floor.
 
 ## Other rules
 - Where rooms overlap, the smaller has the floor, or the later of two that are the same size. All their walls are drawn.
@@ -23,6 +24,7 @@ SPEC.md is a brief, so these were decided without the office. Each is worth tryi
 - Texture stays one dot from a wall or a doorway, two from a route, two above and below a label or symbol, and four to its left and right. It's only laid where a whole fingertip fits. A room that's left with none is reported and isn't in the key, unless it's `smooth`.
 - A room is too small if a fingertip fits nowhere between its walls. It's partly too narrow if 25 or more dots of its floor are out of a fingertip's reach. A smaller niche, or an arm whose walls merge into one line, isn't reported.
 - A door is too small if its opening is under two dots and no route goes through it.
+- A door is judged for being blocked before routes clear their margins, and not if it's reported as too small or off its wall. A slanted one is measured from its own line, along the rows or columns that cross it. One that has a route, but no dot between its posts, is judged at the posts, and a wall that's widened for a route through another door doesn't block it.
 - A door is level or upright only if it's exactly so in the plan's units.
 - A wall runs on away from a door if it's at 45 degrees or more to it, and is more than a jog of one dot. It keeps the dot where it meets the wall's other face, but not one on the door's own line.
 - A floor between two walls stops a door even if it's a sliver with no dot of its own. A room whose walls merge into one line has no floor.

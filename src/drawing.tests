@@ -254,6 +254,28 @@ test "a door in a wall that's too thick is blocked, until the other face has one
     == "room hall: smooth\nroom lobby: stipple\n0 problems\n"
 }
 
+test "a door is judged before a route clears the wall behind it, however narrow it is" {
+  (gap, width) = (each(3, 4, 5), each(1, 2, 5))
+  door = "door 10,9 10,{9 + width}"
+  plan = "room a smooth {box(0, 0, 10, 20)}\nroom b rows {box(10 + gap, 0, 30, 20)}\n{door}"
+  route = "route in 4,9 22,9"
+  problems = drawn(32, 32, "{plan}\n{route}").problems()
+  expect problems.has(("door at 10,9", :blocked_door)) == (gap <= 4)
+  expect problems.last() is some(("route in", :cuts_wall(_)))
+
+  second = "door {10 + gap},9 {10 + gap},{9 + width}"
+  expect drawn(32, 32, "{plan}\n{second}\n{route}").problems() == []
+}
+
+test "a door that's too small or off its wall isn't also called blocked" {
+  rooms = "room a smooth {box(0, 0, 10, 20)}\nroom b rows {box(13, 0, 30, 20)}"
+  expect drawn(32, 32, "{rooms}\ndoor 10,3 10,5").problems() == [("door at 10,3", :narrow_door)]
+
+  between = drawn(32, 32, "{rooms}\ndoor 11,3 11,8")
+  expect between.problems() == [("door at 11,3", :door_off_wall)]
+  expect between.dots == drawn(32, 32, rooms).dots
+}
+
 test "a door doesn't open a wall across a room's floor, and is blocked by it" {
   drawing = draw(parser.parse("""
     page 28 18

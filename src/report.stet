@@ -11,6 +11,7 @@ pub type Problem =
   | same_texture(other: Source, texture: Texture)
   | narrow_door
   | door_off_wall
+  | blocked_door
   | short_route
   | crowded_route(Dot)
   | cuts_wall(Dot)
@@ -35,6 +36,7 @@ fn Problem.describe(self) -> Text {
       "touches {other.title} (line {other.line}), and both have the texture {texture.name}"
     :narrow_door => "is too small to feel: its opening is under {touch.min_opening} dots"
     :door_off_wall => "doesn't lie along a wall"
+    :blocked_door => "is blocked: a wall stands right behind it"
     :short_route => "is too small to feel: it fits under one fingertip"
     :crowded_route(dot) => "is too close to itself or another route to follow, {near(dot)}"
     :cuts_wall(dot) => "clears away a wall where there's no door, {near(dot)}"

@@ -10,6 +10,9 @@ pub const wall_margin = 1
 // A gap of one dot in a wall feels like a fault of the embosser, and not like a door.
 pub const min_opening = 2
 
+// A fingertip that's in a doorway also meets a wall that's this far ahead of it or behind it.
+pub const door_clearance = fingertip - 1
+
 // A route is bolder than a wall, so a finger can tell them apart, and has blank dots on each side.
 pub const route_width = 2
 pub const route_margin = 2

@@ -3,7 +3,7 @@ import ./faces
 import ./geometry { Scale, nearest, trace_path }
 import ./grid { Dot, Grid, Rect }
 import ./plan { Door, Page, Source }
-import ./report { Finding }
+import ./report { Finding, Problem }
 import ./touch
 
 pub fn draw_outlines(page: Page, shapes: [List<Dot>]) -> Grid {
@@ -48,10 +48,14 @@ fn Doorway.strip(self, first: Int, end: Int, depth: Int, middle: Int = 0) -> Rec
   }
 }
 
+// Returns the row or column that crosses the door at this step, up to `depth` from its line.
+fn Doorway.crossing(self, step: Int, depth: Int) -> Rect {
+  @strip(step, step + 1, depth, middle: nearest(step * @rise, @run))
+}
+
 // Returns the dots where the door's wall may be, so many steps from the first post.
 fn Doorway.section(self, step: Int) -> Rect {
-  tolerance = if @rise == 0 { 0 } else { slant_tolerance }
-  @strip(step, step + 1, tolerance, middle: nearest(step * @rise, @run))
+  @crossing(step, if @rise == 0 { 0 } else { slant_tolerance })
 }
 
 // Returns how many of the sections from `first` up to `end` have any of these dots.
@@ -60,6 +64,8 @@ fn Doorway.count_sections(self, first: Int, end: Int, dots: Grid) -> Int {
   for step in first..end { count += Int(not dots.is_blank(@section(step))) }
   count
 }
+
+fn Doorway.has_route(self, routes: Grid) -> Bool { @count_sections(0, @steps + 1, routes) > 0 }
 
 // A door with no dot between its posts is only a place for a route to go through, so it's judged
 // at the posts.
@@ -123,7 +129,7 @@ pub fn open_doors(
   bounds = shapes.map(corners => Rect.around(corners))
   var standing = outlines, solid = outlines
   for doorway in doorways {
-    has_route = doorway.count_sections(0, doorway.steps + 1, routes) > 0
+    has_route = doorway.has_route(routes)
     widening = if has_route { max_widening } else { 0 }
     for step in 1..doorway.steps { standing.clear(doorway.section(step)) }
     for step in 1 - widening..doorway.steps + widening { solid.clear(doorway.section(step)) }
@@ -135,14 +141,37 @@ pub fn open_doors(
       if outside <= 0 { standing.clear(doorway.spot(dot)) }
       if outside <= max_widening + dot.y.abs() { solid.clear(doorway.spot(dot)) }
     }
+  }
 
-    opening = doorway.steps - 1
-    if doorway.count_sections(1, doorway.steps, outlines) < opening {
-      findings.push(Finding { source: doorway.source, problem: :door_off_wall })
-    } else if opening < touch.min_opening and not has_route {
-      findings.push(Finding { source: doorway.source, problem: :narrow_door })
+  // One door may open the wall behind another, so none is judged until they're all open.
+  walls = Walls { standing, solid }
+  for doorway in doorways {
+    if doorway.problem(outlines, walls, routes) is some(problem) {
+      findings.push(Finding { source: doorway.source, problem })
     }
   }
 
-  Walls { standing, solid }
+  walls
+}
+
+fn Doorway.problem(self, outlines: Grid, walls: Walls, routes: Grid) -> Problem? {
+  opening = @steps - 1
+  if opening > 0 and not @is_along(outlines) { return :door_off_wall }
+  if opening < touch.min_opening and not @has_route(routes) { return :narrow_door }
+
+  // With no dot between its posts, only its route opens it, or another such door behind it.
+  ways = if opening > 0 {
+    @clear_steps(1, @steps, walls.standing)
+  } else {
+    @clear_steps(0, @steps + 1, walls.solid)
+  }
+
+  if ways.is_empty() { :blocked_door } else { none }
+}
+
+// Returns the steps from `first` up to `end` at which a finger can go straight through.
+fn Doorway.clear_steps(self, first: Int, end: Int, walls: Grid) -> List<Int> {
+  List
+    .filled_by(end - first, at => first + at)
+    .filter(step => walls.is_blank(@crossing(step, touch.door_clearance)))
 }
