@@ -120,16 +120,23 @@ fn is_wall(rooms: [Box], x: Int, y: Int) -> Bool {
   })
 }
 
+// Whether the door's wall has a gap of just one dot in this row, in any of its faces.
+fn Drawing.is_slit(self, x: Int, y: Int, is_level: Bool) -> Bool {
+  [x - 2, x - 1, x, x + 1, x + 2].any(
+    face => @is_raised(face, y - 1, is_level) and @is_raised(face, y + 1, is_level)
+  )
+}
+
 test "a finger can go straight through every door, or the report names it" (seed: u32) {
   for plan in samples(seed) {
     page = drawn(plan.lines())
     for at, door in plan.doors {
       rooms = plan.rooms.map(room => room.turned(door.is_level))
-      is_open = door.rows().any(y => page.is_passable(door.x, y, door.is_level))
-      expect is_open or page.complaint(at) != ""
-
+      ways = door.rows().filter(y => page.is_passable(door.x, y, door.is_level))
+      is_open = ways.any(y => not page.is_slit(door.x, y, door.is_level))
       is_sound = door.rows().size >= 2 and door.rows().all(y => is_wall(rooms, door.x, y))
-      expect page.complaint(at).contains("is blocked") == (is_sound and not is_open)
+      expect (page.complaint(at) == "") == (is_sound and is_open)
+      expect page.complaint(at).contains("is blocked") == (is_sound and ways.is_empty())
     }
   }
 }
@@ -275,6 +282,19 @@ test "a partition behind a door is left whole, even if it's slanted" {
     ....##...
     ....##...
     """
+}
+
+test "a door is too small if a partition leaves it only gaps of one dot in the other face" {
+  (is_level, gap, width) = (each(false, true), each(0, 1, 2), each(3, 4, 5))
+  page = drawn([
+    Door { x: 24, top: 20, bottom: 20 + width, is_level }.line(),
+    Box { left: 0, top: 0, right: 24, bottom: 40 }.line(is_level),
+    Box { left: 24 + gap, top: 0, right: 40, bottom: 22 }.line(is_level),
+    Box { left: 24 + gap, top: 22, right: 40, bottom: 40 }.line(is_level),
+  ])
+
+  expect page.complaint(0).contains("is too small") == (gap > 0 and width < 5)
+  expect (page.complaint(0) == "") == (gap == 0 or width == 5)
 }
 
 test "a face is opened if it has a jog, or isn't quite parallel to the door" {
