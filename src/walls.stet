@@ -134,7 +134,7 @@ pub fn open_doors(
     for step in 1..doorway.steps { standing.clear(doorway.section(step)) }
     for step in 1 - widening..doorway.steps + widening { solid.clear(doorway.section(step)) }
 
-    // Such a route has gone a dot further aside for each dot that a face is behind the door.
+    // A route at 45 degrees is a dot further aside for each dot that a face is behind the door.
     reach = if has_route { max_widening + faces.max_depth } else { 0 }
     for dot in doorway.other_faces(1 - reach, doorway.steps + reach, outlines, shapes, bounds) {
       outside = max(1 - dot.x, dot.x + 1 - doorway.steps)
@@ -157,7 +157,8 @@ pub fn open_doors(
 fn Doorway.problem(self, outlines: Grid, walls: Walls, routes: Grid) -> Problem? {
   opening = @steps - 1
   if opening > 0 and not @is_along(outlines) { return :door_off_wall }
-  if opening < touch.min_opening and not @has_route(routes) { return :narrow_door }
+  has_route = @has_route(routes)
+  if opening < touch.min_opening and not has_route { return :narrow_door }
 
   // With no dot between its posts, only its route opens it, or another such door behind it.
   ways = if opening > 0 {
@@ -166,7 +167,19 @@ fn Doorway.problem(self, outlines: Grid, walls: Walls, routes: Grid) -> Problem?
     @clear_steps(0, @steps + 1, walls.solid)
   }
 
-  if ways.is_empty() { :blocked_door } else { none }
+  if ways.is_empty() { return :blocked_door }
+  if not has_route and ways.all(step => @is_slit(step, walls.standing)) { return :narrow_door }
+  none
+}
+
+// Whether one of the wall's faces stands on both sides of this step, as beside a partition.
+fn Doorway.is_slit(self, step: Int, walls: Grid) -> Bool {
+  if @rise != 0 { return false }
+  for y in -faces.max_depth..=faces.max_depth {
+    if [step - 1, step + 1].all(x => not walls.is_blank(@spot(Dot { x, y }))) { return true }
+  }
+
+  false
 }
 
 // Returns the steps from `first` up to `end` at which a finger can go straight through.
