@@ -1,6 +1,6 @@
 #!/bin/sh
 # Draws 10,000 rooms, each with a door, a label and a route, on the largest page that the format
-# allows. That takes about 6 GB of memory.
+# allows. Every other row of rooms has thick walls. That takes about 6 GB of memory.
 set -eu
 
 awk 'BEGIN {
@@ -10,7 +10,8 @@ awk 'BEGIN {
   for (row = 0; row < 100; row++) {
     for (column = 0; column < 100; column++) {
       x = column * side; y = row * side
-      printf "room r %.0f,%.0f %.0f,%.0f %.0f,%.0f %.0f,%.0f\n", x, y, x + side, y, x + side, y + side, x, y + side
+      right = x + side - (row % 2) * 100000
+      printf "room r %.0f,%.0f %.0f,%.0f %.0f,%.0f %.0f,%.0f\n", x, y, right, y, right, y + side, x, y + side
       printf "door %.0f,%.0f %.0f,%.0f\n", x, y + side / 8, x, y + side * 3 / 8
       printf "label %.0f,%.0f ⠧⠕⠞⠑\n", x + side / 2, y + side / 2
     }
