@@ -22,47 +22,58 @@ fn edges_of(corners: [Dot]) -> List<Edge> {
 // A step of one dot is only a jog in a face.
 fn Edge.runs_away(self) -> Bool { (@right.y - @left.y).abs() >= max(@right.x - @left.x, 2) }
 
-// Returns where it's drawn in column x, if it goes on from there to the neighboring column `next`.
-fn Edge.depth_at(self, x: Int, next: Int) -> Int? {
-  if min(x, next) < @left.x or max(x, next) > @right.x { return none }
-  @left.y + nearest((@right.y - @left.y) * (x - @left.x), @right.x - @left.x)
+// Returns where it's drawn in column x.
+fn Edge.dot_at(self, x: Int) -> Dot {
+  Dot { x, y: @left.y + nearest((@right.y - @left.y) * (x - @left.x), @right.x - @left.x) }
 }
 
-// Returns those of these dots that the door opens. `shapes` has every room that's near it.
-pub fn select(dots: [Dot], shapes: [List<Dot>]) -> List<Dot> {
-  rooms = shapes.map(corners => edges_of(corners))
-  var partitions = Set<Dot>()
-  for edges in rooms {
+// One half of a dot. At a corner the wall goes on to one side only, and a floor on the other side
+// isn't in its way.
+data Half { dot: Dot, is_left: Bool }
+
+// Returns the halves at which a room's walls cross the columns from `first` up to `end`. They come
+// in pairs, with the room's floor between. Floors won't do for this, since it rounds a slanted wall
+// another way than it's drawn.
+fn crossings(edges: [Edge], first: Int, end: Int) -> List<Half> {
+  var found = List<Half>()
+  for edge in edges {
+    for x in max(edge.left.x, first)..min(edge.right.x + 1, end) {
+      if x > edge.left.x { found.push(Half { dot: edge.dot_at(x), is_left: true }) }
+      if x < edge.right.x { found.push(Half { dot: edge.dot_at(x), is_left: false }) }
+    }
+  }
+
+  found.sort_by_int(half => (2 * half.dot.x + Int(half.is_left)) * 2 * grid.max_side + half.dot.y)
+  found
+}
+
+// Returns the dots that a door opens behind it, in the columns from `first` up to `end`. `shapes`
+// has every room that's near them.
+pub fn find(shapes: [List<Dot>], first: Int, end: Int) -> List<Dot> {
+  var walls = List<Half>(), beyond_floor = Set<Half>(), kept = Set<Dot>()
+  for corners in shapes {
+    edges = edges_of(corners)
     for edge in edges {
       if edge.runs_away() {
-        partitions.extend(
-          trace_path([edge.left, edge.right]).filter(dot => dot.y.abs() <= max_depth)
-        )
+        kept.extend(trace_path([edge.left, edge.right]).filter(dot => is_in_reach(dot)))
+      }
+    }
+
+    for ends in crossings(edges, first, end).chunks(2) {
+      walls.extend(ends.filter(half => is_in_reach(half.dot)))
+      for y in -max_depth..=max_depth {
+        if max(ends[0].dot.y, min(y, 0)) < min(ends[1].dot.y, max(y, 0)) {
+          beyond_floor.add(Half { ..ends[0], dot: Dot { ..ends[0].dot, y } })
+        }
       }
     }
   }
 
-  dots.filter(dot => not partitions.has(dot) and is_face(dot, rooms))
-}
-
-// Whether a wall passes this dot with no floor between it and the door. The floors come from the
-// walls as they're drawn, since a sliver of floor may have no dot of its own, and Floors rounds a
-// slanted wall another way.
-fn is_face(dot: Dot, rooms: [List<Edge>]) -> Bool {
-  var has_wall = false
-
-  // At a corner the wall goes on to one side only, and a floor on the other side isn't in its way.
-  for next in [dot.x - 1, dot.x + 1] {
-    crossings = rooms.map(edges => edges.filter_map(edge => edge.depth_at(dot.x, next)).sorted())
-    if not crossings.any(depths => depths.has(dot.y)) { continue }
-    if crossings.any(depths => has_floor_before(depths, dot.y)) { return false }
-    has_wall = true
+  for half in walls {
+    if beyond_floor.has(half) { kept.add(half.dot) }
   }
 
-  has_wall
+  walls.map(half => half.dot).filter(dot => not kept.has(dot))
 }
 
-// A room's walls cross a column at these depths, in order, and its floor lies between each pair.
-fn has_floor_before(depths: [Int], depth: Int) -> Bool {
-  depths.chunks(2).any(ends => max(ends[0], min(depth, 0)) < min(ends[1], max(depth, 0)))
-}
+fn is_in_reach(dot: Dot) -> Bool { 1 <= dot.y.abs() <= max_depth }

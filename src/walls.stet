@@ -1,4 +1,5 @@
 // The rooms' walls, and the doors in them.
+import ./atlas { Atlas }
 import ./faces
 import ./geometry { Scale, nearest, trace_path }
 import ./grid { Dot, Grid, Rect }
@@ -84,32 +85,13 @@ fn Doorway.view(self, dot: Dot) -> Dot {
 fn Doorway.spot(self, dot: Dot) -> Rect { @strip(dot.x, dot.x + 1, 0, middle: dot.y) }
 
 // Returns the dots of the wall's other faces, as the door sees them, from step `first` up to `end`.
-// `bounds` has the rectangle around each shape.
-fn Doorway.other_faces(
-  self,
-  first: Int,
-  end: Int,
-  outlines: Grid,
-  shapes: [List<Dot>],
-  bounds: [Rect],
-) -> List<Dot> {
+fn Doorway.other_faces(self, first: Int, end: Int, outlines: Grid, rooms: Atlas) -> List<Dot> {
   if @rise != 0 or not @is_along(outlines) { return [] }
 
-  var behind = List<Dot>()
-  for x in first..end {
-    for y in -faces.max_depth..=faces.max_depth {
-      if y != 0 and not outlines.is_blank(@spot(Dot { x, y })) { behind.push(Dot { x, y }) }
-    }
-  }
-
-  if behind.is_empty() { return [] }
+  // Most doors have nothing behind them.
   area = @strip(first, end, faces.max_depth)
-  var nearby = List<List<Dot>>()
-  for at, box in bounds {
-    if box.overlaps(area) { nearby.push(shapes[at].map(corner => @view(corner))) }
-  }
-
-  faces.select(behind, nearby)
+  if outlines.count(area) == outlines.count(@strip(first, end, 0)) { return [] }
+  faces.find(rooms.near(area).map(corners => corners.map(corner => @view(corner))), first, end)
 }
 
 // How many dots a route's margin can take from a post on, if it goes through at 45 degrees.
@@ -126,7 +108,7 @@ pub fn open_doors(
   routes: Grid,
   edit findings: List<Finding>,
 ) -> Walls {
-  bounds = shapes.map(corners => Rect.around(corners))
+  rooms = Atlas(shapes)
   var standing = outlines, solid = outlines
   for doorway in doorways {
     has_route = doorway.has_route(routes)
@@ -136,7 +118,7 @@ pub fn open_doors(
 
     // A route at 45 degrees is a dot further aside for each dot that a face is behind the door.
     reach = if has_route { max_widening + faces.max_depth } else { 0 }
-    for dot in doorway.other_faces(1 - reach, doorway.steps + reach, outlines, shapes, bounds) {
+    for dot in doorway.other_faces(1 - reach, doorway.steps + reach, outlines, rooms) {
       outside = max(1 - dot.x, dot.x + 1 - doorway.steps)
       if outside <= 0 { standing.clear(doorway.spot(dot)) }
       if outside <= max_widening + dot.y.abs() { solid.clear(doorway.spot(dot)) }

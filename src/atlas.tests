@@ -1,0 +1,25 @@
+// These are on both sides of the edges between tiles.
+const places = [-3, 0, 1, 254, 255, 256, 257, 511, 512, 900]
+
+type Place = Int where 0 <= it < 10
+type Corner = (Place, Place)
+
+fn dot_at(corner: Corner) -> Dot { Dot { x: places[corner.0], y: places[corner.1] } }
+
+test "the rooms near an area are those that a search of them all finds" (
+  triangles: List<(Corner, Corner, Corner)>,
+  first: Corner,
+  last: Corner,
+) {
+  shapes = triangles.map(((a, b, c)) => [a, b, c].map(corner => dot_at(corner)))
+  (from, to) = (dot_at(first), dot_at(last))
+  expected = shapes.filter(corners => {
+    corners.any(dot => dot.x >= min(from.x, to.x))
+      and corners.any(dot => dot.x <= max(from.x, to.x))
+      and corners.any(dot => dot.y >= min(from.y, to.y))
+      and corners.any(dot => dot.y <= max(from.y, to.y))
+  })
+
+  found = Atlas(shapes).near(Rect.around([from, to]))
+  expect found.size == expected.size and expected.all(corners => found.has(corners))
+}
