@@ -1,0 +1,228 @@
+// Random plans for rules.tests. Each is written as text, and also worked out in dots by plain
+// arithmetic that shares nothing with the program's.
+import random
+
+pub data Spot { x: Int, y: Int }
+
+// Every position in these is in dots. `line` is where the feature is in the plan's text.
+pub data Room { line: Int, texture: Text, corners: List<Spot> }
+pub data Route { line: Int, points: List<Spot> }
+pub data Label { line: Int, cells: List<u8> }
+
+pub data Sample {
+  width: Int,
+  height: Int,
+  lines: List<Text>,
+  rooms: List<Room> = [],
+  routes: List<Route> = [],
+  labels: List<Label> = [],
+}
+
+// Divides, and rounds a half up.
+fn rounded(dividend: Int, divisor: Int) -> Int { (2 * dividend + divisor).floor_div(2 * divisor) }
+
+// Returns the point that's so many parts of the way from a to b.
+fn part_way(a: Spot, b: Spot, parts: Int, whole: Int) -> Spot {
+  Spot {
+    x: rounded(a.x * (whole - parts) + b.x * parts, whole),
+    y: rounded(a.y * (whole - parts) + b.y * parts, whole),
+  }
+}
+
+pub fn distance(a: Spot, b: Spot) -> Int { max((b.x - a.x).abs(), (b.y - a.y).abs()) }
+
+// Returns the dots of the straight lines from each point to the next.
+pub fn path_through(points: [Spot]) -> List<Spot> {
+  var path: List<Spot> = [points[0]]
+  for at in 1..points.size {
+    steps = distance(points[at - 1], points[at])
+    for step in 1..=steps { path.push(part_way(points[at - 1], points[at], step, steps)) }
+  }
+
+  path
+}
+
+// Its own points are in the plan's units, and so many `dots` stand for so many `units`.
+data Writer {
+  rng: random.Rng,
+  plan: Sample,
+  extent: Spot,
+  dots: Int,
+  units: Int,
+  shapes: List<List<Spot>> = [],
+}
+
+// Most are near the edge of a byte or of one of the grid's words.
+const page_sizes = [(72, 50), (64, 40), (65, 44), (63, 41), (40, 64), (129, 24), (33, 33), (9, 12)]
+
+fn Writer.new(seed: u32) -> Writer {
+  var rng = random.new(seed)
+  (width, height) = page_sizes[rng.below(page_sizes.size)]
+
+  // A unit is from three dots to a millionth of one, and the extent may not fill the page.
+  tenths = [3, 10, 100, 250, 10_000_000][rng.below(5)]
+  extent = Spot {
+    x: (width - 2) * tenths / 10 + rng.below(2) * rng.below(tenths),
+    y: (height - 2) * tenths / 10 + rng.below(2) * rng.below(tenths),
+  }
+
+  is_wide = extent.x * (height - 2) > extent.y * (width - 2)
+  (dots, units) = if is_wide { (width - 2, extent.x) } else { (height - 2, extent.y) }
+  lines: List<Text> = ["page {width} {height}", "extent {extent.x} {extent.y}"]
+  Writer { rng, plan: Sample { width, height, lines }, extent, dots, units }
+}
+
+fn Writer.in_dots(self, point: Spot) -> Spot {
+  Spot { x: rounded(point.x * @dots, @units), y: rounded(point.y * @dots, @units) }
+}
+
+// Writes a line, and returns its number.
+fn Writer.write(edit self, start: Str, points: [Spot], end: Str = "") -> Int {
+  @plan.lines.push("{start} {points.map(point => "{point.x},{point.y}").join(" ")} {end}")
+  @plan.lines.size
+}
+
+fn Writer.any_point(edit self) -> Spot {
+  Spot { x: @rng.below(@extent.x + 1), y: @rng.below(@extent.y + 1) }
+}
+
+// Returns a point that's up to so many dots from this one.
+fn Writer.point_near(edit self, point: Spot, dots: Int) -> Spot {
+  reach = dots * @units / @dots
+  Spot {
+    x: (point.x + @rng.below(2 * reach + 1) - reach).clamp(0, @extent.x),
+    y: (point.y + @rng.below(2 * reach + 1) - reach).clamp(0, @extent.y),
+  }
+}
+
+// Returns a box, an L, a triangle, or four corners in any order. Half of them start at another
+// room's corner or close to it.
+fn Writer.any_shape(edit self) -> List<Spot> {
+  a = if @shapes.is_empty() or @rng.below(2) == 0 {
+    @any_point()
+  } else {
+    other = copy @shapes[@rng.below(@shapes.size)]
+    @point_near(other[@rng.below(other.size)], @rng.below(4))
+  }
+
+  b = @any_point()
+  (across, down) = (Spot { x: b.x, y: a.y }, Spot { x: a.x, y: b.y })
+  inner = part_way(a, b, 1 + @rng.below(4), 5)
+  match @rng.below(7) {
+    0 => [a, across, Spot { x: b.x, y: inner.y }, inner, Spot { x: inner.x, y: b.y }, down]
+    1 => [a, b, @any_point()]
+    2 => [a, @point_near(across, 4), b, @point_near(down, 4)]
+    3 => [a, b, @any_point(), @any_point()]
+    else => [a, across, b, down]
+  }
+}
+
+fn Writer.add_room(edit self) {
+  shape = @any_shape()
+  texture = ["", "", "", "rows", "stipple", "smooth"][@rng.below(6)]
+  line = @write("room r {texture}", shape)
+  room = Room { line, texture, corners: shape.map(corner => @in_dots(corner)) }
+  @plan.rooms.push(room)
+  @shapes.push(shape)
+}
+
+fn Writer.add_route(edit self) {
+  points = List.filled_by(2 + @rng.below(3), _ => @any_point())
+  line = @write("route r", points)
+  route = Route { line, points: points.map(point => @in_dots(point)) }
+  @plan.routes.push(route)
+}
+
+fn Writer.add_label(edit self) {
+  cells = List.filled_by(1 + @rng.below(4), _ => u8(1 + @rng.below([63, 63, 255][@rng.below(3)])))
+  var braille = ""
+  for cell in cells {
+    braille.push_char(Char.of(0x2800 + u32(cell)) else panic("it's braille"))
+  }
+
+  line = @write("label", [@any_point()], braille)
+  @plan.labels.push(Label { line, cells })
+}
+
+pub fn sample(seed: u32) -> Sample {
+  var writer = Writer(seed)
+  for _ in 0..writer.rng.below(8) { writer.add_room() }
+  for _ in 0..writer.rng.below(6) { writer.add_label() }
+  for _ in 0..writer.rng.below(3) { writer.add_route() }
+  for _ in 0..writer.rng.below(4) { _ = writer.write("symbol ballot_box", [writer.any_point()]) }
+  writer.plan
+}
+
+// A plain set of the dots on a page.
+pub type Dots { rows: List<List<Bool>> }
+
+pub fn Sample.dots_where(self, is_in: fn(Int, Int) -> Bool) -> Dots {
+  Dots { rows: List.filled_by(@height, y => List.filled_by(@width, x => is_in(x, y))) }
+}
+
+pub fn Sample.dots_at(self, spots: [Spot]) -> Dots {
+  var rows = List.filled(@height, List.filled(@width, false))
+  for spot in spots { rows[spot.y][spot.x] = true }
+  Dots { rows }
+}
+
+pub fn Dots.has(self, x: Int, y: Int) -> Bool {
+  0 <= y < @rows.size and 0 <= x < @rows[y].size and @rows[y][x]
+}
+
+// Whether there's one that's at most `reach` columns and rows away.
+pub fn Dots.is_near(self, x: Int, y: Int, reach: Int) -> Bool {
+  for near_y in max(y - reach, 0)..min(y + reach + 1, @rows.size) {
+    for near_x in max(x - reach, 0)..min(x + reach + 1, @rows[near_y].size) {
+      if @rows[near_y][near_x] { return true }
+    }
+  }
+
+  false
+}
+
+pub fn Sample.walls(self) -> Dots {
+  @dots_at(@rooms.flat_map(room => path_through(room.corners + [room.corners[0]])))
+}
+
+// A square of four dots is moved along a route.
+pub fn square_at(spot: Spot) -> List<Spot> {
+  [(0, 0), (1, 0), (0, 1), (1, 1)].map(((x, y)) => Spot { x: spot.x + x, y: spot.y + y })
+}
+
+pub fn Route.ink(self) -> List<Spot> { path_through(@points).flat_map(spot => square_at(spot)) }
+
+pub fn Sample.route_dots(self) -> Dots { @dots_at(@routes.flat_map(route => route.ink())) }
+
+// A dot is inside if an odd number of walls pass through it or to its left.
+fn Room.has(self, x: Int, y: Int) -> Bool {
+  var is_inside = false
+  for at, a in @corners {
+    b = @corners[(at + 1) % @corners.size]
+    if (a.y <= y) == (b.y <= y) { continue }
+    if F64((b.x - a.x) * (y - a.y)) / F64(b.y - a.y) <= F64(x - a.x) { is_inside = not is_inside }
+  }
+
+  is_inside
+}
+
+fn Room.size(self) -> Int {
+  var total = 0
+  for at, a in @corners {
+    b = @corners[(at + 1) % @corners.size]
+    total += (b.x - a.x) * (a.y + b.y)
+  }
+
+  total.abs()
+}
+
+// Returns the line of the smallest room around a dot, or of the later of two that are the same
+// size.
+pub fn Sample.room_at(self, x: Int, y: Int) -> Int? {
+  var best: Room? = none
+  for room in @rooms {
+    if room.has(x, y) and not (best is some(other) and other.size() < room.size()) { best = room }
+  }
+
+  best?.line
+}
