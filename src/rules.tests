@@ -4,7 +4,7 @@ import ./drawing { Drawing }
 import ./embosser
 import ./parser
 import ./report { Problem }
-import ./samples { Dots, Sample, sample }
+import ./samples { Dots, Mark, Sample, Spot, sample }
 import ./textures { Texture }
 
 data Outcome { drawn: Drawing, raised: Dots }
@@ -26,29 +26,76 @@ fn Outcome.texture_of(self, line: Int) -> Texture? {
   @drawn.key.first_where(entry => entry.room.line == line)?.texture
 }
 
-// Where dots 1 to 8 are in a cell.
-const cell_layout = [(0, 0), (0, 1), (0, 2), (1, 0), (1, 1), (1, 2), (0, 3), (1, 3)]
+// Returns how far a symbol or a label was moved, or none if it was left off.
+fn Outcome.move_of(self, mark: Mark) -> Spot? {
+  placed = try @drawn.placements.first_where(placement => placement.source.line == mark.line)
+  Spot { x: placed.move.x, y: placed.move.y }
+}
 
-test "a label has exactly its own dots, with none beside them, or is reported" (seed: u32) {
+test "a label or symbol has exactly its own dots, with none beside them, or is reported" (
+  seed: u32,
+) {
   plan = sample(seed)
   page = emboss(plan)
-  for label in plan.labels {
-    placed = page.drawn.placements.first_where(placement => placement.source.line == label.line)
-    expect (placed is none) == not page.problems_of(label.line).is_empty()
-    box = placed?.box else continue
-
-    var expected = Set<(Int, Int)>()
-    for at, cell in label.cells {
-      for bit, (x, y) in cell_layout {
-        if (cell >> bit) & 1 == 1 { expected.add((box.left + 3 * at + x, box.top + y)) }
+  for mark in plan.marks {
+    expect (page.move_of(mark) is none) == not page.problems_of(mark.line).is_empty()
+    move = page.move_of(mark) else continue
+    corner = mark.corner(move.x, move.y)
+    for y in -2..mark.picture.size + 2 {
+      for x in -2..mark.picture[0].size + 2 {
+        is_own = mark.picture.get(y) is some(row) and row.get(x) == '#'
+        expect page.raised.has(corner.x + x, corner.y + y) == is_own
       }
     }
+  }
+}
 
-    expect expected.all(((x, y)) => page.raised.has(x, y))
-    for y in box.top - 2..box.top + 5 + Int(label.cells.any(cell => cell > 63)) {
-      for x in box.left - 2..box.left + 3 * label.cells.size + 1 {
-        expect page.raised.has(x, y) == expected.has((x, y))
-      }
+// Whether any dot of a mark that's at this corner passes the test.
+fn Mark.any_dot(self, corner: Spot, is_wanted: fn(Int, Int) -> Bool) -> Bool {
+  for y in 0..@picture.size {
+    for x in 0..@picture[0].size {
+      if is_wanted(corner.x + x, corner.y + y) { return true }
+    }
+  }
+
+  false
+}
+
+// Whether a dot is within two of a mark that's at this corner, or within four to its left or right.
+fn Mark.keeps_blank(self, corner: Spot, x: Int, y: Int) -> Bool {
+  -4 <= x - corner.x < @picture[0].size + 4 and -2 <= y - corner.y < @picture.size + 2
+}
+
+// `taken` has the dots that are too close to a wall, a route or an earlier mark.
+fn Sample.allowed_moves(self, mark: Mark, taken: Dots) -> List<Spot> {
+  room = @room_at(mark.middle.x, mark.middle.y)
+  List.filled_by(17 * 17, at => Spot { x: at % 17 - 8, y: at / 17 - 8 }).filter(move => {
+    not mark.any_dot(mark.corner(move.x, move.y), (x, y) => {
+      not (0 <= x < @width and 0 <= y < @height) or taken.has(x, y)
+    }) and @room_at(mark.middle.x + move.x, mark.middle.y + move.y) == room
+  })
+}
+
+fn length_squared(move: Spot) -> Int { move.x * move.x + move.y * move.y }
+
+test "a label or symbol takes the nearest clear place in its room, if there is one" (seed: u32) {
+  plan = sample(seed)
+  page = emboss(plan)
+  (walls, routes) = (plan.walls(), plan.route_dots())
+  var taken = plan.dots_where((x, y) => walls.is_near(x, y, 2) or routes.is_near(x, y, 2))
+  for mark in plan.marks.sorted_by(mark => (not mark.is_symbol, mark.line)) {
+    allowed = plan.allowed_moves(mark, taken)
+    if walls.has(mark.middle.x, mark.middle.y) {
+      expect page.problems_of(mark.line) == [:point_on_wall]
+    } else if page.move_of(mark) is some(move) {
+      expect allowed.has(move)
+      expect allowed.all(other => length_squared(move) <= length_squared(other))
+      corner = mark.corner(move.x, move.y)
+      taken = plan.dots_where((x, y) => taken.has(x, y) or mark.keeps_blank(corner, x, y))
+    } else {
+      expect allowed == []
+      expect page.problems_of(mark.line)
+        == [:no_clear_space(mark.picture[0].size, mark.picture.size)]
     }
   }
 }

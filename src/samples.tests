@@ -7,7 +7,9 @@ pub data Spot { x: Int, y: Int }
 // Every position in these is in dots. `line` is where the feature is in the plan's text.
 pub data Room { line: Int, texture: Text, corners: List<Spot> }
 pub data Route { line: Int, points: List<Spot> }
-pub data Label { line: Int, cells: List<u8> }
+
+// A symbol or a label. Its picture has # for each raised dot.
+pub data Mark { line: Int, is_symbol: Bool, middle: Spot, picture: List<Text> }
 
 pub data Sample {
   width: Int,
@@ -15,7 +17,7 @@ pub data Sample {
   lines: List<Text>,
   rooms: List<Room> = [],
   routes: List<Route> = [],
-  labels: List<Label> = [],
+  marks: List<Mark> = [],
 }
 
 // Divides, and rounds a half up.
@@ -133,15 +135,74 @@ fn Writer.add_route(edit self) {
   @plan.routes.push(route)
 }
 
+// Where dots 1 to 8 are in a cell.
+const cell_layout = [(0, 0), (0, 1), (0, 2), (1, 0), (1, 1), (1, 2), (0, 3), (1, 3)]
+
+fn braille_picture(cells: [u8]) -> List<Text> {
+  List.filled_by(if cells.any(cell => cell > 63) { 4 } else { 3 }, y => {
+    cells
+      .map(cell => {
+        var row = ""
+        for bit, place in cell_layout {
+          if place.1 == y {
+            row.push(if (cell >> bit) & 1 == 1 { '#' } else { '.' })
+          }
+        }
+
+        row
+      })
+      .join(".")
+  })
+}
+
+// A label has one or two words. Some have cells of eight dots, or start with a blank cell.
 fn Writer.add_label(edit self) {
-  cells = List.filled_by(1 + @rng.below(4), _ => u8(1 + @rng.below([63, 63, 255][@rng.below(3)])))
-  var braille = ""
-  for cell in cells {
-    braille.push_char(Char.of(0x2800 + u32(cell)) else panic("it's braille"))
+  var cells = List<u8>(), braille = ""
+  if @rng.below(8) == 0 {
+    cells.push(0)
+    braille.add("\u{2800}")
   }
 
-  line = @write("label", [@any_point()], braille)
-  @plan.labels.push(Label { line, cells })
+  for word in 0..1 + @rng.below(3) / 2 {
+    if word > 0 {
+      cells.push(0)
+      braille.add([" ", "   ", "\t"][@rng.below(3)])
+    }
+
+    for _ in 0..1 + @rng.below(4) {
+      cell = u8(1 + @rng.below([63, 63, 255][@rng.below(3)]))
+      cells.push(cell)
+      braille.push_char(Char.of(0x2800 + u32(cell)) else panic("it's braille"))
+    }
+  }
+
+  @add_mark("label", braille, braille_picture(cells))
+}
+
+// These are kept apart from symbols.stet on purpose. Readers learn the shapes, and staff have
+// written keys for them, so none should change by accident.
+const symbols: List<(Text, List<Text>)> = [
+  ("entrance", ["..#..", "..#..", ".###.", ".###.", "#####"]),
+  ("exit", ["#...#", ".#.#.", "..#..", ".#.#.", "#...#"]),
+  ("desk", ["#####", "..#..", "..#..", "..#..", "..#.."]),
+  ("booth", ["#####", "#...#", "#...#", "#...#", "#####"]),
+  ("ballot_box", ["#####", "#####", "#####", "#####", "#####"]),
+  ("stairs", ["....#", "....#", "..###", "..###", "#####"]),
+  ("elevator", ["..#..", ".#.#.", "#...#", ".#.#.", "..#.."]),
+  ("toilet", ["#...#", "#...#", "#.#.#", "#.#.#", ".#.#."]),
+  ("help", ["..#..", "..#..", "#####", "..#..", "..#.."]),
+]
+
+fn Writer.add_symbol(edit self) {
+  (name, picture) = symbols[@rng.below(symbols.size)]
+  @add_mark("symbol {name}", "", picture)
+}
+
+fn Writer.add_mark(edit self, start: Str, braille: Str, picture: List<Text>) {
+  point = @any_point()
+  line = @write(start, [point], braille)
+  mark = Mark { line, is_symbol: braille == "", middle: @in_dots(point), picture }
+  @plan.marks.push(mark)
 }
 
 pub fn sample(seed: u32) -> Sample {
@@ -149,7 +210,7 @@ pub fn sample(seed: u32) -> Sample {
   for _ in 0..writer.rng.below(8) { writer.add_room() }
   for _ in 0..writer.rng.below(6) { writer.add_label() }
   for _ in 0..writer.rng.below(3) { writer.add_route() }
-  for _ in 0..writer.rng.below(4) { _ = writer.write("symbol ballot_box", [writer.any_point()]) }
+  for _ in 0..writer.rng.below(4) { writer.add_symbol() }
   writer.plan
 }
 
@@ -179,6 +240,11 @@ pub fn Dots.is_near(self, x: Int, y: Int, reach: Int) -> Bool {
   }
 
   false
+}
+
+// Returns where the top left dot of its picture is, after a move.
+pub fn Mark.corner(self, x: Int, y: Int) -> Spot {
+  Spot { x: @middle.x + x - @picture[0].size / 2, y: @middle.y + y - @picture.size / 2 }
 }
 
 pub fn Sample.walls(self) -> Dots {
