@@ -4,7 +4,7 @@ import ./drawing { Drawing }
 import ./embosser
 import ./parser
 import ./report { Problem }
-import ./samples { Dots, Mark, Sample, Spot, sample }
+import ./samples { Door, Dots, Mark, Sample, Spot, sample }
 import ./textures { Texture }
 
 data Outcome { drawn: Drawing, raised: Dots }
@@ -205,14 +205,114 @@ test "a room has a whole fingertip of the texture in the key, or is reported" (s
   }
 }
 
-test "every wall is whole, or a route is reported for cutting one" (seed: u32) {
+// Whether a dot is between the door's posts, and at most so far behind its line.
+fn Door.spans(self, x: Int, y: Int, depth: Int) -> Bool {
+  (step, behind) = @view(x, y)
+  0 < step < @steps and behind.abs() <= depth
+}
+
+// How far from its line a door takes any wall for its own.
+fn Door.tolerance(self) -> Int {
+  if @rise == 0 { 0 } else { 2 }
+}
+
+test "every wall is whole, except at a door or in a route's margin" (seed: u32) {
   plan = sample(seed)
   page = emboss(plan)
-  if page.drawn.findings.any(finding => finding.problem is :cuts_wall(_)) { return }
-  walls = plan.walls()
+  (walls, routes) = (plan.walls(), plan.route_dots())
   for y in 0..plan.height {
     for x in 0..plan.width {
-      if walls.has(x, y) { expect page.raised.has(x, y) }
+      if not walls.has(x, y) or routes.is_near(x, y, 2) { continue }
+
+      // doors.tests says which of the dots behind a level or upright door it opens.
+      if plan.doors.any(door => door.spans(x, y, door.tolerance())) {
+        expect not page.raised.has(x, y)
+      } else if not plan.doors.any(door => door.spans(x, y, 2)) {
+        expect page.raised.has(x, y)
+      }
     }
+  }
+}
+
+test "every wall is whole away from doors, or the route that cuts it is reported" (seed: u32) {
+  plan = sample(seed)
+  page = emboss(plan)
+  walls = plan.walls()
+  for route in plan.routes {
+    if page.problems_of(route.line).any(problem => problem is :cuts_wall(_)) { continue }
+    ink = plan.dots_at(route.ink())
+    for y in 0..plan.height {
+      for x in 0..plan.width {
+        if walls.has(x, y) and ink.is_near(x, y, 2) {
+          expect plan.doors.any(door => door.may_widen_to(x, y))
+        }
+      }
+    }
+  }
+}
+
+// A route's margins take up to six dots from a post on, and one more for each that a face is
+// behind.
+fn Door.may_widen_to(self, x: Int, y: Int) -> Bool {
+  (step, behind) = @view(x, y)
+  reach = 6 + if @rise == 0 { behind.abs() } else { 0 }
+  behind.abs() <= 2 and -reach < step < @steps + reach
+}
+
+// Returns the dots that a fingertip covers from somewhere that it touches no obstacle.
+fn Sample.within_reach(self, obstacles: Dots) -> Dots {
+  spots = @dots_where((x, y) => not obstacles.is_near(x, y, 2))
+  @dots_where((x, y) => spots.is_near(x, y, 2))
+}
+
+test "texture is wherever a fingertip fits clear of walls, doorways and margins, and nowhere else" (
+  seed: u32,
+) {
+  plan = sample(seed)
+  page = emboss(plan)
+  (walls, routes) = (plan.walls(), plan.route_dots())
+  placed = plan.marks.filter_map(mark => {
+    page.move_of(mark).map(move => (mark, mark.corner(move.x, move.y)))
+  })
+
+  near_marks =
+    plan.dots_where((x, y) => placed.any(((mark, corner)) => mark.keeps_blank(corner, x, y)))
+  open = plan.within_reach(plan.dots_where((x, y) => {
+    walls.is_near(x, y, 1) or routes.is_near(x, y, 2) or near_marks.has(x, y)
+  }))
+
+  for y in 0..plan.height {
+    for x in 0..plan.width {
+      is_in_mark =
+        placed.any(((mark, corner)) => mark.picture.get(y - corner.y)?.get(x - corner.x) == '#')
+      if walls.has(x, y) or routes.has(x, y) or is_in_mark { continue }
+      expect page.raised.has(x, y)
+        == (open.has(x, y)
+          and plan.room_at(x, y) is some(room)
+          and page.texture_of(room) is some(texture)
+          and is_in_texture(texture, x % 4, y % 4))
+    }
+  }
+}
+
+test "a room is partly too narrow if 25 dots of its floor are out of reach" (seed: u32) {
+  plan = sample(seed)
+  page = emboss(plan)
+  walls = plan.walls()
+  reached = plan.within_reach(walls)
+  var hidden = Map<Int, Int>()
+  for y in 0..plan.height {
+    for x in 0..plan.width {
+      if walls.has(x, y) or reached.has(x, y) { continue }
+      if plan.room_at(x, y) is some(room) { hidden.increment(room) }
+    }
+  }
+
+  for room in plan.rooms {
+    problems = page.problems_of(room.line)
+    count = hidden.get(room.line) else 0
+    is_narrow = count >= 25 and not problems.has(:small_room)
+    expect problems.filter(problem => problem is :narrow_part(_))
+      == if is_narrow { [:narrow_part(count)] } else { [] }
   }
 }

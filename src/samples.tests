@@ -8,6 +8,10 @@ pub data Spot { x: Int, y: Int }
 pub data Room { line: Int, texture: Text, corners: List<Spot> }
 pub data Route { line: Int, points: List<Spot> }
 
+// It goes `steps` columns from its first post if it's closer to level, and otherwise that many
+// rows. Its slope is `rise` in `run`.
+pub data Door { line: Int, post: Spot, steps: Int, is_across: Bool, run: Int, rise: Int }
+
 // A symbol or a label. Its picture has # for each raised dot.
 pub data Mark { line: Int, is_symbol: Bool, middle: Spot, picture: List<Text> }
 
@@ -16,6 +20,7 @@ pub data Sample {
   height: Int,
   lines: List<Text>,
   rooms: List<Room> = [],
+  doors: List<Door> = [],
   routes: List<Route> = [],
   marks: List<Mark> = [],
 }
@@ -128,8 +133,51 @@ fn Writer.add_room(edit self) {
   @shapes.push(shape)
 }
 
-fn Writer.add_route(edit self) {
-  points = List.filled_by(2 + @rng.below(3), _ => @any_point())
+// Most doors lie along a wall, and the rest are near one. Some have a route or two close by.
+fn Writer.add_door(edit self) {
+  shape = copy @shapes[@rng.below(@shapes.size)]
+  at = @rng.below(shape.size)
+  (a, b) = (shape[at], shape[(at + 1) % shape.size])
+  quarters = 4 * max(distance(@in_dots(a), @in_dots(b)), 1)
+  start = @rng.below(quarters)
+  end = min(start + 1 + @rng.below([10, 40][@rng.below(2)]), quarters)
+  error = [0, 0, 0, 0, 1, 2][@rng.below(6)]
+  from = @point_near(part_way(a, b, start, quarters), error)
+  to = @point_near(part_way(a, b, end, quarters), error)
+  if from == to { return }
+
+  line = @write("door", if @rng.below(2) == 0 { [from, to] } else { [to, from] })
+  is_across = (to.x - from.x).abs() >= (to.y - from.y).abs()
+  posts = [from, to].sorted_by(post => if is_across { post.x } else { post.y })
+  (first, last) = (@in_dots(posts[0]), @in_dots(posts[1]))
+  (x, y) = (posts[1].x - posts[0].x, posts[1].y - posts[0].y)
+  (run, rise) = if is_across { (x, y) } else { (y, x) }
+  steps = if is_across { last.x - first.x } else { last.y - first.y }
+  @plan.doors.push(Door { line, post: first, steps, is_across, run, rise })
+
+  middle = part_way(from, to, 1, 2)
+  if @rng.below(2) == 0 {
+    @add_route_by(@point_near(middle, @rng.below(3)))
+    if @rng.below(4) == 0 { @add_route_by(@point_near(middle, 8)) }
+  }
+}
+
+// Adds a short route that goes straight through this point, or ends there.
+fn Writer.add_route_by(edit self, point: Spot) {
+  start = @point_near(point, 9)
+  beyond = @point_near(part_way(start, point, 2, 1), 0)
+  @add_route([start, if @rng.below(3) == 0 { point } else { beyond }])
+}
+
+// Some wander about the page, and others turn within a few dots.
+fn Writer.add_any_route(edit self) {
+  reach = [4, 9, 99][@rng.below(3)]
+  var points: List<Spot> = [@any_point()]
+  for at in 0..1 + @rng.below(3) { points.push(@point_near(points[at], reach)) }
+  @add_route(points)
+}
+
+fn Writer.add_route(edit self, points: [Spot]) {
   line = @write("route r", points)
   route = Route { line, points: points.map(point => @in_dots(point)) }
   @plan.routes.push(route)
@@ -208,8 +256,9 @@ fn Writer.add_mark(edit self, start: Str, braille: Str, picture: List<Text>) {
 pub fn sample(seed: u32) -> Sample {
   var writer = Writer(seed)
   for _ in 0..writer.rng.below(8) { writer.add_room() }
+  for _ in 0..min(writer.rng.below(6), 3 * writer.shapes.size) { writer.add_door() }
   for _ in 0..writer.rng.below(6) { writer.add_label() }
-  for _ in 0..writer.rng.below(3) { writer.add_route() }
+  for _ in 0..writer.rng.below(3) { writer.add_any_route() }
   for _ in 0..writer.rng.below(4) { writer.add_symbol() }
   writer.plan
 }
@@ -249,6 +298,12 @@ pub fn Mark.corner(self, x: Int, y: Int) -> Spot {
 
 pub fn Sample.walls(self) -> Dots {
   @dots_at(@rooms.flat_map(room => path_through(room.corners + [room.corners[0]])))
+}
+
+// Returns where a dot is from the door: how many steps along, and how far behind its line.
+pub fn Door.view(self, x: Int, y: Int) -> (Int, Int) {
+  (step, behind) = if @is_across { (x - @post.x, y - @post.y) } else { (y - @post.y, x - @post.x) }
+  (step, behind - rounded(step * @rise, @run))
 }
 
 // A square of four dots is moved along a route.
