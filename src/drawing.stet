@@ -8,7 +8,7 @@ import ./report { Finding, KeyEntry, Placement }
 import ./rooms
 import ./routes { Trail }
 import ./touch
-import ./walls { Doorway, Walls }
+import ./walls { Doorway }
 
 // The findings are in the order of the plan's lines.
 pub data Drawing {
@@ -29,9 +29,8 @@ pub fn draw(plan: Plan) -> Drawing {
   route_margins = route_dots.spread(touch.route_margin)
 
   doorways = plan.doors.map(door => Doorway(door, scale))
-  Walls { standing, solid } =
-    walls.open_doors(shapes, outlines, doorways, route_dots, edit findings)
-  routes.report_cut_walls(trails, solid, edit findings)
+  opened = walls.open_doors(shapes, outlines, doorways, route_dots, edit findings)
+  routes.report_cut_walls(trails, route_dots, outlines, opened, edit findings)
 
   floors = Floors(plan.page.height, shapes)
 
@@ -45,7 +44,7 @@ pub fn draw(plan: Plan) -> Drawing {
   reserved.add(stamped.margins)
   background = rooms.fill(plan.rooms, floors, outlines, reserved, edit findings)
 
-  dots = overlay(background.dots, standing, route_margins, route_dots, stamped.dots)
+  dots = overlay(background.dots, opened.standing, route_margins, route_dots, stamped.dots)
   findings.sort_by_int(finding => finding.source.line)
   Drawing { dots, key: background.key, placements: stamped.placements, findings }
 }

@@ -164,6 +164,38 @@ test "a route that takes a wall away is reported, unless that only widens its do
     == [("door at 15,20", :narrow_door), ("route in", :cuts_wall(grid.Dot { x: 20, y: 22 }))]
 }
 
+test "a route that misses a door is reported, even if another goes through it" {
+  plan = "room a smooth {box(0, 0, 30, 10)}\ndoor 8,10 16,10\nroute in 10,16 10,4"
+  expect drawn(32, 18, "{plan}\nroute out 16,4 16,16").problems() == []
+  expect drawn(32, 18, "{plan}\nroute out 18,4 18,16").problems()
+    == [("route out", :cuts_wall(grid.Dot { x: 18, y: 7 }))]
+}
+
+test "a narrow door is reported if its route stops short of the wall" {
+  (post, end) = (each(150, 160), each(70, 90))
+  drawing = draw(parser.parse("""
+    page 32 18
+    extent 300 160
+    room a smooth 0,0 300,0 300,106 0,112
+    door 140,104 {post},103
+    route in 140,30 140,{end}
+    """))
+  expect drawing.problems().has(("door at 140,104", :narrow_door)) == (end == 70)
+}
+
+test "a narrow door is blocked by a wall that's near another door, unless a route takes it away" {
+  x = each(14, 19)
+  drawing = drawn(32, 26, """
+    room a smooth {box(0, 0, 30, 10)}
+    room b rows {box(0, 14, 30, 24)}
+    door 12,10 13,10
+    door 14,14 22,14
+    route a 12,3 12,9
+    route b {x},20 {x},14
+    """)
+  expect drawing.problems().has(("door at 12,10", :blocked_door)) == (x == 19)
+}
+
 test "a door opens both faces of a thick wall" {
   drawing = draw(parser.parse("""
     page 24 13

@@ -81,7 +81,7 @@ pub fn Grid.raise(edit self, dot: Dot) {
 }
 
 // Raises the dots of `rect` that are set in `pattern`, which repeats every 64 dots from the page's
-// left edge. Like the three functions below, it ignores the part of `rect` that's off the page.
+// left edge. Like the four functions below, it ignores the part of `rect` that's off the page.
 pub fn Grid.fill(edit self, rect: Rect, pattern: u64 = all_dots) {
   each_word(@width, @height, rect, (at, mask) => @words[at] |= mask & pattern)
 }
@@ -100,6 +100,18 @@ pub fn Grid.count(self, rect: Rect) -> Int {
   var total = 0
   each_word(@width, @height, rect, (at, mask) => total += (@words[at] & mask).count_ones())
   total
+}
+
+// Returns the raised dots of a small rectangle, in reading order.
+pub fn Grid.raised_in(self, rect: Rect) -> List<Dot> {
+  var found = List<Dot>()
+  for y in max(rect.top, 0)..min(rect.bottom, @height) {
+    for x in max(rect.left, 0)..min(rect.right, @width) {
+      if @is_raised(x, y) { found.push(Dot { x, y }) }
+    }
+  }
+
+  found
 }
 
 // Calls visit with the index of each word that `rect` reaches, and the bits that it covers there.

@@ -33,6 +33,8 @@ test "a grid agrees with a plain set of dots" (width: Width, steps: Steps) {
       :look(area) => {
         raised = model.count(((x, y)) => area.covers(x, y))
         expect dots.count(area.rect()) == raised and dots.is_blank(area.rect()) == (raised == 0)
+        expect dots.raised_in(area.rect()).map(dot => (dot.y, dot.x))
+          == model.filter(((x, y)) => area.covers(x, y)).map(((x, y)) => (y, x)).sorted()
       }
     }
   }

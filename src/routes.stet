@@ -4,6 +4,7 @@ import ./grid { Dot, Grid, Rect }
 import ./plan { Page, Route, Source }
 import ./report { Finding }
 import ./touch
+import ./walls { Walls }
 
 // A route on the grid. Each dot of its path is next to the one before.
 pub data Trail { source: Source, path: List<Dot> }
@@ -14,7 +15,9 @@ pub fn Trail.new(route: Route, scale: Scale) -> Trail {
 
 fn brush(dot: Dot) -> Rect { Rect.at(dot, touch.route_width, touch.route_width) }
 
-fn is_clear(dots: Grid, dot: Dot) -> Bool { dots.is_blank(brush(dot).grown(touch.route_margin)) }
+fn margin(dot: Dot) -> Rect { brush(dot).grown(touch.route_margin) }
+
+fn is_clear(dots: Grid, dot: Dot) -> Bool { dots.is_blank(margin(dot)) }
 
 pub fn draw(page: Page, trails: [Trail], edit findings: List<Finding>) -> Grid {
   var dots = Grid(page.width, page.height)
@@ -47,11 +50,24 @@ fn draw_path(path: [Dot], edit dots: Grid) -> Dot? {
   crowded
 }
 
-// A route's margin is cleared of walls too. Away from a door, that leaves a gap which the building
-// doesn't have.
-pub fn report_cut_walls(trails: [Trail], solid_walls: Grid, edit findings: List<Finding>) {
+// A route's margin is cleared of walls too. Away from the doors that it goes through, that leaves a
+// gap which the building doesn't have.
+pub fn report_cut_walls(
+  trails: [Trail],
+  route_dots: Grid,
+  outlines: Grid,
+  walls: Walls,
+  edit findings: List<Finding>,
+) {
   for trail in trails {
-    if trail.path.first_where(dot => not is_clear(solid_walls, dot)) is some(dot) {
+    near_walls = trail.path.filter(dot => not is_clear(outlines, dot))
+    widened =
+      walls.widenings.for_route(near_walls.flat_map(dot => route_dots.raised_in(brush(dot))))
+    cut = near_walls.first_where(dot => {
+      walls.standing.raised_in(margin(dot)).any(wall => not widened.has(wall))
+    })
+
+    if cut is some(dot) {
       findings.push(Finding { source: trail.source, problem: :cuts_wall(dot) })
     }
   }

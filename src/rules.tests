@@ -4,8 +4,9 @@ import ./drawing { Drawing }
 import ./embosser
 import ./parser
 import ./report { Problem }
-import ./samples { Door, Dots, Mark, Sample, Spot, sample }
+import ./samples { Door, Dots, Mark, Sample, Spot, distance, path_through, sample, square_at }
 import ./textures { Texture }
+import ./grid
 
 data Outcome { drawn: Drawing, raised: Dots }
 
@@ -234,31 +235,6 @@ test "every wall is whole, except at a door or in a route's margin" (seed: u32) 
   }
 }
 
-test "every wall is whole away from doors, or the route that cuts it is reported" (seed: u32) {
-  plan = sample(seed)
-  page = emboss(plan)
-  walls = plan.walls()
-  for route in plan.routes {
-    if page.problems_of(route.line).any(problem => problem is :cuts_wall(_)) { continue }
-    ink = plan.dots_at(route.ink())
-    for y in 0..plan.height {
-      for x in 0..plan.width {
-        if walls.has(x, y) and ink.is_near(x, y, 2) {
-          expect plan.doors.any(door => door.may_widen_to(x, y))
-        }
-      }
-    }
-  }
-}
-
-// A route's margins take up to six dots from a post on, and one more for each that a face is
-// behind.
-fn Door.may_widen_to(self, x: Int, y: Int) -> Bool {
-  (step, behind) = @view(x, y)
-  reach = 6 + if @rise == 0 { behind.abs() } else { 0 }
-  behind.abs() <= 2 and -reach < step < @steps + reach
-}
-
 // Returns the dots that a fingertip covers from somewhere that it touches no obstacle.
 fn Sample.within_reach(self, obstacles: Dots) -> Dots {
   spots = @dots_where((x, y) => not obstacles.is_near(x, y, 2))
@@ -314,5 +290,139 @@ test "a room is partly too narrow if 25 dots of its floor are out of reach" (see
     is_narrow = count >= 25 and not problems.has(:small_room)
     expect problems.filter(problem => problem is :narrow_part(_))
       == if is_narrow { [:narrow_part(count)] } else { [] }
+  }
+}
+
+fn range(first: Int, last: Int) -> List<Int> {
+  List.filled_by(max(last + 1 - first, 0), at => first + at)
+}
+
+fn Dots.has_spot(self, spot: Spot) -> Bool { @has(spot.x, spot.y) }
+
+// Whether any of these dots is at this step of the door, up to so far ahead of its line or behind.
+fn Door.meets(self, step: Int, depth: Int, dots: Dots) -> Bool {
+  range(-depth, depth).any(behind => dots.has_spot(@spot(step, behind)))
+}
+
+fn Door.is_crossed_by(self, routes: Dots) -> Bool {
+  range(0, @steps).any(step => @meets(step, @tolerance(), routes))
+}
+
+// Whether one face of its wall stands on both sides of this step.
+fn Door.is_slit(self, step: Int, walls: Dots) -> Bool {
+  range(-2, 2).any(behind => [step - 1, step + 1].all(side => walls.has_spot(@spot(side, behind))))
+}
+
+// Returns the dots of walls that are on the embossed page.
+fn Sample.walls_left(self, page: Outcome) -> Dots {
+  (walls, routes) = (@walls(), @route_dots())
+  @dots_where((x, y) => walls.has(x, y) and page.raised.has(x, y) and not routes.has(x, y))
+}
+
+// Returns the walls with all doors open, and before routes clear their margins.
+fn Sample.standing(self) -> Dots {
+  bare = Sample { ..self, lines: @lines.filter(line => not line.starts_with("route")), routes: [] }
+  bare.walls_left(emboss(bare))
+}
+
+test "a door is reported if it's off its wall, too small or blocked, and not otherwise" (
+  seed: u32,
+) {
+  plan = sample(seed)
+  page = emboss(plan)
+  (walls, standing, routes) = (plan.walls(), plan.standing(), plan.route_dots())
+  left = plan.walls_left(page)
+  for door in plan.doors {
+    problems = page.problems_of(door.line)
+    opening = range(1, door.steps - 1)
+    ways = opening.filter(step => not door.meets(step, 4, standing))
+    has_route = door.is_crossed_by(routes)
+    if not opening.all(step => door.meets(step, door.tolerance(), walls)) {
+      expect problems == [:door_off_wall]
+    } else if opening.size < 2 and not has_route {
+      expect problems == [:narrow_door]
+    } else if opening.size < 2
+        and [0, door.steps].all(post => door.meets(post, door.tolerance(), left)) {
+      expect problems == [:narrow_door]
+    } else if opening.is_empty() {
+      // The next test has the cases in which it's shut.
+      is_walled = range(0, door.steps).all(step => door.meets(step, 4, standing))
+      expect problems == [] or (is_walled and problems == [:blocked_door])
+    } else if ways.is_empty() {
+      expect problems == [:blocked_door]
+    } else if door.rise == 0 and not has_route and ways.all(step => door.is_slit(step, standing)) {
+      expect problems == [:narrow_door]
+    } else {
+      expect problems == []
+    }
+  }
+}
+
+test "every door is a way through on the finished page, or is reported" (seed: u32) {
+  plan = sample(seed)
+  page = emboss(plan)
+  walls = plan.walls_left(page)
+  for door in plan.doors {
+    if not page.problems_of(door.line).is_empty() { continue }
+    ways = range(0, door.steps).filter(step => not door.meets(step, 4, walls))
+    expect not ways.is_empty()
+    if door.rise == 0 { expect ways.any(step => not door.is_slit(step, walls)) }
+  }
+}
+
+// A route's margins take up to six dots from a post on, and one more for each that a face is
+// behind.
+fn Door.may_widen_to(self, x: Int, y: Int) -> Bool {
+  (step, behind) = @view(x, y)
+  reach = 6 + if @rise == 0 { behind.abs() } else { 0 }
+  behind.abs() <= 2 and -reach < step < @steps + reach
+}
+
+test "a route that takes a wall is reported, unless it's widening its own door" (seed: u32) {
+  plan = sample(seed)
+  page = emboss(plan)
+  standing = plan.standing()
+  for route in plan.routes {
+    ink = plan.dots_at(route.ink())
+    doors = plan.doors.filter(door => door.is_crossed_by(ink))
+    cut = page.problems_of(route.line).first_where(problem => problem is :cuts_wall(_))
+    if cut is some(:cuts_wall(dot)) {
+      expect square_at(Spot { x: dot.x, y: dot.y }).any(spot => standing.is_near(spot.x, spot.y, 2))
+      continue
+    }
+
+    for y in 0..plan.height {
+      for x in 0..plan.width {
+        if standing.has(x, y) and ink.is_near(x, y, 2) {
+          expect doors.any(door => door.may_widen_to(x, y))
+        }
+      }
+    }
+  }
+}
+
+test "a route is reported if it's short, or where it first comes close to a route" (seed: u32) {
+  plan = sample(seed)
+  page = emboss(plan)
+  var earlier = List<Spot>()
+  for route in plan.routes {
+    path = path_through(route.points)
+    problems = page.problems_of(route.line)
+    expect problems.has(:short_route) == path.all(spot => distance(path[0], spot) <= 4)
+
+    // Squares that are four dots apart have two blank dots between them. Around a turn of 45
+    // degrees, a route is closer than that to the last nine steps that it took.
+    first = range(0, path.size - 1).first_where(at => {
+      (earlier + path[..max(at - 9, 0)]).any(other => distance(other, path[at]) < 4)
+    })
+
+    expect problems.filter(problem => problem is :crowded_route(_))
+      == if first is some(at) {
+        [:crowded_route(grid.Dot { x: path[at].x, y: path[at].y })]
+      } else {
+        []
+      }
+
+    earlier.extend(path)
   }
 }

@@ -306,6 +306,16 @@ pub fn Door.view(self, x: Int, y: Int) -> (Int, Int) {
   (step, behind - rounded(step * @rise, @run))
 }
 
+// The reverse of `view`.
+pub fn Door.spot(self, step: Int, behind: Int) -> Spot {
+  y = behind + rounded(step * @rise, @run)
+  if @is_across {
+    Spot { x: @post.x + step, y: @post.y + y }
+  } else {
+    Spot { x: @post.x + y, y: @post.y + step }
+  }
+}
+
 // A square of four dots is moved along a route.
 pub fn square_at(spot: Spot) -> List<Spot> {
   [(0, 0), (1, 0), (0, 1), (1, 1)].map(((x, y)) => Spot { x: spot.x + x, y: spot.y + y })

@@ -97,9 +97,37 @@ fn Doorway.other_faces(self, first: Int, end: Int, outlines: Grid, rooms: Atlas)
 // How many dots a route's margin can take from a post on, if it goes through at 45 degrees.
 const max_widening = 2 * touch.route_margin + touch.route_width
 
-// `standing` is what's left when each door is open between its posts. A door is often narrower than
-// the route through it, whose margin then widens it. `solid` leaves out the dots that it may take.
-pub data Walls { standing: Grid, solid: Grid }
+// A door is often narrower than the route through it, whose margin then widens it. `dots` has what
+// that takes, for each door that has a route. `doors_at` says which of those doors a route's dot is
+// in.
+pub type Widenings { dots: List<List<Dot>> = [], doors_at: Map<Dot, List<Int>> = Map() }
+
+// Widens a door by those of the dots beside it that are in a route's margin.
+fn Widenings.add(edit self, doorway: Doorway, beside: [Dot], routes: Grid) {
+  for step in 0..doorway.steps + 1 {
+    for dot in routes.raised_in(doorway.section(step)) {
+      @doors_at.get_or_insert(dot, []).push(@dots.size)
+    }
+  }
+
+  @dots.push(
+    beside.filter(dot => not routes.is_blank(Rect.at(dot, 1, 1).grown(touch.route_margin)))
+  )
+}
+
+// Returns the dots of wall that a route may take, given its own dots.
+pub fn Widenings.for_route(self, route: [Dot]) -> Set<Dot> {
+  var doors = Set<Int>(), allowed = Set<Dot>()
+  for dot in route {
+    if @doors_at.get(dot) is some(found) { doors.extend(found) }
+  }
+
+  for door in doors { allowed.extend(@dots[door]) }
+  allowed
+}
+
+// `standing` is what's left when each door is open between its posts.
+pub data Walls { standing: Grid, widenings: Widenings }
 
 pub fn open_doors(
   shapes: [List<Dot>],
@@ -109,48 +137,66 @@ pub fn open_doors(
   edit findings: List<Finding>,
 ) -> Walls {
   rooms = Atlas(shapes)
-  var standing = outlines, solid = outlines
+  var standing = outlines, widenings = Widenings {}
   for doorway in doorways {
     has_route = doorway.has_route(routes)
     widening = if has_route { max_widening } else { 0 }
     for step in 1..doorway.steps { standing.clear(doorway.section(step)) }
-    for step in 1 - widening..doorway.steps + widening { solid.clear(doorway.section(step)) }
+
+    var beside = List<Dot>()
+    for outside in 0..widening {
+      beside.extend(outlines.raised_in(doorway.section(-outside)))
+      beside.extend(outlines.raised_in(doorway.section(doorway.steps + outside)))
+    }
 
     // A route at 45 degrees is a dot further aside for each dot that a face is behind the door.
     reach = if has_route { max_widening + faces.max_depth } else { 0 }
     for dot in doorway.other_faces(1 - reach, doorway.steps + reach, outlines, rooms) {
       outside = max(1 - dot.x, dot.x + 1 - doorway.steps)
-      if outside <= 0 { standing.clear(doorway.spot(dot)) }
-      if outside <= max_widening + dot.y.abs() { solid.clear(doorway.spot(dot)) }
+      if outside <= 0 {
+        standing.clear(doorway.spot(dot))
+      } else if outside <= max_widening + dot.y.abs() {
+        beside.extend(outlines.raised_in(doorway.spot(dot)))
+      }
     }
+
+    if has_route { widenings.add(doorway, beside, routes) }
+  }
+
+  var solid = copy standing
+  for dots in widenings.dots {
+    for dot in dots { solid.clear(Rect.at(dot, 1, 1)) }
   }
 
   // One door may open the wall behind another, so none is judged until they're all open.
-  walls = Walls { standing, solid }
   for doorway in doorways {
-    if doorway.problem(outlines, walls, routes) is some(problem) {
+    if doorway.problem(outlines, standing, solid, routes) is some(problem) {
       findings.push(Finding { source: doorway.source, problem })
     }
   }
 
-  walls
+  Walls { standing, widenings }
 }
 
-fn Doorway.problem(self, outlines: Grid, walls: Walls, routes: Grid) -> Problem? {
+// `solid` is what's left of `standing` once doors are widened.
+fn Doorway.problem(self, outlines: Grid, standing: Grid, solid: Grid, routes: Grid) -> Problem? {
   opening = @steps - 1
   if opening > 0 and not @is_along(outlines) { return :door_off_wall }
   has_route = @has_route(routes)
-  if opening < touch.min_opening and not has_route { return :narrow_door }
+
+  // A route that ends near a slanted door may stop short of its wall.
+  is_widened = has_route and [0, @steps].any(post => solid.is_blank(@section(post)))
+  if opening < touch.min_opening and not is_widened { return :narrow_door }
 
   // With no dot between its posts, only its route opens it, or another such door behind it.
   ways = if opening > 0 {
-    @clear_steps(1, @steps, walls.standing)
+    @clear_steps(1, @steps, standing)
   } else {
-    @clear_steps(0, @steps + 1, walls.solid)
+    @clear_steps(0, @steps + 1, solid)
   }
 
   if ways.is_empty() { return :blocked_door }
-  if not has_route and ways.all(step => @is_slit(step, walls.standing)) { return :narrow_door }
+  if not has_route and ways.all(step => @is_slit(step, standing)) { return :narrow_door }
   none
 }
 
