@@ -131,7 +131,7 @@ test "a finger can go straight through every door, or the report names it" (seed
   for plan in samples(seed) {
     page = drawn(plan.lines())
     for at, door in plan.doors {
-      rooms = plan.rooms.map(room => room.turned(door.is_level))
+      rooms = plan.rooms_for(door)
       ways = door.rows().filter(y => page.is_passable(door.x, y, door.is_level))
       is_open = ways.any(y => not page.is_slit(door.x, y, door.is_level))
       is_sound = door.rows().size >= 2 and door.rows().all(y => is_wall(rooms, door.x, y))
@@ -162,14 +162,41 @@ test "a slanted door is a way through, or the report names it" (slope: Slope, ga
   expect page.complaint(0).contains("is blocked") == not is_open
 }
 
+test "a slanted door isn't too small for having a wall behind all but one dot" {
+  is_level = each(false, true)
+  page = drawn([
+    "door {written([(24, 20), (21, 23)], is_level)}",
+    "room a smooth {written([(34, 10), (14, 30), (4, 10)], is_level)}",
+    "room b smooth {written([(25, 22), (45, 22), (45, 40), (25, 40)], is_level)}",
+    "room c smooth {written([(25, 2), (45, 2), (45, 20), (25, 20)], is_level)}",
+  ])
+
+  expect page.is_passable(23, 21, is_level) and not page.is_passable(22, 22, is_level)
+  expect page.complaint(0) == ""
+}
+
 // Whether some of this room's floor is between two columns, at a height that's given in half dots.
 fn Box.has_floor(self, x: Int, other_x: Int, half_y: Int) -> Bool {
   max(@left, min(x, other_x)) < min(@right, max(x, other_x)) and 2 * @top < half_y < 2 * @bottom
 }
 
+// With no dot between its posts, it's enough that one of them is on a wall.
+fn Door.is_along(self, rooms: [Box]) -> Bool {
+  if @rows().is_empty() {
+    return is_wall(rooms, @x, @top) or is_wall(rooms, @x, @bottom)
+  }
+
+  @rows().all(row => is_wall(rooms, @x, row))
+}
+
 // The plain version of what a door opens. The rooms are turned so that it's upright.
 fn Door.opens(self, rooms: [Box], x: Int, y: Int) -> Bool {
-  if not (@top < y < @bottom) or (x - @x).abs() > 2 { return false }
+  @top < y < @bottom and @is_own_wall(rooms, x, y)
+}
+
+// Whether a dot is in one of the faces of the door's wall.
+fn Door.is_own_wall(self, rooms: [Box], x: Int, y: Int) -> Bool {
+  if (x - @x).abs() > 2 { return false }
   if x == @x { return true }
 
   is_partition = rooms.any(room => {
@@ -185,10 +212,23 @@ fn Door.opens(self, rooms: [Box], x: Int, y: Int) -> Bool {
     )
   })
 
-  @rows().all(row => is_wall(rooms, @x, row))
+  @is_along(rooms)
     and not is_partition
     and not halves.is_empty()
     and not halves.any(half_y => rooms.any(room => room.has_floor(@x, x, half_y)))
+}
+
+// Returns the rooms, turned so that this door is upright.
+fn Sample.rooms_for(self, door: Door) -> List<Box> {
+  @rooms.map(room => room.turned(door.is_level))
+}
+
+// Whether a dot of the page is a wall that no door opens.
+fn Sample.is_standing(self, column: Int, row: Int) -> Bool {
+  is_wall(@rooms, column, row) and not @doors.any(door => {
+    (x, y) = swapped(column, row, door.is_level)
+    door.opens(@rooms_for(door), x, y)
+  })
 }
 
 test "doors open their walls' whole thickness, and no partition or wall beyond a floor" (
@@ -196,17 +236,105 @@ test "doors open their walls' whole thickness, and no partition or wall beyond a
 ) {
   for plan in samples(seed) {
     page = drawn(plan.lines())
-    turned = plan.rooms.map(room => room.turned(true))
     for y in 0..=side {
-      for x in 0..=side {
-        is_standing = is_wall(plan.rooms, x, y) and not plan.doors.any(door => {
-          if door.is_level { door.opens(turned, y, x) } else { door.opens(plan.rooms, x, y) }
-        })
+      for x in 0..=side { expect page.is_raised(x, y, false) == plan.is_standing(x, y) }
+    }
+  }
+}
 
-        expect page.is_raised(x, y, false) == is_standing
+// A straight route of 13 steps, which is given by the top left of its four dots at each.
+data Route { path: List<(Int, Int)> }
+
+// Returns one that goes across the door's line, either between its posts or a few dots from them.
+fn any_route(door: Door, edit rng: random.Rng) -> Route {
+  y = door.top - 6 + rng.below(door.bottom - door.top + 12)
+  (start, drift) = (door.x - 6 - rng.below(9), [0, 0, -1, 1][rng.below(4)])
+  path = List.filled_by(13, step => (start + step, y + drift * (start + step - door.x)))
+  Route {
+    path: path
+      .filter(((across, down)) => across == on_page(across) and down == on_page(down))
+      .map(((across, down)) => swapped(across, down, door.is_level)),
+  }
+}
+
+fn Route.line(self) -> Text {
+  "route r {written([@path[0], @path[@path.size - 1]], false)}"
+}
+
+// Returns its dots, and those that are up to `reach` from them.
+fn Route.dots(self, reach: Int) -> Set<(Int, Int)> {
+  var dots = Set<(Int, Int)>()
+  for (x, y) in @path {
+    for near_y in y - reach..y + 2 + reach {
+      for near_x in x - reach..x + 2 + reach { dots.add((near_x, near_y)) }
+    }
+  }
+
+  dots
+}
+
+fn Door.has_any(self, dots: Set<(Int, Int)>) -> Bool {
+  ([@top, @bottom] + @rows()).any(y => dots.has(swapped(@x, y, @is_level)))
+}
+
+// Whether a route that goes through it may take this dot of the page.
+fn Door.may_widen_to(self, plan: Sample, column: Int, row: Int) -> Bool {
+  (x, y) = swapped(column, row, @is_level)
+  reach = 6 + (x - @x).abs()
+  @top - reach < y < @bottom + reach and @is_own_wall(plan.rooms_for(self), x, y)
+}
+
+test "a route may widen each face of its own doors, and is reported for any other wall" (
+  seed: u32,
+) {
+  var rng = random.new(seed)
+  for plan in samples(seed) {
+    routes = List
+      .filled_by(2, _ => any_route(plan.doors[rng.below(plan.doors.size)], edit rng))
+      .filter(route => not route.path.is_empty())
+    page = drawn(plan.lines() + routes.map(route => route.line()))
+    for at, route in routes {
+      doors = plan.doors.filter(door => door.has_any(route.dots(0)))
+      cuts_wall = route.dots(2).any(((x, y)) => {
+        plan.is_standing(x, y) and not doors.any(door => door.may_widen_to(plan, x, y))
+      })
+
+      // A door that's off its wall is no excuse if the route crosses it in the open.
+      is_reported = page.complaint(plan.lines().size + at).contains("clears away a wall")
+      if doors.all(door => door.is_along(plan.rooms_for(door))) {
+        expect is_reported == cuts_wall
+      } else if cuts_wall {
+        expect is_reported
       }
     }
   }
+}
+
+test "a route that turns along a face may take six dots, and one for each that it's behind" {
+  (is_level, gap, end) = (each(false, true), each(0, 1, 2), each(26..34))
+  page = drawn([
+    "route r {written([(10, 22), (26 + gap, 22), (26 + gap, end)], is_level)}",
+    Door { x: 24, top: 20, bottom: 26, is_level }.line(),
+    Box { left: 0, top: 0, right: 24, bottom: side }.line(is_level),
+    Box { left: 24 + gap, top: 0, right: side, bottom: side }.line(is_level),
+  ])
+
+  // Its margin takes the rows from the post at 26 to three past its end.
+  expect page.complaint(0).contains("clears away a wall") == (end + 4 - 26 > 6 + gap)
+}
+
+test "a route doesn't unblock a door by taking the wall behind it" {
+  // The wall behind is widened for the route, which has a door of its own there.
+  is_level = each(false, true)
+  page = drawn([
+    Door { x: 24, top: 20, bottom: 23, is_level }.line(),
+    Door { x: 27, top: 23, bottom: 24, is_level }.line(),
+    Box { left: 0, top: 0, right: 24, bottom: side }.line(is_level),
+    Box { left: 27, top: 0, right: side, bottom: side }.line(is_level),
+    "route r {written([(10, 22), (40, 22)], is_level)}",
+  ])
+
+  expect page.complaint(0).contains("is blocked") and page.complaint(4) == ""
 }
 
 type Thickness = Int where 0 <= it <= 2
@@ -282,6 +410,13 @@ test "a partition behind a door is left whole, even if it's slanted" {
     ....##...
     ....##...
     """
+}
+
+test "a wall behind a door is a partition if it's at 45 degrees or more, and more than a jog" {
+  (is_level, away, along) = (each(false, true), each(1..=15), each(1..=20))
+  corners = [(25, 22), (25 + away, 22 - along), (45, 22 - along), (45, 40), (25, 40)]
+  page = behind_a_door([corners], is_level)
+  expect page.is_raised(25, 22, is_level) == (away >= along and away > 1)
 }
 
 test "a door is too small if a partition leaves it only gaps of one dot in the other face" {
