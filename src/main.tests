@@ -53,12 +53,61 @@ test "draw exits with 0 if it finds no problem" with scenarios {
   })
 }
 
+test "the report words each kind of problem, in the order of the plan's lines" with scenarios {
+  with_tool(() => {
+    write_file(
+      "plan",
+      """
+        page 62 42
+        extent 60 40
+        label 60,0 ⠁⠃
+        label 4,4 ⠿⠿⠿
+        symbol help 10,20
+        route twin 13,36 30,36
+        route main 10,33 30,33
+        route stub 20,20 20,22
+        door 12,20 14,20
+        door 40,5 45,5
+        door 30,12 30,18
+        room cell 0,0 7,0 7,7 0,7
+        room hall rows 10,10 30,10 30,20 10,20
+        room wing rows 33,10 45,10 45,17 60,17 60,20 33,20
+        room nook 50,30 53,30 53,33
+        """,
+    )
+    expect run_command("draw plan -o page") == CommandResult {
+      exit_code: 1,
+      stdout: """
+        room hall: rows
+        room wing: rows
+        label ⠁⠃: moved 1 left and 1 down
+        line 4: label ⠿⠿⠿ is left off: there's no clear space nearby for its 8 by 3 dots
+        line 5: symbol help is left off: at this scale its point is on a wall, and not in a room
+        line 7: route main is too close to itself or another route to follow, near column 11, row 34
+        line 8: route stub is too small to feel: it fits under one fingertip
+        line 8: route stub clears away a wall where there's no door, near column 21, row 21
+        line 9: door at 12,20 is too small to feel: its opening is under 2 dots
+        line 10: door at 40,5 doesn't lie along a wall
+        line 11: door at 30,12 is blocked: a wall stands right behind it
+        line 12: room cell has too little open floor to feel a texture, so it's left blank
+        line 14: room wing touches room hall (line 13), and both have the texture rows
+        line 14: room wing is partly too narrow to feel: a fingertip can't reach 30 dots of its floor
+        line 15: room nook is too small to feel: a fingertip doesn't fit between its walls
+        12 problems
+
+        """,
+    }
+  })
+}
+
 const school: [u8] = embed "../examples/school.plan"
 
 test "the school example has one room that's too small" with scenarios {
   with_tool(() => {
     write_file("school.plan", school)
-    expect run_command("draw school.plan -o school.dots").stdout == """
+    drawn = run_command("draw school.plan -o school.dots")
+    expect drawn.exit_code == 1
+    expect drawn.stdout == """
       room gym: rows
       room stage: columns
       room office: dots

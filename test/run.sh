@@ -36,6 +36,13 @@ done
 
 expect_exit 3 "$PROGRAM" draw plan -o missing/page
 
+# A report or a page that's lost mustn't look like success.
+if [ -w /dev/full ]; then
+  for command in 'draw plan -o page' 'draw plan -o -' 'emboss page'; do
+    expect_exit 3 sh -c "\"\$PROGRAM\" $command > /dev/full"
+  done
+fi
+
 expect_exit 2 "$PROGRAM" emboss missing
 expect_text err 'no such file or folder'
 
