@@ -34,6 +34,8 @@ pub fn Rect.around(dots: [Dot]) -> Rect {
   rect
 }
 
+pub spec fn Rect.has(self, x: Int, y: Int) -> Bool { @left <= x < @right and @top <= y < @bottom }
+
 pub fn Rect.overlaps(self, other: Rect) -> Bool {
   max(@left, other.left) < min(@right, other.right)
     and max(@top, other.top) < min(@bottom, other.bottom)
@@ -55,6 +57,11 @@ const all_dots = u64.max_value()
 fn words_per_row(width: Side) -> Int { (width + 63) / 64 }
 
 pub fn Grid.new(width: Side, height: Side) -> Grid {
+  claim result.width == width and result.height == height
+  claim every y in 0..height {
+    every x in 0..width { not result.has(x, y) }
+  }
+
   Grid { width, height, words: List.filled(words_per_row(width) * height, u64(0)) }
 }
 
@@ -67,6 +74,14 @@ pub fn Grid.is_raised(self, x: Int, y: Int) -> Bool {
 
   @words[y * words_per_row(@width) + x / 64] & (u64(1) << (63 - x % 64)) != 0
 }
+
+// Like `is_raised`, for any place on the page or off it.
+pub spec fn Grid.has(self, x: Int, y: Int) -> Bool {
+  0 <= x < @width and 0 <= y < @height and @is_raised(x, y)
+}
+
+// Whether a word has dot k, counting from its left.
+spec fn has_dot(word: u64, k: Int) -> Bool { has_bit(word, 63 - k) }
 
 pub fn Grid.raise(edit self, dot: Dot) {
   require 0 <= dot.x < @width, 0 <= dot.y < @height
@@ -81,24 +96,101 @@ pub fn Grid.raise(edit self, dot: Dot) {
 }
 
 // Raises the dots of `rect` that are set in `pattern`, which repeats every 64 dots from the page's
-// left edge. Like the four functions below, it ignores the part of `rect` that's off the page.
+// left edge. Like the others that take one, it ignores the part of `rect` that's off the page.
 pub fn Grid.fill(edit self, rect: Rect, pattern: u64 = all_dots) {
-  each_word(@width, @height, rect, (at, mask) => @words[at] |= mask & pattern)
+  claim @matches(old self)
+  claim every y in 0..@height {
+    every x in 0..@width {
+      @has(x, y) == ((old self).has(x, y) or (rect.has(x, y) and has_dot(pattern, x % 64)))
+    }
+  }
+
+  @paint(rect, all_dots, pattern)
 }
 
 pub fn Grid.clear(edit self, rect: Rect) {
-  each_word(@width, @height, rect, (at, mask) => @words[at] &= ~mask)
+  claim @matches(old self)
+  claim every y in 0..@height {
+    every x in 0..@width { @has(x, y) == ((old self).has(x, y) and not rect.has(x, y)) }
+  }
+
+  @paint(rect, 0, 0)
+}
+
+// Within `rect`, flattens the dots that aren't in `kept`, and then raises those in `raised`.
+inline fn Grid.paint(edit self, rect: Rect, kept: u64, raised: u64) {
+  claim @matches(old self)
+  claim every y in 0..@height {
+    every x in 0..@width {
+      was_raised = (old self).has(x, y)
+      @has(x, y)
+        == if rect.has(x, y) {
+          (was_raised and has_dot(kept, x % 64)) or has_dot(raised, x % 64)
+        } else {
+          was_raised
+        }
+    }
+  }
+
+  span = Span.across(@width, rect) else return
+  stride = words_per_row(@width)
+  top = max(rect.top, 0)
+  for y in top..min(rect.bottom, @height) {
+    for column in span.first..span.last + 1 {
+      invariant @matches(old self) and every r in 0..@height {
+        every c in 0..stride {
+          before = (old self).words[r * stride + c]
+          is_done = top <= r and span.first <= c <= span.last and (r < y or (r == y and c < column))
+          @words[r * stride + c]
+            == if is_done { painted(before, span.mask(c), kept, raised) } else { before }
+        }
+      }
+
+      at = y * stride + column
+      @words[at] = painted(@words[at], span.mask(column), kept, raised)
+    }
+  }
+}
+
+fn painted(word: u64, mask: u64, kept: u64, raised: u64) -> u64 {
+  claim every k in 0..64 {
+    has_dot(result, k)
+      == if has_dot(mask, k) {
+        (has_dot(word, k) and has_dot(kept, k)) or has_dot(raised, k)
+      } else {
+        has_dot(word, k)
+      }
+  }
+
+  (word & (kept | ~mask)) | (raised & mask)
 }
 
 pub fn Grid.is_blank(self, rect: Rect) -> Bool {
-  var found = u64(0)
-  each_word(@width, @height, rect, (at, mask) => found |= @words[at] & mask)
-  found == 0
+  claim if result {
+    every y in 0..@height {
+      every x in 0..@width { not (rect.has(x, y) and @has(x, y)) }
+    }
+  }
+
+  span = Span.across(@width, rect) else return true
+  for y in max(rect.top, 0)..min(rect.bottom, @height) {
+    for column in span.first..span.last + 1 {
+      if @words[y * words_per_row(@width) + column] & span.mask(column) != 0 { return false }
+    }
+  }
+
+  true
 }
 
 pub fn Grid.count(self, rect: Rect) -> Int {
+  span = Span.across(@width, rect) else return 0
   var total = 0
-  each_word(@width, @height, rect, (at, mask) => total += (@words[at] & mask).count_ones())
+  for y in max(rect.top, 0)..min(rect.bottom, @height) {
+    for column in span.first..span.last + 1 {
+      total += (@words[y * words_per_row(@width) + column] & span.mask(column)).count_ones()
+    }
+  }
+
   total
 }
 
@@ -114,26 +206,34 @@ pub fn Grid.raised_in(self, rect: Rect) -> List<Dot> {
   found
 }
 
-// Calls visit with the index of each word that `rect` reaches, and the bits that it covers there.
-inline fn each_word(width: Side, height: Side, rect: Rect, visit: fn(Int, u64)) {
-  left = max(rect.left, 0)
-  right = min(rect.right, width)
-  if left >= right { return }
+// The words of a row that a rectangle reaches, and the dots that it covers in the first and last.
+data Span { first: Size, last: Size, first_mask: u64, last_mask: u64 }
 
-  first = left / 64
-  last = (right - 1) / 64
-  first_mask = all_dots >> (left % 64)
-  last_mask = leading_dots(right - last * 64)
-  for y in max(rect.top, 0)..min(rect.bottom, height) {
-    row = y * words_per_row(width)
-    if first == last {
-      visit(row + first, first_mask & last_mask)
-    } else {
-      visit(row + first, first_mask)
-      for at in row + first + 1..row + last { visit(at, all_dots) }
-      visit(row + last, last_mask)
+inline fn Span.across(width: Side, rect: Rect) -> Span? {
+  claim (result is none) == (max(rect.left, 0) >= min(rect.right, width))
+  claim if result is some(span) {
+    span.last < words_per_row(width) and every x in 0..64 * words_per_row(width) {
+      (span.first <= x / 64 <= span.last and has_dot(span.mask(x / 64), x % 64))
+        == (rect.left <= x < min(rect.right, width))
     }
   }
+
+  left = max(rect.left, 0)
+  right = min(rect.right, width)
+  if left >= right { return none }
+
+  last = (right - 1) / 64
+  Span {
+    first: left / 64,
+    last,
+    first_mask: all_dots >> (left % 64),
+    last_mask: leading_dots(right - last * 64),
+  }
+}
+
+inline fn Span.mask(self, column: Int) -> u64 {
+  from_left = if column == @first { @first_mask } else { all_dots }
+  if column == @last { from_left & @last_mask } else { from_left }
 }
 
 // Returns a word whose leftmost `count` dots are raised.
