@@ -51,10 +51,22 @@ pub fn Rect.widened(self, by: Int) -> Rect { Rect { ..self, left: @left - by, ri
 // at the end of a row are always 0.
 pub type Grid { pub readonly width: Side, pub readonly height: Side, words: List<u64> }
   where words.size == words_per_row(width) * height
+  claim every y in 0..@height {
+    @words[y * words_per_row(@width) + words_per_row(@width) - 1] & padding(@width) == 0
+  }
 
 const all_dots = u64.max_value()
 
 fn words_per_row(width: Side) -> Int { (width + 63) / 64 }
+
+// Returns the bits that are left over in the last word of a row.
+fn padding(width: Side) -> u64 {
+  claim every k in 0..64 {
+    has_dot(result, k) == (64 * (words_per_row(width) - 1) + k >= width)
+  }
+
+  ~leading_dots(width - (words_per_row(width) - 1) * 64)
+}
 
 pub fn Grid.new(width: Side, height: Side) -> Grid {
   claim result.width == width and result.height == height
@@ -82,6 +94,17 @@ pub spec fn Grid.has(self, x: Int, y: Int) -> Bool {
 
 // Whether a word has dot k, counting from its left.
 spec fn has_dot(word: u64, k: Int) -> Bool { has_bit(word, 63 - k) }
+
+proof fn padding_is_blank(dots: Grid, y: Int) {
+  require 0 <= y < dots.height
+  claim every x in 0..64 * words_per_row(dots.width) {
+    has_dot(dots.words[y * words_per_row(dots.width) + x / 64], x % 64) == dots.has(x, y)
+  }
+
+  last = dots.words[y * words_per_row(dots.width) + words_per_row(dots.width) - 1]
+  prove last & padding(dots.width) == 0
+  prove every k in 0..64 { not (has_dot(last, k) and has_dot(padding(dots.width), k)) }
+}
 
 pub fn Grid.raise(edit self, dot: Dot) {
   require 0 <= dot.x < @width, 0 <= dot.y < @height
@@ -153,6 +176,10 @@ inline fn Grid.paint(edit self, rect: Rect, kept: u64, raised: u64) {
 }
 
 fn painted(word: u64, mask: u64, kept: u64, raised: u64) -> u64 {
+  claim every spare: u64 {
+    if word & spare == 0 and mask & spare == 0 { result & spare == 0 }
+  }
+
   claim every k in 0..64 {
     has_dot(result, k)
       == if has_dot(mask, k) {
@@ -216,6 +243,10 @@ inline fn Span.across(width: Side, rect: Rect) -> Span? {
       (span.first <= x / 64 <= span.last and has_dot(span.mask(x / 64), x % 64))
         == (rect.left <= x < min(rect.right, width))
     }
+  }
+
+  claim if result is some(span) and span.last == words_per_row(width) - 1 {
+    span.mask(span.last) & padding(width) == 0
   }
 
   left = max(rect.left, 0)
@@ -283,54 +314,173 @@ pub fn Grid.subtract(edit self, other: Grid) {
 }
 
 pub fn Grid.inverted(take self) -> Grid {
-  for edit word in @words { word = ~word }
-  @clear_padding()
-  self
+  claim result.matches(old self)
+  claim every y in 0..result.height {
+    every x in 0..result.width { result.has(x, y) == not (old self).has(x, y) }
+  }
+
+  Grid { width, height, words } = take self
+  var flipped = words
+  for edit word in flipped { word = ~word }
+  Grid.cropped(width, height, flipped)
 }
 
-fn Grid.clear_padding(edit self) {
-  stride = words_per_row(@width)
-  mask = leading_dots(@width - (stride - 1) * 64)
-  for y in 0..@height { @words[(y + 1) * stride - 1] &= mask }
+// Makes a grid from words that may have dots beyond the end of a row.
+fn Grid.cropped(width: Side, height: Side, take words: List<u64>) -> Grid {
+  require words.size == words_per_row(width) * height
+  claim result.width == width and result.height == height
+  claim every y in 0..height {
+    every x in 0..width {
+      result.has(x, y) == has_dot((old words)[y * words_per_row(width) + x / 64], x % 64)
+    }
+  }
+
+  stride = words_per_row(width)
+  for y in 0..height {
+    invariant words.size == stride * height and every r in 0..height {
+      every c in 0..stride {
+        before = (old words)[r * stride + c]
+        words[r * stride + c]
+          == if r < y and c == stride - 1 { before & ~padding(width) } else { before }
+      }
+    }
+
+    words[y * stride + stride - 1] &= ~padding(width)
+  }
+
+  Grid { width, height, words }
 }
 
 // A dot may spread only as far as the next word.
 pub type Reach = Int where 0 <= it < 64
 
+// Whether a raised dot is at most `reach` columns and `reach` rows from this place.
+pub spec fn Grid.is_near(self, x: Int, y: Int, reach: Int) -> Bool {
+  any row in y - reach..y + reach + 1 { @is_near_in_row(x, row, reach) }
+}
+
+pub spec fn Grid.is_near_in_row(self, x: Int, y: Int, reach: Int) -> Bool {
+  any column in x - reach..x + reach + 1 { @has(column, y) }
+}
+
 // Returns the dots that are at most `reach` columns and `reach` rows from a raised one.
 pub fn Grid.spread(self, reach: Reach) -> Grid {
+  claim result.matches(self)
+  claim every y in 0..@height {
+    every x in 0..@width { result.has(x, y) == @is_near(x, y, reach) }
+  }
+
   stride = words_per_row(@width)
-  var wider = Grid(@width, @height), row = List.filled(stride, u64(0))
+  var wider = List.filled(@words.size, u64(0)), row = List.filled(stride, u64(0))
 
   // With a blank word at each end, every word of a row has two neighbors.
   var padded = List.filled(stride + 2, u64(0))
   for y in 0..@height {
+    invariant wider.size == stride * @height and row.size == stride and padded.size == stride + 2
+    invariant padded[0] == 0 and padded[stride + 1] == 0
+    invariant every r in 0..@height {
+      every x in 0..@width {
+        has_dot(wider[r * stride + x / 64], x % 64)
+          == any from in r - reach..min(r + reach + 1, y) { @is_near_in_row(x, from, reach) }
+      }
+    }
+
     padded[1..stride + 1].copy_from(@words.chunk(y, stride))
+    proof padding_is_blank(self, y)
+    prove every at in 0..stride { padded[at + 1] == @words[y * stride + at] }
+    prove every x in -64..64 * stride + 64 { row_has(padded, x + 64) == @has(x, y) }
     spread_row(padded, reach, edit row)
-    for near in max(y - reach, 0)..min(y + reach + 1, @height) {
-      add_words(edit wider.words[near * stride..(near + 1) * stride], row)
+    prove every x in 0..@width { has_dot(row[x / 64], x % 64) == @is_near_in_row(x, y, reach) }
+    add_to_rows(edit wider, @height, max(y - reach, 0), min(y + reach + 1, @height), row)
+  }
+
+  Grid.cropped(@width, @height, wider)
+}
+
+// Raises the dots of `row` in each of a page's rows from `top` up to `bottom`.
+fn add_to_rows(edit words: [u64], height: Side, top: Size, bottom: Size, row: [u64]) {
+  require words.size == row.size * height, bottom <= height
+  claim every y in 0..height {
+    every at in 0..row.size {
+      before = (old words)[y * row.size + at]
+      words[y * row.size + at] == if top <= y < bottom { before | row[at] } else { before }
     }
   }
 
-  wider.clear_padding()
-  wider
+  for y in top..bottom {
+    invariant every r in 0..height {
+      every at in 0..row.size {
+        before = (old words)[r * row.size + at]
+        words[r * row.size + at] == if top <= r < y { before | row[at] } else { before }
+      }
+    }
+
+    add_words(edit words[y * row.size..(y + 1) * row.size], row)
+  }
+}
+
+spec fn row_has(row: [u64], x: Int) -> Bool {
+  0 <= x < 64 * row.size and has_dot(row[x / 64], x % 64)
+}
+
+spec fn is_spread(padded: [u64], reach: Int, at: Int, word: u64) -> Bool {
+  every k in 0..64 {
+    x = 64 * at + k
+    has_dot(word, k) == any column in x - reach..x + reach + 1 { row_has(padded, column + 64) }
+  }
 }
 
 simd fn spread_row(padded: [u64], reach: Reach, edit row: [u64]) {
   require padded.size == row.size + 2
+  claim every at in 0..row.size { is_spread(padded, reach, at, row[at]) }
 
   row.copy_from(padded[1..row.size + 1])
   for shift in 1..reach + 1 {
+    invariant every i in 0..row.size { is_spread(padded, shift - 1, i, row[i]) }
+
     for at in 0..row.size {
-      moved_right = (padded[at + 1] >> shift) | (padded[at] <<% (64 - shift))
-      moved_left = (padded[at + 1] <<% shift) | (padded[at + 2] >> (64 - shift))
-      row[at] |= moved_right | moved_left
+      invariant every i in 0..at { is_spread(padded, shift, i, row[i]) }
+      invariant every i in at..row.size { is_spread(padded, shift - 1, i, row[i]) }
+
+      row[at] |= shifted_both_ways(padded, at, shift)
     }
   }
 }
 
+// Returns the dots of a word that are just `shift` from a raised one.
+inline fn shifted_both_ways(padded: [u64], at: Size, shift: Int) -> u64 {
+  require at + 2 < padded.size, 1 <= shift < 64
+  claim every k in 0..64 {
+    x = 64 * at + k + 64
+    has_dot(result, k) == (row_has(padded, x - shift) or row_has(padded, x + shift))
+  }
+
+  moved_right = (padded[at + 1] >> shift) | (padded[at] <<% (64 - shift))
+  moved_left = (padded[at + 1] <<% shift) | (padded[at + 2] >> (64 - shift))
+  prove every k in 0..64 {
+    has_dot(moved_right, k)
+      == if k >= shift {
+        has_dot(padded[at + 1], k - shift)
+      } else {
+        has_dot(padded[at], k - shift + 64)
+      }
+  }
+
+  prove every k in 0..64 {
+    has_dot(moved_left, k)
+      == if k + shift < 64 {
+        has_dot(padded[at + 1], k + shift)
+      } else {
+        has_dot(padded[at + 2], k + shift - 64)
+      }
+  }
+
+  moved_right | moved_left
+}
+
 simd fn add_words(edit words: [u64], others: [u64]) {
   require words.size == others.size
+  claim every at in 0..words.size { words[at] == (old words)[at] | others[at] }
 
   for at in 0..words.size { words[at] |= others[at] }
 }
