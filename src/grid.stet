@@ -277,12 +277,38 @@ fn leading_dots(count: Int) -> u64 {
 // A packed row has eight dots to a byte, with the leftmost in the highest bit.
 pub fn packed_row_size(width: Side) -> Int { (width + 7) / 8 }
 
+// Whether dot x is raised in the packed row that starts at this byte.
+pub spec fn is_packed_dot(bytes: [u8], start: Int, x: Int) -> Bool {
+  0 <= start + x / 8 < bytes.size and has_bit(bytes[start + x / 8], 7 - x % 8)
+}
+
 pub fn Grid.pack_row(self, y: Int, edit output: List<u8>) {
   require 0 <= y < @height
+  claim output.size == old output.size + packed_row_size(@width) and output.starts_with(old output)
+  claim every x in 0..8 * packed_row_size(@width) {
+    is_packed_dot(output, old output.size, x) == @has(x, y)
+  }
 
   end = output.size + packed_row_size(@width)
-  for word in @words.chunk(y, words_per_row(@width)) { output.put_be64(word) }
+  row = @words.chunk(y, words_per_row(@width))
+  for at, word in row {
+    invariant output.size == old output.size + 8 * at and output.starts_with(old output)
+    invariant every x in 0..64 * at { is_packed_dot(output, old output.size, x) == row_has(row, x) }
+
+    pack_word(word, edit output)
+  }
+
+  proof padding_is_blank(self, y)
   output.truncate(end)
+}
+
+inline fn pack_word(word: u64, edit output: List<u8>) {
+  claim output.size == old output.size + 8 and output.starts_with(old output)
+  claim every k in 0..64 {
+    is_packed_dot(output, old output.size, k) == has_dot(word, k)
+  }
+
+  output.put_be64(word)
 }
 
 pub fn Grid.matches(self, other: Grid) -> Bool { @width == other.width and @height == other.height }
