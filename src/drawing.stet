@@ -6,7 +6,7 @@ import ./placement
 import ./plan { Plan }
 import ./report { Finding, KeyEntry, Placement }
 import ./rooms
-import ./routes { Trail }
+import ./routes
 import ./touch
 import ./walls { Doorway }
 
@@ -19,12 +19,14 @@ pub data Drawing {
 }
 
 pub fn draw(plan: Plan) -> Drawing {
+  proved require plan.has_routes_within_extent()
+
   scale = Scale.to_fit(plan.page, plan.extent)
   shapes = plan.rooms.map(room => room.corners.map(corner => scale.snap(corner)))
   outlines = walls.draw_outlines(plan.page, shapes)
   var findings = List<Finding>()
 
-  trails = plan.routes.map(route => Trail(route, scale))
+  trails = routes.trace(plan)
   route_dots = routes.draw(plan.page, trails, edit findings)
   route_margins = route_dots.spread(touch.route_margin)
 

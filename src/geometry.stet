@@ -1,6 +1,6 @@
 // Brings a plan's points and lines onto the grid. It's all in whole numbers, so two rooms that
 // share a wall draw the same dots for it.
-import ./grid { Dot }
+import ./grid { Dot, Rect }
 import ./plan { Extent, Length, Page, Point }
 
 // So many steps from dot to dot stand for so many of the plan's units, across and down alike.
@@ -35,10 +35,14 @@ pub fn nearest(dividend: Int, divisor: Int) -> Int {
 // Returns how many moves a chess king needs from one dot to the other.
 pub fn distance(a: Dot, b: Dot) -> Int { max((a.x - b.x).abs(), (a.y - b.y).abs()) }
 
-spec fn is_unbroken(path: [Dot]) -> Bool {
+pub spec fn is_unbroken(path: [Dot]) -> Bool {
   every at in 1..path.size {
     -1 <= path[at].x - path[at - 1].x <= 1 and -1 <= path[at].y - path[at - 1].y <= 1
   }
+}
+
+pub spec fn is_within(dots: [Dot], area: Rect) -> Bool {
+  every dot in dots { area.has(dot.x, dot.y) }
 }
 
 // Returns the dots of the straight lines from each corner to the next, in order.
@@ -47,6 +51,9 @@ pub fn trace_path(corners: [Dot]) -> List<Dot> {
   claim result.first() == corners.first() and result.last() == corners.last()
   claim every corner in corners { result.has(corner) }
   claim is_unbroken(result)
+  claim every area: Rect {
+    if is_within(corners, area) { is_within(result, area) }
+  }
 
   var path: List<Dot> = [corners[0]]
   for at in 1..corners.size { extend_path(edit path, corners[at]) }
@@ -57,6 +64,9 @@ fn extend_path(edit path: List<Dot>, to: Dot) {
   require not path.is_empty()
   claim path.starts_with(old path) and path.last() == to
   claim if is_unbroken(old path) { is_unbroken(path) }
+  claim every area: Rect {
+    if is_within(old path, area) and area.has(to.x, to.y) { is_within(path, area) }
+  }
 
   from = path[path.size - 1]
   steps = distance(from, to)
@@ -66,6 +76,11 @@ fn extend_path(edit path: List<Dot>, to: Dot) {
         path[path.size - 1].x == between(from.x, to.x, step - 1, steps)
           and path[path.size - 1].y == between(from.y, to.y, step - 1, steps)
       }
+
+    invariant every at in old path.size..path.size {
+      min(from.x, to.x) <= path[at].x <= max(from.x, to.x)
+        and min(from.y, to.y) <= path[at].y <= max(from.y, to.y)
+    }
 
     proof moves_one_dot_at_most(from.x, to.x, step, steps)
     proof moves_one_dot_at_most(from.y, to.y, step, steps)
@@ -83,4 +98,5 @@ fn between(from: Int, to: Int, step: Int, steps: Int) -> Int {
 proof fn moves_one_dot_at_most(from: Int, to: Int, step: Int, steps: Int) {
   require steps > 0, -steps <= to - from <= steps, 1 <= step <= steps
   claim -1 <= between(from, to, step, steps) - between(from, to, step - 1, steps) <= 1
+  claim min(from, to) <= between(from, to, step, steps) <= max(from, to)
 }

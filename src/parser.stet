@@ -14,8 +14,12 @@ data Statement { line: Int, keyword: Str, words: List<Str> }
 const byte_order_mark = "\u{FEFF}"
 
 pub fn parse(input: [u8]) -> Plan fails Mistake {
+  claim if succeeds { result.has_routes_within_extent() }
+
   var page: Page? = none, parsed: Plan? = none, line = 0
   for bytes in (input.strip_prefix(byte_order_mark) else input).split('\n') {
+    invariant if parsed is some(so_far) { so_far.has_routes_within_extent() }
+
     line += 1
     statement = read_statement(line, bytes) else continue
     if edit parsed is some(so_far) {
@@ -52,6 +56,8 @@ fn Statement.source(self, name: Str) -> Source {
 }
 
 fn Statement.add_to(self, edit parsed: Plan) {
+  claim if (old parsed).has_routes_within_extent() { parsed.has_routes_within_extent() }
+
   match @keyword {
     "room" => parsed.rooms.push(@room(parsed.extent))
     "door" => parsed.doors.push(@door(parsed.extent))
@@ -85,6 +91,8 @@ fn Statement.extent(self) -> Extent {
 }
 
 fn Statement.point(self, word: Str, extent: Extent) -> Point {
+  claim if succeeds { extent.contains(result) }
+
   (x, y) = read_pair(word) else fail @mistake("expected two whole numbers as X,Y, and not {word}")
   if not (0 <= x <= extent.width and 0 <= y <= extent.height) {
     fail @mistake("{word} is outside the extent")
@@ -128,6 +136,10 @@ fn Statement.door(self, extent: Extent) -> Door {
 }
 
 fn Statement.route(self, extent: Extent) -> Route {
+  claim if succeeds {
+    every point in result.points { extent.contains(point) }
+  }
+
   source = @source(@name())
   points = @words[1..].map(word => @point(word, extent))
   if points.size < 2 { fail @mistake("a route needs at least two points") }

@@ -40,3 +40,9 @@ pub data Plan {
 }
 
 pub fn Extent.contains(self, point: Point) -> Bool { point.x <= @width and point.y <= @height }
+
+pub spec fn Plan.has_routes_within_extent(self) -> Bool {
+  every route in @routes {
+    every point in route.points { @extent.contains(point) }
+  }
+}
