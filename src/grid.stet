@@ -313,6 +313,15 @@ inline fn pack_word(word: u64, edit output: List<u8>) {
 
 pub fn Grid.matches(self, other: Grid) -> Bool { @width == other.width and @height == other.height }
 
+// Whether it's the same size as `other`, and has all of its dots.
+pub spec fn Grid.includes(self, other: Grid) -> Bool {
+  @matches(other) and every y in 0..@height {
+    every x in 0..@width {
+      if other.has(x, y) { @has(x, y) }
+    }
+  }
+}
+
 // Raises each dot that's raised in `other`.
 pub fn Grid.add(edit self, other: Grid) {
   require @matches(other)
@@ -387,6 +396,12 @@ pub spec fn Grid.is_near(self, x: Int, y: Int, reach: Int) -> Bool {
 
 pub spec fn Grid.is_near_in_row(self, x: Int, y: Int, reach: Int) -> Bool {
   any column in x - reach..x + reach + 1 { @has(column, y) }
+}
+
+pub spec fn Grid.keeps_away_from(self, other: Grid, reach: Int) -> Bool {
+  every y in 0..@height {
+    every x in 0..@width { not (@has(x, y) and other.is_near(x, y, reach)) }
+  }
 }
 
 // Returns the dots that are at most `reach` columns and `reach` rows from a raised one.

@@ -25,6 +25,31 @@ fn list_moves() -> List<Dot> {
 // `margins` has the whole rectangle of each stamp, and the blank dots around it.
 pub data Stamped { dots: Grid, margins: Grid, placements: List<Placement> }
 
+pub spec fn is_left_off(mark: Mark, findings: [Finding]) -> Bool {
+  any finding in findings {
+    finding.source == mark.source and finding.problem is :point_on_wall | :no_clear_space(_, _)
+  }
+}
+
+pub spec fn is_shown(mark: Mark, placements: [Placement], dots: Grid) -> Bool {
+  any placed in placements {
+    placed.source == mark.source and mark.stamp.stands_alone(placed.box, dots)
+  }
+}
+
+// Whether everything within two dots of each box is in `margins`, and none of it is in `others`.
+pub spec fn Stamped.is_clear_of(self, others: Grid) -> Bool {
+  every placed in @placements { is_reserved(placed.box, @margins, others) }
+}
+
+pub spec fn is_reserved(box: Rect, margins: Grid, others: Grid) -> Bool {
+  every y in max(box.top - 2, 0)..min(box.bottom + 2, margins.height) {
+    every x in max(box.left - 2, 0)..min(box.right + 2, margins.width) {
+      margins.has(x, y) and not others.has(x, y)
+    }
+  }
+}
+
 // Earlier marks have the first choice of places.
 pub fn place(
   marks: [Mark],
@@ -34,22 +59,40 @@ pub fn place(
   routes: Grid,
   edit findings: List<Finding>,
 ) -> Stamped {
+  claim result.dots.matches(outlines) and result.margins.matches(outlines)
+  claim findings.starts_with(old findings)
+  claim every mark in marks {
+    is_shown(mark, result.placements, result.dots) or is_left_off(mark, findings)
+  }
+
+  claim result.is_clear_of(outlines) and result.is_clear_of(routes)
+  claim result.dots.keeps_away_from(routes, 2)
+
   var taken = copy outlines
   taken.add(routes)
 
-  var dots = Grid(taken.width, taken.height), margins = Grid(taken.width, taken.height)
-  var placements = List<Placement>()
-  for mark in marks {
+  var stamped = Stamped {
+    dots: Grid(taken.width, taken.height),
+    margins: Grid(taken.width, taken.height),
+    placements: [],
+  }
+
+  for at, mark in marks {
+    invariant taken.includes(outlines) and taken.includes(routes) and stamped.is_covered_by(taken)
+    invariant findings.starts_with(old findings)
+    invariant every done in marks[..at] {
+      is_shown(done, stamped.placements, stamped.dots) or is_left_off(done, findings)
+    }
+
+    invariant stamped.is_clear_of(outlines) and stamped.is_clear_of(routes)
+    invariant stamped.dots.keeps_away_from(routes, 2)
+
     middle = scale.snap(mark.point)
     if outlines.is_raised(middle.x, middle.y) {
       findings.push(Finding { source: mark.source, problem: :point_on_wall })
     } else if find_move(mark.stamp, middle, floors, taken) is some(move) {
       box = box_around(middle.plus(move), mark.stamp)
-      mark.stamp.press(Dot { x: box.left, y: box.top }, edit dots)
-      spaced = box.widened(touch.word_gap - touch.stamp_margin)
-      taken.fill(spaced)
-      margins.fill(spaced.grown(touch.stamp_margin))
-      placements.push(Placement { source: mark.source, box, move })
+      stamped.add(mark.stamp, Placement { source: mark.source, box, move }, edit taken)
     } else {
       findings.push(Finding {
         source: mark.source,
@@ -58,11 +101,73 @@ pub fn place(
     }
   }
 
-  Stamped { dots, margins, placements }
+  stamped
+}
+
+// Whether `taken` keeps a later stamp away from each of these.
+spec fn Stamped.is_covered_by(self, taken: Grid) -> Bool {
+  taken.includes(@dots)
+    and taken.matches(@margins)
+    and every placed in @placements { is_fenced(placed.box, taken) }
+}
+
+spec fn is_fenced(box: Rect, taken: Grid) -> Bool {
+  every y in max(box.top - 2, 0)..min(box.bottom + 2, taken.height) {
+    every x in max(box.left - 2, 0)..min(box.right + 2, taken.width) { taken.is_near(x, y, 2) }
+  }
+}
+
+spec fn fits(stamp: Stamp, box: Rect, taken: Grid) -> Bool {
+  box.right - box.left == stamp.width()
+    and box.bottom - box.top == stamp.height
+    and taken.contains(box)
+    and every y in box.top - 2..box.bottom + 2 {
+      every x in box.left - 2..box.right + 2 { not taken.has(x, y) }
+    }
+}
+
+fn Stamped.add(edit self, stamp: Stamp, placed: Placement, edit taken: Grid) {
+  proved require @is_covered_by(taken) and fits(stamp, placed.box, taken)
+  claim @placements == old @placements + [placed]
+  claim taken.includes(old taken) and @margins.includes(old @margins) and @is_covered_by(taken)
+  claim stamp.stands_alone(placed.box, @dots) and is_reserved(placed.box, @margins, old taken)
+  claim every y in 0..@dots.height {
+    every x in 0..@dots.width {
+      if (old taken).is_near(x, y, 2) { @dots.has(x, y) == (old @dots).has(x, y) }
+    }
+  }
+
+  stamp.press(Dot { x: placed.box.left, y: placed.box.top }, edit @dots)
+  spaced = placed.box.widened(touch.word_gap - touch.stamp_margin)
+  taken.fill(spaced)
+  @margins.fill(spaced.grown(touch.stamp_margin))
+  @placements.push(placed)
+  proof box_is_fenced(placed.box, taken)
+  prove every earlier in old @placements { is_fenced(earlier.box, taken) }
+}
+
+proof fn box_is_fenced(box: Rect, taken: Grid) {
+  require taken.contains(box), box.left <= box.right, box.top < box.bottom
+  require every y in box.top..box.bottom {
+    every x in max(box.left - 1, 0)..min(box.right + 1, taken.width) { taken.has(x, y) }
+  }
+
+  claim is_fenced(box, taken)
+
+  prove every y in max(box.top - 2, 0)..min(box.bottom + 2, taken.height) {
+    every x in max(box.left - 2, 0)..min(box.right + 2, taken.width) {
+      row = max(box.top, min(y, box.bottom - 1))
+      taken.has(max(box.left - 1, min(x, box.right)), row)
+        and taken.is_near_in_row(x, row, 2)
+        and taken.is_near(x, y, 2)
+    }
+  }
 }
 
 // A stamp never moves into another room, where it would name the wrong one.
 fn find_move(stamp: Stamp, middle: Dot, floors: Floors, taken: Grid) -> Dot? {
+  claim if result is some(move) { fits(stamp, box_around(middle.plus(move), stamp), taken) }
+
   room = floors.room_at(middle)
   try moves.first_where(move => {
     box = box_around(middle.plus(move), stamp)

@@ -13,8 +13,20 @@ pub fn Stamp.is_raised(self, x: Int, y: Int) -> Bool {
   (@columns[x] >> y) & 1 == 1
 }
 
-spec fn Stamp.covers(self, x: Int, y: Int) -> Bool {
+pub spec fn Stamp.covers(self, x: Int, y: Int) -> Bool {
   0 <= x < @columns.size and 0 <= y < @height and @is_raised(x, y)
+}
+
+// Whether it's whole in this box of the page, with no other dot in it or within two dots of it.
+pub spec fn Stamp.stands_alone(self, box: Rect, dots: Grid) -> Bool {
+  box.right - box.left == @width()
+    and box.bottom - box.top == @height
+    and dots.contains(box)
+    and every y in box.top - 2..box.bottom + 2 {
+      every x in box.left - 2..box.right + 2 {
+        dots.has(x, y) == @covers(x - box.left, y - box.top)
+      }
+    }
 }
 
 pub fn Stamp.press(self, corner: Dot, edit dots: Grid) {
