@@ -1,12 +1,14 @@
 // Puts a plan's features together on one page.
+part proofs/drawing
+
 import ./floors { Floors }
 import ./geometry { Scale }
-import ./grid { Grid }
-import ./placement
+import ./grid { Grid, Rect }
+import ./placement { is_left_off, is_shown }
 import ./plan { Plan }
 import ./report { Finding, KeyEntry, Placement }
 import ./rooms
-import ./routes
+import ./routes { Trail, is_on_a_route }
 import ./touch
 import ./walls { Doorway }
 
@@ -20,6 +22,23 @@ pub data Drawing {
 
 pub fn draw(plan: Plan) -> Drawing {
   proved require plan.has_routes_within_extent()
+  claim result.dots.width == plan.page.width and result.dots.height == plan.page.height
+
+  // Every dot of a route is raised, and there's nothing but routes within two dots of one.
+  claim every trail in routes.trace(plan) {
+    every dot in trail.path {
+      every y in dot.y - 2..dot.y + 4 {
+        every x in dot.x - 2..dot.x + 4 {
+          result.dots.has(x, y) == is_on_a_route(routes.trace(plan), x, y)
+        }
+      }
+    }
+  }
+
+  // A label or a symbol has exactly its own dots, and none beside them, or else it's reported.
+  claim every mark in plan.labels + plan.symbols {
+    is_shown(mark, result.placements, result.dots) or is_left_off(mark, result.findings)
+  }
 
   scale = Scale.to_fit(plan.page, plan.extent)
   shapes = plan.rooms.map(room => room.corners.map(corner => scale.snap(corner)))
@@ -47,6 +66,22 @@ pub fn draw(plan: Plan) -> Drawing {
   background = rooms.fill(plan.rooms, floors, outlines, reserved, edit findings)
 
   dots = overlay(background.dots, opened.standing, route_margins, route_dots, stamped.dots)
+  prove every y in 0..dots.height {
+    every x in 0..dots.width {
+      if route_dots.is_near(x, y, 2) { dots.has(x, y) == route_dots.has(x, y) }
+    }
+  }
+
+  proof margins_are_blank(trails, route_dots, dots)
+
+  prove every placed in stamped.placements { is_same_around(placed.box, dots, stamped.dots) } by {
+    stamps_are_untouched(placed.box, stamped.margins, outlines, route_dots, stamped.dots, dots)
+  }
+
+  prove every mark in marks {
+    is_shown(mark, stamped.placements, dots) or is_left_off(mark, findings)
+  }
+
   findings.sort_by_int(finding => finding.source.line)
   Drawing { dots, key: background.key, placements: stamped.placements, findings }
 }

@@ -398,6 +398,15 @@ pub spec fn Grid.is_near_in_row(self, x: Int, y: Int, reach: Int) -> Bool {
   any column in x - reach..x + reach + 1 { @has(column, y) }
 }
 
+pub proof fn raised_dot_is_near(dots: Grid, x: Int, y: Int, reach: Int) {
+  require dots.has(x, y)
+  claim every row in y - reach..y + reach + 1 {
+    every column in x - reach..x + reach + 1 { dots.is_near(column, row, reach) }
+  }
+
+  prove every column in x - reach..x + reach + 1 { dots.is_near_in_row(column, y, reach) }
+}
+
 pub spec fn Grid.keeps_away_from(self, other: Grid, reach: Int) -> Bool {
   every y in 0..@height {
     every x in 0..@width { not (@has(x, y) and other.is_near(x, y, reach)) }

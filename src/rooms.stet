@@ -17,6 +17,12 @@ pub fn fill(
   reserved: Grid,
   edit findings: List<Finding>,
 ) -> Background {
+  require reserved.matches(outlines)
+  claim findings.starts_with(old findings)
+  claim result.dots.matches(reserved) and every y in 0..reserved.height {
+    every x in 0..reserved.width { not (result.dots.has(x, y) and reserved.has(x, y)) }
+  }
+
   chosen = choose_textures(rooms, floors, edit findings)
   is_large_enough = check_sizes(rooms, floors, outlines, edit findings)
   open_spots = fingertip_spots(reserved)
@@ -36,7 +42,16 @@ pub fn fill(
   floors.each_strip((room, strip) => dots.fill(strip, chosen[room].pattern(strip.top)))
 
   // A sliver of texture feels like stray braille, so it's only kept where a whole fingertip fits.
-  dots.subtract(out_of_reach(open_spots))
+  slivers = out_of_reach(open_spots)
+  prove every y in 0..reserved.height {
+    every x in 0..reserved.width {
+      if reserved.has(x, y) { slivers.has(x, y) }
+    }
+  } by {
+    obstacles_are_out_of_reach(reserved, open_spots)
+  }
+
+  dots.subtract(slivers)
   Background { dots, key }
 }
 
@@ -50,6 +65,8 @@ fn check_sizes(
   outlines: Grid,
   edit findings: List<Finding>,
 ) -> List<Bool> {
+  claim findings.starts_with(old findings)
+
   spots = fingertip_spots(outlines)
   is_large_enough = floors.rooms_with(spots)
   var narrow = out_of_reach(spots)
@@ -67,6 +84,8 @@ fn check_sizes(
 
 // Rooms touch if one fingertip can be on both of their floors.
 fn choose_textures(rooms: [Room], floors: Floors, edit findings: List<Finding>) -> List<Texture> {
+  claim findings.starts_with(old findings)
+
   assignment =
     textures.assign(rooms.map(room => room.texture), floors.touching(touch.fingertip - 1))
   for (first, second) in assignment.conflicts {
@@ -80,7 +99,37 @@ fn choose_textures(rooms: [Room], floors: Floors, edit findings: List<Finding>) 
 }
 
 // Returns the dots on which a fingertip can rest without touching any of these.
-fn fingertip_spots(obstacles: Grid) -> Grid { obstacles.spread(touch.fingertip_reach).inverted() }
+fn fingertip_spots(obstacles: Grid) -> Grid {
+  claim is_far_side(result, obstacles)
+
+  obstacles.spread(touch.fingertip_reach).inverted()
+}
 
 // Returns the dots that a fingertip doesn't cover from any of these spots.
-fn out_of_reach(spots: Grid) -> Grid { spots.spread(touch.fingertip_reach).inverted() }
+fn out_of_reach(spots: Grid) -> Grid {
+  claim is_far_side(result, spots)
+
+  spots.spread(touch.fingertip_reach).inverted()
+}
+
+// Whether `far` has just the dots that are beyond a fingertip's reach of `dots`.
+spec fn is_far_side(far: Grid, dots: Grid) -> Bool {
+  far.matches(dots) and every y in 0..dots.height {
+    every x in 0..dots.width {
+      far.has(x, y) == not dots.is_near(x, y, touch.fingertip_reach)
+    }
+  }
+}
+
+proof fn obstacles_are_out_of_reach(obstacles: Grid, spots: Grid) {
+  require is_far_side(spots, obstacles)
+  claim obstacles.keeps_away_from(spots, touch.fingertip_reach)
+
+  prove every y in 0..spots.height {
+    every x in 0..spots.width {
+      if obstacles.has(x, y) { not spots.is_near(x, y, touch.fingertip_reach) }
+    }
+  } by {
+    grid.raised_dot_is_near(obstacles, x, y, touch.fingertip_reach)
+  }
+}

@@ -8,6 +8,8 @@ import ./report { Finding, Problem }
 import ./touch
 
 pub fn draw_outlines(page: Page, shapes: [List<Dot>]) -> Grid {
+  claim result.width == page.width and result.height == page.height
+
   var outlines = Grid(page.width, page.height)
   for corners in shapes {
     for at, corner in corners {
@@ -136,6 +138,8 @@ pub fn open_doors(
   routes: Grid,
   edit findings: List<Finding>,
 ) -> Walls {
+  claim outlines.includes(result.standing)
+
   rooms = Atlas(shapes)
   var standing = outlines, widenings = Widenings {}
   for doorway in doorways {
