@@ -5,8 +5,36 @@ import ./grid { Dot, Grid, Rect, Side }
 // It includes `left`, and not `right`. A room is known by its position in the plan.
 data Run { left: Int, right: Int, room: Int }
 
-// A row's runs are in order, and none is empty or overlaps another.
 pub type Floors { room_count: Size, rows: List<List<Run>> }
+  claim every row in @rows { is_orderly(row) }
+
+// Whether its runs are in order, and none is empty or overlaps another.
+spec fn is_orderly(row: [Run]) -> Bool {
+  every at in 0..row.size {
+    row[at].left < row[at].right and every earlier in 0..at { row[earlier].right <= row[at].left }
+  }
+}
+
+// Whether a dot is on this room's floor.
+pub spec fn Floors.has(self, room: Int, x: Int, y: Int) -> Bool {
+  0 <= y < @rows.size and any run in @rows[y] { run.room == room and run.left <= x < run.right }
+}
+
+// Whether two rooms have dots at most `reach` columns and rows apart.
+pub spec fn Floors.are_near(self, first: Int, second: Int, reach: Int) -> Bool {
+  any a: Dot {
+    any b: Dot {
+      @has(first, a.x, a.y)
+        and @has(second, b.x, b.y)
+        and -reach <= a.x - b.x <= reach
+        and -reach <= a.y - b.y <= reach
+    }
+  }
+}
+
+spec fn Run.is_near(self, other: Run, reach: Int) -> Bool {
+  other.left < @right + reach and @left < other.right + reach
+}
 
 // Where rooms overlap, the smaller one is on top, so a booth can stand in a hall. Of two that are
 // the same size, the later one is.
@@ -56,6 +84,9 @@ fn crossings(corners: [Dot]) -> List<Dot> {
 
 // Puts a run on top of a row, and keeps whatever sticks out at either end.
 fn lay_run(edit row: List<Run>, run: Run) {
+  proved require is_orderly(row) and run.left < run.right
+  claim is_orderly(row)
+
   first = row.partition_point(other => other.right <= run.left)
   end = row.partition_point(other => other.left < run.right)
   if first == end {
@@ -72,6 +103,8 @@ fn lay_run(edit row: List<Run>, run: Run) {
 }
 
 pub fn Floors.room_at(self, dot: Dot) -> Int? {
+  claim every room: Int { (result == room) == @has(room, dot.x, dot.y) }
+
   row = try @rows.get(dot.y)
   run = try row.get(row.partition_point(other => other.right <= dot.x))
   if run.left <= dot.x { run.room } else { none }
@@ -103,21 +136,71 @@ pub fn Floors.count_by_room(self, dots: Grid) -> List<Int> {
 // Returns each pair of rooms that have dots at most `reach` columns and rows apart. The earlier
 // room of a pair is first, and the pairs are in order.
 pub fn Floors.touching(self, reach: Size) -> List<(Int, Int)> {
+  claim every first: Int {
+    every second: Int {
+      if first < second and @are_near(first, second, reach) { result.has((first, second)) }
+    }
+  }
+
   var pairs = Set<(Int, Int)>()
   for y, row in @rows {
+    invariant lists_rows(@rows, y, reach, pairs)
+
     // A row that repeats the one above it can't bring any two rooms closer.
     if y > 0 and row == @rows[y - 1] { continue }
-    for above in @rows[max(y - reach, 0)..y + 1] { add_touching(row, above, reach, edit pairs) }
+    for above in max(y - reach, 0)..y + 1 {
+      invariant lists_rows(@rows, y, reach, pairs)
+      invariant every done in max(y - reach, 0)..above {
+        lists_touching(row, @rows[done], reach, pairs)
+      }
+
+      add_touching(row, @rows[above], reach, edit pairs)
+    }
   }
 
   pairs.keys().sorted()
 }
 
+// Whether `pairs` has the rooms that touch in the rows before `end`.
+spec fn lists_rows(rows: [List<Run>], end: Int, reach: Int, pairs: Set<(Int, Int)>) -> Bool {
+  every y in 0..min(end, rows.size) {
+    every above in max(y - reach, 0)..y + 1 { lists_touching(rows[y], rows[above], reach, pairs) }
+  }
+}
+
+spec fn lists_touching(row: [Run], others: [Run], reach: Int, pairs: Set<(Int, Int)>) -> Bool {
+  every run in row {
+    every other in others { is_listed(run, other, reach, pairs) }
+  }
+}
+
+spec fn is_listed(run: Run, other: Run, reach: Int, pairs: Set<(Int, Int)>) -> Bool {
+  if run.room != other.room and run.is_near(other, reach) {
+    pairs.has((min(run.room, other.room), max(run.room, other.room)))
+  }
+}
+
 fn add_touching(row: [Run], others: [Run], reach: Size, edit pairs: Set<(Int, Int)>) {
+  proved require is_orderly(row) and is_orderly(others)
+  claim every pair in old pairs { pairs.has(pair) }
+  claim lists_touching(row, others, reach, pairs)
+
   var first = 0
-  for run in row {
+  for at, run in row {
+    invariant every pair in old pairs { pairs.has(pair) }
+    invariant lists_touching(row[..at], others, reach, pairs)
+    invariant 0 <= first <= others.size
+      and if at < row.size {
+        every i in 0..first { others[i].right + reach <= row[at].left }
+      }
+
     while first < others.size and others[first].right + reach <= run.left { first += 1 }
-    for other in others[first..] {
+    for i in first..others.size {
+      invariant every pair in old pairs { pairs.has(pair) }
+      invariant lists_touching(row[..at], others, reach, pairs)
+      invariant every j in 0..i { is_listed(run, others[j], reach, pairs) }
+
+      other = others[i]
       if other.left >= run.right + reach { break }
       if other.room != run.room {
         pairs.add((min(run.room, other.room), max(run.room, other.room)))
