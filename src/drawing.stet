@@ -3,18 +3,21 @@ part proofs/drawing
 
 import ./floors { Floors }
 import ./geometry { Scale }
-import ./grid { Grid, Rect }
+import ./grid { Dot, Grid, Rect }
 import ./placement { is_left_off, is_shown }
 import ./plan { Plan }
 import ./report { Finding, KeyEntry, Placement }
 import ./rooms
 import ./routes { Trail, is_on_a_route }
+import ./textures { Texture }
 import ./touch
 import ./walls { Doorway }
 
-// The findings are in the order of the plan's lines.
+// `textures` has one for each room, even if it's not in the key. The findings are in the order of
+// the plan's lines.
 pub data Drawing {
   dots: Grid,
+  textures: List<Texture>,
   key: List<KeyEntry>,
   placements: List<Placement>,
   findings: List<Finding>,
@@ -40,8 +43,17 @@ pub fn draw(plan: Plan) -> Drawing {
     is_shown(mark, result.placements, result.dots) or is_left_off(mark, result.findings)
   }
 
+  // Rooms that touch have different textures, or the pair is reported.
+  claim rooms.tells_apart(
+    plan.rooms,
+    Floors(plan.page.height, room_shapes(plan)),
+    result.textures,
+    result.findings,
+  )
+  claim rooms.accounts_for(plan.rooms, result.textures, result.key, result.findings)
+
   scale = Scale.to_fit(plan.page, plan.extent)
-  shapes = plan.rooms.map(room => room.corners.map(corner => scale.snap(corner)))
+  shapes = room_shapes(plan)
   outlines = walls.draw_outlines(plan.page, shapes)
   var findings = List<Finding>()
 
@@ -83,7 +95,19 @@ pub fn draw(plan: Plan) -> Drawing {
   }
 
   findings.sort_by_int(finding => finding.source.line)
-  Drawing { dots, key: background.key, placements: stamped.placements, findings }
+  Drawing {
+    dots,
+    textures: background.textures,
+    key: background.key,
+    placements: stamped.placements,
+    findings,
+  }
+}
+
+// Returns the corners of each room, in dots.
+fn room_shapes(plan: Plan) -> List<List<Dot>> {
+  scale = Scale.to_fit(plan.page, plan.extent)
+  plan.rooms.map(room => room.corners.map(corner => scale.snap(corner)))
 }
 
 // Puts the layers together. Routes and stamps lose no dots, and nothing else is in a route's

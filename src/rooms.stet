@@ -1,13 +1,63 @@
 // Fills each room's open floor with its texture.
 import ./floors { Floors }
 import ./grid { Grid }
-import ./plan { Room }
+import ./plan { Room, Source }
 import ./report { Finding, KeyEntry }
 import ./textures { Texture }
 import ./touch
 
-// The key has only the rooms whose textures can be felt.
-pub data Background { dots: Grid, key: List<KeyEntry> }
+// The key has only the rooms whose textures can be felt, while `textures` has one for every room.
+pub data Background { dots: Grid, key: List<KeyEntry>, textures: List<Texture> }
+
+// Whether every two rooms under one fingertip have different textures, or are reported.
+pub spec fn tells_apart(
+  rooms: [Room],
+  floors: Floors,
+  textures: [Texture],
+  findings: [Finding],
+) -> Bool {
+  textures.size == rooms.size and every second in 0..rooms.size {
+    every first in 0..second {
+      if floors.are_near(first, second, 4) and textures[first] == textures[second] {
+        names_pair(findings, rooms[first].source, rooms[second].source)
+      }
+    }
+  }
+}
+
+pub spec fn names_pair(findings: [Finding], first: Source, second: Source) -> Bool {
+  any finding in findings {
+    finding.source == second and finding.problem is :same_texture(other, _) and other == first
+  }
+}
+
+// Whether each room has any texture that it asked for, and is in the key with its texture or else
+// is reported.
+pub spec fn accounts_for(
+  rooms: [Room],
+  textures: [Texture],
+  key: [KeyEntry],
+  findings: [Finding],
+) -> Bool {
+  textures.size == rooms.size and every at, room in rooms {
+    (room.texture is none or room.texture == textures[at])
+      and (key.has(KeyEntry { room: room.source, texture: textures[at] })
+        or is_left_blank(room, findings))
+  }
+}
+
+pub spec fn is_left_blank(room: Room, findings: [Finding]) -> Bool {
+  any finding in findings {
+    finding.source == room.source and finding.problem is :small_room | :no_space_for_texture
+  }
+}
+
+// Whether a dot is one of the texture of the room that it's in.
+spec fn is_texture(floors: Floors, textures: [Texture], x: Int, y: Int) -> Bool {
+  y >= 0 and any room in 0..textures.size {
+    floors.has(room, x, y) and has_bit(textures[room].pattern(y), 63 - x % 64)
+  }
+}
 
 // `reserved` has every dot that texture has to stay off.
 pub fn fill(
@@ -21,6 +71,14 @@ pub fn fill(
   claim findings.starts_with(old findings)
   claim result.dots.matches(reserved) and every y in 0..reserved.height {
     every x in 0..reserved.width { not (result.dots.has(x, y) and reserved.has(x, y)) }
+  }
+
+  claim tells_apart(rooms, floors, result.textures, findings)
+  claim accounts_for(rooms, result.textures, result.key, findings)
+  claim every y in 0..result.dots.height {
+    every x in 0..result.dots.width {
+      if result.dots.has(x, y) { is_texture(floors, result.textures, x, y) }
+    }
   }
 
   chosen = choose_textures(rooms, floors, edit findings)
@@ -39,7 +97,15 @@ pub fn fill(
   }
 
   var dots = Grid(outlines.width, outlines.height)
-  floors.each_strip((room, strip) => dots.fill(strip, chosen[room].pattern(strip.top)))
+  floors.each_strip((room, strip) => {
+    invariant dots.matches(outlines) and every y in 0..dots.height {
+      every x in 0..dots.width {
+        if dots.has(x, y) { is_texture(floors, chosen, x, y) }
+      }
+    }
+
+    dots.fill(strip, chosen[room].pattern(strip.top))
+  })
 
   // A sliver of texture feels like stray braille, so it's only kept where a whole fingertip fits.
   slivers = out_of_reach(open_spots)
@@ -52,7 +118,7 @@ pub fn fill(
   }
 
   dots.subtract(slivers)
-  Background { dots, key }
+  Background { dots, key, textures: chosen }
 }
 
 // A sharp corner hides a few dots from a finger, so it takes a fingertip's worth to be reported.
@@ -66,6 +132,9 @@ fn check_sizes(
   edit findings: List<Finding>,
 ) -> List<Bool> {
   claim findings.starts_with(old findings)
+  claim every at in 0..min(rooms.size, result.size) {
+    result[at] or is_left_blank(rooms[at], findings)
+  }
 
   spots = fingertip_spots(outlines)
   is_large_enough = floors.rooms_with(spots)
@@ -85,6 +154,10 @@ fn check_sizes(
 // Rooms touch if one fingertip can be on both of their floors.
 fn choose_textures(rooms: [Room], floors: Floors, edit findings: List<Finding>) -> List<Texture> {
   claim findings.starts_with(old findings)
+  claim tells_apart(rooms, floors, result, findings)
+  claim every at, room in rooms {
+    if room.texture is some(wanted) { result[at] == wanted }
+  }
 
   assignment =
     textures.assign(rooms.map(room => room.texture), floors.touching(touch.fingertip - 1))
