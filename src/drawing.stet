@@ -78,6 +78,8 @@ pub fn draw(plan: Plan) -> Drawing {
   background = rooms.fill(plan.rooms, floors, outlines, reserved, edit findings)
 
   dots = overlay(background.dots, opened.standing, route_margins, route_dots, stamped.dots)
+
+  // Texture and walls were cleared from a route's margin, and stamps were placed outside it.
   prove every y in 0..dots.height {
     every x in 0..dots.width {
       if route_dots.is_near(x, y, 2) { dots.has(x, y) == route_dots.has(x, y) }
@@ -86,6 +88,7 @@ pub fn draw(plan: Plan) -> Drawing {
 
   proof margins_are_blank(trails, route_dots, dots)
 
+  // Texture was kept out of a stamp's margin, and stamps were placed clear of walls and routes.
   prove every placed in stamped.placements { is_same_around(placed.box, dots, stamped.dots) } by {
     stamps_are_untouched(placed.box, stamped.margins, outlines, route_dots, stamped.dots, dots)
   }

@@ -187,8 +187,6 @@ fn add_touching(row: [Run], others: [Run], reach: Size, edit pairs: Set<(Int, In
 
   var first = 0
   for at, run in row {
-    invariant every pair in old pairs { pairs.has(pair) }
-    invariant lists_touching(row[..at], others, reach, pairs)
     invariant 0 <= first <= others.size
       and if at < row.size {
         every i in 0..first { others[i].right + reach <= row[at].left }
@@ -196,7 +194,6 @@ fn add_touching(row: [Run], others: [Run], reach: Size, edit pairs: Set<(Int, In
 
     while first < others.size and others[first].right + reach <= run.left { first += 1 }
     for i in first..others.size {
-      invariant every pair in old pairs { pairs.has(pair) }
       invariant lists_touching(row[..at], others, reach, pairs)
       invariant every j in 0..i { is_listed(run, others[j], reach, pairs) }
 

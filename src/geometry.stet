@@ -77,11 +77,6 @@ fn extend_path(edit path: List<Dot>, to: Dot) {
           and path[path.size - 1].y == between(from.y, to.y, step - 1, steps)
       }
 
-    invariant every at in old path.size..path.size {
-      min(from.x, to.x) <= path[at].x <= max(from.x, to.x)
-        and min(from.y, to.y) <= path[at].y <= max(from.y, to.y)
-    }
-
     proof moves_one_dot_at_most(from.x, to.x, step, steps)
     proof moves_one_dot_at_most(from.y, to.y, step, steps)
     path.push(Dot { x: between(from.x, to.x, step, steps), y: between(from.y, to.y, step, steps) })

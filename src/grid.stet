@@ -103,7 +103,6 @@ proof fn padding_is_blank(dots: Grid, y: Int) {
 
   last = dots.words[y * words_per_row(dots.width) + words_per_row(dots.width) - 1]
   prove last & padding(dots.width) == 0
-  prove every k in 0..64 { not (has_dot(last, k) and has_dot(padding(dots.width), k)) }
 }
 
 pub fn Grid.raise(edit self, dot: Dot) {
@@ -371,17 +370,7 @@ fn Grid.cropped(width: Side, height: Side, take words: List<u64>) -> Grid {
   }
 
   stride = words_per_row(width)
-  for y in 0..height {
-    invariant words.size == stride * height and every r in 0..height {
-      every c in 0..stride {
-        before = (old words)[r * stride + c]
-        words[r * stride + c]
-          == if r < y and c == stride - 1 { before & ~padding(width) } else { before }
-      }
-    }
-
-    words[y * stride + stride - 1] &= ~padding(width)
-  }
+  for y in 0..height { words[y * stride + stride - 1] &= ~padding(width) }
 
   Grid { width, height, words }
 }
@@ -403,8 +392,6 @@ pub proof fn raised_dot_is_near(dots: Grid, x: Int, y: Int, reach: Int) {
   claim every row in y - reach..y + reach + 1 {
     every column in x - reach..x + reach + 1 { dots.is_near(column, row, reach) }
   }
-
-  prove every column in x - reach..x + reach + 1 { dots.is_near_in_row(column, y, reach) }
 }
 
 pub spec fn Grid.keeps_away_from(self, other: Grid, reach: Int) -> Bool {
@@ -426,7 +413,6 @@ pub fn Grid.spread(self, reach: Reach) -> Grid {
   // With a blank word at each end, every word of a row has two neighbors.
   var padded = List.filled(stride + 2, u64(0))
   for y in 0..@height {
-    invariant wider.size == stride * @height and row.size == stride and padded.size == stride + 2
     invariant padded[0] == 0 and padded[stride + 1] == 0
     invariant every r in 0..@height {
       every x in 0..@width {
@@ -437,7 +423,8 @@ pub fn Grid.spread(self, reach: Reach) -> Grid {
 
     padded[1..stride + 1].copy_from(@words.chunk(y, stride))
     proof padding_is_blank(self, y)
-    prove every at in 0..stride { padded[at + 1] == @words[y * stride + at] }
+
+    // Nothing spreads in from beyond either end of the row.
     prove every x in -64..64 * stride + 64 { row_has(padded, x + 64) == @has(x, y) }
     spread_row(padded, reach, edit row)
     prove every x in 0..@width { has_dot(row[x / 64], x % 64) == @is_near_in_row(x, y, reach) }
@@ -489,7 +476,6 @@ simd fn spread_row(padded: [u64], reach: Reach, edit row: [u64]) {
     invariant every i in 0..row.size { is_spread(padded, shift - 1, i, row[i]) }
 
     for at in 0..row.size {
-      invariant every i in 0..at { is_spread(padded, shift, i, row[i]) }
       invariant every i in at..row.size { is_spread(padded, shift - 1, i, row[i]) }
 
       row[at] |= shifted_both_ways(padded, at, shift)

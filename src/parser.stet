@@ -18,8 +18,6 @@ pub fn parse(input: [u8]) -> Plan fails Mistake {
 
   var page: Page? = none, parsed: Plan? = none, line = 0
   for bytes in (input.strip_prefix(byte_order_mark) else input).split('\n') {
-    invariant if parsed is some(so_far) { so_far.has_routes_within_extent() }
-
     line += 1
     statement = read_statement(line, bytes) else continue
     if edit parsed is some(so_far) {

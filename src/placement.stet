@@ -79,7 +79,6 @@ pub fn place(
 
   for at, mark in marks {
     invariant taken.includes(outlines) and taken.includes(routes) and stamped.is_covered_by(taken)
-    invariant findings.starts_with(old findings)
     invariant every done in marks[..at] {
       is_shown(done, stamped.placements, stamped.dots) or is_left_off(done, findings)
     }

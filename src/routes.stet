@@ -53,7 +53,6 @@ fn Trail.new(route: Route, page: Page, extent: plan.Extent) -> Trail {
   }
 
   path = trace_path(corners)
-  prove if is_within(corners, area) { is_within(path, area) }
   Trail { source: route.source, path }
 }
 

@@ -26,7 +26,6 @@ proof fn margins_are_blank(trails: [Trail], lines: Grid, dots: Grid) {
   } by {
     (column, row) = (dot.x + if x > dot.x { 1 } else { 0 }, dot.y + if y > dot.y { 1 } else { 0 })
     prove routes.is_inked(trail.path, column, row)
-    grid.raised_dot_is_near(lines, column, row, 2)
   }
 }
 
