@@ -199,10 +199,27 @@ pub fn Grid.is_blank(self, rect: Rect) -> Bool {
   }
 
   span = Span.across(@width, rect) else return true
-  for y in max(rect.top, 0)..min(rect.bottom, @height) {
-    for column in span.first..span.last + 1 {
-      if @words[y * words_per_row(@width) + column] & span.mask(column) != 0 { return false }
+
+  // Most rectangles are within one word's width, so the rows are the inner loop.
+  for column in span.first..span.last + 1 {
+    invariant every y in max(rect.top, 0)..min(rect.bottom, @height) {
+      every done in span.first..column {
+        @words[y * words_per_row(@width) + done] & span.mask(done) == 0
+      }
     }
+
+    mask = span.mask(column)
+    for y in max(rect.top, 0)..min(rect.bottom, @height) {
+      if @words[y * words_per_row(@width) + column] & mask != 0 { return false }
+    }
+  }
+
+  prove every y in max(rect.top, 0)..min(rect.bottom, @height) {
+    every x in max(rect.left, 0)..min(rect.right, @width) { not @has(x, y) }
+  } by {
+    word = @words[y * words_per_row(@width) + x / 64]
+    prove has_dot(span.mask(x / 64), x % 64) and word & span.mask(x / 64) == 0
+    prove not has_dot(word, x % 64)
   }
 
   true
