@@ -6,7 +6,7 @@ SPEC.md is a brief, so these were decided without the office. Each is worth tryi
 - **Which embosser?** The page is taken to be an even grid of dots 2.5 mm apart, the spacing within a braille cell. Cells are then 7.5 mm apart, a little more than in a book.
 - **What's too small to feel?** A fingertip is taken to cover 5 by 5 dots.
 - **What gives way when two things need the same dots?** A route never does. A label or a symbol moves a little, or is left off and reported. Texture always gives way.
-- **Is one clear dot enough behind a door?** A door is blocked only if every dot of its opening has a wall behind it, as the office asked. So one that's clear for a single dot, past the end of a wall or through a second door that barely overlaps it, isn't reported. A gap of one dot in the door's own wall is reported, as too small.
+- **Is one clear dot enough behind a door?** A door is blocked only if every dot of its opening has a wall behind it, as the office asked. So one that's clear for a single dot, past the end of a wall or through a second door that barely overlaps it, isn't reported. A gap of one dot in the door's own wall is reported, as too small, though a slanted door is only measured between its posts.
 - **What about a wall whose faces are five or more dots apart?** A door in just one face isn't reported, since a fingertip fits behind it. The finger is then in the space between the faces, and not in the next room.
 
 ## Rules that must always hold
@@ -31,7 +31,7 @@ SPEC.md is a brief, so these were decided without the office. Each is worth tryi
 - A wall runs on away from a door if it's at 45 degrees or more to it, and is more than a jog of one dot. It keeps the dot where it meets the wall's other face, but not one on the door's own line.
 - A floor between two walls stops a door even if it's a sliver with no dot of its own. A room whose walls merge into one line has no floor.
 - A route's margin clears walls too. That widens each face of a door that it goes through or ends in, by up to six dots from a post on, and one more for each dot that the face is behind the door. Anywhere else it's reported, even beside a door that another route uses.
-- A route is too small if it stays within four dots of its start. It's also reported if it crosses, joins or comes within the margin of another route, or of itself other than at a turn. Each of a route's problems is reported once, at the first place.
+- A route is too small if it stays within four dots of its start. It's also reported if it crosses, joins or comes within the margin of another route, or of itself other than at a turn, which is its last nine steps. Each of a route's problems is reported once, at the first place.
 - A symbol or label needs two blank dots between it and any wall or route. It may move up to eight dots each way, but never into another room. If there's no such place, or its point falls on a wall, it's left off and reported. Symbols are placed before labels, and each in the plan's order.
 - Any run of spaces in a label is one blank cell. For more, write U+2800.
 - The first mistake in a plan stops the command, and no page is written.
