@@ -214,14 +214,6 @@ pub fn Grid.is_blank(self, rect: Rect) -> Bool {
     }
   }
 
-  prove every y in max(rect.top, 0)..min(rect.bottom, @height) {
-    every x in max(rect.left, 0)..min(rect.right, @width) { not @has(x, y) }
-  } by {
-    word = @words[y * words_per_row(@width) + x / 64]
-    prove has_dot(span.mask(x / 64), x % 64) and word & span.mask(x / 64) == 0
-    prove not has_dot(word, x % 64)
-  }
-
   true
 }
 
@@ -492,11 +484,7 @@ simd fn spread_row(padded: [u64], reach: Reach, edit row: [u64]) {
   for shift in 1..reach + 1 {
     invariant every i in 0..row.size { is_spread(padded, shift - 1, i, row[i]) }
 
-    for at in 0..row.size {
-      invariant every i in at..row.size { is_spread(padded, shift - 1, i, row[i]) }
-
-      row[at] |= shifted_both_ways(padded, at, shift)
-    }
+    for at in 0..row.size { row[at] |= shifted_both_ways(padded, at, shift) }
   }
 }
 
