@@ -36,6 +36,11 @@ done
 
 expect_exit 3 "$PROGRAM" draw plan -o missing/page
 
+# The page never replaces its plan.
+cp plan original
+expect_exit 2 "$PROGRAM" draw - -o plan < plan
+cmp plan original
+
 # A report or a page that's lost mustn't look like success.
 if [ -w /dev/full ]; then
   for command in 'draw plan -o page' 'draw plan -o -' 'emboss page'; do
