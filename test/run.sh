@@ -36,10 +36,21 @@ done
 
 expect_exit 3 "$PROGRAM" draw plan -o missing/page
 
-# The page never replaces its plan.
+# The page never replaces its plan, however either is named. A copy of the plan is another file.
 cp plan original
-expect_exit 2 "$PROGRAM" draw - -o plan < plan
-cmp plan original
+ln plan hard_link
+ln -s plan soft_link
+for input in plan soft_link - /dev/stdin; do
+  for name in plan ./plan "$PWD/plan" hard_link soft_link; do
+    expect_exit 2 "$PROGRAM" draw "$input" -o "$name" < plan
+    expect_text err 'would overwrite its plan'
+    cmp plan original
+  done
+
+  cp plan copy
+  expect_exit 1 "$PROGRAM" draw "$input" -o copy < plan
+  cmp copy page
+done
 
 # A report or a page that's lost mustn't look like success.
 if [ -w /dev/full ]; then
