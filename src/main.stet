@@ -51,8 +51,8 @@ fn draw(file: cli.FileOrDash, out: cli.FileOrDash) -> u8 {
 }
 
 fn would_overwrite(file: cli.FileOrDash, out: cli.FileOrDash) -> Bool {
-  (some(plan), some(page)) = (file.path(), out.path()) else return false
-  io.is_same_file(plan, page) catch e { fail Failure.write_failed("{e}") }
+  page = out.path() else return false
+  io.is_same_file(file.path() else "/dev/stdin", page) catch e { fail Failure.write_failed("{e}") }
 }
 
 fn emboss(page: cli.FileOrDash) -> u8 {
