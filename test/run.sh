@@ -28,7 +28,8 @@ expect_text out 'line 3: route short is too small to feel'
 printf 'DOTS\000\006\000\004\000\374\374\000' | cmp - page
 
 # When the page goes to standard output, the report mustn't be mixed into it.
-for name in - /dev/stdout; do
+ln -s /dev/stdout embosser
+for name in - /dev/stdout embosser; do
   expect_exit 1 "$PROGRAM" draw plan -o "$name"
   cmp out page
   expect_text err '1 problem'
