@@ -27,13 +27,22 @@ expect_exit 1 "$PROGRAM" draw plan -o page
 expect_text out 'line 3: route short is too small to feel'
 printf 'DOTS\000\006\000\004\000\374\374\000' | cmp - page
 
-# When the page goes to standard output, the report mustn't be mixed into it.
+# When the page goes to standard output, by any name, both it and the report arrive whole and apart.
+cp out report
 ln -s /dev/stdout embosser
-for name in - /dev/stdout embosser; do
+for name in - /dev/stdout /dev/fd/1 /dev/./stdout embosser; do
   expect_exit 1 "$PROGRAM" draw plan -o "$name"
   cmp out page
-  expect_text err '1 problem'
+  cmp err report
+
+  "$PROGRAM" draw plan -o "$name" 2> err | cmp - page
+  cmp err report
 done
+
+# That includes the name of the file that it's redirected to.
+expect_exit 1 "$PROGRAM" draw plan -o out
+cmp out page
+cmp err report
 
 expect_exit 3 "$PROGRAM" draw plan -o missing/page
 
