@@ -34,6 +34,8 @@ fn draw(file: cli.FileOrDash, out: cli.FileOrDash) -> u8 {
 
   if would_overwrite(file, out) { fail Failure.bad_input("the page would overwrite its plan") }
 
+  // This is asked first, since saving the page gives its name to a new file.
+  is_page_printed = is_stdout(out)
   drawn = drawing.draw(plan)
   io.save_or_print(out.path(), add => add(embosser.pack(drawn.dots))) catch e {
     fail Failure.write_failed("the page wasn't written: {e}")
@@ -41,7 +43,7 @@ fn draw(file: cli.FileOrDash, out: cli.FileOrDash) -> u8 {
 
   // An embosser would take a report that followed the rows as more of the page.
   text = report.write(drawn.key, drawn.placements, drawn.findings)
-  if out.text() is "-" | "/dev/stdout" | "/dev/fd/1" {
+  if is_page_printed {
     io.print_error(text.trim_end())
   } else {
     io.write_stdout(text) catch e { fail Failure.write_failed("the report is incomplete: {e}") }
@@ -53,6 +55,14 @@ fn draw(file: cli.FileOrDash, out: cli.FileOrDash) -> u8 {
 fn would_overwrite(file: cli.FileOrDash, out: cli.FileOrDash) -> Bool {
   page = out.path() else return false
   io.is_same_file(file.path() else "/dev/stdin", page) catch e { fail Failure.write_failed("{e}") }
+}
+
+fn is_stdout(out: cli.FileOrDash) -> Bool {
+  page = out.path() else return true
+
+  // `io.save_or_print` prints for these names even on a system that has no such files.
+  if out.text() is "/dev/stdout" | "/dev/fd/1" { return true }
+  io.is_same_file(page, "/dev/stdout") catch e { fail Failure.write_failed("{e}") }
 }
 
 fn emboss(page: cli.FileOrDash) -> u8 {
