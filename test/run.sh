@@ -67,6 +67,8 @@ if [ -w /dev/full ]; then
   for command in 'draw plan -o page' 'draw plan -o -' 'emboss page'; do
     expect_exit 3 sh -c "\"\$PROGRAM\" $command > /dev/full"
   done
+
+  expect_exit 3 sh -c '"$PROGRAM" draw plan -o - 2> /dev/full'
 fi
 
 expect_exit 2 "$PROGRAM" emboss missing
