@@ -2,6 +2,7 @@
 import cli
 import io
 import system
+import unix { Stderr }
 import ./drawing
 import ./embosser
 import ./parser
@@ -44,7 +45,7 @@ fn draw(file: cli.FileOrDash, out: cli.FileOrDash) -> u8 {
   // An embosser would take a report that followed the rows as more of the page.
   text = report.write(drawn.key, drawn.placements, drawn.findings)
   if is_page_printed {
-    io.print_error(text.trim_end())
+    if Stderr.write(text) is :failed(_) { fail Failure.write_failed("the report is incomplete") }
   } else {
     io.write_stdout(text) catch e { fail Failure.write_failed("the report is incomplete: {e}") }
   }
