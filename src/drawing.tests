@@ -422,3 +422,17 @@ test "a symbol stands clear of its route's end, and has its place before a label
     ....................
     """
 }
+
+test "a symbol isn't drawn in the next room because a slanted wall was rounded past its point" {
+  // The wall is at 197.3 in the symbol's row. The larger unit is about as large as a plan allows.
+  unit = each(1, 10_000_000)
+  (top, bottom, right, down) = (143 * unit, 261 * unit, 400 * unit, 200 * unit)
+  drawing = draw(parser.parse("""
+    page 42 22
+    extent {right} {down}
+    room a 0,0 {top},0 {bottom},{down} 0,{down}
+    room b {top},0 {right},0 {right},{down} {bottom},{down}
+    symbol exit {196 * unit},{92 * unit}
+    """))
+  expect drawing.problems() == [("symbol exit", :point_on_wall)]
+}
