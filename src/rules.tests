@@ -51,6 +51,18 @@ test "a label or symbol has exactly its own dots, with none beside them, or is r
   }
 }
 
+test "a label or symbol that's on the page is in the room that the plan put it in" (seed: u32) {
+  // A wall is seldom rounded past a point, so each seed draws several plans.
+  for step in 0..30 {
+    plan = sample(seed +% u32(step) *% 0x9E37_79B9)
+    page = emboss(plan)
+    for mark in plan.marks {
+      move = page.move_of(mark) else continue
+      expect plan.room_at(mark.middle.x + move.x, mark.middle.y + move.y) == plan.room_of(mark)
+    }
+  }
+}
+
 // Whether any dot of a mark that's at this corner passes the test.
 fn Mark.any_dot(self, corner: Spot, is_wanted: fn(Int, Int) -> Bool) -> Bool {
   for y in 0..@picture.size {

@@ -4,8 +4,9 @@ import random
 
 pub data Spot { x: Int, y: Int }
 
-// Every position in these is in dots. `line` is where the feature is in the plan's text.
-pub data Room { line: Int, texture: Text, corners: List<Spot> }
+// Every position in these is in dots, except that `written` is in the plan's units. `line` is where
+// the feature is in the plan's text.
+pub data Room { line: Int, texture: Text, corners: List<Spot>, written: List<Spot> }
 pub data Route { line: Int, points: List<Spot> }
 
 // It goes `steps` columns from its first post if it's closer to level, and otherwise that many
@@ -13,7 +14,7 @@ pub data Route { line: Int, points: List<Spot> }
 pub data Door { line: Int, post: Spot, steps: Int, is_across: Bool, run: Int, rise: Int }
 
 // A symbol or a label. Its picture has # for each raised dot.
-pub data Mark { line: Int, is_symbol: Bool, middle: Spot, picture: List<Text> }
+pub data Mark { line: Int, is_symbol: Bool, middle: Spot, written: Spot, picture: List<Text> }
 
 pub data Sample {
   width: Int,
@@ -128,16 +129,20 @@ fn Writer.add_room(edit self) {
   shape = @any_shape()
   texture = ["", "", "", "rows", "stipple", "smooth"][@rng.below(6)]
   line = @write("room r {texture}", shape)
-  room = Room { line, texture, corners: shape.map(corner => @in_dots(corner)) }
+  room = Room { line, texture, corners: shape.map(corner => @in_dots(corner)), written: shape }
   @plan.rooms.push(room)
   @shapes.push(shape)
 }
 
-// Most doors lie along a wall, and the rest are near one. Some have a route or two close by.
-fn Writer.add_door(edit self) {
+fn Writer.any_wall(edit self) -> (Spot, Spot) {
   shape = copy @shapes[@rng.below(@shapes.size)]
   at = @rng.below(shape.size)
-  (a, b) = (shape[at], shape[(at + 1) % shape.size])
+  (shape[at], shape[(at + 1) % shape.size])
+}
+
+// Most doors lie along a wall, and the rest are near one. Some have a route or two close by.
+fn Writer.add_door(edit self) {
+  (a, b) = @any_wall()
   quarters = 4 * max(distance(@in_dots(a), @in_dots(b)), 1)
   start = @rng.below(quarters)
   end = min(start + 1 + @rng.below([10, 40][@rng.below(2)]), quarters)
@@ -246,10 +251,17 @@ fn Writer.add_symbol(edit self) {
   @add_mark("symbol {name}", "", picture)
 }
 
+// Some are within a dot of a wall.
 fn Writer.add_mark(edit self, start: Str, braille: Str, picture: List<Text>) {
-  point = @any_point()
+  point = if @shapes.is_empty() or @rng.below(3) > 0 {
+    @any_point()
+  } else {
+    (a, b) = @any_wall()
+    @point_near(part_way(a, b, @rng.below(100), 100), 1)
+  }
+
   line = @write(start, [point], braille)
-  mark = Mark { line, is_symbol: braille == "", middle: @in_dots(point), picture }
+  mark = Mark { line, is_symbol: braille == "", middle: @in_dots(point), written: point, picture }
   @plan.marks.push(mark)
 }
 
@@ -326,12 +338,14 @@ pub fn Route.ink(self) -> List<Spot> { path_through(@points).flat_map(spot => sq
 pub fn Sample.route_dots(self) -> Dots { @dots_at(@routes.flat_map(route => route.ink())) }
 
 // A dot is inside if an odd number of walls pass through it or to its left.
-fn Room.has(self, x: Int, y: Int) -> Bool {
+fn surrounds(corners: [Spot], x: Int, y: Int) -> Bool {
   var is_inside = false
-  for at, a in @corners {
-    b = @corners[(at + 1) % @corners.size]
+  for at, a in corners {
+    b = corners[(at + 1) % corners.size]
     if (a.y <= y) == (b.y <= y) { continue }
-    if F64((b.x - a.x) * (y - a.y)) / F64(b.y - a.y) <= F64(x - a.x) { is_inside = not is_inside }
+    if ((b.x - a.x) * (y - a.y) - (x - a.x) * (b.y - a.y)).sign() != (b.y - a.y).sign() {
+      is_inside = not is_inside
+    }
   }
 
   is_inside
@@ -347,13 +361,21 @@ fn Room.size(self) -> Int {
   total.abs()
 }
 
-// Returns the line of the smallest room around a dot, or of the later of two that are the same
-// size.
-pub fn Sample.room_at(self, x: Int, y: Int) -> Int? {
+// Returns the line of the smallest of these rooms, or of the later of two that are the same size.
+fn Sample.top_room(self, is_wanted: fn(Room) -> Bool) -> Int? {
   var best: Room? = none
   for room in @rooms {
-    if room.has(x, y) and not (best is some(other) and other.size() < room.size()) { best = room }
+    if is_wanted(room) and not (best is some(other) and other.size() < room.size()) { best = room }
   }
 
   best?.line
+}
+
+pub fn Sample.room_at(self, x: Int, y: Int) -> Int? {
+  @top_room(room => surrounds(room.corners, x, y))
+}
+
+// Returns the room that staff put it in, before anything was rounded.
+pub fn Sample.room_of(self, mark: Mark) -> Int? {
+  @top_room(room => surrounds(room.written, mark.written.x, mark.written.y))
 }
