@@ -18,6 +18,7 @@ SPEC.md is a brief, so these were decided without the office. Each is worth tryi
 6. The embosser raises exactly the dots that were drawn.
 7. Every door in my plan can be felt as a way through, or the report names it.
 8. A level or upright door never opens a wall on the far side of a room's floor.
+9. A label or symbol is in the room that I put it in, or the report says that it's left off.
 
 ## Other rules
 - Where rooms overlap, the smaller has the floor, or the later of two that are the same size. All their walls are drawn.
@@ -32,6 +33,6 @@ SPEC.md is a brief, so these were decided without the office. Each is worth tryi
 - A floor between two walls stops a door even if it's a sliver with no dot of its own. A room whose walls merge into one line has no floor.
 - A route's margin clears walls too. That widens each face of a door that it goes through or ends in, by up to six dots from a post on, and one more for each dot that the face is behind the door. Anywhere else it's reported, even beside a door that another route uses.
 - A route is too small if it stays within four dots of its start. It's also reported if it crosses, joins or comes within the margin of another route, or of itself other than at a turn, which is its last nine steps. Each of a route's problems is reported once, at the first place.
-- A symbol or label needs two blank dots between it and any wall or route. It may move up to eight dots each way, but never into another room. If there's no such place, or its point falls on a wall, it's left off and reported. Symbols are placed before labels, and each in the plan's order.
+- A symbol or label needs two blank dots between it and any wall or route. It may move up to eight dots each way, but never into another room. If there's no such place, or rounding puts its point on a wall or past one, it's left off and reported. Symbols are placed before labels, and each in the plan's order.
 - Any run of spaces in a label is one blank cell. For more, write U+2800.
 - The first mistake in a plan stops the command, and no page is written.

@@ -19,6 +19,11 @@ pub fn Atlas.new(shapes: [List<Dot>]) -> Atlas {
 
 // Returns the corners of each room whose bounds overlap the area.
 pub fn Atlas.near(self, area: Rect) -> List<List<Dot>> {
+  @rooms_near(area).map(room => copy @shapes[room])
+}
+
+// Returns the positions of those rooms in the plan.
+pub fn Atlas.rooms_near(self, area: Rect) -> Set<Int> {
   var found = Set<Int>()
   each_tile(area, tile => if @tiles.get(tile) is some(rooms) {
     for room in rooms {
@@ -26,7 +31,7 @@ pub fn Atlas.near(self, area: Rect) -> List<List<Dot>> {
     }
   })
 
-  found.map(room => copy @shapes[room])
+  found
 }
 
 inline fn each_tile(rect: Rect, visit: fn(Dot)) {

@@ -1,6 +1,7 @@
 // Puts a plan's features together on one page.
 part proofs/drawing
 
+import ./atlas { Atlas }
 import ./floors { Floors }
 import ./geometry { Scale }
 import ./grid { Dot, Grid, Rect }
@@ -54,6 +55,7 @@ pub fn draw(plan: Plan) -> Drawing {
 
   scale = Scale.to_fit(plan.page, plan.extent)
   shapes = room_shapes(plan)
+  room_atlas = Atlas(shapes)
   outlines = walls.draw_outlines(plan.page, shapes)
   var findings = List<Finding>()
 
@@ -62,14 +64,23 @@ pub fn draw(plan: Plan) -> Drawing {
   route_margins = route_dots.spread(touch.route_margin)
 
   doorways = plan.doors.map(door => Doorway(door, scale))
-  opened = walls.open_doors(shapes, outlines, doorways, route_dots, edit findings)
+  opened = walls.open_doors(room_atlas, outlines, doorways, route_dots, edit findings)
   routes.report_cut_walls(trails, route_dots, outlines, opened, edit findings)
 
   floors = Floors(plan.page.height, shapes)
 
   // A symbol stands for a spot, while a label only has to be near what it names.
   marks = plan.symbols + plan.labels
-  stamped = placement.place(marks, scale, floors, outlines, route_dots, edit findings)
+  stamped = placement.place(
+    marks,
+    scale,
+    plan.rooms,
+    room_atlas,
+    floors,
+    outlines,
+    route_dots,
+    edit findings,
+  )
 
   // Texture stops short of a doorway too, so two rooms' textures never run into each other.
   var reserved = outlines.spread(touch.wall_margin)

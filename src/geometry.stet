@@ -25,6 +25,30 @@ pub proof fn points_land_on_the_page(page: Page, extent: Extent, point: Point) {
   claim 0 <= Scale.to_fit(page, extent).snap(point).y <= page.height - 2
 }
 
+// Whether rounding takes a point into or out of the shape with these corners. A slanted wall is
+// drawn between rounded corners, so it can pass over a point that's close to it.
+pub fn Scale.changes_side(self, point: Point, corners: [Point]) -> Bool {
+  is_inside(unscaled(point), corners.map(corner => unscaled(corner)))
+    != is_inside(@snap(point), corners.map(corner => @snap(corner)))
+}
+
+fn unscaled(point: Point) -> Dot { Dot { x: point.x, y: point.y } }
+
+// Whether an odd number of walls pass through the dot or to its left.
+fn is_inside(dot: Dot, corners: [Dot]) -> Bool {
+  var walls = 0
+  for at, from in corners {
+    to = corners[(at + 1) % corners.size]
+    (top, bottom) = if from.y < to.y { (from, to) } else { (to, from) }
+    if not (top.y <= dot.y < bottom.y) { continue }
+    if i128(bottom.x - top.x) * (dot.y - top.y) <= i128(dot.x - top.x) * (bottom.y - top.y) {
+      walls += 1
+    }
+  }
+
+  walls % 2 == 1
+}
+
 // Divides, and rounds a half up.
 pub fn nearest(dividend: Int, divisor: Int) -> Int {
   require divisor > 0

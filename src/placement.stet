@@ -1,8 +1,9 @@
 // Finds a clear place for each stamp. One that has none is left off, and never shrunk or cut.
+import ./atlas { Atlas }
 import ./floors { Floors }
 import ./geometry { Scale }
 import ./grid { Dot, Grid, Rect }
-import ./plan { Mark }
+import ./plan { Mark, Room }
 import ./report { Finding, Placement }
 import ./stamp { Stamp }
 import ./touch
@@ -54,6 +55,8 @@ pub spec fn is_reserved(box: Rect, margins: Grid, others: Grid) -> Bool {
 pub fn place(
   marks: [Mark],
   scale: Scale,
+  rooms: [Room],
+  room_atlas: Atlas,
   floors: Floors,
   outlines: Grid,
   routes: Grid,
@@ -87,7 +90,9 @@ pub fn place(
     invariant stamped.dots.keeps_away_from(routes, 2)
 
     middle = scale.snap(mark.point)
-    if outlines.is_raised(middle.x, middle.y) {
+    has_crossed_a_wall = room_atlas.rooms_near(Rect.at(middle, 1, 1))
+      .any(room => scale.changes_side(mark.point, rooms[room].corners))
+    if outlines.is_raised(middle.x, middle.y) or has_crossed_a_wall {
       findings.push(Finding { source: mark.source, problem: :point_on_wall })
     } else if find_move(mark.stamp, middle, floors, taken) is some(move) {
       box = box_around(middle.plus(move), mark.stamp)

@@ -98,7 +98,7 @@ test "a label or symbol takes the nearest clear place in its room, if there is o
   var taken = plan.dots_where((x, y) => walls.is_near(x, y, 2) or routes.is_near(x, y, 2))
   for mark in plan.marks.sorted_by(mark => (not mark.is_symbol, mark.line)) {
     allowed = plan.allowed_moves(mark, taken)
-    if walls.has(mark.middle.x, mark.middle.y) {
+    if walls.has(mark.middle.x, mark.middle.y) or plan.is_rounded_past_a_wall(mark) {
       expect page.problems_of(mark.line) == [:point_on_wall]
     } else if page.move_of(mark) is some(move) {
       expect allowed.has(move)

@@ -379,3 +379,10 @@ pub fn Sample.room_at(self, x: Int, y: Int) -> Int? {
 pub fn Sample.room_of(self, mark: Mark) -> Int? {
   @top_room(room => surrounds(room.written, mark.written.x, mark.written.y))
 }
+
+pub fn Sample.is_rounded_past_a_wall(self, mark: Mark) -> Bool {
+  @rooms.any(room => {
+    surrounds(room.written, mark.written.x, mark.written.y)
+      != surrounds(room.corners, mark.middle.x, mark.middle.y)
+  })
+}

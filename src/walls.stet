@@ -132,7 +132,7 @@ pub fn Widenings.for_route(self, route: [Dot]) -> Set<Dot> {
 pub data Walls { standing: Grid, widenings: Widenings }
 
 pub fn open_doors(
-  shapes: [List<Dot>],
+  rooms: Atlas,
   outlines: Grid,
   doorways: [Doorway],
   routes: Grid,
@@ -140,7 +140,6 @@ pub fn open_doors(
 ) -> Walls {
   claim outlines.includes(result.standing)
 
-  rooms = Atlas(shapes)
   var standing = outlines, widenings = Widenings {}
   for doorway in doorways {
     has_route = doorway.has_route(routes)
