@@ -436,3 +436,20 @@ test "a symbol isn't drawn in the next room because a slanted wall was rounded p
     """))
   expect drawing.problems() == [("symbol exit", :point_on_wall)]
 }
+
+// Draws two rooms at ten units to a dot, with a door in the first one's right wall. That goes from
+// `top` to `bottom`, and the second room's wall is `gap` further right.
+fn thick_wall(top: Int, bottom: Int, gap: Int, door: Str) -> Drawing {
+  draw(parser.parse("""
+    page 42 22
+    extent 400 200
+    room a smooth 0,0 {top},0 {bottom},200 0,200
+    room b rows {top + gap},0 400,0 400,200 {bottom + gap},200
+    door {door}
+    """))
+}
+
+test "a slanted door is blocked by a wall that's four dots from its opening, and five from its line" {
+  expect thick_wall(125, 147, 40, "134,86 139,129").problems()
+    == [("door at 134,86", :blocked_door)]
+}
