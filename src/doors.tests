@@ -162,6 +162,50 @@ test "a slanted door is a way through, or the report names it" (slope: Slope, ga
   expect page.complaint(0).contains("is blocked") == not is_open
 }
 
+// Whether a square of so many dots each way can slide from the page's left edge to its right,
+// without touching a raised dot. The page has a wall all around it.
+fn Drawing.can_be_crossed(self, size: Int, is_level: Bool) -> Bool {
+  var reached = Set<(Int, Int)>(), waiting: List<(Int, Int)> = [(1, 1)]
+  while waiting.pop() is some((x, y)) {
+    is_clear = [0, size - 1].all(
+      right => [0, size - 1].all(down => not @is_raised(x + right, y + down, is_level))
+    )
+    if not is_clear or reached.has((x, y)) { continue }
+    if x + size == side { return true }
+    reached.add((x, y))
+    waiting.extend([(x - 1, y), (x, y - 1), (x, y + 1), (x + 1, y)])
+  }
+
+  false
+}
+
+// Draws a wall across the page, at any slant up to 40 degrees and up to four dots thick, with a
+// door in one face. It's at ten units to a dot, so the corners and the posts are each rounded their
+// own way.
+fn any_slanted_wall(is_level: Bool, edit rng: random.Rng) -> Drawing {
+  end = 10 * side
+  (top, bottom, gap) = (50 + rng.below(340), 50 + rng.below(340), rng.below(41))
+  (face, first) = (gap * rng.below(2), 150 + rng.below(100))
+  posts = [first, first + 30 + rng.below(50)].map(y => (top + face + (bottom - top) * y / end, y))
+  drawing.draw(parser.parse("""
+    page {side + 2} {side + 2}
+    extent {end} {end}
+    door {written(posts, is_level)}
+    room a smooth {written([(0, 0), (top, 0), (bottom, end), (0, end)], is_level)}
+    room b smooth {written([(end, 0), (top + gap, 0), (bottom + gap, end), (end, end)], is_level)}
+    room building smooth {written([(0, 0), (end, 0), (end, end), (0, end)], is_level)}
+    """))
+}
+
+test "a door in a wall at any slant leads to the next room, or the report names it" (seed: u32) {
+  var rng = random.new(seed)
+  for _ in 0..20 {
+    is_level = rng.below(2) == 0
+    page = any_slanted_wall(is_level, edit rng)
+    if page.complaint(0) == "" { expect page.can_be_crossed(1, is_level) }
+  }
+}
+
 test "a slanted door isn't too small for having a wall behind all but one dot" {
   is_level = each(false, true)
   page = drawn([
