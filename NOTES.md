@@ -27,7 +27,7 @@ SPEC.md is a brief, so these were decided without the office. Each is worth tryi
 - Texture stays one dot from a wall or a doorway, two from a route, two above and below a label or symbol, and four to its left and right. It's only laid where a whole fingertip fits. A room that's left with none is reported and isn't in the key, unless it's `smooth`.
 - A room is too small if a fingertip fits nowhere between its walls. It's partly too narrow if 25 or more dots of its floor are out of a fingertip's reach. A smaller niche, or an arm whose walls merge into one line, isn't reported.
 - A door is too small if its opening is under two dots and no route's margin takes the wall at one of its posts. So is a level or upright door with no route whose only ways through are gaps of one dot in another face of its wall, as beside a partition.
-- A door is judged for being blocked before routes clear their margins, and not if it's reported as too small or off its wall. A slanted one is measured from its own line, along the rows or columns that cross it. One that has a route, but no dot between its posts, is judged at the posts, and a wall that's widened for a route through another door doesn't block it.
+- A door is judged for being blocked before routes clear their margins, and not if it's reported as too small or off its wall. A slanted one is measured both from its own line and from the dot of wall that's nearest to that, along the rows or columns that cross it. One that has a route, but no dot between its posts, is judged at the posts, and a wall that's widened for a route through another door doesn't block it.
 - A door is level or upright only if it's exactly so in the plan's units.
 - A wall runs on away from a door if it's at 45 degrees or more to it, and is more than a jog of one dot. It keeps the dot where it meets the wall's other face, but not one on the door's own line.
 - A floor between two walls stops a door even if it's a sliver with no dot of its own. A room whose walls merge into one line has no floor.

@@ -316,6 +316,15 @@ fn Door.meets(self, step: Int, depth: Int, dots: Dots) -> Bool {
   range(-depth, depth).any(behind => dots.has_spot(@spot(step, behind)))
 }
 
+// Whether there's one of these dots within four of its line, or of the wall that's nearest to that.
+fn Door.is_barred(self, step: Int, walls: Dots, dots: Dots) -> Bool {
+  own = range(-@tolerance(), @tolerance())
+      .filter(behind => walls.has_spot(@spot(step, behind)))
+      .min_by(behind => behind.abs())
+    else 0
+  range(min(own, 0) - 4, max(own, 0) + 4).any(behind => dots.has_spot(@spot(step, behind)))
+}
+
 fn Door.is_crossed_by(self, routes: Dots) -> Bool {
   range(0, @steps).any(step => @meets(step, @tolerance(), routes))
 }
@@ -347,7 +356,7 @@ test "a door is reported if it's off its wall, too small or blocked, and not oth
   for door in plan.doors {
     problems = page.problems_of(door.line)
     opening = range(1, door.steps - 1)
-    ways = opening.filter(step => not door.meets(step, 4, standing))
+    ways = opening.filter(step => not door.is_barred(step, walls, standing))
     has_route = door.is_crossed_by(routes)
     if not opening.all(step => door.meets(step, door.tolerance(), walls)) {
       expect problems == [:door_off_wall]
@@ -358,7 +367,7 @@ test "a door is reported if it's off its wall, too small or blocked, and not oth
       expect problems == [:narrow_door]
     } else if opening.is_empty() {
       // The next test has the cases in which it's shut.
-      is_walled = range(0, door.steps).all(step => door.meets(step, 4, standing))
+      is_walled = range(0, door.steps).all(step => door.is_barred(step, walls, standing))
       expect problems == [] or (is_walled and problems == [:blocked_door])
     } else if ways.is_empty() {
       expect problems == [:blocked_door]

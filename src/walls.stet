@@ -51,14 +51,17 @@ fn Doorway.strip(self, first: Int, end: Int, depth: Int, middle: Int = 0) -> Rec
   }
 }
 
-// Returns the row or column that crosses the door at this step, up to `depth` from its line.
-fn Doorway.crossing(self, step: Int, depth: Int) -> Rect {
-  @strip(step, step + 1, depth, middle: nearest(step * @rise, @run))
+// Returns how far the door's line has slanted aside by this step.
+fn Doorway.line(self, step: Int) -> Int { nearest(step * @rise, @run) }
+
+// Returns the row or column that crosses the door at this step, up to `depth` from `middle`.
+fn Doorway.crossing(self, step: Int, depth: Int, middle: Int) -> Rect {
+  @strip(step, step + 1, depth, middle)
 }
 
 // Returns the dots where the door's wall may be, so many steps from the first post.
 fn Doorway.section(self, step: Int) -> Rect {
-  @crossing(step, if @rise == 0 { 0 } else { slant_tolerance })
+  @crossing(step, if @rise == 0 { 0 } else { slant_tolerance }, @line(step))
 }
 
 // Returns how many of the sections from `first` up to `end` have any of these dots.
@@ -193,9 +196,9 @@ fn Doorway.problem(self, outlines: Grid, standing: Grid, solid: Grid, routes: Gr
 
   // With no dot between its posts, only its route opens it, or another such door behind it.
   ways = if opening > 0 {
-    @clear_steps(1, @steps, standing)
+    @clear_steps(1, @steps, outlines, standing)
   } else {
-    @clear_steps(0, @steps + 1, solid)
+    @clear_steps(0, @steps + 1, outlines, solid)
   }
 
   if ways.is_empty() { return :blocked_door }
@@ -214,8 +217,12 @@ fn Doorway.is_slit(self, step: Int, walls: Grid) -> Bool {
 }
 
 // Returns the steps from `first` up to `end` at which a finger can go straight through.
-fn Doorway.clear_steps(self, first: Int, end: Int, walls: Grid) -> List<Int> {
-  List
-    .filled_by(end - first, at => first + at)
-    .filter(step => walls.is_blank(@crossing(step, touch.door_clearance)))
+fn Doorway.clear_steps(self, first: Int, end: Int, outlines: Grid, walls: Grid) -> List<Int> {
+  List.filled_by(end - first, at => first + at).filter(step => {
+    // A slanted door's line can be beside the dot that it opens, so both need clearance.
+    line = @line(step)
+    opened = outlines.raised_in(@section(step)).map(dot => @view(dot).y)
+    own_wall = opened.min_by(y => (y - line).abs()) else line
+    [line, own_wall].all(middle => walls.is_blank(@crossing(step, touch.door_clearance, middle)))
+  })
 }
