@@ -453,3 +453,10 @@ test "a slanted door is blocked by a wall that's four dots from its opening, and
   expect thick_wall(125, 147, 40, "134,86 139,129").problems()
     == [("door at 134,86", :blocked_door)]
 }
+
+test "a door is too small if it only makes holes of one dot in its wall's other face" {
+  // The faces are drawn two dots apart in some rows and three in others. One door is upright.
+  (top, bottom, gap, door) =
+    each((268, 169, 18, "234,69 200,138"), (157, 155, 29, "156,81 156,115"))
+  expect thick_wall(top, bottom, gap, door).problems() is [(_, :narrow_door)]
+}
