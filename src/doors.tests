@@ -162,16 +162,15 @@ test "a slanted door is a way through, or the report names it" (slope: Slope, ga
   expect page.complaint(0).contains("is blocked") == not is_open
 }
 
-// Whether a square of so many dots each way can slide from the page's left edge to its right,
-// without touching a raised dot. The page has a wall all around it.
-fn Drawing.can_be_crossed(self, size: Int, is_level: Bool) -> Bool {
+// Whether a square of two dots by two can slide from the page's left edge to its right, without
+// touching a raised dot. The page has a wall all around it.
+fn Drawing.can_be_crossed(self, is_level: Bool) -> Bool {
   var reached = Set<(Int, Int)>(), waiting: List<(Int, Int)> = [(1, 1)]
   while waiting.pop() is some((x, y)) {
-    is_clear = [0, size - 1].all(
-      right => [0, size - 1].all(down => not @is_raised(x + right, y + down, is_level))
-    )
+    is_clear =
+      [x, x + 1].all(column => [y, y + 1].all(row => not @is_raised(column, row, is_level)))
     if not is_clear or reached.has((x, y)) { continue }
-    if x + size == side { return true }
+    if x + 2 == side { return true }
     reached.add((x, y))
     waiting.extend([(x - 1, y), (x, y - 1), (x, y + 1), (x + 1, y)])
   }
@@ -197,12 +196,12 @@ fn any_slanted_wall(is_level: Bool, edit rng: random.Rng) -> Drawing {
     """))
 }
 
-test "a door in a wall at any slant leads to the next room, or the report names it" (seed: u32) {
+test "a door in a wall at any slant is reported just if it has no gap of two dots" (seed: u32) {
   var rng = random.new(seed)
   for _ in 0..20 {
     is_level = rng.below(2) == 0
     page = any_slanted_wall(is_level, edit rng)
-    if page.complaint(0) == "" { expect page.can_be_crossed(1, is_level) }
+    expect (page.complaint(0) == "") == page.can_be_crossed(is_level)
   }
 }
 
