@@ -6,7 +6,7 @@ SPEC.md is a brief, so these were decided without the office. Each is worth tryi
 - **Which embosser?** The page is taken to be an even grid of dots 2.5 mm apart, the spacing within a braille cell. Cells are then 7.5 mm apart, a little more than in a book.
 - **What's too small to feel?** A fingertip is taken to cover 5 by 5 dots.
 - **What gives way when two things need the same dots?** A route never does. A label or a symbol moves a little, or is left off and reported. Texture always gives way.
-- **Is one clear dot enough behind a door?** A door is blocked only if every dot of its opening has a wall behind it, as the office asked. So one that's clear for a single dot, past the end of a wall or through a second door that barely overlaps it, isn't reported. A gap of one dot in the door's own wall is reported, as too small, though a slanted door is only measured between its posts.
+- **Is one clear dot enough behind a door?** A door is blocked only if every dot of its opening has a wall behind it, as the office asked. So one that's clear for a single dot, past the end of a wall or through a second door that barely overlaps it, isn't reported. A gap of one dot in the door's own wall is reported, as too small, at any slant.
 - **What about a wall whose faces are five or more dots apart?** A door in just one face isn't reported, since a fingertip fits behind it. The finger is then in the space between the faces, and not in the next room.
 
 ## Rules that must always hold
@@ -26,7 +26,7 @@ SPEC.md is a brief, so these were decided without the office. Each is worth tryi
 - The search for textures isn't exhaustive. In a very crowded plan it may report a conflict that another choice would avoid. The same plan always gives the same page.
 - Texture stays one dot from a wall or a doorway, two from a route, two above and below a label or symbol, and four to its left and right. It's only laid where a whole fingertip fits. A room that's left with none is reported and isn't in the key, unless it's `smooth`.
 - A room is too small if a fingertip fits nowhere between its walls. It's partly too narrow if 25 or more dots of its floor are out of a fingertip's reach. A smaller niche, or an arm whose walls merge into one line, isn't reported.
-- A door is too small if its opening is under two dots and no route's margin takes the wall at one of its posts. So is a level or upright door with no route whose only ways through are gaps of one dot in another face of its wall, as beside a partition.
+- A door is too small if its opening is under two dots and no route's margin takes the wall at one of its posts. So is a door whose only ways through are gaps of one dot in a face of its wall, once routes have cleared their margins. That happens beside a partition, and where a slanted face is partly beyond the door's reach.
 - A door is judged for being blocked before routes clear their margins, and not if it's reported as too small or off its wall. A slanted one is measured both from its own line and from the dot of wall that's nearest to that, along the rows or columns that cross it. One that has a route, but no dot between its posts, is judged at the posts, and a wall that's widened for a route through another door doesn't block it.
 - A door is level or upright only if it's exactly so in the plan's units.
 - A wall runs on away from a door if it's at 45 degrees or more to it, and is more than a jog of one dot. It keeps the dot where it meets the wall's other face, but not one on the door's own line.

@@ -120,11 +120,13 @@ fn is_wall(rooms: [Box], x: Int, y: Int) -> Bool {
   })
 }
 
-// Whether the door's wall has a gap of just one dot in this row, in any of its faces.
-fn Drawing.is_slit(self, x: Int, y: Int, is_level: Bool) -> Bool {
-  [x - 2, x - 1, x, x + 1, x + 2].any(
-    face => @is_raised(face, y - 1, is_level) and @is_raised(face, y + 1, is_level)
-  )
+// Whether the door's wall has a gap of just one dot in this row, in any of its faces. A face that
+// was opened there may go on a dot to either side.
+fn Drawing.is_slit(self, rooms: [Box], x: Int, y: Int, is_level: Bool) -> Bool {
+  [x - 2, x - 1, x, x + 1, x + 2].any(face => {
+    columns: List<Int> = if is_wall(rooms, face, y) { [face - 1, face, face + 1] } else { [face] }
+    [y - 1, y + 1].all(row => columns.any(column => @is_raised(column, row, is_level)))
+  })
 }
 
 test "a finger can go straight through every door, or the report names it" (seed: u32) {
@@ -133,7 +135,7 @@ test "a finger can go straight through every door, or the report names it" (seed
     for at, door in plan.doors {
       rooms = plan.rooms_for(door)
       ways = door.rows().filter(y => page.is_passable(door.x, y, door.is_level))
-      is_open = ways.any(y => not page.is_slit(door.x, y, door.is_level))
+      is_open = ways.any(y => not page.is_slit(rooms, door.x, y, door.is_level))
       is_sound = door.rows().size >= 2 and door.rows().all(y => is_wall(rooms, door.x, y))
       expect (page.complaint(at) == "") == (is_sound and is_open)
       expect page.complaint(at).contains("is blocked") == (is_sound and ways.is_empty())
@@ -201,6 +203,9 @@ test "a door in a wall at any slant is reported just if it has no gap of two dot
   for _ in 0..20 {
     is_level = rng.below(2) == 0
     page = any_slanted_wall(is_level, edit rng)
+
+    // A door that comes out exactly upright may be off a wall that's not quite so.
+    if page.complaint(0).contains("doesn't lie along a wall") { continue }
     expect (page.complaint(0) == "") == page.can_be_crossed(is_level)
   }
 }
@@ -462,7 +467,7 @@ test "a wall behind a door is a partition if it's at 45 degrees or more, and mor
   expect page.is_raised(25, 22, is_level) == (away >= along and away > 1)
 }
 
-test "a door is too small if a partition leaves it only gaps of one dot in the other face" {
+test "a door is too small if a partition leaves it only gaps of one dot" {
   (is_level, gap, width) = (each(false, true), each(0, 1, 2), each(3, 4, 5))
   page = drawn([
     Door { x: 24, top: 20, bottom: 20 + width, is_level }.line(),
@@ -471,8 +476,21 @@ test "a door is too small if a partition leaves it only gaps of one dot in the o
     Box { left: 24 + gap, top: 22, right: 40, bottom: 40 }.line(is_level),
   ])
 
-  expect page.complaint(0).contains("is too small") == (gap > 0 and width < 5)
-  expect (page.complaint(0) == "") == (gap == 0 or width == 5)
+  expect page.complaint(0).contains("is too small") == (width < 5)
+  expect (page.complaint(0) == "") == (width == 5)
+}
+
+test "a narrow door is too small if its route only opens it into a gap of one dot" {
+  is_level = each(false, true)
+  page = drawn([
+    Door { x: 24, top: 29, bottom: 30, is_level }.line(),
+    "door {written([(17, 29), (24, 29)], is_level)}",
+    "route r {written([(24, 33), (24, 29)], is_level)}",
+    Box { left: 7, top: 29, right: 24, bottom: 43 }.line(is_level),
+    Box { left: 9, top: 28, right: 44, bottom: 30 }.line(is_level),
+  ])
+
+  expect page.complaint(0).contains("is too small")
 }
 
 test "a face is opened if it has a jog, or isn't quite parallel to the door" {

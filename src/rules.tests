@@ -329,9 +329,15 @@ fn Door.is_crossed_by(self, routes: Dots) -> Bool {
   range(0, @steps).any(step => @meets(step, @tolerance(), routes))
 }
 
-// Whether one face of its wall stands on both sides of this step.
-fn Door.is_slit(self, step: Int, walls: Dots) -> Bool {
-  range(-2, 2).any(behind => [step - 1, step + 1].all(side => walls.has_spot(@spot(side, behind))))
+// Whether one face of its wall is left on both sides of this step. A face that was opened there may
+// go on a dot nearer or further.
+fn Door.is_slit(self, step: Int, walls: Dots, left: Dots) -> Bool {
+  range(-2, 2).any(behind => {
+    slack = Int(walls.has_spot(@spot(step, behind)))
+    [step - 1, step + 1].all(
+      side => range(behind - slack, behind + slack).any(near => left.has_spot(@spot(side, near)))
+    )
+  })
 }
 
 // Returns the dots of walls that are on the embossed page.
@@ -368,10 +374,13 @@ test "a door is reported if it's off its wall, too small or blocked, and not oth
     } else if opening.is_empty() {
       // The next test has the cases in which it's shut.
       is_walled = range(0, door.steps).all(step => door.is_barred(step, walls, standing))
-      expect problems == [] or (is_walled and problems == [:blocked_door])
+      has_slit = range(0, door.steps).any(step => door.is_slit(step, walls, left))
+      expect problems == []
+        or (is_walled and problems == [:blocked_door])
+        or (has_slit and problems == [:narrow_door])
     } else if ways.is_empty() {
       expect problems == [:blocked_door]
-    } else if door.rise == 0 and not has_route and ways.all(step => door.is_slit(step, standing)) {
+    } else if ways.all(step => door.is_slit(step, walls, left)) {
       expect problems == [:narrow_door]
     } else {
       expect problems == []
@@ -382,12 +391,11 @@ test "a door is reported if it's off its wall, too small or blocked, and not oth
 test "every door is a way through on the finished page, or is reported" (seed: u32) {
   plan = sample(seed)
   page = emboss(plan)
-  walls = plan.walls_left(page)
+  (walls, left) = (plan.walls(), plan.walls_left(page))
   for door in plan.doors {
     if not page.problems_of(door.line).is_empty() { continue }
-    ways = range(0, door.steps).filter(step => not door.meets(step, 4, walls))
-    expect not ways.is_empty()
-    if door.rise == 0 { expect ways.any(step => not door.is_slit(step, walls)) }
+    ways = range(0, door.steps).filter(step => not door.meets(step, 4, left))
+    expect ways.any(step => not door.is_slit(step, walls, left))
   }
 }
 

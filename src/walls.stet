@@ -115,9 +115,11 @@ fn Widenings.add(edit self, doorway: Doorway, beside: [Dot], routes: Grid) {
     }
   }
 
-  @dots.push(
-    beside.filter(dot => not routes.is_blank(Rect.at(dot, 1, 1).grown(touch.route_margin)))
-  )
+  @dots.push(beside.filter(dot => is_in_margin(dot, routes)))
+}
+
+fn is_in_margin(dot: Dot, routes: Grid) -> Bool {
+  not routes.is_blank(Rect.at(dot, 1, 1).grown(touch.route_margin))
 }
 
 // Returns the dots of wall that a route may take, given its own dots.
@@ -202,15 +204,22 @@ fn Doorway.problem(self, outlines: Grid, standing: Grid, solid: Grid, routes: Gr
   }
 
   if ways.is_empty() { return :blocked_door }
-  if not has_route and ways.all(step => @is_slit(step, standing)) { return :narrow_door }
+  if ways.all(step => @is_slit(step, outlines, standing, routes)) { return :narrow_door }
   none
 }
 
-// Whether one of the wall's faces stands on both sides of this step, as beside a partition.
-fn Doorway.is_slit(self, step: Int, walls: Grid) -> Bool {
-  if @rise != 0 { return false }
-  for y in -faces.max_depth..=faces.max_depth {
-    if [step - 1, step + 1].all(x => not walls.is_blank(@spot(Dot { x, y }))) { return true }
+// Whether one of the wall's faces is left on both sides of this step, as beside a partition, or
+// where the rest of the face is drawn just beyond the door's reach.
+fn Doorway.is_slit(self, step: Int, outlines: Grid, standing: Grid, routes: Grid) -> Bool {
+  for behind in -faces.max_depth..=faces.max_depth {
+    // A face that's opened here may be a dot nearer or further at the next step.
+    is_opened = not outlines.is_blank(@crossing(step, 0, @line(step) + behind))
+    is_flanked = [step - 1, step + 1].all(side => {
+      face = standing.raised_in(@crossing(side, Int(is_opened), @line(side) + behind))
+      face.any(dot => not is_in_margin(dot, routes))
+    })
+
+    if is_flanked { return true }
   }
 
   false
