@@ -460,3 +460,8 @@ test "a door is too small if it only makes holes of one dot in its wall's other 
     each((268, 169, 18, "234,69 200,138"), (157, 155, 29, "156,81 156,115"))
   expect thick_wall(top, bottom, gap, door).problems() is [(_, :narrow_door)]
 }
+
+test "a narrow door that's in no wall is reported, even if a route goes through it" {
+  plan = "room a {box(0, 0, 30, 14)}\ndoor 14,7 15,7\nroute in 14,3 14,10"
+  expect drawn(32, 16, plan).problems() == [("door at 14,7", :door_off_wall)]
+}
