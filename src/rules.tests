@@ -19,6 +19,10 @@ fn emboss(plan: Sample) -> Outcome {
   Outcome { raised: plan.dots_where((x, y) => rows[y][x] == '#'), drawn }
 }
 
+fn several_samples(seed: u32) -> List<Sample> {
+  List.filled_by(30, at => sample(seed +% u32(at) *% 0x9E37_79B9))
+}
+
 fn Outcome.problems_of(self, line: Int) -> List<Problem> {
   @drawn.findings.filter(each => each.source.line == line).map(each => each.problem)
 }
@@ -53,8 +57,7 @@ test "a label or symbol has exactly its own dots, with none beside them, or is r
 
 test "a label or symbol that's on the page is in the room that the plan put it in" (seed: u32) {
   // A wall is seldom rounded past a point, so each seed draws several plans.
-  for step in 0..30 {
-    plan = sample(seed +% u32(step) *% 0x9E37_79B9)
+  for plan in several_samples(seed) {
     page = emboss(plan)
     for mark in plan.marks {
       move = page.move_of(mark) else continue
@@ -396,6 +399,19 @@ test "every door is a way through on the finished page, or is reported" (seed: u
     if not page.problems_of(door.line).is_empty() { continue }
     ways = range(0, door.steps).filter(step => not door.meets(step, 4, left))
     expect ways.any(step => not door.is_slit(step, walls, left))
+  }
+}
+
+test "every door has taken some wall from the finished page, or is reported" (seed: u32) {
+  // Few doors are both narrow and astray, so each seed draws several plans.
+  for plan in several_samples(seed) {
+    page = emboss(plan)
+    (walls, left) = (plan.walls(), plan.walls_left(page))
+    taken = plan.dots_where((x, y) => walls.has(x, y) and not left.has(x, y))
+    for door in plan.doors {
+      is_in_a_wall = range(0, door.steps).any(step => door.meets(step, door.tolerance(), taken))
+      expect is_in_a_wall or not page.problems_of(door.line).is_empty()
+    }
   }
 }
 

@@ -140,9 +140,10 @@ fn Writer.any_wall(edit self) -> (Spot, Spot) {
   (shape[at], shape[(at + 1) % shape.size])
 }
 
-// Most doors lie along a wall, and the rest are near one. Some have a route or two close by.
+// Most doors lie along a wall, and the rest are near one or just anywhere. Some have a route or two
+// close by.
 fn Writer.add_door(edit self) {
-  (a, b) = @any_wall()
+  (a, b) = if @rng.below(8) == 0 { (@any_point(), @any_point()) } else { @any_wall() }
   quarters = 4 * max(distance(@in_dots(a), @in_dots(b)), 1)
   start = @rng.below(quarters)
   end = min(start + 1 + @rng.below([10, 40][@rng.below(2)]), quarters)
