@@ -28,6 +28,7 @@ SPEC.md is a brief, so these were decided without the office. Each is worth tryi
 - A room is too small if a fingertip fits nowhere between its walls. It's partly too narrow if 25 or more dots of its floor are out of a fingertip's reach. A smaller niche, or an arm whose walls merge into one line, isn't reported.
 - A door is too small if its opening is under two dots and no route's margin takes the wall at one of its posts. So is a door whose only ways through are gaps of one dot in a face of its wall, once routes have cleared their margins. That happens beside a partition, and where a slanted face is partly beyond the door's reach.
 - A door is judged for being blocked before routes clear their margins, and not if it's reported as too small or off its wall. A slanted one is measured both from its own line and from the dot of wall that's nearest to that, along the rows or columns that cross it. One that has a route, but no dot between its posts, is judged at the posts, and a wall that's widened for a route through another door doesn't block it.
+- A door doesn't lie along a wall unless there's one at every step between its posts. One that has a route, but no dot between its posts, needs a wall at a post.
 - A door is level or upright only if it's exactly so in the plan's units.
 - A wall runs on away from a door if it's at 45 degrees or more to it, and is more than a jog of one dot. It keeps the dot where it meets the wall's other face, but not one on the door's own line.
 - A floor between two walls stops a door even if it's a sliver with no dot of its own. A room whose walls merge into one line has no floor.

@@ -367,12 +367,13 @@ test "a door is reported if it's off its wall, too small or blocked, and not oth
     opening = range(1, door.steps - 1)
     ways = opening.filter(step => not door.is_barred(step, walls, standing))
     has_route = door.is_crossed_by(routes)
-    if not opening.all(step => door.meets(step, door.tolerance(), walls)) {
+    posts = [0, door.steps].filter(post => door.meets(post, door.tolerance(), walls))
+    if not opening.all(step => door.meets(step, door.tolerance(), walls))
+        or (opening.is_empty() and posts.is_empty() and has_route) {
       expect problems == [:door_off_wall]
     } else if opening.size < 2 and not has_route {
       expect problems == [:narrow_door]
-    } else if opening.size < 2
-        and [0, door.steps].all(post => door.meets(post, door.tolerance(), left)) {
+    } else if opening.size < 2 and posts.all(post => door.meets(post, door.tolerance(), left)) {
       expect problems == [:narrow_door]
     } else if opening.is_empty() {
       // The next test has the cases in which it's shut.

@@ -189,11 +189,14 @@ pub fn open_doors(
 // `solid` is what's left of `standing` once doors are widened.
 fn Doorway.problem(self, outlines: Grid, standing: Grid, solid: Grid, routes: Grid) -> Problem? {
   opening = @steps - 1
-  if opening > 0 and not @is_along(outlines) { return :door_off_wall }
   has_route = @has_route(routes)
+  if (opening > 0 or has_route) and not @is_along(outlines) { return :door_off_wall }
 
   // A route that ends near a slanted door may stop short of its wall.
-  is_widened = has_route and [0, @steps].any(post => solid.is_blank(@section(post)))
+  is_widened = has_route and [0, @steps].any(post => {
+    not outlines.is_blank(@section(post)) and solid.is_blank(@section(post))
+  })
+
   if opening < touch.min_opening and not is_widened { return :narrow_door }
 
   // With no dot between its posts, only its route opens it, or another such door behind it.
