@@ -465,3 +465,15 @@ test "a narrow door that's in no wall is reported, even if a route goes through 
   plan = "room a {box(0, 0, 30, 14)}\ndoor 14,7 15,7\nroute in 14,3 14,10"
   expect drawn(32, 16, plan).problems() == [("door at 14,7", :door_off_wall)]
 }
+
+test "a route through the middle of a door at 45 degrees isn't reported, whichever way it leans" {
+  lean = each(-80, 80)
+  drawing = draw(parser.parse("""
+    page 42 42
+    extent 400 400
+    room a {box(0, 0, 400, 197)}
+    door 191,197 201,197
+    route in {196 + lean},117 {196 - lean},277
+    """))
+  expect drawing.problems() == []
+}
