@@ -400,8 +400,8 @@ test "a route through a door isn't reported for any face of its wall" (
 
   door = Door { x, top: 20, bottom: 20 + width, is_level }
 
-  // A route is two dots wide, so these are the rows from which it stays within the posts.
-  for y in door.top..door.bottom {
+  // A route is two dots wide, so from any of these rows it has a dot at a post or between them.
+  for y in door.top - 1..=door.bottom {
     route = "route r {written([(x - 9, y - drift), (x + 9, y + drift)], is_level)}"
     page = drawn([door.line(), route, rooms[0], rooms[1]])
     expect page.complaint(0) == "" and page.complaint(1) == ""
