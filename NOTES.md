@@ -32,7 +32,7 @@ SPEC.md is a brief, so these were decided without the office. Each is worth tryi
 - A door is level or upright only if it's exactly so in the plan's units.
 - A wall runs on away from a door if it's at 45 degrees or more to it, and is more than a jog of one dot. It keeps the dot where it meets the wall's other face, but not one on the door's own line.
 - A floor between two walls stops a door even if it's a sliver with no dot of its own. A room whose walls merge into one line has no floor.
-- A route's margin clears walls too. That widens each face of a door that it goes through or ends in, by up to six dots from a post on, and one more for each dot that the face is behind the door. Anywhere else it's reported, even beside a door that another route uses.
+- A route's margin clears walls too. That widens each face of a door that it goes through or ends in, by up to seven dots from a post on, and one more for each dot that the face is behind the door. Anywhere else it's reported, even beside a door that another route uses.
 - A route is too small if it stays within four dots of its start. It's also reported if it crosses, joins or comes within the margin of another route, or of itself other than at a turn, which is its last nine steps. Each of a route's problems is reported once, at the first place.
 - A symbol or label needs two blank dots between it and any wall or route. It may move up to eight dots each way, but never into another room. If there's no such place, or rounding puts its point on a wall or past one, it's left off and reported. Symbols are placed before labels, and each in the plan's order.
 - Any run of spaces in a label is one blank cell. For more, write U+2800.

@@ -328,7 +328,7 @@ fn Door.has_any(self, dots: Set<(Int, Int)>) -> Bool {
 // Whether a route that goes through it may take this dot of the page.
 fn Door.may_widen_to(self, plan: Sample, column: Int, row: Int) -> Bool {
   (x, y) = swapped(column, row, @is_level)
-  reach = 6 + (x - @x).abs()
+  reach = 7 + (x - @x).abs()
   @top - reach < y < @bottom + reach and @is_own_wall(plan.rooms_for(self), x, y)
 }
 
@@ -358,8 +358,8 @@ test "a route may widen each face of its own doors, and is reported for any othe
   }
 }
 
-test "a route that turns along a face may take six dots, and one for each that it's behind" {
-  (is_level, gap, end) = (each(false, true), each(0, 1, 2), each(26..34))
+test "a route that turns along a face may take seven dots, and one for each that it's behind" {
+  (is_level, gap, end) = (each(false, true), each(0, 1, 2), each(26..35))
   page = drawn([
     "route r {written([(10, 22), (26 + gap, 22), (26 + gap, end)], is_level)}",
     Door { x: 24, top: 20, bottom: 26, is_level }.line(),
@@ -368,7 +368,7 @@ test "a route that turns along a face may take six dots, and one for each that i
   ])
 
   // Its margin takes the rows from the post at 26 to three past its end.
-  expect page.complaint(0).contains("clears away a wall") == (end + 4 - 26 > 6 + gap)
+  expect page.complaint(0).contains("clears away a wall") == (end + 4 - 26 > 7 + gap)
 }
 
 test "a route doesn't unblock a door by taking the wall behind it" {

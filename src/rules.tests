@@ -416,11 +416,11 @@ test "every door has taken some wall from the finished page, or is reported" (se
   }
 }
 
-// A route's margins take up to six dots from a post on, and one more for each that a face is
+// A route's margins take up to seven dots from a post on, and one more for each that a face is
 // behind.
 fn Door.may_widen_to(self, x: Int, y: Int) -> Bool {
   (step, behind) = @view(x, y)
-  reach = 6 + if @rise == 0 { behind.abs() } else { 0 }
+  reach = 7 + if @rise == 0 { behind.abs() } else { 0 }
   behind.abs() <= 2 and -reach < step < @steps + reach
 }
 

@@ -99,8 +99,9 @@ fn Doorway.other_faces(self, first: Int, end: Int, outlines: Grid, rooms: Atlas)
   faces.find(rooms.near(area).map(corners => corners.map(corner => @view(corner))), first, end)
 }
 
-// How many dots a route's margin can take from a post on, if it goes through at 45 degrees.
-const max_widening = 2 * touch.route_margin + touch.route_width
+// How many dots a route's margin can take from a post on, if it goes through at 45 degrees. At that
+// slant the route covers one more dot of the wall than its width, and a margin twice its own.
+const max_widening = touch.route_width + 1 + 2 * touch.route_margin
 
 // A door is often narrower than the route through it, whose margin then widens it. `dots` has what
 // that takes, for each door that has a route. `doors_at` says which of those doors a route's dot is
