@@ -41,6 +41,11 @@ test "a narrow arm of a large room is reported, and a sharp corner isn't" {
   expect drawn(32, 32, "room a 0,0 30,0 0,30").problems() == []
 }
 
+test "a corridor whose walls run together is reported" {
+  halls = "0,0 10,0 10,5 40,5 40,0 50,0 50,12 40,12 40,6 10,6 10,12 0,12"
+  expect drawn(52, 14, "room a {halls}").report().contains("room a is partly too narrow to feel")
+}
+
 test "a room that's covered by others is reported" {
   problems = drawn(30, 30, "room a {box(0, 0, 20, 20)}\nroom b {box(0, 0, 20, 18)}").problems()
   expect problems == [("room a", :small_room)]
