@@ -46,6 +46,35 @@ test "a corridor whose walls run together is reported" {
   expect drawn(52, 14, "room a {halls}").report().contains("room a is partly too narrow to feel")
 }
 
+type ArmWidth = Int where 0 <= it <= 20
+type ArmLength = Int where 100 <= it <= 300
+type Percent = Int where -100 <= it <= 100
+
+test "a long arm is reported at any slant if it's up to two dots wide, and not if it's wide" (
+  narrow: ArmWidth,
+  length: ArmLength,
+  slant: Percent,
+  shift: Shift,
+) {
+  // It's at ten units to a dot. The arm leaves a hall's right wall, and may lead to a second hall.
+  (width, is_turned, has_second_hall) = (each(narrow, 130), each(false, true), each(false, true))
+  (start, end, top) = (100 + shift, 100 + shift + length, 400 + shift)
+  far = top + length * slant / 100
+  second_hall: List<(Int, Int)> = if has_second_hall {
+    [(end, 0), (600, 0), (600, 950), (end, 950)]
+  } else {
+    []
+  }
+
+  corners = [(0, 0), (start, 0), (start, top), (end, far)]
+    + second_hall
+    + [(end, far + width), (start, top + width), (start, 950), (0, 950)]
+  written = corners.map(((x, y)) => if is_turned { "{y},{x}" } else { "{x},{y}" }).join(" ")
+  drawing = draw(parser.parse("page 97 97\nextent 950 950\nroom a {written}"))
+  expect drawing.report().contains("room a is partly too narrow to feel") == (width == narrow)
+  expect drawing.findings.size == Int(width == narrow)
+}
+
 test "a room that's covered by others is reported" {
   problems = drawn(30, 30, "room a {box(0, 0, 20, 20)}\nroom b {box(0, 0, 20, 18)}").problems()
   expect problems == [("room a", :small_room)]
