@@ -86,7 +86,7 @@ pub fn draw(plan: Plan) -> Drawing {
   var reserved = outlines.spread(touch.wall_margin)
   reserved.add(route_margins)
   reserved.add(stamped.margins)
-  background = rooms.fill(plan.rooms, floors, outlines, reserved, edit findings)
+  background = rooms.fill(plan.rooms, shapes, floors, outlines, reserved, edit findings)
 
   dots = overlay(background.dots, opened.standing, route_margins, route_dots, stamped.dots)
 

@@ -43,7 +43,25 @@ test "a narrow arm of a large room is reported, and a sharp corner isn't" {
 
 test "a corridor whose walls run together is reported" {
   halls = "0,0 10,0 10,5 40,5 40,0 50,0 50,12 40,12 40,6 10,6 10,12 0,12"
-  expect drawn(52, 14, "room a {halls}").report().contains("room a is partly too narrow to feel")
+  expect drawn(52, 14, "room a {halls}").report() == """
+    room a: dots
+    line 3: room a is partly too narrow to feel: its walls run together, near column 20, row 6
+    1 problem
+
+    """
+}
+
+test "an arm's walls have to run together for ten dots, with at most one dot between them" {
+  (length, width) = (each(9, 10), each(0..=3))
+  arm = "10,5 {10 + length},5 {10 + length},{5 + width} 10,{5 + width}"
+  problems = drawn(32, 16, "room a 0,0 10,0 {arm} 10,14 0,14").problems()
+  expect problems.is_empty() == (length == 9 or width == 3)
+}
+
+test "a partition whose faces run together isn't taken for an arm" {
+  right = 15 + each(0..=2)
+  expect drawn(32, 32, "room a 0,0 15,0 15,20 {right},20 {right},0 30,0 30,30 0,30").problems()
+    == []
 }
 
 type ArmWidth = Int where 0 <= it <= 20

@@ -65,7 +65,7 @@ fn twice_the_area(corners: [Dot]) -> Int {
 // Returns the first dot at or after each place where a wall crosses a row, in reading order. A wall
 // doesn't cross the row of its lower end, so each row has an even number, and the floor lies
 // between each pair.
-fn crossings(corners: [Dot]) -> List<Dot> {
+pub fn crossings(corners: [Dot]) -> List<Dot> {
   var found = List<Dot>()
   for at, from in corners {
     to = corners[(at + 1) % corners.size]

@@ -1,6 +1,7 @@
 // Fills each room's open floor with its texture.
+import ./arms
 import ./floors { Floors }
-import ./grid { Grid }
+import ./grid { Dot, Grid }
 import ./plan { Room, Source }
 import ./report { Finding, KeyEntry }
 import ./textures { Texture }
@@ -62,6 +63,7 @@ spec fn is_texture(floors: Floors, textures: [Texture], x: Int, y: Int) -> Bool 
 // `reserved` has every dot that texture has to stay off.
 pub fn fill(
   rooms: [Room],
+  shapes: [List<Dot>],
   floors: Floors,
   outlines: Grid,
   reserved: Grid,
@@ -82,7 +84,7 @@ pub fn fill(
   }
 
   chosen = choose_textures(rooms, floors, edit findings)
-  is_large_enough = check_sizes(rooms, floors, outlines, edit findings)
+  is_large_enough = check_sizes(rooms, shapes, floors, outlines, edit findings)
   open_spots = fingertip_spots(reserved)
   has_open_floor = floors.rooms_with(open_spots)
 
@@ -127,6 +129,7 @@ const min_narrow_part = touch.fingertip * touch.fingertip
 // Returns, for each room, whether a fingertip fits anywhere between its walls.
 fn check_sizes(
   rooms: [Room],
+  shapes: [List<Dot>],
   floors: Floors,
   outlines: Grid,
   edit findings: List<Finding>,
@@ -145,6 +148,8 @@ fn check_sizes(
       findings.push(Finding { source: rooms[at].source, problem: :small_room })
     } else if dots >= min_narrow_part {
       findings.push(Finding { source: rooms[at].source, problem: :narrow_part(dots) })
+    } else if arms.find_thin(shapes[at]) is some(dot) {
+      findings.push(Finding { source: rooms[at].source, problem: :thin_arm(dot) })
     }
   }
 
