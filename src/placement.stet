@@ -3,7 +3,7 @@ import ./atlas { Atlas }
 import ./floors { Floors }
 import ./geometry { Scale }
 import ./grid { Dot, Grid, Rect }
-import ./plan { Mark, Room }
+import ./plan { Mark, Point, Room }
 import ./report { Finding, Placement }
 import ./stamp { Stamp }
 import ./touch
@@ -90,9 +90,7 @@ pub fn place(
     invariant stamped.dots.keeps_away_from(routes, 2)
 
     middle = scale.snap(mark.point)
-    has_crossed_a_wall = room_atlas.rooms_near(Rect.at(middle, 1, 1))
-      .any(room => scale.changes_side(mark.point, rooms[room].corners))
-    if outlines.is_raised(middle.x, middle.y) or has_crossed_a_wall {
+    if is_on_or_past_a_wall(mark.point, scale, rooms, room_atlas, outlines) {
       findings.push(Finding { source: mark.source, problem: :point_on_wall })
     } else if find_move(mark.stamp, middle, floors, taken) is some(move) {
       box = box_around(middle.plus(move), mark.stamp)
@@ -106,6 +104,21 @@ pub fn place(
   }
 
   stamped
+}
+
+fn is_on_or_past_a_wall(
+  point: Point,
+  scale: Scale,
+  rooms: [Room],
+  room_atlas: Atlas,
+  outlines: Grid,
+) -> Bool {
+  spot = Rect.at(scale.snap(point), 1, 1)
+  if not outlines.is_blank(spot) { return true }
+
+  // A point that's rounded past a wall lands right beside it.
+  not outlines.is_blank(spot.grown(1))
+    and room_atlas.rooms_near(spot).any(room => scale.changes_side(point, rooms[room].corners))
 }
 
 // Whether `taken` keeps a later stamp away from each of these.
@@ -135,6 +148,10 @@ fn Stamped.add(edit self, stamp: Stamp, placed: Placement, edit taken: Grid) {
   claim @placements == old @placements + [placed]
   claim taken.includes(old taken) and @margins.includes(old @margins) and @is_covered_by(taken)
   claim stamp.stands_alone(placed.box, @dots) and is_reserved(placed.box, @margins, old taken)
+  claim every mark: Mark {
+    if is_shown(mark, old @placements, old @dots) { is_shown(mark, @placements, @dots) }
+  }
+
   claim every y in 0..@dots.height {
     every x in 0..@dots.width {
       if (old taken).is_near(x, y, 2) { @dots.has(x, y) == (old @dots).has(x, y) }
