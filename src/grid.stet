@@ -192,10 +192,8 @@ fn painted(word: u64, mask: u64, kept: u64, raised: u64) -> u64 {
 }
 
 pub fn Grid.is_blank(self, rect: Rect) -> Bool {
-  claim if result {
-    every y in 0..@height {
-      every x in 0..@width { not (rect.has(x, y) and @has(x, y)) }
-    }
+  claim result == every y in 0..@height {
+    every x in 0..@width { not (rect.has(x, y) and @has(x, y)) }
   }
 
   span = Span.across(@width, rect) else return true
@@ -210,7 +208,13 @@ pub fn Grid.is_blank(self, rect: Rect) -> Bool {
 
     mask = span.mask(column)
     for y in max(rect.top, 0)..min(rect.bottom, @height) {
-      if @words[y * words_per_row(@width) + column] & mask != 0 { return false }
+      found = @words[y * words_per_row(@width) + column] & mask
+      if found != 0 {
+        spec k = Int(found.leading_zeros())
+        prove 0 <= k < 64 and has_dot(found, k)
+        prove rect.has(64 * column + k, y) and @has(64 * column + k, y)
+        return false
+      }
     }
   }
 
