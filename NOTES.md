@@ -7,7 +7,7 @@ SPEC.md is a brief, so these were decided without the office. Each is worth tryi
 - **What's too small to feel?** A fingertip is taken to cover 5 by 5 dots.
 - **What gives way when two things need the same dots?** A route never does. A label or a symbol moves a little, or is left off and reported. Texture always gives way.
 - **Is one clear dot enough behind a door?** A door is blocked only if every dot of its opening has a wall behind it, as the office asked. So one that's clear for a single dot, past the end of a wall or through a second door that barely overlaps it, isn't reported. A gap of one dot in the door's own wall is reported, as too small, at any slant.
-- **What about a wall whose faces are five or more dots apart?** A door in just one face isn't reported, since a fingertip fits behind it. The finger is then in the space between the faces, and not in the next room.
+- **What about a wall whose faces are five or more dots apart?** A door in just one face isn't reported, since a fingertip fits behind it. The finger is then in the space between the faces, and not in the next room. They're counted along rows or columns, so at 45 degrees that's a wall only three and a half dots thick. The alternative is to report a door that opens into such a space, which takes telling it from a gap between two buildings.
 - **Should a short, narrow place in a room be reported?** A niche or a neck isn't, if it hides under 25 dots of floor and its walls run together for under ten dots. So an opening that's traced as part of one room's outline, and not written as a door, can close up without a word. Reporting them all would also name recesses beside pillars, and sharp corners.
 
 ## Rules that must always hold
@@ -24,7 +24,7 @@ SPEC.md is a brief, so these were decided without the office. Each is worth tryi
 ## Other rules
 - Where rooms overlap, the smaller has the floor, or the later of two that are the same size. All their walls are drawn.
 - Rooms touch if one fingertip can be on both floors, so that includes corners and thick walls.
-- The search for textures isn't exhaustive. In a very crowded plan it may report a conflict that another choice would avoid. The same plan always gives the same page.
+- The search for textures isn't exhaustive. In a very crowded plan it may report a conflict that another choice would avoid. A room that's left blank still counts as having a texture, and can be named in a conflict. The same plan always gives the same page.
 - Texture stays one dot from a wall or a doorway, two from a route, two above and below a label or symbol, and four to its left and right. It's only laid where a whole fingertip fits. A room that's left with none is reported and isn't in the key, unless it's `smooth`.
 - A room is too small if a fingertip fits nowhere between its walls. It's partly too narrow if 25 or more dots of its floor are out of a fingertip's reach, or else if its walls run together, with at most one dot between them, for ten rows or columns.
 - A door is too small if its opening is under two dots and no route's margin takes the wall at one of its posts. So is a door whose only ways through are gaps of one dot in a face of its wall, once routes have cleared their margins. That happens beside a partition, and where a slanted face is partly beyond the door's reach.
@@ -37,4 +37,6 @@ SPEC.md is a brief, so these were decided without the office. Each is worth tryi
 - A route is too small if it stays within four dots of its start. It's also reported if it crosses, joins or comes within the margin of another route, or of itself other than at a turn, which is its last nine steps. Each of a route's problems is reported once, at the first place.
 - A symbol or label needs two blank dots between it and any wall or route. It may move up to eight dots each way, but never into another room. If there's no such place, or rounding puts its point on a wall or past one, it's left off and reported. Symbols are placed before labels, and each in the plan's order.
 - Any run of spaces in a label is one blank cell. For more, write U+2800.
+- A line ends at LF or CR LF. A CR by itself is a space, and doesn't end a comment.
+- The page isn't written over its plan, by any name or through standard input.
 - The first mistake in a plan stops the command, and no page is written.
