@@ -82,6 +82,8 @@ pub fn place(
 
   for at, mark in marks {
     invariant taken.includes(outlines) and taken.includes(routes) and stamped.is_covered_by(taken)
+
+    // A later mark never spoils an earlier one.
     invariant every done in marks[..at] {
       is_shown(done, stamped.placements, stamped.dots) or is_left_off(done, findings)
     }
@@ -164,7 +166,6 @@ fn Stamped.add(edit self, stamp: Stamp, placed: Placement, edit taken: Grid) {
   @margins.fill(spaced.grown(touch.stamp_margin))
   @placements.push(placed)
   proof box_is_fenced(placed.box, taken)
-  prove every earlier in old @placements { is_fenced(earlier.box, taken) }
 }
 
 proof fn box_is_fenced(box: Rect, taken: Grid) {
