@@ -529,3 +529,46 @@ test "a route through the middle of a door at 45 degrees isn't reported, whichev
     """))
   expect drawing.problems() == []
 }
+
+test "a hall is reported if its archway closes up" {
+  drawing = draw(parser.parse("""
+    page 42 22
+    extent 2000 1000
+    room hall smooth 0,0 900,0 900,480 930,480 930,0 2000,0 2000,1000 930,1000 930,570 900,570 900,1000 0,1000
+    """))
+  expect drawing.report() == """
+    room hall: smooth
+    line 3: room hall is cut apart: a finger can't get through to its part near column 23, row 4
+    1 problem
+
+    """
+}
+
+test "a room isn't cut apart by an opening of two dots, a recess, a sharp corner or another room" {
+  drawing = drawn(52, 30, """
+    room hall smooth 0,0 10,0 10,4 12,4 12,0 24,0 24,4 27,4 27,6 24,6 24,12 12,12 12,7 10,7 10,12 0,12
+    room foyer smooth 0,17 18,17 0,28
+    room gym rows 32,0 50,0 50,28 32,28
+    room stage columns 32,10 50,10 50,18 32,18
+    """)
+  expect drawing.report() == """
+    room hall: smooth
+    room foyer: smooth
+    room gym: rows
+    room stage: columns
+    0 problems
+
+    """
+}
+
+test "a room that's cut in three is reported once, after its narrow part" {
+  top = "0,2 10,2 10,6 22,6 22,2 32,2 32,5 34,5 34,0 46,0"
+  bottom = "46,12 34,12 34,7 32,7 32,12 22,12 22,7 10,7 10,12 0,12"
+  expect drawn(48, 14, "room hall smooth {top} {bottom}").report() == """
+    room hall: smooth
+    line 3: room hall is partly too narrow to feel: its walls run together, near column 20, row 7
+    line 3: room hall is cut apart: a finger can't get through to its part near column 4, row 6
+    2 problems
+
+    """
+}
