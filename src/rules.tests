@@ -4,7 +4,7 @@ import ./drawing { Drawing }
 import ./embosser
 import ./parser
 import ./report { Problem }
-import ./samples { Door, Dots, Mark, Sample, Spot, distance, path_through, sample, square_at }
+import ./samples { Door, Dots, Mark, Room, Sample, Spot, distance, path_through, sample, square_at }
 import ./textures { Texture }
 import ./grid
 
@@ -305,6 +305,55 @@ test "a room is partly too narrow if 25 dots of its floor are out of reach" (see
     is_narrow = count >= 25 and not problems.has(:small_room)
     expect problems.filter(problem => problem is :narrow_part(_))
       == if is_narrow { [:narrow_part(count)] } else { [] }
+  }
+}
+
+// Returns the middle of each place where a fingertip fits in the room's own outline, in reading
+// order, that a square of two dots can't slide to from the first.
+fn Sample.shut_off_places(self, room: Room) -> List<Spot> {
+  walls = @dots_at(room.outline())
+  places = List
+    .filled_by(@width * @height, at => Spot { x: at % @width, y: at / @width })
+    .filter(spot => {
+      not walls.is_near(spot.x, spot.y, 2) and samples.surrounds(room.corners, spot.x, spot.y)
+    })
+
+  var reached = List.filled(@height, List.filled(@width, false))
+  var waiting = copy places.first_items(1)
+  while waiting.pop() is some(Spot { x, y }) {
+    if reached[y][x] or square_at(Spot { x, y }).any(spot => walls.has_spot(spot)) { continue }
+    reached[y][x] = true
+    for (across, down) in [(-1, 0), (1, 0), (0, -1), (0, 1)] {
+      waiting.push(Spot { x: x + across, y: y + down })
+    }
+  }
+
+  places.filter(spot => not reached[spot.y][spot.x])
+}
+
+// Returns what the report says is wrong with this line of the plan.
+fn Outcome.complaints_of(self, line: Int) -> List<Text> {
+  text = report.write([], [], @drawn.findings)
+  text.lines().filter_map(each => each.strip_prefix("line {line}: ").map(rest => "{rest}"))
+}
+
+test "a room is cut apart just if its own walls shut a finger out of a place where it fits" (
+  seed: u32,
+) {
+  // Few openings are within a dot of the limit, so each seed draws several plans.
+  plans = List.filled_by(10, at => samples.partitioned_sample(seed +% u32(at) *% 0x9E37_79B9))
+  for plan in plans + [sample(seed)] {
+    page = emboss(plan)
+    for room in plan.rooms {
+      said = page.complaints_of(room.line).filter(text => text.contains("is cut apart"))
+      is_too_small = page.problems_of(room.line).has(:small_room)
+      if plan.shut_off_places(room).first() is some(spot) and not is_too_small {
+        place = "near column {spot.x + 1}, row {spot.y + 1}"
+        expect said == ["room r is cut apart: a finger can't get through to its part {place}"]
+      } else {
+        expect said == []
+      }
+    }
   }
 }
 

@@ -125,8 +125,36 @@ fn Writer.any_shape(edit self) -> List<Spot> {
   }
 }
 
-fn Writer.add_room(edit self) {
-  shape = @any_shape()
+// Returns a room of four walls, which may be slanted. Its outline has partitions that are up to
+// three dots thick, and end at the opposite wall, a few dots from it or anywhere on the way.
+fn Writer.partitioned_shape(edit self) -> List<Spot> {
+  (slant, error) = ([0, 3, 20][@rng.below(3)], @rng.below(3))
+  corners = [(0, 0), (@extent.x, 0), (@extent.x, @extent.y), (0, @extent.y)].map(
+    ((x, y)) => @point_near(Spot { x, y }, slant)
+  )
+  var shape = List<Spot>()
+  for at, from in corners {
+    (to, far_to, far_from) = (corners[(at + 1) % 4], corners[(at + 2) % 4], corners[(at + 3) % 4])
+    length = max(distance(@in_dots(from), @in_dots(to)), 1)
+    shape.push(from)
+
+    var step = @rng.below(3 * length)
+    while step + 3 <= length {
+      faces = [step, step + @rng.below(4)]
+      feet = faces.map(face => part_way(from, to, face, length))
+      ends = faces.map(face => part_way(far_from, far_to, face, length))
+      depth = max(distance(@in_dots(feet[0]), @in_dots(ends[0])), 1)
+      reach = max(depth - @rng.below([6, 6, depth][@rng.below(3)]), 0)
+      tips = [0, 1].map(face => @point_near(part_way(feet[face], ends[face], reach, depth), error))
+      shape.extend([feet[0], tips[0], tips[1], feet[1]])
+      step += 3 + @rng.below(length)
+    }
+  }
+
+  shape
+}
+
+fn Writer.add_room(edit self, shape: List<Spot>) {
   texture = ["", "", "", "rows", "stipple", "smooth"][@rng.below(6)]
   line = @write("room r {texture}", shape)
   room = Room { line, texture, corners: shape.map(corner => @in_dots(corner)), written: shape }
@@ -268,11 +296,20 @@ fn Writer.add_mark(edit self, start: Str, braille: Str, picture: List<Text>) {
 
 pub fn sample(seed: u32) -> Sample {
   var writer = Writer(seed)
-  for _ in 0..writer.rng.below(8) { writer.add_room() }
+  for _ in 0..writer.rng.below(8) { writer.add_room(writer.any_shape()) }
   for _ in 0..min(writer.rng.below(6), 3 * writer.shapes.size) { writer.add_door() }
   for _ in 0..writer.rng.below(6) { writer.add_label() }
   for _ in 0..writer.rng.below(3) { writer.add_any_route() }
   for _ in 0..writer.rng.below(4) { writer.add_symbol() }
+  writer.plan
+}
+
+// Returns a plan whose first room has partitions, which other rooms, doors and routes may cross.
+pub fn partitioned_sample(seed: u32) -> Sample {
+  var writer = Writer(seed)
+  writer.add_room(writer.partitioned_shape())
+  for _ in 0..writer.rng.below(2) { writer.add_room(writer.any_shape()) }
+  for _ in 0..writer.rng.below(3) { writer.add_door() }
   writer.plan
 }
 
@@ -309,9 +346,9 @@ pub fn Mark.corner(self, x: Int, y: Int) -> Spot {
   Spot { x: @middle.x + x - @picture[0].size / 2, y: @middle.y + y - @picture.size / 2 }
 }
 
-pub fn Sample.walls(self) -> Dots {
-  @dots_at(@rooms.flat_map(room => path_through(room.corners + [room.corners[0]])))
-}
+pub fn Room.outline(self) -> List<Spot> { path_through(@corners + [@corners[0]]) }
+
+pub fn Sample.walls(self) -> Dots { @dots_at(@rooms.flat_map(room => room.outline())) }
 
 // Returns where a dot is from the door: how many steps along, and how far behind its line.
 pub fn Door.view(self, x: Int, y: Int) -> (Int, Int) {
@@ -339,7 +376,7 @@ pub fn Route.ink(self) -> List<Spot> { path_through(@points).flat_map(spot => sq
 pub fn Sample.route_dots(self) -> Dots { @dots_at(@routes.flat_map(route => route.ink())) }
 
 // A dot is inside if an odd number of walls pass through it or to its left.
-fn surrounds(corners: [Spot], x: Int, y: Int) -> Bool {
+pub fn surrounds(corners: [Spot], x: Int, y: Int) -> Bool {
   var is_inside = false
   for at, a in corners {
     b = corners[(at + 1) % corners.size]
