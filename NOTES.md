@@ -8,7 +8,7 @@ SPEC.md is a brief, so these were decided without the office. Each is worth tryi
 - **What gives way when two things need the same dots?** A route never does. A label or a symbol moves a little, or is left off and reported. Texture always gives way.
 - **Is one clear dot enough behind a door?** A door is blocked only if every dot of its opening has a wall behind it, as the office asked. So one that's clear for a single dot, past the end of a wall or through a second door that barely overlaps it, isn't reported. A gap of one dot in the door's own wall is reported, as too small, at any slant.
 - **What about a wall whose faces are five or more dots apart?** A door in just one face isn't reported, since a fingertip fits behind it. The finger is then in the space between the faces, and not in the next room. They're counted along rows or columns, so at 45 degrees that's a wall only three and a half dots thick. The alternative is to report a door that opens into such a space, which takes telling it from a gap between two buildings.
-- **Should a short, narrow place in a room be reported?** A niche or a neck isn't, if it hides under 25 dots of floor and its walls run together for under ten dots. So an opening that's traced as part of one room's outline, and not written as a door, can close up without a word. Reporting them all would also name recesses beside pillars, and sharp corners.
+- **Should a room be reported if other rooms' walls cut it apart?** It isn't, since only its own outline counts, as the office asked. So a booth that stands just inside an archway can close it without a word. Nor is an opening in an outline reported for closing up if there's another way round, or if no fingertip fits behind it, unless that makes the room partly too narrow.
 
 ## Rules that must always hold
 1. A label on the page has exactly the dots that I wrote, at their own size, with nothing else in or beside its cells.
@@ -20,6 +20,7 @@ SPEC.md is a brief, so these were decided without the office. Each is worth tryi
 7. Every door in my plan can be felt as a way through, or the report names it.
 8. A level or upright door never opens a wall on the far side of a room's floor.
 9. A label or symbol is in the room that I put it in, or the report says that it's left off.
+10. If a room's own walls shut a finger out of a part where a fingertip fits, the report names the room.
 
 ## Other rules
 - Where rooms overlap, the smaller has the floor, or the later of two that are the same size. All their walls are drawn.
@@ -27,6 +28,7 @@ SPEC.md is a brief, so these were decided without the office. Each is worth tryi
 - The search for textures isn't exhaustive. In a very crowded plan it may report a conflict that another choice would avoid. A room that's left blank still counts as having a texture, and can be named in a conflict. The same plan always gives the same page.
 - Texture stays one dot from a wall or a doorway, two from a route, two above and below a label or symbol, and four to its left and right. It's only laid where a whole fingertip fits. A room that's left with none is reported and isn't in the key, unless it's `smooth`.
 - A room is too small if a fingertip fits nowhere between its walls. It's partly too narrow if 25 or more dots of its floor are out of a fingertip's reach, or else if its walls run together, with at most one dot between them, for ten rows or columns.
+- A room is cut apart if a square of 2 by 2 dots can't slide, along rows and columns, from the first place where a fingertip fits on its floor to each of the others. Only its own outline counts, so a door or a route doesn't join its parts. It's reported once, at the middle of the first place in reading order that can't be reached, and after any line that calls it partly too narrow. A room that's too small isn't also called cut apart.
 - A door is too small if its opening is under two dots and no route's margin takes the wall at one of its posts. So is a door whose only ways through are gaps of one dot in a face of its wall, once routes have cleared their margins. That happens beside a partition, and where a slanted face is partly beyond the door's reach.
 - A door is judged for being blocked before routes clear their margins, and not if it's reported as too small or off its wall. A slanted one is measured both from its own line and from the dot of wall that's nearest to that, along the rows or columns that cross it. One that has a route, but no dot between its posts, is judged at the posts, and a wall that's widened for a route through another door doesn't block it.
 - A door doesn't lie along a wall unless there's one at every step between its posts. One that has a route, but no dot between its posts, needs a wall at a post.

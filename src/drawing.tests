@@ -46,7 +46,8 @@ test "a corridor whose walls run together is reported" {
   expect drawn(52, 14, "room a {halls}").report() == """
     room a: dots
     line 3: room a is partly too narrow to feel: its walls run together, near column 20, row 6
-    1 problem
+    line 3: room a is cut apart: a finger can't get through to its part near column 44, row 4
+    2 problems
 
     """
 }
@@ -90,7 +91,10 @@ test "a long arm is reported at any slant if it's up to two dots wide, and not i
   written = corners.map(((x, y)) => if is_turned { "{y},{x}" } else { "{x},{y}" }).join(" ")
   drawing = draw(parser.parse("page 97 97\nextent 950 950\nroom a {written}"))
   expect drawing.report().contains("room a is partly too narrow to feel") == (width == narrow)
-  expect drawing.findings.size == Int(width == narrow)
+
+  is_cut_apart = width == narrow and has_second_hall
+  expect drawing.report().contains("room a is cut apart") == is_cut_apart
+  expect drawing.findings.size == Int(width == narrow) + Int(is_cut_apart)
 }
 
 test "a room that's covered by others is reported" {

@@ -107,6 +107,24 @@ fn extend_path(edit path: List<Dot>, to: Dot) {
   }
 }
 
+// Returns the first column of the dots that `trace_path` gives a line in row y, and the one after
+// the last.
+pub fn columns_in_row(top: Dot, bottom: Dot, y: Int) -> (Int, Int) {
+  require top.y <= y <= bottom.y
+
+  (run, rise) = ((bottom.x - top.x).abs(), bottom.y - top.y)
+  if run == 0 { return (top.x, top.x + 1) }
+  if run <= rise {
+    x = between(top.x, bottom.x, y - top.y, rise)
+    return (x, x + 1)
+  }
+
+  // It takes a step for each column, and those that are within half a dot of the row land on it.
+  first = if y == top.y { 0 } else { ((2 * (y - top.y) - 1) * run).ceil_div(2 * rise) }
+  end = if y == bottom.y { run + 1 } else { ((2 * (y - top.y) + 1) * run).ceil_div(2 * rise) }
+  if top.x < bottom.x { (top.x + first, top.x + end) } else { (top.x + 1 - end, top.x + 1 - first) }
+}
+
 // Rounds the exact position, so a line has the same dots whichever end it's drawn from.
 fn between(from: Int, to: Int, step: Int, steps: Int) -> Int {
   require steps > 0

@@ -33,3 +33,14 @@ test "a line is the same from either end, and within half a dot of the true one"
     expect 2 * cross_product.abs() <= path.size - 1
   }
 }
+
+test "a line's columns in a row are those of its path" (start: (u8, u8), end: (u8, u8)) {
+  ends = [start, end].map(((x, y)) => Dot { x, y }).sorted_by(dot => dot.y)
+  (top, bottom) = (ends[0], ends[1])
+  path = trace_path([top, bottom])
+  for y in top.y..=bottom.y {
+    (left, right) = columns_in_row(top, bottom, y)
+    expect path.filter(dot => dot.y == y).map(dot => dot.x).sorted()
+      == List.filled_by(right - left, at => left + at)
+  }
+}

@@ -8,6 +8,7 @@ pub type Problem =
   | small_room
   | narrow_part(dots: Int)
   | thin_arm(Dot)
+  | cut_apart(Dot)
   | no_space_for_texture
   | same_texture(other: Source, texture: Texture)
   | narrow_door
@@ -33,6 +34,7 @@ fn Problem.describe(self) -> Text {
     :narrow_part(dots) =>
       "is partly too narrow to feel: a fingertip can't reach {dots} dots of its floor"
     :thin_arm(dot) => "is partly too narrow to feel: its walls run together, {near(dot)}"
+    :cut_apart(dot) => "is cut apart: a finger can't get through to its part {near(dot)}"
     :no_space_for_texture => "has too little open floor to feel a texture, so it's left blank"
     :same_texture(other, texture) =>
       "touches {other.title} (line {other.line}), and both have the texture {texture.name}"

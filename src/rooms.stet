@@ -2,6 +2,7 @@
 import ./arms
 import ./floors { Floors }
 import ./grid { Dot, Grid }
+import ./passages
 import ./plan { Room, Source }
 import ./report { Finding, KeyEntry }
 import ./textures { Texture }
@@ -150,6 +151,10 @@ fn check_sizes(
       findings.push(Finding { source: rooms[at].source, problem: :narrow_part(dots) })
     } else if arms.find_thin(shapes[at]) is some(dot) {
       findings.push(Finding { source: rooms[at].source, problem: :thin_arm(dot) })
+    }
+
+    if is_large_enough[at] and passages.find_shut_off(shapes[at]) is some(dot) {
+      findings.push(Finding { source: rooms[at].source, problem: :cut_apart(dot) })
     }
   }
 

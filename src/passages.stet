@@ -1,0 +1,135 @@
+// Finds a part of a room that the room's own walls shut a finger out of. It goes down the outline a
+// row at a time, and keeps each row as runs of dots, so the cost goes by the length of the walls.
+import graph { UnionFind }
+import ./geometry
+import ./grid { Dot, Rect }
+import ./touch { fingertip, fingertip_reach, min_opening }
+
+// It includes `left`, and not `right`.
+data Run { left: Int, right: Int }
+
+// Returns the middle of the first place, in reading order, where a fingertip fits and that a finger
+// can't get to from the very first. A finger gets through wherever a square of `min_opening` does.
+pub fn find_shut_off(corners: [Dot]) -> Dot? {
+  // `clear[n]` has the columns that are floor in the latest row, and in the n rows above it.
+  var clear = List.filled(fingertip, List<Run>()), regions = Regions {}
+  each_row(corners, (y, floor) => {
+    // Between upright walls, a row soon has nothing to add to those above it.
+    if clear.all(runs => runs == floor) { return }
+
+    for n in reverse 1..fingertip { clear[n] = overlap(clear[n - 1], floor) }
+    clear[0] = floor
+    regions.add_row(clear[min_opening - 1])
+    for run in clear[fingertip - 1] {
+      if run.right - run.left >= fingertip {
+        regions.add_place(Dot { x: run.left + fingertip_reach, y: y - fingertip_reach })
+      }
+    }
+  })
+
+  regions.first_apart()
+}
+
+fn Run.shared_with(self, other: Run) -> Run {
+  Run { left: max(@left, other.left), right: min(@right, other.right) }
+}
+
+fn Run.is_passable(self) -> Bool { @right - @left >= min_opening }
+
+// Returns the columns that are in both rows, wherever that's enough for a finger to get through.
+fn overlap(upper: [Run], lower: [Run]) -> List<Run> {
+  var found = List<Run>()
+  each_passage(upper, lower, (above, below) => found.push(upper[above].shared_with(lower[below])))
+  found
+}
+
+// Calls visit with the positions of each two runs that a finger can go between, from left to right.
+inline fn each_passage(upper: [Run], lower: [Run], visit: fn(Int, Int)) {
+  var above = 0, below = 0
+  while above < upper.size and below < lower.size {
+    if upper[above].shared_with(lower[below]).is_passable() { visit(above, below) }
+    if upper[above].right < lower[below].right { above += 1 } else { below += 1 }
+  }
+}
+
+// The stretches of floor that a finger can slide around in. Two that start apart may be joined
+// further down. `runs` is the latest row, and `numbers` has the region of each run.
+type Regions {
+  runs: List<Run> = [],
+  numbers: List<Int> = [],
+  first_places: List<Dot?> = [],
+  joined: UnionFind = UnionFind(),
+}
+
+fn Regions.add_row(edit self, runs: [Run]) {
+  var inherited: List<Int?> = List.filled(runs.size, none)
+  each_passage(@runs, runs, (above, below) => {
+    if inherited[below] is some(number) {
+      _ = @joined.union(number, @numbers[above])
+    } else {
+      inherited[below] = @numbers[above]
+    }
+  })
+
+  @numbers = inherited.map(number => number else @start())
+  @runs = runs
+}
+
+// Returns the number of a new region.
+fn Regions.start(edit self) -> Int {
+  @first_places.push(none)
+  @first_places.size - 1
+}
+
+// Notes a place where a fingertip fits, whose bottom row is the latest.
+fn Regions.add_place(edit self, middle: Dot) {
+  edit first = @first_places[@numbers[@runs.partition_point(run => run.right <= middle.x)]]
+  if first is none { first = middle }
+}
+
+// Returns the first place that isn't joined to the very first.
+fn Regions.first_apart(edit self) -> Dot? {
+  var places = List<(Dot, Int)>()
+  for number, place in @first_places {
+    if place is some(dot) { places.push((dot, @joined.find(number))) }
+  }
+
+  places.sort_by(((dot, _)) => (dot.y, dot.x))
+  places.first_where(((_, region)) => region != places[0].1).map(((dot, _)) => dot)
+}
+
+// `dots` is where it's drawn in the latest row.
+data Wall { top: Dot, bottom: Dot, dots: Run = Run { left: 0, right: 0 } }
+
+// Calls visit with each row of a room from the top down, and the runs of floor between its walls.
+inline fn each_row(corners: [Dot], visit: fn(Int, [Run])) {
+  var waiting = List.filled_by(corners.size, at => {
+    (from, to) = (corners[at], corners[(at + 1) % corners.size])
+    if from.y < to.y { Wall { top: from, bottom: to } } else { Wall { top: to, bottom: from } }
+  })
+
+  waiting.sort_by_int(wall => -wall.top.y)
+  bounds = Rect.around(corners)
+  var walls = List<Wall>(), floor = List<Run>()
+  for y in bounds.top..bounds.bottom {
+    walls.retain(wall => y <= wall.bottom.y)
+    while waiting.last()?.top.y == y and waiting.pop() is some(wall) { walls.push(wall) }
+    for edit wall in walls {
+      (left, right) = geometry.columns_in_row(wall.top, wall.bottom, y)
+      wall.dots = Run { left, right }
+    }
+
+    walls.sort_by_int(wall => wall.dots.left)
+    floor.clear()
+    var is_inside = false, left = 0
+    for wall in walls {
+      if is_inside and left < wall.dots.left { floor.push(Run { left, right: wall.dots.left }) }
+      left = max(left, wall.dots.right)
+
+      // As in Floors, a wall doesn't cross the row of its lower end.
+      if y < wall.bottom.y { is_inside = not is_inside }
+    }
+
+    visit(y, floor)
+  }
+}
