@@ -576,3 +576,8 @@ test "a room that's cut in three is reported once, after its narrow part" {
 
     """
 }
+
+test "a room of few corners is cut apart if its walls cross, as in a bow tie or a star" {
+  corners = each("0,0 120,120 120,0 0,120", "60,0 96,114 0,42 120,42 24,114")
+  expect drawn(122, 122, "room a {corners}").report().contains("room a is cut apart")
+}

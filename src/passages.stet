@@ -11,14 +11,17 @@ data Run { left: Int, right: Int }
 // Returns the middle of the first place, in reading order, where a fingertip fits and that a finger
 // can't get to from the very first. A finger gets through wherever a square of `min_opening` does.
 pub fn find_shut_off(corners: [Dot]) -> Dot? {
+  if is_plainly_convex(corners) { return none }
+
   // `clear[n]` has the columns that are floor in the latest row, and in the n rows above it.
   var clear = List.filled(fingertip, List<Run>()), regions = Regions {}
   each_row(corners, (y, floor) => {
     // Between upright walls, a row soon has nothing to add to those above it.
     if clear.all(runs => runs == floor) { return }
 
-    for n in reverse 1..fingertip { clear[n] = overlap(clear[n - 1], floor) }
-    clear[0] = floor
+    for n in reverse 1..fingertip { overlap(clear[n - 1], floor, edit clear[n]) }
+    clear[0].clear()
+    clear[0].extend(floor)
     regions.add_row(clear[min_opening - 1])
     for run in clear[fingertip - 1] {
       if run.right - run.left >= fingertip {
@@ -30,17 +33,30 @@ pub fn find_shut_off(corners: [Dot]) -> Dot? {
   regions.first_apart()
 }
 
+// Most rooms are. A fingertip can go straight from place to place in one, and rounding the walls
+// takes less than a dot from each side of its way. Five corners that turn alike may be a star.
+fn is_plainly_convex(corners: [Dot]) -> Bool {
+  if corners.size > 4 { return false }
+
+  var turns = 0
+  for at, a in corners {
+    (b, c) = (corners[(at + 1) % corners.size], corners[(at + 2) % corners.size])
+    turns += ((b.x - a.x) * (c.y - b.y) - (b.y - a.y) * (c.x - b.x)).sign()
+  }
+
+  turns.abs() == corners.size
+}
+
 fn Run.shared_with(self, other: Run) -> Run {
   Run { left: max(@left, other.left), right: min(@right, other.right) }
 }
 
 fn Run.is_passable(self) -> Bool { @right - @left >= min_opening }
 
-// Returns the columns that are in both rows, wherever that's enough for a finger to get through.
-fn overlap(upper: [Run], lower: [Run]) -> List<Run> {
-  var found = List<Run>()
+// Finds the columns that are in both rows, wherever that's enough for a finger to get through.
+fn overlap(upper: [Run], lower: [Run], edit found: List<Run>) {
+  found.clear()
   each_passage(upper, lower, (above, below) => found.push(upper[above].shared_with(lower[below])))
-  found
 }
 
 // Calls visit with the positions of each two runs that a finger can go between, from left to right.
