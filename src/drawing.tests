@@ -581,3 +581,67 @@ test "a room of few corners is cut apart if its walls cross, as in a bow tie or 
   corners = each("0,0 120,120 120,0 0,120", "60,0 96,114 0,42 120,42 24,114")
   expect drawn(122, 122, "room a {corners}").report().contains("room a is cut apart")
 }
+
+test "a room that asks for a texture is left blank if it would show only one dot" {
+  drawing = draw(parser.parse("""
+    page 22 10
+    extent 500 200
+    room wc dots 0,0 200,0 200,200 0,200
+    room store stipple 200,0 500,0 500,200 200,200
+    """))
+  expect drawing.report() == """
+    room store: stipple
+    line 3: room wc has too little open floor to feel a texture, so it's left blank
+    1 problem
+
+    """
+  expect picture_of(drawing.dots) == """
+    #####################.
+    #.......#...........#.
+    #.......#.#.#.#.#.#.#.
+    #.......#...........#.
+    #.......#.#.#.#.#.#.#.
+    #.......#...........#.
+    #.......#.#.#.#.#.#.#.
+    #.......#...........#.
+    #####################.
+    ......................
+    """
+}
+
+test "three dots are enough for a texture, and two aren't" {
+  drawing = drawn(38, 10, "room store dots {box(0, 0, 16, 8)}\nroom shed dots {box(24, 0, 36, 8)}")
+  expect drawing.report() == """
+    room store: dots
+    line 4: room shed has too little open floor to feel a texture, so it's left blank
+    1 problem
+
+    """
+}
+
+// A toilet that's too small for dots, and three rooms that touch it.
+const around_a_toilet = """
+  room wc 8,0 16,0 16,8 8,8
+  room office rows 0,0 8,0 8,8 0,8
+  room store columns 16,0 24,0 24,8 16,8
+  room hall diagonal 0,8 24,8 24,16 0,16
+  """
+
+test "a small room that asks for no texture gets one that shows three dots" {
+  expect drawn(26, 18, around_a_toilet).report() == """
+    room wc: stipple
+    room office: rows
+    room store: columns
+    room hall: diagonal
+    0 problems
+
+    """
+}
+
+test "a small room shares a texture if the only free one would show too few dots" {
+  drawing = drawn(26, 18, "{around_a_toilet}\nroom lobby stipple {box(12, 8, 24, 16)}")
+  expect drawing.key.size == 5 and drawing.key[0].texture != :dots
+  expect drawing.problems() is [(_, :same_texture(other, texture))]
+    and other.title == "room wc"
+    and texture == drawing.key[0].texture
+}
