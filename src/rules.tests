@@ -19,9 +19,11 @@ fn emboss(plan: Sample) -> Outcome {
   Outcome { raised: plan.dots_where((x, y) => rows[y][x] == '#'), drawn }
 }
 
-fn several_samples(seed: u32) -> List<Sample> {
-  List.filled_by(30, at => sample(seed +% u32(at) *% 0x9E37_79B9))
+fn several_seeds(seed: u32, count: Size) -> List<u32> {
+  List.filled_by(count, at => seed +% u32(at) *% 0x9E37_79B9)
 }
+
+fn several_samples(seed: u32) -> List<Sample> { several_seeds(seed, 30).map(each => sample(each)) }
 
 fn Outcome.problems_of(self, line: Int) -> List<Problem> {
   @drawn.findings.filter(each => each.source.line == line).map(each => each.problem)
@@ -144,22 +146,28 @@ test "a finger can slide from a route's first point to each of the others" (seed
   }
 }
 
-test "rooms under one fingertip have different textures, or the pair is reported" (seed: u32) {
-  plan = sample(seed)
-  page = emboss(plan)
-  owners = List.filled_by(plan.height, y => List.filled_by(plan.width, x => plan.room_at(x, y)))
+// Returns the lines of each two rooms that are under one fingertip, with the earlier first.
+fn Sample.touching(self) -> Set<(Int, Int)> {
+  owners = List.filled_by(@height, y => List.filled_by(@width, x => @room_at(x, y)))
   var pairs = Set<(Int, Int)>()
   for y, row in owners {
     for x, owner in row {
       a = owner else continue
-      for near in owners[max(y - 4, 0)..min(y + 5, plan.height)] {
-        for other in near[max(x - 4, 0)..min(x + 5, plan.width)] {
+      for near in owners[max(y - 4, 0)..min(y + 5, @height)] {
+        for other in near[max(x - 4, 0)..min(x + 5, @width)] {
           if other is some(b) and a < b { pairs.add((a, b)) }
         }
       }
     }
   }
 
+  pairs
+}
+
+test "rooms under one fingertip have different textures, or the pair is reported" (seed: u32) {
+  plan = sample(seed)
+  page = emboss(plan)
+  pairs = plan.touching()
   for (a, b) in pairs {
     (some(first), some(second)) = (page.texture_of(a), page.texture_of(b)) else continue
     expect (first == second) == page.problems_of(b)
@@ -256,22 +264,28 @@ fn Sample.within_reach(self, obstacles: Dots) -> Dots {
   @dots_where((x, y) => spots.is_near(x, y, 2))
 }
 
+// Returns each symbol or label that's on the page, and where its corner is.
+fn Sample.placed_marks(self, page: Outcome) -> List<(Mark, Spot)> {
+  @marks.filter_map(mark => page.move_of(mark).map(move => (mark, mark.corner(move.x, move.y))))
+}
+
+// Returns the dots where texture may be.
+fn Sample.open_floor(self, page: Outcome) -> Dots {
+  (walls, routes, placed) = (@walls(), @route_dots(), @placed_marks(page))
+  @within_reach(@dots_where((x, y) => {
+    walls.is_near(x, y, 1)
+      or routes.is_near(x, y, 2)
+      or placed.any(((mark, corner)) => mark.keeps_blank(corner, x, y))
+  }))
+}
+
 test "texture is wherever a fingertip fits clear of walls, doorways and margins, and nowhere else" (
   seed: u32,
 ) {
   plan = sample(seed)
   page = emboss(plan)
   (walls, routes) = (plan.walls(), plan.route_dots())
-  placed = plan.marks.filter_map(mark => {
-    page.move_of(mark).map(move => (mark, mark.corner(move.x, move.y)))
-  })
-
-  near_marks =
-    plan.dots_where((x, y) => placed.any(((mark, corner)) => mark.keeps_blank(corner, x, y)))
-  open = plan.within_reach(plan.dots_where((x, y) => {
-    walls.is_near(x, y, 1) or routes.is_near(x, y, 2) or near_marks.has(x, y)
-  }))
-
+  (placed, open) = (plan.placed_marks(page), plan.open_floor(page))
   for y in 0..plan.height {
     for x in 0..plan.width {
       is_in_mark =
@@ -282,6 +296,68 @@ test "texture is wherever a fingertip fits clear of walls, doorways and margins,
           and plan.room_at(x, y) is some(room)
           and page.texture_of(room) is some(texture)
           and is_in_texture(texture, x % 4, y % 4))
+    }
+  }
+}
+
+// Returns each room's open floor, by its line.
+fn Sample.open_floors(self, page: Outcome) -> Map<Int, List<Spot>> {
+  open = @open_floor(page)
+  var floors = Map.of(@rooms, room => (room.line, List<Spot>()))
+  for y in 0..@height {
+    for x in 0..@width {
+      if open.has(x, y) and @room_at(x, y) is some(room) { floors[room].push(Spot { x, y }) }
+    }
+  }
+
+  floors
+}
+
+// Few rooms are within a dot or two of the limit, so each seed draws several plans.
+fn crowded_samples(seed: u32) -> List<Sample> {
+  several_seeds(seed, 5).map(each => samples.crowded_sample(each)) + [sample(seed)]
+}
+
+test "a room in the key has three raised dots of its texture, and any other has none" (seed: u32) {
+  for plan in crowded_samples(seed) {
+    page = emboss(plan)
+    for room, floor in plan.open_floors(page) {
+      raised = floor.filter(spot => page.raised.has_spot(spot))
+      if page.texture_of(room) is some(texture) and texture != :smooth {
+        expect raised.count(spot => is_in_texture(texture, spot.x % 4, spot.y % 4)) >= 3
+      } else {
+        expect raised == []
+      }
+    }
+  }
+}
+
+test "a room is only left blank, or shares a texture, for want of one that shows three dots" (
+  seed: u32,
+) {
+  for plan in crowded_samples(seed) {
+    page = emboss(plan)
+    (floors, pairs) = (plan.open_floors(page), plan.touching())
+    for at, room in plan.rooms {
+      problems = page.problems_of(room.line)
+      if room.texture == "smooth" or problems.has(:small_room) { continue }
+
+      usable = Texture.all.filter(texture => {
+        (room.texture == "" or room.texture == texture.name)
+          and floors[room.line].count(spot => is_in_texture(texture, spot.x % 4, spot.y % 4)) >= 3
+      })
+
+      expect problems.has(:no_space_for_texture) == usable.is_empty()
+      expect (page.texture_of(room.line) is none) == usable.is_empty()
+
+      var taken = List<Texture>()
+      for other_at, other in plan.rooms {
+        if pairs.has((min(room.line, other.line), max(room.line, other.line))) {
+          taken.push(page.drawn.textures[other_at])
+        }
+      }
+
+      if taken.has(page.drawn.textures[at]) { expect usable.all(texture => taken.has(texture)) }
     }
   }
 }
@@ -341,7 +417,7 @@ test "a room is cut apart just if its own walls shut a finger out of a place whe
   seed: u32,
 ) {
   // Few openings are within a dot of the limit, so each seed draws several plans.
-  plans = List.filled_by(10, at => samples.partitioned_sample(seed +% u32(at) *% 0x9E37_79B9))
+  plans = several_seeds(seed, 10).map(each => samples.partitioned_sample(each))
   for plan in plans + [sample(seed)] {
     page = emboss(plan)
     for room in plan.rooms {

@@ -154,8 +154,20 @@ fn Writer.partitioned_shape(edit self) -> List<Spot> {
   shape
 }
 
-fn Writer.add_room(edit self, shape: List<Spot>) {
-  texture = ["", "", "", "rows", "stipple", "smooth"][@rng.below(6)]
+// Returns a box that's from 7 to 18 dots each way, unless the extent cuts it short. It starts at
+// another room's corner.
+fn Writer.small_shape(edit self) -> List<Spot> {
+  other = copy @shapes[@rng.below(@shapes.size)]
+  a = other[@rng.below(other.size)]
+  sides = [0, 1].map(_ => (7 + @rng.below(12)) * [-1, 1][@rng.below(2)] * @units / @dots)
+  b = @point_near(Spot { x: a.x + sides[0], y: a.y + sides[1] }, 0)
+  [a, Spot { x: b.x, y: a.y }, b, Spot { x: a.x, y: b.y }]
+}
+
+const usual_textures: List<Text> = ["", "", "", "rows", "stipple", "smooth"]
+
+fn Writer.add_room(edit self, shape: List<Spot>, textures: [Text] = usual_textures) {
+  texture = textures[@rng.below(textures.size)]
   line = @write("room r {texture}", shape)
   room = Room { line, texture, corners: shape.map(corner => @in_dots(corner)), written: shape }
   @plan.rooms.push(room)
@@ -310,6 +322,20 @@ pub fn partitioned_sample(seed: u32) -> Sample {
   writer.add_room(writer.partitioned_shape())
   for _ in 0..writer.rng.below(2) { writer.add_room(writer.any_shape()) }
   for _ in 0..writer.rng.below(3) { writer.add_door() }
+  writer.plan
+}
+
+// Returns a plan that's crowded with small rooms, half of which ask for a texture.
+pub fn crowded_sample(seed: u32) -> Sample {
+  var textures: List<Text> = ["dots", "dots", "rows", "columns", "stipple", "diagonal", "smooth"]
+  textures.grow_by(textures.size, "")
+
+  var writer = Writer(seed)
+  writer.add_room(writer.any_shape(), textures)
+  for _ in 0..writer.rng.below(14) { writer.add_room(writer.small_shape(), textures) }
+  for _ in 0..writer.rng.below(3) { writer.add_door() }
+  for _ in 0..writer.rng.below(3) { writer.add_label() }
+  for _ in 0..writer.rng.below(3) { writer.add_symbol() }
   writer.plan
 }
 
