@@ -21,12 +21,13 @@ SPEC.md is a brief, so these were decided without the office. Each is worth tryi
 8. A level or upright door never opens a wall on the far side of a room's floor.
 9. A label or symbol is in the room that I put it in, or the report says that it's left off.
 10. If a room's own walls shut a finger out of a part where a fingertip fits, the report names the room.
+11. Every room in the key has at least three dots of its texture on the page, unless it's smooth.
 
 ## Other rules
 - Where rooms overlap, the smaller has the floor, or the later of two that are the same size. All their walls are drawn.
 - Rooms touch if one fingertip can be on both floors, so that includes corners and thick walls.
 - The search for textures isn't exhaustive. In a very crowded plan it may report a conflict that another choice would avoid. A room that's left blank still counts as having a texture, and can be named in a conflict. The same plan always gives the same page.
-- Texture stays one dot from a wall or a doorway, two from a route, two above and below a label or symbol, and four to its left and right. It's only laid where a whole fingertip fits. A room that's left with none is reported and isn't in the key, unless it's `smooth`.
+- Texture stays one dot from a wall or a doorway, two from a route, two above and below a label or symbol, and four to its left and right. It's only laid where a whole fingertip fits. A room that's left with no such place is reported and isn't in the key, unless it's `smooth`.
 - A room is too small if a fingertip fits nowhere between its walls. It's partly too narrow if 25 or more dots of its floor are out of a fingertip's reach, or else if its walls run together, with at most one dot between them, for ten rows or columns.
 - A room is cut apart if a square of 2 by 2 dots can't slide, along rows and columns, from the first place where a fingertip fits on its floor to each of the others. Only its own outline counts, so a door or a route doesn't join its parts. It's reported once, at the middle of the first place in reading order that can't be reached, and after any line that calls it partly too narrow. A room that's too small isn't also called cut apart.
 - A door is too small if its opening is under two dots and no route's margin takes the wall at one of its posts. So is a door whose only ways through are gaps of one dot in a face of its wall, once routes have cleared their margins. That happens beside a partition, and where a slanted face is partly beyond the door's reach.

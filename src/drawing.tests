@@ -105,15 +105,15 @@ test "a room that's covered by others is reported" {
 test "each room has its own texture, a dot away from its walls" {
   drawing = drawn(22, 11, "room a stipple {box(0, 0, 10, 9)}\nroom b {box(10, 0, 20, 9)}")
   expect drawing.findings == []
-  expect drawing.key.map(entry => entry.texture) == [:stipple, :dots]
+  expect drawing.key.map(entry => entry.texture) == [:stipple, :rows]
   expect picture_of(drawing.dots) == """
     #####################.
     #.........#.........#.
-    #.#.#.#.#.#.........#.
+    #.#.#.#.#.#.###.###.#.
     #.........#.........#.
     #.#.#.#.#.#.........#.
-    #.........#..#...#..#.
-    #.#.#.#.#.#.........#.
+    #.........#.........#.
+    #.#.#.#.#.#.###.###.#.
     #.........#.........#.
     #.........#.........#.
     #####################.

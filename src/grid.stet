@@ -221,12 +221,15 @@ pub fn Grid.is_blank(self, rect: Rect) -> Bool {
   true
 }
 
-pub fn Grid.count(self, rect: Rect) -> Int {
+// Counts the raised dots of `rect` that are set in `pattern`, which is laid as `fill` lays it.
+pub fn Grid.count(self, rect: Rect, pattern: u64 = all_dots) -> Int {
   span = Span.across(@width, rect) else return 0
   var total = 0
   for y in max(rect.top, 0)..min(rect.bottom, @height) {
     for column in span.first..span.last + 1 {
-      total += (@words[y * words_per_row(@width) + column] & span.mask(column)).count_ones()
+      total += (@words[y * words_per_row(@width) + column]
+        & span.mask(column)
+        & pattern).count_ones()
     }
   }
 

@@ -5,7 +5,7 @@ type Width = Int where 1 <= it <= 140
 type Column = Int where -3 <= it <= 143
 type Row = Int where -2 <= it <= 7
 data Area { left: Column, top: Row, right: Column, bottom: Row }
-type Step = fill(Area, u64) | clear(Area) | look(Area)
+type Step = fill(Area, u64) | clear(Area) | look(Area, u64)
 type Steps = List<Step> where it.size <= 12
 
 fn Area.rect(self) -> Rect {
@@ -30,9 +30,11 @@ test "a grid agrees with a plain set of dots" (width: Width, steps: Steps) {
         dots.clear(area.rect())
         model.retain(((x, y)) => not area.covers(x, y))
       }
-      :look(area) => {
+      :look(area, pattern) => {
         raised = model.count(((x, y)) => area.covers(x, y))
         expect dots.count(area.rect()) == raised and dots.is_blank(area.rect()) == (raised == 0)
+        expect dots.count(area.rect(), pattern)
+          == model.count(((x, y)) => area.covers(x, y) and pattern.rotate_left(x % 64) >> 63 == 1)
         expect dots.raised_in(area.rect()).map(dot => (dot.y, dot.x))
           == model.filter(((x, y)) => area.covers(x, y)).map(((x, y)) => (y, x)).sorted()
       }

@@ -5,7 +5,7 @@ import ./grid { Dot, Grid }
 import ./passages
 import ./plan { Room, Source }
 import ./report { Finding, KeyEntry }
-import ./textures { Texture }
+import ./textures { Options, Texture }
 import ./touch
 
 // The key has only the rooms whose textures can be felt, while `textures` has one for every room.
@@ -84,15 +84,16 @@ pub fn fill(
     }
   }
 
-  chosen = choose_textures(rooms, floors, edit findings)
+  open = open_floor(reserved)
+  felt = textures_felt(floors, rooms.size, open)
+  chosen = choose_textures(rooms, felt, floors, edit findings)
   is_large_enough = check_sizes(rooms, shapes, floors, outlines, edit findings)
-  open_spots = fingertip_spots(reserved)
-  has_open_floor = floors.rooms_with(open_spots)
+  is_textured = List.filled_by(rooms.size, at => felt[at].has(chosen[at]))
 
   var key = List<KeyEntry>()
   for at, room in rooms {
     if not is_large_enough[at] { continue }
-    if has_open_floor[at] or chosen[at] == :smooth {
+    if is_textured[at] or chosen[at] == :smooth {
       key.push(KeyEntry { room: room.source, texture: chosen[at] })
     } else {
       findings.push(Finding { source: room.source, problem: :no_space_for_texture })
@@ -107,21 +108,37 @@ pub fn fill(
       }
     }
 
-    dots.fill(strip, chosen[room].pattern(strip.top))
+    if is_textured[room] { dots.fill(strip, chosen[room].pattern(strip.top)) }
   })
 
-  // A sliver of texture feels like stray braille, so it's only kept where a whole fingertip fits.
-  slivers = out_of_reach(open_spots)
-  prove every y in 0..reserved.height {
-    every x in 0..reserved.width {
-      if reserved.has(x, y) { slivers.has(x, y) }
-    }
-  } by {
-    obstacles_are_out_of_reach(reserved, open_spots)
+  dots.subtract(open.inverted())
+  Background { dots, key, textures: chosen }
+}
+
+// A sliver of texture feels like stray braille, so it's only laid where a whole fingertip fits.
+fn open_floor(reserved: Grid) -> Grid {
+  claim result.matches(reserved) and every y in 0..reserved.height {
+    every x in 0..reserved.width { not (result.has(x, y) and reserved.has(x, y)) }
   }
 
-  dots.subtract(slivers)
-  Background { dots, key, textures: chosen }
+  spots = fingertip_spots(reserved)
+  proof obstacles_are_out_of_reach(reserved, spots)
+  spots.spread(touch.fingertip_reach)
+}
+
+// Returns, for each room, the textures that would show enough dots on its open floor.
+fn textures_felt(floors: Floors, room_count: Size, open: Grid) -> List<List<Texture>> {
+  var counts = List.filled(room_count, [0; 6])
+  floors.each_strip((room, strip) => {
+    for texture in textures.choices {
+      edit count = counts[room][Int(texture)]
+      if count < touch.min_texture_dots { count += open.count(strip, texture.pattern(strip.top)) }
+    }
+  })
+
+  counts.map(shown => {
+    textures.choices.filter(texture => shown[Int(texture)] >= touch.min_texture_dots)
+  })
 }
 
 // A sharp corner hides a few dots from a finger, so it takes a fingertip's worth to be reported.
@@ -162,15 +179,22 @@ fn check_sizes(
 }
 
 // Rooms touch if one fingertip can be on both of their floors.
-fn choose_textures(rooms: [Room], floors: Floors, edit findings: List<Finding>) -> List<Texture> {
+fn choose_textures(
+  rooms: [Room],
+  felt: [List<Texture>],
+  floors: Floors,
+  edit findings: List<Finding>,
+) -> List<Texture> {
   claim findings.starts_with(old findings)
   claim tells_apart(rooms, floors, result, findings)
   claim every at, room in rooms {
     if room.texture is some(wanted) { result[at] == wanted }
   }
 
+  // A room with no open floor is left blank whichever it gets.
+  options = felt.map(own => Options(if own.is_empty() { textures.choices } else { own }))
   assignment =
-    textures.assign(rooms.map(room => room.texture), floors.touching(touch.fingertip - 1))
+    textures.assign(rooms.map(room => room.texture), options, floors.touching(touch.fingertip - 1))
   for (first, second) in assignment.conflicts {
     findings.push(Finding {
       source: rooms[second].source,

@@ -12,7 +12,7 @@ pub table Texture | tile: u16 {
 }
 
 // A room is only smooth if its plan asks for that.
-const choices: List<Texture> = [:dots, :rows, :columns, :stipple, :diagonal]
+pub const choices: List<Texture> = [:dots, :rows, :columns, :stipple, :diagonal]
 
 // Returns 64 dots of the texture, as it runs along row y of the page.
 pub fn Texture.pattern(self, y: Int) -> u64 {
@@ -21,11 +21,14 @@ pub fn Texture.pattern(self, y: Int) -> u64 {
   u64((@tile >> (12 - 4 * (y % 4))) & 0xF) * 0x1111_1111_1111_1111
 }
 
+pub type Options = List<Texture> where it.size > 0
+
 pub data Assignment { textures: List<Texture>, conflicts: List<(Int, Int)> }
 
 // Returns a texture for each room, and the touching pairs that have the same one. `requests` has an
-// entry for each room.
-pub fn assign(requests: [Texture?], touching: [(Int, Int)]) -> Assignment {
+// entry for each room, and so does `options`, which is what a room may get if it asks for none.
+pub fn assign(requests: [Texture?], options: [Options], touching: [(Int, Int)]) -> Assignment {
+  require options.size == requests.size
   require every pair in touching { 0 <= pair.0 < requests.size and 0 <= pair.1 < requests.size }
   claim result.textures.size == requests.size
   claim every room in 0..requests.size {
@@ -38,7 +41,7 @@ pub fn assign(requests: [Texture?], touching: [(Int, Int)]) -> Assignment {
 
   claim every pair in result.conflicts { touching.has(pair) }
 
-  found = search(requests, touching)
+  found = search(requests, options, touching)
   textures = List.filled_by(requests.size, room => {
     requests[room] else found[room] else panic("the search gives every room a texture")
   })
@@ -47,40 +50,40 @@ pub fn assign(requests: [Texture?], touching: [(Int, Int)]) -> Assignment {
   Assignment { textures, conflicts }
 }
 
-type Search { neighbors: List<List<Int>>, textures: List<Texture?> }
+type Search { neighbors: List<List<Int>>, options: [Options], textures: List<Texture?> }
 
 // This is graph coloring. Nearly every room of a real plan is easy, in that some texture will be
 // free for it whatever the others take, so only the rest are searched.
-fn search(requests: [Texture?], touching: [(Int, Int)]) -> List<Texture?> {
+fn search(requests: [Texture?], options: [Options], touching: [(Int, Int)]) -> List<Texture?> {
   var neighbors = List.filled(requests.size, List<Int>())
   for (a, b) in touching {
     neighbors[a].push(b)
     neighbors[b].push(a)
   }
 
-  var state = Search { neighbors, textures: copy requests }
+  var state = Search { neighbors, options, textures: copy requests }
   (easy, hard) = state.split_by_difficulty()
   state.settle(hard)
   state.spread_evenly(easy)
   state.textures
 }
 
-// Splits the rooms that have no texture. Each easy one touches fewer rooms than there are choices,
+// Splits the rooms that have no texture. Each easy one touches fewer rooms than it has options,
 // not counting the easy ones that come after it.
 fn Search.split_by_difficulty(self) -> (List<Int>, List<Int>) {
   open = List.filled_by(@textures.size, room => room).filter(room => @textures[room] is none)
   var counts = @neighbors.map(others => others.size)
-  var easy = open.filter(room => counts[room] < choices.size).reversed(), done = 0
+  var easy = open.filter(room => counts[room] < @options[room].size).reversed(), done = 0
   while done < easy.size {
     for other in @neighbors[easy[done]] {
       counts[other] -= 1
-      if counts[other] == choices.size - 1 and @textures[other] is none { easy.push(other) }
+      if counts[other] == @options[other].size - 1 and @textures[other] is none { easy.push(other) }
     }
 
     done += 1
   }
 
-  (easy.reversed(), open.filter(room => counts[room] >= choices.size))
+  (easy.reversed(), open.filter(room => counts[room] >= @options[room].size))
 }
 
 // Counts the room's neighbors that have each texture.
@@ -98,7 +101,7 @@ fn Search.spread_evenly(edit self, easy: [Int]) {
   var uses = Texture.all.map(texture => @textures.count(used => used == texture))
   for room in easy {
     clashes = @clashes(room)
-    best = best_choice(texture => (clashes[Int(texture)], uses[Int(texture)]))
+    best = @best_option(room, texture => (clashes[Int(texture)], uses[Int(texture)]))
     @textures[room] = best
     uses[Int(best)] += 1
   }
@@ -113,7 +116,7 @@ const careful_rounds = 30
 fn Search.settle(edit self, hard: [Int]) {
   for room in hard {
     clashes = @clashes(room)
-    @textures[room] = best_choice(texture => (clashes[Int(texture)], 0))
+    @textures[room] = @best_option(room, texture => (clashes[Int(texture)], 0))
   }
 
   var rng = random.new(1)
@@ -124,9 +127,9 @@ fn Search.settle(edit self, hard: [Int]) {
       if @textures[room] is some(texture) and clashes[Int(texture)] == 0 { continue }
       is_settled = false
       @textures[room] = if round < daring_rounds and rng.below(10) == 0 {
-        choices[rng.below(choices.size)]
+        @options[room][rng.below(@options[room].size)]
       } else {
-        best_choice(texture => (clashes[Int(texture)], rng.below(1 << 16)))
+        @best_option(room, texture => (clashes[Int(texture)], rng.below(1 << 16)))
       }
     }
 
@@ -134,6 +137,6 @@ fn Search.settle(edit self, hard: [Int]) {
   }
 }
 
-fn best_choice(cost: fn(Texture) -> (Int, Int)) -> Texture {
-  choices.min_by(cost) else panic("there are textures to choose from")
+fn Search.best_option(self, room: Int, cost: fn(Texture) -> (Int, Int)) -> Texture {
+  @options[room].min_by(cost) else panic("there are textures to choose from")
 }

@@ -1,4 +1,10 @@
-fn no_requests(count: Int) -> List<Texture?> { List.filled(count, none) }
+const all_five: Options = [:dots, :rows, :columns, :stipple, :diagonal]
+const all_but_dots: Options = [:rows, :columns, :stipple, :diagonal]
+
+// No room asks for a texture, and each may get any.
+fn assign_freely(count: Int, touching: [(Int, Int)]) -> Assignment {
+  assign(List.filled(count, none), List.filled(count, all_five), touching)
+}
 
 fn pairs_where(count: Int, touch: fn(Int, Int) -> Bool) -> List<(Int, Int)> {
   var pairs = List<(Int, Int)>()
@@ -12,14 +18,12 @@ fn pairs_where(count: Int, touch: fn(Int, Int) -> Bool) -> List<(Int, Int)> {
 }
 
 // Tries every way to give textures to the rooms after those that are chosen.
-fn has_solution(requests: [Texture?], touching: [(Int, Int)], chosen: List<Texture>) -> Bool {
+fn has_solution(allowed: [List<Texture>], touching: [(Int, Int)], chosen: List<Texture>) -> Bool {
   room = chosen.size
-  if room == requests.size { return true }
-  Texture.all.any(texture => {
-    is_allowed = if requests[room] is some(wanted) { texture == wanted } else { texture != :smooth }
-    is_allowed
-      and not touching.any(((a, b)) => b == room and chosen[a] == texture)
-      and has_solution(requests, touching, chosen + [texture])
+  if room == allowed.size { return true }
+  allowed[room].any(texture => {
+    not touching.any(((a, b)) => b == room and chosen[a] == texture)
+      and has_solution(allowed, touching, chosen + [texture])
   })
 }
 
@@ -27,19 +31,23 @@ test "a small, crowded plan has a conflict only if it can't be avoided" (seed: u
   var rng = random.new(seed)
   requests = List.filled_by(9, _ => if rng.below(4) == 0 { rng.choice(Texture.all) } else { none })
   touching = pairs_where(9, (_, _) => rng.below(10) < 7)
-  assignment = assign(requests, touching)
-  expect assignment.conflicts.is_empty() == has_solution(requests, touching, [])
-  for room, texture in assignment.textures {
-    expect if requests[room] is some(wanted) { texture == wanted } else { texture != :smooth }
-  }
+
+  // Some rooms may be too small for dots.
+  small_rooms = each(0, 3, 9)
+  options = List.filled_by(9, room => if room < small_rooms { all_but_dots } else { all_five })
+  allowed: List<List<Texture>> =
+    List.filled_by(9, room => if requests[room] is some(wanted) { [wanted] } else { options[room] })
+  assignment = assign(requests, options, touching)
+  expect assignment.conflicts.is_empty() == has_solution(allowed, touching, [])
+  for room, texture in assignment.textures { expect allowed[room].has(texture) }
 }
 
 test "five rooms get five textures, even if they don't touch" {
-  expect assign(no_requests(5), []).textures == choices
+  expect assign_freely(5, []).textures == choices
 }
 
 test "six rooms that all touch have just one conflict" {
-  expect assign(no_requests(6), pairs_where(6, (_, _) => true)).conflicts.size == 1
+  expect assign_freely(6, pairs_where(6, (_, _) => true)).conflicts.size == 1
 }
 
 test "a block of offices that touch at their corners, inside a hall, has no conflict" {
@@ -53,7 +61,7 @@ test "a block of offices that touch at their corners, inside a hall, has no conf
     (a / side - b / side).abs() <= 1 and (a % side - b % side).abs() <= 1
   })
 
-  expect assign(no_requests(hall + 1), touching).conflicts == []
+  expect assign_freely(hall + 1, touching).conflicts == []
 }
 
 test "no texture is another one shifted" {

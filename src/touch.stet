@@ -7,6 +7,9 @@ pub const fingertip = 2 * fingertip_reach + 1
 // How many blank dots keep texture away from a wall.
 pub const wall_margin = 1
 
+// Fewer dots than this feel like a braille cell, and not like a texture.
+pub const min_texture_dots = 3
+
 // A gap of one dot in a wall feels like a fault of the embosser, and not like a door.
 pub const min_opening = 2
 
