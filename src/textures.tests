@@ -70,3 +70,29 @@ test "no texture is another one shifted" {
   is_same = [0, 1, 2, 3].all(y => a.pattern(y) == b.pattern(y + down).rotate_left(across))
   if a != b { expect not is_same }
 }
+
+test "a small room only shares a texture if none is free, even where the search gives up" {
+  // The rooms of a block are written in any order, and have just enough textures between them.
+  var rng = random.new(each(0..60)), places = List.filled_by(60 * 60, at => at)
+  rng.shuffle(edit places)
+  var touching = List<(Int, Int)>()
+  for at, room in places {
+    for (across, down) in [(1, 0), (-1, 1), (0, 1), (1, 1)] {
+      if 0 <= at % 60 + across < 60 and places.get(at + across + 60 * down) is some(other) {
+        touching.push((min(room, other), max(room, other)))
+      }
+    }
+  }
+
+  options = List.filled(places.size, all_but_dots)
+  textures = assign(List.filled(places.size, none), options, touching).textures
+  var taken = List.filled(places.size, List<Texture>())
+  for (a, b) in touching {
+    taken[a].push(textures[b])
+    taken[b].push(textures[a])
+  }
+
+  for room, texture in textures {
+    if taken[room].has(texture) { expect all_but_dots.all(other => taken[room].has(other)) }
+  }
+}
