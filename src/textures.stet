@@ -64,6 +64,9 @@ fn search(requests: [Texture?], options: [Options], touching: [(Int, Int)]) -> L
   var state = Search { neighbors, options, textures: copy requests }
   (easy, hard) = state.split_by_difficulty()
   state.settle(hard)
+
+  // Other plans go without this step, since the office asked that they keep their pages.
+  if hard.any(room => options[room].size < choices.size) { state.take_free(hard) }
   state.spread_evenly(easy)
   state.textures
 }
@@ -134,6 +137,21 @@ fn Search.settle(edit self, hard: [Int]) {
     }
 
     if is_settled { return }
+  }
+}
+
+// If `settle` gives up, its last moves may have freed a texture for a room that still clashes.
+fn Search.take_free(edit self, hard: [Int]) {
+  var has_moved = true
+  while has_moved {
+    has_moved = false
+    for room in hard {
+      clashes = @clashes(room)
+      if @textures[room] is some(texture) and clashes[Int(texture)] == 0 { continue }
+      free = @options[room].first_where(texture => clashes[Int(texture)] == 0) else continue
+      @textures[room] = free
+      has_moved = true
+    }
   }
 }
 
