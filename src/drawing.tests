@@ -59,6 +59,19 @@ test "an arm's walls have to run together for ten dots, with at most one dot bet
   expect problems.is_empty() == (length == 9 or width == 3)
 }
 
+test "an arm is followed where rounding moves it two columns to the right or left in one row" {
+  (corners, place) = each(
+    ("0,0 8,0 8,6 20,18 20,19 7,8 0,8", "column 20, row 19"),
+    ("24,0 16,0 16,5 6,17 16,8 24,8", "column 16, row 8"),
+  )
+  expect drawn(26, 26, "room hall smooth {corners}").report() == """
+    room hall: smooth
+    line 3: room hall is partly too narrow to feel: its walls run together, near {place}
+    1 problem
+
+    """
+}
+
 test "a partition whose faces run together isn't taken for an arm" {
   right = 15 + each(0..=2)
   expect drawn(32, 32, "room a 0,0 15,0 15,20 {right},20 {right},0 30,0 30,30 0,30").problems()
