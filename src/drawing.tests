@@ -658,3 +658,16 @@ test "a small room shares a texture if the only free one would show too few dots
     and other.title == "room wc"
     and texture == drawing.key[0].texture
 }
+
+test "a room that's too small isn't also called cut apart" {
+  hall = "room hall smooth 0,0 10,0 10,10 10,0 20,0 20,10 0,10"
+  halves = "room a rows {box(0, 0, 10, 10)}\nroom b columns {box(10, 0, 20, 10)}"
+  expect drawn(22, 12, hall).problems() == [("room hall", :cut_apart(grid.Dot { x: 13, y: 3 }))]
+  expect drawn(22, 12, "{hall}\n{halves}").problems() == [("room hall", :small_room)]
+}
+
+test "a finger starts from the first place where it fits, even if another part's floor is higher" {
+  top = "0,4 10,4 10,9 12,9 12,4 15,4 15,0 19,0 19,4 24,4"
+  expect drawn(26, 18, "room hall {top} 24,16 12,16 12,10 10,10 10,16 0,16").problems()
+    == [("room hall", :cut_apart(grid.Dot { x: 15, y: 7 }))]
+}

@@ -18,6 +18,12 @@ awk 'BEGIN {
     printf "route r 0,%.0f %.0f,%.0f\n", y + side / 4, x + side / 2, y + side / 4
   }
   print "route corner 4294967295,0 4294967295,4294967295"
+
+  # A room with a partition, in the last room of all.
+  x += side / 8; y += side * 5 / 8; step = side / 8
+  printf "room split %.0f,%.0f %.0f,%.0f", x, y, x + step, y
+  printf " %.0f,%.0f %.0f,%.0f", x + step, y + step, x + step, y
+  printf " %.0f,%.0f %.0f,%.0f %.0f,%.0f\n", x + 2 * step, y, x + 2 * step, y + step, x, y + step
 }' > plan
 
 # The last route runs down the page's far edge, where it clears the outer wall.
@@ -25,10 +31,11 @@ code=0
 "$PROGRAM" draw plan -o page > report || code=$?
 [ "$code" = 1 ]
 [ "$(grep -c '^room r: ' report)" = 10000 ]
-tail -n 2 report > problems
+tail -n 3 report > problems
 diff - problems <<'END'
 line 30103: route corner clears away a wall where there's no door, near column 65534, row 1
-1 problem
+line 30104: room split is cut apart: a finger can't get through to its part near column 65046, row 65291
+2 problems
 END
 
 [ "$(wc -c < page)" = $((8 + 8192 * 65535)) ]
