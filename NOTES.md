@@ -6,8 +6,6 @@ SPEC.md is a brief, so these were decided without the office. Each is worth tryi
 - **Which embosser?** The page is taken to be an even grid of dots 2.5 mm apart, the spacing within a braille cell. Cells are then 7.5 mm apart, a little more than in a book.
 - **What's too small to feel?** A fingertip is taken to cover 5 by 5 dots.
 - **What gives way when two things need the same dots?** A route never does. A label or a symbol moves a little, or is left off and reported. Texture always gives way.
-- **Is one clear dot enough behind a door?** A door is blocked only if every dot of its opening has a wall behind it, as the office asked. So one that's clear for a single dot, past the end of a wall or through a second door that barely overlaps it, isn't reported. A gap of one dot in the door's own wall is reported, as too small, at any slant.
-- **What about a wall whose faces are five or more dots apart?** A door in just one face isn't reported, since a fingertip fits behind it. The finger is then in the space between the faces, and not in the next room. They're counted along rows or columns, so at 45 degrees that's a wall only three and a half dots thick. The alternative is to report a door that opens into such a space, which takes telling it from a gap between two buildings.
 - **Should a room be reported if other rooms' walls cut it apart?** It isn't, since only its own outline counts, as the office asked. So a booth that stands just inside an archway can close it without a word. Nor is an opening in an outline reported for closing up if there's another way round, or if no fingertip fits behind it, unless that makes the room partly too narrow.
 
 ## Rules that must always hold
@@ -31,6 +29,8 @@ SPEC.md is a brief, so these were decided without the office. Each is worth tryi
 - A room is too small if a fingertip fits nowhere between its walls. It's partly too narrow if 25 or more dots of its floor are out of a fingertip's reach, or else if its walls run together, with at most one dot between them, for ten rows or columns.
 - A room is cut apart if a square of 2 by 2 dots can't slide, along rows and columns, from the first place where a fingertip fits on its floor to each of the others. Only its own outline counts, so a door or a route doesn't join its parts. It's reported once, at the middle of the first place in reading order that can't be reached, and after any line that calls it partly too narrow. A room that's too small isn't also called cut apart.
 - A door is too small if its opening is under two dots and no route's margin takes the wall at one of its posts. So is a door whose only ways through are gaps of one dot in a face of its wall, once routes have cleared their margins. That happens beside a partition, and where a slanted face is partly beyond the door's reach.
+- One clear dot behind a door is enough. A door is blocked only if every dot of its opening has a wall behind it, so one that's clear for a single dot, past the end of a wall or through a second door that barely overlaps it, isn't reported.
+- A door in one face of a wall whose faces are five or more dots apart isn't reported, though it only leads to the space between them. They're counted along rows or columns, so at 45 degrees that's a wall three and a half dots thick.
 - A door is judged for being blocked before routes clear their margins, and not if it's reported as too small or off its wall. A slanted one is measured both from its own line and from the dot of wall that's nearest to that, along the rows or columns that cross it. One that has a route, but no dot between its posts, is judged at the posts, and a wall that's widened for a route through another door doesn't block it.
 - A door doesn't lie along a wall unless there's one at every step between its posts. One that has a route, but no dot between its posts, needs a wall at a post.
 - A door is level or upright only if it's exactly so in the plan's units.
