@@ -7,6 +7,7 @@ SPEC.md is a brief, so these were decided without the office. Each is worth tryi
 - **What's too small to feel?** A fingertip is taken to cover 5 by 5 dots.
 - **What gives way when two things need the same dots?** A route never does. A label or a symbol moves a little, or is left off and reported. Texture always gives way.
 - **Should a room be reported if other rooms' walls cut it apart?** It isn't, since only its own outline counts, as the office asked. So a booth that stands just inside an archway can close it without a word. Nor is an opening in an outline reported for closing up if there's another way round, or if no fingertip fits behind it, unless that makes the room partly too narrow.
+- **Should a slanted arm be measured on its drawn dots?** It's measured between the exact walls, rounded right or down. So one that's just at the limit of ten rows can be reported while its mirror image isn't, as with `0,0 8,0 8,6 20,18 20,19 7,8 0,8` at one dot to a unit. Using the drawn dots would change the reports of some plans.
 
 ## Rules that must always hold
 1. A label on the page has exactly the dots that I wrote, at their own size, with nothing else in or beside its cells.
