@@ -6,8 +6,8 @@ SPEC.md is a brief, so these were decided without the office. Each is worth tryi
 - **Which embosser?** The page is taken to be an even grid of dots 2.5 mm apart, the spacing within a braille cell. Cells are then 7.5 mm apart, a little more than in a book.
 - **What's too small to feel?** A fingertip is taken to cover 5 by 5 dots.
 - **What gives way when two things need the same dots?** A route never does. A label or a symbol moves a little, or is left off and reported. Texture always gives way.
-- **Should a room be reported if other rooms' walls cut it apart?** It isn't, since only its own outline counts, as the office asked. So a booth that stands just inside an archway can close it without a word. Nor is an opening in an outline reported for closing up if there's another way round, or if no fingertip fits behind it, unless that makes the room partly too narrow.
-- **Should a slanted arm be measured on its drawn dots?** It's measured between the exact walls, rounded right or down. So one that's just at the limit of ten rows can be reported while its mirror image isn't, as with `0,0 8,0 8,6 20,18 20,19 7,8 0,8` at one dot to a unit. Using the drawn dots would change the reports of some plans.
+- **Should the legend say that a room which is left blank feels like a smooth one?** It doesn't, since the ticket counts only the rooms that `draw` lists with a texture. So a blank room can match a `smooth` sample, or fail to match the sample for its own name, and only `draw` reports it, as left blank or too small.
+- **May a legend line move a conflict to another pair of rooms?** It never does, even if there would be no more conflicts than before. So in a crowded plan an entry can stay shared that such a trade would free.
 
 ## Rules that must always hold
 1. A label on the page has exactly the dots that I wrote, at their own size, with nothing else in or beside its cells.
@@ -21,14 +21,18 @@ SPEC.md is a brief, so these were decided without the office. Each is worth tryi
 9. A label or symbol is in the room that I put it in, or the report says that it's left off.
 10. If a room's own walls shut a finger out of a part where a fingertip fits, the report names the room.
 11. Every room in the key has at least three dots of its texture on the page, unless it's smooth.
+12. Each legend entry is whole on one sheet, with its exact braille and nothing else within two dots, or is reported as left off.
+13. A texture's sample matches the rooms that it names, and no others, or the report says so.
+14. Rooms that touch, and have different textures without my legend lines, have different ones with them.
 
 ## Other rules
 - Where rooms overlap, the smaller has the floor, or the later of two that are the same size. All their walls are drawn.
 - Rooms touch if one fingertip can be on both floors, so that includes corners and thick walls.
 - The search for textures isn't exhaustive. In a very crowded plan it may report a conflict that another choice would avoid, but a room that has the floor for every texture except `dots` shares one only if its neighbors have all four. A room that's left blank still counts as having a texture, and can be named in a conflict. The same plan always gives the same page.
+- Legend lines get textures of their own in the plan's order, and each as few as it can. A line that can't have them for all its rooms waits until the later lines have had their turn, and then gets one for some of its rooms if any is left. A line that's left off gets none, and neither does a room that's left blank. If no entry would be shared anyway, the legend lines change no texture.
 - Texture stays one dot from a wall or a doorway, two from a route, two above and below a label or symbol, and four to its left and right. It's only laid where a whole fingertip fits. A room that's left with no such place is reported and isn't in the key, unless it's `smooth`.
-- A room is too small if a fingertip fits nowhere between its walls. It's partly too narrow if 25 or more dots of its floor are out of a fingertip's reach, or else if its walls run together, with at most one dot between them, for ten rows or columns.
-- A room is cut apart if a square of 2 by 2 dots can't slide, along rows and columns, from the first place where a fingertip fits on its floor to each of the others. Only its own outline counts, so a door or a route doesn't join its parts. It's reported once, at the middle of the first place in reading order that can't be reached, and after any line that calls it partly too narrow. A room that's too small isn't also called cut apart.
+- A room is too small if a fingertip fits nowhere between its walls. It's partly too narrow if 25 or more dots of its floor are out of a fingertip's reach, or else if its walls run together, with at most one dot between them, for ten rows or columns. A slanted arm is measured between its exact walls, rounded right or down, so one that's just at that limit can be reported while its mirror image isn't.
+- A room is cut apart if a square of 2 by 2 dots can't slide, along rows and columns, from the first place where a fingertip fits on its floor to each of the others. Only its own outline counts, so a door or a route doesn't join its parts, and another room's wall doesn't part them, even if it closes an archway. An opening that closes up isn't reported if there's another way round, or if no fingertip fits behind it, unless that makes the room partly too narrow. It's reported once, at the middle of the first place in reading order that can't be reached, and after any line that calls it partly too narrow. A room that's too small isn't also called cut apart.
 - A door is too small if its opening is under two dots and no route's margin takes the wall at one of its posts. So is a door whose only ways through are gaps of one dot in a face of its wall, once routes have cleared their margins. That happens beside a partition, and where a slanted face is partly beyond the door's reach.
 - One clear dot behind a door is enough. A door is blocked only if every dot of its opening has a wall behind it, so one that's clear for a single dot, past the end of a wall or through a second door that barely overlaps it, isn't reported.
 - A door in one face of a wall whose faces are five or more dots apart isn't reported, though it only leads to the space between them. They're counted along rows or columns, so at 45 degrees that's a wall three and a half dots thick.
@@ -41,6 +45,8 @@ SPEC.md is a brief, so these were decided without the office. Each is worth tryi
 - A route is too small if it stays within four dots of its start. It's also reported if it crosses, joins or comes within the margin of another route, or of itself other than at a turn, which is its last nine steps. Each of a route's problems is reported once, at the first place.
 - A symbol or label needs two blank dots between it and any wall or route. It may move up to eight dots each way, but never into another room. If there's no such place, or rounding puts its point on a wall or past one, it's left off and reported. Symbols are placed before labels, and each in the plan's order.
 - Any run of spaces in a label is one blank cell. For more, write U+2800.
+- A meaning doesn't break at U+2800, and blank cells count toward a word's width. `legend label` stands for the labels that have just its cells, and not for a word of a longer one.
+- A legend line that's left off isn't also reported as shared, and its symbol or route isn't reported as missing from the legend.
 - A line ends at LF or CR LF. A CR by itself is a space, and doesn't end a comment.
 - The page isn't written over its plan, by any name or through standard input.
 - The first mistake in a plan stops the command, and no page is written.
