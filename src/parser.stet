@@ -2,7 +2,8 @@
 import ./braille
 import ./grid { max_side }
 import ./plan { Door, Extent, Length, Mark, Page, PageSide, Plan, Point, Room, Route, Source }
-import ./plan { max_coordinate, min_page_side }
+import ./plan { LegendLine, Subject, Word, max_coordinate, min_page_side }
+import ./stamp { Stamp }
 import ./symbols { Symbol }
 import ./textures { Texture }
 
@@ -62,6 +63,7 @@ fn Statement.add_to(self, edit parsed: Plan) {
     "route" => parsed.routes.push(@route(parsed.extent))
     "symbol" => parsed.symbols.push(@symbol(parsed.extent))
     "label" => parsed.labels.push(@label(parsed.extent))
+    "legend" => @add_to_legend(edit parsed.legend)
     "page" | "extent" => fail @mistake("a plan has only one {@keyword} line")
     else => fail @mistake("there's no such feature as {@keyword}")
   }
@@ -146,18 +148,51 @@ fn Statement.route(self, extent: Extent) -> Route {
 
 fn Statement.symbol(self, extent: Extent) -> Mark {
   [name, place] = @words else fail @mistake("expected symbol NAME X,Y")
+  stamp = @shape(name)
+  Mark { source: @source(name), point: @point(place, extent), stamp }
+}
+
+fn Statement.shape(self, name: Str) -> Stamp {
   symbol =
     Symbol.from_name(name) else fail @unknown("symbol", name, Symbol.all.map(each => "{each.name}"))
-  Mark { source: @source(name), point: @point(place, extent), stamp: symbol.to_stamp() }
+  symbol.to_stamp()
 }
 
 fn Statement.label(self, extent: Extent) -> Mark {
   if @words.size < 2 { fail @mistake("expected label X,Y CELLS") }
   point = @point(@words[0], extent)
-  cells = braille.read(@words[1..])
-    else fail @mistake("a label has to be written in Unicode braille cells, such as ⠧⠕⠞⠑")
-  if cells.all(cell => cell == 0) { fail @mistake("a label needs at least one raised dot") }
-  Mark { source: @source(@words[1..].join(" ")), point, stamp: braille.to_stamp(cells) }
+  stamp = braille.to_stamp(@cells("label", @words[1..]))
+  Mark { source: @source(@words[1..].join(" ")), point, stamp }
+}
+
+fn Statement.cells(self, kind: Str, words: [Str]) -> List<u8> {
+  cells = braille.read(words)
+    else fail @mistake("a {kind} has to be written in Unicode braille cells, such as ⠧⠕⠞⠑")
+  if cells.all(cell => cell == 0) { fail @mistake("a {kind} needs at least one raised dot") }
+  cells
+}
+
+fn Statement.add_to_legend(self, edit legend: Map<Subject, LegendLine>) {
+  (subject, start) = match @words {
+    ["room", name, _, ..] => (Subject.room("room {name}"), 2)
+    ["symbol", name, _, ..] => (Subject.mark(@shape(name)), 2)
+    ["route", _, ..] => (Subject.route, 1)
+    ["label", word, _, ..] => (Subject.mark(braille.to_stamp(@cells("label", [word]))), 2)
+    else => fail @mistake("expected legend room NAME, symbol NAME, route or label WORD, then CELLS")
+  }
+
+  source = @source(@words[..start].join(" "))
+  if legend.get(subject) is some(first) {
+    fail @mistake("{source.title} is already on line {first.source.line}")
+  }
+
+  legend[subject] = LegendLine { source, meaning: @meaning(@words[start..]) }
+}
+
+fn Statement.meaning(self, words: [Str]) -> List<Word> {
+  // It's checked as a whole, since one of its words may be all blank cells.
+  _ = @cells("meaning", words)
+  words.map(word => Word(braille.read([word]) else panic("every word is braille")))
 }
 
 fn Statement.texture(self, word: Str) -> Texture {

@@ -68,3 +68,39 @@ test complaint {
   "room a 0,0 9,0 401,9"       => "401,9 is outside the extent"
   "room a 0,0 9,0 9,-1"        => "9,-1 is outside the extent"
 }
+
+test "a legend line keeps its place in the plan, and the words of its meaning" {
+  lines = "legend route ⠁⠃ \t⠉\u{2800}⠁ \u{2800}\nlegend room gym ⠛\nlegend label ⠺⠉ ⠞\nlegend symbol desk ⠙"
+  legend = parse(heading + lines).legend
+  expect legend.map((_, line) => line.source.title)
+    == ["legend route", "legend room gym", "legend label ⠺⠉", "legend symbol desk"]
+  expect legend[:route].meaning == [[1, 3], [9, 0, 1], [0]]
+}
+
+test "a legend line needs a subject and a meaning" {
+  rest = each("", "room", "room gym", "symbol desk", "route", "label ⠺⠉", "door ⠁ ⠁")
+  expect complaint("legend {rest}")
+    == "expected legend room NAME, symbol NAME, route or label WORD, then CELLS"
+}
+
+test "a legend line's braille and symbol are checked as on the page" {
+  expect complaint("legend symbol tree ⠁") == complaint("symbol tree 1,1")
+  expect complaint("legend label wc ⠁") == complaint("label 1,1 wc")
+  expect complaint("legend label \u{2800} ⠁") == "a label needs at least one raised dot"
+  expect complaint("legend route \u{2800} \u{2800}") == "a meaning needs at least one raised dot"
+  expect complaint("legend route in ⠁")
+    == "a meaning has to be written in Unicode braille cells, such as ⠧⠕⠞⠑"
+}
+
+test "a legend has one line for each thing" {
+  subjects = [
+    "room desk", "room exit", "symbol desk", "symbol exit", "route", "label ⠺", "label ⠺⠉",
+  ]
+  (first, second) = (each(subjects), each(subjects))
+  text = "{heading}legend {first} ⠁\nlegend {second} ⠃"
+  if first == second {
+    expect parse(text) fails Mistake { line: 4, message: "legend {first} is already on line 3" }
+  } else {
+    expect parse(text).legend.size == 2
+  }
+}

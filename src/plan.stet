@@ -28,7 +28,15 @@ pub data Route { source: Source, points: List<Point> }
 // A symbol or a label, whose middle belongs at the point.
 pub data Mark { source: Source, point: Point, stamp: Stamp }
 
-// Every point in it is within its extent.
+// What a legend line explains: the rooms with this title, the routes, or the symbols or labels with
+// these dots.
+pub type Subject = room(title: Text) | route | mark(Stamp)
+
+// A word is its braille cells.
+pub type Word = List<u8> where it.size > 0
+pub data LegendLine { source: Source, meaning: List<Word> }
+
+// Every point in it is within its extent. The legend is in the order of the plan's lines.
 pub data Plan {
   page: Page,
   extent: Extent,
@@ -37,6 +45,7 @@ pub data Plan {
   routes: List<Route> = [],
   symbols: List<Mark> = [],
   labels: List<Mark> = [],
+  legend: Map<Subject, LegendLine> = Map(),
 }
 
 pub fn Extent.contains(self, point: Point) -> Bool { point.x <= @width and point.y <= @height }
