@@ -22,6 +22,9 @@ pub fn read(words: [Str]) -> List<u8>? {
 
 spec fn has_dot(cell: u8, number: Int) -> Bool { has_bit(cell, number - 1) }
 
+// Returns how many dots wide a row of so many cells is.
+pub fn width(cells: Int) -> Int { 3 * cells - 1 }
+
 // Each cell takes two columns, and a blank one parts it from the next. The fourth row is only there
 // if some cell uses it.
 pub fn to_stamp(cells: [u8]) -> Stamp {
@@ -39,7 +42,7 @@ pub fn to_stamp(cells: [u8]) -> Stamp {
     == if any cell in cells { has_dot(cell, 7) or has_dot(cell, 8) } { 4 } else { 3 }
 
   Stamp {
-    columns: List.filled_by(3 * cells.size - 1, x => column(cells[x / 3], x % 3)),
+    columns: List.filled_by(width(cells.size), x => column(cells[x / 3], x % 3)),
     height: if cells.any(cell => cell >= 0b0100_0000) { 4 } else { 3 },
   }
 }
