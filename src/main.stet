@@ -5,22 +5,32 @@ import system
 import unix { Stderr }
 import ./drawing
 import ./embosser
+import ./grid { Grid }
+import ./legend
 import ./parser
+import ./plan { Plan }
 import ./report
 
 // Draws floor plans as raised dots, for an embosser.
 data Options { command: Command }
 
 type Command =
-  | draw(plan: cli.FileOrDash, Output)  // write a plan's packed rows, and list its problems
-  | emboss(page: cli.FileOrDash)        // show a page as the simulated embosser raises it
+  | draw(plan: cli.FileOrDash, Output)         // write a plan's packed rows, and list its problems
+  | legend(plan: cli.FileOrDash, SheetOutput)  // write a sheet of the legend, and list its problems
+  | emboss(page: cli.FileOrDash)               // show a page as the simulated embosser raises it
 
 data Output {
   out: cli.FileOrDash,  // where to write the page, or - for standard output
 }
 
+data SheetOutput {
+  out: cli.FileOrDash,  // where to write the sheet, or - for standard output
+  sheet: Int = 1,       // which sheet to write
+}
+
 Options is cli.Cli { command as "COMMAND" }
 Output is cli.Cli { out as "-o --out PAGE" }
+SheetOutput is cli.Cli { out as "-o --out PAGE", sheet as "--sheet N" }
 
 type Failure = bad_input(Text) | write_failed(Text)
 
@@ -29,28 +39,49 @@ fn read_input(file: cli.FileOrDash) -> List<u8> {
 }
 
 fn draw(file: cli.FileOrDash, out: cli.FileOrDash) -> u8 {
-  plan = parser.parse(read_input(file)) catch parser.Mistake(mistake) {
+  drawn = drawing.draw(read_plan(file, out))
+  write_page(drawn.dots, report.write(drawn.key, drawn.placements, drawn.findings), out)
+  if drawn.findings.is_empty() { 0 } else { 1 }
+}
+
+fn write_legend(file: cli.FileOrDash, out: cli.FileOrDash, number: Int) -> u8 {
+  parsed = read_plan(file, out)
+  composed = legend.compose(parsed, drawing.draw(parsed))
+  count = composed.sheets.size
+  if not (1 <= number <= count) {
+    fail Failure.bad_input("there's no sheet {number}: the legend has {count}")
+  }
+
+  dots = legend.draw_sheet(composed.sheets[number - 1], parsed.page)
+  write_page(dots, report.write_for_legend(count, composed.findings), out)
+  if composed.findings.is_empty() { 0 } else { 1 }
+}
+
+fn read_plan(file: cli.FileOrDash, out: cli.FileOrDash) -> Plan {
+  claim if succeeds { result.has_routes_within_extent() }
+
+  parsed = parser.parse(read_input(file)) catch parser.Mistake(mistake) {
     fail Failure.bad_input("{file.text()}: line {mistake.line}: {mistake.message}")
   }
 
   if would_overwrite(file, out) { fail Failure.bad_input("the page would overwrite its plan") }
+  parsed
+}
 
+// Writes a page, and then prints the text of its report.
+fn write_page(dots: Grid, text: Str, out: cli.FileOrDash) {
   // This is asked first, since saving the page gives its name to a new file.
   is_page_printed = is_stdout(out)
-  drawn = drawing.draw(plan)
-  io.save_or_print(out.path(), add => add(embosser.pack(drawn.dots))) catch e {
+  io.save_or_print(out.path(), add => add(embosser.pack(dots))) catch e {
     fail Failure.write_failed("the page wasn't written: {e}")
   }
 
   // An embosser would take a report that followed the rows as more of the page.
-  text = report.write(drawn.key, drawn.placements, drawn.findings)
   if is_page_printed {
     if Stderr.write(text) is :failed(_) { fail Failure.write_failed("the report is incomplete") }
   } else {
     io.write_stdout(text) catch e { fail Failure.write_failed("the report is incomplete: {e}") }
   }
-
-  if drawn.findings.is_empty() { 0 } else { 1 }
 }
 
 fn would_overwrite(file: cli.FileOrDash, out: cli.FileOrDash) -> Bool {
@@ -82,6 +113,7 @@ fn emboss(page: cli.FileOrDash) -> u8 {
 fn run(command: Command) -> u8 {
   match command {
     :draw(plan, output) => draw(plan, output.out)
+    :legend(plan, output) => write_legend(plan, output.out, output.sheet)
     :emboss(page) => emboss(page)
   }
 }

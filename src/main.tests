@@ -119,3 +119,141 @@ test "the school example has one room that's too small" with scenarios {
       """
   })
 }
+
+const polling_place = """
+  page 52 38
+  extent 50 36
+  room hall rows 0,0 30,0 30,36 0,36
+  room wc dots 30,0 50,0 50,18 30,18
+  room wc diagonal 30,18 50,18 50,36 30,36
+  route voting 6,6 6,28
+  symbol booth 20,10
+  label 40,12 ⠺⠉
+  legend room hall ⠧⠕⠞⠊⠝⠛ ⠗⠕⠕⠍
+  legend route ⠺⠁⠽ ⠞⠕ ⠞⠓⠑ ⠃⠕⠕⠞⠓⠎
+  legend symbol booth ⠃⠕⠕⠞⠓
+  legend room wc ⠞⠕⠊⠇⠑⠞⠎
+  legend label ⠺⠉ ⡞⠕⠊⠇⠑⠞
+  """
+
+test "legend writes the first sheet, or the one that's asked for" with scenarios {
+  with_tool(() => {
+    write_file("vote.plan", polling_place)
+    written = CommandResult { stdout: "2 sheets\n0 problems\n" }
+    expect run_command("legend vote.plan -o one.dots") == written
+    expect run_command("emboss one.dots").stdout == """
+      ################....#..#...#..#.##.##....#..#..#..##
+      #..............#....#...#.##.#...#.##....##..#..#...
+      #..............#....##.#..#.....#........#..#..#..#.
+      #..............#....................................
+      #.###.###.###..#....................................
+      #..............#....................................
+      #..............#....................................
+      #..............#....................................
+      #.###.###.###..#....................................
+      #..............#....................................
+      #..............#....................................
+      ################....................................
+      ....................................................
+      ....................................................
+      ....................................................
+      ################.....#.#..##.....#.#......#.#..#....
+      ################....##.....#....##..#....##.##..#...
+      .....................#....##....#..#.....#..........
+      ....................................................
+      ....................................................
+      ....................................................
+      ....................#..#..#...#.#...#...............
+      ....................#...#..#.##.##.#................
+      .......................#..#..#.....#................
+      ....................................................
+      ....................................................
+      ....................................................
+      ....................................................
+      #####...............#..#..#...#.#...................
+      #...#...............#...#..#.##.##..................
+      #...#..................#..#..#......................
+      #...#...............................................
+      #####...............................................
+      ....................................................
+      ....................................................
+      ....................................................
+      ....................................................
+      ....................................................
+
+      """
+    expect run_command("legend vote.plan -o two.dots --sheet 2") == written
+    expect run_command("emboss two.dots").stdout == """
+      ################.....#.#...#.#..#...#..#............
+      #..............#....##..#.#..#...#.##.#.............
+      #..............#....#..#.....#.....#..#.............
+      #..#...#...#...#....................................
+      #..............#....................................
+      #..............#....................................
+      #..............#....................................
+      #..#...#...#...#....................................
+      #..............#....................................
+      #..............#....................................
+      #..............#....................................
+      ################....................................
+      ....................................................
+      ....................................................
+      ....................................................
+      ################.....#.#...#.#..#...#..#............
+      #..............#....##..#.#..#...#.##.#.............
+      #....#...#...#.#....#..#.....#.....#..#.............
+      #...#...#...#..#....................................
+      #..#...#...#...#....................................
+      #.#...#...#....#....................................
+      #....#...#...#.#....................................
+      #...#...#...#..#....................................
+      #..#...#...#...#....................................
+      #.#...#...#....#....................................
+      #..............#....................................
+      ################....................................
+      ....................................................
+      ....................................................
+      ....................................................
+      .#.##................#.#...#.#..#...#...............
+      ##..................##..#.#..#...#.##...............
+      .#..................#..#.....#.....#................
+      ....................#...............................
+      ....................................................
+      ....................................................
+      ....................................................
+      ....................................................
+
+      """
+  })
+}
+
+test "a legend that fails leaves the files as they were" with scenarios {
+  with_tool(() => {
+    write_file("plan", polling_place)
+    write_file("page", "old")
+    for number in [3, 0, -1, Int.min_value()] {
+      expect run_command("legend plan -o page --sheet {number}")
+        == refusal("there's no sheet {number}: the legend has 2")
+    }
+
+    twice = "page 40 20\nextent 38 18\nlegend symbol desk ⠙⠑⠎⠅\nsymbol desk 10,10\nlegend symbol desk ⠞⠁⠃⠇⠑\n"
+    expect run_command("legend - -o page", input: twice)
+      == refusal("-: line 5: legend symbol desk is already on line 3")
+    expect run_command("legend plan -o plan") == refusal("the page would overwrite its plan")
+    expect run_command("legend plan -o missing/page").exit_code == 3
+    expect read_file("plan") == polling_place and read_file("page") == "old"
+  })
+}
+
+test "a legend with no entries has one blank sheet, and none of the page's problems"
+    with scenarios {
+  with_tool(() => {
+    expect run_command("legend - -o page", input: triangle)
+      == CommandResult { stdout: "1 sheet\n0 problems\n" }
+    expect run_command("emboss page").stdout == ".....\n".repeat(5)
+    expect run_command("legend - -o page", input: "{triangle}\nlegend room a ⠁") == CommandResult {
+      exit_code: 1,
+      stdout: "1 sheet\nline 4: legend room a is left off: the page doesn't show it\n1 problem\n",
+    }
+  })
+}

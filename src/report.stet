@@ -19,6 +19,8 @@ pub type Problem =
   | cuts_wall(Dot)
   | point_on_wall
   | no_clear_space(width: Int, height: Int)
+  | not_shown
+  | does_not_fit
 
 pub data Finding { source: Source, problem: Problem }
 
@@ -47,6 +49,8 @@ fn Problem.describe(self) -> Text {
     :point_on_wall => "is left off: at this scale its point is on a wall, and not in a room"
     :no_clear_space(width, height) =>
       "is left off: there's no clear space nearby for its {width} by {height} dots"
+    :not_shown => "is left off: the page doesn't show it"
+    :does_not_fit => "is left off: it doesn't fit on a sheet"
   }
 }
 
@@ -75,10 +79,20 @@ pub fn write(key: [KeyEntry], placements: [Placement], findings: [Finding]) -> T
     }
   }
 
+  add_problems(findings, edit text)
+  text
+}
+
+pub fn write_for_legend(sheet_count: Int, findings: [Finding]) -> Text {
+  var text = "{sheet_count.with_noun("sheet", "sheets")}\n"
+  add_problems(findings, edit text)
+  text
+}
+
+fn add_problems(findings: [Finding], edit text: Text) {
   for finding in findings {
     text.add("line {finding.source.line}: {finding.source.title} {finding.problem.describe()}\n")
   }
 
   text.add("{findings.size.with_noun("problem", "problems")}\n")
-  text
 }

@@ -46,6 +46,12 @@ cmp err report
 
 expect_exit 3 "$PROGRAM" draw plan -o missing/page
 
+# So do a sheet of the legend and its report.
+{ cat plan; echo 'legend route ⠁'; } > explained
+expect_exit 1 "$PROGRAM" legend explained -o -
+printf 'DOTS\000\006\000\004\000\000\000\000' | cmp - out
+expect_text err "line 4: legend route is left off: it doesn't fit on a sheet"
+
 # The page never replaces its plan, however either is named. A copy of the plan is another file.
 cp plan original
 ln plan hard_link
@@ -64,7 +70,7 @@ done
 
 # A report or a page that's lost mustn't look like success.
 if [ -w /dev/full ]; then
-  for command in 'draw plan -o page' 'draw plan -o -' 'emboss page'; do
+  for command in 'draw plan -o page' 'draw plan -o -' 'legend plan -o sheet' 'legend plan -o -' 'emboss page'; do
     expect_exit 3 sh -c "\"\$PROGRAM\" $command > /dev/full"
   done
 

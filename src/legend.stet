@@ -1,0 +1,71 @@
+// The sheets that tell a voter what a page's textures, symbols, routes and labels mean.
+import ./drawing { Drawing }
+import ./entries { Entry, Sample }
+import ./grid { Grid }
+import ./plan { Mark, Page, Plan, Source, Subject }
+import ./report { Finding }
+
+const entry_gap = 3
+
+// An entry, the legend line that it's for, and its first row on its sheet.
+pub data Placed { source: Source, entry: Entry, top: Int }
+
+// It has at least one sheet. The findings are in the order of the plan's lines.
+pub data Legend { sheets: List<List<Placed>>, findings: List<Finding> }
+
+pub fn compose(plan: Plan, drawn: Drawing) -> Legend {
+  shown = samples_shown(plan, drawn)
+  var sheets: List<List<Placed>> = [[]], findings = List<Finding>()
+  for subject, line in plan.legend {
+    samples = shown.get(subject) else {
+      findings.push(Finding { source: line.source, problem: :not_shown })
+      continue
+    }
+
+    // A line's samples are all the same size, so they all fit or none does.
+    fitting = samples.filter_map(sample => entries.lay_out(sample, line.meaning, plan.page))
+    if fitting.is_empty() {
+      findings.push(Finding { source: line.source, problem: :does_not_fit })
+    }
+
+    for entry in fitting { add_entry(line.source, entry, plan.page, edit sheets) }
+  }
+
+  Legend { sheets, findings }
+}
+
+// Returns the samples of each thing that the page shows.
+fn samples_shown(plan: Plan, drawn: Drawing) -> Map<Subject, List<Sample>> {
+  var shown = Map<Subject, List<Sample>>()
+  for listed in drawn.key {
+    shown.get_or_insert(:room(listed.room.title), []).push_unique(:box(listed.texture))
+  }
+
+  for mark in marks_shown(plan.symbols + plan.labels, drawn) {
+    shown[:mark(mark.stamp)] = [:mark(mark.stamp)]
+  }
+
+  if not plan.routes.is_empty() { shown[:route] = [:bar] }
+  shown
+}
+
+fn marks_shown(marks: [Mark], drawn: Drawing) -> List<Mark> {
+  lines = Set.of(drawn.placements.map(placed => placed.source.line))
+  marks.filter(mark => lines.has(mark.source.line))
+}
+
+fn add_entry(source: Source, entry: Entry, page: Page, edit sheets: List<List<Placed>>) {
+  edit sheet = sheets[sheets.size - 1]
+  top = if sheet.last() is some(above) { above.top + above.entry.height() + entry_gap } else { 0 }
+  if top + entry.height() <= page.height {
+    sheet.push(Placed { source, entry, top })
+  } else {
+    sheets.push([Placed { source, entry, top: 0 }])
+  }
+}
+
+pub fn draw_sheet(sheet: [Placed], page: Page) -> Grid {
+  var dots = Grid(page.width, page.height)
+  for placed in sheet { placed.entry.press(placed.top, edit dots) }
+  dots
+}
