@@ -3,7 +3,8 @@ import ./drawing { Drawing }
 import ./entries { Entry, Sample }
 import ./grid { Grid }
 import ./plan { Mark, Page, Plan, Source, Subject }
-import ./report { Finding }
+import ./report { Finding, KeyEntry }
+import ./textures { Texture }
 
 const entry_gap = 3
 
@@ -15,7 +16,8 @@ pub data Legend { sheets: List<List<Placed>>, findings: List<Finding> }
 
 pub fn compose(plan: Plan, drawn: Drawing) -> Legend {
   shown = samples_shown(plan, drawn)
-  var sheets: List<List<Placed>> = [[]], findings = List<Finding>()
+  rooms_by_texture = Texture.all.map(texture => drawn.key.filter(each => each.texture == texture))
+  var sheets: List<List<Placed>> = [[]], findings = find_unexplained(plan, drawn)
   for subject, line in plan.legend {
     samples = shown.get(subject) else {
       findings.push(Finding { source: line.source, problem: :not_shown })
@@ -28,10 +30,35 @@ pub fn compose(plan: Plan, drawn: Drawing) -> Legend {
       findings.push(Finding { source: line.source, problem: :does_not_fit })
     }
 
-    for entry in fitting { add_entry(line.source, entry, plan.page, edit sheets) }
+    for entry in fitting {
+      add_entry(line.source, entry, plan.page, edit sheets)
+      if subject is :room(title) and entry.sample is :box(texture) {
+        report_sharing(line.source, title, rooms_by_texture[Int(texture)], edit findings)
+      }
+    }
   }
 
+  findings.sort_by_int(finding => finding.source.line)
   Legend { sheets, findings }
+}
+
+// `alike` has the rooms with the entry's texture.
+fn report_sharing(source: Source, title: Str, alike: [KeyEntry], edit findings: List<Finding>) {
+  other = alike.first_where(listed => listed.room.title != title) else return
+  findings.push(Finding { source, problem: :shared_sample(other.room, other.texture) })
+}
+
+// Finds the first of each kind of symbol, and the first route, that the page shows and that has no
+// legend line.
+fn find_unexplained(plan: Plan, drawn: Drawing) -> List<Finding> {
+  var firsts = Map<Subject, Source>()
+  for mark in marks_shown(plan.symbols, drawn) {
+    if not firsts.has(:mark(mark.stamp)) { firsts[:mark(mark.stamp)] = mark.source }
+  }
+
+  if plan.routes.first() is some(route) { firsts[:route] = route.source }
+  firsts.retain((subject, _) => not plan.legend.has(subject))
+  firsts.map((_, source) => Finding { source, problem: :not_in_legend })
 }
 
 // Returns the samples of each thing that the page shows.

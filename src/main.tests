@@ -257,3 +257,43 @@ test "a legend with no entries has one blank sheet, and none of the page's probl
     }
   })
 }
+
+test "the legend's report words each kind of problem, in the order of the lines" with scenarios {
+  with_tool(() => {
+    input = """
+      page 62 42
+      extent 60 40
+      room gym rows 0,0 24,0 24,40 0,40
+      room lobby smooth 24,0 44,0 44,40 24,40
+      room store rows 44,0 60,0 60,30 44,30
+      room cupboard 56,36 60,36 60,40 56,40
+      symbol desk 24,6
+      symbol desk 12,8
+      symbol desk 12,30
+      symbol exit 44,10
+      symbol booth 34,8
+      route in 34,20 34,34
+      legend room gym ⠧⠕⠞⠊⠝⠛ ⠗⠕⠕⠍
+      legend room cupboard ⠉⠥⠏⠃⠕⠁⠗⠙
+      legend symbol exit ⠑⠭⠊⠞
+      legend symbol booth ⠁⠉⠉⠑⠎⠎⠊⠃⠇⠑⠃⠕⠕⠞⠓
+      legend label ⠺⠉ ⠞⠕⠊⠇⠑⠞⠎
+      legend room lobby ⠇⠕⠃⠃⠽
+      """
+    expect run_command("legend - -o key.dots", input) == CommandResult {
+      exit_code: 1,
+      stdout: """
+        1 sheet
+        line 8: symbol desk isn't in the legend
+        line 12: route in isn't in the legend
+        line 13: legend room gym shares rows with room store (line 5)
+        line 14: legend room cupboard is left off: the page doesn't show it
+        line 15: legend symbol exit is left off: the page doesn't show it
+        line 16: legend symbol booth is left off: it doesn't fit on a sheet
+        line 17: legend label ⠺⠉ is left off: the page doesn't show it
+        7 problems
+
+        """,
+    }
+  })
+}

@@ -21,10 +21,12 @@ pub type Problem =
   | no_clear_space(width: Int, height: Int)
   | not_shown
   | does_not_fit
+  | not_in_legend
+  | shared_sample(other: Source, texture: Texture)
 
 pub data Finding { source: Source, problem: Problem }
 
-// Staff write the key that goes with the page from these.
+// A room whose texture can be felt. The legend's samples come from these.
 pub data KeyEntry { room: Source, texture: Texture }
 
 // Where a symbol or a label is on the page, and how far that is from where the plan put it.
@@ -51,6 +53,8 @@ fn Problem.describe(self) -> Text {
       "is left off: there's no clear space nearby for its {width} by {height} dots"
     :not_shown => "is left off: the page doesn't show it"
     :does_not_fit => "is left off: it doesn't fit on a sheet"
+    :not_in_legend => "isn't in the legend"
+    :shared_sample(other, texture) => "shares {texture.name} with {other.title} (line {other.line})"
   }
 }
 
