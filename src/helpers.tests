@@ -1,5 +1,6 @@
 // What the tests of several modules share.
 import ./grid { Dot, Grid }
+import ./textures { Texture }
 
 // Makes a grid from rows of text, in which # is a raised dot.
 pub fn grid_of(picture: Str) -> Grid {
@@ -25,4 +26,18 @@ pub fn picture_of(dots: Grid) -> Text {
       row
     })
     .join("\n")
+}
+
+// Whether a dot of a tile of four by four is raised.
+pub table is_in_texture(texture: Texture, x: Int, y: Int) -> Bool {
+  :dots     | 1      | 1      => true
+  :rows     | 0..=2  | 2      => true
+  :columns  | 2      | 0..=2  => true
+  :stipple  | 0 or 2 | 0 or 2 => true
+  :diagonal | _      | _      => x + y == 3
+  _         | _      | _      => false
+}
+
+pub fn several_seeds(seed: u32, count: Size) -> List<u32> {
+  List.filled_by(count, at => seed +% u32(at) *% 0x9E37_79B9)
 }

@@ -2,6 +2,7 @@
 // judges the embosser's output a dot at a time.
 import ./drawing { Drawing }
 import ./embosser
+import ./helpers { is_in_texture, several_seeds }
 import ./parser
 import ./report { Problem }
 import ./samples { Door, Dots, Mark, Room, Sample, Spot, distance, path_through, sample, square_at }
@@ -17,10 +18,6 @@ fn emboss(plan: Sample) -> Outcome {
   expect (sheet.width, sheet.height) == (plan.width, plan.height)
   rows = List.filled_by(plan.height, y => sheet.emboss_row(y))
   Outcome { raised: plan.dots_where((x, y) => rows[y][x] == '#'), drawn }
-}
-
-fn several_seeds(seed: u32, count: Size) -> List<u32> {
-  List.filled_by(count, at => seed +% u32(at) *% 0x9E37_79B9)
 }
 
 fn several_samples(seed: u32) -> List<Sample> { several_seeds(seed, 30).map(each => sample(each)) }
@@ -179,15 +176,6 @@ test "rooms under one fingertip have different textures, or the pair is reported
       expect pairs.has((other.line, finding.source.line))
     }
   }
-}
-
-table is_in_texture(texture: Texture, x: Int, y: Int) -> Bool {
-  :dots     | 1      | 1      => true
-  :rows     | 0..=2  | 2      => true
-  :columns  | 2      | 0..=2  => true
-  :stipple  | 0 or 2 | 0 or 2 => true
-  :diagonal | _      | _      => x + y == 3
-  _         | _      | _      => false
 }
 
 // Whether every dot of the fingertip around this one passes the test.

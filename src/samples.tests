@@ -1,5 +1,5 @@
-// Random plans for rules.tests. Each is written as text, and also worked out in dots by plain
-// arithmetic that shares nothing with the program's.
+// Random plans for rules.tests and legend.tests. Each is written as text, and also worked out in
+// dots by plain arithmetic that shares nothing with the program's.
 import random
 
 pub data Spot { x: Int, y: Int }
@@ -14,7 +14,17 @@ pub data Route { line: Int, points: List<Spot> }
 pub data Door { line: Int, post: Spot, steps: Int, is_across: Bool, run: Int, rise: Int }
 
 // A symbol or a label. Its picture has # for each raised dot.
-pub data Mark { line: Int, is_symbol: Bool, middle: Spot, written: Spot, picture: List<Text> }
+pub data Mark {
+  line: Int,
+  title: Text,
+  is_symbol: Bool,
+  middle: Spot,
+  written: Spot,
+  picture: List<Text>,
+}
+
+// A legend line. Its subject is a title, such as "room a", or else "route".
+pub data Explanation { line: Int, subject: Text, words: List<List<u8>> }
 
 pub data Sample {
   width: Int,
@@ -24,6 +34,7 @@ pub data Sample {
   doors: List<Door> = [],
   routes: List<Route> = [],
   marks: List<Mark> = [],
+  legend: List<Explanation> = [],
 }
 
 // Divides, and rounds a half up.
@@ -58,6 +69,7 @@ data Writer {
   dots: Int,
   units: Int,
   shapes: List<List<Spot>> = [],
+  room_name: Text = "r",
 }
 
 // Most are near the edge of a byte or of one of the grid's words.
@@ -168,7 +180,7 @@ const usual_textures: List<Text> = ["", "", "", "rows", "stipple", "smooth"]
 
 fn Writer.add_room(edit self, shape: List<Spot>, textures: [Text] = usual_textures) {
   texture = textures[@rng.below(textures.size)]
-  line = @write("room r {texture}", shape)
+  line = @write("room {@room_name} {texture}", shape)
   room = Room { line, texture, corners: shape.map(corner => @in_dots(corner)), written: shape }
   @plan.rooms.push(room)
   @shapes.push(shape)
@@ -232,7 +244,7 @@ fn Writer.add_route(edit self, points: [Spot]) {
 // Where dots 1 to 8 are in a cell.
 const cell_layout = [(0, 0), (0, 1), (0, 2), (1, 0), (1, 1), (1, 2), (0, 3), (1, 3)]
 
-fn braille_picture(cells: [u8]) -> List<Text> {
+pub fn braille_picture(cells: [u8]) -> List<Text> {
   List.filled_by(if cells.any(cell => cell > 63) { 4 } else { 3 }, y => {
     cells
       .map(cell => {
@@ -302,7 +314,16 @@ fn Writer.add_mark(edit self, start: Str, braille: Str, picture: List<Text>) {
   }
 
   line = @write(start, [point], braille)
-  mark = Mark { line, is_symbol: braille == "", middle: @in_dots(point), written: point, picture }
+  title = "{start} {braille}".words().list().join(" ")
+  mark = Mark {
+    line,
+    title,
+    is_symbol: braille == "",
+    middle: @in_dots(point),
+    written: point,
+    picture,
+  }
+
   @plan.marks.push(mark)
 }
 
@@ -336,6 +357,71 @@ pub fn crowded_sample(seed: u32) -> Sample {
   for _ in 0..writer.rng.below(3) { writer.add_door() }
   for _ in 0..writer.rng.below(3) { writer.add_label() }
   for _ in 0..writer.rng.below(3) { writer.add_symbol() }
+  writer.plan
+}
+
+fn braille_text(cells: [u8]) -> Text {
+  var text = ""
+  for cell in cells {
+    text.push_char(Char.of(0x2800 + u32(cell)) else panic("it's braille"))
+  }
+
+  text
+}
+
+// Its first cell has a raised dot, and the others may be blank.
+fn Writer.any_word(edit self, size: Size) -> List<u8> {
+  List.filled_by(
+    size,
+    at => u8(
+      if at == 0 { 1 + @rng.below(63) } else { @rng.below([1, 64, 64, 256][@rng.below(4)]) }
+    ),
+  )
+}
+
+fn Writer.explain(edit self, subject: Str) {
+  longest = [3, 5, 9, 18][@rng.below(4)]
+  words =
+    List.filled_by(1 + @rng.below([2, 9][@rng.below(2)]), _ => @any_word(1 + @rng.below(longest)))
+  line = @write("legend {subject}", [], words.map(word => braille_text(word)).join(" "))
+  @plan.legend.push(Explanation { line, subject, words })
+}
+
+// Returns a plan whose rooms have several names. Its legend has lines for most of what's in it, and
+// for some things that aren't.
+pub fn explained_sample(seed: u32) -> Sample {
+  names = ["a", "b", "c", "d", "e", "f"]
+  var writer = Writer(seed)
+  for at in 0..1 + writer.rng.below(14) {
+    writer.room_name = names[writer.rng.below(names.size)]
+    shape = if at == 0 or writer.rng.below(3) == 0 {
+      writer.any_shape()
+    } else {
+      writer.small_shape()
+    }
+
+    writer.add_room(shape, usual_textures + ["", "", "", "dots"])
+  }
+
+  for _ in 0..writer.rng.below(3) { writer.add_any_route() }
+  for _ in 0..writer.rng.below(6) { writer.add_symbol() }
+
+  var subjects = names.map(name => "room {name}") + symbols.map(((name, _)) => "symbol {name}")
+  subjects.push("route")
+  for _ in 0..writer.rng.below(4) {
+    word = writer.any_word(1 + writer.rng.below(6))
+    for _ in 0..writer.rng.below(3) {
+      writer.add_mark("label", braille_text(word), braille_picture(word))
+    }
+
+    subjects.push_unique("label {braille_text(word)}")
+  }
+
+  writer.rng.shuffle(edit subjects)
+  for subject in subjects {
+    if writer.rng.below(3) > 0 { writer.explain(subject) }
+  }
+
   writer.plan
 }
 

@@ -1,0 +1,151 @@
+// Checks whole legends against a plain version, which works in lines of text.
+import ./helpers { is_in_texture, picture_of, several_seeds }
+import ./parser
+import ./samples { Explanation, braille_picture }
+
+fn plain_box(texture: Texture) -> List<Text> {
+  List.filled_by(12, y => {
+    var row = ""
+    for x in 0..16 {
+      is_edge = x == 0 or x == 15 or y == 0 or y == 11
+      is_texture = 2 <= x < 14 and 2 <= y < 10 and is_in_texture(texture, (x - 2) % 4, (y - 2) % 4)
+      row.push(if is_edge or is_texture { '#' } else { '.' })
+    }
+
+    row
+  })
+}
+
+// Returns the rows of a meaning. A word that's too wide gets a line of its own.
+fn plain_meaning(words: [List<u8>], width: Int) -> List<Text> {
+  var count = words.size
+  while count > 1 and braille_picture(words[..count].join([0]))[0].size > width { count -= 1 }
+  var rows = braille_picture(words[..count].join([0]))
+  rows.grow_to(4, "")
+  if count == words.size { rows } else { rows + ["", ""] + plain_meaning(words[count..], width) }
+}
+
+fn side_by_side(sample: [Text], meaning: [Text]) -> List<Text> {
+  List.filled_by(max(sample.size, meaning.size), y => {
+    "{(sample.get(y) else "").pad_end(20, '.')}{meaning.get(y) else ""}"
+  })
+}
+
+// Each sheet has its rows as far as the end of its last entry.
+data Model {
+  plan: samples.Sample,
+  drawn: Drawing,
+  sheets: List<List<Text>> = [[]],
+  problems: List<Text> = [],
+}
+
+fn Model.marks_shown(self) -> List<samples.Mark> {
+  @plan.marks.filter(mark => @drawn.placements.any(placed => placed.source.line == mark.line))
+}
+
+fn Model.textures_of(self, subject: Str) -> List<Texture> {
+  Set.of(@drawn.key.filter(each => each.room.title == subject).map(each => each.texture)).keys()
+}
+
+fn Model.pictures_of(self, subject: Str) -> List<List<Text>> {
+  if subject == "route" and not @plan.routes.is_empty() { return [List.filled(2, "#".repeat(16))] }
+  if @marks_shown().first_where(mark => mark.title == subject) is some(mark) {
+    return [mark.picture]
+  }
+
+  @textures_of(subject).map(texture => plain_box(texture))
+}
+
+fn Model.require_line(edit self, line: Int, title: Str, subject: Str) {
+  if not @plan.legend.any(each => each.subject == subject) {
+    @problems.push("line {line}: {title} isn't in the legend")
+  }
+}
+
+fn Model.add(edit self, said: Explanation) {
+  start = "line {said.line}: legend {said.subject}"
+  pictures = @pictures_of(said.subject)
+  if pictures.is_empty() {
+    @problems.push("{start} is left off: the page doesn't show it")
+  }
+
+  for picture in pictures {
+    rows = side_by_side(picture, plain_meaning(said.words, @plan.width - 20))
+    if picture[0].size > 16 or rows.size > @plan.height or rows.any(row => row.size > @plan.width) {
+      @problems.push("{start} is left off: it doesn't fit on a sheet")
+      return
+    }
+
+    if not @sheets[@sheets.size - 1].is_empty() { @sheets[@sheets.size - 1].grow_by(3, "") }
+    if @sheets[@sheets.size - 1].size + rows.size > @plan.height { @sheets.push([]) }
+    @sheets[@sheets.size - 1].extend(rows)
+  }
+
+  for texture in @textures_of(said.subject) {
+    others = @drawn.key.filter(each => each.texture == texture and each.room.title != said.subject)
+    room = others.first()?.room else continue
+    @problems.push("{start} shares {texture.name} with {room.title} (line {room.line})")
+  }
+}
+
+// The samples have their routes first, then their symbols, and their legend lines last.
+fn Model.new(plan: samples.Sample, drawn: Drawing) -> Model {
+  var model = Model { plan, drawn }
+  if plan.routes.first() is some(route) { model.require_line(route.line, "route r", "route") }
+
+  symbols = model.marks_shown().filter(mark => mark.is_symbol)
+  for at, mark in symbols {
+    if not symbols[..at].any(earlier => earlier.title == mark.title) {
+      model.require_line(mark.line, mark.title, mark.title)
+    }
+  }
+
+  for said in plan.legend { model.add(said) }
+  model
+}
+
+test "every sheet, and the report, are those of the plain version" (seed: u32) {
+  for plan in several_seeds(seed, 5).map(each => samples.explained_sample(each)) {
+    parsed = parser.parse(plan.lines.join("\n"))
+    drawn = drawing.draw(parsed)
+    (composed, model) = (compose(parsed, drawn), Model(plan, drawn))
+
+    text = report.write_for_legend(composed.sheets.size, composed.findings).lines()
+    expect text[1..text.size - 1].join("\n") == model.problems.join("\n")
+    expect composed.sheets.size == model.sheets.size
+    for at, rows in model.sheets {
+      expect picture_of(draw_sheet(composed.sheets[at], parsed.page))
+        == List
+          .filled_by(plan.height, y => (rows.get(y) else "").pad_end(plan.width, '.'))
+          .join("\n")
+    }
+  }
+}
+
+// Composes a legend at one dot to a unit.
+fn legend_of(width: Int, height: Int, lines: Str) -> Legend {
+  parsed = parser.parse("page {width} {height}\nextent {width - 2} {height - 2}\n{lines}")
+  compose(parsed, drawing.draw(parsed))
+}
+
+fn Legend.problems(self) -> List<(Int, report.Problem)> {
+  @findings.map(finding => (finding.source.line, finding.problem))
+}
+
+test "an entry stays on a sheet that it just fills" {
+  height = each(11, 12)
+  lines = "symbol help 5,5\nroute in 20,5 30,5\nlegend symbol help ⠁\nlegend route ⠁"
+  expect legend_of(40, height, lines).sheets.map(sheet => sheet.map(placed => placed.top))
+    == if height == 12 { [[0, 8]] } else { [[0], [0]] }
+}
+
+test "problems are in the order of their lines, wherever the legend is written" {
+  lines = "legend label ⠁ ⠁\nsymbol help 5,5\nlegend room a ⠁\nroute in 20,5 30,5"
+  expect legend_of(40, 20, lines).problems()
+    == [(3, :not_shown), (4, :not_in_legend), (5, :not_shown), (6, :not_in_legend)]
+}
+
+test "a legend label stands for labels with just its cells, and not for one of their words" {
+  lines = "label 15,5 ⠺ ⠉\nlegend label ⠺ ⠁\nlegend label ⠺\u{2800}⠉ ⠁"
+  expect legend_of(40, 20, lines).problems() == [(4, :not_shown)]
+}
