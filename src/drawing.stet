@@ -2,6 +2,7 @@
 part proofs/drawing
 
 import ./atlas { Atlas }
+import ./entries
 import ./floors { Floors }
 import ./geometry { Scale }
 import ./grid { Dot, Grid, Rect }
@@ -86,7 +87,8 @@ pub fn draw(plan: Plan) -> Drawing {
   var reserved = outlines.spread(touch.wall_margin)
   reserved.add(route_margins)
   reserved.add(stamped.margins)
-  background = rooms.fill(plan.rooms, shapes, floors, outlines, reserved, edit findings)
+  background =
+    rooms.fill(plan.rooms, explained_rooms(plan), shapes, floors, outlines, reserved, edit findings)
 
   dots = overlay(background.dots, opened.standing, route_margins, route_dots, stamped.dots)
 
@@ -122,6 +124,14 @@ pub fn draw(plan: Plan) -> Drawing {
 fn room_shapes(plan: Plan) -> List<List<Dot>> {
   scale = Scale.to_fit(plan.page, plan.extent)
   plan.rooms.map(room => room.corners.map(corner => scale.snap(corner)))
+}
+
+// Returns the titles of the rooms whose legend lines fit on a sheet, whatever their textures.
+fn explained_rooms(plan: Plan) -> List<Text> {
+  plan.legend.filter_map((subject, line) => {
+    :room(title) = subject else return none
+    entries.lay_out(:box(:smooth), line.meaning, plan.page).map(_ => title)
+  })
 }
 
 // Puts the layers together. Routes and stamps lose no dots, and nothing else is in a route's

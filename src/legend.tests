@@ -149,3 +149,38 @@ test "a legend label stands for labels with just its cells, and not for one of t
   lines = "label 15,5 ⠺ ⠉\nlegend label ⠺ ⠁\nlegend label ⠺\u{2800}⠉ ⠁"
   expect legend_of(40, 20, lines).problems() == [(4, :not_shown)]
 }
+
+// Four rooms that all touch, which leave one texture for the others, and two that stand apart.
+const crowded_rooms = """
+  room a 0,0 14,0 14,14 0,14
+  room b 14,0 28,0 28,14 14,14
+  room c 0,14 14,14 14,28 0,28
+  room d 14,14 28,14 28,28 14,28
+  room gym 40,0 54,0 54,14 40,14
+  room hall 40,24 54,24 54,38 40,38
+  """
+
+fn Legend.shared_titles(self) -> List<Text> {
+  @findings.filter(each => each.problem is :shared_sample(_, _)).map(each => each.source.title)
+}
+
+test "the last texture goes to the earlier legend line, unless that is left off" {
+  (first, second) = each(("gym", "hall"), ("hall", "gym"))
+  lines = "{crowded_rooms}\nlegend room {first} ⠁\nlegend room {second} ⠁"
+  expect legend_of(60, 40, lines).shared_titles() == ["legend room {second}"]
+
+  too_wide = "{crowded_rooms}\nlegend room {first} {"⠁".repeat(14)}\nlegend room {second} ⠁"
+  expect legend_of(60, 40, too_wide).problems() == [(9, :does_not_fit)]
+}
+
+test "a room that's left blank doesn't keep a texture from the legend" {
+  // Each cupboard asks for a texture, and the gym touches all but the last.
+  var lines = "{crowded_rooms}\nlegend room gym ⠁"
+  for at, texture in ["dots", "rows", "columns", "stipple", "diagonal"] {
+    y = if at < 4 { 3 * at } else { 30 }
+    lines.add("\nroom cupboard {texture} 54,{y} 57,{y} 57,{y + 3} 54,{y + 3}")
+  }
+
+  composed = legend_of(60, 40, lines)
+  expect composed.problems() == [] and composed.sheets[0][0].entry.sample == :box(:diagonal)
+}

@@ -297,3 +297,37 @@ test "the legend's report words each kind of problem, in the order of the lines"
     }
   })
 }
+
+test "draw keeps the legend's textures from rooms of other names" with scenarios {
+  with_tool(() => {
+    input = """
+      page 122 22
+      extent 120 20
+      room store 0,0 20,0 20,20 0,20
+      room lobby dots 20,0 40,0 40,20 20,20
+      room gym rows 40,0 60,0 60,20 40,20
+      room stage columns 60,0 80,0 80,20 60,20
+      room office stipple 80,0 100,0 100,20 80,20
+      room kitchen 100,0 120,0 120,20 100,20
+      legend room gym ⠛⠽⠍
+      legend room lobby ⠇⠕⠃⠃⠽
+      legend room stage ⠎⠞⠁⠛⠑
+      legend room office ⠕⠋⠋⠊⠉⠑
+      """
+    expect run_command("draw - -o row.dots", input) == CommandResult {
+      stdout: """
+        room store: diagonal
+        room lobby: dots
+        room gym: rows
+        room stage: columns
+        room office: stipple
+        room kitchen: diagonal
+        0 problems
+
+        """,
+    }
+
+    expect run_command("legend - -o key.dots", input)
+      == CommandResult { stdout: "4 sheets\n0 problems\n" }
+  })
+}

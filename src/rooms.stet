@@ -2,6 +2,7 @@
 import ./arms
 import ./floors { Floors }
 import ./grid { Dot, Grid }
+import ./owners { Wishes }
 import ./passages
 import ./plan { Room, Source }
 import ./report { Finding, KeyEntry }
@@ -61,9 +62,11 @@ spec fn is_texture(floors: Floors, textures: [Texture], x: Int, y: Int) -> Bool 
   }
 }
 
-// `reserved` has every dot that texture has to stay off.
+// `explained` has the titles of the rooms that the legend is to have, in its order. `reserved` has
+// every dot that texture has to stay off.
 pub fn fill(
   rooms: [Room],
+  explained: [Text],
   shapes: [List<Dot>],
   floors: Floors,
   outlines: Grid,
@@ -86,7 +89,7 @@ pub fn fill(
 
   open = open_floor(reserved)
   felt = textures_felt(floors, rooms.size, open)
-  chosen = choose_textures(rooms, felt, floors, edit findings)
+  chosen = choose_textures(rooms, explained, felt, floors, edit findings)
   is_large_enough = check_sizes(rooms, shapes, floors, outlines, edit findings)
   is_textured = List.filled_by(rooms.size, at => felt[at].has(chosen[at]))
 
@@ -181,6 +184,7 @@ fn check_sizes(
 // Rooms touch if one fingertip can be on both of their floors.
 fn choose_textures(
   rooms: [Room],
+  explained: [Text],
   felt: [List<Texture>],
   floors: Floors,
   edit findings: List<Finding>,
@@ -193,8 +197,13 @@ fn choose_textures(
 
   // A room with no open floor is left blank whichever it gets.
   options = felt.map(own => Options(if own.is_empty() { textures.choices } else { own }))
-  assignment =
-    textures.assign(rooms.map(room => room.texture), options, floors.touching(touch.fingertip - 1))
+  (requests, touching) = (rooms.map(room => room.texture), floors.touching(touch.fingertip - 1))
+  var assignment = textures.assign(requests, options, touching)
+  if not explained.is_empty() {
+    wishes = legend_wishes(rooms, explained, felt, assignment.textures)
+    assignment = owners.reserve(wishes, requests, options, touching, assignment)
+  }
+
   for (first, second) in assignment.conflicts {
     findings.push(Finding {
       source: rooms[second].source,
@@ -203,6 +212,24 @@ fn choose_textures(
   }
 
   assignment.textures
+}
+
+// Whether a room shows any texture doesn't depend on which of its options it gets.
+fn legend_wishes(
+  rooms: [Room],
+  explained: [Text],
+  felt: [List<Texture>],
+  chosen: [Texture],
+) -> Wishes {
+  is_textured = List.filled_by(rooms.size, at => felt[at].has(chosen[at]))
+  var names = Map.of(explained, title => (title, List<Int>()))
+  for at, room in rooms {
+    if is_textured[at] and edit names.get(room.source.title) is some(same_name) {
+      same_name.push(at)
+    }
+  }
+
+  Wishes { names: names.values(), is_textured }
 }
 
 // Returns the dots on which a fingertip can rest without touching any of these.

@@ -303,7 +303,8 @@ fn Sample.open_floors(self, page: Outcome) -> Map<Int, List<Spot>> {
 
 // Few rooms are within a dot or two of the limit, so each seed draws several plans.
 fn crowded_samples(seed: u32) -> List<Sample> {
-  several_seeds(seed, 5).map(each => samples.crowded_sample(each)) + [sample(seed)]
+  several_seeds(seed, 5).map(each => samples.crowded_sample(each))
+    + [sample(seed), samples.explained_sample(seed)]
 }
 
 test "a room in the key has three raised dots of its texture, and any other has none" (seed: u32) {
@@ -583,5 +584,33 @@ test "a route is reported if it's short, or where it first comes close to a rout
       }
 
     earlier.extend(path)
+  }
+}
+
+// Returns the lines of each two rooms that are reported for having the same texture.
+fn Outcome.conflicts(self) -> List<(Int, Int)> {
+  @drawn.findings.filter_map(finding => {
+    :same_texture(other, _) = finding.problem else return none
+    (other.line, finding.source.line)
+  })
+}
+
+fn Sample.without(self, start: Str) -> Sample {
+  Sample { ..self, lines: @lines.filter(line => not line.starts_with(start)) }
+}
+
+test "legend lines add no conflict and blank no room, and only those for rooms change the page" (
+  seed: u32,
+) {
+  for plan in several_seeds(seed, 5).map(each => samples.explained_sample(each)) {
+    (page, bare) = (emboss(plan), emboss(plan.without("legend")))
+    expect emboss(plan.without("legend room")).drawn == bare.drawn
+    expect page.conflicts().all(pair => bare.conflicts().has(pair))
+    expect page.drawn.key.map(listed => listed.room) == bare.drawn.key.map(listed => listed.room)
+    for (a, b) in plan.touching() {
+      if page.texture_of(a) is some(texture) and page.texture_of(b) == texture {
+        expect page.conflicts().has((a, b))
+      }
+    }
   }
 }

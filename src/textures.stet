@@ -50,17 +50,23 @@ pub fn assign(requests: [Texture?], options: [Options], touching: [(Int, Int)]) 
   Assignment { textures, conflicts }
 }
 
+// Returns, for each room, the rooms that it's paired with.
+pub fn neighbors_of(room_count: Size, pairs: [(Int, Int)]) -> List<List<Int>> {
+  var neighbors = List.filled(room_count, List<Int>())
+  for (a, b) in pairs {
+    neighbors[a].push(b)
+    neighbors[b].push(a)
+  }
+
+  neighbors
+}
+
 type Search { neighbors: List<List<Int>>, options: [Options], textures: List<Texture?> }
 
 // This is graph coloring. Nearly every room of a real plan is easy, in that some texture will be
 // free for it whatever the others take, so only the rest are searched.
 fn search(requests: [Texture?], options: [Options], touching: [(Int, Int)]) -> List<Texture?> {
-  var neighbors = List.filled(requests.size, List<Int>())
-  for (a, b) in touching {
-    neighbors[a].push(b)
-    neighbors[b].push(a)
-  }
-
+  neighbors = neighbors_of(requests.size, touching)
   var state = Search { neighbors, options, textures: copy requests }
   (easy, hard) = state.split_by_difficulty()
   state.settle(hard)

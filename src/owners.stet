@@ -1,0 +1,167 @@
+// Changes rooms' textures, so that those in the legend each belong to rooms of one name.
+import ./coloring
+import ./textures { Assignment, Options, Texture, choices }
+
+// `names` has the rooms of each legend line, in order. A room that's blank or smooth has no dots of
+// any texture, so it's in none of those, and `is_textured` is false for it.
+pub data Wishes { names: List<List<Int>>, is_textured: List<Bool> }
+
+// `usual` is what `textures.assign` returns for the other arguments.
+pub fn reserve(
+  wishes: Wishes,
+  requests: [Texture?],
+  options: [Options],
+  touching: [(Int, Int)],
+  usual: Assignment,
+) -> Assignment {
+  chosen = search(wishes, requests, options, touching, usual.textures)
+  Assignment {
+    textures: chosen,
+    conflicts: touching.filter(pair => chosen[pair.0] == chosen[pair.1]),
+  }
+}
+
+fn search(
+  wishes: Wishes,
+  requests: [Texture?],
+  options: [Options],
+  touching: [(Int, Int)],
+  usual: [Texture],
+) -> List<Texture> {
+  var state = Search(wishes.is_textured, requests, options, touching, usual)
+  groups = wishes.names.map(rooms => state.without_hopeless(rooms))
+  used = tally(state.textured, usual)
+  if groups.all(group => is_alone(tally(group, usual), used)) { return usual }
+
+  for group in groups { _ = state.set_apart(group) }
+  state.textures
+}
+
+// How many rooms have each texture.
+type Tally = [Int; 6]
+
+fn tally(rooms: [Int], chosen: [Texture]) -> Tally {
+  var counts = [0; 6]
+  for room in rooms { counts[Int(chosen[room])] += 1 }
+  counts
+}
+
+fn is_alone(own: Tally, all: Tally) -> Bool {
+  choices.all(texture => own[Int(texture)] == 0 or own[Int(texture)] == all[Int(texture)])
+}
+
+type Search {
+  requests: [Texture?],
+  textured: List<Int>,
+  named: Tally,                // the textured rooms that ask for each texture
+  neighbors: List<List<Int>>,  // for each room, those that touch it and have to differ from it
+  // textures that no room asks for and any may get, so one is as good as another
+  alike: List<Texture>,        // textures that no room asks for, and every room may get
+  spare: List<Texture>,        // textures that no group owns yet
+  options: List<Options>,      // what each room may get, now that the rest are owned
+  textures: List<Texture>,
+  tries_left: Int,
+}
+
+// Each try goes over the whole plan, so a large one gets fewer.
+const min_tries = 16
+const effort = 1_000_000
+
+fn Search.new(
+  is_textured: [Bool],
+  requests: [Texture?],
+  options: [Options],
+  touching: [(Int, Int)],
+  usual: [Texture],
+) -> Search {
+  textured = List.filled_by(requests.size, room => room).filter(room => is_textured[room])
+  apart = touching.filter(pair => usual[pair.0] != usual[pair.1])
+  Search {
+    requests,
+    textured,
+    named: tally(textured.filter(room => requests[room] is not none), usual),
+    neighbors: textures.neighbors_of(requests.size, apart),
+    alike: choices.filter(
+      texture => not requests.has(texture) and options.all(own => own.has(texture))
+    ),
+    spare: choices,
+    options: List.filled_by(requests.size, room => {
+      if requests[room] is some(wanted) { Options([wanted]) } else { options[room] }
+    }),
+    textures: copy usual,
+    tries_left: min_tries + effort / (1 + requests.size + touching.size),
+  }
+}
+
+fn Search.named_by(self, rooms: [Int]) -> Tally {
+  tally(rooms.filter(room => @requests[room] is not none), @textures)
+}
+
+// Leaves out the rooms that ask for a texture which a room of another name asks for too.
+fn Search.without_hopeless(self, rooms: [Int]) -> List<Int> {
+  own = @named_by(rooms)
+  rooms.filter(
+    room => not (@requests[room] is some(wanted) and own[Int(wanted)] < @named[Int(wanted)])
+  )
+}
+
+// Returns whether it found textures for these rooms that no other textured room has.
+fn Search.set_apart(edit self, group: [Int]) -> Bool {
+  if group.is_empty() { return true }
+  for palette in @palettes_for(group) {
+    if @tries_left == 0 { break }
+    @tries_left -= 1
+    options = @options_with(group, palette) else continue
+    @textures = @choose_from(options) else continue
+    @options = options
+    @spare.retain(texture => not palette.has(texture))
+    return true
+  }
+
+  false
+}
+
+// Returns the sets of textures that a group might own. Those that leave most to the later groups
+// come first: the smallest, and of those the ones that some other room would be less able to use.
+fn Search.palettes_for(self, group: [Int]) -> List<List<Texture>> {
+  (own, used) = (@named_by(group), tally(group, @textures))
+  free =
+    @spare.filter(texture => @named[Int(texture)] == 0).sorted_by(texture => -used[Int(texture)])
+
+  var palettes: List<List<Texture>> = [choices.filter(texture => own[Int(texture)] > 0)]
+  for texture in free.filter(each => not @alike.has(each)) {
+    palettes += palettes.map(palette => palette + [texture])
+  }
+
+  // Of the textures that are alike, it only matters how many the group takes.
+  alike = free.filter(texture => @alike.has(texture))
+  List
+    .filled_by(alike.size + 1, count => palettes.map(palette => palette + alike[..count]))
+    .flat_map(each => each)
+    .filter(palette => 1 <= palette.size <= group.size)
+    .sorted_by(palette => palette.size)
+}
+
+// Returns what each room may get if the group owns these textures, or none if that leaves a room
+// with nothing.
+fn Search.options_with(self, group: [Int], palette: [Texture]) -> List<Options>? {
+  members = Set.of(group)
+  var options = copy @options
+  for room in @textured {
+    is_member = members.has(room)
+    options[room] =
+      try Options.of(@options[room].filter(texture => palette.has(texture) == is_member))
+  }
+
+  options
+}
+
+// Returns textures that add no conflict. It first tries to move only the rooms that have to move,
+// which can succeed in a plan that's too crowded to search again from the start.
+fn Search.choose_from(self, options: [Options]) -> List<Texture>? {
+  kept = List.filled_by(options.size, room => {
+    if options[room].has(@textures[room]) { Options([@textures[room]]) } else { options[room] }
+  })
+
+  coloring.find(kept, @neighbors) else coloring.find(options, @neighbors)
+}
