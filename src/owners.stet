@@ -33,7 +33,18 @@ fn search(
   used = tally(state.textured, usual)
   if groups.all(group => is_alone(tally(group, usual), used)) { return usual }
 
-  for group in groups { _ = state.set_apart(group) }
+  var unmet = List<List<Int>>()
+  for group in groups {
+    if not state.set_apart(group) { unmet.push(group) }
+  }
+
+  // Such a line will be reported anyway, so its entries only get what the later lines have left.
+  for group in unmet {
+    for _, entry in group.group_by(room => state.textures[room]) {
+      if entry.size < group.size { _ = state.set_apart(entry) }
+    }
+  }
+
   state.textures
 }
 

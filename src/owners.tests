@@ -135,7 +135,7 @@ test "in a small plan, a line is shared only if it can't be helped after the ear
 
 test "earlier lines get the textures that are left, and as few each as will do" {
   // The last three rooms all touch.
-  puzzle = Puzzle([2, 1, 0, 0, 0, 3, 3, 3], 3, [(5, 6), (5, 7), (6, 7)])
+  puzzle = Puzzle([2, 1, 0, 0, 0, 3, 3, 3], 3, huddle(5, 8))
   expect puzzle.shared_lines(puzzle.solve().textures) == [2]
 }
 
@@ -154,4 +154,30 @@ test "a block of offices that touch at their corners leaves a texture for one of
   puzzle.names[each(0, side + 1, side * side / 2)] = 0
   solved = puzzle.solve()
   expect puzzle.shared_lines(solved.textures) == [] and solved.conflicts == []
+}
+
+// Returns the pairs of rooms from `first` up to `end`, which all touch.
+fn huddle(first: Int, end: Int) -> List<(Int, Int)> {
+  var pairs = List<(Int, Int)>()
+  for b in first..end {
+    for a in first..b { pairs.push((a, b)) }
+  }
+
+  pairs
+}
+
+test "a line that needs more textures than are left gets one, unless a later line can use it" {
+  lines = each(1, 2)
+  puzzle = Puzzle([0, 0, 2, 2, 2, 2, 2, 1], lines, [(0, 1)] + huddle(2, 6))
+  chosen = puzzle.solve().textures
+  expect [0, 1].count(room => puzzle.is_shared(room, chosen)) == lines
+  expect puzzle.shared_lines(chosen) == [0]
+}
+
+test "a room gets a texture of its own even if its namesake has asked for a shared one" {
+  var puzzle = Puzzle([0, 0, 1, 1, 1, 1, 1, 1], 1, huddle(2, 6))
+  puzzle.requests[0] = :rows
+  puzzle.requests[2] = :rows
+  chosen = puzzle.solve().textures
+  expect puzzle.is_shared(0, chosen) and not puzzle.is_shared(1, chosen)
 }
