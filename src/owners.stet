@@ -28,7 +28,11 @@ fn search(
   touching: [(Int, Int)],
   usual: [Texture],
 ) -> List<Texture> {
-  var state = Search(wishes.is_textured, requests, options, touching, usual)
+  allowed = List.filled_by(requests.size, room => {
+    if requests[room] is some(wanted) { Options([wanted]) } else { options[room] }
+  })
+
+  var state = Search(wishes.is_textured, requests, allowed, touching, usual)
   groups = wishes.names.map(rooms => state.without_hopeless(rooms))
   used = tally(state.textured, usual)
   if groups.all(group => is_alone(tally(group, usual), used)) { return usual }
@@ -45,7 +49,9 @@ fn search(
     }
   }
 
-  state.textures
+  // A room that was in a conflict may now have a way out. It tries the legend's textures last.
+  eased = textures.ease_conflicts(state.textures, state.options, touching)
+  textures.ease_conflicts(eased, allowed, touching)
 }
 
 // How many rooms have each texture.
@@ -66,8 +72,7 @@ type Search {
   textured: List<Int>,
   named: Tally,                // the textured rooms that ask for each texture
   neighbors: List<List<Int>>,  // for each room, those that touch it and have to differ from it
-  // textures that no room asks for and any may get, so one is as good as another
-  alike: List<Texture>,        // textures that no room asks for, and every room may get
+  alike: List<Texture>,        // textures that no room asks for, and any that asks for none may get
   spare: List<Texture>,        // textures that no group owns yet
   options: List<Options>,      // what each room may get, now that the rest are owned
   textures: List<Texture>,
@@ -92,16 +97,20 @@ fn Search.new(
     textured,
     named: tally(textured.filter(room => requests[room] is not none), usual),
     neighbors: textures.neighbors_of(requests.size, apart),
-    alike: choices.filter(
-      texture => not requests.has(texture) and options.all(own => own.has(texture))
-    ),
+    alike: choices.filter(texture => is_like_the_rest(texture, requests, options)),
     spare: choices,
-    options: List.filled_by(requests.size, room => {
-      if requests[room] is some(wanted) { Options([wanted]) } else { options[room] }
-    }),
+    options: copy options,
     textures: copy usual,
     tries_left: min_tries + effort / (1 + requests.size + touching.size),
   }
+}
+
+fn is_like_the_rest(texture: Texture, requests: [Texture?], options: [Options]) -> Bool {
+  for room, request in requests {
+    if request == texture or (request is none and not options[room].has(texture)) { return false }
+  }
+
+  true
 }
 
 fn Search.named_by(self, rooms: [Int]) -> Tally {

@@ -181,3 +181,24 @@ test "a room gets a texture of its own even if its namesake has asked for a shar
   chosen = puzzle.solve().textures
   expect puzzle.is_shared(0, chosen) and not puzzle.is_shared(1, chosen)
 }
+
+test "touching rooms don't keep a conflict once the legend has freed a texture for one" {
+  // The first room has every texture beside it, so the usual search may leave it in a conflict.
+  touching: List<(Int, Int)> = [(0, 1), (0, 2), (0, 3), (0, 4), (0, 5)]
+  puzzle = Puzzle([1, 1, 1, 1, 1, 1, 0], 1, touching)
+  usual = Assignment {
+    textures: [:rows, :rows, :dots, :columns, :stipple, :diagonal, :dots],
+    conflicts: [(0, 1)],
+  }
+
+  solved = puzzle.solve_from(usual)
+  expect solved.conflicts == [] and puzzle.shared_lines(solved.textures) == []
+}
+
+test "ending a conflict between touching rooms comes before the legend" {
+  // The first room can only be rid of its conflict by taking the texture that the third gives up.
+  var puzzle = Puzzle([1, 1, 1, 1, 1, 1, 0], 1, [(0, 1), (0, 2), (0, 3), (0, 4), (0, 5)])
+  usual: List<Texture> = [:rows, :rows, :dots, :columns, :stipple, :diagonal, :dots]
+  for room in [1, 3, 4, 5] { puzzle.requests[room] = usual[room] }
+  expect puzzle.solve_from(Assignment { textures: usual, conflicts: [(0, 1)] }).conflicts == []
+}

@@ -161,6 +161,18 @@ fn Search.take_free(edit self, hard: [Int]) {
   }
 }
 
+// Moves each room that's in a conflict to the first of its options that's free, if there is one.
+pub fn ease_conflicts(
+  chosen: [Texture],
+  options: [Options],
+  touching: [(Int, Int)],
+) -> List<Texture> {
+  neighbors = neighbors_of(chosen.size, touching)
+  var state = Search { neighbors, options, textures: chosen.map(texture => some(texture)) }
+  state.take_free(List.filled_by(chosen.size, room => room))
+  state.textures.filter_map(texture => texture)
+}
+
 fn Search.best_option(self, room: Int, cost: fn(Texture) -> (Int, Int)) -> Texture {
   @options[room].min_by(cost) else panic("there are textures to choose from")
 }
