@@ -14,11 +14,29 @@ pub fn reserve(
   touching: [(Int, Int)],
   usual: Assignment,
 ) -> Assignment {
-  chosen = search(wishes, requests, options, touching, usual.textures)
-  Assignment {
-    textures: chosen,
-    conflicts: touching.filter(pair => chosen[pair.0] == chosen[pair.1]),
+  require usual.textures.size == requests.size
+  require every pair in touching { 0 <= pair.0 < requests.size and 0 <= pair.1 < requests.size }
+  claim result.textures.size == requests.size
+  claim every room in 0..requests.size {
+    if requests[room] is some(wanted) { result.textures[room] == wanted }
   }
+
+  claim every pair in touching {
+    result.conflicts.has(pair) == (result.textures[pair.0] == result.textures[pair.1])
+  }
+
+  claim every pair in result.conflicts {
+    touching.has(pair) and usual.textures[pair.0] == usual.textures[pair.1]
+  }
+
+  found = search(wishes, requests, options, touching, usual.textures)
+  chosen = List.filled_by(requests.size, room => requests[room] else found[room])
+  conflicts = touching.filter(pair => chosen[pair.0] == chosen[pair.1])
+  if conflicts.any(pair => usual.textures[pair.0] != usual.textures[pair.1]) {
+    panic("the search adds no conflict")
+  }
+
+  Assignment { textures: chosen, conflicts }
 }
 
 fn search(
