@@ -14,7 +14,20 @@ pub data Placed { source: Source, entry: Entry, top: Int }
 // It has at least one sheet. The findings are in the order of the plan's lines.
 pub data Legend { sheets: List<List<Placed>>, findings: List<Finding> }
 
+// Whether its entries are all on the sheet, with three blank rows between each two.
+pub spec fn is_spaced(sheet: [Placed], page: Page) -> Bool {
+  every at, placed in sheet {
+    placed.top >= 0
+      and placed.entry.fits(page.width, page.height - placed.top)
+      and every above in 0..at {
+        sheet[above].top + sheet[above].entry.height() + 3 <= placed.top
+      }
+  }
+}
+
 pub fn compose(plan: Plan, drawn: Drawing) -> Legend {
+  claim every sheet in result.sheets { is_spaced(sheet, plan.page) }
+
   shown = samples_shown(plan, drawn)
   rooms_by_texture = Texture.all.map(texture => drawn.key.filter(each => each.texture == texture))
   var sheets: List<List<Placed>> = [[]], findings = find_unexplained(plan, drawn)
@@ -82,6 +95,10 @@ fn marks_shown(marks: [Mark], drawn: Drawing) -> List<Mark> {
 }
 
 fn add_entry(source: Source, entry: Entry, page: Page, edit sheets: List<List<Placed>>) {
+  proved require entry.fits(page.width, page.height)
+    and every sheet in sheets { is_spaced(sheet, page) }
+  claim every sheet in sheets { is_spaced(sheet, page) }
+
   edit sheet = sheets[sheets.size - 1]
   top = if sheet.last() is some(above) { above.top + above.entry.height() + entry_gap } else { 0 }
   if top + entry.height() <= page.height {
@@ -92,7 +109,28 @@ fn add_entry(source: Source, entry: Entry, page: Page, edit sheets: List<List<Pl
 }
 
 pub fn draw_sheet(sheet: [Placed], page: Page) -> Grid {
+  proved require is_spaced(sheet, page)
+  claim result.width == page.width and result.height == page.height
+
+  // Each entry is whole, with no other dot in its rows or within three rows of them.
+  claim every placed in sheet {
+    every y in placed.top - 3..placed.top + placed.entry.height() + 3 {
+      every x: Int { result.has(x, y) == placed.entry.covers(x, y - placed.top) }
+    }
+  }
+
   var dots = Grid(page.width, page.height)
-  for placed in sheet { placed.entry.press(placed.top, edit dots) }
+  for at, placed in sheet {
+    invariant dots.width == page.width
+      and dots.height == page.height
+      and every y in 0..page.height {
+        every x in 0..page.width {
+          dots.has(x, y) == any done in sheet[..at] { done.entry.covers(x, y - done.top) }
+        }
+      }
+
+    placed.entry.press(placed.top, edit dots)
+  }
+
   dots
 }
