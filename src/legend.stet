@@ -1,9 +1,12 @@
 // The sheets that tell a voter what a page's textures, symbols, routes and labels mean.
+part proofs/legend
+
 import ./drawing { Drawing }
 import ./entries { Entry, Sample }
 import ./grid { Grid }
-import ./plan { Mark, Page, Plan, Source, Subject }
+import ./plan { LegendLine, Mark, Page, Plan, Source, Subject }
 import ./report { Finding, KeyEntry }
+import ./stamp { Stamp }
 import ./textures { Texture }
 
 const entry_gap = 3
@@ -25,40 +28,109 @@ pub spec fn is_spaced(sheet: [Placed], page: Page) -> Bool {
   }
 }
 
+spec fn has_entry(sheets: [List<Placed>], source: Source, sample: Sample) -> Bool {
+  any sheet in sheets {
+    any placed in sheet { placed.source == source and placed.entry.sample == sample }
+  }
+}
+
+spec fn is_left_off(source: Source, findings: [Finding]) -> Bool {
+  any finding in findings {
+    finding.source == source and finding.problem is :not_shown | :does_not_fit
+  }
+}
+
+// Whether any room of another name that has this texture is warned of.
+spec fn owns_or_warns(
+  source: Source,
+  title: Str,
+  texture: Texture,
+  key: [KeyEntry],
+  findings: [Finding],
+) -> Bool {
+  if any other in key { other.texture == texture and other.room.title != title } {
+    any finding in findings {
+      finding.source == source
+        and finding.problem is :shared_sample(_, shared)
+        and shared == texture
+    }
+  }
+}
+
+// Whether a line has an entry for all that it stands for, and none misleads without a warning.
+spec fn Legend.explains(self, subject: Subject, source: Source, key: [KeyEntry]) -> Bool {
+  match subject {
+    :room(title) => every listed in key {
+      if listed.room.title == title {
+        has_entry(@sheets, source, :box(listed.texture))
+          and owns_or_warns(source, title, listed.texture, key, @findings)
+      }
+    }
+    :route => has_entry(@sheets, source, :bar)
+    :mark(stamp) => has_entry(@sheets, source, :mark(stamp))
+  }
+}
+
 pub fn compose(plan: Plan, drawn: Drawing) -> Legend {
   claim every sheet in result.sheets { is_spaced(sheet, plan.page) }
+  claim every subject, line in plan.legend {
+    result.explains(subject, line.source, drawn.key) or is_left_off(line.source, result.findings)
+  }
 
   shown = samples_shown(plan, drawn)
-  rooms_by_texture = Texture.all.map(texture => drawn.key.filter(each => each.texture == texture))
-  var sheets: List<List<Placed>> = [[]], findings = find_unexplained(plan, drawn)
+  by_texture = Texture.all.map(texture => drawn.key.filter(each => each.texture == texture))
+  var legend = Legend { sheets: [[]], findings: find_unexplained(plan, drawn) }
   for subject, line in plan.legend {
-    samples = shown.get(subject) else {
-      findings.push(Finding { source: line.source, problem: :not_shown })
-      continue
+    invariant every sheet in legend.sheets { is_spaced(sheet, plan.page) }
+    invariant every done, said in plan.legend {
+      _rest.has(done)
+        or legend.explains(done, said.source, drawn.key)
+        or is_left_off(said.source, legend.findings)
     }
 
-    // A line's samples are all the same size, so they all fit or none does.
-    fitting = samples.filter_map(sample => entries.lay_out(sample, line.meaning, plan.page))
-    if fitting.is_empty() {
-      findings.push(Finding { source: line.source, problem: :does_not_fit })
-    }
-
-    for entry in fitting {
-      add_entry(line.source, entry, plan.page, edit sheets)
-      if subject is :room(title) and entry.sample is :box(texture) {
-        report_sharing(line.source, title, rooms_by_texture[Int(texture)], edit findings)
-      }
+    if shown.get(subject) is some(samples) {
+      legend.add_line(subject, line, samples, by_texture, plan.page)
+    } else {
+      legend.findings.push(Finding { source: line.source, problem: :not_shown })
     }
   }
 
-  findings.sort_by_int(finding => finding.source.line)
-  Legend { sheets, findings }
+  legend.findings.sort_by_int(finding => finding.source.line)
+  legend
 }
 
-// `alike` has the rooms with the entry's texture.
-fn report_sharing(source: Source, title: Str, alike: [KeyEntry], edit findings: List<Finding>) {
-  other = alike.first_where(listed => listed.room.title != title) else return
-  findings.push(Finding { source, problem: :shared_sample(other.room, other.texture) })
+// `by_texture` has the rooms that are listed with each texture.
+fn Legend.add_line(
+  edit self,
+  subject: Subject,
+  line: LegendLine,
+  samples: [Sample],
+  by_texture: [List<KeyEntry>],
+  page: Page,
+) {
+  proved require every sheet in @sheets { is_spaced(sheet, page) }
+  claim @extends(old self) and every sheet in @sheets { is_spaced(sheet, page) }
+  claim is_left_off(line.source, @findings)
+    or every sample in samples { @shows(subject, line.source, sample, by_texture) }
+
+  for at, sample in samples {
+    invariant @extends(old self) and every sheet in @sheets { is_spaced(sheet, page) }
+    invariant every done in samples[..at] { @shows(subject, line.source, done, by_texture) }
+
+    // A line's samples are all the same size, so if one doesn't fit, it's the first.
+    entry = entries.lay_out(sample, line.meaning, page) else {
+      @findings.push(Finding { source: line.source, problem: :does_not_fit })
+      return
+    }
+
+    add_entry(line.source, entry, page, edit @sheets)
+    if subject is :room(title)
+        and sample is :box(texture)
+        and by_texture[Int(texture)].first_where(listed => listed.room.title != title)
+          is some(other) {
+      @findings.push(Finding { source: line.source, problem: :shared_sample(other.room, texture) })
+    }
+  }
 }
 
 // Finds the first of each kind of symbol, and the first route, that the page shows and that has no
@@ -76,12 +148,22 @@ fn find_unexplained(plan: Plan, drawn: Drawing) -> List<Finding> {
 
 // Returns the samples of each thing that the page shows.
 fn samples_shown(plan: Plan, drawn: Drawing) -> Map<Subject, List<Sample>> {
+  claim has_boxes(result, drawn.key)
+  claim if result.get(:route) is some(samples) { samples.has(:bar) }
+  claim every stamp: Stamp {
+    if result.get(:mark(stamp)) is some(samples) { samples.has(:mark(stamp)) }
+  }
+
   var shown = Map<Subject, List<Sample>>()
-  for listed in drawn.key {
+  for at, listed in drawn.key {
+    invariant has_boxes(shown, drawn.key[..at])
+
     shown.get_or_insert(:room(listed.room.title), []).push_unique(:box(listed.texture))
   }
 
   for mark in marks_shown(plan.symbols + plan.labels, drawn) {
+    invariant has_boxes(shown, drawn.key)
+
     shown[:mark(mark.stamp)] = [:mark(mark.stamp)]
   }
 
@@ -98,6 +180,12 @@ fn add_entry(source: Source, entry: Entry, page: Page, edit sheets: List<List<Pl
   proved require entry.fits(page.width, page.height)
     and every sheet in sheets { is_spaced(sheet, page) }
   claim every sheet in sheets { is_spaced(sheet, page) }
+  claim has_entry(sheets, source, entry.sample)
+  claim every other: Source {
+    every sample: Sample {
+      if has_entry(old sheets, other, sample) { has_entry(sheets, other, sample) }
+    }
+  }
 
   edit sheet = sheets[sheets.size - 1]
   top = if sheet.last() is some(above) { above.top + above.entry.height() + entry_gap } else { 0 }
