@@ -29,3 +29,16 @@ label 800,1000 ⠛⠽⠍
 label 1250,1650 ⠇⠕⠃⠃⠽
 label 2050,600 ⠎⠞⠁⠛⠑
 label 1975,1600 ⠺⠉
+
+legend room gym ⠛⠽⠍ ⠺⠓⠑⠗⠑ ⠽⠕⠥ ⠧⠕⠞⠑
+legend room lobby ⠇⠕⠃⠃⠽
+legend room toilets ⠞⠕⠊⠇⠑⠞⠎
+legend room stage ⠎⠞⠁⠛⠑
+legend room office ⠕⠋⠋⠊⠉⠑
+legend route ⠺⠁⠽ ⠋⠗⠕⠍ ⠞⠓⠑ ⠑⠝⠞⠗⠁⠝⠉⠑ ⠞⠕ ⠞⠓⠑ ⠃⠁⠇⠇⠕⠞ ⠃⠕⠭
+legend symbol entrance ⠑⠝⠞⠗⠁⠝⠉⠑
+legend symbol desk ⠎⠊⠛⠝ ⠊⠝ ⠙⠑⠎⠅
+legend symbol booth ⠧⠕⠞⠊⠝⠛ ⠃⠕⠕⠞⠓
+legend symbol ballot_box ⠃⠁⠇⠇⠕⠞ ⠃⠕⠭
+legend symbol toilet ⠞⠕⠊⠇⠑⠞
+legend label ⠺⠉ ⠞⠕⠊⠇⠑⠞⠎

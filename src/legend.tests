@@ -184,3 +184,9 @@ test "a room that's left blank doesn't keep a texture from the legend" {
   composed = legend_of(60, 40, lines)
   expect composed.problems() == [] and composed.sheets[0][0].entry.sample == :box(:diagonal)
 }
+
+test "making a room smooth, or giving rooms one name, frees a texture for a shared entry" {
+  (before, after) = each(("room a", "room a smooth"), ("room a", "room hall"))
+  lines = "{crowded_rooms}\nlegend room gym ⠁\nlegend room hall ⠁"
+  expect legend_of(60, 40, lines.replace(before, after)).problems() == []
+}

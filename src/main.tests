@@ -120,6 +120,14 @@ test "the school example has one room that's too small" with scenarios {
   })
 }
 
+test "the school example's legend has no problem" with scenarios {
+  with_tool(() => {
+    write_file("school.plan", school)
+    expect run_command("legend school.plan -o legend.dots")
+      == CommandResult { stdout: "2 sheets\n0 problems\n" }
+  })
+}
+
 const polling_place = """
   page 52 38
   extent 50 36
