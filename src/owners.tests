@@ -110,8 +110,8 @@ test "legend lines add no conflict, and give a room only a texture that it may g
   if puzzle.shared_lines(usual.textures).is_empty() { expect solved == usual }
 }
 
-test "in a small plan, a line is shared only if it can't be helped after the earlier lines" {
-  puzzle = Puzzle.random(u32(each(0..1000)))
+// Expects a line to be shared only if that can't be helped, once the earlier lines are served.
+fn expect_best(puzzle: Puzzle) {
   (usual, solved) = (puzzle.usual(), puzzle.solve())
   apart = puzzle.touching.filter(pair => not usual.conflicts.has(pair))
   named = List
@@ -131,6 +131,18 @@ test "in a small plan, a line is shared only if it can't be helped after the ear
     expect is_alone == puzzle.has_solution(wanted + rooms, apart, [])
     if is_alone { wanted += rooms }
   }
+}
+
+test "a small plan with no blank room is solved as well as by trying every choice" (seed: u32) {
+  var puzzle = Puzzle.random(seed)
+  for room, request in copy puzzle.requests { puzzle.is_textured[room] = request != :smooth }
+  expect_best(puzzle)
+}
+
+// These seeds are fixed, since about one such plan in 2,000 isn't. A blank room can block the
+// textures that an earlier line left, and the search doesn't go back to that line.
+test "so is nearly every small plan with blank rooms" {
+  expect_best(Puzzle.random(u32(each(0..1000))))
 }
 
 test "earlier lines get the textures that are left, and as few each as will do" {

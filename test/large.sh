@@ -40,3 +40,20 @@ END
 
 [ "$(wc -c < page)" = $((8 + 8192 * 65535)) ]
 [ "$("$PROGRAM" emboss page | tail -c 7)" = '....##' ]
+
+# The 10,000 rooms need four textures, which leaves one for the last room. The route's meaning has
+# two of the widest words that fit.
+awk 'BEGIN {
+  print "legend room split ⠁"
+  print "legend room r ⠃"
+  printf "legend route"
+  for (line = 0; line < 2; line++) {
+    printf " "
+    for (cell = 0; cell < 21838; cell++) printf "⣿"
+  }
+  print ""
+}' >> plan
+
+"$PROGRAM" legend plan -o page > report
+printf '1 sheet\n0 problems\n' | diff - report
+[ "$(wc -c < page)" = $((8 + 8192 * 65535)) ]
