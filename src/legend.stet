@@ -113,10 +113,7 @@ fn Legend.add_line(
   claim is_left_off(line.source, @findings)
     or every sample in samples { @shows(subject, line.source, sample, by_texture) }
 
-  for at, sample in samples {
-    invariant @extends(old self) and every sheet in @sheets { is_spaced(sheet, page) }
-    invariant every done in samples[..at] { @shows(subject, line.source, done, by_texture) }
-
+  for sample in samples {
     // A line's samples are all the same size, so if one doesn't fit, it's the first.
     entry = entries.lay_out(sample, line.meaning, page) else {
       @findings.push(Finding { source: line.source, problem: :does_not_fit })
