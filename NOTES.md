@@ -29,7 +29,7 @@ SPEC.md is a brief, so these were decided without the office. Each is worth tryi
 - Where rooms overlap, the smaller has the floor, or the later of two that are the same size. All their walls are drawn.
 - Rooms touch if one fingertip can be on both floors, so that includes corners and thick walls.
 - The search for textures isn't exhaustive. In a very crowded plan it may report a conflict that another choice would avoid, but a room that has the floor for every texture except `dots` shares one only if its neighbors have all four. A room that's left blank still counts as having a texture, and can be named in a conflict. The same plan always gives the same page.
-- Legend lines get textures of their own in the plan's order, and each as few as it can. A line that can't have them for all its rooms waits until the later lines have had their turn, and then gets one for some of its rooms if any is left. A line that's left off gets none, and neither does a room that's left blank. If no entry would be shared anyway, the legend lines change no texture.
+- Legend lines get textures of their own in the plan's order, and each as few as it can. A line that can't have them for all its rooms waits until the later lines have had their turn, and then gets one for some of its rooms if any is left. A room that names the same texture as a room of another name doesn't hold back the rest of its line. A line that's left off gets none, and neither does a room that's left blank. If no entry would be shared anyway, the legend lines change no texture. A room in a conflict takes a texture that the legend's choices have freed, even one that's in the legend if it has no other.
 - Texture stays one dot from a wall or a doorway, two from a route, two above and below a label or symbol, and four to its left and right. It's only laid where a whole fingertip fits. A room that's left with no such place is reported and isn't in the key, unless it's `smooth`.
 - A room is too small if a fingertip fits nowhere between its walls. It's partly too narrow if 25 or more dots of its floor are out of a fingertip's reach, or else if its walls run together, with at most one dot between them, for ten rows or columns. A slanted arm is measured between its exact walls, rounded right or down, so one that's just at that limit can be reported while its mirror image isn't.
 - A room is cut apart if a square of 2 by 2 dots can't slide, along rows and columns, from the first place where a fingertip fits on its floor to each of the others. Only its own outline counts, so a door or a route doesn't join its parts, and another room's wall doesn't part them, even if it closes an archway. An opening that closes up isn't reported if there's another way round, or if no fingertip fits behind it, unless that makes the room partly too narrow. It's reported once, at the middle of the first place in reading order that can't be reached, and after any line that calls it partly too narrow. A room that's too small isn't also called cut apart.
