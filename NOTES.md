@@ -6,8 +6,7 @@ SPEC.md is a brief, so these were decided without the office. Each is worth tryi
 - **Which embosser?** The page is taken to be an even grid of dots 2.5 mm apart, the spacing within a braille cell. Cells are then 7.5 mm apart, a little more than in a book.
 - **What's too small to feel?** A fingertip is taken to cover 5 by 5 dots.
 - **What gives way when two things need the same dots?** A route never does. A label or a symbol moves a little, or is left off and reported. Texture always gives way.
-- **Should the legend say that a room which is left blank feels like a smooth one?** It doesn't, since the ticket counts only the rooms that `draw` lists with a texture. So a blank room can match a `smooth` sample, or fail to match the sample for its own name, and only `draw` reports it, as left blank or too small.
-- **May a legend line move a conflict to another pair of rooms?** It never does, even if there would be no more conflicts than before. So in a crowded plan an entry can stay shared that such a trade would free.
+- **Is the corner mark worth more than a label or a legend entry?** The ticket only says what happens near a wall. The mark is taken to be worth less: labels, symbols and entries step aside for it, but it's left off rather than lose one, or stand in a route's margin. So a mark that's in place never adds a problem, though the report lists a label that moved for it, and the legend may need more sheets.
 
 ## Rules that must always hold
 1. A label on the page has exactly the dots that I wrote, at their own size, with nothing else in or beside its cells.
@@ -24,12 +23,16 @@ SPEC.md is a brief, so these were decided without the office. Each is worth tryi
 12. Each legend entry is whole on one sheet, with its exact braille and nothing else within two dots, or is reported as left off.
 13. A texture's sample matches the rooms that it names, and no others, or the report says so.
 14. Rooms that touch, and have different textures without my legend lines, have different ones with them.
+15. With a `corner` line, the page and each legend sheet have the whole mark, or the report says that it's left off.
+16. Without a `corner` line, there's no mark, and nothing makes room for one.
 
 ## Other rules
 - Where rooms overlap, the smaller has the floor, or the later of two that are the same size. All their walls are drawn.
 - Rooms touch if one fingertip can be on both floors, so that includes corners and thick walls.
 - The search for textures isn't exhaustive. In a very crowded plan it may report a conflict that another choice would avoid, but a room that has the floor for every texture except `dots` shares one only if its neighbors have all four. A room that's left blank still counts as having a texture, and can be named in a conflict. The same plan always gives the same page.
 - Legend lines get textures of their own in the plan's order, and each as few as it can. A line that can't have them for all its rooms waits until the later lines have had their turn, and then gets one for some of its rooms if any is left. A room that names the same texture as a room of another name doesn't hold back the rest of its line. A line that's left off gets none, and neither does a room that's left blank. If no entry would be shared anyway, the legend lines change no texture. A room in a conflict takes a texture that the legend's choices have freed, even one that's in the legend if it has no other.
+- A legend line never moves a conflict to another pair of rooms, even if that would free an entry that's shared.
+- Only `draw` reports a room that's left blank. The legend doesn't, though the room feels like a `smooth` sample.
 - Texture stays one dot from a wall or a doorway, two from a route, two above and below a label or symbol, and four to its left and right. It's only laid where a whole fingertip fits. A room that's left with no such place is reported and isn't in the key, unless it's `smooth`.
 - A room is too small if a fingertip fits nowhere between its walls. It's partly too narrow if 25 or more dots of its floor are out of a fingertip's reach, or else if its walls run together, with at most one dot between them, for ten rows or columns. A slanted arm is measured between its exact walls, rounded right or down, so one that's just at that limit can be reported while its mirror image isn't.
 - A room is cut apart if a square of 2 by 2 dots can't slide, along rows and columns, from the first place where a fingertip fits on its floor to each of the others. Only its own outline counts, so a door or a route doesn't join its parts, and another room's wall doesn't part them, even if it closes an archway. An opening that closes up isn't reported if there's another way round, or if no fingertip fits behind it, unless that makes the room partly too narrow. It's reported once, at the middle of the first place in reading order that can't be reached, and after any line that calls it partly too narrow. A room that's too small isn't also called cut apart.
@@ -44,6 +47,9 @@ SPEC.md is a brief, so these were decided without the office. Each is worth tryi
 - A route's margin clears walls too. That widens each face of a door that it goes through or ends in, by up to seven dots from a post on, and one more for each dot that the face is behind the door. Anywhere else it's reported, even beside a door that another route uses.
 - A route is too small if it stays within four dots of its start. It's also reported if it crosses, joins or comes within the margin of another route, or of itself other than at a turn, which is its last nine steps. Each of a route's problems is reported once, at the first place.
 - A symbol or label needs two blank dots between it and any wall or route. It may move up to eight dots each way, but never into another room. If there's no such place, or rounding puts its point on a wall or past one, it's left off and reported. Symbols are placed before labels, and each in the plan's order.
+- A room's outline keeps the corner mark off the page even where a door opens it. A route does so only if it's within two dots of one of the mark's raised dots.
+- Symbols and labels keep two dots from the corner mark's square, as from a wall. If that would change which of them are left off, they stay where they'd be without it, and the mark is left off.
+- The first entry on a legend sheet moves down just far enough to keep two dots from the corner mark's square, with the same lines of braille. If it would then run off the bottom, it stays at the top, and only that sheet goes without the mark.
 - Any run of spaces in a label is one blank cell. For more, write U+2800.
 - A meaning doesn't break at U+2800, and blank cells count toward a word's width. `legend label` stands for the labels that have just its cells, and not for a word of a longer one.
 - A legend line that's left off isn't also reported as shared, and its symbol or route isn't reported as missing from the legend.
