@@ -2,12 +2,13 @@
 part proofs/drawing
 
 import ./atlas { Atlas }
+import ./corner
 import ./entries
 import ./floors { Floors }
 import ./geometry { Scale }
 import ./grid { Dot, Grid, Rect }
 import ./placement { is_left_off, is_shown }
-import ./plan { Plan }
+import ./plan { Page, Plan }
 import ./report { Finding, KeyEntry, Placement }
 import ./rooms
 import ./routes { Trail, is_on_a_route }
@@ -90,7 +91,16 @@ pub fn draw(plan: Plan) -> Drawing {
   background =
     rooms.fill(plan.rooms, explained_rooms(plan), shapes, floors, outlines, reserved, edit findings)
 
-  dots = overlay(background.dots, opened.standing, route_margins, route_dots, stamped.dots)
+  var dots = overlay(background.dots, opened.standing, route_margins, route_dots, stamped.dots)
+
+  if plan.corner is some(source) {
+    if has_room_for_corner(plan.page, outlines, route_margins)
+        and stamped.avoids(corner.space(plan.page)) {
+      corner.press(plan.page, edit dots)
+    } else {
+      findings.push(Finding { source, problem: :no_room })
+    }
+  }
 
   // Texture and walls were cleared from a route's margin, and stamps were placed outside it.
   prove every y in 0..dots.height {
@@ -120,10 +130,15 @@ pub fn draw(plan: Plan) -> Drawing {
   }
 }
 
+// Neither a wall nor a route gives way to the corner mark.
+fn has_room_for_corner(page: Page, outlines: Grid, route_margins: Grid) -> Bool {
+  corner.fits(page) and outlines.is_blank(corner.space(page)) and corner.misses(page, route_margins)
+}
+
 // Returns the corners of each room, in dots.
 fn room_shapes(plan: Plan) -> List<List<Dot>> {
   scale = Scale.to_fit(plan.page, plan.extent)
-  plan.rooms.map(room => room.corners.map(corner => scale.snap(corner)))
+  plan.rooms.map(room => room.corners.map(point => scale.snap(point)))
 }
 
 // Returns the titles of the rooms whose legend lines fit on a sheet, whatever their textures.

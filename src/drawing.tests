@@ -1,4 +1,4 @@
-import ./helpers { picture_of }
+import ./helpers { picture_of, with_corner }
 import ./parser
 
 // Draws features at one dot to a unit.
@@ -670,4 +670,44 @@ test "a finger starts from the first place where it fits, even if another part's
   top = "0,4 10,4 10,9 12,9 12,4 15,4 15,0 19,0 19,4 24,4"
   expect drawn(26, 18, "room hall {top} 24,16 12,16 12,10 10,10 10,16 0,16").problems()
     == [("room hall", :cut_apart(grid.Dot { x: 15, y: 7 }))]
+}
+
+// Checks that a corner line adds just the mark, or else just the problem.
+fn expect_corner(width: Int, height: Int, features: Str, has_room: Bool) {
+  (bare, marked) = (drawn(width, height, features), drawn(width, height, "{features}\ncorner"))
+  expect marked.key == bare.key and marked.placements == bare.placements
+  if has_room {
+    expect picture_of(marked.dots) == with_corner(picture_of(bare.dots))
+    expect marked.problems() == bare.problems()
+  } else {
+    expect marked.dots == bare.dots
+    expect marked.problems() == bare.problems() + [("corner mark", :no_room)]
+  }
+}
+
+test "the corner mark needs a page of five dots by five" {
+  (width, height) = (each(3, 4, 5, 6, 64, 66), each(3, 4, 5, 6))
+  expect_corner(width, height, "", has_room: min(width, height) >= 5)
+}
+
+test "the corner mark needs two dots between its square and a room's outline" {
+  (right, top) = (each(20..29), each(0..10))
+  expect_corner(30, 30, "room a {box(0, top, right, 28)}", has_room: right <= 22 or top >= 7)
+}
+
+test "a door in the outline doesn't make room for the corner mark" {
+  expect_corner(30, 30, "room a {box(0, 6, 28, 28)}\ndoor 20,6 28,6", has_room: false)
+  expect_corner(30, 30, "room a {box(0, 6, 24, 28)}\ndoor 20,6 28,6", has_room: false)
+}
+
+test "the corner mark is left off just if it would have a dot in a route's margin" {
+  // The route's nearest dot is at x + 1, y, and the mark's edge runs from 25,0 down to 29,4.
+  (x, y) = (each(19..29), each(0..10))
+  is_near = [0, 1, 2, 3, 4].any(step => 25 + step - (x + 1) <= 2 and y - step <= 2)
+  expect_corner(30, 30, "route a {x},{y} {x},20", has_room: not is_near)
+}
+
+test "the corner mark is left off if a label has to be within two dots of its square" {
+  // The label is as wide as the page, and the route keeps it from moving down.
+  expect_corner(20, 10, "label 10,2 ⠿⠿⠿⠿⠿⠿⠿\nroute a 0,7 9,7", has_room: false)
 }

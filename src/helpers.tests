@@ -41,3 +41,18 @@ pub table is_in_texture(texture: Texture, x: Int, y: Int) -> Bool {
 pub fn several_seeds(seed: u32, count: Size) -> List<u32> {
   List.filled_by(count, at => seed +% u32(at) *% 0x9E37_79B9)
 }
+
+pub const corner_picture = ["#####", ".####", "..###", "...##", "....#"]
+
+// Returns the picture with the corner mark's dots raised too.
+pub fn with_corner(picture: Str) -> Text {
+  rows = picture.lines()
+  var dots = grid_of(picture)
+  for y, row in corner_picture {
+    for x, mark in row.bytes {
+      if mark == '#' { dots.raise(Dot { x: rows[0].size - 5 + x, y }) }
+    }
+  }
+
+  picture_of(dots)
+}

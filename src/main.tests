@@ -339,3 +339,84 @@ test "draw keeps the legend's textures from rooms of other names" with scenarios
       == CommandResult { stdout: "4 sheets\n0 problems\n" }
   })
 }
+
+test "draw puts the corner mark on the page, and says nothing about it" with scenarios {
+  with_tool(() => {
+    input = """
+      page 24 14
+      extent 22 12
+      corner  # for the voter
+      room hall rows 0,0 16,0 16,12 0,12
+      """
+    expect run_command("draw - -o a.dots", input)
+      == CommandResult { stdout: "room hall: rows\n0 problems\n" }
+    expect run_command("emboss a.dots").stdout == """
+      #################..#####
+      #...............#...####
+      #.#.###.###.###.#....###
+      #...............#.....##
+      #...............#......#
+      #...............#.......
+      #.#.###.###.###.#.......
+      #...............#.......
+      #...............#.......
+      #...............#.......
+      #.#.###.###.###.#.......
+      #...............#.......
+      #################.......
+      ........................
+
+      """
+
+    expect run_command("draw - -o e.dots", input: "page 30 30\nextent 28 28\ncorner\ncorner\n")
+      == refusal("-: line 4: corner is already on line 3")
+  })
+}
+
+const hall_in_the_corner = """
+  page 44 16
+  extent 42 14
+  room store 2,10 5,10 5,13 2,13
+  corner
+  room hall columns 10,6 42,6 42,14 10,14
+  route in 3,2 5,2
+  legend route ⠺⠁⠽
+  legend room hall ⠓⠁⠇⠇
+  legend symbol desk ⠙
+  """
+
+test "draw reports a corner mark that's left off, in the order of the lines" with scenarios {
+  with_tool(() => {
+    expect run_command("draw - -o b.dots", input: hall_in_the_corner) == CommandResult {
+      exit_code: 1,
+      stdout: """
+        room hall: columns
+        line 3: room store is too small to feel: a fingertip doesn't fit between its walls
+        line 4: corner mark is left off: there's no room for it
+        line 6: route in is too small to feel: it fits under one fingertip
+        3 problems
+
+        """,
+    }
+
+    expect run_command("emboss b.dots").stdout == """
+      ............................................
+      ............................................
+      ...####.....................................
+      ...####.....................................
+      ............................................
+      ............................................
+      ..........#################################.
+      ..........#...............................#.
+      ..........#...#...#...#...#...#...#...#...#.
+      ..........#...#...#...#...#...#...#...#...#.
+      ..####....#...#...#...#...#...#...#...#...#.
+      ..#..#....#...............................#.
+      ..#..#....#...#...#...#...#...#...#...#...#.
+      ..####....#...............................#.
+      ..........#################################.
+      ............................................
+
+      """
+  })
+}

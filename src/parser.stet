@@ -64,6 +64,7 @@ fn Statement.add_to(self, edit parsed: Plan) {
     "symbol" => parsed.symbols.push(@symbol(parsed.extent))
     "label" => parsed.labels.push(@label(parsed.extent))
     "legend" => @add_to_legend(edit parsed.legend)
+    "corner" => parsed.corner = @corner(parsed.corner)
     "page" | "extent" => fail @mistake("a plan has only one {@keyword} line")
     else => fail @mistake("there's no such feature as {@keyword}")
   }
@@ -170,6 +171,12 @@ fn Statement.cells(self, kind: Str, words: [Str]) -> List<u8> {
     else fail @mistake("a {kind} has to be written in Unicode braille cells, such as ⠧⠕⠞⠑")
   if cells.all(cell => cell == 0) { fail @mistake("a {kind} needs at least one raised dot") }
   cells
+}
+
+fn Statement.corner(self, earlier: Source?) -> Source {
+  if not @words.is_empty() { fail @mistake("expected corner, with nothing after it") }
+  if earlier is some(first) { fail @mistake("corner is already on line {first.line}") }
+  @source("mark")
 }
 
 fn Statement.add_to_legend(self, edit legend: Map<Subject, LegendLine>) {

@@ -104,3 +104,15 @@ test "a legend has one line for each thing" {
     expect parse(text).legend.size == 2
   }
 }
+
+test "a plan may have one corner line, with nothing but a comment after the word" {
+  expect parse(heading).corner is none
+  expect parse(heading + each("corner", " corner  # up", "corner#up")).corner
+    == Source { line: 3, title: "corner mark" }
+  expect complaint("corner {each("left", "1,1", "corner")}")
+    == "expected corner, with nothing after it"
+  expect parse("{heading}corner\n\ncorner") fails Mistake {
+    line: 5,
+    message: "corner is already on line 3",
+  }
+}

@@ -51,6 +51,10 @@ pub spec fn is_reserved(box: Rect, margins: Grid, others: Grid) -> Bool {
   }
 }
 
+pub fn Stamped.avoids(self, area: Rect) -> Bool {
+  @placements.all(placed => not placed.box.overlaps(area))
+}
+
 // Earlier marks have the first choice of places.
 pub fn place(
   marks: [Mark],

@@ -46,6 +46,7 @@ pub data Plan {
   symbols: List<Mark> = [],
   labels: List<Mark> = [],
   legend: Map<Subject, LegendLine> = Map(),
+  corner: Source? = none,
 }
 
 pub fn Extent.contains(self, point: Point) -> Bool { point.x <= @width and point.y <= @height }
