@@ -71,6 +71,9 @@ pub fn draw(plan: Plan) -> Drawing {
 
   floors = Floors(plan.page.height, shapes)
 
+  may_have_corner =
+    plan.corner is not none and has_room_for_corner(plan.page, outlines, route_margins)
+
   // A symbol stands for a spot, while a label only has to be near what it names.
   marks = plan.symbols + plan.labels
   stamped = placement.place(
@@ -81,6 +84,7 @@ pub fn draw(plan: Plan) -> Drawing {
     floors,
     outlines,
     route_dots,
+    if may_have_corner { corner.square(plan.page) } else { none },
     edit findings,
   )
 
@@ -94,8 +98,7 @@ pub fn draw(plan: Plan) -> Drawing {
   var dots = overlay(background.dots, opened.standing, route_margins, route_dots, stamped.dots)
 
   if plan.corner is some(source) {
-    if has_room_for_corner(plan.page, outlines, route_margins)
-        and stamped.avoids(corner.space(plan.page)) {
+    if may_have_corner and stamped.avoids(corner.space(plan.page)) {
       corner.press(plan.page, edit dots)
     } else {
       findings.push(Finding { source, problem: :no_room })

@@ -711,3 +711,39 @@ test "the corner mark is left off if a label has to be within two dots of its sq
   // The label is as wide as the page, and the route keeps it from moving down.
   expect_corner(20, 10, "label 10,2 ⠿⠿⠿⠿⠿⠿⠿\nroute a 0,7 9,7", has_room: false)
 }
+
+test "labels and symbols step aside for the corner mark, and only as far as they have to" {
+  drawing = drawn(24, 14, "corner\nlabel 17,1 ⠿⠿\nsymbol desk 21,5\nlabel 2,1 ⠇")
+  expect drawing.report() == "symbol desk: moved 4 down\nlabel ⠿⠿: moved 3 left\n0 problems\n"
+  expect picture_of(drawing.dots) == """
+    .#..........##.##..#####
+    .#..........##.##...####
+    .#..........##.##....###
+    ......................##
+    .......................#
+    ........................
+    ........................
+    ...................#####
+    .....................#..
+    .....................#..
+    .....................#..
+    .....................#..
+    ........................
+    ........................
+    """
+
+  expect_corner(24, 14, "label 14,1 ⠿⠿\nsymbol desk 21,9", has_room: true)
+}
+
+test "no label moves for a corner mark that's left off" {
+  expect_corner(24, 14, "label 17,1 ⠿⠿\nroute a 22,6 22,12", has_room: false)
+
+  // The first label could step aside, but that would take the only place for the second.
+  expect_corner(24, 5, "label 21,1 ⠿\nlabel 6,1 ⠿⠿⠿⠿⠿", has_room: false)
+}
+
+test "a label that's left off anyway doesn't keep others from stepping aside for the corner mark" {
+  drawing = drawn(24, 14, "corner\nlabel 17,1 ⠿⠿\nlabel 9,9 {"⠿".repeat(9)}")
+  expect drawing.problems() == [("label {"⠿".repeat(9)}", :no_clear_space(26, 3))]
+  expect picture_of(drawing.dots) == with_corner(picture_of(drawn(24, 14, "label 14,1 ⠿⠿").dots))
+}

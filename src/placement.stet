@@ -55,7 +55,7 @@ pub fn Stamped.avoids(self, area: Rect) -> Bool {
   @placements.all(placed => not placed.box.overlaps(area))
 }
 
-// Earlier marks have the first choice of places.
+// Stamps keep two dots from the `wanted` area, unless that would change which ones are left off.
 pub fn place(
   marks: [Mark],
   scale: Scale,
@@ -64,6 +64,39 @@ pub fn place(
   floors: Floors,
   outlines: Grid,
   routes: Grid,
+  wanted: Rect?,
+  edit findings: List<Finding>,
+) -> Stamped {
+  claim result.dots.matches(outlines) and result.margins.matches(outlines)
+  claim findings.starts_with(old findings)
+  claim every mark in marks {
+    is_shown(mark, result.placements, result.dots) or is_left_off(mark, findings)
+  }
+
+  claim result.is_clear_of(outlines) and result.is_clear_of(routes)
+  claim result.dots.keeps_away_from(routes, 2)
+
+  var findings_aside = copy findings
+  stamped =
+    place_each(marks, scale, rooms, room_atlas, floors, outlines, routes, none, edit findings)
+  area = wanted else return stamped
+  if stamped.avoids(area.grown(touch.stamp_margin)) { return stamped }
+
+  aside =
+    place_each(marks, scale, rooms, room_atlas, floors, outlines, routes, area, edit findings_aside)
+  if findings_aside == findings { aside } else { stamped }
+}
+
+// Earlier marks have the first choice of places.
+fn place_each(
+  marks: [Mark],
+  scale: Scale,
+  rooms: [Room],
+  room_atlas: Atlas,
+  floors: Floors,
+  outlines: Grid,
+  routes: Grid,
+  kept: Rect?,
   edit findings: List<Finding>,
 ) -> Stamped {
   claim result.dots.matches(outlines) and result.margins.matches(outlines)
@@ -77,6 +110,7 @@ pub fn place(
 
   var taken = copy outlines
   taken.add(routes)
+  if kept is some(area) { taken.fill(area) }
 
   var stamped = Stamped {
     dots: Grid(taken.width, taken.height),

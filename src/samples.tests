@@ -70,6 +70,7 @@ data Writer {
   units: Int,
   shapes: List<List<Spot>> = [],
   room_name: Text = "r",
+  focus: Spot? = none,
 }
 
 // Most are near the edge of a byte or of one of the grid's words.
@@ -103,6 +104,7 @@ fn Writer.write(edit self, start: Str, points: [Spot], end: Str = "") -> Int {
 }
 
 fn Writer.any_point(edit self) -> Spot {
+  if @focus is some(point) { return @point_near(point, 20) }
   Spot { x: @rng.below(@extent.x + 1), y: @rng.below(@extent.y + 1) }
 }
 
@@ -334,6 +336,20 @@ pub fn sample(seed: u32) -> Sample {
   for _ in 0..writer.rng.below(6) { writer.add_label() }
   for _ in 0..writer.rng.below(3) { writer.add_any_route() }
   for _ in 0..writer.rng.below(4) { writer.add_symbol() }
+  writer.plan
+}
+
+// Returns a plan with few rooms, so that its top right corner is often free, and with labels and
+// symbols near that corner. It has no corner line.
+pub fn cornered_sample(seed: u32) -> Sample {
+  var writer = Writer(seed)
+  for _ in 0..writer.rng.below(3) { writer.add_room(writer.any_shape()) }
+  for _ in 0..min(writer.rng.below(3), writer.shapes.size) { writer.add_door() }
+  for _ in 0..writer.rng.below(2) { writer.add_any_route() }
+  writer.focus = Spot { x: writer.extent.x, y: 0 }
+  for _ in 0..writer.rng.below(2) { writer.add_any_route() }
+  for _ in 0..writer.rng.below(3) { writer.add_label() }
+  for _ in 0..writer.rng.below(3) { writer.add_symbol() }
   writer.plan
 }
 
