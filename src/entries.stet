@@ -102,6 +102,17 @@ fn Sample.height(self) -> Int {
   }
 }
 
+// Whether its sample and its lines of braille are all outside the area, if it starts at this row.
+pub fn Entry.avoids(self, top: Int, area: Rect) -> Bool {
+  if Rect.at(Dot { x: 0, y: top }, sample_width, @sample.height()).overlaps(area) { return false }
+  for at, line in @lines {
+    start = Dot { x: meaning_left, y: top + at * line_pitch }
+    if Rect.at(start, line.width(), line.height).overlaps(area) { return false }
+  }
+
+  true
+}
+
 pub fn Entry.press(self, top: Int, edit dots: Grid) {
   proved require @fits(dots.width, dots.height - top) and top >= 0
   claim dots.matches(old dots) and every y in 0..dots.height {

@@ -1,6 +1,7 @@
 // The sheets that tell a voter what a page's textures, symbols, routes and labels mean.
 part proofs/legend
 
+import ./corner
 import ./drawing { Drawing }
 import ./entries { Entry, Sample }
 import ./grid { Grid }
@@ -89,10 +90,14 @@ pub fn compose(plan: Plan, drawn: Drawing) -> Legend {
     }
 
     if shown.get(subject) is some(samples) {
-      legend.add_line(subject, line, samples, by_texture, plan.page)
+      legend.add_line(subject, line, samples, by_texture, plan)
     } else {
       legend.findings.push(Finding { source: line.source, problem: :not_shown })
     }
+  }
+
+  if plan.corner is some(source) and not legend.sheets.all(sheet => has_corner(sheet, plan)) {
+    legend.findings.push(Finding { source, problem: :no_room })
   }
 
   legend.findings.sort_by_int(finding => finding.source.line)
@@ -106,21 +111,21 @@ fn Legend.add_line(
   line: LegendLine,
   samples: [Sample],
   by_texture: [List<KeyEntry>],
-  page: Page,
+  plan: Plan,
 ) {
-  proved require every sheet in @sheets { is_spaced(sheet, page) }
-  claim @extends(old self) and every sheet in @sheets { is_spaced(sheet, page) }
+  proved require every sheet in @sheets { is_spaced(sheet, plan.page) }
+  claim @extends(old self) and every sheet in @sheets { is_spaced(sheet, plan.page) }
   claim is_left_off(line.source, @findings)
     or every sample in samples { @shows(subject, line.source, sample, by_texture) }
 
   for sample in samples {
     // A line's samples are all the same size, so if one doesn't fit, it's the first.
-    entry = entries.lay_out(sample, line.meaning, page) else {
+    entry = entries.lay_out(sample, line.meaning, plan.page) else {
       @findings.push(Finding { source: line.source, problem: :does_not_fit })
       return
     }
 
-    add_entry(line.source, entry, page, edit @sheets)
+    add_entry(line.source, entry, plan, edit @sheets)
     if subject is :room(title)
         and sample is :box(texture)
         and by_texture[Int(texture)].first_where(listed => listed.room.title != title)
@@ -173,10 +178,10 @@ fn marks_shown(marks: [Mark], drawn: Drawing) -> List<Mark> {
   marks.filter(mark => lines.has(mark.source.line))
 }
 
-fn add_entry(source: Source, entry: Entry, page: Page, edit sheets: List<List<Placed>>) {
-  proved require entry.fits(page.width, page.height)
-    and every sheet in sheets { is_spaced(sheet, page) }
-  claim every sheet in sheets { is_spaced(sheet, page) }
+fn add_entry(source: Source, entry: Entry, plan: Plan, edit sheets: List<List<Placed>>) {
+  proved require entry.fits(plan.page.width, plan.page.height)
+    and every sheet in sheets { is_spaced(sheet, plan.page) }
+  claim every sheet in sheets { is_spaced(sheet, plan.page) }
   claim has_entry(sheets, source, entry.sample)
   claim every other: Source {
     every sample: Sample {
@@ -185,15 +190,48 @@ fn add_entry(source: Source, entry: Entry, page: Page, edit sheets: List<List<Pl
   }
 
   edit sheet = sheets[sheets.size - 1]
-  top = if sheet.last() is some(above) { above.top + above.entry.height() + entry_gap } else { 0 }
-  if top + entry.height() <= page.height {
+  first = first_row(entry, plan)
+  top = if sheet.last() is some(above) {
+    above.top + above.entry.height() + entry_gap
+  } else {
+    first
+  }
+
+  if top + entry.height() <= plan.page.height {
     sheet.push(Placed { source, entry, top })
   } else {
-    sheets.push([Placed { source, entry, top: 0 }])
+    sheets.push([Placed { source, entry, top: first }])
   }
 }
 
-pub fn draw_sheet(sheet: [Placed], page: Page) -> Grid {
+// Returns where an entry starts if it's the first on its sheet. It makes room for the corner mark
+// if it can. Any later entry is below the mark already.
+fn first_row(entry: Entry, plan: Plan) -> Int {
+  if plan.corner is none { return 0 }
+  for top in 0..=plan.page.height - entry.height() {
+    if entry.avoids(top, corner.space(plan.page)) { return top }
+  }
+
+  0
+}
+
+// Whether this sheet gets the corner mark.
+pub fn has_corner(sheet: [Placed], plan: Plan) -> Bool {
+  plan.corner is not none
+    and corner.fits(plan.page)
+    and sheet.all(placed => placed.entry.avoids(placed.top, corner.space(plan.page)))
+}
+
+pub fn draw_sheet(sheet: [Placed], plan: Plan) -> Grid {
+  proved require is_spaced(sheet, plan.page)
+  claim result.width == plan.page.width and result.height == plan.page.height
+
+  var dots = draw_entries(sheet, plan.page)
+  if has_corner(sheet, plan) { corner.press(plan.page, edit dots) }
+  dots
+}
+
+fn draw_entries(sheet: [Placed], page: Page) -> Grid {
   proved require is_spaced(sheet, page)
   claim result.width == page.width and result.height == page.height
 

@@ -1,5 +1,5 @@
 // Checks whole legends against a plain version, which works in lines of text.
-import ./helpers { is_in_texture, picture_of, several_seeds }
+import ./helpers { is_in_texture, picture_of, several_seeds, with_corner }
 import ./parser
 import ./samples { Explanation, braille_picture }
 
@@ -35,6 +35,7 @@ fn side_by_side(sample: [Text], meaning: [Text]) -> List<Text> {
 data Model {
   plan: samples.Sample,
   drawn: Drawing,
+  wants_corner: Bool,
   sheets: List<List<Text>> = [[]],
   problems: List<Text> = [],
 }
@@ -62,6 +63,12 @@ fn Model.require_line(edit self, line: Int, title: Str, subject: Str) {
   }
 }
 
+// Whether these rows leave the mark's square blank, and two dots around it. The samples' pages are
+// all large enough for it.
+fn Model.has_room_for_corner(self, rows: [Text]) -> Bool {
+  rows.first_items(7).all(row => row.size <= @plan.width - 7)
+}
+
 fn Model.add(edit self, said: Explanation) {
   start = "line {said.line}: legend {said.subject}"
   pictures = @pictures_of(said.subject)
@@ -70,7 +77,7 @@ fn Model.add(edit self, said: Explanation) {
   }
 
   for picture in pictures {
-    rows = side_by_side(picture, plain_meaning(said.words, @plan.width - 20))
+    var rows = side_by_side(picture, plain_meaning(said.words, @plan.width - 20))
     if picture[0].size > 16 or rows.size > @plan.height or rows.any(row => row.size > @plan.width) {
       @problems.push("{start} is left off: it doesn't fit on a sheet")
       return
@@ -78,6 +85,12 @@ fn Model.add(edit self, said: Explanation) {
 
     if not @sheets[@sheets.size - 1].is_empty() { @sheets[@sheets.size - 1].grow_by(3, "") }
     if @sheets[@sheets.size - 1].size + rows.size > @plan.height { @sheets.push([]) }
+    if @sheets[@sheets.size - 1].is_empty() and @wants_corner {
+      var lowered = copy rows
+      while not @has_room_for_corner(lowered) { lowered.insert(0, "") }
+      if lowered.size <= @plan.height { rows = lowered }
+    }
+
     @sheets[@sheets.size - 1].extend(rows)
   }
 
@@ -88,9 +101,10 @@ fn Model.add(edit self, said: Explanation) {
   }
 }
 
-// The samples have their routes first, then their symbols, and their legend lines last.
+// The samples have their routes first, then their symbols, and then their legend lines. Any corner
+// line is last.
 fn Model.new(plan: samples.Sample, drawn: Drawing) -> Model {
-  var model = Model { plan, drawn }
+  var model = Model { plan, drawn, wants_corner: plan.lines.last() == "corner" }
   if plan.routes.first() is some(route) { model.require_line(route.line, "route r", "route") }
 
   symbols = model.marks_shown().filter(mark => mark.is_symbol)
@@ -101,11 +115,16 @@ fn Model.new(plan: samples.Sample, drawn: Drawing) -> Model {
   }
 
   for said in plan.legend { model.add(said) }
+  if model.wants_corner and not model.sheets.all(rows => model.has_room_for_corner(rows)) {
+    model.problems.push("line {plan.lines.size}: corner mark is left off: there's no room for it")
+  }
+
   model
 }
 
 test "every sheet, and the report, are those of the plain version" (seed: u32) {
-  for plan in several_seeds(seed, 5).map(each => samples.explained_sample(each)) {
+  plans = several_seeds(seed, 5).map(each => samples.explained_sample(each))
+  for plan in plans + plans.map(bare => samples.Sample { ..bare, lines: bare.lines + ["corner"] }) {
     parsed = parser.parse(plan.lines.join("\n"))
     drawn = drawing.draw(parsed)
     (composed, model) = (compose(parsed, drawn), Model(plan, drawn))
@@ -114,17 +133,22 @@ test "every sheet, and the report, are those of the plain version" (seed: u32) {
     expect text[1..text.size - 1].join("\n") == model.problems.join("\n")
     expect composed.sheets.size == model.sheets.size
     for at, rows in model.sheets {
-      expect picture_of(draw_sheet(composed.sheets[at], parsed.page))
-        == List
-          .filled_by(plan.height, y => (rows.get(y) else "").pad_end(plan.width, '.'))
-          .join("\n")
+      picture =
+        List.filled_by(plan.height, y => (rows.get(y) else "").pad_end(plan.width, '.')).join("\n")
+      is_marked = model.wants_corner and model.has_room_for_corner(rows)
+      expect picture_of(draw_sheet(composed.sheets[at], parsed))
+        == if is_marked { with_corner(picture) } else { picture }
     }
   }
 }
 
-// Composes a legend at one dot to a unit.
+// Reads a plan at one dot to a unit.
+fn plan_of(width: Int, height: Int, lines: Str) -> Plan {
+  parser.parse("page {width} {height}\nextent {width - 2} {height - 2}\n{lines}")
+}
+
 fn legend_of(width: Int, height: Int, lines: Str) -> Legend {
-  parsed = parser.parse("page {width} {height}\nextent {width - 2} {height - 2}\n{lines}")
+  parsed = plan_of(width, height, lines)
   compose(parsed, drawing.draw(parsed))
 }
 
@@ -189,4 +213,48 @@ test "making a room smooth, or giving rooms one name, frees a texture for a shar
   (before, after) = each(("room a", "room a smooth"), ("room a", "room hall"))
   lines = "{crowded_rooms}\nlegend room gym ⠁\nlegend room hall ⠁"
   expect legend_of(60, 40, lines.replace(before, after)).problems() == []
+}
+
+// Returns each sheet's first row of an entry, and whether its top right corner has the mark.
+fn corners_of(width: Int, height: Int, lines: Str) -> List<(Int?, Bool)> {
+  legend_of(width, height, lines).sheets.map(sheet => {
+    rows = picture_of(draw_sheet(sheet, plan_of(width, height, lines))).lines().map(row => "{row}")
+    is_marked = rows.first_items(5).map(row => "{row.last_bytes(5)}")
+      == helpers.corner_picture.map(row => "{row}")
+    (sheet.first()?.top, is_marked)
+  })
+}
+
+test "a sheet with no entries has the corner mark, if it's five dots by five" {
+  (width, height) = (each(3..7), each(3..7))
+  has_room = min(width, height) >= 5
+  expect corners_of(width, height, "corner") == [(none, has_room)]
+  expect legend_of(width, height, "corner").problems()
+    == if has_room { [] } else { [(3, :no_room)] }
+}
+
+test "an entry moves down just far enough to keep two dots from the corner mark's square" {
+  // Five cells end at column 34, and two words of them don't fit on one line.
+  (width, meaning, top) =
+    each((41, "⠿⠿⠿⠿⠿", 0), (40, "⠿⠿⠿⠿⠿", 7), (40, "⠿⠿ ⠿⠿⠿⠿⠿", 1), (40, "⠿⠿⠿⠿ ⠿⠿⠿⠿ ⠿⠿⠿⠿⠿", 0))
+  lines = "corner\nroute in 2,9 12,9\nlegend route {meaning}"
+  expect corners_of(width, 20, lines) == [(top, true)]
+  expect legend_of(width, 20, lines).problems() == []
+}
+
+test "a sheet goes without the corner mark rather than lose its entry, and that's reported once" {
+  lines = """
+    route in 2,8 12,8
+    symbol help 20,5
+    symbol desk 4,2
+    legend symbol help ⠿⠿⠿⠿⠿
+    corner
+    legend route ⠿⠿⠿⠿⠿
+    legend symbol desk ⠿⠿⠿⠿⠿
+    legend room gym ⠿
+    """
+  expect corners_of(40, 11, lines) == [(0, false), (7, true), (0, false)]
+  expect legend_of(40, 11, lines).problems() == [(7, :no_room), (10, :not_shown)]
+  expect corners_of(40, 12, lines) == [(7, true), (7, true), (7, true)]
+  expect legend_of(40, 12, lines).problems() == [(10, :not_shown)]
 }

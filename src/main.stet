@@ -52,7 +52,7 @@ fn write_legend(file: cli.FileOrDash, out: cli.FileOrDash, number: Int) -> u8 {
     fail Failure.bad_input("there's no sheet {number}: the legend has {count}")
   }
 
-  dots = legend.draw_sheet(composed.sheets[number - 1], parsed.page)
+  dots = legend.draw_sheet(composed.sheets[number - 1], parsed)
   write_page(dots, report.write_for_legend(count, composed.findings), out)
   if composed.findings.is_empty() { 0 } else { 1 }
 }

@@ -420,3 +420,43 @@ test "draw reports a corner mark that's left off, in the order of the lines" wit
       """
   })
 }
+
+test "legend reports on the corner mark of its own sheets, and not on the page's" with scenarios {
+  with_tool(() => {
+    expect run_command("legend - -o c.dots --sheet 2", input: hall_in_the_corner) == CommandResult {
+      exit_code: 1,
+      stdout: """
+        2 sheets
+        line 9: legend symbol desk is left off: the page doesn't show it
+        1 problem
+
+        """,
+    }
+
+    expect run_command("emboss c.dots").stdout == """
+      ################....#..#..#..#.........#####
+      #..............#....##....#..#..........####
+      #...#...#...#..#..........#..#...........###
+      #...#...#...#..#..........................##
+      #...#...#...#..#...........................#
+      #..............#............................
+      #...#...#...#..#............................
+      #...#...#...#..#............................
+      #...#...#...#..#............................
+      #..............#............................
+      #..............#............................
+      ################............................
+      ............................................
+      ............................................
+      ............................................
+      ............................................
+
+      """
+
+    expect run_command("legend - -o d.dots", input: "page 30 4\nextent 28 2\ncorner\n")
+      == CommandResult {
+        exit_code: 1,
+        stdout: "1 sheet\nline 3: corner mark is left off: there's no room for it\n1 problem\n",
+      }
+  })
+}
