@@ -7,8 +7,8 @@ import ./entries
 import ./floors { Floors }
 import ./geometry { Scale }
 import ./grid { Dot, Grid, Rect }
-import ./placement { is_left_off, is_shown }
-import ./plan { Page, Plan }
+import ./placement { Stamped, is_left_off, is_shown }
+import ./plan { Page, Plan, Source }
 import ./report { Finding, KeyEntry, Placement }
 import ./rooms
 import ./routes { Trail, is_on_a_route }
@@ -46,6 +46,11 @@ pub fn draw(plan: Plan) -> Drawing {
     is_shown(mark, result.placements, result.dots) or is_left_off(mark, result.findings)
   }
 
+  // The corner mark is whole, with no other dot within two of it, or else it's reported.
+  claim if plan.corner is some(source) {
+    corner.is_shown(plan.page, result.dots) or corner.is_left_off(source, result.findings)
+  }
+
   // Rooms that touch have different textures, or the pair is reported.
   claim rooms.tells_apart(
     plan.rooms,
@@ -71,8 +76,7 @@ pub fn draw(plan: Plan) -> Drawing {
 
   floors = Floors(plan.page.height, shapes)
 
-  may_have_corner =
-    plan.corner is not none and has_room_for_corner(plan.page, outlines, route_margins)
+  may_have_corner = plan.corner is not none and has_room_for_corner(plan.page, outlines, route_dots)
 
   // A symbol stands for a spot, while a label only has to be near what it names.
   marks = plan.symbols + plan.labels
@@ -92,18 +96,11 @@ pub fn draw(plan: Plan) -> Drawing {
   var reserved = outlines.spread(touch.wall_margin)
   reserved.add(route_margins)
   reserved.add(stamped.margins)
+  if may_have_corner { reserved.fill(corner.space(plan.page)) }
   background =
     rooms.fill(plan.rooms, explained_rooms(plan), shapes, floors, outlines, reserved, edit findings)
 
   var dots = overlay(background.dots, opened.standing, route_margins, route_dots, stamped.dots)
-
-  if plan.corner is some(source) {
-    if may_have_corner and stamped.avoids(corner.space(plan.page)) {
-      corner.press(plan.page, edit dots)
-    } else {
-      findings.push(Finding { source, problem: :no_room })
-    }
-  }
 
   // Texture and walls were cleared from a route's margin, and stamps were placed outside it.
   prove every y in 0..dots.height {
@@ -112,12 +109,17 @@ pub fn draw(plan: Plan) -> Drawing {
     }
   }
 
-  proof margins_are_blank(trails, route_dots, dots)
-
   // Texture was kept out of a stamp's margin, and stamps were placed clear of walls and routes.
   prove every placed in stamped.placements { is_same_around(placed.box, dots, stamped.dots) } by {
     stamps_are_untouched(placed.box, stamped.margins, outlines, route_dots, stamped.dots, dots)
   }
+
+  if plan.corner is some(source) {
+    add_corner(source, plan.page, may_have_corner, route_dots, stamped, edit dots, edit findings)
+  }
+
+  proof margins_are_blank(trails, route_dots, dots)
+  prove every placed in stamped.placements { is_same_around(placed.box, dots, stamped.dots) }
 
   prove every mark in marks {
     is_shown(mark, stamped.placements, dots) or is_left_off(mark, findings)
@@ -134,8 +136,49 @@ pub fn draw(plan: Plan) -> Drawing {
 }
 
 // Neither a wall nor a route gives way to the corner mark.
-fn has_room_for_corner(page: Page, outlines: Grid, route_margins: Grid) -> Bool {
-  corner.fits(page) and outlines.is_blank(corner.space(page)) and corner.misses(page, route_margins)
+fn has_room_for_corner(page: Page, outlines: Grid, route_dots: Grid) -> Bool {
+  corner.fits(page)
+    and outlines.is_blank(corner.space(page))
+    and corner.is_clear_of(page, route_dots)
+}
+
+// Adds the corner mark, or reports it. `has_room` is whether it's clear of the walls and routes. A
+// stamp that couldn't step aside keeps it off the page too.
+fn add_corner(
+  source: Source,
+  page: Page,
+  has_room: Bool,
+  route_dots: Grid,
+  stamped: Stamped,
+  edit dots: Grid,
+  edit findings: List<Finding>,
+) {
+  proved require dots.width == page.width and dots.height == page.height
+  proved require route_dots.matches(dots) and stamped.has_only_stamps()
+  proved require if has_room {
+    corner.fits(page) and every y in 0..page.height {
+      every x in 0..page.width {
+        if corner.is_near(page, x, y) {
+          not route_dots.has(x, y) and dots.has(x, y) == stamped.dots.has(x, y)
+        }
+      }
+    }
+  }
+
+  claim dots.matches(old dots) and findings.starts_with(old findings)
+  claim corner.is_shown(page, dots) or corner.is_left_off(source, findings)
+  claim every placed in stamped.placements { is_same_around(placed.box, dots, old dots) }
+  claim every y in 0..dots.height {
+    every x in 0..dots.width {
+      if route_dots.is_near(x, y, 2) { dots.has(x, y) == (old dots).has(x, y) }
+    }
+  }
+
+  if has_room and stamped.avoids(corner.square(page)) {
+    corner.press(page, edit dots)
+  } else {
+    findings.push(Finding { source, problem: :no_room })
+  }
 }
 
 // Returns the corners of each room, in dots.

@@ -104,6 +104,12 @@ fn Sample.height(self) -> Int {
 
 // Whether its sample and its lines of braille are all outside the area, if it starts at this row.
 pub fn Entry.avoids(self, top: Int, area: Rect) -> Bool {
+  claim if result and not (@sample is :mark(stamp) and stamp.width() > 16) {
+    every y in area.top..area.bottom {
+      every x in area.left..area.right { not @covers(x, y - top) }
+    }
+  }
+
   if Rect.at(Dot { x: 0, y: top }, sample_width, @sample.height()).overlaps(area) { return false }
   for at, line in @lines {
     start = Dot { x: meaning_left, y: top + at * line_pitch }

@@ -78,6 +78,11 @@ pub fn compose(plan: Plan, drawn: Drawing) -> Legend {
     result.explains(subject, line.source, drawn.key) or is_left_off(line.source, result.findings)
   }
 
+  claim if plan.corner is some(source) {
+    (every sheet in result.sheets { has_corner(sheet, plan) })
+      or corner.is_left_off(source, result.findings)
+  }
+
   shown = samples_shown(plan, drawn)
   by_texture = Texture.all.map(texture => drawn.key.filter(each => each.texture == texture))
   var legend = Legend { sheets: [[]], findings: find_unexplained(plan, drawn) }
@@ -207,6 +212,9 @@ fn add_entry(source: Source, entry: Entry, plan: Plan, edit sheets: List<List<Pl
 // Returns where an entry starts if it's the first on its sheet. It makes room for the corner mark
 // if it can. Any later entry is below the mark already.
 fn first_row(entry: Entry, plan: Plan) -> Int {
+  claim result == 0 or 0 < result <= plan.page.height - entry.height()
+  claim if plan.corner is none { result == 0 }
+
   if plan.corner is none { return 0 }
   for top in 0..=plan.page.height - entry.height() {
     if entry.avoids(top, corner.space(plan.page)) { return top }
@@ -225,6 +233,21 @@ pub fn has_corner(sheet: [Placed], plan: Plan) -> Bool {
 pub fn draw_sheet(sheet: [Placed], plan: Plan) -> Grid {
   proved require is_spaced(sheet, plan.page)
   claim result.width == plan.page.width and result.height == plan.page.height
+  claim if has_corner(sheet, plan) { corner.is_shown(plan.page, result) }
+
+  // Each entry is whole. Only the corner mark may be in its rows or within three rows of them, and
+  // that's never within two dots of it.
+  claim every placed in sheet {
+    every y in placed.top - 3..placed.top + placed.entry.height() + 3 {
+      every x: Int {
+        if plan.corner is not none and has_corner(sheet, plan) and corner.is_near(plan.page, x, y) {
+          not placed.entry.covers(x, y - placed.top)
+        } else {
+          result.has(x, y) == placed.entry.covers(x, y - placed.top)
+        }
+      }
+    }
+  }
 
   var dots = draw_entries(sheet, plan.page)
   if has_corner(sheet, plan) { corner.press(plan.page, edit dots) }
@@ -234,6 +257,11 @@ pub fn draw_sheet(sheet: [Placed], plan: Plan) -> Grid {
 fn draw_entries(sheet: [Placed], page: Page) -> Grid {
   proved require is_spaced(sheet, page)
   claim result.width == page.width and result.height == page.height
+  claim every y in 0..page.height {
+    every x in 0..page.width {
+      result.has(x, y) == any placed in sheet { placed.entry.covers(x, y - placed.top) }
+    }
+  }
 
   // Each entry is whole, with no other dot in its rows or within three rows of them.
   claim every placed in sheet {

@@ -51,8 +51,20 @@ pub spec fn is_reserved(box: Rect, margins: Grid, others: Grid) -> Bool {
   }
 }
 
+// Whether each raised dot is in one of the boxes.
+pub spec fn Stamped.has_only_stamps(self) -> Bool {
+  every y in 0..@dots.height {
+    every x in 0..@dots.width {
+      if @dots.has(x, y) {
+        any placed in @placements { placed.box.has(x, y) }
+      }
+    }
+  }
+}
+
+// Whether each stamp has two blank dots between it and the area.
 pub fn Stamped.avoids(self, area: Rect) -> Bool {
-  @placements.all(placed => not placed.box.overlaps(area))
+  @placements.all(placed => not placed.box.grown(touch.stamp_margin).overlaps(area))
 }
 
 // Stamps keep two dots from the `wanted` area, unless that would change which ones are left off.
@@ -74,13 +86,13 @@ pub fn place(
   }
 
   claim result.is_clear_of(outlines) and result.is_clear_of(routes)
-  claim result.dots.keeps_away_from(routes, 2)
+  claim result.dots.keeps_away_from(routes, 2) and result.has_only_stamps()
 
   var findings_aside = copy findings
   stamped =
     place_each(marks, scale, rooms, room_atlas, floors, outlines, routes, none, edit findings)
   area = wanted else return stamped
-  if stamped.avoids(area.grown(touch.stamp_margin)) { return stamped }
+  if stamped.avoids(area) { return stamped }
 
   aside =
     place_each(marks, scale, rooms, room_atlas, floors, outlines, routes, area, edit findings_aside)
@@ -106,7 +118,7 @@ fn place_each(
   }
 
   claim result.is_clear_of(outlines) and result.is_clear_of(routes)
-  claim result.dots.keeps_away_from(routes, 2)
+  claim result.dots.keeps_away_from(routes, 2) and result.has_only_stamps()
 
   var taken = copy outlines
   taken.add(routes)
@@ -128,6 +140,7 @@ fn place_each(
 
     invariant stamped.is_clear_of(outlines) and stamped.is_clear_of(routes)
     invariant stamped.dots.keeps_away_from(routes, 2)
+    invariant stamped.has_only_stamps()
 
     middle = scale.snap(mark.point)
     if is_on_or_past_a_wall(mark.point, scale, rooms, room_atlas, outlines) {
@@ -186,6 +199,7 @@ spec fn fits(stamp: Stamp, box: Rect, taken: Grid) -> Bool {
 fn Stamped.add(edit self, stamp: Stamp, placed: Placement, edit taken: Grid) {
   proved require @is_covered_by(taken) and fits(stamp, placed.box, taken)
   claim @placements == old @placements + [placed]
+  claim if (old self).has_only_stamps() { @has_only_stamps() }
   claim taken.includes(old taken) and @margins.includes(old @margins) and @is_covered_by(taken)
   claim stamp.stands_alone(placed.box, @dots) and is_reserved(placed.box, @margins, old taken)
   claim every mark: Mark {
