@@ -42,3 +42,5 @@ legend symbol booth ⠧⠕⠞⠊⠝⠛ ⠃⠕⠕⠞⠓
 legend symbol ballot_box ⠃⠁⠇⠇⠕⠞ ⠃⠕⠭
 legend symbol toilet ⠞⠕⠊⠇⠑⠞
 legend label ⠺⠉ ⠞⠕⠊⠇⠑⠞⠎
+
+corner  # It shows a voter which way is up.

@@ -747,3 +747,11 @@ test "a label that's left off anyway doesn't keep others from stepping aside for
   expect drawing.problems() == [("label {"⠿".repeat(9)}", :no_clear_space(26, 3))]
   expect picture_of(drawing.dots) == with_corner(picture_of(drawn(24, 14, "label 14,1 ⠿⠿").dots))
 }
+
+test "the wider extent that README.md suggests makes room for the corner mark" {
+  feature = each("room a {box(0, 0, 1000, 500)}", "route a 1000,0 1000,500")
+  page = "page 100 100\nextent"
+  expect draw(parser.parse("{page} 1000 500\n{feature}\ncorner")).problems()
+    == [("corner mark", :no_room)]
+  expect draw(parser.parse("{page} 1080 500\n{feature}\ncorner")).problems() == []
+}

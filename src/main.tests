@@ -128,6 +128,17 @@ test "the school example's legend has no problem" with scenarios {
   })
 }
 
+test "the school example has the corner mark on its page and on both sheets" with scenarios {
+  with_tool(() => {
+    write_file("school.plan", school)
+    for command in ["draw school.plan", "legend school.plan", "legend school.plan --sheet 2"] {
+      _ = run_command("{command} -o page")
+      rows = run_command("emboss page").stdout.lines().map(row => "{row.last_bytes(5)}")
+      expect rows[..5].join(" ") == "##### .#### ..### ...## ....#"
+    }
+  })
+}
+
 const polling_place = """
   page 52 38
   extent 50 36

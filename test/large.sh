@@ -42,8 +42,10 @@ END
 [ "$("$PROGRAM" emboss page | tail -c 7)" = '....##' ]
 
 # The 10,000 rooms need four textures, which leaves one for the last room. The route's meaning has
-# two of the widest words that fit.
+# two of the widest words that fit, and is below the corner mark. The page has no room for that mark,
+# which isn't the legend's problem.
 awk 'BEGIN {
+  print "corner"
   print "legend room split ⠁"
   print "legend room r ⠃"
   printf "legend route"
@@ -57,3 +59,4 @@ awk 'BEGIN {
 "$PROGRAM" legend plan -o page > report
 printf '1 sheet\n0 problems\n' | diff - report
 [ "$(wc -c < page)" = $((8 + 8192 * 65535)) ]
+[ "$("$PROGRAM" emboss page | head -n 5 | cut -c 65531- | tr '\n' ' ')" = '##### .#### ..### ...## ....# ' ]
