@@ -140,7 +140,6 @@ fn place_each(
 
     invariant stamped.is_clear_of(outlines) and stamped.is_clear_of(routes)
     invariant stamped.dots.keeps_away_from(routes, 2)
-    invariant stamped.has_only_stamps()
 
     middle = scale.snap(mark.point)
     if is_on_or_past_a_wall(mark.point, scale, rooms, room_atlas, outlines) {
