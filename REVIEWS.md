@@ -25,7 +25,7 @@ These follow README.md or NOTES.md, but each could mislead a voter or staff. Whe
        room b 28,16 40,28 28,40 16,28
        door 28,16 24,20
 
-   Its mirror image, `door 16,28 20,24`, is reported as blocked. Two settled rules meet here: a slanted door is measured along rows or columns, and one clear dot is enough. One column passes the corner of a, so it counts as clear. But rule 7 says that such a door is named, and README.md says "straight ahead or behind", so staff won't look for it. I saw it in walls as thin as 30 cm, at 25 cm to a dot.
+   Its mirror image, `door 16,28 20,24`, is reported as blocked. Two settled rules meet here: a slanted door is measured along rows or columns, and one clear dot is enough. One column passes the corner of a, so it counts as clear. But rule 7 says that such a door is named, and README.md says "straight ahead or behind", so staff won't look for it. I saw it in walls as thin as 40 cm, at 25 cm to a dot.
 2. **Should a slanted door be reported if it opens a way between two other rooms?** It clears the end of a partition. This door is in the outside wall, and 1 cm off level. It leaves the partition two dots short, so a and b feel joined, with "0 problems". A level door leaves it whole.
 
        page 42 24
