@@ -68,6 +68,17 @@ for input in plan soft_link - /dev/stdin; do
   cmp copy page
 done
 
+# Runs a shell command that would write into the plan, and checks that it's refused.
+expect_refusal() {
+  expect_exit 2 sh -c "\"\$PROGRAM\" $1"
+  expect_text err 'the page would overwrite its plan'
+  cmp plan original
+}
+
+expect_refusal 'draw plan -o - 1<> plan'
+expect_refusal 'legend plan -o - >> plan'
+expect_refusal 'draw - -o - < plan >> plan'
+
 # A report or a page that's lost mustn't look like success.
 if [ -w /dev/full ]; then
   for command in 'draw plan -o page' 'draw plan -o -' 'legend plan -o sheet' 'legend plan -o -' 'emboss page'; do
