@@ -75,9 +75,26 @@ expect_refusal() {
   cmp plan original
 }
 
-expect_refusal 'draw plan -o - 1<> plan'
-expect_refusal 'legend plan -o - >> plan'
-expect_refusal 'draw - -o - < plan >> plan'
+# Nor does a page or a sheet get into it through standard output, however that's named or opened.
+for command in draw legend; do
+  for input in plan soft_link '- < plan' '/dev/stdin < plan'; do
+    for name in - /dev/stdout /dev/fd/1 embosser; do
+      for redirection in '1<> plan' '>> plan' '>> hard_link'; do
+        expect_refusal "$command $input -o $name $redirection"
+      done
+    done
+  done
+done
+
+# A plan can come from one pipe while its page goes to another.
+cat plan | "$PROGRAM" draw - -o - 2> err | cmp - page
+
+# Or both can be one terminal. Only some versions of `script` have these options.
+if script -qec true /dev/null < /dev/null > /dev/null 2>&1; then
+  printf '\004' | cat plan - > typed
+  expect_exit 1 script -qec '"$PROGRAM" draw - -o -' /dev/null < typed
+  expect_text out 'DOTS'
+fi
 
 # A report or a page that's lost mustn't look like success.
 if [ -w /dev/full ]; then
