@@ -54,5 +54,5 @@ SPEC.md is a brief, so these were decided without the office. Each is worth tryi
 - A meaning doesn't break at U+2800, and blank cells count toward a word's width. `legend label` stands for the labels that have just its cells, and not for a word of a longer one.
 - A legend line that's left off isn't also reported as shared, and its symbol or route isn't reported as missing from the legend.
 - A line ends at LF or CR LF. A CR by itself is a space, and doesn't end a comment.
-- The page isn't written over its plan, by any name or through standard input.
+- The page isn't written over its plan, by any name or through standard input or output. A plan that comes through a pipe can't be protected, so `cat plan | fingertips draw - -o plan` replaces it.
 - The first mistake in a plan stops the command, and no page is written.

@@ -85,8 +85,13 @@ fn write_page(dots: Grid, text: Str, out: cli.FileOrDash) {
 }
 
 fn would_overwrite(file: cli.FileOrDash, out: cli.FileOrDash) -> Bool {
-  page = out.path() else return false
-  io.is_same_file(file.path() else "/dev/stdin", page) catch e { fail Failure.write_failed("{e}") }
+  {
+    // A terminal or a socket may be both standard input and standard output, and holds no plan.
+    if out.path() is none and io.stat("/dev/stdout")?.kind != :file { return false }
+    io.is_same_file(file.path() else "/dev/stdin", out.path() else "/dev/stdout")
+  } catch e {
+    fail Failure.write_failed("{e}")
+  }
 }
 
 fn is_stdout(out: cli.FileOrDash) -> Bool {
