@@ -506,6 +506,36 @@ test "a symbol isn't drawn in the next room because a slanted wall was rounded p
   expect drawing.problems() == [("symbol exit", :point_on_wall)]
 }
 
+test "a symbol stays on its own side of a partition, or is left off" {
+  drawing = drawn(62, 22, """
+    room hall dots 0,0 20,0 20,14 20,0 45,0 45,14 45,0 60,0 60,20 0,20
+    route r 14,3 14,12
+    route s 39,3 39,8
+    symbol desk 19,6
+    symbol booth 44,6
+    """)
+  expect drawing.report() == """
+    room hall: dots
+    symbol booth: moved 4 left and 8 down
+    line 6: symbol desk is left off: there's no clear space nearby for its 5 by 5 dots
+    1 problem
+
+    """
+}
+
+test "a symbol isn't drawn beyond a slanted partition that was rounded past its point" {
+  // The partition is at 197.3 in the symbol's row.
+  unit = each(1, 10_000_000)
+  (top, bottom, right, down) = (143 * unit, 261 * unit, 400 * unit, 400 * unit)
+  drawing = draw(parser.parse("""
+    page 42 42
+    extent {right} {down}
+    room a 0,0 {top},0 {bottom},{down / 2} {top},0 {right},0 {right},{down} 0,{down}
+    symbol exit {196 * unit},{92 * unit}
+    """))
+  expect drawing.problems() == [("symbol exit", :point_on_wall)]
+}
+
 // Draws two rooms at ten units to a dot, with a door in the first one's right wall. That goes from
 // `top` to `bottom`, and the second room's wall is `gap` further right.
 fn thick_wall(top: Int, bottom: Int, gap: Int, door: Str) -> Drawing {
