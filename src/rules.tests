@@ -65,6 +65,38 @@ test "a label or symbol that's on the page is in the room that the plan put it i
   }
 }
 
+// Returns how many dots a place is to one side of the line from a to b. It's negative on the other.
+fn aside(place: (F64, F64), a: (F64, F64), b: (F64, F64)) -> F64 {
+  (x, y) = (b.0 - a.0, b.1 - a.1)
+  (x * (place.1 - a.1) - y * (place.0 - a.0)) / (x * x + y * y).sqrt()
+}
+
+// Returns where a point of the plan would be on the page, if it weren't rounded.
+fn Sample.unrounded(self, point: Spot) -> (F64, F64) {
+  (F64(point.x) * @dots_per_unit, F64(point.y) * @dots_per_unit)
+}
+
+test "no wall of the plan is between a label or symbol and the point that it stands for" (
+  seed: u32,
+) {
+  for plan in several_seeds(seed, 30).map(each => samples.furnished_sample(each)) {
+    page = emboss(plan)
+    for mark in plan.marks {
+      move = page.move_of(mark) else continue
+      from = plan.unrounded(mark.written)
+      to = (F64(mark.middle.x + move.x), F64(mark.middle.y + move.y))
+      for (start, end) in plan.rooms.flat_map(room => samples.walls_of(room.written)) {
+        (a, b) = (plan.unrounded(start), plan.unrounded(end))
+        is_crossed = aside(from, a, b) * aside(to, a, b) < -0.000001
+
+        // Rounding moves the point, and the end of a wall, by up to half a dot each way.
+        ends = [aside(a, from, to), aside(b, from, to)]
+        expect not (is_crossed and ends.any(side => side < -1.5) and ends.any(side => side > 1.5))
+      }
+    }
+  }
+}
+
 // Whether any dot of a mark that's at this corner passes the test.
 fn Mark.any_dot(self, corner: Spot, is_wanted: fn(Int, Int) -> Bool) -> Bool {
   for y in 0..@picture.size {
@@ -85,16 +117,21 @@ fn Mark.keeps_blank(self, corner: Spot, x: Int, y: Int) -> Bool {
 fn Sample.allowed_moves(self, mark: Mark, taken: Dots) -> List<Spot> {
   room = @room_at(mark.middle.x, mark.middle.y)
   List.filled_by(17 * 17, at => Spot { x: at % 17 - 8, y: at / 17 - 8 }).filter(move => {
+    to = Spot { x: mark.middle.x + move.x, y: mark.middle.y + move.y }
     not mark.any_dot(mark.corner(move.x, move.y), (x, y) => {
       not (0 <= x < @width and 0 <= y < @height) or taken.has(x, y)
-    }) and @room_at(mark.middle.x + move.x, mark.middle.y + move.y) == room
+    })
+      and @room_at(to.x, to.y) == room
+      and not @has_wall_between(mark.middle, to)
   })
 }
 
 fn length_squared(move: Spot) -> Int { move.x * move.x + move.y * move.y }
 
-test "a label or symbol takes the nearest clear place in its room, if there is one" (seed: u32) {
-  plan = sample(seed)
+test "a label or symbol takes the nearest clear place on its side of the walls, if there is one" (
+  seed: u32,
+) {
+  plan = if each(false, true) { samples.furnished_sample(seed) } else { sample(seed) }
   page = emboss(plan)
   (walls, routes) = (plan.walls(), plan.route_dots())
   var taken = plan.dots_where((x, y) => walls.is_near(x, y, 2) or routes.is_near(x, y, 2))

@@ -29,6 +29,7 @@ pub data Explanation { line: Int, subject: Text, words: List<List<u8>> }
 pub data Sample {
   width: Int,
   height: Int,
+  dots_per_unit: F64,
   lines: List<Text>,
   rooms: List<Room> = [],
   doors: List<Door> = [],
@@ -90,7 +91,8 @@ fn Writer.new(seed: u32) -> Writer {
   is_wide = extent.x * (height - 2) > extent.y * (width - 2)
   (dots, units) = if is_wide { (width - 2, extent.x) } else { (height - 2, extent.y) }
   lines: List<Text> = ["page {width} {height}", "extent {extent.x} {extent.y}"]
-  Writer { rng, plan: Sample { width, height, lines }, extent, dots, units }
+  plan = Sample { width, height, dots_per_unit: F64(dots) / F64(units), lines }
+  Writer { rng, plan, extent, dots, units }
 }
 
 fn Writer.in_dots(self, point: Spot) -> Spot {
@@ -362,6 +364,16 @@ pub fn partitioned_sample(seed: u32) -> Sample {
   writer.plan
 }
 
+// Returns a room with partitions, and so many labels and symbols that some have to move a long way.
+pub fn furnished_sample(seed: u32) -> Sample {
+  var writer = Writer(seed)
+  writer.add_room(writer.partitioned_shape())
+  for _ in 0..writer.rng.below(4) { writer.add_door() }
+  for _ in 0..writer.rng.below(8) { writer.add_label() }
+  for _ in 0..writer.rng.below(12) { writer.add_symbol() }
+  writer.plan
+}
+
 // Returns a plan that's crowded with small rooms, half of which ask for a texture.
 pub fn crowded_sample(seed: u32) -> Sample {
   var textures: List<Text> = ["dots", "dots", "rows", "columns", "stipple", "diagonal", "smooth"]
@@ -549,6 +561,50 @@ pub fn Sample.room_of(self, mark: Mark) -> Int? {
 pub fn Sample.is_rounded_past_a_wall(self, mark: Mark) -> Bool {
   @rooms.any(room => {
     surrounds(room.written, mark.written.x, mark.written.y)
-      != surrounds(room.corners, mark.middle.x, mark.middle.y)
+        != surrounds(room.corners, mark.middle.x, mark.middle.y)
+      or room.has_wall_rounded_past(mark)
   })
+}
+
+// Returns the two ends of each wall.
+pub fn walls_of(corners: [Spot]) -> List<(Spot, Spot)> {
+  List.filled_by(corners.size, at => (corners[at], corners[(at + 1) % corners.size]))
+}
+
+// Returns twice the area of a triangle, which is negative if its corners go the other way round.
+fn area(a: Spot, b: Spot, c: Spot) -> Int {
+  a.x * (b.y - c.y) + b.x * (c.y - a.y) + c.x * (a.y - b.y)
+}
+
+// Whether a mark is beside one of its walls in the plan, and on the other side of it in dots.
+fn Room.has_wall_rounded_past(self, mark: Mark) -> Bool {
+  drawn = walls_of(@corners)
+  for at, (a, b) in walls_of(@written) {
+    is_beside = if (b.x - a.x).abs() >= (b.y - a.y).abs() {
+      min(a.x, b.x) <= mark.written.x <= max(a.x, b.x)
+    } else {
+      min(a.y, b.y) <= mark.written.y <= max(a.y, b.y)
+    }
+
+    (before, after) = (area(a, b, mark.written), area(drawn[at].0, drawn[at].1, mark.middle))
+    if is_beside and before.sign() * after.sign() < 0 { return true }
+  }
+
+  false
+}
+
+// Whether the straight line between two dots, which aren't on a wall, has a point on one.
+pub fn Sample.has_wall_between(self, from: Spot, to: Spot) -> Bool {
+  @rooms.any(room => walls_of(room.corners).any(((a, b)) => {
+    // The lines meet so many parts of the way along each.
+    (along_move, along_wall) = (area(a, b, from), area(from, a, to))
+    whole = area(a, b, from) - area(a, b, to)
+    if whole == 0 {
+      along_move == 0
+        and area(from, a, to) == 0
+        and distance(from, a) + distance(a, to) == distance(from, to)
+    } else {
+      [along_move, along_wall].all(parts => min(whole, 0) <= parts <= max(whole, 0))
+    }
+  }))
 }
