@@ -1,20 +1,56 @@
-// Finds the rooms that are near a place on the page, without looking at them all.
+// Finds the rooms and walls that are near a place on the page, without looking at them all.
+import ./geometry { Line }
 import ./grid { Dot, Rect }
+import ./plan { Point, Room }
 
 // Even on the largest page, a room is then on fewer tiles than its walls have dots.
 const tile_side = 256
 
-// `tiles` lists the rooms whose bounds reach each square of the page.
-pub type Atlas { shapes: [List<Dot>], bounds: List<Rect>, tiles: Map<Dot, List<Int>> }
+// Lists, for each square of the page, the things whose bounds reach it. Each is known by a number.
+type Tiles { listed: Map<Dot, List<Int>> = Map(), entries: List<(Rect, Int)> = [] }
 
-pub fn Atlas.new(shapes: [List<Dot>]) -> Atlas {
-  bounds = shapes.map(corners => Rect.around(corners))
-  var tiles = Map<Dot, List<Int>>()
-  for room, rect in bounds {
-    each_tile(rect, tile => tiles.get_or_insert(tile, []).push(room))
+fn Tiles.add(edit self, bounds: Rect, number: Int) {
+  each_tile(bounds, tile => @listed.get_or_insert(tile, []).push(@entries.size))
+  @entries.push((bounds, number))
+}
+
+fn Tiles.overlapping(self, area: Rect) -> Set<Int> {
+  var found = Set<Int>()
+  each_tile(area, tile => if @listed.get(tile) is some(entries) {
+    for at in entries {
+      (bounds, number) = @entries[at]
+      if bounds.overlaps(area) { found.add(number) }
+    }
+  })
+
+  found
+}
+
+// A wall from one corner of a room to the next. `from` and `to` are its ends as staff wrote them.
+pub data Wall { line: Line, from: Point, to: Point }
+
+pub type Atlas { shapes: [List<Dot>], walls: List<Wall>, room_tiles: Tiles, wall_tiles: Tiles }
+
+// `shapes` has the corners of each room, in dots.
+pub fn Atlas.new(rooms: [Room], shapes: [List<Dot>]) -> Atlas {
+  var walls = List<Wall>(), room_tiles = Tiles {}, wall_tiles = Tiles {}
+  for room, corners in shapes {
+    room_tiles.add(Rect.around(corners), room)
+    for at, corner in corners {
+      next = (at + 1) % corners.size
+      line = Line { from: corner, to: corners[next] }
+
+      // A long wall is listed in pieces, since a slanted one is far from most of its bounds.
+      for step in 0..line.steps() + 1 by tile_side {
+        end = min(step + tile_side, line.steps())
+        wall_tiles.add(Rect.around([line.dot_at(step), line.dot_at(end)]), walls.size)
+      }
+
+      walls.push(Wall { line, from: rooms[room].corners[at], to: rooms[room].corners[next] })
+    }
   }
 
-  Atlas { shapes, bounds, tiles }
+  Atlas { shapes, walls, room_tiles, wall_tiles }
 }
 
 // Returns the corners of each room whose bounds overlap the area.
@@ -23,15 +59,11 @@ pub fn Atlas.near(self, area: Rect) -> List<List<Dot>> {
 }
 
 // Returns the positions of those rooms in the plan.
-pub fn Atlas.rooms_near(self, area: Rect) -> Set<Int> {
-  var found = Set<Int>()
-  each_tile(area, tile => if @tiles.get(tile) is some(rooms) {
-    for room in rooms {
-      if @bounds[room].overlaps(area) { found.add(room) }
-    }
-  })
+pub fn Atlas.rooms_near(self, area: Rect) -> Set<Int> { @room_tiles.overlapping(area) }
 
-  found
+// Returns each wall that has a dot in the area, and perhaps others that are close to it.
+pub fn Atlas.walls_near(self, area: Rect) -> List<Wall> {
+  @wall_tiles.overlapping(area).map(at => @walls[at])
 }
 
 inline fn each_tile(rect: Rect, visit: fn(Dot)) {

@@ -6,6 +6,12 @@ type Corner = (Place, Place)
 
 fn dot_at(corner: Corner) -> Dot { Dot { x: places[corner.0], y: places[corner.1] } }
 
+// The atlas only keeps the points that staff wrote, so any will do.
+fn rooms_for(shapes: [List<Dot>]) -> List<Room> {
+  source = plan.Source { line: 1, title: "room r" }
+  shapes.map(dots => Room { source, texture: none, corners: dots.map(_ => Point { x: 0, y: 0 }) })
+}
+
 test "the rooms near an area are those that a search of them all finds" (
   triangles: List<(Corner, Corner, Corner)>,
   first: Corner,
@@ -20,6 +26,16 @@ test "the rooms near an area are those that a search of them all finds" (
       and corners.any(dot => dot.y <= max(from.y, to.y))
   })
 
-  found = Atlas(shapes).near(Rect.around([from, to]))
+  found = Atlas(rooms_for(shapes), shapes).near(Rect.around([from, to]))
   expect found.size == expected.size and expected.all(corners => found.has(corners))
+}
+
+test "a wall is near each of its dots, and is found only once" (a: Corner, b: Corner) {
+  (from, to) = (dot_at(a), dot_at(b))
+  shapes: List<List<Dot>> = [[from, to]]
+  atlas = Atlas(rooms_for(shapes), shapes)
+  for dot in geometry.trace_path([from, to]) {
+    expect atlas.walls_near(Rect.at(dot, 1, 1)).map(wall => wall.line)
+      == [Line { from, to }, Line { from: to, to: from }]
+  }
 }

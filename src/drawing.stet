@@ -62,7 +62,7 @@ pub fn draw(plan: Plan) -> Drawing {
 
   scale = Scale.to_fit(plan.page, plan.extent)
   shapes = room_shapes(plan)
-  room_atlas = Atlas(shapes)
+  room_atlas = Atlas(plan.rooms, shapes)
   outlines = walls.draw_outlines(plan.page, shapes)
   var findings = List<Finding>()
 

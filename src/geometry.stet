@@ -59,6 +59,18 @@ pub fn nearest(dividend: Int, divisor: Int) -> Int {
 // Returns how many moves a chess king needs from one dot to the other.
 pub fn distance(a: Dot, b: Dot) -> Int { max((a.x - b.x).abs(), (a.y - b.y).abs()) }
 
+// The straight line between two dots.
+pub data Line { from: Dot, to: Dot }
+
+pub fn Line.steps(self) -> Int { distance(@from, @to) }
+
+// Returns the dot that `trace_path` gives it at this step.
+pub fn Line.dot_at(self, step: Int) -> Dot {
+  steps = @steps()
+  if steps == 0 { return @from }
+  Dot { x: between(@from.x, @to.x, step, steps), y: between(@from.y, @to.y, step, steps) }
+}
+
 pub spec fn is_unbroken(path: [Dot]) -> Bool {
   every at in 1..path.size {
     -1 <= path[at].x - path[at - 1].x <= 1 and -1 <= path[at].y - path[at - 1].y <= 1
