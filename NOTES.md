@@ -17,7 +17,7 @@ SPEC.md is a brief, so these were decided without the office. Each is worth tryi
 6. The embosser raises exactly the dots that were drawn.
 7. Every door in my plan can be felt as a way through, or the report names it.
 8. A level or upright door never opens a wall on the far side of a room's floor.
-9. A label or symbol is in the room that I put it in, or the report says that it's left off.
+9. A label or symbol is in the room that I put it in, and never moves through a wall, or the report says that it's left off.
 10. If a room's own walls shut a finger out of a part where a fingertip fits, the report names the room.
 11. Every room in the key has at least three dots of its texture on the page, unless it's smooth.
 12. Each legend entry is whole on one sheet, with its exact braille and nothing else within two dots, or is reported as left off.
@@ -46,7 +46,7 @@ SPEC.md is a brief, so these were decided without the office. Each is worth tryi
 - A floor between two walls stops a door even if it's a sliver with no dot of its own. A room whose walls merge into one line has no floor.
 - A route's margin clears walls too. That widens each face of a door that it goes through or ends in, by up to seven dots from a post on, and one more for each dot that the face is behind the door. Anywhere else it's reported, even beside a door that another route uses.
 - A route is too small if it stays within four dots of its start. It's also reported if it crosses, joins or comes within the margin of another route, or of itself other than at a turn, which is its last nine steps. Each of a route's problems is reported once, at the first place.
-- A symbol or label needs two blank dots between it and any wall or route. It may move up to eight dots each way, but never into another room. If there's no such place, or rounding puts its point on a wall or past one, it's left off and reported. Symbols are placed before labels, and each in the plan's order.
+- A symbol or label needs two blank dots between it and any wall or route. It may move up to eight dots each way, to the nearest such place in its room. The straight line from its point's dot to its new middle may cross a route, but can't cross or touch a wall, even at its very end or where a door opens it. If there's no such place, or rounding puts its point on a wall or past one, even a partition of its own room, it's left off and reported. Symbols are placed before labels, and each in the plan's order.
 - A room's outline keeps the corner mark off the page even where a door opens it. A route does so only if it's within two dots of one of the mark's raised dots.
 - Symbols and labels keep two dots from the corner mark's square, as from a wall. If that would change which of them are left off, they stay where they'd be without it, and the mark is left off.
 - The first entry on a legend sheet moves down just far enough to keep two dots from the corner mark's square, with the same lines of braille. If it would then run off the bottom, it stays at the top, and only that sheet goes without the mark.

@@ -523,6 +523,16 @@ test "a symbol stays on its own side of a partition, or is left off" {
     """
 }
 
+test "a symbol doesn't move through a door, or between the dots of a slanted partition" {
+  // Routes leave it no place on its own side.
+  features = each(
+    "room a 0,0 20,0 20,30 20,0 40,0 40,40 0,40\ndoor 20,8 20,22\nroute r 14,3 14,30",
+    "room a 0,0 5,0 35,30 5,0 40,0 40,40 0,40\nroute r 8,9 30,31\nroute s 6,17 22,33",
+  )
+  expect drawn(42, 42, "{features}\nsymbol desk 19,15").problems().last()
+    == ("symbol desk", :no_clear_space(5, 5))
+}
+
 test "a symbol isn't drawn beyond a slanted partition that was rounded past its point" {
   // The partition is at 197.3 in the symbol's row.
   unit = each(1, 10_000_000)

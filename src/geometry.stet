@@ -32,6 +32,20 @@ pub fn Scale.changes_side(self, point: Point, corners: [Point]) -> Bool {
     != is_inside(@snap(point), corners.map(corner => @snap(corner)))
 }
 
+// Whether it takes a point that's beside the wall between these corners to the wall's other side.
+// The same room may be on both.
+pub fn Scale.passes_wall(self, point: Point, from: Point, to: Point) -> Bool {
+  is_beside = if (to.x - from.x).abs() >= (to.y - from.y).abs() {
+    min(from.x, to.x) <= point.x <= max(from.x, to.x)
+  } else {
+    min(from.y, to.y) <= point.y <= max(from.y, to.y)
+  }
+
+  before = Line { from: unscaled(from), to: unscaled(to) }.side_of(unscaled(point))
+  after = Line { from: @snap(from), to: @snap(to) }.side_of(@snap(point))
+  is_beside and before * after < 0
+}
+
 fn unscaled(point: Point) -> Dot { Dot { x: point.x, y: point.y } }
 
 // Whether an odd number of walls pass through the dot or to its left.
@@ -69,6 +83,20 @@ pub fn Line.dot_at(self, step: Int) -> Dot {
   steps = @steps()
   if steps == 0 { return @from }
   Dot { x: between(@from.x, @to.x, step, steps), y: between(@from.y, @to.y, step, steps) }
+}
+
+// Returns 1 for a dot on one side of it, -1 for a dot on the other, and 0 for one in line with it.
+fn Line.side_of(self, dot: Dot) -> Int {
+  (x, y) = (i128(@to.x - @from.x), i128(@to.y - @from.y))
+  Int((x * (dot.y - @from.y) - y * (dot.x - @from.x)).sign())
+}
+
+// Whether they cross or touch. Their dots won't do for this, since two slanted lines can cross
+// without sharing one.
+pub fn Line.meets(self, other: Line) -> Bool {
+  @side_of(other.from) * @side_of(other.to) <= 0
+    and other.side_of(@from) * other.side_of(@to) <= 0
+    and Rect.around([@from, @to]).overlaps(Rect.around([other.from, other.to]))
 }
 
 pub spec fn is_unbroken(path: [Dot]) -> Bool {

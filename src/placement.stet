@@ -1,7 +1,7 @@
 // Finds a clear place for each stamp. One that has none is left off, and never shrunk or cut.
 import ./atlas { Atlas }
 import ./floors { Floors }
-import ./geometry { Scale }
+import ./geometry { Line, Scale }
 import ./grid { Dot, Grid, Rect }
 import ./plan { Mark, Point, Room }
 import ./report { Finding, Placement }
@@ -144,7 +144,7 @@ fn place_each(
     middle = scale.snap(mark.point)
     if is_on_or_past_a_wall(mark.point, scale, rooms, room_atlas, outlines) {
       findings.push(Finding { source: mark.source, problem: :point_on_wall })
-    } else if find_move(mark.stamp, middle, floors, taken) is some(move) {
+    } else if find_move(mark.stamp, middle, room_atlas, floors, taken) is some(move) {
       box = box_around(middle.plus(move), mark.stamp)
       stamped.add(mark.stamp, Placement { source: mark.source, box, move }, edit taken)
     } else {
@@ -169,8 +169,10 @@ fn is_on_or_past_a_wall(
   if not outlines.is_blank(spot) { return true }
 
   // A point that's rounded past a wall lands right beside it.
-  not outlines.is_blank(spot.grown(1))
-    and room_atlas.rooms_near(spot).any(room => scale.changes_side(point, rooms[room].corners))
+  if outlines.is_blank(spot.grown(1)) { return false }
+  room_atlas.rooms_near(spot).any(room => scale.changes_side(point, rooms[room].corners))
+    or room_atlas.walls_near(spot.grown(1))
+      .any(wall => scale.passes_wall(point, wall.from, wall.to))
 }
 
 // Whether `taken` keeps a later stamp away from each of these.
@@ -237,16 +239,19 @@ proof fn box_is_fenced(box: Rect, taken: Grid) {
   }
 }
 
-// A stamp never moves into another room, where it would name the wrong one.
-fn find_move(stamp: Stamp, middle: Dot, floors: Floors, taken: Grid) -> Dot? {
+// A stamp never moves into another room, where it would name the wrong one, or through a wall of
+// its own, where a voter would look on the wrong side.
+fn find_move(stamp: Stamp, middle: Dot, room_atlas: Atlas, floors: Floors, taken: Grid) -> Dot? {
   claim if result is some(move) { fits(stamp, box_around(middle.plus(move), stamp), taken) }
 
   room = floors.room_at(middle)
+  walls = room_atlas.walls_near(Rect.at(middle, 1, 1).grown(max_move))
   try moves.first_where(move => {
     box = box_around(middle.plus(move), stamp)
     taken.contains(box)
       and taken.is_blank(box.grown(touch.stamp_margin))
       and floors.room_at(middle.plus(move)) == room
+      and not walls.any(wall => wall.line.meets(Line { from: middle, to: middle.plus(move) }))
   })
 }
 
