@@ -570,6 +570,33 @@ test "a door is too small if it only makes holes of one dot in its wall's other 
   expect thick_wall(top, bottom, gap, door).problems() is [(_, :narrow_door)]
 }
 
+test "a door that's 1 cm off level leaves a partition as a level one does" {
+  drawing = draw(parser.parse("""
+    page 26 14
+    extent 600 300
+    room a dots 0,50 300,50 300,300 0,300
+    room b rows 300,50 600,51 600,300 300,300
+    door 285,50 400,{each(50, 51)}
+    """))
+  expect drawing.report() == "room a: dots\nroom b: rows\n0 problems\n"
+  expect picture_of(drawing.dots) == """
+    ..........................
+    ..........................
+    ############....#########.
+    #...........#...........#.
+    #...........#...........#.
+    #....#...#..#...........#.
+    #...........#.#.###.###.#.
+    #...........#...........#.
+    #...........#...........#.
+    #....#...#..#...........#.
+    #...........#.#.###.###.#.
+    #...........#...........#.
+    #########################.
+    ..........................
+    """
+}
+
 test "a narrow door that's in no wall is reported, even if a route goes through it" {
   plan = "room a {box(0, 0, 30, 14)}\ndoor 14,7 15,7\nroute in 14,3 14,10"
   expect drawn(32, 16, plan).problems() == [("door at 14,7", :door_off_wall)]
