@@ -1,0 +1,151 @@
+// Checks doors beside partitions, in buildings that are turned by any angle. What's expected comes
+// from the building as it was before it was turned, and is felt on the finished page.
+import math { tau }
+import random
+import ./drawing { Drawing }
+import ./grid
+import ./parser
+import ./samples { Spot, path_through }
+
+// Plans are in centimeters.
+const dot = 25
+const side = 60
+
+// Rooms a and b are side by side, and a hall runs along both. Before it's turned, their wall on the
+// hall is at y = 0, and the hall's is `gap` below that. b starts at x = 0, and a ends `thickness`
+// before that. The far end of the partition between them is `lean` to the right.
+data Building { middle: Spot, angle: F64, is_mirrored: Bool, gap: Int, thickness: Int, lean: Int }
+
+// A third of them are within a few degrees of level or upright.
+fn any_building(edit rng: random.Rng) -> Building {
+  turns = if rng.below(3) == 0 { F64(rng.below(4)) / 4.0 + rng.float() / 80.0 } else { rng.float() }
+  Building {
+    middle: Spot { x: side * dot / 2 + rng.below(dot), y: side * dot / 2 + rng.below(dot) },
+    angle: tau * turns,
+    is_mirrored: rng.below(2) == 0,
+    gap: rng.below(2) * rng.below(41),
+    thickness: rng.below(2) * rng.below(21),
+    lean: rng.below(2) * (rng.below(401) - 200),
+  }
+}
+
+// Returns where a point of the building is in the plan.
+fn Building.turned(self, x: Int, y: Int) -> Spot {
+  (across, down) = (F64(if @is_mirrored { -x } else { x }), F64(y))
+  (cos, sin) = (@angle.cos(), @angle.sin())
+  Spot {
+    x: @middle.x + ((across * cos - down * sin).round().to_int() else panic("it's small")),
+    y: @middle.y + ((across * sin + down * cos).round().to_int() else panic("it's small")),
+  }
+}
+
+fn Building.on_page(self, x: Int, y: Int) -> Spot {
+  point = @turned(x, y)
+  Spot { x: (2 * point.x + dot) / (2 * dot), y: (2 * point.y + dot) / (2 * dot) }
+}
+
+fn Building.line(self, start: Str, points: [(Int, Int)]) -> Text {
+  "{start} {points.map(((x, y)) => @turned(x, y)).map(point => "{point.x},{point.y}").join(" ")}"
+}
+
+// Returns a door between these places along the wall, in the hall's face or the rooms'.
+fn Building.any_door(self, from: Int, to: Int, edit rng: random.Rng) -> Text {
+  y = @gap * rng.below(2)
+  @line("door", [(from, y), (to, y)])
+}
+
+// The features are from line 3 on. The rooms are smooth, so only walls and routes are raised.
+fn Building.drawn(self, features: [Text]) -> Drawing {
+  drawing.draw(parser.parse("""
+    page {side + 2} {side + 2}
+    extent {side * dot} {side * dot}
+    {features.join("\n")}
+    {@line("room a smooth", [(-450, 0), (-@thickness, 0), (@lean - @thickness, -300), (-450, -300)])}
+    {@line("room b smooth", [(0, 0), (450, 0), (450, -300), (@lean, -300)])}
+    {@line("room hall smooth", [(-450, @gap), (450, @gap), (450, @gap + 350), (-450, @gap + 350)])}
+    """))
+}
+
+fn Drawing.has(self, spot: Spot) -> Bool { @dots.is_raised(spot.x, spot.y) }
+
+// Whether a square of this size can slide from one dot to the other, along rows and columns.
+fn Drawing.joins(self, from: Spot, to: Spot, size: Int) -> Bool {
+  var reached = Set<Spot>(), waiting: List<Spot> = [from]
+  while waiting.pop() is some(spot) {
+    square = grid.Rect.at(grid.Dot { x: spot.x, y: spot.y }, size, size)
+    if reached.has(spot) or not @dots.contains(square) or not @dots.is_blank(square) { continue }
+    reached.add(spot)
+    for (x, y) in [(-1, 0), (1, 0), (0, -1), (0, 1)] {
+      waiting.push(Spot { x: spot.x + x, y: spot.y + y })
+    }
+  }
+
+  reached.has(to)
+}
+
+// Few buildings are rounded in an awkward way, so each seed draws several.
+fn each_building(seed: u32, check: fn(Building, edit random.Rng)) {
+  var rng = random.new(seed)
+  for _ in 0..20 { check(any_building(edit rng), edit rng) }
+}
+
+test "a door takes no dot of a partition, except its end if the door goes past that" (seed: u32) {
+  each_building(seed, (building, edit rng) => {
+    from = rng.below(2) * (rng.below(150) - 100)
+    page = building.drawn([building.any_door(from, from + 60 + rng.below(120), edit rng)])
+    for x in [0, -building.thickness] {
+      partition = path_through([building.on_page(x, 0), building.on_page(x + building.lean, -300)])
+      expect partition[Int(from < x)..].all(spot => page.has(spot))
+    }
+  })
+}
+
+test "a door into one room doesn't open the room next to it, even by one dot" (seed: u32) {
+  each_building(seed, (building, edit rng) => {
+    from = rng.below(2) * rng.below(40)
+    page = building.drawn([building.any_door(from, from + 60 + rng.below(120), edit rng)])
+    expect not page.joins(building.on_page(-350, -150), building.on_page(350, -150), size: 1)
+  })
+}
+
+test "a door beside a partition is a way through, or the report names it" (seed: u32) {
+  each_building(seed, (building, edit rng) => {
+    from = rng.below(2) * rng.below(40)
+    page = building.drawn([building.any_door(from, from + 60 + rng.below(120), edit rng)])
+    if not page.findings.any(finding => finding.source.line == 3) {
+      expect page.joins(building.on_page(0, 200), building.on_page(350, -150), size: 2)
+    }
+  })
+}
+
+// Draws an upright wall at 100 units to a dot, whose door's second post is `tilt` units aside. The
+// partition between the two rooms behind it goes `away` dots from the wall and `along` dots down.
+fn behind_a_tilted_door(tilt: Int, gap: Int, away: Int, along: Int) -> Drawing {
+  (face, far, end) = (2400 + 100 * gap, 2400 + 100 * (gap + away), 2300 + 100 * along)
+  drawing.draw(parser.parse("""
+    page 50 50
+    extent 4800 4800
+    door 2400,1800 {2400 + tilt},2800
+    room a smooth {face},0 {face},2300 {far},{end} 4800,{end} 4800,0
+    room b smooth {face},4800 {face},2300 {far},{end} 4800,{end} 4800,4800
+    room hall smooth 0,0 2400,0 2400,4800 0,4800
+    """))
+}
+
+type Away = Int where 2 <= it <= 15
+type Along = Int where -20 <= it <= 20
+
+test "a door that's a hair off upright leaves a partition as an upright one does" (
+  away: Away,
+  along: Along,
+) {
+  (tilt, gap) = (each(-1, 1), each(0, 1, 2))
+  page = behind_a_tilted_door(tilt, gap, away, along)
+  if away >= along.abs() { expect page == behind_a_tilted_door(0, gap, away, along) }
+
+  // One that's closer to the wall's own direction is still whole, down to a slope of 1 in 4.
+  if 4 * away > along.abs() {
+    ends = [Spot { x: 24 + gap, y: 23 }, Spot { x: 24 + gap + away, y: 23 + along }]
+    expect path_through(ends)[1..].all(spot => page.has(spot))
+  }
+}
