@@ -25,6 +25,7 @@ SPEC.md is a brief, so these were decided without the office. Each is worth tryi
 14. Rooms that touch, and have different textures without my legend lines, have different ones with them.
 15. With a `corner` line, the page and each legend sheet have the whole mark, or the report says that it's left off.
 16. Without a `corner` line, there's no mark, and nothing makes room for one.
+17. A door at any slant leaves a partition whole.
 
 ## Other rules
 - Where rooms overlap, the smaller has the floor, or the later of two that are the same size. All their walls are drawn.
@@ -42,7 +43,8 @@ SPEC.md is a brief, so these were decided without the office. Each is worth tryi
 - A door is judged for being blocked before routes clear their margins, and not if it's reported as too small or off its wall. A slanted one is measured both from its own line and from the dot of wall that's nearest to that, along the rows or columns that cross it. One that has a route, but no dot between its posts, is judged at the posts, and a wall that's widened for a route through another door doesn't block it.
 - A door doesn't lie along a wall unless there's one at every step between its posts. One that has a route, but no dot between its posts, needs a wall at a post.
 - A door is level or upright only if it's exactly so in the plan's units.
-- A wall runs on away from a door if it's at 45 degrees or more to it, and is more than a jog of one dot. It keeps the dot where it meets the wall's other face, but not one on the door's own line.
+- A wall is a partition if it's at 45 degrees or more to the door, and is more than a jog of one dot. So is one that slants from the door by 1 in 4 or more, if it makes a sharp corner of a room with the door's wall. A partition keeps the dot where it meets the wall's other face, but not one on the door's own line, between the posts.
+- A slanted door opens nothing past a partition that's at one of its posts, and leaves it even the dot on its own line. A partition is at a post if it's so on the page, or is within a quarter of a dot of it in the plan, measured along the door.
 - A floor between two walls stops a door even if it's a sliver with no dot of its own. A room whose walls merge into one line has no floor.
 - A route's margin clears walls too. That widens each face of a door that it goes through or ends in, by up to seven dots from a post on, and one more for each dot that the face is behind the door. Anywhere else it's reported, even beside a door that another route uses.
 - A route is too small if it stays within four dots of its start. It's also reported if it crosses, joins or comes within the margin of another route, or of itself other than at a turn, which is its last nine steps. Each of a route's problems is reported once, at the first place.

@@ -27,7 +27,7 @@ fn Tiles.overlapping(self, area: Rect) -> Set<Int> {
 }
 
 // A wall from one corner of a room to the next. `from` and `to` are its ends as staff wrote them.
-pub data Wall { line: Line, from: Point, to: Point }
+pub data Wall { room: Int, line: Line, from: Point, to: Point }
 
 pub type Atlas { shapes: [List<Dot>], walls: List<Wall>, room_tiles: Tiles, wall_tiles: Tiles }
 
@@ -46,7 +46,7 @@ pub fn Atlas.new(rooms: [Room], shapes: [List<Dot>]) -> Atlas {
         wall_tiles.add(Rect.around([line.dot_at(step), line.dot_at(end)]), walls.size)
       }
 
-      walls.push(Wall { line, from: rooms[room].corners[at], to: rooms[room].corners[next] })
+      walls.push(Wall { room, line, from: rooms[room].corners[at], to: rooms[room].corners[next] })
     }
   }
 

@@ -3,7 +3,6 @@
 import math { tau }
 import random
 import ./drawing { Drawing }
-import ./grid
 import ./parser
 import ./samples { Spot, path_through }
 
@@ -68,12 +67,12 @@ fn Building.drawn(self, features: [Text]) -> Drawing {
 
 fn Drawing.has(self, spot: Spot) -> Bool { @dots.is_raised(spot.x, spot.y) }
 
-// Whether a square of this size can slide from one dot to the other, along rows and columns.
-fn Drawing.joins(self, from: Spot, to: Spot, size: Int) -> Bool {
+// Whether blank dots lead from one to the other, along rows and columns.
+fn Drawing.joins(self, from: Spot, to: Spot) -> Bool {
   var reached = Set<Spot>(), waiting: List<Spot> = [from]
   while waiting.pop() is some(spot) {
-    square = grid.Rect.at(grid.Dot { x: spot.x, y: spot.y }, size, size)
-    if reached.has(spot) or not @dots.contains(square) or not @dots.is_blank(square) { continue }
+    is_on_page = 0 <= spot.x <= side and 0 <= spot.y <= side
+    if not is_on_page or @has(spot) or reached.has(spot) { continue }
     reached.add(spot)
     for (x, y) in [(-1, 0), (1, 0), (0, -1), (0, 1)] {
       waiting.push(Spot { x: spot.x + x, y: spot.y + y })
@@ -104,7 +103,7 @@ test "a door into one room doesn't open the room next to it, even by one dot" (s
   each_building(seed, (building, edit rng) => {
     from = rng.below(2) * rng.below(40)
     page = building.drawn([building.any_door(from, from + 60 + rng.below(120), edit rng)])
-    expect not page.joins(building.on_page(-350, -150), building.on_page(350, -150), size: 1)
+    expect not page.joins(building.on_page(-350, -150), building.on_page(350, -150))
   })
 }
 
@@ -113,7 +112,7 @@ test "a door beside a partition is a way through, or the report names it" (seed:
     from = rng.below(2) * rng.below(40)
     page = building.drawn([building.any_door(from, from + 60 + rng.below(120), edit rng)])
     if not page.findings.any(finding => finding.source.line == 3) {
-      expect page.joins(building.on_page(0, 200), building.on_page(350, -150), size: 2)
+      expect page.joins(building.on_page(0, 200), building.on_page(350, -150))
     }
   })
 }

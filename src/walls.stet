@@ -1,9 +1,11 @@
 // The rooms' walls, and the doors in them.
-import ./atlas { Atlas }
+part partitions
+
+import ./atlas { Atlas, Wall }
 import ./faces
-import ./geometry { Scale, nearest, trace_path }
+import ./geometry { Line, Scale, nearest, trace_path }
 import ./grid { Dot, Grid, Rect }
-import ./plan { Door, Page, Source }
+import ./plan { Door, Page, Point, Source }
 import ./report { Finding, Problem }
 import ./touch
 
@@ -21,9 +23,19 @@ pub fn draw_outlines(page: Page, shapes: [List<Dot>]) -> Grid {
 }
 
 // A door on the grid. Its posts are `steps` apart, along the axis that it's closer to. Its slope is
-// the plan's, so that it has a direction even if both posts fall on one dot.
-pub type Doorway { source: Source, start: Dot, steps: Int, is_across: Bool, run: Int, rise: Int }
-  where run > 0
+// the plan's, so that it has a direction even if both posts fall on one dot. `from` and `to`
+// are the posts in the plan.
+pub type Doorway {
+  source: Source,
+  from: Point,
+  to: Point,
+  scale: Scale,
+  start: Dot,
+  steps: Int,
+  is_across: Bool,
+  run: Int,
+  rise: Int,
+} where run > 0
 
 pub fn Doorway.new(door: Door, scale: Scale) -> Doorway {
   is_across = (door.to.x - door.from.x).abs() >= (door.to.y - door.from.y).abs()
@@ -36,7 +48,7 @@ pub fn Doorway.new(door: Door, scale: Scale) -> Doorway {
     (end.y - start.y, to.y - from.y, to.x - from.x)
   }
 
-  Doorway { source: door.source, start, steps, is_across, run, rise }
+  Doorway { source: door.source, from, to, scale, start, steps, is_across, run, rise }
 }
 
 // A slanted wall and its door are rounded from different ends, so their dots can be this far apart.
@@ -87,7 +99,35 @@ fn Doorway.view(self, dot: Dot) -> Dot {
 }
 
 // The reverse of `view`.
-fn Doorway.spot(self, dot: Dot) -> Rect { @strip(dot.x, dot.x + 1, 0, middle: dot.y) }
+fn Doorway.on_page(self, dot: Dot) -> Dot {
+  @start.plus(if @is_across { dot } else { Dot { x: dot.y, y: dot.x } })
+}
+
+fn Doorway.spot(self, dot: Dot) -> Rect { Rect.at(@on_page(dot), 1, 1) }
+
+// Returns how far a dot that the door sees is from its line, in the row or column that crosses it.
+fn Doorway.depth(self, dot: Dot) -> Int { dot.y - @line(dot.x) }
+
+// Clears the sections between the posts. Those of a slanted door are deep enough to reach into a
+// partition, or past one.
+fn Doorway.open_sections(self, rooms: Atlas, edit standing: Grid) {
+  claim (old standing).includes(standing)
+
+  partitions = if @rise == 0 {
+    Partitions {}
+  } else {
+    @partitions(-slant_tolerance, slant_tolerance, rooms)
+  }
+
+  kept = @kept_dots(partitions)
+  for step in 1..@steps {
+    for dot in standing.raised_in(@section(step)) {
+      if not kept.has(@view(dot)) and not @is_past(partitions, @view(dot)) {
+        standing.clear(Rect.at(dot, 1, 1))
+      }
+    }
+  }
+}
 
 // Returns the dots of the wall's other faces, as the door sees them, from step `first` up to `end`.
 fn Doorway.other_faces(self, first: Int, end: Int, outlines: Grid, rooms: Atlas) -> List<Dot> {
@@ -102,6 +142,9 @@ fn Doorway.other_faces(self, first: Int, end: Int, outlines: Grid, rooms: Atlas)
 // How many dots a route's margin can take from a post on, if it goes through at 45 degrees. At that
 // slant the route covers one more dot of the wall than its width, and a margin twice its own.
 const max_widening = touch.route_width + 1 + 2 * touch.route_margin
+
+// Such a route is a dot further aside for each dot that a face is behind the door.
+const max_reach = max_widening + faces.max_depth
 
 // A door is often narrower than the route through it, whose margin then widens it. `dots` has what
 // that takes, for each door that has a route. `doors_at` says which of those doors a route's dot is
@@ -150,7 +193,7 @@ pub fn open_doors(
   for doorway in doorways {
     has_route = doorway.has_route(routes)
     widening = if has_route { max_widening } else { 0 }
-    for step in 1..doorway.steps { standing.clear(doorway.section(step)) }
+    doorway.open_sections(rooms, edit standing)
 
     var beside = List<Dot>()
     for outside in 0..widening {
@@ -158,8 +201,7 @@ pub fn open_doors(
       beside.extend(outlines.raised_in(doorway.section(doorway.steps + outside)))
     }
 
-    // A route at 45 degrees is a dot further aside for each dot that a face is behind the door.
-    reach = if has_route { max_widening + faces.max_depth } else { 0 }
+    reach = if has_route { max_reach } else { 0 }
     for dot in doorway.other_faces(1 - reach, doorway.steps + reach, outlines, rooms) {
       outside = max(1 - dot.x, dot.x + 1 - doorway.steps)
       if outside <= 0 {
