@@ -240,6 +240,49 @@ test "a route that misses a door is reported, even if another goes through it" {
     == [("route out", :cuts_wall(grid.Dot { x: 18, y: 7 }))]
 }
 
+test "a route that leaves by a door beside a partition can't enter the next room through its wall" {
+  drawing = draw(parser.parse("""
+    page 42 32
+    extent 1000 750
+    room a dots 0,0 500,0 500,375 0,375
+    room b rows 500,0 1000,0 1000,375 500,375
+    room hall columns 0,375 1000,375 1000,750 0,750
+    door 375,375 500,375
+    route r 400,100 400,550 575,550 575,100
+    """))
+  expect drawing.report() == """
+    room a: dots
+    room b: rows
+    room hall: columns
+    line 7: route r clears away a wall where there's no door, near column 24, row 18
+    1 problem
+
+    """
+}
+
+// Two rooms with a partition at 20, and a hall along both. The first has a door to it.
+fn two_rooms_and_a_hall(right: Int) -> Text {
+  """
+    room a dots {box(0, 0, 20, 15)}
+    room b rows {box(20, 0, right, 15)}
+    room hall columns {box(0, 15, right, 30)}
+    door 14,15 19,15
+    """
+}
+
+test "a route that sidesteps may widen its door as far as a partition, and no further" {
+  expect drawn(42, 32, "{two_rooms_and_a_hall(40)}\nroute r 22,26 22,17 16,17 16,5").problems()
+    == [("route r", :cuts_wall(grid.Dot { x: 22, y: 17 }))]
+
+  drawing = drawn(52, 32, """
+    {two_rooms_and_a_hall(50)}
+    door 30,15 35,15
+    route r 17,26 17,17 16,17 16,5
+    route s 38,26 38,17 32,17 32,5
+    """)
+  expect drawing.report() == "room a: dots\nroom b: rows\nroom hall: columns\n0 problems\n"
+}
+
 test "a narrow door is reported if its route stops short of the wall" {
   (post, end) = (each(150, 160), each(70, 90))
   drawing = draw(parser.parse("""
