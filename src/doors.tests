@@ -325,14 +325,46 @@ fn Door.has_any(self, dots: Set<(Int, Int)>) -> Bool {
   ([@top, @bottom] + @rows()).any(y => dots.has(swapped(@x, y, @is_level)))
 }
 
-// Whether a route that goes through it may take this dot of the page.
-fn Door.may_widen_to(self, plan: Sample, column: Int, row: Int) -> Bool {
-  (x, y) = swapped(column, row, @is_level)
+fn Door.is_in_reach(self, x: Int, y: Int) -> Bool {
   reach = 7 + (x - @x).abs()
-  @top - reach < y < @bottom + reach and @is_own_wall(plan.rooms_for(self), x, y)
+  (x - @x).abs() <= 2 and @top - reach < y < @bottom + reach
 }
 
-test "a route may widen each face of its own doors, and is reported for any other wall" (
+// A wall at right angles to the door.
+data Partition { y: Int, left: Int, right: Int }
+
+// Returns those that come within a dot of the door's wall. That has the faces that the door can
+// open, and any others within four dots that a route's margin takes in the doorway.
+fn Door.partitions(self, rooms: [Box], margins: Set<(Int, Int)>) -> List<Partition> {
+  faces = List.filled_by(9, at => @x - 4 + at).filter(x => {
+    x == @x or List.filled_by(side + 1, y => y).any(y => {
+      is_taken = @top <= y <= @bottom and margins.has(swapped(x, y, @is_level))
+      is_wall(rooms, x, y) and (is_taken or (@is_in_reach(x, y) and @is_own_wall(rooms, x, y)))
+    })
+  })
+
+  rooms
+    .flat_map(room => [room.top, room.bottom].map(y => Partition {
+      y,
+      left: room.left,
+      right: room.right,
+    }))
+    .filter(wall => wall.right - wall.left > 1)
+    .filter(wall => wall.left <= faces[faces.size - 1] + 1 and faces[0] - 1 <= wall.right)
+}
+
+// Whether a route that goes through it may take this dot of the page.
+fn Door.may_widen_to(self, rooms: [Box], partitions: [Partition], column: Int, row: Int) -> Bool {
+  (x, y) = swapped(column, row, @is_level)
+  is_past = partitions.any(wall => y < wall.y <= @top or @bottom <= wall.y < y)
+  own = partitions.filter(wall => wall.y == y and wall.left <= x <= wall.right)
+  is_meeting = not @rows().has(y)
+    and not own.is_empty()
+    and own.all(wall => x == @x.clamp(wall.left, wall.right))
+  @is_in_reach(x, y) and not is_past and (is_meeting or @is_own_wall(rooms, x, y))
+}
+
+test "a route may widen its own doors up to a partition, and is reported for any other wall" (
   seed: u32,
 ) {
   var rng = random.new(seed)
@@ -341,11 +373,17 @@ test "a route may widen each face of its own doors, and is reported for any othe
       .filled_by(2, _ => any_route(plan.doors[rng.below(plan.doors.size)], edit rng))
       .filter(route => not route.path.is_empty())
     page = drawn(plan.lines() + routes.map(route => route.line()))
+    margins = Set.of(routes.flat_map(route => route.dots(2).keys()))
     for at, route in routes {
       doors = plan.doors.filter(door => door.has_any(route.dots(0)))
-      cuts_wall = route.dots(2).any(((x, y)) => {
-        plan.is_standing(x, y) and not doors.any(door => door.may_widen_to(plan, x, y))
-      })
+      var cut = route.dots(2).filter(((x, y)) => plan.is_standing(x, y))
+      for door in doors {
+        rooms = plan.rooms_for(door)
+        partitions = door.partitions(rooms, margins)
+        cut.retain(((x, y)) => not door.may_widen_to(rooms, partitions, x, y))
+      }
+
+      cuts_wall = not cut.is_empty()
 
       // A door that's off its wall is no excuse if the route crosses it in the open.
       is_reported = page.complaint(plan.lines().size + at).contains("clears away a wall")
@@ -369,6 +407,30 @@ test "a route that turns along a face may take seven dots, and one for each that
 
   // Its margin takes the rows from the post at 26 to three past its end.
   expect page.complaint(0).contains("clears away a wall") == (end + 4 - 26 > 7 + gap)
+}
+
+test "a route may widen a door just as far as a partition in either room, however thick the wall" {
+  (is_level, gap, end) = (each(false, true), each(0..=4), each(24..30))
+  (is_behind, door_x) = (each(false, true), each(24, 24 + gap))
+  doors: List<Int> = if gap > 2 { [24, 24 + gap] } else { [door_x] }
+  (left, right) = (
+    Box { left: 0, top: 0, right: 24, bottom: side },
+    Box { left: 24 + gap, top: 0, right: side, bottom: side },
+  )
+  (split, whole) = if is_behind { (right, left) } else { (left, right) }
+
+  // The route turns along the wall in the other room, where its margin just takes the nearer face.
+  (start, turn) = if is_behind { (40, 21) } else { (10, 26 + gap) }
+  page = drawn(
+    [
+      "route r {written([(start, 22), (turn, 22), (turn, end)], is_level)}",
+      whole.line(is_level),
+      Box { ..split, bottom: 29 }.line(is_level),
+      Box { ..split, top: 29 }.line(is_level),
+    ] + doors.map(x => Door { x, top: 19, bottom: 26, is_level }.line())
+  )
+
+  expect page.complaint(0).contains("clears away a wall") == (end + 3 > 29)
 }
 
 test "a route doesn't unblock a door by taking the wall behind it" {
