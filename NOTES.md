@@ -26,6 +26,7 @@ SPEC.md is a brief, so these were decided without the office. Each is worth tryi
 15. With a `corner` line, the page and each legend sheet have the whole mark, or the report says that it's left off.
 16. Without a `corner` line, there's no mark, and nothing makes room for one.
 17. A door at any slant leaves a partition whole.
+18. If a route's margin opens a wall past a partition from its door, the report names the route.
 
 ## Other rules
 - Where rooms overlap, the smaller has the floor, or the later of two that are the same size. All their walls are drawn.
@@ -46,7 +47,8 @@ SPEC.md is a brief, so these were decided without the office. Each is worth tryi
 - A wall is a partition if it's at 45 degrees or more to the door, and is more than a jog of one dot. So is one that slants from the door by 1 in 4 or more, if it makes a sharp corner of a room with the door's wall. A partition keeps the dot where it meets the wall's other face, but not one on the door's own line, between the posts.
 - A slanted door opens nothing past a partition that's at one of its posts, and leaves it even the dot on its own line. A partition is at a post if it's so on the page, or is within a quarter of a dot of it in the plan, measured along the door.
 - A floor between two walls stops a door even if it's a sliver with no dot of its own. A room whose walls merge into one line has no floor.
-- A route's margin clears walls too. That widens each face of a door that it goes through or ends in, by up to seven dots from a post on, and one more for each dot that the face is behind the door. Anywhere else it's reported, even beside a door that another route uses.
+- A route's margin clears walls too. That widens each face of a door that it goes through or ends in, by up to seven dots from a post on, and one more for each dot that the face is behind the door. It stops at the first partition on each side, in either room, and may take the dot where that meets the wall, in any face. Anywhere else it's reported, even beside a door that another route uses.
+- A partition stops a route's widening if it comes within a dot of any face of the door's wall. That includes a face up to four dots away that the route goes through by a second door. One that's between the posts doesn't stop it.
 - A route is too small if it stays within four dots of its start. It's also reported if it crosses, joins or comes within the margin of another route, or of itself other than at a turn, which is its last nine steps. Each of a route's problems is reported once, at the first place.
 - A symbol or label needs two blank dots between it and any wall or route. It may move up to eight dots each way, to the nearest such place in its room. The straight line from its point's dot to its new middle may cross a route, but can't cross or touch a wall, even at its very end or where a door opens it. If there's no such place, or rounding puts its point on a wall or past one, even a partition of its own room, it's left off and reported. Symbols are placed before labels, and each in the plan's order.
 - A room's outline keeps the corner mark off the page even where a door opens it. A route does so only if it's within two dots of one of the mark's raised dots.

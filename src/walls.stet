@@ -147,19 +147,50 @@ const max_widening = touch.route_width + 1 + 2 * touch.route_margin
 const max_reach = max_widening + faces.max_depth
 
 // A door is often narrower than the route through it, whose margin then widens it. `dots` has what
-// that takes, for each door that has a route. `doors_at` says which of those doors a route's dot is
-// in.
+// that may take, for each door that has a route. `doors_at` says which of those doors a route's dot
+// is in.
 pub type Widenings { dots: List<List<Dot>> = [], doors_at: Map<Dot, List<Int>> = Map() }
 
-// Widens a door by those of the dots beside it that are in a route's margin.
-fn Widenings.add(edit self, doorway: Doorway, beside: [Dot], routes: Grid) {
+fn Widenings.add(edit self, doorway: Doorway, take allowed: List<Dot>, routes: Grid) {
   for step in 0..doorway.steps + 1 {
     for dot in routes.raised_in(doorway.section(step)) {
       @doors_at.get_or_insert(dot, []).push(@dots.size)
     }
   }
 
-  @dots.push(beside.filter(dot => is_in_margin(dot, routes)))
+  @dots.push(allowed)
+}
+
+// Returns how many steps a dot that the door sees is from its opening. It's 1 at a post.
+fn Doorway.steps_outside(self, dot: Dot) -> Int { max(1 - dot.x, dot.x + 1 - @steps) }
+
+// Whether a route that goes through a level door could take a dot that the door sees.
+fn Doorway.is_in_reach(self, dot: Dot) -> Bool {
+  dot.y.abs() <= faces.max_depth and @steps_outside(dot) <= max_widening + dot.y.abs()
+}
+
+// Returns the dots that a route may take, given those of the wall that are within its reach. It may
+// go as far as the foot of the first partition on each side.
+fn Doorway.widening(self, wall: [Dot], outlines: Grid, routes: Grid, rooms: Atlas) -> List<Dot> {
+  // A thick wall's far face has a door of its own, but a partition that meets it still counts.
+  var depths = wall.map(dot => @depth(@view(dot))) + [0]
+  for step in 0..=@steps {
+    for dot in outlines.raised_in(@crossing(step, touch.door_clearance, @line(step))) {
+      if is_in_margin(dot, routes) { depths.push(@depth(@view(dot))) }
+    }
+  }
+
+  depths.sort()
+  partitions = @partitions(depths[0] - 1, depths[depths.size - 1] + 1, rooms)
+  var dots = wall.map(dot => @view(dot)), stems = Set<Dot>()
+  for each in partitions.all {
+    stems.extend(each.dots.filter(dot => dot != each.foot))
+    if @rise == 0 and (each.is_before or each.is_after) and @is_in_reach(each.foot) {
+      dots.push(each.foot)
+    }
+  }
+
+  dots.filter(dot => not stems.has(dot) and not @is_past(partitions, dot)).map(dot => @on_page(dot))
 }
 
 fn is_in_margin(dot: Dot, routes: Grid) -> Bool {
@@ -189,35 +220,28 @@ pub fn open_doors(
 ) -> Walls {
   claim outlines.includes(result.standing)
 
-  var standing = outlines, widenings = Widenings {}
+  var standing = outlines, widenings = Widenings {}, widened = List<Dot>()
   for doorway in doorways {
-    has_route = doorway.has_route(routes)
-    widening = if has_route { max_widening } else { 0 }
     doorway.open_sections(rooms, edit standing)
-
-    var beside = List<Dot>()
-    for outside in 0..widening {
-      beside.extend(outlines.raised_in(doorway.section(-outside)))
-      beside.extend(outlines.raised_in(doorway.section(doorway.steps + outside)))
-    }
-
+    has_route = doorway.has_route(routes)
     reach = if has_route { max_reach } else { 0 }
-    for dot in doorway.other_faces(1 - reach, doorway.steps + reach, outlines, rooms) {
-      outside = max(1 - dot.x, dot.x + 1 - doorway.steps)
-      if outside <= 0 {
-        standing.clear(doorway.spot(dot))
-      } else if outside <= max_widening + dot.y.abs() {
-        beside.extend(outlines.raised_in(doorway.spot(dot)))
-      }
+    behind = doorway.other_faces(1 - reach, doorway.steps + reach, outlines, rooms)
+    for dot in behind {
+      if doorway.steps_outside(dot) <= 0 { standing.clear(doorway.spot(dot)) }
     }
 
-    if has_route { widenings.add(doorway, beside, routes) }
+    if not has_route { continue }
+    var wall = behind.filter(dot => doorway.is_in_reach(dot)).map(dot => doorway.on_page(dot))
+    for step in 1 - max_widening..doorway.steps + max_widening {
+      wall.extend(outlines.raised_in(doorway.section(step)))
+    }
+
+    widened.extend(wall.filter(dot => is_in_margin(dot, routes)))
+    widenings.add(doorway, doorway.widening(wall, outlines, routes, rooms), routes)
   }
 
   var solid = copy standing
-  for dots in widenings.dots {
-    for dot in dots { solid.clear(Rect.at(dot, 1, 1)) }
-  }
+  for dot in widened { solid.clear(Rect.at(dot, 1, 1)) }
 
   // One door may open the wall behind another, so none is judged until they're all open.
   for doorway in doorways {
