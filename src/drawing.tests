@@ -606,6 +606,20 @@ test "a slanted door is blocked by a wall that's four dots from its opening, and
     == [("door at 134,86", :blocked_door)]
 }
 
+test "a door at the end of a thick, slanted wall is blocked, until the other face has one too" {
+  rooms = "room a dots 14,2 26,14 14,26 2,14\nroom b rows 28,16 40,28 28,40 16,28"
+  (post, rest, second) = each(("16,28", "20,24", "14,26 18,22"), ("28,16", "24,20", "26,14 22,18"))
+  expect drawn(42, 42, "{rooms}\ndoor {post} {rest}").report() == """
+    room a: dots
+    room b: rows
+    line 5: door at {post} is blocked: a wall stands right behind it
+    1 problem
+
+    """
+  expect drawn(42, 42, "{rooms}\ndoor {post} {rest}\ndoor {second}").report()
+    == "room a: dots\nroom b: rows\n0 problems\n"
+}
+
 test "a door is too small if it only makes holes of one dot in its wall's other face" {
   // The faces are drawn two dots apart in some rows and three in others. One door is upright.
   (top, bottom, gap, door) =
