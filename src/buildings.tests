@@ -117,6 +117,57 @@ test "a door beside a partition is a way through, or the report names it" (seed:
   })
 }
 
+// Returns one whose wall is from `low` to `high` tenths of a dot thick, along rows or columns.
+fn Building.thickened(self, low: Int, high: Int, edit rng: random.Rng) -> Building {
+  tenths = F64(low) + F64(high - low) * rng.float()
+  gap = tenths / 10.0 * F64(dot) * max(@angle.cos().abs(), @angle.sin().abs())
+  Building { ..self, gap: gap.round().to_int() else panic("it's small") }
+}
+
+// Returns how far b's corners are from the hall's face on the page, along rows or columns.
+fn Building.drawn_thickness(self) -> F64 {
+  (from, to) = (@on_page(-450, @gap), @on_page(450, @gap))
+  areas = [@on_page(0, 0), @on_page(450, 0)].map(corner => {
+    ((to.x - from.x) * (corner.y - from.y) - (to.y - from.y) * (corner.x - from.x)).abs()
+  })
+
+  F64(max(areas[0], areas[1])) / F64(samples.distance(from, to))
+}
+
+fn Drawing.is_blocked(self) -> Bool { @findings.any(finding => finding.problem == :blocked_door) }
+
+test "a door at the end of a thick wall is a way through, or the report names it" (seed: u32) {
+  each_building(seed, (plain, edit rng) => {
+    building = plain.thickened(15, 42, edit rng)
+    if building.drawn_thickness() > 3.9 { return }
+
+    to = 450 - rng.below(2) * rng.below(50)
+    page = building.drawn([building.any_door(to - 60 - rng.below(150), to, edit rng)])
+    if not page.findings.any(finding => finding.source.line == 3) {
+      expect page.joins(building.on_page(0, 200), building.on_page(350, -150))
+    }
+  })
+}
+
+test "a door at a square partition isn't blocked by it" (seed: u32) {
+  each_building(seed, (plain, edit rng) => {
+    building = Building { ..plain, gap: 0, lean: 0 }
+    expect not building.drawn([building.any_door(0, 100 + rng.below(60), edit rng)]).is_blocked()
+  })
+}
+
+test "a door at the end of a wall isn't blocked if it has a second door, or the wall is far off" (
+  seed: u32,
+) {
+  each_building(seed, (plain, edit rng) => {
+    (near, far) = (plain.thickened(0, 50, edit rng), plain.thickened(65, 70, edit rng))
+    from = 200 - rng.below(50)
+    doors = [0, near.gap].map(y => near.line("door", [(from, y), (450, y)]))
+    expect not near.drawn(doors).is_blocked()
+    expect not far.drawn([far.any_door(from, 450, edit rng)]).is_blocked()
+  })
+}
+
 // Returns a route from room b through this place in its wall. In the hall it turns toward a's side,
 // and then goes on across the hall, back to the wall or into a.
 fn Building.any_route(self, x: Int, edit rng: random.Rng) -> Text {
@@ -185,4 +236,19 @@ test "a door that's a hair off upright leaves a partition as an upright one does
     ends = [Spot { x: 24 + gap, y: 23 }, Spot { x: 24 + gap + away, y: 23 + along }]
     expect path_through(ends)[1..].all(spot => page.has(spot))
   }
+}
+
+test "one dot that's clear straight ahead is enough for a door at 45 degrees" {
+  // The door's first dot is at 27,17, so straight ahead of it x - y is 10. Room a's corner is at
+  // x,y, and its wall is `gap` dots from the door along a column.
+  (gap, x) = (each(3, 4, 5), each(23..=28))
+  y = 44 - gap - x
+  page = drawing.draw(parser.parse("""
+    page 42 42
+    extent 40 40
+    door 28,16 24,20
+    room a smooth {x},{y} {x - 10},{y + 10} {x - 20},{y} {x - 10},{y - 10}
+    room b smooth 28,16 16,28 28,40 40,28
+    """))
+  expect page.is_blocked() == (gap <= 4 and x - y >= 10)
 }
