@@ -41,6 +41,8 @@ SPEC.md is a brief, so these were decided without the office. Each is worth tryi
 - A door is too small if its opening is under two dots and no route's margin takes the wall at one of its posts. So is a door whose only ways through are gaps of one dot in a face of its wall, once routes have cleared their margins. That happens beside a partition, and where a slanted face is partly beyond the door's reach.
 - One clear dot behind a door is enough. A door is blocked only if every dot of its opening has a wall behind it, so one that's clear for a single dot, past the end of a wall or through a second door that barely overlaps it, isn't reported.
 - A door in one face of a wall whose faces are five or more dots apart isn't reported, though it only leads to the space between them. They're counted along rows or columns, so at 45 degrees that's a wall three and a half dots thick.
+- A slanted door is also blocked if the line at right angles to it, through each dot of its opening, meets a wall that would block a door in that wall's own row or column. A line that only touches the corner of a wall's last dot is clear. So is one that goes through an opening in another face and clips its post, or meets a post of a face that's within two dots of the door's line. A door of one dot is judged this way once routes have widened their doors.
+- A partition that a slanted door leaves standing only counts against it along those lines, and not along rows or columns. Then the door is too small if each line that's clear is a gap of one dot.
 - A door is judged for being blocked before routes clear their margins, and not if it's reported as too small or off its wall. A slanted one is measured both from its own line and from the dot of wall that's nearest to that, along the rows or columns that cross it. One that has a route, but no dot between its posts, is judged at the posts, and a wall that's widened for a route through another door doesn't block it.
 - A door doesn't lie along a wall unless there's one at every step between its posts. One that has a route, but no dot between its posts, needs a wall at a post.
 - A door is level or upright only if it's exactly so in the plan's units.

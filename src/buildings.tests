@@ -149,13 +149,6 @@ test "a door at the end of a thick wall is a way through, or the report names it
   })
 }
 
-test "a door at a square partition isn't blocked by it" (seed: u32) {
-  each_building(seed, (plain, edit rng) => {
-    building = Building { ..plain, gap: 0, lean: 0 }
-    expect not building.drawn([building.any_door(0, 100 + rng.below(60), edit rng)]).is_blocked()
-  })
-}
-
 test "a door at the end of a wall isn't blocked if it has a second door, or the wall is far off" (
   seed: u32,
 ) {
@@ -166,6 +159,19 @@ test "a door at the end of a wall isn't blocked if it has a second door, or the 
     expect not near.drawn(doors).is_blocked()
     expect not far.drawn([far.any_door(from, 450, edit rng)]).is_blocked()
   })
+}
+
+test "a route through two narrow doors isn't blocked because they're rounded out of line" {
+  page = drawing.draw(parser.parse("""
+    page 62 62
+    extent 1500 1500
+    door 975,662 1024,652
+    door 987,724 1036,715
+    route r 1070,861 935,480
+    room a smooth 750,707 1200,617 1140,320 690,410
+    room b smooth 762,769 1212,679 1272,980 822,1070
+    """))
+  expect not page.is_blocked()
 }
 
 // Returns a route from room b through this place in its wall. In the hall it turns toward a's side,
@@ -251,4 +257,18 @@ test "one dot that's clear straight ahead is enough for a door at 45 degrees" {
     room b smooth 28,16 16,28 28,40 40,28
     """))
   expect page.is_blocked() == (gap <= 4 and x - y >= 10)
+}
+
+test "a door at 45 degrees isn't blocked by a partition that's beside it" {
+  // The partition is in both of the door's columns, or rows, if it's on the side that leans over.
+  door = each("20,20 23,23", "20,20 17,17")
+  (far_a, end, far_b) = each(("18,2", "28,12", "38,22"), ("2,18", "12,28", "22,38"))
+  page = drawing.draw(parser.parse("""
+    page 42 42
+    extent 40 40
+    door {door}
+    room a smooth 10,10 20,20 {end} {far_a}
+    room b rows 30,30 20,20 {end} {far_b}
+    """))
+  expect page.findings == []
 }

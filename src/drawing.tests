@@ -620,6 +620,17 @@ test "a door at the end of a thick, slanted wall is blocked, until the other fac
     == "room a: dots\nroom b: rows\n0 problems\n"
 }
 
+test "a slanted door is too small if the wall beside it leaves only a gap of one dot" {
+  drawing = draw(parser.parse("""
+    page 64 40
+    extent 69 41
+    room a 19,17 8,15 12,25 20,23
+    room b 28,30 53,9 0,24 56,25
+    door 11,23 10,19
+    """))
+  expect drawing.problems().last() == ("door at 11,23", :narrow_door)
+}
+
 test "a door is too small if it only makes holes of one dot in its wall's other face" {
   // The faces are drawn two dots apart in some rows and three in others. One door is upright.
   (top, bottom, gap, door) =

@@ -518,13 +518,80 @@ fn Door.meets(self, step: Int, depth: Int, dots: Dots) -> Bool {
   range(-depth, depth).any(behind => dots.has_spot(@spot(step, behind)))
 }
 
-// Whether there's one of these dots within four of its line, or of the wall that's nearest to that.
-fn Door.is_barred(self, step: Int, walls: Dots, dots: Dots) -> Bool {
-  own = range(-@tolerance(), @tolerance())
-      .filter(behind => walls.has_spot(@spot(step, behind)))
-      .min_by(behind => behind.abs())
-    else 0
-  range(min(own, 0) - 4, max(own, 0) + 4).any(behind => dots.has_spot(@spot(step, behind)))
+// Returns how far behind its line the nearest dot is that passes the test, at this step.
+fn Door.nearest(self, step: Int, is_wanted: fn(Spot) -> Bool) -> Int? {
+  range(-@tolerance(), @tolerance())
+    .filter(behind => is_wanted(@spot(step, behind)))
+    .min_by(behind => behind.abs())
+}
+
+// Returns those of these dots that are within four of its line, or of the one that's `own` behind.
+fn Door.barriers(self, step: Int, own: Int, dots: Dots) -> List<Spot> {
+  range(min(own, 0) - 4, max(own, 0) + 4)
+    .map(behind => @spot(step, behind))
+    .filter(spot => dots.has_spot(spot))
+}
+
+fn Door.own_wall(self, step: Int, walls: Dots) -> Int {
+  @nearest(step, spot => walls.has_spot(spot)) else 0
+}
+
+fn Door.own_opening(self, step: Int, walls: Dots, dots: Dots) -> Int? {
+  @nearest(step, spot => walls.has_spot(spot) and not dots.has_spot(spot))
+}
+
+// Returns how far along the door the nearest and furthest corners of a dot's square are, from the
+// middle of another dot.
+fn Door.span_from(self, start: Spot, spot: Spot) -> (Int, Int) {
+  (across, down) = if @is_across { (@run, @rise) } else { (@rise, @run) }
+  corners = [(-1, -1), (-1, 1), (1, -1), (1, 1)]
+    .map(((x, y)) => {
+      (2 * (spot.x - start.x) + x) * across + (2 * (spot.y - start.y) + y) * down
+    })
+    .sorted()
+  (corners[0], corners[3])
+}
+
+// Whether the line at right angles to it, through its dot at this step, goes through a barrier of
+// any step, or touches one on each side. One that's beside an opened dot of another face doesn't
+// count if the line meets that too, or if it's within two dots of the door's line.
+fn Door.faces(self, step: Int, walls: Dots, dots: Dots) -> Bool {
+  owns = Map.of(range(step - 10, step + 10), near => {
+    (near, @own_opening(near, walls, dots) else @own_wall(near, walls))
+  })
+
+  start = @spot(step, owns[step])
+  var spans = List<(Int, Int)>()
+  barriers = range(step - 9, step + 9).flat_map(near => {
+    @barriers(near, owns[near], dots)
+      + @barriers(near, owns[if 0 < near < @steps { near } else { step }], dots)
+  })
+
+  for spot in barriers {
+    around = range(0, 8).map(at => Spot { x: spot.x + at % 3 - 1, y: spot.y + at / 3 - 1 })
+    is_excused = around.any(beside => {
+      (first, last) = @span_from(start, beside)
+      (near, behind) = @view(beside.x, beside.y)
+      walls.has_spot(beside)
+        and not dots.has_spot(beside)
+        and behind != owns[near]
+        and (first <= 0 <= last or @view(spot.x, spot.y).1.abs() <= 2)
+    })
+
+    if not is_excused { spans.push(@span_from(start, spot)) }
+  }
+
+  spans.any(((first, last)) => first < 0 <= last)
+    and spans.any(((first, last)) => first <= 0 < last)
+}
+
+// Whether one of these dots is a barrier at this step. If the door opens anything there, those that
+// a slanted door has left between its posts, for a partition's sake, don't count.
+fn Sample.is_barred(self, door: Door, step: Int, walls: Dots, dots: Dots) -> Bool {
+  door.barriers(step, door.own_wall(step, walls), dots).any(spot => {
+    door.own_opening(step, walls, dots) is none
+      or not @doors.any(other => other.rise != 0 and other.spans(spot.x, spot.y, 2))
+  })
 }
 
 fn Door.is_crossed_by(self, routes: Dots) -> Bool {
@@ -554,6 +621,19 @@ fn Sample.standing(self) -> Dots {
   bare.walls_left(emboss(bare))
 }
 
+// Returns what's left of the standing walls once routes have widened their doors. doors.tests says
+// which other faces of a level or upright door that takes. Here it's either all or none.
+fn Sample.widened(self, standing: Dots, routes: Dots, takes_faces: Bool) -> Dots {
+  doors = @doors.filter(door => door.is_crossed_by(routes))
+  @dots_where((x, y) => {
+    is_in_reach = doors.any(door => {
+      door.may_widen_to(x, y) and (takes_faces or door.view(x, y).1.abs() <= door.tolerance())
+    })
+
+    standing.has(x, y) and not (is_in_reach and routes.is_near(x, y, 2))
+  })
+}
+
 test "a door is reported if it's off its wall, too small or blocked, and not otherwise" (
   seed: u32,
 ) {
@@ -564,7 +644,7 @@ test "a door is reported if it's off its wall, too small or blocked, and not oth
   for door in plan.doors {
     problems = page.problems_of(door.line)
     opening = range(1, door.steps - 1)
-    ways = opening.filter(step => not door.is_barred(step, walls, standing))
+    ways = opening.filter(step => not plan.is_barred(door, step, walls, standing))
     has_route = door.is_crossed_by(routes)
     posts = [0, door.steps].filter(post => door.meets(post, door.tolerance(), walls))
     if not opening.all(step => door.meets(step, door.tolerance(), walls))
@@ -576,7 +656,8 @@ test "a door is reported if it's off its wall, too small or blocked, and not oth
       expect problems == [:narrow_door]
     } else if opening.is_empty() {
       // The next test has the cases in which it's shut.
-      is_walled = range(0, door.steps).all(step => door.is_barred(step, walls, standing))
+      is_walled = range(0, door.steps).all(step => plan.is_barred(door, step, walls, standing))
+        or range(0, door.steps).all(step => door.faces(step, walls, standing))
       has_slit = range(0, door.steps).any(step => door.is_slit(step, walls, left))
       expect problems == []
         or (is_walled and problems == [:blocked_door])
@@ -586,7 +667,25 @@ test "a door is reported if it's off its wall, too small or blocked, and not oth
     } else if ways.all(step => door.is_slit(step, walls, left)) {
       expect problems == [:narrow_door]
     } else {
-      expect problems == []
+      has_partition =
+        ways.any(step => not door.barriers(step, door.own_wall(step, walls), standing).is_empty())
+      judged: List<Dots> = if opening.size == 1 {
+        [false, true].map(takes_faces => plan.widened(standing, routes, takes_faces))
+      } else {
+        [standing]
+      }
+
+      expect judged.any(dots => {
+        ahead = opening.filter(step => not door.faces(step, walls, dots))
+        problems
+          == if ahead.is_empty() {
+            [:blocked_door]
+          } else if has_partition and ahead.all(step => door.is_slit(step, walls, left)) {
+            [:narrow_door]
+          } else {
+            []
+          }
+      })
     }
   }
 }
@@ -597,7 +696,10 @@ test "every door is a way through on the finished page, or is reported" (seed: u
   (walls, left) = (plan.walls(), plan.walls_left(page))
   for door in plan.doors {
     if not page.problems_of(door.line).is_empty() { continue }
-    ways = range(0, door.steps).filter(step => not door.meets(step, 4, left))
+    ways = range(0, door.steps).filter(step => {
+      not door.meets(step, 4, left) or not door.faces(step, walls, left)
+    })
+
     expect ways.any(step => not door.is_slit(step, walls, left))
   }
 }

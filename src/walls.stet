@@ -109,8 +109,8 @@ fn Doorway.spot(self, dot: Dot) -> Rect { Rect.at(@on_page(dot), 1, 1) }
 fn Doorway.depth(self, dot: Dot) -> Int { dot.y - @line(dot.x) }
 
 // Clears the sections between the posts. Those of a slanted door are deep enough to reach into a
-// partition, or past one.
-fn Doorway.open_sections(self, rooms: Atlas, edit standing: Grid) {
+// partition or past one, so such dots are added to `spared` instead.
+fn Doorway.open_sections(self, rooms: Atlas, edit standing: Grid, edit spared: Set<Dot>) {
   claim (old standing).includes(standing)
 
   partitions = if @rise == 0 {
@@ -122,7 +122,9 @@ fn Doorway.open_sections(self, rooms: Atlas, edit standing: Grid) {
   kept = @kept_dots(partitions)
   for step in 1..@steps {
     for dot in standing.raised_in(@section(step)) {
-      if not kept.has(@view(dot)) and not @is_past(partitions, @view(dot)) {
+      if kept.has(@view(dot)) or @is_past(partitions, @view(dot)) {
+        spared.add(dot)
+      } else {
         standing.clear(Rect.at(dot, 1, 1))
       }
     }
@@ -220,9 +222,9 @@ pub fn open_doors(
 ) -> Walls {
   claim outlines.includes(result.standing)
 
-  var standing = outlines, widenings = Widenings {}, widened = List<Dot>()
+  var standing = outlines, widenings = Widenings {}, widened = List<Dot>(), spared = Set<Dot>()
   for doorway in doorways {
-    doorway.open_sections(rooms, edit standing)
+    doorway.open_sections(rooms, edit standing, edit spared)
     has_route = doorway.has_route(routes)
     reach = if has_route { max_reach } else { 0 }
     behind = doorway.other_faces(1 - reach, doorway.steps + reach, outlines, rooms)
@@ -245,7 +247,7 @@ pub fn open_doors(
 
   // One door may open the wall behind another, so none is judged until they're all open.
   for doorway in doorways {
-    if doorway.problem(outlines, standing, solid, routes) is some(problem) {
+    if doorway.problem(outlines, standing, solid, spared, routes) is some(problem) {
       findings.push(Finding { source: doorway.source, problem })
     }
   }
@@ -253,8 +255,16 @@ pub fn open_doors(
   Walls { standing, widenings }
 }
 
-// `solid` is what's left of `standing` once doors are widened.
-fn Doorway.problem(self, outlines: Grid, standing: Grid, solid: Grid, routes: Grid) -> Problem? {
+// `solid` is what's left of `standing` once doors are widened. `spared` has the dots that slanted
+// doors left for a partition's sake.
+fn Doorway.problem(
+  self,
+  outlines: Grid,
+  standing: Grid,
+  solid: Grid,
+  spared: Set<Dot>,
+  routes: Grid,
+) -> Problem? {
   opening = @steps - 1
   has_route = @has_route(routes)
   if (opening > 0 or has_route) and not @is_along(outlines) { return :door_off_wall }
@@ -267,15 +277,45 @@ fn Doorway.problem(self, outlines: Grid, standing: Grid, solid: Grid, routes: Gr
   if opening < touch.min_opening and not is_widened { return :narrow_door }
 
   // With no dot between its posts, only its route opens it, or another such door behind it.
-  ways = if opening > 0 {
-    @clear_steps(1, @steps, outlines, standing)
+  steps = if opening > 0 {
+    List.filled_by(opening, at => 1 + at)
   } else {
-    @clear_steps(0, @steps + 1, outlines, solid)
+    List.filled_by(@steps + 1, at => at)
   }
 
+  walls = if opening > 0 { standing } else { solid }
+
+  ways = steps.filter(step => @has_clear_crossing(step, outlines, walls, spared))
   if ways.is_empty() { return :blocked_door }
   if ways.all(step => @is_slit(step, outlines, standing, routes)) { return :narrow_door }
-  none
+
+  // A row or column can pass the end of a wall that's straight ahead. Rounding can put two doors of
+  // one dot out of line with each other, so those are taken as their routes widen them.
+  ahead = if opening < touch.min_opening { solid } else { standing }
+  if steps.all(step => @faces_a_wall(step, outlines, ahead)) { return :blocked_door }
+
+  // If a partition stands in one of those ways, only what's clear straight ahead counts.
+  if ways.all(step => @has_clear_crossing(step, outlines, walls, Set())) { return none }
+  has_only_slits = steps.all(step => {
+    @faces_a_wall(step, outlines, ahead) or @is_slit(step, outlines, standing, routes)
+  })
+
+  if has_only_slits { :narrow_door } else { none }
+}
+
+// Whether the row or column that crosses the door at this step has no barrier. At a slant, a
+// partition at a post stands in the first ones without being in the way, so `spared` dots don't
+// count if the door opens anything there.
+fn Doorway.has_clear_crossing(
+  self,
+  step: Int,
+  outlines: Grid,
+  walls: Grid,
+  spared: Set<Dot>,
+) -> Bool {
+  barriers = @barriers(@wall_at(step, outlines), walls)
+  if barriers.is_empty() { return true }
+  barriers.all(dot => spared.has(dot)) and not opened_in(@section(step), outlines, walls).is_empty()
 }
 
 // Whether one of the wall's faces is left on both sides of this step, as beside a partition, or
@@ -295,13 +335,68 @@ fn Doorway.is_slit(self, step: Int, outlines: Grid, standing: Grid, routes: Grid
   false
 }
 
-// Returns the steps from `first` up to `end` at which a finger can go straight through.
-fn Doorway.clear_steps(self, first: Int, end: Int, outlines: Grid, walls: Grid) -> List<Int> {
-  List.filled_by(end - first, at => first + at).filter(step => {
-    // A slanted door's line can be beside the dot that it opens, so both need clearance.
-    line = @line(step)
-    opened = outlines.raised_in(@section(step)).map(dot => @view(dot).y)
-    own_wall = opened.min_by(y => (y - line).abs()) else line
-    [line, own_wall].all(middle => walls.is_blank(@crossing(step, touch.door_clearance, middle)))
+// Returns whichever of these dots is nearest to the door's line, as the door sees it.
+fn Doorway.nearest_of(self, dots: [Dot]) -> Dot? {
+  dots.map(dot => @view(dot)).min_by(dot => @depth(dot).abs())
+}
+
+// Returns the dots of `walls` that are near enough to block a door, in the row or column that
+// crosses it at a dot of its own wall. A slanted door's line can be beside that dot, so both need
+// clearance.
+fn Doorway.barriers(self, own: Dot, walls: Grid) -> List<Dot> {
+  line = @line(own.x)
+  ends = [min(own.y, line) - touch.door_clearance, max(own.y, line) + touch.door_clearance]
+  walls.raised_in(Rect.around(ends.map(y => @on_page(Dot { x: own.x, y }))))
+}
+
+// Returns the dots of an area that doors have taken from `outlines`, to leave `walls`.
+fn opened_in(area: Rect, outlines: Grid, walls: Grid) -> List<Dot> {
+  outlines.raised_in(area).filter(dot => not walls.is_raised(dot.x, dot.y))
+}
+
+// Returns the dot of wall that's nearest to the door's line at this step, or else the line's own.
+fn Doorway.wall_at(self, step: Int, outlines: Grid) -> Dot {
+  @nearest_of(outlines.raised_in(@section(step))) else Dot { x: step, y: @line(step) }
+}
+
+// Like `wall_at`, but it prefers a dot that's been opened, since the nearest may be a partition's.
+fn Doorway.opening_at(self, step: Int, outlines: Grid, walls: Grid) -> Dot {
+  @nearest_of(opened_in(@section(step), outlines, walls)) else @wall_at(step, outlines)
+}
+
+// Whether a voter who walks through at this step, at right angles to the door, meets a barrier.
+fn Doorway.faces_a_wall(self, step: Int, outlines: Grid, walls: Grid) -> Bool {
+  start = @opening_at(step, outlines, walls)
+
+  // At a slant the way leaves this row or column, by less than it goes forward.
+  var offsets = List<Int>()
+  for near in step - touch.door_clearance..=step + touch.door_clearance {
+    var barriers = @barriers(@opening_at(near, outlines, walls), walls)
+
+    // Beyond the posts the door's own wall may have ended, so it's also taken to go straight on.
+    if not (0 < near < @steps) {
+      barriers.extend(@barriers(Dot { x: near, y: @line(near) + @depth(start) }, walls))
+    }
+
+    for dot in barriers {
+      if not @is_passed_post(dot, start, outlines, walls) {
+        offsets.push(@along(@view(dot)) - @along(start))
+      }
+    }
+  }
+
+  // A way that only touches the corners of dots is barred if they're on both sides of it.
+  [-1, 1].all(side => offsets.any(offset => -@dot_size() < 2 * side * offset <= @dot_size()))
+}
+
+// Whether a dot is the post of an opening in another face, which the way from `start` goes through.
+// A door opens the faces in its reach along columns, and not squarely, so any opening there will
+// do.
+fn Doorway.is_passed_post(self, dot: Dot, start: Dot, outlines: Grid, walls: Grid) -> Bool {
+  is_in_reach = @depth(@view(dot)).abs() <= slant_tolerance
+  opened = opened_in(Rect.at(dot, 1, 1).grown(1), outlines, walls).map(beside => @view(beside))
+  opened.any(beside => {
+    is_on_the_way = not @is_ahead(beside, start) and not @is_ahead(start, beside)
+    beside != @opening_at(beside.x, outlines, walls) and (is_in_reach or is_on_the_way)
   })
 }
