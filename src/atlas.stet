@@ -4,19 +4,22 @@ import ./grid { Dot, Rect }
 import ./plan { Point, Room }
 
 // Even on the largest page, a room is then on fewer tiles than its walls have dots.
-const tile_side = 256
+const room_tile_side = 256
+
+// Walls are looked up for nearly every door, and there are more of them.
+const wall_tile_side = 64
 
 // Lists, for each square of the page, the things whose bounds reach it. Each is known by a number.
-type Tiles { listed: Map<Dot, List<Int>> = Map(), entries: List<(Rect, Int)> = [] }
+type Tiles { side: Int, listed: Map<Dot, List<Int>> = Map(), entries: List<(Rect, Int)> = [] }
 
 fn Tiles.add(edit self, bounds: Rect, number: Int) {
-  each_tile(bounds, tile => @listed.get_or_insert(tile, []).push(@entries.size))
+  each_tile(bounds, @side, tile => @listed.get_or_insert(tile, []).push(@entries.size))
   @entries.push((bounds, number))
 }
 
 fn Tiles.overlapping(self, area: Rect) -> Set<Int> {
   var found = Set<Int>()
-  each_tile(area, tile => if @listed.get(tile) is some(entries) {
+  each_tile(area, @side, tile => if @listed.get(tile) is some(entries) {
     for at in entries {
       (bounds, number) = @entries[at]
       if bounds.overlaps(area) { found.add(number) }
@@ -33,7 +36,8 @@ pub type Atlas { shapes: [List<Dot>], walls: List<Wall>, room_tiles: Tiles, wall
 
 // `shapes` has the corners of each room, in dots.
 pub fn Atlas.new(rooms: [Room], shapes: [List<Dot>]) -> Atlas {
-  var walls = List<Wall>(), room_tiles = Tiles {}, wall_tiles = Tiles {}
+  var room_tiles = Tiles { side: room_tile_side }, wall_tiles = Tiles { side: wall_tile_side }
+  var walls = List<Wall>()
   for room, corners in shapes {
     room_tiles.add(Rect.around(corners), room)
     for at, corner in corners {
@@ -41,8 +45,8 @@ pub fn Atlas.new(rooms: [Room], shapes: [List<Dot>]) -> Atlas {
       line = Line { from: corner, to: corners[next] }
 
       // A long wall is listed in pieces, since a slanted one is far from most of its bounds.
-      for step in 0..line.steps() + 1 by tile_side {
-        end = min(step + tile_side, line.steps())
+      for step in 0..line.steps() + 1 by wall_tile_side {
+        end = min(step + wall_tile_side, line.steps())
         wall_tiles.add(Rect.around([line.dot_at(step), line.dot_at(end)]), walls.size)
       }
 
@@ -66,8 +70,8 @@ pub fn Atlas.walls_near(self, area: Rect) -> List<Wall> {
   @wall_tiles.overlapping(area).map(at => @walls[at])
 }
 
-inline fn each_tile(rect: Rect, visit: fn(Dot)) {
-  for y in rect.top.floor_div(tile_side)..rect.bottom.ceil_div(tile_side) {
-    for x in rect.left.floor_div(tile_side)..rect.right.ceil_div(tile_side) { visit(Dot { x, y }) }
+inline fn each_tile(rect: Rect, side: Int, visit: fn(Dot)) {
+  for y in rect.top.floor_div(side)..rect.bottom.ceil_div(side) {
+    for x in rect.left.floor_div(side)..rect.right.ceil_div(side) { visit(Dot { x, y }) }
   }
 }

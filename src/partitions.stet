@@ -18,15 +18,17 @@ fn Doorway.partitions(self, low: Int, high: Int, rooms: Atlas) -> Partitions {
     Wall { ..wall, line: Line { from: @view(wall.line.from), to: @view(wall.line.to) } }
   })
 
+  // One that's under 45 degrees may be a bend in the door's wall, unless it makes a sharp corner
+  // with a face of that.
+  oblique = walls.filter(wall => @is_oblique(wall.line))
   var face_ends = Set<End>()
-  for wall in walls {
-    if not @is_oblique(wall.line) { face_ends.extend(@ends_of(wall)) }
+  if not oblique.all(wall => @runs_away(wall.line)) {
+    for wall in walls {
+      if not @is_oblique(wall.line) { face_ends.extend(@ends_of(wall)) }
+    }
   }
 
-  all = walls.filter_map(wall => {
-    if not @is_oblique(wall.line) { return none }
-
-    // Under 45 degrees it may be a bend in the door's wall, unless it makes a sharp corner with it.
+  all = oblique.filter_map(wall => {
     is_wedge = @ends_of(wall).any(end => face_ends.has(end) and low <= @depth(end.dot) <= high)
     if @runs_away(wall.line) or is_wedge { @partition(wall, low, high) } else { none }
   })

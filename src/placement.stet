@@ -245,14 +245,18 @@ fn find_move(stamp: Stamp, middle: Dot, room_atlas: Atlas, floors: Floors, taken
   claim if result is some(move) { fits(stamp, box_around(middle.plus(move), stamp), taken) }
 
   room = floors.room_at(middle)
-  walls = room_atlas.walls_near(Rect.at(middle, 1, 1).grown(max_move))
   try moves.first_where(move => {
     box = box_around(middle.plus(move), stamp)
     taken.contains(box)
       and taken.is_blank(box.grown(touch.stamp_margin))
       and floors.room_at(middle.plus(move)) == room
-      and not walls.any(wall => wall.line.meets(Line { from: middle, to: middle.plus(move) }))
+      and not meets_a_wall(Line { from: middle, to: middle.plus(move) }, room_atlas)
   })
+}
+
+fn meets_a_wall(line: Line, room_atlas: Atlas) -> Bool {
+  line.from != line.to
+    and room_atlas.walls_near(Rect.around([line.from, line.to])).any(wall => wall.line.meets(line))
 }
 
 fn box_around(middle: Dot, stamp: Stamp) -> Rect {

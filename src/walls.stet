@@ -379,14 +379,15 @@ fn Doorway.faces_a_wall(self, step: Int, outlines: Grid, walls: Grid) -> Bool {
     }
 
     for dot in barriers {
-      if not @is_passed_post(dot, start, outlines, walls) {
-        offsets.push(@along(@view(dot)) - @along(start))
+      offset = @along(@view(dot)) - @along(start)
+      if 2 * offset.abs() <= @dot_size() and not @is_passed_post(dot, start, outlines, walls) {
+        offsets.push(offset)
       }
     }
   }
 
   // A way that only touches the corners of dots is barred if they're on both sides of it.
-  [-1, 1].all(side => offsets.any(offset => -@dot_size() < 2 * side * offset <= @dot_size()))
+  [-1, 1].all(side => offsets.any(offset => 2 * side * offset < @dot_size()))
 }
 
 // Whether a dot is the post of an opening in another face, which the way from `start` goes through.
