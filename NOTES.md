@@ -6,7 +6,8 @@ SPEC.md is a brief, so these were decided without the office. Each is worth tryi
 - **Which embosser?** The page is taken to be an even grid of dots 2.5 mm apart, the spacing within a braille cell. Cells are then 7.5 mm apart, a little more than in a book.
 - **What's too small to feel?** A fingertip is taken to cover 5 by 5 dots.
 - **What gives way when two things need the same dots?** A route never does. A label or a symbol moves a little, or is left off and reported. Texture always gives way.
-- **Is the corner mark worth more than a label or a legend entry?** The ticket only says what happens near a wall. The mark is taken to be worth less: labels, symbols and entries step aside for it, but it's left off rather than lose one, or stand in a route's margin. So a mark that's in place never adds a problem, though the report lists a label that moved for it, and the legend may need more sheets.
+- **Should a door that's clear straight ahead ever be called blocked?** The check along rows or columns was kept, and the one at right angles added to it. So a slanted door of two or three dots can be reported for a partition that's three or four dots along its columns, though a voter would walk past that.
+- **Is a way of one dot enough beside a partition that leans over a door?** It's taken to be, as one clear dot behind a door is. So such a door isn't always reported when a square of 2 by 2 dots can't slide through.
 
 ## Rules that must always hold
 1. A label on the page has exactly the dots that I wrote, at their own size, with nothing else in or beside its cells.
@@ -46,13 +47,14 @@ SPEC.md is a brief, so these were decided without the office. Each is worth tryi
 - A door is judged for being blocked before routes clear their margins, and not if it's reported as too small or off its wall. A slanted one is measured both from its own line and from the dot of wall that's nearest to that, along the rows or columns that cross it. One that has a route, but no dot between its posts, is judged at the posts, and a wall that's widened for a route through another door doesn't block it.
 - A door doesn't lie along a wall unless there's one at every step between its posts. One that has a route, but no dot between its posts, needs a wall at a post.
 - A door is level or upright only if it's exactly so in the plan's units.
-- A wall is a partition if it's at 45 degrees or more to the door, and is more than a jog of one dot. So is one that slants from the door by 1 in 4 or more, if it makes a sharp corner of a room with the door's wall. A partition keeps the dot where it meets the wall's other face, but not one on the door's own line, between the posts.
+- A wall is a partition if it's at 45 degrees or more to the door, and is more than a jog of one dot. For a slanted door, and for a route's widening, so is a wall that slants from the door by 1 in 4 or more, if it makes a sharp corner of a room with the door's wall. A partition keeps the dot where it meets the wall's other face, but not one on the door's own line, between the posts.
 - A slanted door opens nothing past a partition that's at one of its posts, and leaves it even the dot on its own line. A partition is at a post if it's so on the page, or is within a quarter of a dot of it in the plan, measured along the door.
 - A floor between two walls stops a door even if it's a sliver with no dot of its own. A room whose walls merge into one line has no floor.
 - A route's margin clears walls too. That widens each face of a door that it goes through or ends in, by up to seven dots from a post on, and one more for each dot that the face is behind the door. It stops at the first partition on each side, in either room, and may take the dot where that meets the wall, in any face. Anywhere else it's reported, even beside a door that another route uses.
 - A partition stops a route's widening if it comes within a dot of any face of the door's wall. That includes a face up to four dots away that the route goes through by a second door. One that's between the posts doesn't stop it.
 - A route is too small if it stays within four dots of its start. It's also reported if it crosses, joins or comes within the margin of another route, or of itself other than at a turn, which is its last nine steps. Each of a route's problems is reported once, at the first place.
 - A symbol or label needs two blank dots between it and any wall or route. It may move up to eight dots each way, to the nearest such place in its room. The straight line from its point's dot to its new middle may cross a route, but can't cross or touch a wall, even at its very end or where a door opens it. If there's no such place, or rounding puts its point on a wall or past one, even a partition of its own room, it's left off and reported. Symbols are placed before labels, and each in the plan's order.
+- The corner mark is worth less than a label, a symbol or a legend entry. They step aside for it, but it's left off rather than lose one, or stand in a route's margin. So a mark that's in place never adds a problem, though the report lists a label that moved for it, and the legend may need more sheets.
 - A room's outline keeps the corner mark off the page even where a door opens it. A route does so only if it's within two dots of one of the mark's raised dots.
 - Symbols and labels keep two dots from the corner mark's square, as from a wall. If that would change which of them are left off, they stay where they'd be without it, and the mark is left off.
 - The first entry on a legend sheet moves down just far enough to keep two dots from the corner mark's square, with the same lines of braille. If it would then run off the bottom, it stays at the top, and only that sheet goes without the mark.

@@ -97,3 +97,6 @@ These follow NOTES.md, and are numbered on from the last review's.
        room e 8,17 11,17 11,22 8,22
        room b 11,0 24,0 24,16 11,16
        room f 11,16 18,16 18,22 11,22
+
+## What became of these
+Both bugs were fixed, and so were questions 1, 2, 7 and 8. The office keeps the corner mark as it was built (3), and wants no change for 4, 5, 6 or 9.
