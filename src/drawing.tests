@@ -283,6 +283,20 @@ test "a route that sidesteps may widen its door as far as a partition, and no fu
   expect drawing.report() == "room a: dots\nroom b: rows\nroom hall: columns\n0 problems\n"
 }
 
+test "a partition at a sharp angle stops a route's widening, and a bend in the wall doesn't" {
+  // The route's margin takes the wall as far as 22.
+  features = "door 14,15 19,15\nroute r 19,26 19,17 16,17 16,5"
+  expect drawn(42, 32, """
+    room a dots 0,0 40,0 40,5 20,15 0,15
+    room b rows 20,15 40,5 40,15
+    {features}
+    """)
+      .problems()
+      .last()
+    is some(("route r", :cuts_wall(_)))
+  expect drawn(42, 32, "room a dots 0,0 40,0 40,5 20,15 0,15\n{features}").problems() == []
+}
+
 test "a narrow door is reported if its route stops short of the wall" {
   (post, end) = (each(150, 160), each(70, 90))
   drawing = draw(parser.parse("""
