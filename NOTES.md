@@ -1,14 +1,5 @@
 # Notes
 
-## Open questions
-SPEC.md is a brief, so these were decided without the office. Each is worth trying with a reader.
-
-- **Which embosser?** The page is taken to be an even grid of dots 2.5 mm apart, the spacing within a braille cell. Cells are then 7.5 mm apart, a little more than in a book.
-- **What's too small to feel?** A fingertip is taken to cover 5 by 5 dots.
-- **What gives way when two things need the same dots?** A route never does. A label or a symbol moves a little, or is left off and reported. Texture always gives way.
-- **Should a door that's clear straight ahead ever be called blocked?** The check along rows or columns was kept, and the one at right angles added to it. So a slanted door of two or three dots can be reported for a partition that's three or four dots along its columns, though a voter would walk past that.
-- **Is a way of one dot enough beside a partition that leans over a door?** It's taken to be, as one clear dot behind a door is. So such a door isn't always reported when a square of 2 by 2 dots can't slide through.
-
 ## Rules that must always hold
 1. A label on the page has exactly the dots that I wrote, at their own size, with nothing else in or beside its cells.
 2. Rooms that touch have different textures, or the report names the pair.
@@ -30,6 +21,10 @@ SPEC.md is a brief, so these were decided without the office. Each is worth tryi
 18. If a route's margin opens a wall past a partition from its door, the report names the route.
 
 ## Other rules
+- The page is an even grid of dots 2.5 mm apart, so braille cells are 7.5 mm apart. A fingertip covers 5 by 5 dots.
+- When two things need the same dots, a route never gives way, and texture always does. A label or symbol moves a little, or is left off and reported.
+- A slanted door may be called blocked for a partition that's along its columns, even if it's clear straight ahead.
+- A way of one dot beside a partition that leans over a door is enough.
 - Where rooms overlap, the smaller has the floor, or the later of two that are the same size. All their walls are drawn.
 - Rooms touch if one fingertip can be on both floors, so that includes corners and thick walls.
 - The search for textures isn't exhaustive. In a very crowded plan it may report a conflict that another choice would avoid, but a room that has the floor for every texture except `dots` shares one only if its neighbors have all four. A room that's left blank still counts as having a texture, and can be named in a conflict. The same plan always gives the same page.
