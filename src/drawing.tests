@@ -904,3 +904,160 @@ test "the wider extent that README.md suggests makes room for the corner mark" {
     == [("corner mark", :no_room)]
   expect draw(parser.parse("{page} 1080 500\n{feature}\ncorner")).problems() == []
 }
+
+test "a slanted door opens nothing past a partition at its post" {
+  drawing = draw(parser.parse("""
+    page 31 36
+    extent 725 850
+    room a dots 0,660 100,390 355,415 235,745
+    room b rows 100,390 240,0 475,85 355,415
+    room hall smooth 270,755 515,100 710,170 470,830
+    door 315,525 355,410
+    """))
+  expect drawing.report() == """
+    room a: dots
+    room b: rows
+    room hall: smooth
+    0 problems
+
+    """
+  expect picture_of(drawing.dots) == """
+    ..........##...................
+    ..........#.###................
+    .........#.....###.............
+    .........#........##...........
+    .........#.........#.##........
+    ........#.........#..#.##......
+    ........#.#.###...#.#....##....
+    .......#..........#.#......##..
+    .......#.........#.#........#..
+    .......#.........#.#.......#...
+    ......#..##.###..#.#.......#...
+    ......#.........#.#........#...
+    ......#.........#.#.......#....
+    .....#.........#..#.......#....
+    .....#...##.##.#.#........#....
+    ....#..........#.#.......#.....
+    ....#####.....#.#........#.....
+    ....#....######.#........#.....
+    ...#............#.......#......
+    ...#....................#......
+    ..#.....................#......
+    ..#..#...#..#.#........#.......
+    ..#.........#.#........#.......
+    .#..........#.#.......#........
+    .#.........#.#........#........
+    #....#...#.#.#........#........
+    ##.........#.#.......#.........
+    ..##......#.#........#.........
+    ....##....#.#........#.........
+    ......##.#.#........#..........
+    ........##.##.......#..........
+    .............##.....#..........
+    ...............###.#...........
+    ..................##...........
+    ...............................
+    ...............................
+    """
+}
+
+test "each door of a plan is judged by itself, and has at most one problem" {
+  drawing = draw(parser.parse("""
+    page 42 32
+    extent 40 30
+    room hall smooth 0,0 20,0 20,30 0,30
+    room a rows 21,0 40,0 40,15 21,15
+    room b rows 21,15 40,15 40,30 21,30
+    door 20,13 20,17
+    door 0,5 0,7
+    door 5,3 10,3
+    door 20,22 20,26
+    """))
+  expect drawing.report() == """
+    room hall: smooth
+    room a: rows
+    room b: rows
+    line 5: room b touches room a (line 4), and both have the texture rows
+    line 6: door at 20,13 is too small to feel: its opening is under 2 dots
+    line 7: door at 0,5 is too small to feel: its opening is under 2 dots
+    line 8: door at 5,3 doesn't lie along a wall
+    4 problems
+
+    """
+}
+
+test "a route may widen its door round a bend, unless another room makes that a partition" {
+  drawing = draw(parser.parse("""
+    page 42 62
+    extent 40 60
+    room a dots 0,0 40,0 40,3 20,15 0,15
+    room b rows 20,15 40,3 40,15
+    room c dots 0,30 40,30 40,33 20,45 0,45
+    door 14,15 19,15
+    door 14,45 19,45
+    route r 19,24 19,16 16,16 16,5
+    route s 19,54 19,46 16,46 16,35
+    """))
+  expect drawing.report() == """
+    room a: dots
+    room b: rows
+    room c: dots
+    line 8: route r clears away a wall where there's no door, near column 20, row 18
+    1 problem
+
+    """
+}
+
+test "a symbol that's rounded past a partition is left off, while one beside it moves" {
+  drawing = draw(parser.parse("""
+    page 42 42
+    extent 400 400
+    room hall dots 0,0 143,0 261,200 143,0 400,0 400,400 0,400
+    symbol exit 196,92
+    symbol desk 175,92
+    """))
+  expect drawing.report() == """
+    room hall: dots
+    symbol desk: moved 4 left and 3 down
+    line 4: symbol exit is left off: at this scale its point is on a wall, and not in a room
+    1 problem
+
+    """
+}
+
+test "a label and a symbol outside the building step aside for the corner mark" {
+  drawing = draw(parser.parse("""
+    page 34 22
+    extent 32 20
+    corner
+    room hall rows 0,8 18,8 18,20 0,20
+    label 26,2 ⠺⠑⠎⠞
+    symbol entrance 31,8
+    """))
+  expect drawing.report() == """
+    room hall: rows
+    symbol entrance: moved 1 down
+    label ⠺⠑⠎⠞: moved 5 left
+    0 problems
+
+    """
+}
+
+test "the corner mark never changes which label is left off" {
+  // If the first label stepped aside, the second would be left off in place of the third.
+  drawing = draw(parser.parse("""
+    page 21 6
+    extent 19 4
+    corner
+    label 16,1 ⠁⠁
+    label 8,1 ⠃⠃⠃
+    label 9,1 ⠉
+    """))
+  expect drawing.report() == """
+    label ⠃⠃⠃: moved 2 left
+    line 3: corner mark is left off: there's no room for it
+    line 6: label ⠉ is left off: there's no clear space nearby for its 2 by 3 dots
+    2 problems
+
+    """
+}

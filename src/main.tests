@@ -41,6 +41,7 @@ test "a draw that fails leaves the files as they were" with scenarios {
     expect run_command("draw - -o page", input: "{triangle} 31,0")
       == refusal("-: line 3: 31,0 is outside the extent")
     expect run_command("draw plan -o plan") == refusal("the page would overwrite its plan")
+    expect run_command("draw plan -o ./plan") == refusal("the page would overwrite its plan")
     expect run_command("draw plan -o missing/page").exit_code == 3
     expect read_file("plan") == triangle and read_file("page") == "old"
   })
