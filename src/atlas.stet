@@ -1,5 +1,5 @@
 // Finds the rooms and walls that are near a place on the page, without looking at them all.
-import ./geometry { Line }
+import ./geometry { Line, wall_ends, walls_of }
 import ./grid { Dot, Rect }
 import ./plan { Point, Room }
 
@@ -29,7 +29,8 @@ fn Tiles.overlapping(self, area: Rect) -> Set<Int> {
   found
 }
 
-// A wall from one corner of a room to the next. `from` and `to` are its ends as staff wrote them.
+// A wall's line on the page, and the room that it's in. `from` and `to` are its ends as staff wrote
+// them, for the rules that ask what rounding has changed.
 pub data Wall { room: Int, line: Line, from: Point, to: Point }
 
 pub type Atlas { shapes: [List<Dot>], walls: List<Wall>, room_tiles: Tiles, wall_tiles: Tiles }
@@ -40,17 +41,15 @@ pub fn Atlas.new(rooms: [Room], shapes: [List<Dot>]) -> Atlas {
   var walls = List<Wall>()
   for room, corners in shapes {
     room_tiles.add(Rect.around(corners), room)
-    for at, corner in corners {
-      next = (at + 1) % corners.size
-      line = Line { from: corner, to: corners[next] }
-
+    for at, line in walls_of(corners) {
       // A long wall is listed in pieces, since a slanted one is far from most of its bounds.
       for step in 0..line.steps() + 1 by wall_tile_side {
         end = min(step + wall_tile_side, line.steps())
         wall_tiles.add(Rect.around([line.dot_at(step), line.dot_at(end)]), walls.size)
       }
 
-      walls.push(Wall { room, line, from: rooms[room].corners[at], to: rooms[room].corners[next] })
+      (from, to) = wall_ends(rooms[room].corners, at)
+      walls.push(Wall { room, line, from, to })
     }
   }
 

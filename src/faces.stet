@@ -3,28 +3,23 @@
 //
 // Dots here are as the door sees them: x counts along it, and y is how far behind it they are, on
 // one side or the other.
-import ./geometry { nearest, trace_path }
+import ./geometry { Line, nearest, trace_path, walls_of }
 import ./grid { Dot }
 
 // A door opens faces that are up to this many dots behind it.
 pub const max_depth = 2
 
-// A wall from one corner of a room to the next.
-data Edge { left: Dot, right: Dot }
-
-fn edges_of(corners: [Dot]) -> List<Edge> {
-  List.filled_by(corners.size, at => {
-    (from, to) = (corners[at], corners[(at + 1) % corners.size])
-    if from.x <= to.x { Edge { left: from, right: to } } else { Edge { left: to, right: from } }
-  })
+// A step of one dot is only a jog in a face.
+fn runs_away(wall: Line) -> Bool {
+  (wall.to.y - wall.from.y).abs() >= max((wall.to.x - wall.from.x).abs(), 2)
 }
 
-// A step of one dot is only a jog in a face.
-fn Edge.runs_away(self) -> Bool { (@right.y - @left.y).abs() >= max(@right.x - @left.x, 2) }
-
-// Returns where it's drawn in column x.
-fn Edge.dot_at(self, x: Int) -> Dot {
-  Dot { x, y: @left.y + nearest((@right.y - @left.y) * (x - @left.x), @right.x - @left.x) }
+// Returns the dot at which a rightward wall crosses column x. That's where it's drawn, but unlike
+// `Line.dot_at` this gives a steep wall just one dot in each column, so that crossings come in
+// pairs.
+fn dot_in_column(wall: Line, x: Int) -> Dot {
+  Line { from: left, to: right } = wall
+  Dot { x, y: left.y + nearest((right.y - left.y) * (x - left.x), right.x - left.x) }
 }
 
 // One half of a dot. At a corner the wall goes on to one side only, and a floor on the other side
@@ -34,12 +29,18 @@ data Half { dot: Dot, is_left: Bool }
 // Returns the halves at which a room's walls cross the columns from `first` up to `end`. They come
 // in pairs, with the room's floor between. Floors won't do for this, since it rounds a slanted wall
 // another way than it's drawn.
-fn crossings(edges: [Edge], first: Int, end: Int) -> List<Half> {
+fn crossings(corners: [Dot], first: Int, end: Int) -> List<Half> {
   var found = List<Half>()
-  for edge in edges {
-    for x in max(edge.left.x, first)..min(edge.right.x + 1, end) {
-      if x > edge.left.x { found.push(Half { dot: edge.dot_at(x), is_left: true }) }
-      if x < edge.right.x { found.push(Half { dot: edge.dot_at(x), is_left: false }) }
+  for line in walls_of(corners) {
+    wall = line.rightward()
+    for x in max(wall.from.x, first)..min(wall.to.x + 1, end) {
+      if x > wall.from.x {
+        found.push(Half { dot: dot_in_column(wall, x), is_left: true })
+      }
+
+      if x < wall.to.x {
+        found.push(Half { dot: dot_in_column(wall, x), is_left: false })
+      }
     }
   }
 
@@ -52,14 +53,13 @@ fn crossings(edges: [Edge], first: Int, end: Int) -> List<Half> {
 pub fn find(shapes: [List<Dot>], first: Int, end: Int) -> List<Dot> {
   var walls = List<Half>(), beyond_floor = Set<Half>(), kept = Set<Dot>()
   for corners in shapes {
-    edges = edges_of(corners)
-    for edge in edges {
-      if edge.runs_away() {
-        kept.extend(trace_path([edge.left, edge.right]).filter(dot => is_in_reach(dot)))
+    for wall in walls_of(corners) {
+      if runs_away(wall) {
+        kept.extend(trace_path([wall.from, wall.to]).filter(dot => is_in_reach(dot)))
       }
     }
 
-    for ends in crossings(edges, first, end).chunks(2) {
+    for ends in crossings(corners, first, end).chunks(2) {
       walls.extend(ends.filter(half => is_in_reach(half.dot)))
       for y in -max_depth..=max_depth {
         if max(ends[0].dot.y, min(y, 0)) < min(ends[1].dot.y, max(y, 0)) {

@@ -1,5 +1,6 @@
 // Which room each dot of the page belongs to. Each row is kept as runs of dots, so the cost goes by
 // the length of the walls, and not by the area that they enclose.
+import ./geometry { Line, walls_of }
 import ./grid { Dot, Grid, Rect, Side }
 
 // It includes `left`, and not `right`. A room is known by its position in the plan.
@@ -54,10 +55,7 @@ pub fn Floors.new(height: Side, shapes: [List<Dot>]) -> Floors {
 
 fn twice_the_area(corners: [Dot]) -> Int {
   var total = 0
-  for at, from in corners {
-    to = corners[(at + 1) % corners.size]
-    total += from.x * to.y - to.x * from.y
-  }
+  for wall in walls_of(corners) { total += wall.from.x * wall.to.y - wall.to.x * wall.from.y }
 
   total.abs()
 }
@@ -65,11 +63,14 @@ fn twice_the_area(corners: [Dot]) -> Int {
 // Returns the first dot at or after each place where a wall crosses a row, in reading order. A wall
 // doesn't cross the row of its lower end, so each row has an even number, and the floor lies
 // between each pair.
+//
+// A wall is drawn at the nearest dots, but this rounds up on purpose. A dot is then on a room's
+// floor just if it's inside the exact outline, so rooms that share a wall never share a dot of
+// floor.
 pub fn crossings(corners: [Dot]) -> List<Dot> {
   var found = List<Dot>()
-  for at, from in corners {
-    to = corners[(at + 1) % corners.size]
-    (top, bottom) = if from.y < to.y { (from, to) } else { (to, from) }
+  for wall in walls_of(corners) {
+    Line { from: top, to: bottom } = wall.downward()
     for y in top.y..bottom.y {
       found.push(Dot {
         x: top.x + ((bottom.x - top.x) * (y - top.y)).ceil_div(bottom.y - top.y),

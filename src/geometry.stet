@@ -51,13 +51,8 @@ fn unscaled(point: Point) -> Dot { Dot { x: point.x, y: point.y } }
 // Whether an odd number of walls pass through the dot or to its left.
 fn is_inside(dot: Dot, corners: [Dot]) -> Bool {
   var walls = 0
-  for at, from in corners {
-    to = corners[(at + 1) % corners.size]
-    (top, bottom) = if from.y < to.y { (from, to) } else { (to, from) }
-    if not (top.y <= dot.y < bottom.y) { continue }
-    if i128(bottom.x - top.x) * (dot.y - top.y) <= i128(dot.x - top.x) * (bottom.y - top.y) {
-      walls += 1
-    }
+  for wall in walls_of(corners) {
+    if wall.crosses_row(dot.y) and wall.downward().side_of(dot) <= 0 { walls += 1 }
   }
 
   walls % 2 == 1
@@ -73,8 +68,43 @@ pub fn nearest(dividend: Int, divisor: Int) -> Int {
 // Returns how many moves a chess king needs from one dot to the other.
 pub fn distance(a: Dot, b: Dot) -> Int { max((a.x - b.x).abs(), (a.y - b.y).abs()) }
 
-// The straight line between two dots.
+// The straight line between two dots, such as a wall from one corner of a room to the next.
 pub data Line { from: Dot, to: Dot }
+
+// Goes round a room, and gives the wall from each corner to the next.
+pub fn walls_of(corners: [Dot]) -> Perimeter { Perimeter { corners, at: 0 } }
+
+pub type Perimeter { corners: [Dot], at: Size }
+
+pub Perimeter is Iterator {
+  fn next(edit self) -> Line? {
+    if @at >= @corners.size { return none }
+    (from, to) = wall_ends(@corners, @at)
+    @at += 1
+    Line { from, to }
+  }
+}
+
+// Returns the ends of the wall that starts at this corner, whether they're dots or a plan's points.
+pub fn wall_ends<T: Plain>(corners: [T], at: Int) -> (T, T) {
+  (corners[at], corners[if at + 1 < corners.size { at + 1 } else { 0 }])
+}
+
+fn Line.reversed(self) -> Line { Line { from: @to, to: @from } }
+
+// Returns the same line, from its top end.
+pub fn Line.downward(self) -> Line {
+  if @from.y <= @to.y { self } else { @reversed() }
+}
+
+// Returns the same line, from its left end.
+pub fn Line.rightward(self) -> Line {
+  if @from.x <= @to.x { self } else { @reversed() }
+}
+
+// A wall doesn't cross the row of its lower end, so an even number of a room's walls cross each
+// row.
+pub fn Line.crosses_row(self, y: Int) -> Bool { min(@from.y, @to.y) <= y < max(@from.y, @to.y) }
 
 pub fn Line.steps(self) -> Int { distance(@from, @to) }
 
@@ -86,7 +116,7 @@ pub fn Line.dot_at(self, step: Int) -> Dot {
 }
 
 // Returns 1 for a dot on one side of it, -1 for a dot on the other, and 0 for one in line with it.
-fn Line.side_of(self, dot: Dot) -> Int {
+pub fn Line.side_of(self, dot: Dot) -> Int {
   (x, y) = (i128(@to.x - @from.x), i128(@to.y - @from.y))
   Int((x * (dot.y - @from.y) - y * (dot.x - @from.x)).sign())
 }

@@ -1,7 +1,7 @@
 // Finds a part of a room that the room's own walls shut a finger out of. It goes down the outline a
 // row at a time, and keeps each row as runs of dots, so the cost goes by the length of the walls.
 import graph { UnionFind }
-import ./geometry
+import ./geometry { Line, walls_of }
 import ./grid { Dot, Rect }
 import ./touch { fingertip, fingertip_reach, min_opening }
 
@@ -38,10 +38,10 @@ pub fn find_shut_off(corners: [Dot]) -> Dot? {
 fn is_plainly_convex(corners: [Dot]) -> Bool {
   if corners.size > 4 { return false }
 
-  var turns = 0
-  for at, a in corners {
-    (b, c) = (corners[(at + 1) % corners.size], corners[(at + 2) % corners.size])
-    turns += ((b.x - a.x) * (c.y - b.y) - (b.y - a.y) * (c.x - b.x)).sign()
+  var turns = 0, previous = corners[corners.size - 1]
+  for wall in walls_of(corners) {
+    turns += wall.side_of(previous)
+    previous = wall.from
   }
 
   turns.abs() == corners.size
@@ -114,36 +114,32 @@ fn Regions.first_apart(edit self) -> Dot? {
   places.first_where(((_, region)) => region != places[0].1).map(((dot, _)) => dot)
 }
 
-// `dots` is where it's drawn in the latest row.
-data Wall { top: Dot, bottom: Dot, dots: Run = Run { left: 0, right: 0 } }
-
 // Calls visit with each row of a room from the top down, and the runs of floor between its walls.
 inline fn each_row(corners: [Dot], visit: fn(Int, [Run])) {
-  var waiting = List.filled_by(corners.size, at => {
-    (from, to) = (corners[at], corners[(at + 1) % corners.size])
-    if from.y < to.y { Wall { top: from, bottom: to } } else { Wall { top: to, bottom: from } }
-  })
-
-  waiting.sort_by_int(wall => -wall.top.y)
+  var waiting = walls_of(corners).map(wall => wall.downward())
+  waiting.sort_by_int(wall => -wall.from.y)
   bounds = Rect.around(corners)
-  var walls = List<Wall>(), floor = List<Run>()
+
+  // `row` has each wall that's in the latest row, and the dots that it's drawn at there.
+  var row = List<(Line, Run)>(), floor = List<Run>()
   for y in bounds.top..bounds.bottom {
-    walls.retain(wall => y <= wall.bottom.y)
-    while waiting.last()?.top.y == y and waiting.pop() is some(wall) { walls.push(wall) }
-    for edit wall in walls {
-      (left, right) = geometry.columns_in_row(wall.top, wall.bottom, y)
-      wall.dots = Run { left, right }
+    row.retain(((wall, _)) => y <= wall.to.y)
+    while waiting.last()?.from.y == y and waiting.pop() is some(wall) {
+      row.push((wall, Run { left: 0, right: 0 }))
     }
 
-    walls.sort_by_int(wall => wall.dots.left)
+    for edit (wall, dots) in row {
+      (left, right) = geometry.columns_in_row(wall.from, wall.to, y)
+      dots = Run { left, right }
+    }
+
+    row.sort_by_int(((_, dots)) => dots.left)
     floor.clear()
     var is_inside = false, left = 0
-    for wall in walls {
-      if is_inside and left < wall.dots.left { floor.push(Run { left, right: wall.dots.left }) }
-      left = max(left, wall.dots.right)
-
-      // As in Floors, a wall doesn't cross the row of its lower end.
-      if y < wall.bottom.y { is_inside = not is_inside }
+    for (wall, dots) in row {
+      if is_inside and left < dots.left { floor.push(Run { left, right: dots.left }) }
+      left = max(left, dots.right)
+      if wall.crosses_row(y) { is_inside = not is_inside }
     }
 
     visit(y, floor)

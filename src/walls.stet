@@ -3,7 +3,7 @@ part partitions
 
 import ./atlas { Atlas, Wall }
 import ./faces
-import ./geometry { Line, Scale, nearest, trace_path }
+import ./geometry { Line, Scale, nearest, trace_path, walls_of }
 import ./grid { Dot, Grid, Rect }
 import ./plan { Door, Page, Point, Source }
 import ./report { Finding, Problem }
@@ -14,8 +14,8 @@ pub fn draw_outlines(page: Page, shapes: [List<Dot>]) -> Grid {
 
   var outlines = Grid(page.width, page.height)
   for corners in shapes {
-    for at, corner in corners {
-      for dot in trace_path([corner, corners[(at + 1) % corners.size]]) { outlines.raise(dot) }
+    for wall in walls_of(corners) {
+      for dot in trace_path([wall.from, wall.to]) { outlines.raise(dot) }
     }
   }
 
