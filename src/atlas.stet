@@ -56,12 +56,10 @@ pub fn Atlas.new(rooms: [Room], shapes: [List<Dot>]) -> Atlas {
   Atlas { shapes, walls, room_tiles, wall_tiles }
 }
 
-// Returns the corners of each room whose bounds overlap the area.
-pub fn Atlas.near(self, area: Rect) -> List<List<Dot>> {
-  @rooms_near(area).map(room => copy @shapes[room])
-}
+// Returns the corners, in dots, of the room at this position in the plan.
+pub fn Atlas.corners_of(self, room: Int) -> [Dot] { @shapes[room] }
 
-// Returns the positions of those rooms in the plan.
+// Returns the position in the plan of each room whose bounds overlap the area.
 pub fn Atlas.rooms_near(self, area: Rect) -> Set<Int> { @room_tiles.overlapping(area) }
 
 // Returns each wall that has a dot in the area, and perhaps others that are close to it.

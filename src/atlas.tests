@@ -26,7 +26,8 @@ test "the rooms near an area are those that a search of them all finds" (
       and corners.any(dot => dot.y <= max(from.y, to.y))
   })
 
-  found = Atlas(rooms_for(shapes), shapes).near(Rect.around([from, to]))
+  atlas = Atlas(rooms_for(shapes), shapes)
+  found = atlas.rooms_near(Rect.around([from, to])).map(room => copy atlas.corners_of(room))
   expect found.size == expected.size and expected.all(corners => found.has(corners))
 }
 

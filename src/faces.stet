@@ -5,14 +5,10 @@
 // one side or the other.
 import ./geometry { Line, nearest, trace_path, walls_of }
 import ./grid { Dot }
+import ./walls { Doorway }
 
 // A door opens faces that are up to this many dots behind it.
 pub const max_depth = 2
-
-// A step of one dot is only a jog in a face.
-fn runs_away(wall: Line) -> Bool {
-  (wall.to.y - wall.from.y).abs() >= max((wall.to.x - wall.from.x).abs(), 2)
-}
 
 // Returns the dot at which a rightward wall crosses column x. That's where it's drawn, but unlike
 // `Line.dot_at` this gives a steep wall just one dot in each column, so that crossings come in
@@ -29,9 +25,9 @@ data Half { dot: Dot, is_left: Bool }
 // Returns the halves at which a room's walls cross the columns from `first` up to `end`. They come
 // in pairs, with the room's floor between. Floors won't do for this, since it rounds a slanted wall
 // another way than it's drawn.
-fn crossings(corners: [Dot], first: Int, end: Int) -> List<Half> {
+fn crossings(outline: [Line], first: Int, end: Int) -> List<Half> {
   var found = List<Half>()
-  for line in walls_of(corners) {
+  for line in outline {
     wall = line.rightward()
     for x in max(wall.from.x, first)..min(wall.to.x + 1, end) {
       if x > wall.from.x {
@@ -50,16 +46,19 @@ fn crossings(corners: [Dot], first: Int, end: Int) -> List<Half> {
 
 // Returns the dots that a door opens behind it, in the columns from `first` up to `end`. `shapes`
 // has every room that's near them.
-pub fn find(shapes: [List<Dot>], first: Int, end: Int) -> List<Dot> {
+pub fn find(doorway: Doorway, shapes: [[Dot]], first: Int, end: Int) -> List<Dot> {
   var walls = List<Half>(), beyond_floor = Set<Half>(), kept = Set<Dot>()
   for corners in shapes {
-    for wall in walls_of(corners) {
-      if runs_away(wall) {
+    outline = walls_of(corners).map(wall => doorway.view_line(wall))
+    for wall in outline {
+      // Only a steep wall is a partition here. An oblique one is opened like a face, unless there's
+      // a floor between it and the door.
+      if doorway.angle_of(wall) == :steep {
         kept.extend(trace_path([wall.from, wall.to]).filter(dot => is_in_reach(dot)))
       }
     }
 
-    for ends in crossings(corners, first, end).chunks(2) {
+    for ends in crossings(outline, first, end).chunks(2) {
       walls.extend(ends.filter(half => is_in_reach(half.dot)))
       for y in -max_depth..=max_depth {
         if max(ends[0].dot.y, min(y, 0)) < min(ends[1].dot.y, max(y, 0)) {

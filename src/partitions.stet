@@ -14,23 +14,25 @@ fn Doorway.partitions(self, low: Int, high: Int, rooms: Atlas) -> Partitions {
     [low, high].map(depth => @on_page(Dot { x: step, y: @line(step) + depth }))
   }))
 
-  walls = rooms.walls_near(area).map(wall => {
-    Wall { ..wall, line: Line { from: @view(wall.line.from), to: @view(wall.line.to) } }
-  })
+  walls = rooms.walls_near(area).map(wall => Wall { ..wall, line: @view_line(wall.line) })
 
-  // One that's under 45 degrees may be a bend in the door's wall, unless it makes a sharp corner
-  // with a face of that.
-  oblique = walls.filter(wall => @is_oblique(wall.line))
+  // An oblique wall is taken for a bend in the door's wall, unless it makes a sharp corner of a
+  // room with a face of that.
   var face_ends = Set<End>()
-  if not oblique.all(wall => @runs_away(wall.line)) {
+  if walls.any(wall => @angle_of(wall.line) == :oblique) {
     for wall in walls {
-      if not @is_oblique(wall.line) { face_ends.extend(@ends_of(wall)) }
+      if @angle_of(wall.line) == :parallel { face_ends.extend(@ends_of(wall)) }
     }
   }
 
-  all = oblique.filter_map(wall => {
-    is_wedge = @ends_of(wall).any(end => face_ends.has(end) and low <= @depth(end.dot) <= high)
-    if @runs_away(wall.line) or is_wedge { @partition(wall, low, high) } else { none }
+  all = walls.filter_map(wall => {
+    is_partition = match @angle_of(wall.line) {
+      :parallel => false
+      :oblique => @ends_of(wall).any(end => face_ends.has(end) and low <= @depth(end.dot) <= high)
+      :steep => true
+    }
+
+    if is_partition { @partition(wall, low, high) } else { none }
   })
 
   Partitions {
@@ -55,35 +57,6 @@ fn Doorway.kept_dots(self, partitions: Partitions) -> Set<Dot> {
   }))
 }
 
-// Returns how far on a dot is, in the door's own direction. A step of a level door counts as `run`.
-fn Doorway.along(self, dot: Dot) -> Int { dot.x * @run + dot.y * @rise }
-
-// Returns how far a line goes in the door's direction, and at right angles to it, by that measure.
-fn Doorway.lengths(self, line: Line) -> (Int, Int) {
-  (x, y) = (line.to.x - line.from.x, line.to.y - line.from.y)
-  (@along(Dot { x, y }).abs(), (y * @run - x * @rise).abs())
-}
-
-// How much of that measure a dot covers, from corner to corner.
-fn Doorway.dot_size(self) -> Int { @run + @rise.abs() }
-
-// Whether a dot's middle is further on than all of another dot.
-fn Doorway.is_ahead(self, dot: Dot, other: Dot) -> Bool {
-  2 * (@along(dot) - @along(other)) > @dot_size()
-}
-
-// Whether it slants from the door by at least 1 in 4. A step of one dot is only a jog in a face.
-fn Doorway.is_oblique(self, line: Line) -> Bool {
-  (along, away) = @lengths(line)
-  away > @dot_size() and 4 * away >= along
-}
-
-// Whether it's at 45 degrees or more to the door, to the nearest dot.
-fn Doorway.runs_away(self, line: Line) -> Bool {
-  (along, away) = @lengths(line)
-  2 * (along - away) < @run
-}
-
 // An end of a room's wall, and which way along the door the wall goes from there.
 data End { room: Int, dot: Dot, is_forward: Bool }
 
@@ -104,7 +77,7 @@ fn Doorway.partition(self, wall: Wall, low: Int, high: Int) -> Partition? {
   meeting = try steps.min_by(step => {
     is_end = step == 0 or step == line.steps()
     depth = @depth(line.dot_at(step)).abs()
-    (@rise != 0 and not is_end, depth, not is_end)
+    (@is_slanted() and not is_end, depth, not is_end)
   })
 
   foot = line.dot_at(meeting)

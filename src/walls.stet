@@ -22,6 +22,8 @@ pub fn draw_outlines(page: Page, shapes: [List<Dot>]) -> Grid {
   outlines
 }
 
+fn Doorway.spot(self, dot: Dot) -> Rect { Rect.at(@on_page(dot), 1, 1) }
+
 // A door on the grid. Its posts are `steps` apart, along the axis that it's closer to. Its slope is
 // the plan's, so that it has a direction even if both posts fall on one dot. `from` and `to`
 // are the posts in the plan.
@@ -51,6 +53,9 @@ pub fn Doorway.new(door: Door, scale: Scale) -> Doorway {
   Doorway { source: door.source, from, to, scale, start, steps, is_across, run, rise }
 }
 
+// A door is level or upright only if it's exactly so in the plan.
+fn Doorway.is_slanted(self) -> Bool { @rise != 0 }
+
 // A slanted wall and its door are rounded from different ends, so their dots can be this far apart.
 const slant_tolerance = 2
 
@@ -73,7 +78,7 @@ fn Doorway.crossing(self, step: Int, depth: Int, middle: Int) -> Rect {
 
 // Returns the dots where the door's wall may be, so many steps from the first post.
 fn Doorway.section(self, step: Int) -> Rect {
-  @crossing(step, if @rise == 0 { 0 } else { slant_tolerance }, @line(step))
+  @crossing(step, if @is_slanted() { slant_tolerance } else { 0 }, @line(step))
 }
 
 // Returns how many of the sections from `first` up to `end` have any of these dots.
@@ -98,25 +103,56 @@ fn Doorway.view(self, dot: Dot) -> Dot {
   if @is_across { Dot { x, y } } else { Dot { x: y, y: x } }
 }
 
+pub fn Doorway.view_line(self, line: Line) -> Line {
+  Line { from: @view(line.from), to: @view(line.to) }
+}
+
 // The reverse of `view`.
 fn Doorway.on_page(self, dot: Dot) -> Dot {
   @start.plus(if @is_across { dot } else { Dot { x: dot.y, y: dot.x } })
 }
 
-fn Doorway.spot(self, dot: Dot) -> Rect { Rect.at(@on_page(dot), 1, 1) }
-
 // Returns how far a dot that the door sees is from its line, in the row or column that crosses it.
 fn Doorway.depth(self, dot: Dot) -> Int { dot.y - @line(dot.x) }
+
+// Returns how many steps a dot that the door sees is from its opening. It's 1 at a post.
+fn Doorway.steps_outside(self, dot: Dot) -> Int { max(1 - dot.x, dot.x + 1 - @steps) }
+
+// Returns how far on a dot is, in the door's own direction. A step of a level door counts as `run`.
+fn Doorway.along(self, dot: Dot) -> Int { dot.x * @run + dot.y * @rise }
+
+// How much of that measure a dot covers, from corner to corner.
+fn Doorway.dot_size(self) -> Int { @run + @rise.abs() }
+
+// Whether a dot's middle is further on than all of another dot.
+fn Doorway.is_ahead(self, dot: Dot, other: Dot) -> Bool {
+  2 * (@along(dot) - @along(other)) > @dot_size()
+}
+
+// How a wall lies to a door. One that's `parallel` can only be a face of the door's wall, and one
+// that's `steep` is always a partition. partitions.stet says when an `oblique` one is too.
+pub type Angle =
+  | parallel  // it slants from the door by under 1 in 4, or is only a jog of one dot
+  | oblique
+  | steep  // it's at 45 degrees or more, to the nearest dot
+
+// Returns the angle of a wall that the door sees.
+pub fn Doorway.angle_of(self, wall: Line) -> Angle {
+  (x, y) = (wall.to.x - wall.from.x, wall.to.y - wall.from.y)
+  (along, away) = (@along(Dot { x, y }).abs(), (y * @run - x * @rise).abs())
+  if away <= @dot_size() or 4 * away < along { return :parallel }
+  if 2 * (along - away) < @run { :steep } else { :oblique }
+}
 
 // Clears the sections between the posts. Those of a slanted door are deep enough to reach into a
 // partition or past one, so such dots are added to `spared` instead.
 fn Doorway.open_sections(self, rooms: Atlas, edit standing: Grid, edit spared: Set<Dot>) {
   claim (old standing).includes(standing)
 
-  partitions = if @rise == 0 {
-    Partitions {}
-  } else {
+  partitions = if @is_slanted() {
     @partitions(-slant_tolerance, slant_tolerance, rooms)
+  } else {
+    Partitions {}
   }
 
   kept = @kept_dots(partitions)
@@ -133,12 +169,12 @@ fn Doorway.open_sections(self, rooms: Atlas, edit standing: Grid, edit spared: S
 
 // Returns the dots of the wall's other faces, as the door sees them, from step `first` up to `end`.
 fn Doorway.other_faces(self, first: Int, end: Int, outlines: Grid, rooms: Atlas) -> List<Dot> {
-  if @rise != 0 or not @is_along(outlines) { return [] }
+  if @is_slanted() or not @is_along(outlines) { return [] }
 
   // Most doors have nothing behind them.
   area = @strip(first, end, faces.max_depth)
   if outlines.count(area) == outlines.count(@strip(first, end, 0)) { return [] }
-  faces.find(rooms.near(area).map(corners => corners.map(corner => @view(corner))), first, end)
+  faces.find(self, rooms.rooms_near(area).map(room => rooms.corners_of(room)), first, end)
 }
 
 // How many dots a route's margin can take from a post on, if it goes through at 45 degrees. At that
@@ -163,9 +199,6 @@ fn Widenings.add(edit self, doorway: Doorway, take allowed: List<Dot>, routes: G
   @dots.push(allowed)
 }
 
-// Returns how many steps a dot that the door sees is from its opening. It's 1 at a post.
-fn Doorway.steps_outside(self, dot: Dot) -> Int { max(1 - dot.x, dot.x + 1 - @steps) }
-
 // Whether a route that goes through a level door could take a dot that the door sees.
 fn Doorway.is_in_reach(self, dot: Dot) -> Bool {
   dot.y.abs() <= faces.max_depth and @steps_outside(dot) <= max_widening + dot.y.abs()
@@ -187,7 +220,7 @@ fn Doorway.widening(self, wall: [Dot], outlines: Grid, routes: Grid, rooms: Atla
   var dots = wall.map(dot => @view(dot)), stems = Set<Dot>()
   for each in partitions.all {
     stems.extend(each.dots.filter(dot => dot != each.foot))
-    if @rise == 0 and (each.is_before or each.is_after) and @is_in_reach(each.foot) {
+    if not @is_slanted() and (each.is_before or each.is_after) and @is_in_reach(each.foot) {
       dots.push(each.foot)
     }
   }
