@@ -71,6 +71,11 @@ fn margin(dot: Dot) -> Rect { brush(dot).grown(touch.route_margin) }
 
 fn is_clear(dots: Grid, dot: Dot) -> Bool { dots.is_blank(margin(dot)) }
 
+// Whether a dot is on one of these routes or in its margin, where no wall is left.
+pub fn is_in_margin(dot: Dot, route_dots: Grid) -> Bool {
+  not route_dots.is_blank(Rect.at(dot, 1, 1).grown(touch.route_margin))
+}
+
 pub fn draw(page: Page, trails: [Trail], edit findings: List<Finding>) -> Grid {
   claim result.width == page.width and result.height == page.height
   claim every y in 0..page.height {

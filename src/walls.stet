@@ -2,11 +2,13 @@
 part partitions
 
 import ./atlas { Atlas, Wall }
+import ./doors/checks
 import ./faces
 import ./geometry { Line, Scale, nearest, trace_path, walls_of }
 import ./grid { Dot, Grid, Rect }
 import ./plan { Door, Page, Point, Source }
-import ./report { Finding, Problem }
+import ./report { Finding }
+import ./routes { is_in_margin }
 import ./touch
 
 pub fn draw_outlines(page: Page, shapes: [List<Dot>]) -> Grid {
@@ -28,12 +30,12 @@ fn Doorway.spot(self, dot: Dot) -> Rect { Rect.at(@on_page(dot), 1, 1) }
 // the plan's, so that it has a direction even if both posts fall on one dot. `from` and `to`
 // are the posts in the plan.
 pub type Doorway {
-  source: Source,
+  pub readonly source: Source,
   from: Point,
   to: Point,
   scale: Scale,
   start: Dot,
-  steps: Int,
+  pub readonly steps: Int,
   is_across: Bool,
   run: Int,
   rise: Int,
@@ -57,7 +59,7 @@ pub fn Doorway.new(door: Door, scale: Scale) -> Doorway {
 fn Doorway.is_slanted(self) -> Bool { @rise != 0 }
 
 // A slanted wall and its door are rounded from different ends, so their dots can be this far apart.
-const slant_tolerance = 2
+pub const slant_tolerance = 2
 
 // Returns the dots from step `first` up to `end`, and up to `depth` to either side of `middle`.
 fn Doorway.strip(self, first: Int, end: Int, depth: Int, middle: Int = 0) -> Rect {
@@ -69,16 +71,17 @@ fn Doorway.strip(self, first: Int, end: Int, depth: Int, middle: Int = 0) -> Rec
 }
 
 // Returns how far the door's line has slanted aside by this step.
-fn Doorway.line(self, step: Int) -> Int { nearest(step * @rise, @run) }
+pub fn Doorway.line(self, step: Int) -> Int { nearest(step * @rise, @run) }
 
-// Returns the row or column that crosses the door at this step, up to `depth` from `middle`.
-fn Doorway.crossing(self, step: Int, depth: Int, middle: Int) -> Rect {
-  @strip(step, step + 1, depth, middle)
+// Returns the row or column that crosses the door at this step, up to `depth` from the dot that's
+// so far `behind` its line.
+pub fn Doorway.crossing(self, step: Int, depth: Int, behind: Int = 0) -> Rect {
+  @strip(step, step + 1, depth, @line(step) + behind)
 }
 
 // Returns the dots where the door's wall may be, so many steps from the first post.
-fn Doorway.section(self, step: Int) -> Rect {
-  @crossing(step, if @is_slanted() { slant_tolerance } else { 0 }, @line(step))
+pub fn Doorway.section(self, step: Int) -> Rect {
+  @crossing(step, if @is_slanted() { slant_tolerance } else { 0 })
 }
 
 // Returns how many of the sections from `first` up to `end` have any of these dots.
@@ -88,17 +91,17 @@ fn Doorway.count_sections(self, first: Int, end: Int, dots: Grid) -> Int {
   count
 }
 
-fn Doorway.has_route(self, routes: Grid) -> Bool { @count_sections(0, @steps + 1, routes) > 0 }
+pub fn Doorway.has_route(self, routes: Grid) -> Bool { @count_sections(0, @steps + 1, routes) > 0 }
 
 // A door with no dot between its posts is only a place for a route to go through, so it's judged
 // at the posts.
-fn Doorway.is_along(self, outlines: Grid) -> Bool {
+pub fn Doorway.is_along(self, outlines: Grid) -> Bool {
   if @steps < 2 { return @count_sections(0, @steps + 1, outlines) > 0 }
   @count_sections(1, @steps, outlines) == @steps - 1
 }
 
 // Returns a dot as the door sees it, with x in steps from the first post and y straight behind.
-fn Doorway.view(self, dot: Dot) -> Dot {
+pub fn Doorway.view(self, dot: Dot) -> Dot {
   (x, y) = (dot.x - @start.x, dot.y - @start.y)
   if @is_across { Dot { x, y } } else { Dot { x: y, y: x } }
 }
@@ -108,24 +111,24 @@ pub fn Doorway.view_line(self, line: Line) -> Line {
 }
 
 // The reverse of `view`.
-fn Doorway.on_page(self, dot: Dot) -> Dot {
+pub fn Doorway.on_page(self, dot: Dot) -> Dot {
   @start.plus(if @is_across { dot } else { Dot { x: dot.y, y: dot.x } })
 }
 
 // Returns how far a dot that the door sees is from its line, in the row or column that crosses it.
-fn Doorway.depth(self, dot: Dot) -> Int { dot.y - @line(dot.x) }
+pub fn Doorway.depth(self, dot: Dot) -> Int { dot.y - @line(dot.x) }
 
 // Returns how many steps a dot that the door sees is from its opening. It's 1 at a post.
 fn Doorway.steps_outside(self, dot: Dot) -> Int { max(1 - dot.x, dot.x + 1 - @steps) }
 
 // Returns how far on a dot is, in the door's own direction. A step of a level door counts as `run`.
-fn Doorway.along(self, dot: Dot) -> Int { dot.x * @run + dot.y * @rise }
+pub fn Doorway.along(self, dot: Dot) -> Int { dot.x * @run + dot.y * @rise }
 
 // How much of that measure a dot covers, from corner to corner.
-fn Doorway.dot_size(self) -> Int { @run + @rise.abs() }
+pub fn Doorway.dot_size(self) -> Int { @run + @rise.abs() }
 
 // Whether a dot's middle is further on than all of another dot.
-fn Doorway.is_ahead(self, dot: Dot, other: Dot) -> Bool {
+pub fn Doorway.is_ahead(self, dot: Dot, other: Dot) -> Bool {
   2 * (@along(dot) - @along(other)) > @dot_size()
 }
 
@@ -210,7 +213,7 @@ fn Doorway.widening(self, wall: [Dot], outlines: Grid, routes: Grid, rooms: Atla
   // A thick wall's far face has a door of its own, but a partition that meets it still counts.
   var depths = wall.map(dot => @depth(@view(dot))) + [0]
   for step in 0..=@steps {
-    for dot in outlines.raised_in(@crossing(step, touch.door_clearance, @line(step))) {
+    for dot in outlines.raised_in(@crossing(step, touch.door_clearance)) {
       if is_in_margin(dot, routes) { depths.push(@depth(@view(dot))) }
     }
   }
@@ -226,10 +229,6 @@ fn Doorway.widening(self, wall: [Dot], outlines: Grid, routes: Grid, rooms: Atla
   }
 
   dots.filter(dot => not stems.has(dot) and not @is_past(partitions, dot)).map(dot => @on_page(dot))
-}
-
-fn is_in_margin(dot: Dot, routes: Grid) -> Bool {
-  not routes.is_blank(Rect.at(dot, 1, 1).grown(touch.route_margin))
 }
 
 // Returns the dots of wall that a route may take, given its own dots.
@@ -279,158 +278,10 @@ pub fn open_doors(
   for dot in widened { solid.clear(Rect.at(dot, 1, 1)) }
 
   // One door may open the wall behind another, so none is judged until they're all open.
-  for doorway in doorways {
-    if doorway.problem(outlines, standing, solid, spared, routes) is some(problem) {
-      findings.push(Finding { source: doorway.source, problem })
-    }
-  }
-
+  checks.report_problems(
+    doorways,
+    checks.Surroundings { outlines, standing, widened: solid, spared, routes },
+    edit findings,
+  )
   Walls { standing, widenings }
-}
-
-// `solid` is what's left of `standing` once doors are widened. `spared` has the dots that slanted
-// doors left for a partition's sake.
-fn Doorway.problem(
-  self,
-  outlines: Grid,
-  standing: Grid,
-  solid: Grid,
-  spared: Set<Dot>,
-  routes: Grid,
-) -> Problem? {
-  opening = @steps - 1
-  has_route = @has_route(routes)
-  if (opening > 0 or has_route) and not @is_along(outlines) { return :door_off_wall }
-
-  // A route that ends near a slanted door may stop short of its wall.
-  is_widened = has_route and [0, @steps].any(post => {
-    not outlines.is_blank(@section(post)) and solid.is_blank(@section(post))
-  })
-
-  if opening < touch.min_opening and not is_widened { return :narrow_door }
-
-  // With no dot between its posts, only its route opens it, or another such door behind it.
-  steps = if opening > 0 {
-    List.filled_by(opening, at => 1 + at)
-  } else {
-    List.filled_by(@steps + 1, at => at)
-  }
-
-  walls = if opening > 0 { standing } else { solid }
-
-  ways = steps.filter(step => @has_clear_crossing(step, outlines, walls, spared))
-  if ways.is_empty() { return :blocked_door }
-  if ways.all(step => @is_slit(step, outlines, standing, routes)) { return :narrow_door }
-
-  // A row or column can pass the end of a wall that's straight ahead. Rounding can put two doors of
-  // one dot out of line with each other, so those are taken as their routes widen them.
-  ahead = if opening < touch.min_opening { solid } else { standing }
-  if steps.all(step => @faces_a_wall(step, outlines, ahead)) { return :blocked_door }
-
-  // If a partition stands in one of those ways, only what's clear straight ahead counts.
-  if ways.all(step => @has_clear_crossing(step, outlines, walls, Set())) { return none }
-  has_only_slits = steps.all(step => {
-    @faces_a_wall(step, outlines, ahead) or @is_slit(step, outlines, standing, routes)
-  })
-
-  if has_only_slits { :narrow_door } else { none }
-}
-
-// Whether the row or column that crosses the door at this step has no barrier. At a slant, a
-// partition at a post stands in the first ones without being in the way, so `spared` dots don't
-// count if the door opens anything there.
-fn Doorway.has_clear_crossing(
-  self,
-  step: Int,
-  outlines: Grid,
-  walls: Grid,
-  spared: Set<Dot>,
-) -> Bool {
-  barriers = @barriers(@wall_at(step, outlines), walls)
-  if barriers.is_empty() { return true }
-  barriers.all(dot => spared.has(dot)) and not opened_in(@section(step), outlines, walls).is_empty()
-}
-
-// Whether one of the wall's faces is left on both sides of this step, as beside a partition, or
-// where the rest of the face is drawn just beyond the door's reach.
-fn Doorway.is_slit(self, step: Int, outlines: Grid, standing: Grid, routes: Grid) -> Bool {
-  for behind in -faces.max_depth..=faces.max_depth {
-    // A face that's opened here may be a dot nearer or further at the next step.
-    is_opened = not outlines.is_blank(@crossing(step, 0, @line(step) + behind))
-    is_flanked = [step - 1, step + 1].all(side => {
-      face = standing.raised_in(@crossing(side, Int(is_opened), @line(side) + behind))
-      face.any(dot => not is_in_margin(dot, routes))
-    })
-
-    if is_flanked { return true }
-  }
-
-  false
-}
-
-// Returns whichever of these dots is nearest to the door's line, as the door sees it.
-fn Doorway.nearest_of(self, dots: [Dot]) -> Dot? {
-  dots.map(dot => @view(dot)).min_by(dot => @depth(dot).abs())
-}
-
-// Returns the dots of `walls` that are near enough to block a door, in the row or column that
-// crosses it at a dot of its own wall. A slanted door's line can be beside that dot, so both need
-// clearance.
-fn Doorway.barriers(self, own: Dot, walls: Grid) -> List<Dot> {
-  line = @line(own.x)
-  ends = [min(own.y, line) - touch.door_clearance, max(own.y, line) + touch.door_clearance]
-  walls.raised_in(Rect.around(ends.map(y => @on_page(Dot { x: own.x, y }))))
-}
-
-// Returns the dots of an area that doors have taken from `outlines`, to leave `walls`.
-fn opened_in(area: Rect, outlines: Grid, walls: Grid) -> List<Dot> {
-  outlines.raised_in(area).filter(dot => not walls.is_raised(dot.x, dot.y))
-}
-
-// Returns the dot of wall that's nearest to the door's line at this step, or else the line's own.
-fn Doorway.wall_at(self, step: Int, outlines: Grid) -> Dot {
-  @nearest_of(outlines.raised_in(@section(step))) else Dot { x: step, y: @line(step) }
-}
-
-// Like `wall_at`, but it prefers a dot that's been opened, since the nearest may be a partition's.
-fn Doorway.opening_at(self, step: Int, outlines: Grid, walls: Grid) -> Dot {
-  @nearest_of(opened_in(@section(step), outlines, walls)) else @wall_at(step, outlines)
-}
-
-// Whether a voter who walks through at this step, at right angles to the door, meets a barrier.
-fn Doorway.faces_a_wall(self, step: Int, outlines: Grid, walls: Grid) -> Bool {
-  start = @opening_at(step, outlines, walls)
-
-  // At a slant the way leaves this row or column, by less than it goes forward.
-  var offsets = List<Int>()
-  for near in step - touch.door_clearance..=step + touch.door_clearance {
-    var barriers = @barriers(@opening_at(near, outlines, walls), walls)
-
-    // Beyond the posts the door's own wall may have ended, so it's also taken to go straight on.
-    if not (0 < near < @steps) {
-      barriers.extend(@barriers(Dot { x: near, y: @line(near) + @depth(start) }, walls))
-    }
-
-    for dot in barriers {
-      offset = @along(@view(dot)) - @along(start)
-      if 2 * offset.abs() <= @dot_size() and not @is_passed_post(dot, start, outlines, walls) {
-        offsets.push(offset)
-      }
-    }
-  }
-
-  // A way that only touches the corners of dots is barred if they're on both sides of it.
-  [-1, 1].all(side => offsets.any(offset => 2 * side * offset < @dot_size()))
-}
-
-// Whether a dot is the post of an opening in another face, which the way from `start` goes through.
-// A door opens the faces in its reach along columns, and not squarely, so any opening there will
-// do.
-fn Doorway.is_passed_post(self, dot: Dot, start: Dot, outlines: Grid, walls: Grid) -> Bool {
-  is_in_reach = @depth(@view(dot)).abs() <= slant_tolerance
-  opened = opened_in(Rect.at(dot, 1, 1).grown(1), outlines, walls).map(beside => @view(beside))
-  opened.any(beside => {
-    is_on_the_way = not @is_ahead(beside, start) and not @is_ahead(start, beside)
-    beside != @opening_at(beside.x, outlines, walls) and (is_in_reach or is_on_the_way)
-  })
 }
