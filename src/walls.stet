@@ -1,9 +1,8 @@
 // The rooms' walls, and the doors in them.
-part partitions
-
 import ./atlas { Atlas, Wall }
 import ./doors/checks
-import ./faces
+import ./doors/faces
+import ./doors/partitions { Partitions }
 import ./geometry { Line, Scale, nearest, trace_path, walls_of }
 import ./grid { Dot, Grid, Rect }
 import ./plan { Door, Page, Point, Source }
@@ -31,13 +30,13 @@ fn Doorway.spot(self, dot: Dot) -> Rect { Rect.at(@on_page(dot), 1, 1) }
 // are the posts in the plan.
 pub type Doorway {
   pub readonly source: Source,
-  from: Point,
-  to: Point,
-  scale: Scale,
+  pub readonly from: Point,
+  pub readonly to: Point,
+  pub readonly scale: Scale,
   start: Dot,
   pub readonly steps: Int,
   is_across: Bool,
-  run: Int,
+  pub readonly run: Int,
   rise: Int,
 } where run > 0
 
@@ -56,7 +55,7 @@ pub fn Doorway.new(door: Door, scale: Scale) -> Doorway {
 }
 
 // A door is level or upright only if it's exactly so in the plan.
-fn Doorway.is_slanted(self) -> Bool { @rise != 0 }
+pub fn Doorway.is_slanted(self) -> Bool { @rise != 0 }
 
 // A slanted wall and its door are rounded from different ends, so their dots can be this far apart.
 pub const slant_tolerance = 2
@@ -152,22 +151,31 @@ pub fn Doorway.angle_of(self, wall: Line) -> Angle {
 fn Doorway.open_sections(self, rooms: Atlas, edit standing: Grid, edit spared: Set<Dot>) {
   claim (old standing).includes(standing)
 
-  partitions = if @is_slanted() {
-    @partitions(-slant_tolerance, slant_tolerance, rooms)
+  nearby = if @is_slanted() {
+    partitions.find(self, -slant_tolerance, slant_tolerance, rooms)
   } else {
     Partitions {}
   }
 
-  kept = @kept_dots(partitions)
+  kept = @kept_dots(nearby)
   for step in 1..@steps {
     for dot in standing.raised_in(@section(step)) {
-      if kept.has(@view(dot)) or @is_past(partitions, @view(dot)) {
+      if kept.has(@view(dot)) or nearby.is_past(self, @view(dot)) {
         spared.add(dot)
       } else {
         standing.clear(Rect.at(dot, 1, 1))
       }
     }
   }
+}
+
+// Returns the dots that stand even if they're between the posts. That's all but the foot of a
+// partition that ends in the opening.
+fn Doorway.kept_dots(self, nearby: Partitions) -> Set<Dot> {
+  Set.of(nearby.all.flat_map(each => {
+    is_in_opening = each.is_between_posts() and @depth(each.foot) == 0
+    each.dots.filter(dot => not (is_in_opening and dot == each.foot))
+  }))
 }
 
 // Returns the dots of the wall's other faces, as the door sees them, from step `first` up to `end`.
@@ -185,7 +193,7 @@ fn Doorway.other_faces(self, first: Int, end: Int, outlines: Grid, rooms: Atlas)
 const max_widening = touch.route_width + 1 + 2 * touch.route_margin
 
 // Such a route is a dot further aside for each dot that a face is behind the door.
-const max_reach = max_widening + faces.max_depth
+pub const max_reach = max_widening + faces.max_depth
 
 // A door is often narrower than the route through it, whose margin then widens it. `dots` has what
 // that may take, for each door that has a route. `doors_at` says which of those doors a route's dot
@@ -219,16 +227,16 @@ fn Doorway.widening(self, wall: [Dot], outlines: Grid, routes: Grid, rooms: Atla
   }
 
   depths.sort()
-  partitions = @partitions(depths[0] - 1, depths[depths.size - 1] + 1, rooms)
+  nearby = partitions.find(self, depths[0] - 1, depths[depths.size - 1] + 1, rooms)
   var dots = wall.map(dot => @view(dot)), stems = Set<Dot>()
-  for each in partitions.all {
+  for each in nearby.all {
     stems.extend(each.dots.filter(dot => dot != each.foot))
-    if not @is_slanted() and (each.is_before or each.is_after) and @is_in_reach(each.foot) {
+    if not @is_slanted() and not each.is_between_posts() and @is_in_reach(each.foot) {
       dots.push(each.foot)
     }
   }
 
-  dots.filter(dot => not stems.has(dot) and not @is_past(partitions, dot)).map(dot => @on_page(dot))
+  dots.filter(dot => not stems.has(dot) and not nearby.is_past(self, dot)).map(dot => @on_page(dot))
 }
 
 // Returns the dots of wall that a route may take, given its own dots.

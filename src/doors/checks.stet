@@ -3,7 +3,7 @@ import ../grid { Dot, Grid }
 import ../report { Finding, Problem }
 import ../routes { is_in_margin }
 import ../touch
-import ../faces
+import ./faces
 import ../walls { Doorway }
 import ./ways { Crossing, Ways }
 

@@ -3,9 +3,9 @@
 //
 // Dots here are as the door sees them: x counts along it, and y is how far behind it they are, on
 // one side or the other.
-import ./geometry { Line, nearest, trace_path, walls_of }
-import ./grid { Dot }
-import ./walls { Doorway }
+import ../geometry { Line, nearest, trace_path, walls_of }
+import ../grid { Dot }
+import ../walls { Doorway }
 
 // A door opens faces that are up to this many dots behind it.
 pub const max_depth = 2
