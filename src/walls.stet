@@ -3,12 +3,11 @@ import ./atlas { Atlas, Wall }
 import ./doors/checks
 import ./doors/faces
 import ./doors/partitions { Partitions }
+import ./doors/widening { Widenings, max_reach }
 import ./geometry { Line, Scale, nearest, trace_path, walls_of }
 import ./grid { Dot, Grid, Rect }
 import ./plan { Door, Page, Point, Source }
 import ./report { Finding }
-import ./routes { is_in_margin }
-import ./touch
 
 pub fn draw_outlines(page: Page, shapes: [List<Dot>]) -> Grid {
   claim result.width == page.width and result.height == page.height
@@ -118,7 +117,7 @@ pub fn Doorway.on_page(self, dot: Dot) -> Dot {
 pub fn Doorway.depth(self, dot: Dot) -> Int { dot.y - @line(dot.x) }
 
 // Returns how many steps a dot that the door sees is from its opening. It's 1 at a post.
-fn Doorway.steps_outside(self, dot: Dot) -> Int { max(1 - dot.x, dot.x + 1 - @steps) }
+pub fn Doorway.steps_outside(self, dot: Dot) -> Int { max(1 - dot.x, dot.x + 1 - @steps) }
 
 // Returns how far on a dot is, in the door's own direction. A step of a level door counts as `run`.
 pub fn Doorway.along(self, dot: Dot) -> Int { dot.x * @run + dot.y * @rise }
@@ -188,68 +187,6 @@ fn Doorway.other_faces(self, first: Int, end: Int, outlines: Grid, rooms: Atlas)
   faces.find(self, rooms.rooms_near(area).map(room => rooms.corners_of(room)), first, end)
 }
 
-// How many dots a route's margin can take from a post on, if it goes through at 45 degrees. At that
-// slant the route covers one more dot of the wall than its width, and a margin twice its own.
-const max_widening = touch.route_width + 1 + 2 * touch.route_margin
-
-// Such a route is a dot further aside for each dot that a face is behind the door.
-pub const max_reach = max_widening + faces.max_depth
-
-// A door is often narrower than the route through it, whose margin then widens it. `dots` has what
-// that may take, for each door that has a route. `doors_at` says which of those doors a route's dot
-// is in.
-pub type Widenings { dots: List<List<Dot>> = [], doors_at: Map<Dot, List<Int>> = Map() }
-
-fn Widenings.add(edit self, doorway: Doorway, take allowed: List<Dot>, routes: Grid) {
-  for step in 0..doorway.steps + 1 {
-    for dot in routes.raised_in(doorway.section(step)) {
-      @doors_at.get_or_insert(dot, []).push(@dots.size)
-    }
-  }
-
-  @dots.push(allowed)
-}
-
-// Whether a route that goes through a level door could take a dot that the door sees.
-fn Doorway.is_in_reach(self, dot: Dot) -> Bool {
-  dot.y.abs() <= faces.max_depth and @steps_outside(dot) <= max_widening + dot.y.abs()
-}
-
-// Returns the dots that a route may take, given those of the wall that are within its reach. It may
-// go as far as the foot of the first partition on each side.
-fn Doorway.widening(self, wall: [Dot], outlines: Grid, routes: Grid, rooms: Atlas) -> List<Dot> {
-  // A thick wall's far face has a door of its own, but a partition that meets it still counts.
-  var depths = wall.map(dot => @depth(@view(dot))) + [0]
-  for step in 0..=@steps {
-    for dot in outlines.raised_in(@crossing(step, touch.door_clearance)) {
-      if is_in_margin(dot, routes) { depths.push(@depth(@view(dot))) }
-    }
-  }
-
-  depths.sort()
-  nearby = partitions.find(self, depths[0] - 1, depths[depths.size - 1] + 1, rooms)
-  var dots = wall.map(dot => @view(dot)), stems = Set<Dot>()
-  for each in nearby.all {
-    stems.extend(each.dots.filter(dot => dot != each.foot))
-    if not @is_slanted() and not each.is_between_posts() and @is_in_reach(each.foot) {
-      dots.push(each.foot)
-    }
-  }
-
-  dots.filter(dot => not stems.has(dot) and not nearby.is_past(self, dot)).map(dot => @on_page(dot))
-}
-
-// Returns the dots of wall that a route may take, given its own dots.
-pub fn Widenings.for_route(self, route: [Dot]) -> Set<Dot> {
-  var doors = Set<Int>(), allowed = Set<Dot>()
-  for dot in route {
-    if @doors_at.get(dot) is some(found) { doors.extend(found) }
-  }
-
-  for door in doors { allowed.extend(@dots[door]) }
-  allowed
-}
-
 // `standing` is what's left when each door is open between its posts.
 pub data Walls { standing: Grid, widenings: Widenings }
 
@@ -262,7 +199,7 @@ pub fn open_doors(
 ) -> Walls {
   claim outlines.includes(result.standing)
 
-  var standing = outlines, widenings = Widenings {}, widened = List<Dot>(), spared = Set<Dot>()
+  var standing = outlines, widenings = Widenings(), spared = Set<Dot>()
   for doorway in doorways {
     doorway.open_sections(rooms, edit standing, edit spared)
     has_route = doorway.has_route(routes)
@@ -272,23 +209,15 @@ pub fn open_doors(
       if doorway.steps_outside(dot) <= 0 { standing.clear(doorway.spot(dot)) }
     }
 
-    if not has_route { continue }
-    var wall = behind.filter(dot => doorway.is_in_reach(dot)).map(dot => doorway.on_page(dot))
-    for step in 1 - max_widening..doorway.steps + max_widening {
-      wall.extend(outlines.raised_in(doorway.section(step)))
-    }
-
-    widened.extend(wall.filter(dot => is_in_margin(dot, routes)))
-    widenings.add(doorway, doorway.widening(wall, outlines, routes, rooms), routes)
+    if has_route { widenings.add(doorway, behind, rooms, outlines, routes) }
   }
 
-  var solid = copy standing
-  for dot in widened { solid.clear(Rect.at(dot, 1, 1)) }
+  widened = widenings.applied_to(standing)
 
   // One door may open the wall behind another, so none is judged until they're all open.
   checks.report_problems(
     doorways,
-    checks.Surroundings { outlines, standing, widened: solid, spared, routes },
+    checks.Surroundings { outlines, standing, widened, spared, routes },
     edit findings,
   )
   Walls { standing, widenings }

@@ -3,7 +3,8 @@ import ../atlas { Atlas, Wall }
 import ../geometry { Line }
 import ../grid { Dot, Rect }
 import ../plan { Point }
-import ../walls { Doorway, max_reach }
+import ../walls { Doorway }
+import ./widening { max_reach }
 
 // `dots` are those that it has in the door's wall, and `foot` is the one where it meets that.
 pub data Partition { dots: List<Dot>, foot: Dot, is_before: Bool, is_after: Bool }
