@@ -3,6 +3,8 @@ part proofs/drawing
 
 import ./atlas { Atlas }
 import ./corner
+import ./doors
+import ./doors/doorway { Doorway }
 import ./entries
 import ./floors { Floors }
 import ./geometry { Scale }
@@ -14,7 +16,7 @@ import ./rooms
 import ./routes { Trail, is_on_a_route }
 import ./textures { Texture }
 import ./touch
-import ./walls { Doorway }
+import ./walls
 
 // `textures` has one for each room, even if it's not in the key. The findings are in the order of
 // the plan's lines.
@@ -71,7 +73,7 @@ pub fn draw(plan: Plan) -> Drawing {
   route_margins = route_dots.spread(touch.route_margin)
 
   doorways = plan.doors.map(door => Doorway(door, scale))
-  opened = walls.open_doors(room_atlas, outlines, doorways, route_dots, edit findings)
+  opened = doors.open(doorways, room_atlas, outlines, route_dots, edit findings)
   routes.report_cut_walls(trails, route_dots, outlines, opened, edit findings)
 
   floors = Floors(plan.page.height, shapes)

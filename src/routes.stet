@@ -1,10 +1,10 @@
 // The lines that a finger follows.
+import ./doors { Walls }
 import ./geometry { Scale, distance, is_unbroken, is_within, trace_path }
 import ./grid { Dot, Grid, Rect }
 import ./plan { Page, Plan, Route, Source }
 import ./report { Finding }
 import ./touch
-import ./walls { Walls }
 
 // A route on the grid. Each dot of its path is next to the one before.
 pub data Trail { source: Source, path: List<Dot> }

@@ -3,8 +3,8 @@ import ../grid { Dot, Grid }
 import ../report { Finding, Problem }
 import ../routes { is_in_margin }
 import ../touch
+import ./doorway { Doorway }
 import ./faces
-import ../walls { Doorway }
 import ./ways { Crossing, Ways }
 
 pub data Surroundings {

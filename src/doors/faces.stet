@@ -3,9 +3,10 @@
 //
 // Dots here are as the door sees them: x counts along it, and y is how far behind it they are, on
 // one side or the other.
+import ../atlas { Atlas }
 import ../geometry { Line, nearest, trace_path, walls_of }
-import ../grid { Dot }
-import ../walls { Doorway }
+import ../grid { Dot, Grid }
+import ./doorway { Doorway }
 
 // A door opens faces that are up to this many dots behind it.
 pub const max_depth = 2
@@ -44,9 +45,20 @@ fn crossings(outline: [Line], first: Int, end: Int) -> List<Half> {
   found
 }
 
-// Returns the dots that a door opens behind it, in the columns from `first` up to `end`. `shapes`
-// has every room that's near them.
-pub fn find(doorway: Doorway, shapes: [[Dot]], first: Int, end: Int) -> List<Dot> {
+// Returns the dots of the wall's other faces, between the door's posts and for so many steps
+// `beyond` each. A slanted door has none, since its own sections are deep enough to take them in.
+pub fn find(doorway: Doorway, beyond: Int, rooms: Atlas, outlines: Grid) -> List<Dot> {
+  if doorway.is_slanted() or not doorway.is_along(outlines) { return [] }
+
+  // Most doors have nothing behind them.
+  (first, end) = (1 - beyond, doorway.steps + beyond)
+  area = doorway.strip(first, end, max_depth)
+  if outlines.count(area) == outlines.count(doorway.strip(first, end, 0)) { return [] }
+  find_among(doorway, rooms.rooms_near(area).map(room => rooms.corners_of(room)), first, end)
+}
+
+// Returns those in the columns from `first` up to `end`. `shapes` has every room that's near them.
+fn find_among(doorway: Doorway, shapes: [[Dot]], first: Int, end: Int) -> List<Dot> {
   var walls = List<Half>(), beyond_floor = Set<Half>(), kept = Set<Dot>()
   for corners in shapes {
     outline = walls_of(corners).map(wall => doorway.view_line(wall))
@@ -54,12 +66,12 @@ pub fn find(doorway: Doorway, shapes: [[Dot]], first: Int, end: Int) -> List<Dot
       // Only a steep wall is a partition here. An oblique one is opened like a face, unless there's
       // a floor between it and the door.
       if doorway.angle_of(wall) == :steep {
-        kept.extend(trace_path([wall.from, wall.to]).filter(dot => is_in_reach(dot)))
+        kept.extend(trace_path([wall.from, wall.to]).filter(dot => is_just_behind(dot)))
       }
     }
 
     for ends in crossings(outline, first, end).chunks(2) {
-      walls.extend(ends.filter(half => is_in_reach(half.dot)))
+      walls.extend(ends.filter(half => is_just_behind(half.dot)))
       for y in -max_depth..=max_depth {
         if max(ends[0].dot.y, min(y, 0)) < min(ends[1].dot.y, max(y, 0)) {
           beyond_floor.add(Half { ..ends[0], dot: Dot { ..ends[0].dot, y } })
@@ -75,4 +87,4 @@ pub fn find(doorway: Doorway, shapes: [[Dot]], first: Int, end: Int) -> List<Dot
   walls.map(half => half.dot).filter(dot => not kept.has(dot))
 }
 
-fn is_in_reach(dot: Dot) -> Bool { 1 <= dot.y.abs() <= max_depth }
+fn is_just_behind(dot: Dot) -> Bool { 1 <= dot.y.abs() <= max_depth }

@@ -3,7 +3,7 @@ import ../atlas { Atlas, Wall }
 import ../geometry { Line }
 import ../grid { Dot, Rect }
 import ../plan { Point }
-import ../walls { Doorway }
+import ./doorway { Doorway }
 import ./widening { max_reach }
 
 // `dots` are those that it has in the door's wall, and `foot` is the one where it meets that.

@@ -2,7 +2,7 @@
 // crosses the door, or straight ahead at right angles to it. Those differ if the door is slanted.
 import ../grid { Dot, Grid, Rect }
 import ../touch { door_clearance }
-import ../walls { Doorway, slant_tolerance }
+import ./doorway { Doorway, slant_tolerance }
 
 // `walls` is what doors have left of `outlines`.
 pub data Ways { doorway: read Doorway, outlines: read Grid, walls: read Grid }

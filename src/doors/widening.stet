@@ -4,7 +4,7 @@ import ../atlas { Atlas }
 import ../grid { Dot, Grid, Rect }
 import ../routes { is_in_margin }
 import ../touch
-import ../walls { Doorway }
+import ./doorway { Doorway }
 import ./faces
 import ./partitions
 
