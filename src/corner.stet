@@ -26,7 +26,7 @@ pub spec fn is_shown(page: Page, dots: Grid) -> Bool {
 }
 
 pub spec fn is_left_off(source: Source, findings: [Finding]) -> Bool {
-  findings.has(Finding { source, problem: :no_room })
+  findings.has(Finding { source, problem: :corner_left_off })
 }
 
 pub fn fits(page: Page) -> Bool { page.width >= side and page.height >= side }

@@ -44,8 +44,8 @@ pub fn draw(plan: Plan) -> Drawing {
   }
 
   // A label or a symbol has exactly its own dots, and none beside them, or else it's reported.
-  claim every mark in plan.labels + plan.symbols {
-    is_shown(mark, result.placements, result.dots) or is_left_off(mark, result.findings)
+  claim every sign in plan.labels + plan.symbols {
+    is_shown(sign, result.placements, result.dots) or is_left_off(sign, result.findings)
   }
 
   // The corner mark is whole, with no other dot within two of it, or else it's reported.
@@ -81,9 +81,9 @@ pub fn draw(plan: Plan) -> Drawing {
   may_have_corner = plan.corner is not none and has_room_for_corner(plan.page, outlines, route_dots)
 
   // A symbol stands for a spot, while a label only has to be near what it names.
-  marks = plan.symbols + plan.labels
+  signs = plan.symbols + plan.labels
   stamped = placement.place(
-    marks,
+    signs,
     scale,
     plan.rooms,
     room_atlas,
@@ -123,8 +123,8 @@ pub fn draw(plan: Plan) -> Drawing {
   proof margins_are_blank(trails, route_dots, dots)
   prove every placed in stamped.placements { is_same_around(placed.box, dots, stamped.dots) }
 
-  prove every mark in marks {
-    is_shown(mark, stamped.placements, dots) or is_left_off(mark, findings)
+  prove every sign in signs {
+    is_shown(sign, stamped.placements, dots) or is_left_off(sign, findings)
   }
 
   findings.sort_by_int(finding => finding.source.line)
@@ -179,7 +179,7 @@ fn add_corner(
   if has_room and stamped.avoids(corner.square(page)) {
     corner.press(page, edit dots)
   } else {
-    findings.push(Finding { source, problem: :no_room })
+    findings.push(Finding { source, problem: :corner_left_off })
   }
 }
 

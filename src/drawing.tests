@@ -830,7 +830,7 @@ fn expect_corner(width: Int, height: Int, features: Str, has_room: Bool) {
     expect marked.problems() == bare.problems()
   } else {
     expect marked.dots == bare.dots
-    expect marked.problems() == bare.problems() + [("corner mark", :no_room)]
+    expect marked.problems() == bare.problems() + [("corner mark", :corner_left_off)]
   }
 }
 
@@ -901,7 +901,7 @@ test "the wider extent that README.md suggests makes room for the corner mark" {
   feature = each("room a {box(0, 0, 1000, 500)}", "route a 1000,0 1000,500")
   page = "page 100 100\nextent"
   expect draw(parser.parse("{page} 1000 500\n{feature}\ncorner")).problems()
-    == [("corner mark", :no_room)]
+    == [("corner mark", :corner_left_off)]
   expect draw(parser.parse("{page} 1080 500\n{feature}\ncorner")).problems() == []
 }
 

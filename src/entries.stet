@@ -14,7 +14,7 @@ const meaning_left = sample_width + touch.word_gap
 const line_height = 4
 const line_pitch = line_height + touch.stamp_margin
 
-pub type Sample = box(Texture) | bar | mark(Stamp)
+pub type Sample = box(Texture) | bar | sign(Stamp)
 
 pub data Entry { sample: Sample, lines: List<Stamp> }
 
@@ -31,7 +31,7 @@ spec fn Sample.covers(self, x: Int, y: Int) -> Bool {
   match self {
     :box(texture) => box_covers(texture, x, y)
     :bar => 0 <= x < 16 and 0 <= y < 2
-    :mark(stamp) => stamp.covers(x, y)
+    :sign(stamp) => stamp.covers(x, y)
   }
 }
 
@@ -45,7 +45,7 @@ spec fn box_covers(texture: Texture, x: Int, y: Int) -> Bool {
 pub spec fn Entry.fits(self, width: Int, height: Int) -> Bool {
   16 <= width
     and @height() <= height
-    and not (@sample is :mark(stamp) and stamp.width() > 16)
+    and not (@sample is :sign(stamp) and stamp.width() > 16)
     and every line in @lines { 20 + line.width() <= width and line.height <= 4 }
 }
 
@@ -56,7 +56,7 @@ pub fn lay_out(sample: Sample, meaning: [Word], page: Page) -> Entry? {
   }
 
   if page.width < sample_width { return none }
-  if sample is :mark(stamp) and stamp.width() > sample_width { return none }
+  if sample is :sign(stamp) and stamp.width() > sample_width { return none }
   lines = try break_lines(meaning, page.width - meaning_left)
   entry = Entry { sample, lines: lines.map(cells => braille.to_stamp(cells)) }
   if entry.height() <= page.height { entry } else { none }
@@ -98,13 +98,13 @@ fn Sample.height(self) -> Int {
   match self {
     :box(_) => box_height
     :bar => touch.route_width
-    :mark(stamp) => stamp.height
+    :sign(stamp) => stamp.height
   }
 }
 
 // Whether its sample and its lines of braille are all outside the area, if it starts at this row.
 pub fn Entry.avoids(self, top: Int, area: Rect) -> Bool {
-  claim if result and not (@sample is :mark(stamp) and stamp.width() > 16) {
+  claim if result and not (@sample is :sign(stamp) and stamp.width() > 16) {
     every y in area.top..area.bottom {
       every x in area.left..area.right { not @covers(x, y - top) }
     }
@@ -131,7 +131,7 @@ pub fn Entry.press(self, top: Int, edit dots: Grid) {
   match @sample {
     :box(texture) => press_box(texture, top, edit dots)
     :bar => dots.fill(Rect.at(corner, sample_width, touch.route_width))
-    :mark(stamp) => stamp.press(corner, edit dots)
+    :sign(stamp) => stamp.press(corner, edit dots)
   }
 
   for at, line in @lines {

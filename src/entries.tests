@@ -68,5 +68,5 @@ test "an entry doesn't fit if either part is higher than the sheet" {
 test "a label's sample has at most five cells" {
   cells = each(5, 6)
   label = braille.to_stamp(List.filled(cells, u8(1)))
-  expect (fitted(:mark(label), [1], 99, 99) is none) == (cells == 6)
+  expect (fitted(:sign(label), [1], 99, 99) is none) == (cells == 6)
 }

@@ -50,10 +50,10 @@ test "each dot belongs to the smallest room around it" (shapes: Shapes) {
 test "a booth is on top of its hall, whichever is written first" {
   booth = corners_of([(2, 2), (4, 2), (4, 4), (2, 4)])
   hall = corners_of([(0, 0), (9, 0), (9, 9), (0, 9)])
-  var mark = Grid(10, 10)
-  mark.raise(Dot { x: 3, y: 3 })
-  expect Floors(10, [booth, hall]).rooms_with(mark) == [true, false]
-  expect Floors(10, [hall, booth]).rooms_with(mark) == [false, true]
+  var dots = Grid(10, 10)
+  dots.raise(Dot { x: 3, y: 3 })
+  expect Floors(10, [booth, hall]).rooms_with(dots) == [true, false]
+  expect Floors(10, [hall, booth]).rooms_with(dots) == [false, true]
 }
 
 type Gap = Int where 0 <= it <= 4

@@ -7,8 +7,8 @@ pub fn grid_of(picture: Str) -> Grid {
   rows = picture.lines()
   var dots = Grid(rows[0].size, rows.size)
   for y, row in rows {
-    for x, mark in row.bytes {
-      if mark == '#' { dots.raise(Dot { x, y }) }
+    for x, byte in row.bytes {
+      if byte == '#' { dots.raise(Dot { x, y }) }
     }
   }
 
@@ -49,8 +49,8 @@ pub fn with_corner(picture: Str) -> Text {
   rows = picture.lines()
   var dots = grid_of(picture)
   for y, row in corner_picture {
-    for x, mark in row.bytes {
-      if mark == '#' { dots.raise(Dot { x: rows[0].size - 5 + x, y }) }
+    for x, byte in row.bytes {
+      if byte == '#' { dots.raise(Dot { x: rows[0].size - 5 + x, y }) }
     }
   }
 

@@ -5,7 +5,7 @@ import ./corner
 import ./drawing { Drawing }
 import ./entries { Entry, Sample }
 import ./grid { Grid }
-import ./plan { LegendLine, Mark, Page, Plan, Source, Subject }
+import ./plan { LegendLine, Sign, Page, Plan, Source, Subject }
 import ./report { Finding, KeyEntry }
 import ./stamp { Stamp }
 import ./textures { Texture }
@@ -68,7 +68,7 @@ spec fn Legend.explains(self, subject: Subject, source: Source, key: [KeyEntry])
       }
     }
     :route => has_entry(@sheets, source, :bar)
-    :mark(stamp) => has_entry(@sheets, source, :mark(stamp))
+    :sign(stamp) => has_entry(@sheets, source, :sign(stamp))
   }
 }
 
@@ -102,7 +102,7 @@ pub fn compose(plan: Plan, drawn: Drawing) -> Legend {
   }
 
   if plan.corner is some(source) and not legend.sheets.all(sheet => has_corner(sheet, plan)) {
-    legend.findings.push(Finding { source, problem: :no_room })
+    legend.findings.push(Finding { source, problem: :corner_left_off })
   }
 
   legend.findings.sort_by_int(finding => finding.source.line)
@@ -144,8 +144,8 @@ fn Legend.add_line(
 // legend line.
 fn find_unexplained(plan: Plan, drawn: Drawing) -> List<Finding> {
   var firsts = Map<Subject, Source>()
-  for mark in marks_shown(plan.symbols, drawn) {
-    if not firsts.has(:mark(mark.stamp)) { firsts[:mark(mark.stamp)] = mark.source }
+  for sign in signs_shown(plan.symbols, drawn) {
+    if not firsts.has(:sign(sign.stamp)) { firsts[:sign(sign.stamp)] = sign.source }
   }
 
   if plan.routes.first() is some(route) { firsts[:route] = route.source }
@@ -158,7 +158,7 @@ fn samples_shown(plan: Plan, drawn: Drawing) -> Map<Subject, List<Sample>> {
   claim has_boxes(result, drawn.key)
   claim if result.get(:route) is some(samples) { samples.has(:bar) }
   claim every stamp: Stamp {
-    if result.get(:mark(stamp)) is some(samples) { samples.has(:mark(stamp)) }
+    if result.get(:sign(stamp)) is some(samples) { samples.has(:sign(stamp)) }
   }
 
   var shown = Map<Subject, List<Sample>>()
@@ -168,19 +168,19 @@ fn samples_shown(plan: Plan, drawn: Drawing) -> Map<Subject, List<Sample>> {
     shown.get_or_insert(:room(listed.room.title), []).push_unique(:box(listed.texture))
   }
 
-  for mark in marks_shown(plan.symbols + plan.labels, drawn) {
+  for sign in signs_shown(plan.symbols + plan.labels, drawn) {
     invariant has_boxes(shown, drawn.key)
 
-    shown[:mark(mark.stamp)] = [:mark(mark.stamp)]
+    shown[:sign(sign.stamp)] = [:sign(sign.stamp)]
   }
 
   if not plan.routes.is_empty() { shown[:route] = [:bar] }
   shown
 }
 
-fn marks_shown(marks: [Mark], drawn: Drawing) -> List<Mark> {
+fn signs_shown(signs: [Sign], drawn: Drawing) -> List<Sign> {
   lines = Set.of(drawn.placements.map(placed => placed.source.line))
-  marks.filter(mark => lines.has(mark.source.line))
+  signs.filter(sign => lines.has(sign.source.line))
 }
 
 fn add_entry(source: Source, entry: Entry, plan: Plan, edit sheets: List<List<Placed>>) {
@@ -210,7 +210,7 @@ fn add_entry(source: Source, entry: Entry, plan: Plan, edit sheets: List<List<Pl
 }
 
 // Returns where an entry starts if it's the first on its sheet. It makes room for the corner mark
-// if it can. Any later entry is below the mark already.
+// if it can. Any later entry is below the sign already.
 fn first_row(entry: Entry, plan: Plan) -> Int {
   claim result == 0 or 0 < result <= plan.page.height - entry.height()
   claim if plan.corner is none { result == 0 }

@@ -40,8 +40,8 @@ data Model {
   problems: List<Text> = [],
 }
 
-fn Model.marks_shown(self) -> List<samples.Mark> {
-  @plan.marks.filter(mark => @drawn.placements.any(placed => placed.source.line == mark.line))
+fn Model.signs_shown(self) -> List<samples.Sign> {
+  @plan.signs.filter(sign => @drawn.placements.any(placed => placed.source.line == sign.line))
 }
 
 fn Model.textures_of(self, subject: Str) -> List<Texture> {
@@ -50,8 +50,8 @@ fn Model.textures_of(self, subject: Str) -> List<Texture> {
 
 fn Model.pictures_of(self, subject: Str) -> List<List<Text>> {
   if subject == "route" and not @plan.routes.is_empty() { return [List.filled(2, "#".repeat(16))] }
-  if @marks_shown().first_where(mark => mark.title == subject) is some(mark) {
-    return [mark.picture]
+  if @signs_shown().first_where(sign => sign.title == subject) is some(sign) {
+    return [sign.picture]
   }
 
   @textures_of(subject).map(texture => plain_box(texture))
@@ -107,10 +107,10 @@ fn Model.new(plan: samples.Sample, drawn: Drawing) -> Model {
   var model = Model { plan, drawn, wants_corner: plan.lines.last() == "corner" }
   if plan.routes.first() is some(route) { model.require_line(route.line, "route r", "route") }
 
-  symbols = model.marks_shown().filter(mark => mark.is_symbol)
-  for at, mark in symbols {
-    if not symbols[..at].any(earlier => earlier.title == mark.title) {
-      model.require_line(mark.line, mark.title, mark.title)
+  symbols = model.signs_shown().filter(sign => sign.is_symbol)
+  for at, sign in symbols {
+    if not symbols[..at].any(earlier => earlier.title == sign.title) {
+      model.require_line(sign.line, sign.title, sign.title)
     }
   }
 
@@ -230,7 +230,7 @@ test "a sheet with no entries has the corner mark, if it's five dots by five" {
   has_room = min(width, height) >= 5
   expect corners_of(width, height, "corner") == [(none, has_room)]
   expect legend_of(width, height, "corner").problems()
-    == if has_room { [] } else { [(3, :no_room)] }
+    == if has_room { [] } else { [(3, :corner_left_off)] }
 }
 
 test "an entry moves down just far enough to keep two dots from the corner mark's square" {
@@ -254,7 +254,7 @@ test "a sheet goes without the corner mark rather than lose its entry, and that'
     legend room gym ⠿
     """
   expect corners_of(40, 11, lines) == [(0, false), (7, true), (0, false)]
-  expect legend_of(40, 11, lines).problems() == [(7, :no_room), (10, :not_shown)]
+  expect legend_of(40, 11, lines).problems() == [(7, :corner_left_off), (10, :not_shown)]
   expect corners_of(40, 12, lines) == [(7, true), (7, true), (7, true)]
   expect legend_of(40, 12, lines).problems() == [(10, :not_shown)]
 }

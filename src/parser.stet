@@ -1,7 +1,7 @@
 // Reads a plan's text, which README.md describes.
 import ./braille
 import ./grid { max_side }
-import ./plan { Door, Extent, Length, Mark, Page, PageSide, Plan, Point, Room, Route, Source }
+import ./plan { Door, Extent, Length, Sign, Page, PageSide, Plan, Point, Room, Route, Source }
 import ./plan { LegendLine, Subject, Word, max_coordinate, min_page_side }
 import ./stamp { Stamp }
 import ./symbols { Symbol }
@@ -12,13 +12,13 @@ pub data Mistake { line: Int, message: Text }
 // A line that isn't blank, without its comment.
 data Statement { line: Int, keyword: Str, words: List<Str> }
 
-const byte_order_mark = "\u{FEFF}"
+const byte_order_sign = "\u{FEFF}"
 
 pub fn parse(input: [u8]) -> Plan fails Mistake {
   claim if succeeds { result.has_routes_within_extent() }
 
   var page: Page? = none, parsed: Plan? = none, line = 0
-  for bytes in (input.strip_prefix(byte_order_mark) else input).split('\n') {
+  for bytes in (input.strip_prefix(byte_order_sign) else input).split('\n') {
     line += 1
     statement = read_statement(line, bytes) else continue
     if edit parsed is some(so_far) {
@@ -147,10 +147,10 @@ fn Statement.route(self, extent: Extent) -> Route {
   Route { source, points }
 }
 
-fn Statement.symbol(self, extent: Extent) -> Mark {
+fn Statement.symbol(self, extent: Extent) -> Sign {
   [name, place] = @words else fail @mistake("expected symbol NAME X,Y")
   stamp = @shape(name)
-  Mark { source: @source(name), point: @point(place, extent), stamp }
+  Sign { source: @source(name), point: @point(place, extent), stamp }
 }
 
 fn Statement.shape(self, name: Str) -> Stamp {
@@ -159,11 +159,11 @@ fn Statement.shape(self, name: Str) -> Stamp {
   symbol.to_stamp()
 }
 
-fn Statement.label(self, extent: Extent) -> Mark {
+fn Statement.label(self, extent: Extent) -> Sign {
   if @words.size < 2 { fail @mistake("expected label X,Y CELLS") }
   point = @point(@words[0], extent)
   stamp = braille.to_stamp(@cells("label", @words[1..]))
-  Mark { source: @source(@words[1..].join(" ")), point, stamp }
+  Sign { source: @source(@words[1..].join(" ")), point, stamp }
 }
 
 fn Statement.cells(self, kind: Str, words: [Str]) -> List<u8> {
@@ -182,9 +182,9 @@ fn Statement.corner(self, earlier: Source?) -> Source {
 fn Statement.add_to_legend(self, edit legend: Map<Subject, LegendLine>) {
   (subject, start) = match @words {
     ["room", name, _, ..] => (Subject.room("room {name}"), 2)
-    ["symbol", name, _, ..] => (Subject.mark(@shape(name)), 2)
+    ["symbol", name, _, ..] => (Subject.sign(@shape(name)), 2)
     ["route", _, ..] => (Subject.route, 1)
-    ["label", word, _, ..] => (Subject.mark(braille.to_stamp(@cells("label", [word]))), 2)
+    ["label", word, _, ..] => (Subject.sign(braille.to_stamp(@cells("label", [word]))), 2)
     else => fail @mistake("expected legend room NAME, symbol NAME, route or label WORD, then CELLS")
   }
 

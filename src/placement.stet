@@ -3,7 +3,7 @@ import ./atlas { Atlas }
 import ./floors { Floors }
 import ./geometry { Line, Scale }
 import ./grid { Dot, Grid, Rect }
-import ./plan { Mark, Point, Room }
+import ./plan { Sign, Point, Room }
 import ./report { Finding, Placement }
 import ./stamp { Stamp }
 import ./touch
@@ -26,15 +26,15 @@ fn list_moves() -> List<Dot> {
 // `margins` has the whole rectangle of each stamp, and the blank dots around it.
 pub data Stamped { dots: Grid, margins: Grid, placements: List<Placement> }
 
-pub spec fn is_left_off(mark: Mark, findings: [Finding]) -> Bool {
+pub spec fn is_left_off(sign: Sign, findings: [Finding]) -> Bool {
   any finding in findings {
-    finding.source == mark.source and finding.problem is :point_on_wall | :no_clear_space(_, _)
+    finding.source == sign.source and finding.problem is :point_on_wall | :no_clear_space(_, _)
   }
 }
 
-pub spec fn is_shown(mark: Mark, placements: [Placement], dots: Grid) -> Bool {
+pub spec fn is_shown(sign: Sign, placements: [Placement], dots: Grid) -> Bool {
   any placed in placements {
-    placed.source == mark.source and mark.stamp.stands_alone(placed.box, dots)
+    placed.source == sign.source and sign.stamp.stands_alone(placed.box, dots)
   }
 }
 
@@ -69,7 +69,7 @@ pub fn Stamped.avoids(self, area: Rect) -> Bool {
 
 // Stamps keep two dots from the `wanted` area, unless that would change which ones are left off.
 pub fn place(
-  marks: [Mark],
+  signs: [Sign],
   scale: Scale,
   rooms: [Room],
   room_atlas: Atlas,
@@ -81,8 +81,8 @@ pub fn place(
 ) -> Stamped {
   claim result.dots.matches(outlines) and result.margins.matches(outlines)
   claim findings.starts_with(old findings)
-  claim every mark in marks {
-    is_shown(mark, result.placements, result.dots) or is_left_off(mark, findings)
+  claim every sign in signs {
+    is_shown(sign, result.placements, result.dots) or is_left_off(sign, findings)
   }
 
   claim result.is_clear_of(outlines) and result.is_clear_of(routes)
@@ -90,18 +90,18 @@ pub fn place(
 
   var findings_aside = copy findings
   stamped =
-    place_each(marks, scale, rooms, room_atlas, floors, outlines, routes, none, edit findings)
+    place_each(signs, scale, rooms, room_atlas, floors, outlines, routes, none, edit findings)
   area = wanted else return stamped
   if stamped.avoids(area) { return stamped }
 
   aside =
-    place_each(marks, scale, rooms, room_atlas, floors, outlines, routes, area, edit findings_aside)
+    place_each(signs, scale, rooms, room_atlas, floors, outlines, routes, area, edit findings_aside)
   if findings_aside == findings { aside } else { stamped }
 }
 
-// Earlier marks have the first choice of places.
+// Earlier signs have the first choice of places.
 fn place_each(
-  marks: [Mark],
+  signs: [Sign],
   scale: Scale,
   rooms: [Room],
   room_atlas: Atlas,
@@ -113,8 +113,8 @@ fn place_each(
 ) -> Stamped {
   claim result.dots.matches(outlines) and result.margins.matches(outlines)
   claim findings.starts_with(old findings)
-  claim every mark in marks {
-    is_shown(mark, result.placements, result.dots) or is_left_off(mark, findings)
+  claim every sign in signs {
+    is_shown(sign, result.placements, result.dots) or is_left_off(sign, findings)
   }
 
   claim result.is_clear_of(outlines) and result.is_clear_of(routes)
@@ -130,27 +130,27 @@ fn place_each(
     placements: [],
   }
 
-  for at, mark in marks {
+  for at, sign in signs {
     invariant taken.includes(outlines) and taken.includes(routes) and stamped.is_covered_by(taken)
 
-    // A later mark never spoils an earlier one.
-    invariant every done in marks[..at] {
+    // A later sign never spoils an earlier one.
+    invariant every done in signs[..at] {
       is_shown(done, stamped.placements, stamped.dots) or is_left_off(done, findings)
     }
 
     invariant stamped.is_clear_of(outlines) and stamped.is_clear_of(routes)
     invariant stamped.dots.keeps_away_from(routes, 2)
 
-    middle = scale.snap(mark.point)
-    if is_on_or_past_a_wall(mark.point, scale, rooms, room_atlas, outlines) {
-      findings.push(Finding { source: mark.source, problem: :point_on_wall })
-    } else if find_move(mark.stamp, middle, room_atlas, floors, taken) is some(move) {
-      box = box_around(middle.plus(move), mark.stamp)
-      stamped.add(mark.stamp, Placement { source: mark.source, box, move }, edit taken)
+    middle = scale.snap(sign.point)
+    if is_on_or_past_a_wall(sign.point, scale, rooms, room_atlas, outlines) {
+      findings.push(Finding { source: sign.source, problem: :point_on_wall })
+    } else if find_move(sign.stamp, middle, room_atlas, floors, taken) is some(move) {
+      box = box_around(middle.plus(move), sign.stamp)
+      stamped.add(sign.stamp, Placement { source: sign.source, box, move }, edit taken)
     } else {
       findings.push(Finding {
-        source: mark.source,
-        problem: :no_clear_space(width: mark.stamp.width(), height: mark.stamp.height),
+        source: sign.source,
+        problem: :no_clear_space(width: sign.stamp.width(), height: sign.stamp.height),
       })
     }
   }
@@ -203,8 +203,8 @@ fn Stamped.add(edit self, stamp: Stamp, placed: Placement, edit taken: Grid) {
   claim if (old self).has_only_stamps() { @has_only_stamps() }
   claim taken.includes(old taken) and @margins.includes(old @margins) and @is_covered_by(taken)
   claim stamp.stands_alone(placed.box, @dots) and is_reserved(placed.box, @margins, old taken)
-  claim every mark: Mark {
-    if is_shown(mark, old @placements, old @dots) { is_shown(mark, @placements, @dots) }
+  claim every sign: Sign {
+    if is_shown(sign, old @placements, old @dots) { is_shown(sign, @placements, @dots) }
   }
 
   claim every y in 0..@dots.height {

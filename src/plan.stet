@@ -26,11 +26,11 @@ pub data Door { source: Source, from: Point, to: Point } where from != to
 pub data Route { source: Source, points: List<Point> }
 
 // A symbol or a label, whose middle belongs at the point.
-pub data Mark { source: Source, point: Point, stamp: Stamp }
+pub data Sign { source: Source, point: Point, stamp: Stamp }
 
 // What a legend line explains: the rooms with this title, the routes, or the symbols or labels with
 // these dots.
-pub type Subject = room(title: Text) | route | mark(Stamp)
+pub type Subject = room(title: Text) | route | sign(Stamp)
 
 // A word is its braille cells.
 pub type Word = List<u8> where it.size > 0
@@ -43,8 +43,8 @@ pub data Plan {
   rooms: List<Room> = [],
   doors: List<Door> = [],
   routes: List<Route> = [],
-  symbols: List<Mark> = [],
-  labels: List<Mark> = [],
+  symbols: List<Sign> = [],
+  labels: List<Sign> = [],
   legend: Map<Subject, LegendLine> = Map(),
   corner: Source? = none,
 }

@@ -19,7 +19,7 @@ pub type Problem =
   | cuts_wall(Dot)
   | point_on_wall
   | no_clear_space(width: Int, height: Int)
-  | no_room
+  | corner_left_off
   | not_shown
   | does_not_fit
   | not_in_legend
@@ -52,7 +52,7 @@ fn Problem.describe(self) -> Text {
     :point_on_wall => "is left off: at this scale its point is on a wall, and not in a room"
     :no_clear_space(width, height) =>
       "is left off: there's no clear space nearby for its {width} by {height} dots"
-    :no_room => "is left off: there's no room for it"
+    :corner_left_off => "is left off: there's no room for it"
     :not_shown => "is left off: the page doesn't show it"
     :does_not_fit => "is left off: it doesn't fit on a sheet"
     :not_in_legend => "isn't in the legend"

@@ -2,12 +2,12 @@
 // judges the embosser's output a dot at a time.
 import ./drawing { Drawing }
 import ./embosser
+import ./grid
 import ./helpers { corner_picture, is_in_texture, several_seeds }
 import ./parser
 import ./report { Problem }
-import ./samples { Door, Dots, Mark, Room, Sample, Spot, distance, path_through, sample, square_at }
+import ./samples { Door, Dots, Sign, Room, Sample, Spot, distance, path_through, sample, square_at }
 import ./textures { Texture }
-import ./grid
 
 data Outcome { drawn: Drawing, raised: Dots }
 
@@ -31,8 +31,8 @@ fn Outcome.texture_of(self, line: Int) -> Texture? {
 }
 
 // Returns how far a symbol or a label was moved, or none if it was left off.
-fn Outcome.move_of(self, mark: Mark) -> Spot? {
-  placed = try @drawn.placements.first_where(placement => placement.source.line == mark.line)
+fn Outcome.move_of(self, sign: Sign) -> Spot? {
+  placed = try @drawn.placements.first_where(placement => placement.source.line == sign.line)
   Spot { x: placed.move.x, y: placed.move.y }
 }
 
@@ -41,13 +41,13 @@ test "a label or symbol has exactly its own dots, with none beside them, or is r
 ) {
   plan = sample(seed)
   page = emboss(plan)
-  for mark in plan.marks {
-    expect (page.move_of(mark) is none) == not page.problems_of(mark.line).is_empty()
-    move = page.move_of(mark) else continue
-    corner = mark.corner(move.x, move.y)
-    for y in -2..mark.picture.size + 2 {
-      for x in -2..mark.picture[0].size + 2 {
-        is_own = mark.picture.get(y) is some(row) and row.get(x) == '#'
+  for sign in plan.signs {
+    expect (page.move_of(sign) is none) == not page.problems_of(sign.line).is_empty()
+    move = page.move_of(sign) else continue
+    corner = sign.top_left(move.x, move.y)
+    for y in -2..sign.picture.size + 2 {
+      for x in -2..sign.picture[0].size + 2 {
+        is_own = sign.picture.get(y) is some(row) and row.get(x) == '#'
         expect page.raised.has(corner.x + x, corner.y + y) == is_own
       }
     }
@@ -58,9 +58,9 @@ test "a label or symbol that's on the page is in the room that the plan put it i
   // A wall is seldom rounded past a point, so each seed draws several plans.
   for plan in several_samples(seed) {
     page = emboss(plan)
-    for mark in plan.marks {
-      move = page.move_of(mark) else continue
-      expect plan.room_at(mark.middle.x + move.x, mark.middle.y + move.y) == plan.room_of(mark)
+    for sign in plan.signs {
+      move = page.move_of(sign) else continue
+      expect plan.room_at(sign.middle.x + move.x, sign.middle.y + move.y) == plan.room_of(sign)
     }
   }
 }
@@ -81,10 +81,10 @@ test "no wall of the plan is between a label or symbol and the point that it sta
 ) {
   for plan in several_seeds(seed, 30).map(each => samples.furnished_sample(each)) {
     page = emboss(plan)
-    for mark in plan.marks {
-      move = page.move_of(mark) else continue
-      from = plan.unrounded(mark.written)
-      to = (F64(mark.middle.x + move.x), F64(mark.middle.y + move.y))
+    for sign in plan.signs {
+      move = page.move_of(sign) else continue
+      from = plan.unrounded(sign.written)
+      to = (F64(sign.middle.x + move.x), F64(sign.middle.y + move.y))
       for (start, end) in plan.rooms.flat_map(room => samples.walls_of(room.written)) {
         (a, b) = (plan.unrounded(start), plan.unrounded(end))
         is_crossed = aside(from, a, b) * aside(to, a, b) < -0.000001
@@ -97,8 +97,8 @@ test "no wall of the plan is between a label or symbol and the point that it sta
   }
 }
 
-// Whether any dot of a mark that's at this corner passes the test.
-fn Mark.any_dot(self, corner: Spot, is_wanted: fn(Int, Int) -> Bool) -> Bool {
+// Whether any dot of a sign that's at this corner passes the test.
+fn Sign.any_dot(self, corner: Spot, is_wanted: fn(Int, Int) -> Bool) -> Bool {
   for y in 0..@picture.size {
     for x in 0..@picture[0].size {
       if is_wanted(corner.x + x, corner.y + y) { return true }
@@ -108,21 +108,21 @@ fn Mark.any_dot(self, corner: Spot, is_wanted: fn(Int, Int) -> Bool) -> Bool {
   false
 }
 
-// Whether a dot is within two of a mark that's at this corner, or within four to its left or right.
-fn Mark.keeps_blank(self, corner: Spot, x: Int, y: Int) -> Bool {
+// Whether a dot is within two of a sign that's at this corner, or within four to its left or right.
+fn Sign.keeps_blank(self, corner: Spot, x: Int, y: Int) -> Bool {
   -4 <= x - corner.x < @picture[0].size + 4 and -2 <= y - corner.y < @picture.size + 2
 }
 
-// `taken` has the dots that are too close to a wall, a route or an earlier mark.
-fn Sample.allowed_moves(self, mark: Mark, taken: Dots) -> List<Spot> {
-  room = @room_at(mark.middle.x, mark.middle.y)
+// `taken` has the dots that are too close to a wall, a route or an earlier sign.
+fn Sample.allowed_moves(self, sign: Sign, taken: Dots) -> List<Spot> {
+  room = @room_at(sign.middle.x, sign.middle.y)
   List.filled_by(17 * 17, at => Spot { x: at % 17 - 8, y: at / 17 - 8 }).filter(move => {
-    to = Spot { x: mark.middle.x + move.x, y: mark.middle.y + move.y }
-    not mark.any_dot(mark.corner(move.x, move.y), (x, y) => {
+    to = Spot { x: sign.middle.x + move.x, y: sign.middle.y + move.y }
+    not sign.any_dot(sign.top_left(move.x, move.y), (x, y) => {
       not (0 <= x < @width and 0 <= y < @height) or taken.has(x, y)
     })
       and @room_at(to.x, to.y) == room
-      and not @has_wall_between(mark.middle, to)
+      and not @has_wall_between(sign.middle, to)
   })
 }
 
@@ -135,19 +135,19 @@ test "a label or symbol takes the nearest clear place on its side of the walls, 
   page = emboss(plan)
   (walls, routes) = (plan.walls(), plan.route_dots())
   var taken = plan.dots_where((x, y) => walls.is_near(x, y, 2) or routes.is_near(x, y, 2))
-  for mark in plan.marks.sorted_by(mark => (not mark.is_symbol, mark.line)) {
-    allowed = plan.allowed_moves(mark, taken)
-    if walls.has(mark.middle.x, mark.middle.y) or plan.is_rounded_past_a_wall(mark) {
-      expect page.problems_of(mark.line) == [:point_on_wall]
-    } else if page.move_of(mark) is some(move) {
+  for sign in plan.signs.sorted_by(sign => (not sign.is_symbol, sign.line)) {
+    allowed = plan.allowed_moves(sign, taken)
+    if walls.has(sign.middle.x, sign.middle.y) or plan.is_rounded_past_a_wall(sign) {
+      expect page.problems_of(sign.line) == [:point_on_wall]
+    } else if page.move_of(sign) is some(move) {
       expect allowed.has(move)
       expect allowed.all(other => length_squared(move) <= length_squared(other))
-      corner = mark.corner(move.x, move.y)
-      taken = plan.dots_where((x, y) => taken.has(x, y) or mark.keeps_blank(corner, x, y))
+      corner = sign.top_left(move.x, move.y)
+      taken = plan.dots_where((x, y) => taken.has(x, y) or sign.keeps_blank(corner, x, y))
     } else {
       expect allowed == []
-      expect page.problems_of(mark.line)
-        == [:no_clear_space(mark.picture[0].size, mark.picture.size)]
+      expect page.problems_of(sign.line)
+        == [:no_clear_space(sign.picture[0].size, sign.picture.size)]
     }
   }
 }
@@ -330,25 +330,25 @@ fn Sample.within_reach(self, obstacles: Dots) -> Dots {
 }
 
 // Returns each symbol or label that's on the page, and where its corner is.
-fn Sample.placed_marks(self, page: Outcome) -> List<(Mark, Spot)> {
-  @marks.filter_map(mark => page.move_of(mark).map(move => (mark, mark.corner(move.x, move.y))))
+fn Sample.placed_signs(self, page: Outcome) -> List<(Sign, Spot)> {
+  @signs.filter_map(sign => page.move_of(sign).map(move => (sign, sign.top_left(move.x, move.y))))
 }
 
 // Returns the raised dots of the symbols and labels that are on the page.
-fn Sample.mark_dots(self, page: Outcome) -> Dots {
-  placed = @placed_marks(page)
+fn Sample.sign_dots(self, page: Outcome) -> Dots {
+  placed = @placed_signs(page)
   @dots_where((x, y) => {
-    placed.any(((mark, corner)) => mark.picture.get(y - corner.y)?.get(x - corner.x) == '#')
+    placed.any(((sign, corner)) => sign.picture.get(y - corner.y)?.get(x - corner.x) == '#')
   })
 }
 
 // Returns the dots where texture may be.
 fn Sample.open_floor(self, page: Outcome) -> Dots {
-  (walls, routes, placed) = (@walls(), @route_dots(), @placed_marks(page))
+  (walls, routes, placed) = (@walls(), @route_dots(), @placed_signs(page))
   @within_reach(@dots_where((x, y) => {
     walls.is_near(x, y, 1)
       or routes.is_near(x, y, 2)
-      or placed.any(((mark, corner)) => mark.keeps_blank(corner, x, y))
+      or placed.any(((sign, corner)) => sign.keeps_blank(corner, x, y))
   }))
 }
 
@@ -358,12 +358,12 @@ test "texture is wherever a fingertip fits clear of walls, doorways and margins,
   plan = sample(seed)
   page = emboss(plan)
   (walls, routes) = (plan.walls(), plan.route_dots())
-  (placed, open) = (plan.placed_marks(page), plan.open_floor(page))
+  (placed, open) = (plan.placed_signs(page), plan.open_floor(page))
   for y in 0..plan.height {
     for x in 0..plan.width {
-      is_in_mark =
-        placed.any(((mark, corner)) => mark.picture.get(y - corner.y)?.get(x - corner.x) == '#')
-      if walls.has(x, y) or routes.has(x, y) or is_in_mark { continue }
+      is_in_sign =
+        placed.any(((sign, corner)) => sign.picture.get(y - corner.y)?.get(x - corner.x) == '#')
+      if walls.has(x, y) or routes.has(x, y) or is_in_sign { continue }
       expect page.raised.has(x, y)
         == (open.has(x, y)
           and plan.room_at(x, y) is some(room)
@@ -809,8 +809,8 @@ fn Sample.corner_dots(self) -> Dots {
   @dots_where((x, y) => corner_picture.get(y)?.get(x - (@width - 5)) == '#')
 }
 
-fn Sample.has_mark_by_corner(self, page: Outcome) -> Bool {
-  @placed_marks(page).any(((mark, at)) => mark.any_dot(at, (x, y) => @is_by_corner(x, y)))
+fn Sample.has_sign_by_corner(self, page: Outcome) -> Bool {
+  @placed_signs(page).any(((sign, at)) => sign.any_dot(at, (x, y) => @is_by_corner(x, y)))
 }
 
 // Whether a wall or a route is in the corner mark's way.
@@ -832,16 +832,16 @@ test "a corner line adds the whole mark and costs the page nothing, or only adds
     expect page.drawn.findings.filter(each => each.source.line != line) == bare.drawn.findings
     expect page.drawn.key == bare.drawn.key
     if not page.problems_of(line).is_empty() {
-      expect page.problems_of(line) == [:no_room]
-      expect plan.is_corner_taken() or plan.has_mark_by_corner(bare)
+      expect page.problems_of(line) == [:corner_left_off]
+      expect plan.is_corner_taken() or plan.has_sign_by_corner(bare)
       expect page.drawn.dots == bare.drawn.dots and page.drawn.placements == bare.drawn.placements
       continue
     }
 
-    expect not plan.is_corner_taken() and not plan.has_mark_by_corner(page)
-    if not plan.has_mark_by_corner(bare) { expect page.drawn.placements == bare.drawn.placements }
+    expect not plan.is_corner_taken() and not plan.has_sign_by_corner(page)
+    if not plan.has_sign_by_corner(bare) { expect page.drawn.placements == bare.drawn.placements }
 
-    (triangle, before, after) = (plan.corner_dots(), plan.mark_dots(bare), plan.mark_dots(page))
+    (triangle, before, after) = (plan.corner_dots(), plan.sign_dots(bare), plan.sign_dots(page))
     for y in 0..plan.height {
       for x in 0..plan.width {
         is_kept = bare.raised.has(x, y) and not before.has(x, y)

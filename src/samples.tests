@@ -14,7 +14,7 @@ pub data Route { line: Int, points: List<Spot> }
 pub data Door { line: Int, post: Spot, steps: Int, is_across: Bool, run: Int, rise: Int }
 
 // A symbol or a label. Its picture has # for each raised dot.
-pub data Mark {
+pub data Sign {
   line: Int,
   title: Text,
   is_symbol: Bool,
@@ -34,7 +34,7 @@ pub data Sample {
   rooms: List<Room> = [],
   doors: List<Door> = [],
   routes: List<Route> = [],
-  marks: List<Mark> = [],
+  signs: List<Sign> = [],
   legend: List<Explanation> = [],
 }
 
@@ -286,7 +286,7 @@ fn Writer.add_label(edit self) {
     }
   }
 
-  @add_mark("label", braille, braille_picture(cells))
+  @add_sign("label", braille, braille_picture(cells))
 }
 
 // These are kept apart from symbols.stet on purpose. Readers learn the shapes, and staff have
@@ -305,11 +305,11 @@ const symbols: List<(Text, List<Text>)> = [
 
 fn Writer.add_symbol(edit self) {
   (name, picture) = symbols[@rng.below(symbols.size)]
-  @add_mark("symbol {name}", "", picture)
+  @add_sign("symbol {name}", "", picture)
 }
 
 // Some are within a dot of a wall.
-fn Writer.add_mark(edit self, start: Str, braille: Str, picture: List<Text>) {
+fn Writer.add_sign(edit self, start: Str, braille: Str, picture: List<Text>) {
   point = if @shapes.is_empty() or @rng.below(3) > 0 {
     @any_point()
   } else {
@@ -319,7 +319,7 @@ fn Writer.add_mark(edit self, start: Str, braille: Str, picture: List<Text>) {
 
   line = @write(start, [point], braille)
   title = "{start} {braille}".words().list().join(" ")
-  mark = Mark {
+  sign = Sign {
     line,
     title,
     is_symbol: braille == "",
@@ -328,7 +328,7 @@ fn Writer.add_mark(edit self, start: Str, braille: Str, picture: List<Text>) {
     picture,
   }
 
-  @plan.marks.push(mark)
+  @plan.signs.push(sign)
 }
 
 pub fn sample(seed: u32) -> Sample {
@@ -439,7 +439,7 @@ pub fn explained_sample(seed: u32) -> Sample {
   for _ in 0..writer.rng.below(4) {
     word = writer.any_word(1 + writer.rng.below(6))
     for _ in 0..writer.rng.below(3) {
-      writer.add_mark("label", braille_text(word), braille_picture(word))
+      writer.add_sign("label", braille_text(word), braille_picture(word))
     }
 
     subjects.push_unique("label {braille_text(word)}")
@@ -482,7 +482,7 @@ pub fn Dots.is_near(self, x: Int, y: Int, reach: Int) -> Bool {
 }
 
 // Returns where the top left dot of its picture is, after a move.
-pub fn Mark.corner(self, x: Int, y: Int) -> Spot {
+pub fn Sign.top_left(self, x: Int, y: Int) -> Spot {
   Spot { x: @middle.x + x - @picture[0].size / 2, y: @middle.y + y - @picture.size / 2 }
 }
 
@@ -554,15 +554,15 @@ pub fn Sample.room_at(self, x: Int, y: Int) -> Int? {
 }
 
 // Returns the room that staff put it in, before anything was rounded.
-pub fn Sample.room_of(self, mark: Mark) -> Int? {
-  @top_room(room => surrounds(room.written, mark.written.x, mark.written.y))
+pub fn Sample.room_of(self, sign: Sign) -> Int? {
+  @top_room(room => surrounds(room.written, sign.written.x, sign.written.y))
 }
 
-pub fn Sample.is_rounded_past_a_wall(self, mark: Mark) -> Bool {
+pub fn Sample.is_rounded_past_a_wall(self, sign: Sign) -> Bool {
   @rooms.any(room => {
-    surrounds(room.written, mark.written.x, mark.written.y)
-        != surrounds(room.corners, mark.middle.x, mark.middle.y)
-      or room.has_wall_rounded_past(mark)
+    surrounds(room.written, sign.written.x, sign.written.y)
+        != surrounds(room.corners, sign.middle.x, sign.middle.y)
+      or room.has_wall_rounded_past(sign)
   })
 }
 
@@ -576,17 +576,17 @@ fn area(a: Spot, b: Spot, c: Spot) -> Int {
   a.x * (b.y - c.y) + b.x * (c.y - a.y) + c.x * (a.y - b.y)
 }
 
-// Whether a mark is beside one of its walls in the plan, and on the other side of it in dots.
-fn Room.has_wall_rounded_past(self, mark: Mark) -> Bool {
+// Whether a sign is beside one of its walls in the plan, and on the other side of it in dots.
+fn Room.has_wall_rounded_past(self, sign: Sign) -> Bool {
   drawn = walls_of(@corners)
   for at, (a, b) in walls_of(@written) {
     is_beside = if (b.x - a.x).abs() >= (b.y - a.y).abs() {
-      min(a.x, b.x) <= mark.written.x <= max(a.x, b.x)
+      min(a.x, b.x) <= sign.written.x <= max(a.x, b.x)
     } else {
-      min(a.y, b.y) <= mark.written.y <= max(a.y, b.y)
+      min(a.y, b.y) <= sign.written.y <= max(a.y, b.y)
     }
 
-    (before, after) = (area(a, b, mark.written), area(drawn[at].0, drawn[at].1, mark.middle))
+    (before, after) = (area(a, b, sign.written), area(drawn[at].0, drawn[at].1, sign.middle))
     if is_beside and before.sign() * after.sign() < 0 { return true }
   }
 

@@ -19,8 +19,8 @@ pub table Symbol | picture: Str {
 pub fn Symbol.to_stamp(self) -> Stamp {
   var columns = List.filled(side, u8(0))
   for y, row in @picture.words().list() {
-    for x, mark in row.bytes {
-      if mark == '#' { columns[x] |= u8(1) << y }
+    for x, byte in row.bytes {
+      if byte == '#' { columns[x] |= u8(1) << y }
     }
   }
 
