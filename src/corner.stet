@@ -1,6 +1,8 @@
 // The triangle in the top right corner of a page or a sheet, which shows a voter which way is up.
+// `add_to_page` decides whether the page gets it, and `legend.has_corner` whether a sheet does.
 import ./grid { Dot, Grid, Rect }
-import ./plan { Page, Source }
+import ./placement { Site, Stamped }
+import ./plan { Page, Sign, Source }
 import ./report { Finding }
 import ./touch
 
@@ -40,7 +42,7 @@ pub fn space(page: Page) -> Rect { square(page).grown(touch.stamp_margin) }
 fn row(page: Page, y: Int) -> Rect { Rect.at(Dot { x: page.width - side + y, y }, side - y, 1) }
 
 // Whether it would be outside the margins of these routes.
-pub fn is_clear_of(page: Page, routes: Grid) -> Bool {
+fn is_clear_of(page: Page, routes: Grid) -> Bool {
   claim result == every y in 0..routes.height {
     every x in 0..routes.width { not (is_near(page, x, y) and routes.has(x, y)) }
   }
@@ -68,4 +70,49 @@ pub fn press(page: Page, edit dots: Grid) {
 
     dots.fill(row(page, at))
   }
+}
+
+// Whether `margins` has every dot near the mark, and no wall or route has any.
+pub spec fn is_reserved(page: Page, margins: Grid, site: Site) -> Bool {
+  every y in 0..page.height {
+    every x in 0..page.width {
+      if is_near(page, x, y) {
+        margins.has(x, y) and not site.outlines.has(x, y) and not site.routes.has(x, y)
+      }
+    }
+  }
+}
+
+// Adds it to `stamped`, where the signs have been placed without it, or else lists it as left off.
+pub fn add_to_page(source: Source, page: Page, signs: [Sign], site: Site, edit stamped: Stamped) {
+  proved require site.outlines.width == page.width and site.outlines.height == page.height
+  proved require stamped.accounts_for(signs) and stamped.suits(site) and stamped.has_only_stamps()
+  claim stamped.accounts_for(signs) and stamped.suits(site)
+  claim is_left_off(source, stamped.left_off)
+    or (is_shown(page, stamped.dots) and is_reserved(page, stamped.margins, site))
+
+  if is_free(page, site) and move_signs_aside(page, signs, site, edit stamped) {
+    press(page, edit stamped.dots)
+    stamped.margins.fill(space(page))
+  } else {
+    stamped.left_off.push(Finding { source, problem: :corner_left_off })
+  }
+}
+
+// Neither a wall nor a route gives way to it.
+fn is_free(page: Page, site: Site) -> Bool {
+  fits(page) and site.outlines.is_blank(space(page)) and is_clear_of(page, site.routes)
+}
+
+// Signs do, unless that would change which of them are left off. Returns whether they're now out of
+// its way. If they aren't, none has moved.
+fn move_signs_aside(page: Page, signs: [Sign], site: Site, edit stamped: Stamped) -> Bool {
+  proved require stamped.accounts_for(signs) and stamped.suits(site) and stamped.has_only_stamps()
+  claim stamped.accounts_for(signs) and stamped.suits(site) and stamped.has_only_stamps()
+  claim result == stamped.avoids(square(page))
+
+  if stamped.avoids(square(page)) { return true }
+  aside = placement.place(signs, site, kept_clear: square(page))
+  if aside.left_off == stamped.left_off { stamped = aside }
+  stamped.avoids(square(page))
 }

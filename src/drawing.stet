@@ -9,7 +9,7 @@ import ./entries
 import ./floors { Floors }
 import ./geometry { Scale }
 import ./grid { Dot, Grid, Rect }
-import ./placement { Stamped, is_left_off, is_shown }
+import ./placement { Site, is_left_off, is_shown }
 import ./plan { Page, Plan, Source }
 import ./report { Finding, KeyEntry, Placement }
 import ./rooms
@@ -78,27 +78,20 @@ pub fn draw(plan: Plan) -> Drawing {
 
   floors = Floors(plan.page.height, shapes)
 
-  may_have_corner = plan.corner is not none and has_room_for_corner(plan.page, outlines, route_dots)
-
   // A symbol stands for a spot, while a label only has to be near what it names.
   signs = plan.symbols + plan.labels
-  stamped = placement.place(
-    signs,
-    scale,
-    plan.rooms,
-    room_atlas,
-    floors,
-    outlines,
-    route_dots,
-    if may_have_corner { corner.square(plan.page) } else { none },
-    edit findings,
-  )
+  site = Site { scale, rooms: plan.rooms, atlas: room_atlas, floors, outlines, routes: route_dots }
+  var stamped = placement.place(signs, site)
+  if plan.corner is some(source) {
+    corner.add_to_page(source, plan.page, signs, site, edit stamped)
+  }
+
+  findings.extend(stamped.left_off)
 
   // Texture stops short of a doorway too, so two rooms' textures never run into each other.
   var reserved = outlines.spread(touch.wall_margin)
   reserved.add(route_margins)
   reserved.add(stamped.margins)
-  if may_have_corner { reserved.fill(corner.space(plan.page)) }
   background =
     rooms.fill(plan.rooms, explained_rooms(plan), shapes, floors, outlines, reserved, edit findings)
 
@@ -116,12 +109,7 @@ pub fn draw(plan: Plan) -> Drawing {
     stamps_are_untouched(placed.box, stamped.margins, outlines, route_dots, stamped.dots, dots)
   }
 
-  if plan.corner is some(source) {
-    add_corner(source, plan.page, may_have_corner, route_dots, stamped, edit dots, edit findings)
-  }
-
   proof margins_are_blank(trails, route_dots, dots)
-  prove every placed in stamped.placements { is_same_around(placed.box, dots, stamped.dots) }
 
   prove every sign in signs {
     is_shown(sign, stamped.placements, dots) or is_left_off(sign, findings)
@@ -134,52 +122,6 @@ pub fn draw(plan: Plan) -> Drawing {
     key: background.key,
     placements: stamped.placements,
     findings,
-  }
-}
-
-// Neither a wall nor a route gives way to the corner mark.
-fn has_room_for_corner(page: Page, outlines: Grid, route_dots: Grid) -> Bool {
-  corner.fits(page)
-    and outlines.is_blank(corner.space(page))
-    and corner.is_clear_of(page, route_dots)
-}
-
-// Adds the corner mark, or reports it. `has_room` is whether it's clear of the walls and routes. A
-// stamp that couldn't step aside keeps it off the page too.
-fn add_corner(
-  source: Source,
-  page: Page,
-  has_room: Bool,
-  route_dots: Grid,
-  stamped: Stamped,
-  edit dots: Grid,
-  edit findings: List<Finding>,
-) {
-  proved require dots.width == page.width and dots.height == page.height
-  proved require route_dots.matches(dots) and stamped.has_only_stamps()
-  proved require if has_room {
-    corner.fits(page) and every y in 0..page.height {
-      every x in 0..page.width {
-        if corner.is_near(page, x, y) {
-          not route_dots.has(x, y) and dots.has(x, y) == stamped.dots.has(x, y)
-        }
-      }
-    }
-  }
-
-  claim dots.matches(old dots) and findings.starts_with(old findings)
-  claim corner.is_shown(page, dots) or corner.is_left_off(source, findings)
-  claim every placed in stamped.placements { is_same_around(placed.box, dots, old dots) }
-  claim every y in 0..dots.height {
-    every x in 0..dots.width {
-      if route_dots.is_near(x, y, 2) { dots.has(x, y) == (old dots).has(x, y) }
-    }
-  }
-
-  if has_room and stamped.avoids(corner.square(page)) {
-    corner.press(page, edit dots)
-  } else {
-    findings.push(Finding { source, problem: :corner_left_off })
   }
 }
 

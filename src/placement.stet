@@ -1,4 +1,4 @@
-// Finds a clear place for each stamp. One that has none is left off, and never shrunk or cut.
+// Finds a clear place for each sign. One that has none is left off, and never shrunk or cut.
 import ./atlas { Atlas }
 import ./floors { Floors }
 import ./geometry { Line, Scale }
@@ -23,8 +23,18 @@ fn list_moves() -> List<Dot> {
   all.sorted_by(move => move.x * move.x + move.y * move.y)
 }
 
+// All that decides where a sign may go.
+pub data Site {
+  scale: Scale,
+  rooms: [Room],
+  atlas: read Atlas,
+  floors: read Floors,
+  outlines: read Grid,
+  routes: read Grid,
+}
+
 // `margins` has the whole rectangle of each stamp, and the blank dots around it.
-pub data Stamped { dots: Grid, margins: Grid, placements: List<Placement> }
+pub data Stamped { dots: Grid, margins: Grid, placements: List<Placement>, left_off: List<Finding> }
 
 pub spec fn is_left_off(sign: Sign, findings: [Finding]) -> Bool {
   any finding in findings {
@@ -36,6 +46,22 @@ pub spec fn is_shown(sign: Sign, placements: [Placement], dots: Grid) -> Bool {
   any placed in placements {
     placed.source == sign.source and sign.stamp.stands_alone(placed.box, dots)
   }
+}
+
+// Whether each sign is whole, with no other dot beside it, or else is listed as left off.
+pub spec fn Stamped.accounts_for(self, signs: [Sign]) -> Bool {
+  every sign in signs {
+    is_shown(sign, @placements, @dots) or is_left_off(sign, @left_off)
+  }
+}
+
+// Whether it's the size of the site's page, and keeps its distance from the walls and routes.
+pub spec fn Stamped.suits(self, site: Site) -> Bool {
+  @dots.matches(site.outlines)
+    and @margins.matches(site.outlines)
+    and @is_clear_of(site.outlines)
+    and @is_clear_of(site.routes)
+    and @dots.keeps_away_from(site.routes, 2)
 }
 
 // Whether everything within two dots of each box is in `margins`, and none of it is in `others`.
@@ -67,88 +93,43 @@ pub fn Stamped.avoids(self, area: Rect) -> Bool {
   @placements.all(placed => not placed.box.grown(touch.stamp_margin).overlaps(area))
 }
 
-// Stamps keep two dots from the `wanted` area, unless that would change which ones are left off.
-pub fn place(
-  signs: [Sign],
-  scale: Scale,
-  rooms: [Room],
-  room_atlas: Atlas,
-  floors: Floors,
-  outlines: Grid,
-  routes: Grid,
-  wanted: Rect?,
-  edit findings: List<Finding>,
-) -> Stamped {
-  claim result.dots.matches(outlines) and result.margins.matches(outlines)
-  claim findings.starts_with(old findings)
-  claim every sign in signs {
-    is_shown(sign, result.placements, result.dots) or is_left_off(sign, findings)
-  }
+// Earlier signs have the first choice of places. They keep two dots from any `kept_clear` area, as
+// from a wall.
+pub fn place(signs: [Sign], site: Site, kept_clear: Rect? = none) -> Stamped {
+  claim result.accounts_for(signs) and result.suits(site) and result.has_only_stamps()
 
-  claim result.is_clear_of(outlines) and result.is_clear_of(routes)
-  claim result.dots.keeps_away_from(routes, 2) and result.has_only_stamps()
-
-  var findings_aside = copy findings
-  stamped =
-    place_each(signs, scale, rooms, room_atlas, floors, outlines, routes, none, edit findings)
-  area = wanted else return stamped
-  if stamped.avoids(area) { return stamped }
-
-  aside =
-    place_each(signs, scale, rooms, room_atlas, floors, outlines, routes, area, edit findings_aside)
-  if findings_aside == findings { aside } else { stamped }
-}
-
-// Earlier signs have the first choice of places.
-fn place_each(
-  signs: [Sign],
-  scale: Scale,
-  rooms: [Room],
-  room_atlas: Atlas,
-  floors: Floors,
-  outlines: Grid,
-  routes: Grid,
-  kept: Rect?,
-  edit findings: List<Finding>,
-) -> Stamped {
-  claim result.dots.matches(outlines) and result.margins.matches(outlines)
-  claim findings.starts_with(old findings)
-  claim every sign in signs {
-    is_shown(sign, result.placements, result.dots) or is_left_off(sign, findings)
-  }
-
-  claim result.is_clear_of(outlines) and result.is_clear_of(routes)
-  claim result.dots.keeps_away_from(routes, 2) and result.has_only_stamps()
-
-  var taken = copy outlines
-  taken.add(routes)
-  if kept is some(area) { taken.fill(area) }
+  var taken = copy site.outlines
+  taken.add(site.routes)
+  if kept_clear is some(area) { taken.fill(area) }
 
   var stamped = Stamped {
     dots: Grid(taken.width, taken.height),
     margins: Grid(taken.width, taken.height),
     placements: [],
+    left_off: [],
   }
 
   for at, sign in signs {
-    invariant taken.includes(outlines) and taken.includes(routes) and stamped.is_covered_by(taken)
+    invariant taken.includes(site.outlines)
+      and taken.includes(site.routes)
+      and stamped.is_covered_by(taken)
 
     // A later sign never spoils an earlier one.
     invariant every done in signs[..at] {
-      is_shown(done, stamped.placements, stamped.dots) or is_left_off(done, findings)
+      is_shown(done, stamped.placements, stamped.dots) or is_left_off(done, stamped.left_off)
     }
 
-    invariant stamped.is_clear_of(outlines) and stamped.is_clear_of(routes)
-    invariant stamped.dots.keeps_away_from(routes, 2)
+    invariant stamped.is_clear_of(site.outlines) and stamped.is_clear_of(site.routes)
+    invariant stamped.dots.keeps_away_from(site.routes, 2)
 
-    middle = scale.snap(sign.point)
-    if is_on_or_past_a_wall(sign.point, scale, rooms, room_atlas, outlines) {
-      findings.push(Finding { source: sign.source, problem: :point_on_wall })
-    } else if find_move(sign.stamp, middle, room_atlas, floors, taken) is some(move) {
+    middle = site.scale.snap(sign.point)
+    if is_on_or_past_a_wall(sign.point, site) {
+      stamped.left_off.push(Finding { source: sign.source, problem: :point_on_wall })
+    } else if find_move(sign.stamp, middle, site, taken) is some(move) {
       box = box_around(middle.plus(move), sign.stamp)
       stamped.add(sign.stamp, Placement { source: sign.source, box, move }, edit taken)
     } else {
-      findings.push(Finding {
+      stamped.left_off.push(Finding {
         source: sign.source,
         problem: :no_clear_space(width: sign.stamp.width(), height: sign.stamp.height),
       })
@@ -158,21 +139,15 @@ fn place_each(
   stamped
 }
 
-fn is_on_or_past_a_wall(
-  point: Point,
-  scale: Scale,
-  rooms: [Room],
-  room_atlas: Atlas,
-  outlines: Grid,
-) -> Bool {
-  spot = Rect.at(scale.snap(point), 1, 1)
-  if not outlines.is_blank(spot) { return true }
+fn is_on_or_past_a_wall(point: Point, site: Site) -> Bool {
+  spot = Rect.at(site.scale.snap(point), 1, 1)
+  if not site.outlines.is_blank(spot) { return true }
 
   // A point that's rounded past a wall lands right beside it.
-  if outlines.is_blank(spot.grown(1)) { return false }
-  room_atlas.rooms_near(spot).any(room => scale.changes_side(point, rooms[room].corners))
-    or room_atlas.walls_near(spot.grown(1))
-      .any(wall => scale.passes_wall(point, wall.from, wall.to))
+  if site.outlines.is_blank(spot.grown(1)) { return false }
+  site.atlas.rooms_near(spot).any(room => site.scale.changes_side(point, site.rooms[room].corners))
+    or site.atlas.walls_near(spot.grown(1))
+      .any(wall => site.scale.passes_wall(point, wall.from, wall.to))
 }
 
 // Whether `taken` keeps a later stamp away from each of these.
@@ -241,16 +216,16 @@ proof fn box_is_fenced(box: Rect, taken: Grid) {
 
 // A stamp never moves into another room, where it would name the wrong one, or through a wall of
 // its own, where a voter would look on the wrong side.
-fn find_move(stamp: Stamp, middle: Dot, room_atlas: Atlas, floors: Floors, taken: Grid) -> Dot? {
+fn find_move(stamp: Stamp, middle: Dot, site: Site, taken: Grid) -> Dot? {
   claim if result is some(move) { fits(stamp, box_around(middle.plus(move), stamp), taken) }
 
-  room = floors.room_at(middle)
+  room = site.floors.room_at(middle)
   try moves.first_where(move => {
     box = box_around(middle.plus(move), stamp)
     taken.contains(box)
       and taken.is_blank(box.grown(touch.stamp_margin))
-      and floors.room_at(middle.plus(move)) == room
-      and not meets_a_wall(Line { from: middle, to: middle.plus(move) }, room_atlas)
+      and site.floors.room_at(middle.plus(move)) == room
+      and not meets_a_wall(Line { from: middle, to: middle.plus(move) }, site.atlas)
   })
 }
 
