@@ -97,20 +97,20 @@ pub fn load(input: [u8]) -> Sheet fails Damage {
   Sheet { width, height, rows }
 }
 
-// The marks for each byte's eight dots, with the leftmost in the lowest byte of the word.
-const marks: List<u64> = List.filled_by(256, byte => marks_for(byte))
+// The characters for each byte's eight dots, with the leftmost in the lowest byte of the word.
+const characters: List<u64> = List.filled_by(256, byte => characters_for(byte))
 
-fn marks_for(byte: Int) -> u64 {
+fn characters_for(byte: Int) -> u64 {
   List.filled_by(8, i => if (byte >> (7 - i)) & 1 == 1 { u8('#') } else { u8('.') }).load_le64(0)
 }
 
-inline fn add_marks(byte: u8, edit line: List<u8>) {
+inline fn add_characters(byte: u8, edit line: List<u8>) {
   claim line.size == old line.size + 8 and line.starts_with(old line)
   claim every k in 0..8 {
     line[old line.size + k] == if has_bit(byte, 7 - k) { '#' } else { '.' }
   }
 
-  line.put_le64(marks[byte])
+  line.put_le64(characters[byte])
 }
 
 // Returns a line of text, with # for each raised dot and . for each flat one.
@@ -128,7 +128,7 @@ pub fn Sheet.emboss_row(self, y: Int) -> List<u8> {
       line[x] == if has_bit(row[x / 8], 7 - x % 8) { '#' } else { '.' }
     }
 
-    add_marks(byte, edit line)
+    add_characters(byte, edit line)
   }
 
   line.truncate(@width)
