@@ -1,11 +1,11 @@
 // Fills each room's open floor with its texture.
-import ./arms
 import ./floors { Floors }
 import ./grid { Dot, Grid }
 import ./owners { Wishes }
-import ./passages
 import ./plan { Room, Source }
+import ./reach
 import ./report { Finding, KeyEntry }
+import ./sizes
 import ./textures { Options, Texture }
 import ./touch
 
@@ -87,10 +87,11 @@ pub fn fill(
     }
   }
 
-  open = open_floor(reserved)
+  // A sliver of texture feels like stray braille, so it's only laid where a whole fingertip fits.
+  open = reach.clear_of(reserved)
   felt = textures_felt(floors, rooms.size, open)
   chosen = choose_textures(rooms, explained, felt, floors, edit findings)
-  is_large_enough = check_sizes(rooms, shapes, floors, outlines, edit findings)
+  is_large_enough = sizes.check(rooms, shapes, floors, outlines, edit findings)
   is_textured = List.filled_by(rooms.size, at => felt[at].has(chosen[at]))
 
   var key = List<KeyEntry>()
@@ -118,17 +119,6 @@ pub fn fill(
   Background { dots, key, textures: chosen }
 }
 
-// A sliver of texture feels like stray braille, so it's only laid where a whole fingertip fits.
-fn open_floor(reserved: Grid) -> Grid {
-  claim result.matches(reserved) and every y in 0..reserved.height {
-    every x in 0..reserved.width { not (result.has(x, y) and reserved.has(x, y)) }
-  }
-
-  spots = fingertip_spots(reserved)
-  proof obstacles_are_out_of_reach(reserved, spots)
-  spots.spread(touch.fingertip_reach)
-}
-
 // Returns, for each room, the textures that would show enough dots on its open floor.
 fn textures_felt(floors: Floors, room_count: Size, open: Grid) -> List<List<Texture>> {
   var counts = List.filled(room_count, [0; 6])
@@ -142,43 +132,6 @@ fn textures_felt(floors: Floors, room_count: Size, open: Grid) -> List<List<Text
   counts.map(shown => {
     textures.choices.filter(texture => shown[Int(texture)] >= touch.min_texture_dots)
   })
-}
-
-// A sharp corner hides a few dots from a finger, so it takes a fingertip's worth to be reported.
-const min_narrow_part = touch.fingertip * touch.fingertip
-
-// Returns, for each room, whether a fingertip fits anywhere between its walls.
-fn check_sizes(
-  rooms: [Room],
-  shapes: [List<Dot>],
-  floors: Floors,
-  outlines: Grid,
-  edit findings: List<Finding>,
-) -> List<Bool> {
-  claim findings.starts_with(old findings)
-  claim every at in 0..min(rooms.size, result.size) {
-    result[at] or is_left_blank(rooms[at], findings)
-  }
-
-  spots = fingertip_spots(outlines)
-  is_large_enough = floors.rooms_with(spots)
-  var narrow = out_of_reach(spots)
-  narrow.subtract(outlines)
-  for at, dots in floors.count_by_room(narrow) {
-    if not is_large_enough[at] {
-      findings.push(Finding { source: rooms[at].source, problem: :small_room })
-    } else if dots >= min_narrow_part {
-      findings.push(Finding { source: rooms[at].source, problem: :narrow_part(dots) })
-    } else if arms.find_thin(shapes[at]) is some(dot) {
-      findings.push(Finding { source: rooms[at].source, problem: :thin_arm(dot) })
-    }
-
-    if is_large_enough[at] and passages.find_shut_off(shapes[at]) is some(dot) {
-      findings.push(Finding { source: rooms[at].source, problem: :cut_apart(dot) })
-    }
-  }
-
-  is_large_enough
 }
 
 // Rooms touch if one fingertip can be on both of their floors.
@@ -230,40 +183,4 @@ fn legend_wishes(
   }
 
   Wishes { names: names.values(), is_textured }
-}
-
-// Returns the dots on which a fingertip can rest without touching any of these.
-fn fingertip_spots(obstacles: Grid) -> Grid {
-  claim is_far_side(result, obstacles)
-
-  obstacles.spread(touch.fingertip_reach).inverted()
-}
-
-// Returns the dots that a fingertip doesn't cover from any of these spots.
-fn out_of_reach(spots: Grid) -> Grid {
-  claim is_far_side(result, spots)
-
-  spots.spread(touch.fingertip_reach).inverted()
-}
-
-// Whether `far` has just the dots that are beyond a fingertip's reach of `dots`.
-spec fn is_far_side(far: Grid, dots: Grid) -> Bool {
-  far.matches(dots) and every y in 0..dots.height {
-    every x in 0..dots.width {
-      far.has(x, y) == not dots.is_near(x, y, touch.fingertip_reach)
-    }
-  }
-}
-
-proof fn obstacles_are_out_of_reach(obstacles: Grid, spots: Grid) {
-  require is_far_side(spots, obstacles)
-  claim obstacles.keeps_away_from(spots, touch.fingertip_reach)
-
-  prove every y in 0..spots.height {
-    every x in 0..spots.width {
-      if obstacles.has(x, y) { not spots.is_near(x, y, touch.fingertip_reach) }
-    }
-  } by {
-    grid.raised_dot_is_near(obstacles, x, y, touch.fingertip_reach)
-  }
 }
