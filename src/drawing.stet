@@ -2,6 +2,7 @@
 part proofs/drawing
 
 import ./atlas { Atlas }
+import ./choice
 import ./corner
 import ./doors
 import ./doors/doorway { Doorway }
@@ -54,7 +55,7 @@ pub fn draw(plan: Plan) -> Drawing {
   }
 
   // Rooms that touch have different textures, or the pair is reported.
-  claim rooms.tells_apart(
+  claim choice.tells_apart(
     plan.rooms,
     Floors(plan.page.height, room_shapes(plan)),
     result.textures,
@@ -92,8 +93,15 @@ pub fn draw(plan: Plan) -> Drawing {
   var reserved = outlines.spread(touch.wall_margin)
   reserved.add(route_margins)
   reserved.add(stamped.margins)
-  background =
-    rooms.fill(plan.rooms, explained_rooms(plan), shapes, floors, outlines, reserved, edit findings)
+  background = rooms.background(
+    plan.rooms,
+    explained_rooms(plan),
+    shapes,
+    floors,
+    outlines,
+    reserved,
+    edit findings,
+  )
 
   var dots = overlay(background.dots, opened.standing, route_margins, route_dots, stamped.dots)
 
