@@ -1,7 +1,14 @@
-// Chooses a texture for each room.
+// Chooses a texture for each room. The three modules in choice/ do the searching:
+//
+//   assignment   always runs. It keeps touching rooms apart where it can, and never fails
+//   owners       then runs if rooms are in the legend. It tries to set textures aside for each line
+//   coloring     tests each of those tries. It finds textures that add no conflict, or gives up
+//
+// They know a room only by its position in the plan.
+import ./choice/assignment
+import ./choice/owners { Wishes }
 import ./floors { Floors }
 import ./grid { Grid }
-import ./owners { Wishes }
 import ./plan { Room, Source }
 import ./report { Finding }
 import ./textures { Options, Texture }
@@ -56,7 +63,7 @@ pub fn choose_textures(
 
   // Rooms touch if one fingertip can be on both of their floors.
   touching = floors.touching(touch.fingertip - 1)
-  var assigned = textures.assign(requests, options, touching)
+  var assigned = assignment.assign(requests, options, touching)
   if not explained.is_empty() {
     wishes = legend_wishes(rooms, explained, is_textured)
     assigned = owners.reserve(wishes, requests, options, touching, assigned)

@@ -1,12 +1,13 @@
 // Changes rooms' textures, so that those in the legend each belong to rooms of one name.
+import ../textures { Options, Texture, choices }
+import ./assignment { Assignment }
 import ./coloring
-import ./textures { Assignment, Options, Texture, choices }
 
 // `names` has the rooms of each legend line, in order. A room that's blank or smooth has no dots of
 // any texture, so it's in none of those, and `is_textured` is false for it.
 pub data Wishes { names: List<List<Int>>, is_textured: List<Bool> }
 
-// `usual` is what `textures.assign` returns for the other arguments.
+// `usual` is what `assignment.assign` returns for the other arguments.
 pub fn reserve(
   wishes: Wishes,
   requests: [Texture?],
@@ -50,26 +51,26 @@ fn search(
     if requests[room] is some(wanted) { Options([wanted]) } else { options[room] }
   })
 
-  var state = Search(wishes.is_textured, requests, allowed, touching, usual)
-  groups = wishes.names.map(rooms => state.without_hopeless(rooms))
-  used = tally(state.textured, usual)
+  var ownership = Ownership(wishes.is_textured, requests, allowed, touching, usual)
+  groups = wishes.names.map(rooms => ownership.without_hopeless(rooms))
+  used = tally(ownership.textured, usual)
   if groups.all(group => is_alone(tally(group, usual), used)) { return usual }
 
   var unmet = List<List<Int>>()
   for group in groups {
-    if not state.set_apart(group) { unmet.push(group) }
+    if not ownership.set_apart(group) { unmet.push(group) }
   }
 
   // Such a line will be reported anyway, so its entries only get what the later lines have left.
   for group in unmet {
-    for _, entry in group.group_by(room => state.textures[room]) {
-      if entry.size < group.size { _ = state.set_apart(entry) }
+    for _, entry in group.group_by(room => ownership.textures[room]) {
+      if entry.size < group.size { _ = ownership.set_apart(entry) }
     }
   }
 
   // A room that was in a conflict may now have a way out. It tries the legend's textures last.
-  eased = textures.ease_conflicts(state.textures, state.options, touching)
-  textures.ease_conflicts(eased, allowed, touching)
+  eased = assignment.ease_conflicts(ownership.textures, ownership.options, touching)
+  assignment.ease_conflicts(eased, allowed, touching)
 }
 
 // How many rooms have each texture.
@@ -85,7 +86,9 @@ fn is_alone(own: Tally, all: Tally) -> Bool {
   choices.all(texture => own[Int(texture)] == 0 or own[Int(texture)] == all[Int(texture)])
 }
 
-type Search {
+// Which textures are owned so far, and textures for all the rooms that keep to that. A group is the
+// rooms of one legend line.
+type Ownership {
   requests: [Texture?],
   textured: List<Int>,
   named: Tally,                // the textured rooms that ask for each texture
@@ -101,20 +104,20 @@ type Search {
 const min_tries = 16
 const effort = 1_000_000
 
-fn Search.new(
+fn Ownership.new(
   is_textured: [Bool],
   requests: [Texture?],
   options: [Options],
   touching: [(Int, Int)],
   usual: [Texture],
-) -> Search {
+) -> Ownership {
   textured = List.filled_by(requests.size, room => room).filter(room => is_textured[room])
   apart = touching.filter(pair => usual[pair.0] != usual[pair.1])
-  Search {
+  Ownership {
     requests,
     textured,
     named: tally(textured.filter(room => requests[room] is not none), usual),
-    neighbors: textures.neighbors_of(requests.size, apart),
+    neighbors: assignment.neighbors_of(requests.size, apart),
     alike: choices.filter(texture => is_like_the_rest(texture, requests, options)),
     spare: choices,
     options: copy options,
@@ -131,12 +134,12 @@ fn is_like_the_rest(texture: Texture, requests: [Texture?], options: [Options]) 
   true
 }
 
-fn Search.named_by(self, rooms: [Int]) -> Tally {
+fn Ownership.named_by(self, rooms: [Int]) -> Tally {
   tally(rooms.filter(room => @requests[room] is not none), @textures)
 }
 
 // Leaves out the rooms that ask for a texture which a room of another name asks for too.
-fn Search.without_hopeless(self, rooms: [Int]) -> List<Int> {
+fn Ownership.without_hopeless(self, rooms: [Int]) -> List<Int> {
   own = @named_by(rooms)
   rooms.filter(
     room => not (@requests[room] is some(wanted) and own[Int(wanted)] < @named[Int(wanted)])
@@ -144,7 +147,7 @@ fn Search.without_hopeless(self, rooms: [Int]) -> List<Int> {
 }
 
 // Returns whether it found textures for these rooms that no other textured room has.
-fn Search.set_apart(edit self, group: [Int]) -> Bool {
+fn Ownership.set_apart(edit self, group: [Int]) -> Bool {
   if group.is_empty() { return true }
   for palette in @palettes_for(group) {
     if @tries_left == 0 { break }
@@ -161,7 +164,7 @@ fn Search.set_apart(edit self, group: [Int]) -> Bool {
 
 // Returns the sets of textures that a group might own. Those that leave most to the later groups
 // come first: the smallest, and of those the ones that some other room would be less able to use.
-fn Search.palettes_for(self, group: [Int]) -> List<List<Texture>> {
+fn Ownership.palettes_for(self, group: [Int]) -> List<List<Texture>> {
   (own, used) = (@named_by(group), tally(group, @textures))
   free =
     @spare.filter(texture => @named[Int(texture)] == 0).sorted_by(texture => -used[Int(texture)])
@@ -182,7 +185,7 @@ fn Search.palettes_for(self, group: [Int]) -> List<List<Texture>> {
 
 // Returns what each room may get if the group owns these textures, or none if that leaves a room
 // with nothing.
-fn Search.options_with(self, group: [Int], palette: [Texture]) -> List<Options>? {
+fn Ownership.options_with(self, group: [Int], palette: [Texture]) -> List<Options>? {
   members = Set.of(group)
   var options = copy @options
   for room in @textured {
@@ -196,7 +199,7 @@ fn Search.options_with(self, group: [Int], palette: [Texture]) -> List<Options>?
 
 // Returns textures that add no conflict. It first tries to move only the rooms that have to move,
 // which can succeed in a plan that's too crowded to search again from the start.
-fn Search.choose_from(self, options: [Options]) -> List<Texture>? {
+fn Ownership.choose_from(self, options: [Options]) -> List<Texture>? {
   kept = List.filled_by(options.size, room => {
     if options[room].has(@textures[room]) { Options([@textures[room]]) } else { options[room] }
   })

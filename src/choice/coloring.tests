@@ -1,4 +1,5 @@
 import random
+import ./assignment
 
 // Tries every way to give textures to the rooms after those that are chosen.
 fn has_answer(options: [Options], neighbors: [List<Int>], chosen: List<Texture>) -> Bool {
@@ -18,7 +19,7 @@ test "it finds an answer for a dozen rooms just if there is one" (seed: u32) {
     }
   }
 
-  neighbors = textures.neighbors_of(12, pairs)
+  neighbors = assignment.neighbors_of(12, pairs)
   options = List.filled_by(12, _ => Options(textures.choices[rng.below(3)..3 + rng.below(3)]))
   found = find(options, neighbors)
   expect (found is not none) == has_answer(options, neighbors, [])

@@ -50,7 +50,7 @@ fn Puzzle.rooms_named(self, name: Int) -> List<Int> {
     .filter(room => @names[room] == name and @is_textured[room])
 }
 
-fn Puzzle.usual(self) -> Assignment { textures.assign(@requests, @options, @touching) }
+fn Puzzle.usual(self) -> Assignment { assignment.assign(@requests, @options, @touching) }
 
 fn Puzzle.solve_from(self, usual: Assignment) -> Assignment {
   wishes = Wishes {
