@@ -11,7 +11,7 @@ import ./floors { Floors }
 import ./grid { Grid }
 import ./plan { Room, Source }
 import ./report { Finding }
-import ./textures { Options, Texture }
+import ./textures { Options, Tally, Texture }
 import ./touch
 
 // Each has an entry for every room. One that's smooth or left blank isn't textured.
@@ -81,16 +81,17 @@ pub fn choose_textures(
 
 // Returns, for each room, the textures that would show enough dots on its open floor.
 fn textures_felt(floors: Floors, room_count: Size, open: Grid) -> List<List<Texture>> {
-  var counts = List.filled(room_count, [0; 6])
+  var counts = List.filled(room_count, Tally())
   floors.each_strip((room, strip) => {
     for texture in textures.choices {
-      edit count = counts[room][Int(texture)]
-      if count < touch.min_texture_dots { count += open.count(strip, texture.pattern(strip.top)) }
+      if counts[room].get(texture) < touch.min_texture_dots {
+        counts[room].add(texture, open.count(strip, texture.pattern(strip.top)))
+      }
     }
   })
 
   counts.map(shown => {
-    textures.choices.filter(texture => shown[Int(texture)] >= touch.min_texture_dots)
+    textures.choices.filter(texture => shown.get(texture) >= touch.min_texture_dots)
   })
 }
 

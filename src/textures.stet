@@ -22,3 +22,12 @@ pub fn Texture.pattern(self, y: Int) -> u64 {
 
 // The textures that a room may get.
 pub type Options = List<Texture> where it.size > 0
+
+// A count for each texture, such as of rooms or of dots.
+pub type Tally { counts: [Int; 6] }
+
+pub fn Tally.new() -> Tally { Tally { counts: [0; 6] } }
+
+pub fn Tally.get(self, texture: Texture) -> Int { @counts[Int(texture)] }
+
+pub fn Tally.add(edit self, texture: Texture, count: Int = 1) { @counts[Int(texture)] += count }

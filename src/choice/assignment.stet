@@ -1,6 +1,6 @@
 // Gives every room a texture, with as few conflicts between touching rooms as it can find.
 import random
-import ../textures { Options, Texture, choices }
+import ../textures { Options, Tally, Texture, choices }
 
 pub data Assignment { textures: List<Texture>, conflicts: List<(Int, Int)> }
 
@@ -80,10 +80,10 @@ fn Draft.split_by_difficulty(self) -> (List<Int>, List<Int>) {
 }
 
 // Counts the room's neighbors that have each texture.
-fn Draft.clashes(self, room: Int) -> [Int; 6] {
-  var counts = [0; 6]
+fn Draft.clashes(self, room: Int) -> Tally {
+  var counts = Tally()
   for other in @neighbors[room] {
-    if @textures[other] is some(texture) { counts[Int(texture)] += 1 }
+    if @textures[other] is some(texture) { counts.add(texture) }
   }
 
   counts
@@ -91,12 +91,16 @@ fn Draft.clashes(self, room: Int) -> [Int; 6] {
 
 // Gives each room the free texture that's been used least, so that few rooms feel alike.
 fn Draft.spread_evenly(edit self, easy: [Int]) {
-  var uses = Texture.all.map(texture => @textures.count(used => used == texture))
+  var uses = Tally()
+  for given in @textures {
+    if given is some(texture) { uses.add(texture) }
+  }
+
   for room in easy {
     clashes = @clashes(room)
-    best = @best_option(room, texture => (clashes[Int(texture)], uses[Int(texture)]))
+    best = @best_option(room, texture => (clashes.get(texture), uses.get(texture)))
     @textures[room] = best
-    uses[Int(best)] += 1
+    uses.add(best)
   }
 }
 
@@ -109,7 +113,7 @@ const careful_rounds = 30
 fn Draft.settle(edit self, hard: [Int]) {
   for room in hard {
     clashes = @clashes(room)
-    @textures[room] = @best_option(room, texture => (clashes[Int(texture)], 0))
+    @textures[room] = @best_option(room, texture => (clashes.get(texture), 0))
   }
 
   var rng = random.new(1)
@@ -117,12 +121,12 @@ fn Draft.settle(edit self, hard: [Int]) {
     var is_settled = true
     for room in hard {
       clashes = @clashes(room)
-      if @textures[room] is some(texture) and clashes[Int(texture)] == 0 { continue }
+      if @textures[room] is some(texture) and clashes.get(texture) == 0 { continue }
       is_settled = false
       @textures[room] = if round < daring_rounds and rng.below(10) == 0 {
         @options[room][rng.below(@options[room].size)]
       } else {
-        @best_option(room, texture => (clashes[Int(texture)], rng.below(1 << 16)))
+        @best_option(room, texture => (clashes.get(texture), rng.below(1 << 16)))
       }
     }
 
@@ -137,8 +141,8 @@ fn Draft.take_free(edit self, hard: [Int]) {
     has_moved = false
     for room in hard {
       clashes = @clashes(room)
-      if @textures[room] is some(texture) and clashes[Int(texture)] == 0 { continue }
-      free = @options[room].first_where(texture => clashes[Int(texture)] == 0) else continue
+      if @textures[room] is some(texture) and clashes.get(texture) == 0 { continue }
+      free = @options[room].first_where(texture => clashes.get(texture) == 0) else continue
       @textures[room] = free
       has_moved = true
     }

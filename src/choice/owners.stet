@@ -1,5 +1,5 @@
 // Changes rooms' textures, so that those in the legend each belong to rooms of one name.
-import ../textures { Options, Texture, choices }
+import ../textures { Options, Tally, Texture, choices }
 import ./assignment { Assignment }
 import ./coloring
 
@@ -73,17 +73,15 @@ fn search(
   assignment.ease_conflicts(eased, allowed, touching)
 }
 
-// How many rooms have each texture.
-type Tally = [Int; 6]
-
+// Counts how many of these rooms have each texture.
 fn tally(rooms: [Int], chosen: [Texture]) -> Tally {
-  var counts = [0; 6]
-  for room in rooms { counts[Int(chosen[room])] += 1 }
+  var counts = Tally()
+  for room in rooms { counts.add(chosen[room]) }
   counts
 }
 
 fn is_alone(own: Tally, all: Tally) -> Bool {
-  choices.all(texture => own[Int(texture)] == 0 or own[Int(texture)] == all[Int(texture)])
+  choices.all(texture => own.get(texture) == 0 or own.get(texture) == all.get(texture))
 }
 
 // Which textures are owned so far, and textures for all the rooms that keep to that. A group is the
@@ -142,7 +140,7 @@ fn Ownership.named_by(self, rooms: [Int]) -> Tally {
 fn Ownership.without_hopeless(self, rooms: [Int]) -> List<Int> {
   own = @named_by(rooms)
   rooms.filter(
-    room => not (@requests[room] is some(wanted) and own[Int(wanted)] < @named[Int(wanted)])
+    room => not (@requests[room] is some(wanted) and own.get(wanted) < @named.get(wanted))
   )
 }
 
@@ -166,10 +164,9 @@ fn Ownership.set_apart(edit self, group: [Int]) -> Bool {
 // come first: the smallest, and of those the ones that some other room would be less able to use.
 fn Ownership.palettes_for(self, group: [Int]) -> List<List<Texture>> {
   (own, used) = (@named_by(group), tally(group, @textures))
-  free =
-    @spare.filter(texture => @named[Int(texture)] == 0).sorted_by(texture => -used[Int(texture)])
+  free = @spare.filter(texture => @named.get(texture) == 0).sorted_by(texture => -used.get(texture))
 
-  var palettes: List<List<Texture>> = [choices.filter(texture => own[Int(texture)] > 0)]
+  var palettes: List<List<Texture>> = [choices.filter(texture => own.get(texture) > 0)]
   for texture in free.filter(each => not @alike.has(each)) {
     palettes += palettes.map(palette => palette + [texture])
   }
