@@ -1,5 +1,5 @@
 import ./grid { Dot, Grid }
-import ./helpers { picture_of }
+import ./testing/helpers { picture_of }
 
 fn picture(words: [Str]) -> Text {
   figure = to_stamp(read(words) else panic("the test's words are braille"))

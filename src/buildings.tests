@@ -3,8 +3,8 @@
 import math { tau }
 import random
 import ./drawing { Drawing }
-import ./parser
-import ./samples { Spot, path_through }
+import ./testing/helpers { draw_text }
+import ./testing/samples { Spot, path_through }
 
 // Plans are in centimeters.
 const dot = 25
@@ -55,14 +55,14 @@ fn Building.any_door(self, from: Int, to: Int, edit rng: random.Rng) -> Text {
 
 // The features are from line 3 on. The rooms are smooth, so only walls and routes are raised.
 fn Building.drawn(self, features: [Text]) -> Drawing {
-  drawing.draw(parser.parse("""
+  draw_text("""
     page {side + 2} {side + 2}
     extent {side * dot} {side * dot}
     {features.join("\n")}
     {@line("room a smooth", [(-450, 0), (-@thickness, 0), (@lean - @thickness, -300), (-450, -300)])}
     {@line("room b smooth", [(0, 0), (450, 0), (450, -300), (@lean, -300)])}
     {@line("room hall smooth", [(-450, @gap), (450, @gap), (450, @gap + 350), (-450, @gap + 350)])}
-    """))
+    """)
 }
 
 fn Drawing.has(self, spot: Spot) -> Bool { @dots.is_raised(spot.x, spot.y) }
@@ -162,7 +162,7 @@ test "a door at the end of a wall isn't blocked if it has a second door, or the 
 }
 
 test "a route through two narrow doors isn't blocked because they're rounded out of line" {
-  page = drawing.draw(parser.parse("""
+  page = draw_text("""
     page 62 62
     extent 1500 1500
     door 975,662 1024,652
@@ -170,7 +170,7 @@ test "a route through two narrow doors isn't blocked because they're rounded out
     route r 1070,861 935,480
     room a smooth 750,707 1200,617 1140,320 690,410
     room b smooth 762,769 1212,679 1272,980 822,1070
-    """))
+    """)
   expect not page.is_blocked()
 }
 
@@ -216,14 +216,14 @@ test "a route that opens a room which has no door is reported" (seed: u32) {
 // partition between the two rooms behind it goes `away` dots from the wall and `along` dots down.
 fn behind_a_tilted_door(tilt: Int, gap: Int, away: Int, along: Int) -> Drawing {
   (face, far, end) = (2400 + 100 * gap, 2400 + 100 * (gap + away), 2300 + 100 * along)
-  drawing.draw(parser.parse("""
+  draw_text("""
     page 50 50
     extent 4800 4800
     door 2400,1800 {2400 + tilt},2800
     room a smooth {face},0 {face},2300 {far},{end} 4800,{end} 4800,0
     room b smooth {face},4800 {face},2300 {far},{end} 4800,{end} 4800,4800
     room hall smooth 0,0 2400,0 2400,4800 0,4800
-    """))
+    """)
 }
 
 type Away = Int where 2 <= it <= 15
@@ -249,13 +249,13 @@ test "one dot that's clear straight ahead is enough for a door at 45 degrees" {
   // x,y, and its wall is `gap` dots from the door along a column.
   (gap, x) = (each(3, 4, 5), each(23..=28))
   y = 44 - gap - x
-  page = drawing.draw(parser.parse("""
+  page = draw_text("""
     page 42 42
     extent 40 40
     door 28,16 24,20
     room a smooth {x},{y} {x - 10},{y + 10} {x - 20},{y} {x - 10},{y - 10}
     room b smooth 28,16 16,28 28,40 40,28
-    """))
+    """)
   expect page.is_blocked() == (gap <= 4 and x - y >= 10)
 }
 
@@ -263,12 +263,12 @@ test "a door at 45 degrees isn't blocked by a partition that's beside it" {
   // The partition is in both of the door's columns, or rows, if it's on the side that leans over.
   door = each("20,20 23,23", "20,20 17,17")
   (far_a, end, far_b) = each(("18,2", "28,12", "38,22"), ("2,18", "12,28", "22,38"))
-  page = drawing.draw(parser.parse("""
+  page = draw_text("""
     page 42 42
     extent 40 40
     door {door}
     room a smooth 10,10 20,20 {end} {far_a}
     room b rows 30,30 20,20 {end} {far_b}
-    """))
+    """)
   expect page.findings == []
 }

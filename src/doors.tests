@@ -2,8 +2,8 @@
 // at one dot to a unit, and their rooms are smooth, so only walls and routes are raised.
 import random
 import ./drawing { Drawing }
-import ./parser
 import ./report
+import ./testing/helpers { draw_text, drawn }
 
 const side = 48
 
@@ -16,9 +16,7 @@ fn written(points: [(Int, Int)], is_level: Bool) -> Text {
   points.map(((x, y)) => if is_level { "{y},{x}" } else { "{x},{y}" }).join(" ")
 }
 
-fn drawn(lines: [Text]) -> Drawing {
-  drawing.draw(parser.parse("page {side + 2} {side + 2}\nextent {side} {side}\n{lines.join("\n")}"))
-}
+fn draw_lines(lines: [Text]) -> Drawing { drawn(side + 2, side + 2, lines.join("\n")) }
 
 fn Drawing.is_raised(self, x: Int, y: Int, is_level: Bool) -> Bool {
   (column, row) = swapped(x, y, is_level)
@@ -131,7 +129,7 @@ fn Drawing.is_slit(self, rooms: [Box], x: Int, y: Int, is_level: Bool) -> Bool {
 
 test "a finger can go straight through every door, or the report names it" (seed: u32) {
   for plan in samples(seed) {
-    page = drawn(plan.lines())
+    page = draw_lines(plan.lines())
     for at, door in plan.doors {
       rooms = plan.rooms_for(door)
       ways = door.rows().filter(y => page.is_passable(door.x, y, door.is_level))
@@ -152,7 +150,7 @@ test "a slanted door is a way through, or the report names it" (slope: Slope, ga
   wall = List.filled_by(5, at => (24 + (at - 2) * slope, 5 * at))
   other = wall.map(((x, y)) => (x + way * gap, y))
   (near, far) = (24 - 24 * way, 24 + 24 * way)
-  page = drawn([
+  page = draw_lines([
     "door {written([wall[1], wall[3]], is_level)}",
     "room a smooth {written([wall[0], wall[4], (near, 20), (near, 0)], is_level)}",
     "room b smooth {written([other[0], other[4], (far, 20), (far, 0)], is_level)}",
@@ -188,14 +186,14 @@ fn any_slanted_wall(is_level: Bool, edit rng: random.Rng) -> Drawing {
   (top, bottom, gap) = (50 + rng.below(340), 50 + rng.below(340), rng.below(41))
   (face, first) = (gap * rng.below(2), 150 + rng.below(100))
   posts = [first, first + 30 + rng.below(50)].map(y => (top + face + (bottom - top) * y / end, y))
-  drawing.draw(parser.parse("""
+  draw_text("""
     page {side + 2} {side + 2}
     extent {end} {end}
     door {written(posts, is_level)}
     room a smooth {written([(0, 0), (top, 0), (bottom, end), (0, end)], is_level)}
     room b smooth {written([(end, 0), (top + gap, 0), (bottom + gap, end), (end, end)], is_level)}
     room building smooth {written([(0, 0), (end, 0), (end, end), (0, end)], is_level)}
-    """))
+    """)
 }
 
 test "a door in a wall at any slant is reported just if it has no gap of two dots" (seed: u32) {
@@ -212,7 +210,7 @@ test "a door in a wall at any slant is reported just if it has no gap of two dot
 
 test "a slanted door isn't too small for having a wall behind all but one dot" {
   is_level = each(false, true)
-  page = drawn([
+  page = draw_lines([
     "door {written([(24, 20), (21, 23)], is_level)}",
     "room a smooth {written([(34, 10), (14, 30), (4, 10)], is_level)}",
     "room b smooth {written([(25, 22), (45, 22), (45, 40), (25, 40)], is_level)}",
@@ -283,7 +281,7 @@ test "doors open their walls' whole thickness, and no partition or wall beyond a
   seed: u32,
 ) {
   for plan in samples(seed) {
-    page = drawn(plan.lines())
+    page = draw_lines(plan.lines())
     for y in 0..=side {
       for x in 0..=side { expect page.is_raised(x, y, false) == plan.is_standing(x, y) }
     }
@@ -372,7 +370,7 @@ test "a route may widen its own doors up to a partition, and is reported for any
     routes = List
       .filled_by(2, _ => any_route(plan.doors[rng.below(plan.doors.size)], edit rng))
       .filter(route => not route.path.is_empty())
-    page = drawn(plan.lines() + routes.map(route => route.line()))
+    page = draw_lines(plan.lines() + routes.map(route => route.line()))
     margins = Set.of(routes.flat_map(route => route.dots(2).keys()))
     for at, route in routes {
       doors = plan.doors.filter(door => door.has_any(route.dots(0)))
@@ -398,7 +396,7 @@ test "a route may widen its own doors up to a partition, and is reported for any
 
 test "a route that turns along a face may take seven dots, and one for each that it's behind" {
   (is_level, gap, end) = (each(false, true), each(0, 1, 2), each(26..35))
-  page = drawn([
+  page = draw_lines([
     "route r {written([(10, 22), (26 + gap, 22), (26 + gap, end)], is_level)}",
     Door { x: 24, top: 20, bottom: 26, is_level }.line(),
     Box { left: 0, top: 0, right: 24, bottom: side }.line(is_level),
@@ -421,7 +419,7 @@ test "a route may widen a door just as far as a partition in either room, howeve
 
   // The route turns along the wall in the other room, where its margin just takes the nearer face.
   (start, turn) = if is_behind { (40, 21) } else { (10, 26 + gap) }
-  page = drawn(
+  page = draw_lines(
     [
       "route r {written([(start, 22), (turn, 22), (turn, end)], is_level)}",
       whole.line(is_level),
@@ -436,7 +434,7 @@ test "a route may widen a door just as far as a partition in either room, howeve
 test "a route doesn't unblock a door by taking the wall behind it" {
   // The wall behind is widened for the route, which has a door of its own there.
   is_level = each(false, true)
-  page = drawn([
+  page = draw_lines([
     Door { x: 24, top: 20, bottom: 23, is_level }.line(),
     Door { x: 27, top: 23, bottom: 24, is_level }.line(),
     Box { left: 0, top: 0, right: 24, bottom: side }.line(is_level),
@@ -465,7 +463,7 @@ test "a route through a door isn't reported for any face of its wall" (
   // A route is two dots wide, so from any of these rows it has a dot at a post or between them.
   for y in door.top - 1..=door.bottom {
     route = "route r {written([(x - 9, y - drift), (x + 9, y + drift)], is_level)}"
-    page = drawn([door.line(), route, rooms[0], rooms[1]])
+    page = draw_lines([door.line(), route, rooms[0], rooms[1]])
     expect page.complaint(0) == "" and page.complaint(1) == ""
   }
 }
@@ -487,7 +485,7 @@ fn behind_a_door(rooms: [List<(Int, Int)>], is_level: Bool) -> Drawing {
   ]
 
   for corners in rooms { lines.push("room r smooth {written(corners, is_level)}") }
-  drawn(lines)
+  draw_lines(lines)
 }
 
 test "a partition behind a door is left whole, even if it's slanted" {
@@ -531,7 +529,7 @@ test "a wall behind a door is a partition if it's at 45 degrees or more, and mor
 
 test "a door is too small if a partition leaves it only gaps of one dot" {
   (is_level, gap, width) = (each(false, true), each(0, 1, 2), each(3, 4, 5))
-  page = drawn([
+  page = draw_lines([
     Door { x: 24, top: 20, bottom: 20 + width, is_level }.line(),
     Box { left: 0, top: 0, right: 24, bottom: 40 }.line(is_level),
     Box { left: 24 + gap, top: 0, right: 40, bottom: 22 }.line(is_level),
@@ -544,7 +542,7 @@ test "a door is too small if a partition leaves it only gaps of one dot" {
 
 test "a narrow door is too small if its route only opens it into a gap of one dot" {
   is_level = each(false, true)
-  page = drawn([
+  page = draw_lines([
     Door { x: 24, top: 29, bottom: 30, is_level }.line(),
     "door {written([(17, 29), (24, 29)], is_level)}",
     "route r {written([(24, 33), (24, 29)], is_level)}",
@@ -580,7 +578,7 @@ test "a slanted face is opened on either side of a door, and a slanted wall beyo
   face = lean.map(((x, y)) => (x, if flip { 45 - y } else { y }))
   for back in [24 + 9 * way, 24] {
     other = face + [(back, face[1].1), (back, face[0].1)]
-    page = drawn([
+    page = draw_lines([
       door.line(),
       "room a smooth {written(hall, is_level)}",
       "room b smooth {written(other, is_level)}",

@@ -1,10 +1,4 @@
-import ./helpers { picture_of, with_corner }
-import ./parser
-
-// Draws features at one dot to a unit.
-fn drawn(width: Int, height: Int, features: Str) -> Drawing {
-  draw(parser.parse("page {width} {height}\nextent {width - 2} {height - 2}\n{features}"))
-}
+import ./testing/helpers { box, draw_text, drawn, picture_of, problems_in, report_of, with_corner }
 
 test "two rooms share one wall" {
   drawing = drawn(10, 6, "room a 0,0 3,0 5,4 0,4\nroom b 3,0 8,0 8,4 5,4")
@@ -18,32 +12,22 @@ test "two rooms share one wall" {
     """
 }
 
-fn Drawing.problems(self) -> List<(Text, report.Problem)> {
-  @findings.map(finding => (finding.source.title, finding.problem))
-}
-
-fn Drawing.report(self) -> Text { report.write(@key, @placements, @findings) }
-
-fn box(left: Int, top: Int, right: Int, bottom: Int) -> Text {
-  "{left},{top} {right},{top} {right},{bottom} {left},{bottom}"
-}
-
 test "a room is too small if it has no floor of five dots by five" {
   (width, height) = each((6, 6), (5, 20), (20, 5), (0, 0), (20, 0))
-  problems = drawn(30, 30, "room a {box(1, 1, 1 + width, 1 + height)}").problems()
+  problems = problems_in(drawn(30, 30, "room a {box(1, 1, 1 + width, 1 + height)}"))
   expect problems.has(("room a", :small_room)) == (min(width, height) < 6)
 }
 
 test "a narrow arm of a large room is reported, and a sharp corner isn't" {
-  expect drawn(32, 32, "room a 0,0 30,0 30,3 10,3 10,10 0,10").problems()
+  expect problems_in(drawn(32, 32, "room a 0,0 30,0 30,3 10,3 10,10 0,10"))
     == [("room a", :narrow_part(40))]
-  expect drawn(32, 32, "room a 0,0 30,0 30,6 10,6 10,10 0,10").problems() == []
-  expect drawn(32, 32, "room a 0,0 30,0 0,30").problems() == []
+  expect problems_in(drawn(32, 32, "room a 0,0 30,0 30,6 10,6 10,10 0,10")) == []
+  expect problems_in(drawn(32, 32, "room a 0,0 30,0 0,30")) == []
 }
 
 test "a corridor whose walls run together is reported" {
   halls = "0,0 10,0 10,5 40,5 40,0 50,0 50,12 40,12 40,6 10,6 10,12 0,12"
-  expect drawn(52, 14, "room a {halls}").report() == """
+  expect report_of(drawn(52, 14, "room a {halls}")) == """
     room a: dots
     line 3: room a is partly too narrow to feel: its walls run together, near column 20, row 6
     line 3: room a is cut apart: a finger can't get through to its part near column 44, row 4
@@ -55,7 +39,7 @@ test "a corridor whose walls run together is reported" {
 test "an arm's walls have to run together for ten dots, with at most one dot between them" {
   (length, width) = (each(9, 10), each(0..=3))
   arm = "10,5 {10 + length},5 {10 + length},{5 + width} 10,{5 + width}"
-  problems = drawn(32, 16, "room a 0,0 10,0 {arm} 10,14 0,14").problems()
+  problems = problems_in(drawn(32, 16, "room a 0,0 10,0 {arm} 10,14 0,14"))
   expect problems.is_empty() == (length == 9 or width == 3)
 }
 
@@ -64,7 +48,7 @@ test "an arm is followed where rounding moves it two columns to the right or lef
     ("0,0 8,0 8,6 20,18 20,19 7,8 0,8", "column 20, row 19"),
     ("24,0 16,0 16,5 6,17 16,8 24,8", "column 16, row 8"),
   )
-  expect drawn(26, 26, "room hall smooth {corners}").report() == """
+  expect report_of(drawn(26, 26, "room hall smooth {corners}")) == """
     room hall: smooth
     line 3: room hall is partly too narrow to feel: its walls run together, near {place}
     1 problem
@@ -74,7 +58,7 @@ test "an arm is followed where rounding moves it two columns to the right or lef
 
 test "a partition whose faces run together isn't taken for an arm" {
   right = 15 + each(0..=2)
-  expect drawn(32, 32, "room a 0,0 15,0 15,20 {right},20 {right},0 30,0 30,30 0,30").problems()
+  expect problems_in(drawn(32, 32, "room a 0,0 15,0 15,20 {right},20 {right},0 30,0 30,30 0,30"))
     == []
 }
 
@@ -102,16 +86,16 @@ test "a long arm is reported at any slant if it's up to two dots wide, and not i
     + second_hall
     + [(end, far + width), (start, top + width), (start, 950), (0, 950)]
   written = corners.map(((x, y)) => if is_turned { "{y},{x}" } else { "{x},{y}" }).join(" ")
-  drawing = draw(parser.parse("page 97 97\nextent 950 950\nroom a {written}"))
-  expect drawing.report().contains("room a is partly too narrow to feel") == (width == narrow)
+  drawing = draw_text("page 97 97\nextent 950 950\nroom a {written}")
+  expect report_of(drawing).contains("room a is partly too narrow to feel") == (width == narrow)
 
   is_cut_apart = width == narrow and has_second_hall
-  expect drawing.report().contains("room a is cut apart") == is_cut_apart
+  expect report_of(drawing).contains("room a is cut apart") == is_cut_apart
   expect drawing.findings.size == Int(width == narrow) + Int(is_cut_apart)
 }
 
 test "a room that's covered by others is reported" {
-  problems = drawn(30, 30, "room a {box(0, 0, 20, 20)}\nroom b {box(0, 0, 20, 18)}").problems()
+  problems = problems_in(drawn(30, 30, "room a {box(0, 0, 20, 20)}\nroom b {box(0, 0, 20, 18)}"))
   expect problems == [("room a", :small_room)]
 }
 
@@ -140,7 +124,7 @@ test "touching rooms that ask for the same texture get it, and are reported" {
     room b rows {box(10, 0, 20, 10)}
     room c rows {box(25, 0, 35, 10)}
     """)
-  expect drawing.report() == """
+  expect report_of(drawing) == """
     room a: rows
     room b: rows
     room c: rows
@@ -153,8 +137,8 @@ test "touching rooms that ask for the same texture get it, and are reported" {
 test "a room with no space for its texture is reported, unless it's meant to be smooth" {
   cramped = drawn(10, 10, "room a {box(0, 0, 7, 7)}")
   smooth = drawn(10, 10, "room a smooth {box(0, 0, 7, 7)}")
-  expect cramped.problems() == [("room a", :no_space_for_texture)] and cramped.key == []
-  expect smooth.problems() == [] and smooth.dots == cramped.dots
+  expect problems_in(cramped) == [("room a", :no_space_for_texture)] and cramped.key == []
+  expect problems_in(smooth) == [] and smooth.dots == cramped.dots
 }
 
 test "a door opens a wall between its posts" {
@@ -175,9 +159,9 @@ test "a door opens a wall between its posts" {
 
 test "a door is reported if it's too narrow, or isn't in a wall" {
   room = "room a {box(0, 0, 9, 9)}"
-  expect drawn(12, 12, "{room}\ndoor 2,0 4,0").problems() == [("door at 2,0", :narrow_door)]
-  expect drawn(12, 12, "{room}\ndoor 2,1 6,1").problems() == [("door at 2,1", :door_off_wall)]
-  expect drawn(12, 12, "{room}\ndoor 5,5 10,5").problems() == [("door at 5,5", :door_off_wall)]
+  expect problems_in(drawn(12, 12, "{room}\ndoor 2,0 4,0")) == [("door at 2,0", :narrow_door)]
+  expect problems_in(drawn(12, 12, "{room}\ndoor 2,1 6,1")) == [("door at 2,1", :door_off_wall)]
+  expect problems_in(drawn(12, 12, "{room}\ndoor 5,5 10,5")) == [("door at 5,5", :door_off_wall)]
 }
 
 type Slant = Int where 30 <= it <= 100
@@ -185,19 +169,19 @@ type Shift = Int where 0 <= it <= 9
 
 test "a door in a slanted wall leaves a gap" (across: Slant, down: Slant, x: Shift, y: Shift) {
   along = List.filled_by(6, fifths => "{x + across * fifths},{y + down * fifths}")
-  drawing = draw(parser.parse("""
+  drawing = draw_text("""
     page 62 62
     extent 600 600
     room a smooth {along[0]} {along[5]} {x},{y + down * 5}
     door {along[1]} {along[3]}
-    """))
+    """)
 
   // Nothing is left of the wall around the middle of the door.
   middle = grid.Dot { x: (x + across * 2 + 5) / 10, y: (y + down * 2 + 5) / 10 }
   expect drawing.dots.is_blank(grid.Rect.at(middle, 1, 1).grown(1))
 
   // The sharpest of these triangles have a tip that's too narrow to feel.
-  expect drawing.problems() is [] | [("room a", :narrow_part(_))]
+  expect problems_in(drawing) is [] | [("room a", :narrow_part(_))]
 }
 
 test "a route clears its margin of texture, and widens the door that it goes through" {
@@ -224,24 +208,24 @@ test "a route clears its margin of texture, and widens the door that it goes thr
 
 test "a route that takes a wall away is reported, unless that only widens its door" {
   room = "room a smooth {box(0, 0, 30, 20)}\ndoor 15,20 16,20"
-  expect drawn(32, 32, "{room}\nroute in 6,29 24,11").problems() == []
-  expect drawn(32, 32, "{room}\nroute in 24,29 6,11").problems() == []
-  expect drawn(32, 32, "{room}\nroute in 15,29 15,3 3,3").problems() == []
-  expect drawn(32, 32, "{room}\nroute in 15,29 15,3 2,3").problems()
+  expect problems_in(drawn(32, 32, "{room}\nroute in 6,29 24,11")) == []
+  expect problems_in(drawn(32, 32, "{room}\nroute in 24,29 6,11")) == []
+  expect problems_in(drawn(32, 32, "{room}\nroute in 15,29 15,3 3,3")) == []
+  expect problems_in(drawn(32, 32, "{room}\nroute in 15,29 15,3 2,3"))
     == [("route in", :cuts_wall(grid.Dot { x: 2, y: 3 }))]
-  expect drawn(32, 32, "{room}\nroute in 20,29 20,9").problems()
+  expect problems_in(drawn(32, 32, "{room}\nroute in 20,29 20,9"))
     == [("door at 15,20", :narrow_door), ("route in", :cuts_wall(grid.Dot { x: 20, y: 22 }))]
 }
 
 test "a route that misses a door is reported, even if another goes through it" {
   plan = "room a smooth {box(0, 0, 30, 10)}\ndoor 8,10 16,10\nroute in 10,16 10,4"
-  expect drawn(32, 18, "{plan}\nroute out 16,4 16,16").problems() == []
-  expect drawn(32, 18, "{plan}\nroute out 18,4 18,16").problems()
+  expect problems_in(drawn(32, 18, "{plan}\nroute out 16,4 16,16")) == []
+  expect problems_in(drawn(32, 18, "{plan}\nroute out 18,4 18,16"))
     == [("route out", :cuts_wall(grid.Dot { x: 18, y: 7 }))]
 }
 
 test "a route that leaves by a door beside a partition can't enter the next room through its wall" {
-  drawing = draw(parser.parse("""
+  drawing = draw_text("""
     page 42 32
     extent 1000 750
     room a dots 0,0 500,0 500,375 0,375
@@ -249,8 +233,8 @@ test "a route that leaves by a door beside a partition can't enter the next room
     room hall columns 0,375 1000,375 1000,750 0,750
     door 375,375 500,375
     route r 400,100 400,550 575,550 575,100
-    """))
-  expect drawing.report() == """
+    """)
+  expect report_of(drawing) == """
     room a: dots
     room b: rows
     room hall: columns
@@ -271,7 +255,7 @@ fn two_rooms_and_a_hall(right: Int) -> Text {
 }
 
 test "a route that sidesteps may widen its door as far as a partition, and no further" {
-  expect drawn(42, 32, "{two_rooms_and_a_hall(40)}\nroute r 22,26 22,17 16,17 16,5").problems()
+  expect problems_in(drawn(42, 32, "{two_rooms_and_a_hall(40)}\nroute r 22,26 22,17 16,17 16,5"))
     == [("route r", :cuts_wall(grid.Dot { x: 22, y: 17 }))]
 
   drawing = drawn(52, 32, """
@@ -280,33 +264,32 @@ test "a route that sidesteps may widen its door as far as a partition, and no fu
     route r 17,26 17,17 16,17 16,5
     route s 38,26 38,17 32,17 32,5
     """)
-  expect drawing.report() == "room a: dots\nroom b: rows\nroom hall: columns\n0 problems\n"
+  expect report_of(drawing) == "room a: dots\nroom b: rows\nroom hall: columns\n0 problems\n"
 }
 
 test "a partition at a sharp angle stops a route's widening, and a bend in the wall doesn't" {
   // The route's margin takes the wall as far as 22.
   features = "door 14,15 19,15\nroute r 19,26 19,17 16,17 16,5"
-  expect drawn(42, 32, """
+  expect problems_in(drawn(42, 32, """
     room a dots 0,0 40,0 40,5 20,15 0,15
     room b rows 20,15 40,5 40,15
     {features}
-    """)
-      .problems()
+    """))
       .last()
     is some(("route r", :cuts_wall(_)))
-  expect drawn(42, 32, "room a dots 0,0 40,0 40,5 20,15 0,15\n{features}").problems() == []
+  expect problems_in(drawn(42, 32, "room a dots 0,0 40,0 40,5 20,15 0,15\n{features}")) == []
 }
 
 test "a narrow door is reported if its route stops short of the wall" {
   (post, end) = (each(150, 160), each(70, 90))
-  drawing = draw(parser.parse("""
+  drawing = draw_text("""
     page 32 18
     extent 300 160
     room a smooth 0,0 300,0 300,106 0,112
     door 140,104 {post},103
     route in 140,30 140,{end}
-    """))
-  expect drawing.problems().has(("door at 140,104", :narrow_door)) == (end == 70)
+    """)
+  expect problems_in(drawing).has(("door at 140,104", :narrow_door)) == (end == 70)
 }
 
 test "a narrow door is blocked by a wall that's near another door, unless a route takes it away" {
@@ -319,18 +302,18 @@ test "a narrow door is blocked by a wall that's near another door, unless a rout
     route a 12,3 12,9
     route b {x},20 {x},14
     """)
-  expect drawing.problems().has(("door at 12,10", :blocked_door)) == (x == 19)
+  expect problems_in(drawing).has(("door at 12,10", :blocked_door)) == (x == 19)
 }
 
 test "a door opens both faces of a thick wall" {
-  drawing = draw(parser.parse("""
+  drawing = draw_text("""
     page 24 13
     extent 550 275
     room hall smooth 0,0 250,0 250,275 0,275
     room lobby stipple 270,0 550,0 550,275 270,275
     door 250,75 250,200
-    """))
-  expect drawing.report() == "room hall: smooth\nroom lobby: stipple\n0 problems\n"
+    """)
+  expect report_of(drawing) == "room hall: smooth\nroom lobby: stipple\n0 problems\n"
   expect picture_of(drawing.dots) == """
     #######################.
     #.........##..........#.
@@ -350,27 +333,27 @@ test "a door opens both faces of a thick wall" {
 
 test "a door opens a 20 cm wall at 25 cm to a dot, wherever the wall falls on the grid" {
   x = each(600..625)
-  drawing = draw(parser.parse("""
+  drawing = draw_text("""
     page 50 22
     extent 1200 500
     room hall {box(0, 0, x, 500)}
     room lobby {box(x + 20, 0, 1200, 500)}
     door {x},175 {x},325
-    """))
+    """)
   expect drawing.findings == []
   expect drawing.dots.is_blank(grid.Rect { left: 24, top: 8, right: 27, bottom: 13 })
 }
 
 test "a route widens both faces of a thick wall" {
-  drawing = draw(parser.parse("""
+  drawing = draw_text("""
     page 26 24
     extent 24 22
     room hall smooth 0,0 24,0 24,10 0,10
     room lobby stipple 0,12 24,12 24,22 0,22
     door 13,12 16,12
     route in 14,18 14,4
-    """))
-  expect drawing.report() == "room hall: smooth\nroom lobby: stipple\n0 problems\n"
+    """)
+  expect report_of(drawing) == "room hall: smooth\nroom lobby: stipple\n0 problems\n"
   expect picture_of(drawing.dots) == """
     #########################.
     #.......................#.
@@ -401,14 +384,14 @@ test "a route widens both faces of a thick wall" {
 
 test "a door in a wall that's too thick is blocked, until the other face has one too" {
   plan = "room hall smooth {box(0, 0, 10, 11)}\nroom lobby stipple {box(13, 0, 23, 11)}"
-  expect drawn(25, 13, "{plan}\ndoor 10,3 10,8").report() == """
+  expect report_of(drawn(25, 13, "{plan}\ndoor 10,3 10,8")) == """
     room hall: smooth
     room lobby: stipple
     line 5: door at 10,3 is blocked: a wall stands right behind it
     1 problem
 
     """
-  expect drawn(25, 13, "{plan}\ndoor 10,3 10,8\ndoor 13,3 13,8").report()
+  expect report_of(drawn(25, 13, "{plan}\ndoor 10,3 10,8\ndoor 13,3 13,8"))
     == "room hall: smooth\nroom lobby: stipple\n0 problems\n"
 }
 
@@ -417,32 +400,32 @@ test "a door is judged before a route clears the wall behind it, however narrow 
   door = "door 10,9 10,{9 + width}"
   plan = "room a smooth {box(0, 0, 10, 20)}\nroom b rows {box(10 + gap, 0, 30, 20)}\n{door}"
   route = "route in 4,9 22,9"
-  problems = drawn(32, 32, "{plan}\n{route}").problems()
+  problems = problems_in(drawn(32, 32, "{plan}\n{route}"))
   expect problems.has(("door at 10,9", :blocked_door)) == (gap <= 4)
   expect problems.last() is some(("route in", :cuts_wall(_)))
 
   second = "door {10 + gap},9 {10 + gap},{9 + width}"
-  expect drawn(32, 32, "{plan}\n{second}\n{route}").problems() == []
+  expect problems_in(drawn(32, 32, "{plan}\n{second}\n{route}")) == []
 }
 
 test "a door that's too small or off its wall isn't also called blocked" {
   rooms = "room a smooth {box(0, 0, 10, 20)}\nroom b rows {box(13, 0, 30, 20)}"
-  expect drawn(32, 32, "{rooms}\ndoor 10,3 10,5").problems() == [("door at 10,3", :narrow_door)]
+  expect problems_in(drawn(32, 32, "{rooms}\ndoor 10,3 10,5")) == [("door at 10,3", :narrow_door)]
 
   between = drawn(32, 32, "{rooms}\ndoor 11,3 11,8")
-  expect between.problems() == [("door at 11,3", :door_off_wall)]
+  expect problems_in(between) == [("door at 11,3", :door_off_wall)]
   expect between.dots == drawn(32, 32, rooms).dots
 }
 
 test "a door doesn't open a wall across a room's floor, and is blocked by it" {
-  drawing = draw(parser.parse("""
+  drawing = draw_text("""
     page 28 18
     extent 26 16
     room hall stipple 0,0 26,0 26,16 0,16
     room store smooth 2,2 12,2 12,14 2,14
     door 2,5 2,10
-    """))
-  expect drawing.report() == """
+    """)
+  expect report_of(drawing) == """
     room hall: stipple
     room store: smooth
     line 3: room hall is partly too narrow to feel: a fingertip can't reach 37 dots of its floor
@@ -473,30 +456,30 @@ test "a door doesn't open a wall across a room's floor, and is blocked by it" {
 }
 
 test "routes that a finger could confuse are reported, and ordinary turns aren't" {
-  expect drawn(32, 32, "route a 0,0 20,0 20,20 0,20 15,5").problems() == []
-  expect drawn(32, 32, "route a 0,0 20,0\nroute b 0,4 20,4").problems() == []
-  expect drawn(32, 32, "route a 0,0 20,0\nroute b 0,3 20,3").problems()
+  expect problems_in(drawn(32, 32, "route a 0,0 20,0 20,20 0,20 15,5")) == []
+  expect problems_in(drawn(32, 32, "route a 0,0 20,0\nroute b 0,4 20,4")) == []
+  expect problems_in(drawn(32, 32, "route a 0,0 20,0\nroute b 0,3 20,3"))
     == [("route b", :crowded_route(grid.Dot { x: 0, y: 3 }))]
-  expect drawn(32, 32, "route a 0,0 20,0 20,3 0,3").problems() is [("route a", :crowded_route(_))]
+  expect problems_in(drawn(32, 32, "route a 0,0 20,0 20,3 0,3")) is [("route a", :crowded_route(_))]
 }
 
 test "a route that fits under a fingertip is drawn, and reported" {
   drawing = drawn(4, 3, "route a 1,0 1,0")
   expect picture_of(drawing.dots) == ".##.\n.##.\n...."
-  expect drawing.problems() == [("route a", :short_route)]
-  expect drawn(9, 9, "route a 0,0 4,4").problems() == [("route a", :short_route)]
-  expect drawn(9, 9, "route a 0,0 5,0").problems() == []
+  expect problems_in(drawing) == [("route a", :short_route)]
+  expect problems_in(drawn(9, 9, "route a 0,0 4,4")) == [("route a", :short_route)]
+  expect problems_in(drawn(9, 9, "route a 0,0 5,0")) == []
 }
 
 test "a label keeps its dots at any scale, with no texture in or around it" {
   unit = each(1, 1000)
-  drawing = draw(parser.parse("""
+  drawing = draw_text("""
     page 22 12
     extent {20 * unit} {10 * unit}
     room a stipple {box(0, 0, 20 * unit, 10 * unit)}
     label {5 * unit},{5 * unit} ⠊⠝
-    """))
-  expect drawing.report() == "room a: stipple\n0 problems\n"
+    """)
+  expect report_of(drawing) == "room a: stipple\n0 problems\n"
   expect picture_of(drawing.dots) == """
     #####################.
     #...................#.
@@ -515,7 +498,7 @@ test "a label keeps its dots at any scale, with no texture in or around it" {
 
 test "a label steps aside for a route, another label or the page's edge" {
   drawing = drawn(32, 32, "route a 0,20 30,20\nlabel 9,20 ⠁\nlabel 0,0 ⠃\nlabel 6,1 ⠉")
-  expect drawing.report() == """
+  expect report_of(drawing) == """
     label ⠁: moved 4 up
     label ⠃: moved 1 right and 1 down
     label ⠉: moved 1 right
@@ -530,14 +513,14 @@ test "a label that doesn't fit in its own room is left off whole" {
   too_long = drawn(32, 32, "{room}\nlabel 14,14 ⠿⠿")
   on_wall = drawn(32, 32, "{room}\nlabel 10,14 ⠿")
   expect too_long.dots == bare.dots and on_wall.dots == bare.dots
-  expect too_long.problems() == [("label ⠿⠿", :no_clear_space(5, 3))]
-  expect on_wall.problems() == [("label ⠿", :point_on_wall)]
-  expect drawn(32, 32, "{room}\nlabel 14,14 ⠿").problems() == []
+  expect problems_in(too_long) == [("label ⠿⠿", :no_clear_space(5, 3))]
+  expect problems_in(on_wall) == [("label ⠿", :point_on_wall)]
+  expect problems_in(drawn(32, 32, "{room}\nlabel 14,14 ⠿")) == []
 }
 
 test "a symbol stands clear of its route's end, and has its place before a label" {
   drawing = drawn(20, 7, "label 15,3 ⠃\nroute a 0,2 5,2\nsymbol desk 9,2")
-  expect drawing.report() == "symbol desk: moved 2 right\nlabel ⠃: moved 4 right\n0 problems\n"
+  expect report_of(drawing) == "symbol desk: moved 2 right\nlabel ⠃: moved 4 right\n0 problems\n"
   expect picture_of(drawing.dots) == """
     .........#####......
     ...........#........
@@ -553,14 +536,14 @@ test "a symbol isn't drawn in the next room because a slanted wall was rounded p
   // The wall is at 197.3 in the symbol's row. The larger unit is about as large as a plan allows.
   unit = each(1, 10_000_000)
   (top, bottom, right, down) = (143 * unit, 261 * unit, 400 * unit, 200 * unit)
-  drawing = draw(parser.parse("""
+  drawing = draw_text("""
     page 42 22
     extent {right} {down}
     room a 0,0 {top},0 {bottom},{down} 0,{down}
     room b {top},0 {right},0 {right},{down} {bottom},{down}
     symbol exit {196 * unit},{92 * unit}
-    """))
-  expect drawing.problems() == [("symbol exit", :point_on_wall)]
+    """)
+  expect problems_in(drawing) == [("symbol exit", :point_on_wall)]
 }
 
 test "a symbol stays on its own side of a partition, or is left off" {
@@ -571,7 +554,7 @@ test "a symbol stays on its own side of a partition, or is left off" {
     symbol desk 19,6
     symbol booth 44,6
     """)
-  expect drawing.report() == """
+  expect report_of(drawing) == """
     room hall: dots
     symbol booth: moved 4 left and 8 down
     line 6: symbol desk is left off: there's no clear space nearby for its 5 by 5 dots
@@ -586,7 +569,7 @@ test "a symbol doesn't move through a door, or between the dots of a slanted par
     "room a 0,0 20,0 20,30 20,0 40,0 40,40 0,40\ndoor 20,8 20,22\nroute r 14,3 14,30",
     "room a 0,0 5,0 35,30 5,0 40,0 40,40 0,40\nroute r 8,9 30,31\nroute s 6,17 22,33",
   )
-  expect drawn(42, 42, "{features}\nsymbol desk 19,15").problems().last()
+  expect problems_in(drawn(42, 42, "{features}\nsymbol desk 19,15")).last()
     == ("symbol desk", :no_clear_space(5, 5))
 }
 
@@ -594,73 +577,73 @@ test "a symbol isn't drawn beyond a slanted partition that was rounded past its 
   // The partition is at 197.3 in the symbol's row.
   unit = each(1, 10_000_000)
   (top, bottom, right, down) = (143 * unit, 261 * unit, 400 * unit, 400 * unit)
-  drawing = draw(parser.parse("""
+  drawing = draw_text("""
     page 42 42
     extent {right} {down}
     room a 0,0 {top},0 {bottom},{down / 2} {top},0 {right},0 {right},{down} 0,{down}
     symbol exit {196 * unit},{92 * unit}
-    """))
-  expect drawing.problems() == [("symbol exit", :point_on_wall)]
+    """)
+  expect problems_in(drawing) == [("symbol exit", :point_on_wall)]
 }
 
 // Draws two rooms at ten units to a dot, with a door in the first one's right wall. That goes from
 // `top` to `bottom`, and the second room's wall is `gap` further right.
 fn thick_wall(top: Int, bottom: Int, gap: Int, door: Str) -> Drawing {
-  draw(parser.parse("""
+  draw_text("""
     page 42 22
     extent 400 200
     room a smooth 0,0 {top},0 {bottom},200 0,200
     room b rows {top + gap},0 400,0 400,200 {bottom + gap},200
     door {door}
-    """))
+    """)
 }
 
 test "a slanted door is blocked by a wall that's four dots from its opening, and five from its line" {
-  expect thick_wall(125, 147, 40, "134,86 139,129").problems()
+  expect problems_in(thick_wall(125, 147, 40, "134,86 139,129"))
     == [("door at 134,86", :blocked_door)]
 }
 
 test "a door at the end of a thick, slanted wall is blocked, until the other face has one too" {
   rooms = "room a dots 14,2 26,14 14,26 2,14\nroom b rows 28,16 40,28 28,40 16,28"
   (post, rest, second) = each(("16,28", "20,24", "14,26 18,22"), ("28,16", "24,20", "26,14 22,18"))
-  expect drawn(42, 42, "{rooms}\ndoor {post} {rest}").report() == """
+  expect report_of(drawn(42, 42, "{rooms}\ndoor {post} {rest}")) == """
     room a: dots
     room b: rows
     line 5: door at {post} is blocked: a wall stands right behind it
     1 problem
 
     """
-  expect drawn(42, 42, "{rooms}\ndoor {post} {rest}\ndoor {second}").report()
+  expect report_of(drawn(42, 42, "{rooms}\ndoor {post} {rest}\ndoor {second}"))
     == "room a: dots\nroom b: rows\n0 problems\n"
 }
 
 test "a slanted door is too small if the wall beside it leaves only a gap of one dot" {
-  drawing = draw(parser.parse("""
+  drawing = draw_text("""
     page 64 40
     extent 69 41
     room a 19,17 8,15 12,25 20,23
     room b 28,30 53,9 0,24 56,25
     door 11,23 10,19
-    """))
-  expect drawing.problems().last() == ("door at 11,23", :narrow_door)
+    """)
+  expect problems_in(drawing).last() == ("door at 11,23", :narrow_door)
 }
 
 test "a door is too small if it only makes holes of one dot in its wall's other face" {
   // The faces are drawn two dots apart in some rows and three in others. One door is upright.
   (top, bottom, gap, door) =
     each((268, 169, 18, "234,69 200,138"), (157, 155, 29, "156,81 156,115"))
-  expect thick_wall(top, bottom, gap, door).problems() is [(_, :narrow_door)]
+  expect problems_in(thick_wall(top, bottom, gap, door)) is [(_, :narrow_door)]
 }
 
 test "a door that's 1 cm off level leaves a partition as a level one does" {
-  drawing = draw(parser.parse("""
+  drawing = draw_text("""
     page 26 14
     extent 600 300
     room a dots 0,50 300,50 300,300 0,300
     room b rows 300,50 600,51 600,300 300,300
     door 285,50 400,{each(50, 51)}
-    """))
-  expect drawing.report() == "room a: dots\nroom b: rows\n0 problems\n"
+    """)
+  expect report_of(drawing) == "room a: dots\nroom b: rows\n0 problems\n"
   expect picture_of(drawing.dots) == """
     ..........................
     ..........................
@@ -681,28 +664,28 @@ test "a door that's 1 cm off level leaves a partition as a level one does" {
 
 test "a narrow door that's in no wall is reported, even if a route goes through it" {
   plan = "room a {box(0, 0, 30, 14)}\ndoor 14,7 15,7\nroute in 14,3 14,10"
-  expect drawn(32, 16, plan).problems() == [("door at 14,7", :door_off_wall)]
+  expect problems_in(drawn(32, 16, plan)) == [("door at 14,7", :door_off_wall)]
 }
 
 test "a route through the middle of a door at 45 degrees isn't reported, whichever way it leans" {
   lean = each(-80, 80)
-  drawing = draw(parser.parse("""
+  drawing = draw_text("""
     page 42 42
     extent 400 400
     room a {box(0, 0, 400, 197)}
     door 191,197 201,197
     route in {196 + lean},117 {196 - lean},277
-    """))
-  expect drawing.problems() == []
+    """)
+  expect problems_in(drawing) == []
 }
 
 test "a hall is reported if its archway closes up" {
-  drawing = draw(parser.parse("""
+  drawing = draw_text("""
     page 42 22
     extent 2000 1000
     room hall smooth 0,0 900,0 900,480 930,480 930,0 2000,0 2000,1000 930,1000 930,570 900,570 900,1000 0,1000
-    """))
-  expect drawing.report() == """
+    """)
+  expect report_of(drawing) == """
     room hall: smooth
     line 3: room hall is cut apart: a finger can't get through to its part near column 23, row 4
     1 problem
@@ -717,7 +700,7 @@ test "a room isn't cut apart by an opening of two dots, a recess, a sharp corner
     room gym rows 32,0 50,0 50,28 32,28
     room stage columns 32,10 50,10 50,18 32,18
     """)
-  expect drawing.report() == """
+  expect report_of(drawing) == """
     room hall: smooth
     room foyer: smooth
     room gym: rows
@@ -730,7 +713,7 @@ test "a room isn't cut apart by an opening of two dots, a recess, a sharp corner
 test "a room that's cut in three is reported once, after its narrow part" {
   top = "0,2 10,2 10,6 22,6 22,2 32,2 32,5 34,5 34,0 46,0"
   bottom = "46,12 34,12 34,7 32,7 32,12 22,12 22,7 10,7 10,12 0,12"
-  expect drawn(48, 14, "room hall smooth {top} {bottom}").report() == """
+  expect report_of(drawn(48, 14, "room hall smooth {top} {bottom}")) == """
     room hall: smooth
     line 3: room hall is partly too narrow to feel: its walls run together, near column 20, row 7
     line 3: room hall is cut apart: a finger can't get through to its part near column 4, row 6
@@ -741,17 +724,17 @@ test "a room that's cut in three is reported once, after its narrow part" {
 
 test "a room of few corners is cut apart if its walls cross, as in a bow tie or a star" {
   corners = each("0,0 120,120 120,0 0,120", "60,0 96,114 0,42 120,42 24,114")
-  expect drawn(122, 122, "room a {corners}").report().contains("room a is cut apart")
+  expect report_of(drawn(122, 122, "room a {corners}")).contains("room a is cut apart")
 }
 
 test "a room that asks for a texture is left blank if it would show only one dot" {
-  drawing = draw(parser.parse("""
+  drawing = draw_text("""
     page 22 10
     extent 500 200
     room wc dots 0,0 200,0 200,200 0,200
     room store stipple 200,0 500,0 500,200 200,200
-    """))
-  expect drawing.report() == """
+    """)
+  expect report_of(drawing) == """
     room store: stipple
     line 3: room wc has too little open floor to feel a texture, so it's left blank
     1 problem
@@ -773,7 +756,7 @@ test "a room that asks for a texture is left blank if it would show only one dot
 
 test "three dots are enough for a texture, and two aren't" {
   drawing = drawn(38, 10, "room store dots {box(0, 0, 16, 8)}\nroom shed dots {box(24, 0, 36, 8)}")
-  expect drawing.report() == """
+  expect report_of(drawing) == """
     room store: dots
     line 4: room shed has too little open floor to feel a texture, so it's left blank
     1 problem
@@ -790,7 +773,7 @@ const around_a_toilet = """
   """
 
 test "a small room that asks for no texture gets one that shows three dots" {
-  expect drawn(26, 18, around_a_toilet).report() == """
+  expect report_of(drawn(26, 18, around_a_toilet)) == """
     room wc: stipple
     room office: rows
     room store: columns
@@ -803,7 +786,7 @@ test "a small room that asks for no texture gets one that shows three dots" {
 test "a small room shares a texture if the only free one would show too few dots" {
   drawing = drawn(26, 18, "{around_a_toilet}\nroom lobby stipple {box(12, 8, 24, 16)}")
   expect drawing.key.size == 5 and drawing.key[0].texture != :dots
-  expect drawing.problems() is [(_, :same_texture(other, texture))]
+  expect problems_in(drawing) is [(_, :same_texture(other, texture))]
     and other.title == "room wc"
     and texture == drawing.key[0].texture
 }
@@ -811,13 +794,13 @@ test "a small room shares a texture if the only free one would show too few dots
 test "a room that's too small isn't also called cut apart" {
   hall = "room hall smooth 0,0 10,0 10,10 10,0 20,0 20,10 0,10"
   halves = "room a rows {box(0, 0, 10, 10)}\nroom b columns {box(10, 0, 20, 10)}"
-  expect drawn(22, 12, hall).problems() == [("room hall", :cut_apart(grid.Dot { x: 13, y: 3 }))]
-  expect drawn(22, 12, "{hall}\n{halves}").problems() == [("room hall", :small_room)]
+  expect problems_in(drawn(22, 12, hall)) == [("room hall", :cut_apart(grid.Dot { x: 13, y: 3 }))]
+  expect problems_in(drawn(22, 12, "{hall}\n{halves}")) == [("room hall", :small_room)]
 }
 
 test "a finger starts from the first place where it fits, even if another part's floor is higher" {
   top = "0,4 10,4 10,9 12,9 12,4 15,4 15,0 19,0 19,4 24,4"
-  expect drawn(26, 18, "room hall {top} 24,16 12,16 12,10 10,10 10,16 0,16").problems()
+  expect problems_in(drawn(26, 18, "room hall {top} 24,16 12,16 12,10 10,10 10,16 0,16"))
     == [("room hall", :cut_apart(grid.Dot { x: 15, y: 7 }))]
 }
 
@@ -827,10 +810,10 @@ fn expect_corner(width: Int, height: Int, features: Str, has_room: Bool) {
   expect marked.key == bare.key and marked.placements == bare.placements
   if has_room {
     expect picture_of(marked.dots) == with_corner(picture_of(bare.dots))
-    expect marked.problems() == bare.problems()
+    expect problems_in(marked) == problems_in(bare)
   } else {
     expect marked.dots == bare.dots
-    expect marked.problems() == bare.problems() + [("corner mark", :corner_left_off)]
+    expect problems_in(marked) == problems_in(bare) + [("corner mark", :corner_left_off)]
   }
 }
 
@@ -863,7 +846,7 @@ test "the corner mark is left off if a label has to be within two dots of its sq
 
 test "labels and symbols step aside for the corner mark, and only as far as they have to" {
   drawing = drawn(24, 14, "corner\nlabel 17,1 ⠿⠿\nsymbol desk 21,5\nlabel 2,1 ⠇")
-  expect drawing.report() == "symbol desk: moved 4 down\nlabel ⠿⠿: moved 3 left\n0 problems\n"
+  expect report_of(drawing) == "symbol desk: moved 4 down\nlabel ⠿⠿: moved 3 left\n0 problems\n"
   expect picture_of(drawing.dots) == """
     .#..........##.##..#####
     .#..........##.##...####
@@ -893,28 +876,28 @@ test "no label moves for a corner mark that's left off" {
 
 test "a label that's left off anyway doesn't keep others from stepping aside for the corner mark" {
   drawing = drawn(24, 14, "corner\nlabel 17,1 ⠿⠿\nlabel 9,9 {"⠿".repeat(9)}")
-  expect drawing.problems() == [("label {"⠿".repeat(9)}", :no_clear_space(26, 3))]
+  expect problems_in(drawing) == [("label {"⠿".repeat(9)}", :no_clear_space(26, 3))]
   expect picture_of(drawing.dots) == with_corner(picture_of(drawn(24, 14, "label 14,1 ⠿⠿").dots))
 }
 
 test "the wider extent that README.md suggests makes room for the corner mark" {
   feature = each("room a {box(0, 0, 1000, 500)}", "route a 1000,0 1000,500")
   page = "page 100 100\nextent"
-  expect draw(parser.parse("{page} 1000 500\n{feature}\ncorner")).problems()
+  expect problems_in(draw_text("{page} 1000 500\n{feature}\ncorner"))
     == [("corner mark", :corner_left_off)]
-  expect draw(parser.parse("{page} 1080 500\n{feature}\ncorner")).problems() == []
+  expect problems_in(draw_text("{page} 1080 500\n{feature}\ncorner")) == []
 }
 
 test "a slanted door opens nothing past a partition at its post" {
-  drawing = draw(parser.parse("""
+  drawing = draw_text("""
     page 31 36
     extent 725 850
     room a dots 0,660 100,390 355,415 235,745
     room b rows 100,390 240,0 475,85 355,415
     room hall smooth 270,755 515,100 710,170 470,830
     door 315,525 355,410
-    """))
-  expect drawing.report() == """
+    """)
+  expect report_of(drawing) == """
     room a: dots
     room b: rows
     room hall: smooth
@@ -962,7 +945,7 @@ test "a slanted door opens nothing past a partition at its post" {
 }
 
 test "each door of a plan is judged by itself, and has at most one problem" {
-  drawing = draw(parser.parse("""
+  drawing = draw_text("""
     page 42 32
     extent 40 30
     room hall smooth 0,0 20,0 20,30 0,30
@@ -972,8 +955,8 @@ test "each door of a plan is judged by itself, and has at most one problem" {
     door 0,5 0,7
     door 5,3 10,3
     door 20,22 20,26
-    """))
-  expect drawing.report() == """
+    """)
+  expect report_of(drawing) == """
     room hall: smooth
     room a: rows
     room b: rows
@@ -987,7 +970,7 @@ test "each door of a plan is judged by itself, and has at most one problem" {
 }
 
 test "a route may widen its door round a bend, unless another room makes that a partition" {
-  drawing = draw(parser.parse("""
+  drawing = draw_text("""
     page 42 62
     extent 40 60
     room a dots 0,0 40,0 40,3 20,15 0,15
@@ -997,8 +980,8 @@ test "a route may widen its door round a bend, unless another room makes that a 
     door 14,45 19,45
     route r 19,24 19,16 16,16 16,5
     route s 19,54 19,46 16,46 16,35
-    """))
-  expect drawing.report() == """
+    """)
+  expect report_of(drawing) == """
     room a: dots
     room b: rows
     room c: dots
@@ -1009,14 +992,14 @@ test "a route may widen its door round a bend, unless another room makes that a 
 }
 
 test "a symbol that's rounded past a partition is left off, while one beside it moves" {
-  drawing = draw(parser.parse("""
+  drawing = draw_text("""
     page 42 42
     extent 400 400
     room hall dots 0,0 143,0 261,200 143,0 400,0 400,400 0,400
     symbol exit 196,92
     symbol desk 175,92
-    """))
-  expect drawing.report() == """
+    """)
+  expect report_of(drawing) == """
     room hall: dots
     symbol desk: moved 4 left and 3 down
     line 4: symbol exit is left off: at this scale its point is on a wall, and not in a room
@@ -1026,15 +1009,15 @@ test "a symbol that's rounded past a partition is left off, while one beside it 
 }
 
 test "a label and a symbol outside the building step aside for the corner mark" {
-  drawing = draw(parser.parse("""
+  drawing = draw_text("""
     page 34 22
     extent 32 20
     corner
     room hall rows 0,8 18,8 18,20 0,20
     label 26,2 ⠺⠑⠎⠞
     symbol entrance 31,8
-    """))
-  expect drawing.report() == """
+    """)
+  expect report_of(drawing) == """
     room hall: rows
     symbol entrance: moved 1 down
     label ⠺⠑⠎⠞: moved 5 left
@@ -1045,15 +1028,15 @@ test "a label and a symbol outside the building step aside for the corner mark" 
 
 test "the corner mark never changes which label is left off" {
   // If the first label stepped aside, the second would be left off in place of the third.
-  drawing = draw(parser.parse("""
+  drawing = draw_text("""
     page 21 6
     extent 19 4
     corner
     label 16,1 ⠁⠁
     label 8,1 ⠃⠃⠃
     label 9,1 ⠉
-    """))
-  expect drawing.report() == """
+    """)
+  expect report_of(drawing) == """
     label ⠃⠃⠃: moved 2 left
     line 3: corner mark is left off: there's no room for it
     line 6: label ⠉ is left off: there's no clear space nearby for its 2 by 3 dots

@@ -1,5 +1,5 @@
 import ./grid { Dot }
-import ./helpers { grid_of, picture_of }
+import ./testing/helpers { grid_of, picture_of }
 
 fn embossed(input: [u8]) -> List<u8> {
   sheet = load(input)

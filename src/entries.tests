@@ -1,4 +1,4 @@
-import ./helpers { picture_of }
+import ./testing/helpers { picture_of }
 
 // Returns words of so many cells each, with all six dots raised.
 fn words_of(sizes: [Int]) -> List<Word> { sizes.map(size => Word(List.filled(size, u8(63)))) }

@@ -1,4 +1,4 @@
-import ./helpers { grid_of, picture_of }
+import ./testing/helpers { grid_of, picture_of }
 
 // These reach across three words, and past each edge of the page.
 type Width = Int where 1 <= it <= 140

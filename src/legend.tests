@@ -1,7 +1,7 @@
 // Checks whole legends against a plain version, which works in lines of text.
-import ./helpers { is_in_texture, picture_of, several_seeds, with_corner }
 import ./parser
-import ./samples { Explanation, braille_picture }
+import ./testing/helpers { is_in_texture, picture_of, plan_of, several_seeds, with_corner }
+import ./testing/samples { Explanation, braille_picture }
 
 fn plain_box(texture: Texture) -> List<Text> {
   List.filled_by(12, y => {
@@ -140,11 +140,6 @@ test "every sheet, and the report, are those of the plain version" (seed: u32) {
         == if is_marked { with_corner(picture) } else { picture }
     }
   }
-}
-
-// Reads a plan at one dot to a unit.
-fn plan_of(width: Int, height: Int, lines: Str) -> Plan {
-  parser.parse("page {width} {height}\nextent {width - 2} {height - 2}\n{lines}")
 }
 
 fn legend_of(width: Int, height: Int, lines: Str) -> Legend {

@@ -3,16 +3,17 @@
 import ./drawing { Drawing }
 import ./embosser
 import ./grid
-import ./helpers { corner_picture, is_in_texture, several_seeds }
-import ./parser
 import ./report { Problem }
-import ./samples { Door, Dots, Sign, Room, Sample, Spot, distance, path_through, sample, square_at }
+import ./testing/helpers { corner_picture, draw_text, is_in_texture, several_seeds }
+import ./testing/samples {
+  Door, Dots, Sign, Room, Sample, Spot, distance, path_through, sample, square_at,
+}
 import ./textures { Texture }
 
 data Outcome { drawn: Drawing, raised: Dots }
 
 fn emboss(plan: Sample) -> Outcome {
-  drawn = drawing.draw(parser.parse(plan.lines.join("\n")))
+  drawn = draw_text(plan.lines.join("\n"))
   packed = embosser.pack(drawn.dots)
   sheet = embosser.load(packed)
   expect (sheet.width, sheet.height) == (plan.width, plan.height)

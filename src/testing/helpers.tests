@@ -1,6 +1,36 @@
 // What the tests of several modules share.
-import ./grid { Dot, Grid }
-import ./textures { Texture }
+import ../drawing { Drawing, draw }
+import ../grid { Dot, Grid }
+import ../parser
+import ../plan { Plan }
+import ../report
+import ../textures { Texture }
+
+// Reads a plan at one dot to a unit. Its features are from line 3 on.
+pub fn plan_of(width: Int, height: Int, features: Str) -> Plan {
+  parser.parse("page {width} {height}\nextent {width - 2} {height - 2}\n{features}")
+}
+
+// Draws such a plan.
+pub fn drawn(width: Int, height: Int, features: Str) -> Drawing {
+  draw(plan_of(width, height, features))
+}
+
+// Draws a whole plan, at any scale.
+pub fn draw_text(text: Str) -> Drawing { draw(parser.parse(text)) }
+
+// Returns a rectangle's corners, as a plan has them.
+pub fn box(left: Int, top: Int, right: Int, bottom: Int) -> Text {
+  "{left},{top} {right},{top} {right},{bottom} {left},{bottom}"
+}
+
+pub fn problems_in(drawing: Drawing) -> List<(Text, report.Problem)> {
+  drawing.findings.map(finding => (finding.source.title, finding.problem))
+}
+
+pub fn report_of(drawing: Drawing) -> Text {
+  report.write(drawing.key, drawing.placements, drawing.findings)
+}
 
 // Makes a grid from rows of text, in which # is a raised dot.
 pub fn grid_of(picture: Str) -> Grid {
