@@ -4,7 +4,7 @@ import math { tau }
 import random
 import ./drawing { Drawing }
 import ./testing/helpers { draw_text }
-import ./testing/samples { Spot, path_through }
+import ./testing/samples { Spot, flood, path_through }
 
 // Plans are in centimeters.
 const dot = 25
@@ -69,17 +69,7 @@ fn Drawing.has(self, spot: Spot) -> Bool { @dots.is_raised(spot.x, spot.y) }
 
 // Whether blank dots lead from one to the other, along rows and columns.
 fn Drawing.joins(self, from: Spot, to: Spot) -> Bool {
-  var reached = Set<Spot>(), waiting: List<Spot> = [from]
-  while waiting.pop() is some(spot) {
-    is_on_page = 0 <= spot.x <= side and 0 <= spot.y <= side
-    if not is_on_page or @has(spot) or reached.has(spot) { continue }
-    reached.add(spot)
-    for (x, y) in [(-1, 0), (1, 0), (0, -1), (0, 1)] {
-      waiting.push(Spot { x: spot.x + x, y: spot.y + y })
-    }
-  }
-
-  reached.has(to)
+  flood(from, spot => 0 <= spot.x <= side and 0 <= spot.y <= side and not @has(spot)).has(to)
 }
 
 // Few buildings are rounded in an awkward way, so each seed draws several.

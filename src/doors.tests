@@ -4,6 +4,7 @@ import random
 import ./drawing { Drawing }
 import ./report
 import ./testing/helpers { draw_text, drawn }
+import ./testing/samples { Spot, flood, square_at }
 
 const side = 48
 
@@ -103,7 +104,7 @@ fn Sample.lines(self) -> List<Text> {
 }
 
 // One plan seldom has a door at an awkward place, so each seed draws several.
-fn samples(seed: u32) -> List<Sample> {
+fn box_plans(seed: u32) -> List<Sample> {
   var rng = random.new(seed)
   List.filled_by(20, _ => sample(edit rng))
 }
@@ -128,7 +129,7 @@ fn Drawing.is_slit(self, rooms: [Box], x: Int, y: Int, is_level: Bool) -> Bool {
 }
 
 test "a finger can go straight through every door, or the report names it" (seed: u32) {
-  for plan in samples(seed) {
+  for plan in box_plans(seed) {
     page = draw_lines(plan.lines())
     for at, door in plan.doors {
       rooms = plan.rooms_for(door)
@@ -165,17 +166,11 @@ test "a slanted door is a way through, or the report names it" (slope: Slope, ga
 // Whether a square of two dots by two can slide from the page's left edge to its right, without
 // touching a raised dot. The page has a wall all around it.
 fn Drawing.can_be_crossed(self, is_level: Bool) -> Bool {
-  var reached = Set<(Int, Int)>(), waiting: List<(Int, Int)> = [(1, 1)]
-  while waiting.pop() is some((x, y)) {
-    is_clear =
-      [x, x + 1].all(column => [y, y + 1].all(row => not @is_raised(column, row, is_level)))
-    if not is_clear or reached.has((x, y)) { continue }
-    if x + 2 == side { return true }
-    reached.add((x, y))
-    waiting.extend([(x - 1, y), (x, y - 1), (x, y + 1), (x + 1, y)])
-  }
+  reached = flood(Spot { x: 1, y: 1 }, spot => {
+    not square_at(spot).any(dot => @is_raised(dot.x, dot.y, is_level))
+  })
 
-  false
+  reached.any(spot => spot.x + 2 == side)
 }
 
 // Draws a wall across the page, at any slant up to 40 degrees and up to four dots thick, with a
@@ -280,7 +275,7 @@ fn Sample.is_standing(self, column: Int, row: Int) -> Bool {
 test "doors open their walls' whole thickness, and no partition or wall beyond a floor" (
   seed: u32,
 ) {
-  for plan in samples(seed) {
+  for plan in box_plans(seed) {
     page = draw_lines(plan.lines())
     for y in 0..=side {
       for x in 0..=side { expect page.is_raised(x, y, false) == plan.is_standing(x, y) }
@@ -366,7 +361,7 @@ test "a route may widen its own doors up to a partition, and is reported for any
   seed: u32,
 ) {
   var rng = random.new(seed)
-  for plan in samples(seed) {
+  for plan in box_plans(seed) {
     routes = List
       .filled_by(2, _ => any_route(plan.doors[rng.below(plan.doors.size)], edit rng))
       .filter(route => not route.path.is_empty())

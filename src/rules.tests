@@ -6,7 +6,7 @@ import ./grid
 import ./report { Problem }
 import ./testing/helpers { corner_picture, draw_text, is_in_texture, several_seeds }
 import ./testing/samples {
-  Door, Dots, Sign, Room, Sample, Spot, distance, path_through, sample, square_at,
+  Door, Dots, Sign, Room, Sample, Spot, distance, flood, path_through, sample, square_at,
 }
 import ./textures { Texture }
 
@@ -168,16 +168,8 @@ test "a finger can slide from a route's first point to each of the others" (seed
   plan = sample(seed)
   page = emboss(plan)
   for route in plan.routes {
-    start = route.points[0]
-    var reached = Set<(Int, Int)>(), waiting: List<(Int, Int)> = [(start.x, start.y)]
-    while waiting.pop() is some((x, y)) {
-      if page.raised.has(x, y) and not reached.has((x, y)) {
-        reached.add((x, y))
-        waiting.extend([(x - 1, y), (x + 1, y), (x, y - 1), (x, y + 1)])
-      }
-    }
-
-    expect route.points.all(point => reached.has((point.x, point.y)))
+    reached = flood(route.points[0], spot => page.raised.has_spot(spot))
+    expect route.points.all(point => reached.has(point))
   }
 }
 
@@ -469,17 +461,9 @@ fn Sample.shut_off_places(self, room: Room) -> List<Spot> {
       not walls.is_near(spot.x, spot.y, 2) and samples.surrounds(room.corners, spot.x, spot.y)
     })
 
-  var reached = List.filled(@height, List.filled(@width, false))
-  var waiting = copy places.first_items(1)
-  while waiting.pop() is some(Spot { x, y }) {
-    if reached[y][x] or square_at(Spot { x, y }).any(spot => walls.has_spot(spot)) { continue }
-    reached[y][x] = true
-    for (across, down) in [(-1, 0), (1, 0), (0, -1), (0, 1)] {
-      waiting.push(Spot { x: x + across, y: y + down })
-    }
-  }
-
-  places.filter(spot => not reached[spot.y][spot.x])
+  first = places.first() else return []
+  reached = flood(first, spot => not square_at(spot).any(dot => walls.has_spot(dot)))
+  places.filter(spot => not reached.has(spot))
 }
 
 // Returns what the report says is wrong with this line of the plan.
@@ -618,7 +602,7 @@ fn Sample.walls_left(self, page: Outcome) -> Dots {
 
 // Returns the walls with all doors open, and before routes clear their margins.
 fn Sample.standing(self) -> Dots {
-  bare = Sample { ..self, lines: @lines.filter(line => not line.starts_with("route")), routes: [] }
+  bare = Sample { ..@without("route"), routes: [] }
   bare.walls_left(emboss(bare))
 }
 

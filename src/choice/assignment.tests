@@ -1,20 +1,8 @@
-const all_five: Options = [:dots, :rows, :columns, :stipple, :diagonal]
-const all_but_dots: Options = [:rows, :columns, :stipple, :diagonal]
+import ../testing/helpers { all_but_dots, all_five, pairs_where }
 
 // No room asks for a texture, and each may get any.
 fn assign_freely(count: Int, touching: [(Int, Int)]) -> Assignment {
   assign(List.filled(count, none), List.filled(count, all_five), touching)
-}
-
-fn pairs_where(count: Int, touch: fn(Int, Int) -> Bool) -> List<(Int, Int)> {
-  var pairs = List<(Int, Int)>()
-  for a in 0..count {
-    for b in a + 1..count {
-      if touch(a, b) { pairs.push((a, b)) }
-    }
-  }
-
-  pairs
 }
 
 // Tries every way to give textures to the rooms after those that are chosen.

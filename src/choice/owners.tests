@@ -1,7 +1,5 @@
 import random
-
-const all_five: Options = [:dots, :rows, :columns, :stipple, :diagonal]
-const all_but_dots: Options = [:rows, :columns, :stipple, :diagonal]
+import ../testing/helpers { all_but_dots, all_five, pairs_where }
 
 // Rooms with no shapes. The names from 0 up to `lines` are in the legend, in that order.
 data Puzzle {
@@ -147,20 +145,15 @@ test "so is nearly every small plan with blank rooms" {
 
 test "earlier lines get the textures that are left, and as few each as will do" {
   // The last three rooms all touch.
-  puzzle = Puzzle([2, 1, 0, 0, 0, 3, 3, 3], 3, huddle(5, 8))
+  puzzle = Puzzle([2, 1, 0, 0, 0, 3, 3, 3], 3, pairs_where(8, (a, _) => a >= 5))
   expect puzzle.shared_lines(puzzle.solve().textures) == [2]
 }
 
 test "a block of offices that touch at their corners leaves a texture for one of them" {
   side = each(3, 4, 7, 12, 30)
-  var touching = List<(Int, Int)>()
-  for b in 0..side * side {
-    for a in 0..b {
-      if (a / side - b / side).abs() <= 1 and (a % side - b % side).abs() <= 1 {
-        touching.push((a, b))
-      }
-    }
-  }
+  touching = pairs_where(side * side, (a, b) => {
+    (a / side - b / side).abs() <= 1 and (a % side - b % side).abs() <= 1
+  })
 
   var puzzle = Puzzle(List.filled(side * side, 1), 1, touching)
   puzzle.names[each(0, side + 1, side * side / 2)] = 0
@@ -168,26 +161,16 @@ test "a block of offices that touch at their corners leaves a texture for one of
   expect puzzle.shared_lines(solved.textures) == [] and solved.conflicts == []
 }
 
-// Returns the pairs of rooms from `first` up to `end`, which all touch.
-fn huddle(first: Int, end: Int) -> List<(Int, Int)> {
-  var pairs = List<(Int, Int)>()
-  for b in first..end {
-    for a in first..b { pairs.push((a, b)) }
-  }
-
-  pairs
-}
-
 test "a line that needs more textures than are left gets one, unless a later line can use it" {
   lines = each(1, 2)
-  puzzle = Puzzle([0, 0, 2, 2, 2, 2, 2, 1], lines, [(0, 1)] + huddle(2, 6))
+  puzzle = Puzzle([0, 0, 2, 2, 2, 2, 2, 1], lines, [(0, 1)] + pairs_where(6, (a, _) => a >= 2))
   chosen = puzzle.solve().textures
   expect [0, 1].count(room => puzzle.is_shared(room, chosen)) == lines
   expect puzzle.shared_lines(chosen) == [0]
 }
 
 test "a room gets a texture of its own even if its namesake has asked for a shared one" {
-  var puzzle = Puzzle([0, 0, 1, 1, 1, 1, 1, 1], 1, huddle(2, 6))
+  var puzzle = Puzzle([0, 0, 1, 1, 1, 1, 1, 1], 1, pairs_where(6, (a, _) => a >= 2))
   puzzle.requests[0] = :rows
   puzzle.requests[2] = :rows
   chosen = puzzle.solve().textures

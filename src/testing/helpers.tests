@@ -4,7 +4,7 @@ import ../grid { Dot, Grid }
 import ../parser
 import ../plan { Plan }
 import ../report
-import ../textures { Texture }
+import ../textures { Options, Texture }
 
 // Reads a plan at one dot to a unit. Its features are from line 3 on.
 pub fn plan_of(width: Int, height: Int, features: Str) -> Plan {
@@ -85,4 +85,19 @@ pub fn with_corner(picture: Str) -> Text {
   }
 
   picture_of(dots)
+}
+
+pub const all_five: Options = [:dots, :rows, :columns, :stipple, :diagonal]
+pub const all_but_dots: Options = [:rows, :columns, :stipple, :diagonal]
+
+// Returns each two of so many rooms that touch, with the earlier first.
+pub fn pairs_where(count: Int, touch: fn(Int, Int) -> Bool) -> List<(Int, Int)> {
+  var pairs = List<(Int, Int)>()
+  for a in 0..count {
+    for b in a + 1..count {
+      if touch(a, b) { pairs.push((a, b)) }
+    }
+  }
+
+  pairs
 }

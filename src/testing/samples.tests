@@ -62,6 +62,20 @@ pub fn path_through(points: [Spot]) -> List<Spot> {
   path
 }
 
+// Returns every spot that open ones lead to from the start, along rows and columns.
+pub fn flood(start: Spot, is_open: fn(Spot) -> Bool) -> Set<Spot> {
+  var reached = Set<Spot>(), waiting: List<Spot> = [start]
+  while waiting.pop() is some(spot) {
+    if reached.has(spot) or not is_open(spot) { continue }
+    reached.add(spot)
+    for (x, y) in [(-1, 0), (1, 0), (0, -1), (0, 1)] {
+      waiting.push(Spot { x: spot.x + x, y: spot.y + y })
+    }
+  }
+
+  reached
+}
+
 // Its own points are in the plan's units, and so many `dots` stand for so many `units`.
 data Writer {
   rng: random.Rng,
@@ -270,7 +284,7 @@ fn Writer.add_label(edit self) {
   var cells = List<u8>(), braille = ""
   if @rng.below(8) == 0 {
     cells.push(0)
-    braille.add("\u{2800}")
+    braille.add(braille_text([0]))
   }
 
   for word in 0..1 + @rng.below(3) / 2 {
@@ -279,11 +293,9 @@ fn Writer.add_label(edit self) {
       braille.add([" ", "   ", "\t"][@rng.below(3)])
     }
 
-    for _ in 0..1 + @rng.below(4) {
-      cell = u8(1 + @rng.below([63, 63, 255][@rng.below(3)]))
-      cells.push(cell)
-      braille.push_char(Char.of(0x2800 + u32(cell)) else panic("it's braille"))
-    }
+    added = List.filled_by(1 + @rng.below(4), _ => u8(1 + @rng.below([63, 63, 255][@rng.below(3)])))
+    cells.extend(added)
+    braille.add(braille_text(added))
   }
 
   @add_sign("label", braille, braille_picture(cells))
