@@ -1,41 +1,14 @@
 // Checks the rules in NOTES.md on whole pages. It draws the random plans of samples.tests, and
 // judges the embosser's output a dot at a time.
-import ./drawing { Drawing }
-import ./embosser
 import ./grid
-import ./report { Problem }
-import ./testing/helpers { corner_picture, draw_text, is_in_texture, several_seeds }
+import ./report
+import ./testing/helpers { corner_picture, is_in_texture, range, several_seeds }
+import ./testing/outcomes { Outcome, emboss, standing_walls }
 import ./testing/samples {
-  Door, Dots, Sign, Room, Sample, Spot, distance, flood, path_through, sample, square_at,
+  Door, Dots, Room, Sample, Sign, Spot, distance, flood, path_through, sample, several_samples,
+  square_at,
 }
 import ./textures { Texture }
-
-data Outcome { drawn: Drawing, raised: Dots }
-
-fn emboss(plan: Sample) -> Outcome {
-  drawn = draw_text(plan.lines.join("\n"))
-  packed = embosser.pack(drawn.dots)
-  sheet = embosser.load(packed)
-  expect (sheet.width, sheet.height) == (plan.width, plan.height)
-  rows = List.filled_by(plan.height, y => sheet.emboss_row(y))
-  Outcome { raised: plan.dots_where((x, y) => rows[y][x] == '#'), drawn }
-}
-
-fn several_samples(seed: u32) -> List<Sample> { several_seeds(seed, 30).map(each => sample(each)) }
-
-fn Outcome.problems_of(self, line: Int) -> List<Problem> {
-  @drawn.findings.filter(each => each.source.line == line).map(each => each.problem)
-}
-
-fn Outcome.texture_of(self, line: Int) -> Texture? {
-  @drawn.key.first_where(entry => entry.room.line == line)?.texture
-}
-
-// Returns how far a symbol or a label was moved, or none if it was left off.
-fn Outcome.move_of(self, sign: Sign) -> Spot? {
-  placed = try @drawn.placements.first_where(placement => placement.source.line == sign.line)
-  Spot { x: placed.move.x, y: placed.move.y }
-}
 
 test "a label or symbol has exactly its own dots, with none beside them, or is reported" (
   seed: u32,
@@ -96,22 +69,6 @@ test "no wall of the plan is between a label or symbol and the point that it sta
       }
     }
   }
-}
-
-// Whether any dot of a sign that's at this corner passes the test.
-fn Sign.any_dot(self, corner: Spot, is_wanted: fn(Int, Int) -> Bool) -> Bool {
-  for y in 0..@picture.size {
-    for x in 0..@picture[0].size {
-      if is_wanted(corner.x + x, corner.y + y) { return true }
-    }
-  }
-
-  false
-}
-
-// Whether a dot is within two of a sign that's at this corner, or within four to its left or right.
-fn Sign.keeps_blank(self, corner: Spot, x: Int, y: Int) -> Bool {
-  -4 <= x - corner.x < @picture[0].size + 4 and -2 <= y - corner.y < @picture.size + 2
 }
 
 // `taken` has the dots that are too close to a wall, a route or an earlier sign.
@@ -280,7 +237,7 @@ fn Door.may_spare(self, x: Int, y: Int, partitions: Dots) -> Bool {
 test "no door takes a dot of a partition, except on its own line" (seed: u32) {
   for plan in several_seeds(seed, 5)
       .flat_map(each => [sample(each), samples.furnished_sample(each)]) {
-    (walls, standing) = (plan.walls(), plan.standing())
+    (walls, standing) = (plan.walls(), standing_walls(plan))
     partitions = plan.doors.map(door => plan.walls_across(door, slope: 1))
     for y in 0..plan.height {
       for x in 0..plan.width {
@@ -322,14 +279,9 @@ fn Sample.within_reach(self, obstacles: Dots) -> Dots {
   @dots_where((x, y) => spots.is_near(x, y, 2))
 }
 
-// Returns each symbol or label that's on the page, and where its corner is.
-fn Sample.placed_signs(self, page: Outcome) -> List<(Sign, Spot)> {
-  @signs.filter_map(sign => page.move_of(sign).map(move => (sign, sign.top_left(move.x, move.y))))
-}
-
 // Returns the raised dots of the symbols and labels that are on the page.
 fn Sample.sign_dots(self, page: Outcome) -> Dots {
-  placed = @placed_signs(page)
+  placed = page.placed_signs()
   @dots_where((x, y) => {
     placed.any(((sign, corner)) => sign.picture.get(y - corner.y)?.get(x - corner.x) == '#')
   })
@@ -337,7 +289,7 @@ fn Sample.sign_dots(self, page: Outcome) -> Dots {
 
 // Returns the dots where texture may be.
 fn Sample.open_floor(self, page: Outcome) -> Dots {
-  (walls, routes, placed) = (@walls(), @route_dots(), @placed_signs(page))
+  (walls, routes, placed) = (@walls(), @route_dots(), page.placed_signs())
   @within_reach(@dots_where((x, y) => {
     walls.is_near(x, y, 1)
       or routes.is_near(x, y, 2)
@@ -351,7 +303,7 @@ test "texture is wherever a fingertip fits clear of walls, doorways and margins,
   plan = sample(seed)
   page = emboss(plan)
   (walls, routes) = (plan.walls(), plan.route_dots())
-  (placed, open) = (plan.placed_signs(page), plan.open_floor(page))
+  (placed, open) = (page.placed_signs(), plan.open_floor(page))
   for y in 0..plan.height {
     for x in 0..plan.width {
       is_in_sign =
@@ -492,12 +444,6 @@ test "a room is cut apart just if its own walls shut a finger out of a place whe
   }
 }
 
-fn range(first: Int, last: Int) -> List<Int> {
-  List.filled_by(max(last + 1 - first, 0), at => first + at)
-}
-
-fn Dots.has_spot(self, spot: Spot) -> Bool { @has(spot.x, spot.y) }
-
 // Whether any of these dots is at this step of the door, up to so far ahead of its line or behind.
 fn Door.meets(self, step: Int, depth: Int, dots: Dots) -> Bool {
   range(-depth, depth).any(behind => dots.has_spot(@spot(step, behind)))
@@ -594,18 +540,6 @@ fn Door.is_slit(self, step: Int, walls: Dots, left: Dots) -> Bool {
   })
 }
 
-// Returns the dots of walls that are on the embossed page.
-fn Sample.walls_left(self, page: Outcome) -> Dots {
-  (walls, routes) = (@walls(), @route_dots())
-  @dots_where((x, y) => walls.has(x, y) and page.raised.has(x, y) and not routes.has(x, y))
-}
-
-// Returns the walls with all doors open, and before routes clear their margins.
-fn Sample.standing(self) -> Dots {
-  bare = Sample { ..@without("route"), routes: [] }
-  bare.walls_left(emboss(bare))
-}
-
 // Returns what's left of the standing walls once routes have widened their doors. doors.tests says
 // which other faces of a level or upright door that takes. Here it's either all or none.
 fn Sample.widened(self, standing: Dots, routes: Dots, takes_faces: Bool) -> Dots {
@@ -624,8 +558,8 @@ test "a door is reported if it's off its wall, too small or blocked, and not oth
 ) {
   plan = sample(seed)
   page = emboss(plan)
-  (walls, standing, routes) = (plan.walls(), plan.standing(), plan.route_dots())
-  left = plan.walls_left(page)
+  (walls, standing, routes) = (plan.walls(), standing_walls(plan), plan.route_dots())
+  left = page.walls_left()
   for door in plan.doors {
     problems = page.problems_of(door.line)
     opening = range(1, door.steps - 1)
@@ -678,7 +612,7 @@ test "a door is reported if it's off its wall, too small or blocked, and not oth
 test "every door is a way through on the finished page, or is reported" (seed: u32) {
   plan = sample(seed)
   page = emboss(plan)
-  (walls, left) = (plan.walls(), plan.walls_left(page))
+  (walls, left) = (plan.walls(), page.walls_left())
   for door in plan.doors {
     if not page.problems_of(door.line).is_empty() { continue }
     ways = range(0, door.steps).filter(step => {
@@ -693,7 +627,7 @@ test "every door has taken some wall from the finished page, or is reported" (se
   // Few doors are both narrow and astray, so each seed draws several plans.
   for plan in several_samples(seed) {
     page = emboss(plan)
-    (walls, left) = (plan.walls(), plan.walls_left(page))
+    (walls, left) = (plan.walls(), page.walls_left())
     taken = plan.dots_where((x, y) => walls.has(x, y) and not left.has(x, y))
     for door in plan.doors {
       is_in_a_wall = range(0, door.steps).any(step => door.meets(step, door.tolerance(), taken))
@@ -713,7 +647,7 @@ fn Door.may_widen_to(self, x: Int, y: Int) -> Bool {
 test "a route that takes a wall is reported, unless it's widening its own door" (seed: u32) {
   plan = sample(seed)
   page = emboss(plan)
-  standing = plan.standing()
+  standing = standing_walls(plan)
   for route in plan.routes {
     ink = plan.dots_at(route.ink())
     doors = plan.doors.filter(door => door.is_crossed_by(ink))
@@ -767,10 +701,6 @@ fn Outcome.conflicts(self) -> List<(Int, Int)> {
   })
 }
 
-fn Sample.without(self, start: Str) -> Sample {
-  Sample { ..self, lines: @lines.filter(line => not line.starts_with(start)) }
-}
-
 test "legend lines add no conflict and blank no room, and only those for rooms change the page" (
   seed: u32,
 ) {
@@ -795,7 +725,7 @@ fn Sample.corner_dots(self) -> Dots {
 }
 
 fn Sample.has_sign_by_corner(self, page: Outcome) -> Bool {
-  @placed_signs(page).any(((sign, at)) => sign.any_dot(at, (x, y) => @is_by_corner(x, y)))
+  page.placed_signs().any(((sign, at)) => sign.any_dot(at, (x, y) => @is_by_corner(x, y)))
 }
 
 // Whether a wall or a route is in the corner mark's way.

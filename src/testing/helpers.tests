@@ -101,3 +101,8 @@ pub fn pairs_where(count: Int, touch: fn(Int, Int) -> Bool) -> List<(Int, Int)> 
 
   pairs
 }
+
+// Returns the numbers from `first` to `last`, including both.
+pub fn range(first: Int, last: Int) -> List<Int> {
+  List.filled_by(max(last + 1 - first, 0), at => first + at)
+}

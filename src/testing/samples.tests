@@ -1,6 +1,7 @@
-// Random plans for rules.tests and legend.tests. Each is written as text, and also worked out in
+// Random plans for tests of whole pages. Each is written as text, and also worked out in
 // dots by plain arithmetic that shares nothing with the program's.
 import random
+import ./helpers { several_seeds }
 
 pub data Spot { x: Int, y: Int }
 
@@ -353,6 +354,15 @@ pub fn sample(seed: u32) -> Sample {
   writer.plan
 }
 
+pub fn several_samples(seed: u32) -> List<Sample> {
+  several_seeds(seed, 30).map(each => sample(each))
+}
+
+// Returns the plan without the lines that start so.
+pub fn Sample.without(self, start: Str) -> Sample {
+  Sample { ..self, lines: @lines.filter(line => not line.starts_with(start)) }
+}
+
 // Returns a plan with few rooms, so that its top right corner is often free, and with labels and
 // symbols near that corner. It has no corner line.
 pub fn cornered_sample(seed: u32) -> Sample {
@@ -482,6 +492,8 @@ pub fn Dots.has(self, x: Int, y: Int) -> Bool {
   0 <= y < @rows.size and 0 <= x < @rows[y].size and @rows[y][x]
 }
 
+pub fn Dots.has_spot(self, spot: Spot) -> Bool { @has(spot.x, spot.y) }
+
 // Whether there's one that's at most `reach` columns and rows away.
 pub fn Dots.is_near(self, x: Int, y: Int, reach: Int) -> Bool {
   for near_y in max(y - reach, 0)..min(y + reach + 1, @rows.size) {
@@ -496,6 +508,22 @@ pub fn Dots.is_near(self, x: Int, y: Int, reach: Int) -> Bool {
 // Returns where the top left dot of its picture is, after a move.
 pub fn Sign.top_left(self, x: Int, y: Int) -> Spot {
   Spot { x: @middle.x + x - @picture[0].size / 2, y: @middle.y + y - @picture.size / 2 }
+}
+
+// Whether any dot of a sign that's at this corner passes the test.
+pub fn Sign.any_dot(self, corner: Spot, is_wanted: fn(Int, Int) -> Bool) -> Bool {
+  for y in 0..@picture.size {
+    for x in 0..@picture[0].size {
+      if is_wanted(corner.x + x, corner.y + y) { return true }
+    }
+  }
+
+  false
+}
+
+// Whether a dot is within two of a sign that's at this corner, or within four to its left or right.
+pub fn Sign.keeps_blank(self, corner: Spot, x: Int, y: Int) -> Bool {
+  -4 <= x - corner.x < @picture[0].size + 4 and -2 <= y - corner.y < @picture.size + 2
 }
 
 pub fn Room.outline(self) -> List<Spot> { path_through(@corners + [@corners[0]]) }
