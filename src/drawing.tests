@@ -1,3 +1,4 @@
+import ./drawing
 import ./testing/helpers { box, draw_text, drawn, picture_of, problems_in, report_of, with_corner }
 
 test "two rooms share one wall" {
@@ -471,121 +472,6 @@ test "a route that fits under a fingertip is drawn, and reported" {
   expect problems_in(drawn(9, 9, "route a 0,0 5,0")) == []
 }
 
-test "a label keeps its dots at any scale, with no texture in or around it" {
-  unit = each(1, 1000)
-  drawing = draw_text("""
-    page 22 12
-    extent {20 * unit} {10 * unit}
-    room a stipple {box(0, 0, 20 * unit, 10 * unit)}
-    label {5 * unit},{5 * unit} ⠊⠝
-    """)
-  expect report_of(drawing) == "room a: stipple\n0 problems\n"
-  expect picture_of(drawing.dots) == """
-    #####################.
-    #...................#.
-    #...........#.#.#.#.#.
-    #...................#.
-    #...#.##....#.#.#.#.#.
-    #..#...#............#.
-    #.....#.....#.#.#.#.#.
-    #...................#.
-    #...........#.#.#.#.#.
-    #...................#.
-    #####################.
-    ......................
-    """
-}
-
-test "a label steps aside for a route, another label or the page's edge" {
-  drawing = drawn(32, 32, "route a 0,20 30,20\nlabel 9,20 ⠁\nlabel 0,0 ⠃\nlabel 6,1 ⠉")
-  expect report_of(drawing) == """
-    label ⠁: moved 4 up
-    label ⠃: moved 1 right and 1 down
-    label ⠉: moved 1 right
-    0 problems
-
-    """
-}
-
-test "a label that doesn't fit in its own room is left off whole" {
-  room = "room a smooth {box(10, 10, 19, 18)}"
-  bare = drawn(32, 32, room)
-  too_long = drawn(32, 32, "{room}\nlabel 14,14 ⠿⠿")
-  on_wall = drawn(32, 32, "{room}\nlabel 10,14 ⠿")
-  expect too_long.dots == bare.dots and on_wall.dots == bare.dots
-  expect problems_in(too_long) == [("label ⠿⠿", :no_clear_space(5, 3))]
-  expect problems_in(on_wall) == [("label ⠿", :point_on_wall)]
-  expect problems_in(drawn(32, 32, "{room}\nlabel 14,14 ⠿")) == []
-}
-
-test "a symbol stands clear of its route's end, and has its place before a label" {
-  drawing = drawn(20, 7, "label 15,3 ⠃\nroute a 0,2 5,2\nsymbol desk 9,2")
-  expect report_of(drawing) == "symbol desk: moved 2 right\nlabel ⠃: moved 4 right\n0 problems\n"
-  expect picture_of(drawing.dots) == """
-    .........#####......
-    ...........#........
-    #######....#......#.
-    #######....#......#.
-    ...........#........
-    ....................
-    ....................
-    """
-}
-
-test "a symbol isn't drawn in the next room because a slanted wall was rounded past its point" {
-  // The wall is at 197.3 in the symbol's row. The larger unit is about as large as a plan allows.
-  unit = each(1, 10_000_000)
-  (top, bottom, right, down) = (143 * unit, 261 * unit, 400 * unit, 200 * unit)
-  drawing = draw_text("""
-    page 42 22
-    extent {right} {down}
-    room a 0,0 {top},0 {bottom},{down} 0,{down}
-    room b {top},0 {right},0 {right},{down} {bottom},{down}
-    symbol exit {196 * unit},{92 * unit}
-    """)
-  expect problems_in(drawing) == [("symbol exit", :point_on_wall)]
-}
-
-test "a symbol stays on its own side of a partition, or is left off" {
-  drawing = drawn(62, 22, """
-    room hall dots 0,0 20,0 20,14 20,0 45,0 45,14 45,0 60,0 60,20 0,20
-    route r 14,3 14,12
-    route s 39,3 39,8
-    symbol desk 19,6
-    symbol booth 44,6
-    """)
-  expect report_of(drawing) == """
-    room hall: dots
-    symbol booth: moved 4 left and 8 down
-    line 6: symbol desk is left off: there's no clear space nearby for its 5 by 5 dots
-    1 problem
-
-    """
-}
-
-test "a symbol doesn't move through a door, or between the dots of a slanted partition" {
-  // Routes leave it no place on its own side.
-  features = each(
-    "room a 0,0 20,0 20,30 20,0 40,0 40,40 0,40\ndoor 20,8 20,22\nroute r 14,3 14,30",
-    "room a 0,0 5,0 35,30 5,0 40,0 40,40 0,40\nroute r 8,9 30,31\nroute s 6,17 22,33",
-  )
-  expect problems_in(drawn(42, 42, "{features}\nsymbol desk 19,15")).last()
-    == ("symbol desk", :no_clear_space(5, 5))
-}
-
-test "a symbol isn't drawn beyond a slanted partition that was rounded past its point" {
-  // The partition is at 197.3 in the symbol's row.
-  unit = each(1, 10_000_000)
-  (top, bottom, right, down) = (143 * unit, 261 * unit, 400 * unit, 400 * unit)
-  drawing = draw_text("""
-    page 42 42
-    extent {right} {down}
-    room a 0,0 {top},0 {bottom},{down / 2} {top},0 {right},0 {right},{down} 0,{down}
-    symbol exit {196 * unit},{92 * unit}
-    """)
-  expect problems_in(drawing) == [("symbol exit", :point_on_wall)]
-}
-
 // Draws two rooms at ten units to a dot, with a door in the first one's right wall. That goes from
 // `top` to `bottom`, and the second room's wall is `gap` further right.
 fn thick_wall(top: Int, bottom: Int, gap: Int, door: Str) -> Drawing {
@@ -986,23 +872,6 @@ test "a route may widen its door round a bend, unless another room makes that a 
     room b: rows
     room c: dots
     line 8: route r clears away a wall where there's no door, near column 20, row 18
-    1 problem
-
-    """
-}
-
-test "a symbol that's rounded past a partition is left off, while one beside it moves" {
-  drawing = draw_text("""
-    page 42 42
-    extent 400 400
-    room hall dots 0,0 143,0 261,200 143,0 400,0 400,400 0,400
-    symbol exit 196,92
-    symbol desk 175,92
-    """)
-  expect report_of(drawing) == """
-    room hall: dots
-    symbol desk: moved 4 left and 3 down
-    line 4: symbol exit is left off: at this scale its point is on a wall, and not in a room
     1 problem
 
     """

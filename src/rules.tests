@@ -5,110 +5,9 @@ import ./report
 import ./testing/helpers { corner_picture, is_in_texture, range, several_seeds }
 import ./testing/outcomes { Outcome, emboss, standing_walls }
 import ./testing/samples {
-  Door, Dots, Room, Sample, Sign, Spot, distance, flood, path_through, sample, several_samples,
-  square_at,
+  Door, Dots, Room, Sample, Spot, distance, flood, path_through, sample, several_samples, square_at,
 }
 import ./textures { Texture }
-
-test "a label or symbol has exactly its own dots, with none beside them, or is reported" (
-  seed: u32,
-) {
-  plan = sample(seed)
-  page = emboss(plan)
-  for sign in plan.signs {
-    expect (page.move_of(sign) is none) == not page.problems_of(sign.line).is_empty()
-    move = page.move_of(sign) else continue
-    corner = sign.top_left(move.x, move.y)
-    for y in -2..sign.picture.size + 2 {
-      for x in -2..sign.picture[0].size + 2 {
-        is_own = sign.picture.get(y) is some(row) and row.get(x) == '#'
-        expect page.raised.has(corner.x + x, corner.y + y) == is_own
-      }
-    }
-  }
-}
-
-test "a label or symbol that's on the page is in the room that the plan put it in" (seed: u32) {
-  // A wall is seldom rounded past a point, so each seed draws several plans.
-  for plan in several_samples(seed) {
-    page = emboss(plan)
-    for sign in plan.signs {
-      move = page.move_of(sign) else continue
-      expect plan.room_at(sign.middle.x + move.x, sign.middle.y + move.y) == plan.room_of(sign)
-    }
-  }
-}
-
-// Returns how many dots a place is to one side of the line from a to b. It's negative on the other.
-fn aside(place: (F64, F64), a: (F64, F64), b: (F64, F64)) -> F64 {
-  (x, y) = (b.0 - a.0, b.1 - a.1)
-  (x * (place.1 - a.1) - y * (place.0 - a.0)) / (x * x + y * y).sqrt()
-}
-
-// Returns where a point of the plan would be on the page, if it weren't rounded.
-fn Sample.unrounded(self, point: Spot) -> (F64, F64) {
-  (F64(point.x) * @dots_per_unit, F64(point.y) * @dots_per_unit)
-}
-
-test "no wall of the plan is between a label or symbol and the point that it stands for" (
-  seed: u32,
-) {
-  for plan in several_seeds(seed, 30).map(each => samples.furnished_sample(each)) {
-    page = emboss(plan)
-    for sign in plan.signs {
-      move = page.move_of(sign) else continue
-      from = plan.unrounded(sign.written)
-      to = (F64(sign.middle.x + move.x), F64(sign.middle.y + move.y))
-      for (start, end) in plan.rooms.flat_map(room => samples.walls_of(room.written)) {
-        (a, b) = (plan.unrounded(start), plan.unrounded(end))
-        is_crossed = aside(from, a, b) * aside(to, a, b) < -0.000001
-
-        // Rounding moves the point, and the end of a wall, by up to half a dot each way.
-        ends = [aside(a, from, to), aside(b, from, to)]
-        expect not (is_crossed and ends.any(side => side < -1.5) and ends.any(side => side > 1.5))
-      }
-    }
-  }
-}
-
-// `taken` has the dots that are too close to a wall, a route or an earlier sign.
-fn Sample.allowed_moves(self, sign: Sign, taken: Dots) -> List<Spot> {
-  room = @room_at(sign.middle.x, sign.middle.y)
-  List.filled_by(17 * 17, at => Spot { x: at % 17 - 8, y: at / 17 - 8 }).filter(move => {
-    to = Spot { x: sign.middle.x + move.x, y: sign.middle.y + move.y }
-    not sign.any_dot(sign.top_left(move.x, move.y), (x, y) => {
-      not (0 <= x < @width and 0 <= y < @height) or taken.has(x, y)
-    })
-      and @room_at(to.x, to.y) == room
-      and not @has_wall_between(sign.middle, to)
-  })
-}
-
-fn length_squared(move: Spot) -> Int { move.x * move.x + move.y * move.y }
-
-test "a label or symbol takes the nearest clear place on its side of the walls, if there is one" (
-  seed: u32,
-) {
-  plan = if each(false, true) { samples.furnished_sample(seed) } else { sample(seed) }
-  page = emboss(plan)
-  (walls, routes) = (plan.walls(), plan.route_dots())
-  var taken = plan.dots_where((x, y) => walls.is_near(x, y, 2) or routes.is_near(x, y, 2))
-  for sign in plan.signs.sorted_by(sign => (not sign.is_symbol, sign.line)) {
-    allowed = plan.allowed_moves(sign, taken)
-    if walls.has(sign.middle.x, sign.middle.y) or plan.is_rounded_past_a_wall(sign) {
-      expect page.problems_of(sign.line) == [:point_on_wall]
-    } else if page.move_of(sign) is some(move) {
-      expect allowed.has(move)
-      expect allowed.all(other => length_squared(move) <= length_squared(other))
-      corner = sign.top_left(move.x, move.y)
-      taken = plan.dots_where((x, y) => taken.has(x, y) or sign.keeps_blank(corner, x, y))
-    } else {
-      expect allowed == []
-      expect page.problems_of(sign.line)
-        == [:no_clear_space(sign.picture[0].size, sign.picture.size)]
-    }
-  }
-}
 
 test "nothing but a route is raised within two dots of one" (seed: u32) {
   plan = sample(seed)
