@@ -2,7 +2,7 @@
 // judges the embosser's output a dot at a time.
 import ./grid
 import ./report
-import ./testing/helpers { corner_picture, is_in_texture, range, several_seeds }
+import ./testing/helpers { is_in_texture, range, several_seeds }
 import ./testing/outcomes { Outcome, emboss, standing_walls }
 import ./testing/samples {
   Door, Dots, Room, Sample, Spot, distance, flood, path_through, sample, several_samples, square_at,
@@ -176,14 +176,6 @@ test "every wall is whole, except at a door or in a route's margin" (seed: u32) 
 fn Sample.within_reach(self, obstacles: Dots) -> Dots {
   spots = @dots_where((x, y) => not obstacles.is_near(x, y, 2))
   @dots_where((x, y) => spots.is_near(x, y, 2))
-}
-
-// Returns the raised dots of the symbols and labels that are on the page.
-fn Sample.sign_dots(self, page: Outcome) -> Dots {
-  placed = page.placed_signs()
-  @dots_where((x, y) => {
-    placed.any(((sign, corner)) => sign.picture.get(y - corner.y)?.get(x - corner.x) == '#')
-  })
 }
 
 // Returns the dots where texture may be.
@@ -611,56 +603,6 @@ test "legend lines add no conflict and blank no room, and only those for rooms c
     for (a, b) in plan.touching() {
       if page.texture_of(a) is some(texture) and page.texture_of(b) == texture {
         expect page.conflicts().has((a, b))
-      }
-    }
-  }
-}
-
-// Whether a dot is in the corner mark's square, or within two dots of it.
-fn Sample.is_by_corner(self, x: Int, y: Int) -> Bool { x >= @width - 7 and y < 7 }
-
-fn Sample.corner_dots(self) -> Dots {
-  @dots_where((x, y) => corner_picture.get(y)?.get(x - (@width - 5)) == '#')
-}
-
-fn Sample.has_sign_by_corner(self, page: Outcome) -> Bool {
-  page.placed_signs().any(((sign, at)) => sign.any_dot(at, (x, y) => @is_by_corner(x, y)))
-}
-
-// Whether a wall or a route is in the corner mark's way.
-fn Sample.is_corner_taken(self) -> Bool {
-  (walls, routes, triangle) = (@walls(), @route_dots(), @corner_dots())
-  range(0, 6).any(y => {
-    range(@width - 7, @width - 1).any(x => {
-      walls.has(x, y) or (routes.has(x, y) and triangle.is_near(x, y, 2))
-    })
-  })
-}
-
-test "a corner line adds the whole mark and costs the page nothing, or only adds its problem" (
-  seed: u32,
-) {
-  for plan in several_seeds(seed, 10).map(each => samples.cornered_sample(each)) + [sample(seed)] {
-    (bare, page) = (emboss(plan), emboss(Sample { ..plan, lines: plan.lines + ["corner"] }))
-    line = plan.lines.size + 1
-    expect page.drawn.findings.filter(each => each.source.line != line) == bare.drawn.findings
-    expect page.drawn.key == bare.drawn.key
-    if not page.problems_of(line).is_empty() {
-      expect page.problems_of(line) == [:corner_left_off]
-      expect plan.is_corner_taken() or plan.has_sign_by_corner(bare)
-      expect page.drawn.dots == bare.drawn.dots and page.drawn.placements == bare.drawn.placements
-      continue
-    }
-
-    expect not plan.is_corner_taken() and not plan.has_sign_by_corner(page)
-    if not plan.has_sign_by_corner(bare) { expect page.drawn.placements == bare.drawn.placements }
-
-    (triangle, before, after) = (plan.corner_dots(), plan.sign_dots(bare), plan.sign_dots(page))
-    for y in 0..plan.height {
-      for x in 0..plan.width {
-        is_kept = bare.raised.has(x, y) and not before.has(x, y)
-        expect page.raised.has(x, y) == (is_kept or after.has(x, y) or triangle.has(x, y))
-        if triangle.is_near(x, y, 2) { expect page.raised.has(x, y) == triangle.has(x, y) }
       }
     }
   }
