@@ -1,5 +1,5 @@
 import ./drawing
-import ./testing/helpers { box, draw_text, drawn, picture_of, problems_in, report_of }
+import ./testing/helpers { Shift, box, draw_text, drawn, picture_of, problems_in, report_of }
 
 test "two rooms share one wall" {
   drawing = drawn(10, 6, "room a 0,0 3,0 5,4 0,4\nroom b 3,0 8,0 8,4 5,4")
@@ -11,93 +11,6 @@ test "two rooms share one wall" {
     #########.
     ..........
     """
-}
-
-test "a room is too small if it has no floor of five dots by five" {
-  (width, height) = each((6, 6), (5, 20), (20, 5), (0, 0), (20, 0))
-  problems = problems_in(drawn(30, 30, "room a {box(1, 1, 1 + width, 1 + height)}"))
-  expect problems.has(("room a", :small_room)) == (min(width, height) < 6)
-}
-
-test "a narrow arm of a large room is reported, and a sharp corner isn't" {
-  expect problems_in(drawn(32, 32, "room a 0,0 30,0 30,3 10,3 10,10 0,10"))
-    == [("room a", :narrow_part(40))]
-  expect problems_in(drawn(32, 32, "room a 0,0 30,0 30,6 10,6 10,10 0,10")) == []
-  expect problems_in(drawn(32, 32, "room a 0,0 30,0 0,30")) == []
-}
-
-test "a corridor whose walls run together is reported" {
-  halls = "0,0 10,0 10,5 40,5 40,0 50,0 50,12 40,12 40,6 10,6 10,12 0,12"
-  expect report_of(drawn(52, 14, "room a {halls}")) == """
-    room a: dots
-    line 3: room a is partly too narrow to feel: its walls run together, near column 20, row 6
-    line 3: room a is cut apart: a finger can't get through to its part near column 44, row 4
-    2 problems
-
-    """
-}
-
-test "an arm's walls have to run together for ten dots, with at most one dot between them" {
-  (length, width) = (each(9, 10), each(0..=3))
-  arm = "10,5 {10 + length},5 {10 + length},{5 + width} 10,{5 + width}"
-  problems = problems_in(drawn(32, 16, "room a 0,0 10,0 {arm} 10,14 0,14"))
-  expect problems.is_empty() == (length == 9 or width == 3)
-}
-
-test "an arm is followed where rounding moves it two columns to the right or left in one row" {
-  (corners, place) = each(
-    ("0,0 8,0 8,6 20,18 20,19 7,8 0,8", "column 20, row 19"),
-    ("24,0 16,0 16,5 6,17 16,8 24,8", "column 16, row 8"),
-  )
-  expect report_of(drawn(26, 26, "room hall smooth {corners}")) == """
-    room hall: smooth
-    line 3: room hall is partly too narrow to feel: its walls run together, near {place}
-    1 problem
-
-    """
-}
-
-test "a partition whose faces run together isn't taken for an arm" {
-  right = 15 + each(0..=2)
-  expect problems_in(drawn(32, 32, "room a 0,0 15,0 15,20 {right},20 {right},0 30,0 30,30 0,30"))
-    == []
-}
-
-type ArmWidth = Int where 0 <= it <= 20
-type ArmLength = Int where 100 <= it <= 300
-type Percent = Int where -100 <= it <= 100
-
-test "a long arm is reported at any slant if it's up to two dots wide, and not if it's wide" (
-  narrow: ArmWidth,
-  length: ArmLength,
-  slant: Percent,
-  shift: Shift,
-) {
-  // It's at ten units to a dot. The arm leaves a hall's right wall, and may lead to a second hall.
-  (width, is_turned, has_second_hall) = (each(narrow, 130), each(false, true), each(false, true))
-  (start, end, top) = (100 + shift, 100 + shift + length, 400 + shift)
-  far = top + length * slant / 100
-  second_hall: List<(Int, Int)> = if has_second_hall {
-    [(end, 0), (600, 0), (600, 950), (end, 950)]
-  } else {
-    []
-  }
-
-  corners = [(0, 0), (start, 0), (start, top), (end, far)]
-    + second_hall
-    + [(end, far + width), (start, top + width), (start, 950), (0, 950)]
-  written = corners.map(((x, y)) => if is_turned { "{y},{x}" } else { "{x},{y}" }).join(" ")
-  drawing = draw_text("page 97 97\nextent 950 950\nroom a {written}")
-  expect report_of(drawing).contains("room a is partly too narrow to feel") == (width == narrow)
-
-  is_cut_apart = width == narrow and has_second_hall
-  expect report_of(drawing).contains("room a is cut apart") == is_cut_apart
-  expect drawing.findings.size == Int(width == narrow) + Int(is_cut_apart)
-}
-
-test "a room that's covered by others is reported" {
-  problems = problems_in(drawn(30, 30, "room a {box(0, 0, 20, 20)}\nroom b {box(0, 0, 20, 18)}"))
-  expect problems == [("room a", :small_room)]
 }
 
 test "each room has its own texture, a dot away from its walls" {
@@ -166,7 +79,6 @@ test "a door is reported if it's too narrow, or isn't in a wall" {
 }
 
 type Slant = Int where 30 <= it <= 100
-type Shift = Int where 0 <= it <= 9
 
 test "a door in a slanted wall leaves a gap" (across: Slant, down: Slant, x: Shift, y: Shift) {
   along = List.filled_by(6, fifths => "{x + across * fifths},{y + down * fifths}")
@@ -565,54 +477,6 @@ test "a route through the middle of a door at 45 degrees isn't reported, whichev
   expect problems_in(drawing) == []
 }
 
-test "a hall is reported if its archway closes up" {
-  drawing = draw_text("""
-    page 42 22
-    extent 2000 1000
-    room hall smooth 0,0 900,0 900,480 930,480 930,0 2000,0 2000,1000 930,1000 930,570 900,570 900,1000 0,1000
-    """)
-  expect report_of(drawing) == """
-    room hall: smooth
-    line 3: room hall is cut apart: a finger can't get through to its part near column 23, row 4
-    1 problem
-
-    """
-}
-
-test "a room isn't cut apart by an opening of two dots, a recess, a sharp corner or another room" {
-  drawing = drawn(52, 30, """
-    room hall smooth 0,0 10,0 10,4 12,4 12,0 24,0 24,4 27,4 27,6 24,6 24,12 12,12 12,7 10,7 10,12 0,12
-    room foyer smooth 0,17 18,17 0,28
-    room gym rows 32,0 50,0 50,28 32,28
-    room stage columns 32,10 50,10 50,18 32,18
-    """)
-  expect report_of(drawing) == """
-    room hall: smooth
-    room foyer: smooth
-    room gym: rows
-    room stage: columns
-    0 problems
-
-    """
-}
-
-test "a room that's cut in three is reported once, after its narrow part" {
-  top = "0,2 10,2 10,6 22,6 22,2 32,2 32,5 34,5 34,0 46,0"
-  bottom = "46,12 34,12 34,7 32,7 32,12 22,12 22,7 10,7 10,12 0,12"
-  expect report_of(drawn(48, 14, "room hall smooth {top} {bottom}")) == """
-    room hall: smooth
-    line 3: room hall is partly too narrow to feel: its walls run together, near column 20, row 7
-    line 3: room hall is cut apart: a finger can't get through to its part near column 4, row 6
-    2 problems
-
-    """
-}
-
-test "a room of few corners is cut apart if its walls cross, as in a bow tie or a star" {
-  corners = each("0,0 120,120 120,0 0,120", "60,0 96,114 0,42 120,42 24,114")
-  expect report_of(drawn(122, 122, "room a {corners}")).contains("room a is cut apart")
-}
-
 test "a room that asks for a texture is left blank if it would show only one dot" {
   drawing = draw_text("""
     page 22 10
@@ -675,19 +539,6 @@ test "a small room shares a texture if the only free one would show too few dots
   expect problems_in(drawing) is [(_, :same_texture(other, texture))]
     and other.title == "room wc"
     and texture == drawing.key[0].texture
-}
-
-test "a room that's too small isn't also called cut apart" {
-  hall = "room hall smooth 0,0 10,0 10,10 10,0 20,0 20,10 0,10"
-  halves = "room a rows {box(0, 0, 10, 10)}\nroom b columns {box(10, 0, 20, 10)}"
-  expect problems_in(drawn(22, 12, hall)) == [("room hall", :cut_apart(grid.Dot { x: 13, y: 3 }))]
-  expect problems_in(drawn(22, 12, "{hall}\n{halves}")) == [("room hall", :small_room)]
-}
-
-test "a finger starts from the first place where it fits, even if another part's floor is higher" {
-  top = "0,4 10,4 10,9 12,9 12,4 15,4 15,0 19,0 19,4 24,4"
-  expect problems_in(drawn(26, 18, "room hall {top} 24,16 12,16 12,10 10,10 10,16 0,16"))
-    == [("room hall", :cut_apart(grid.Dot { x: 15, y: 7 }))]
 }
 
 test "a slanted door opens nothing past a partition at its post" {

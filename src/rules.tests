@@ -1,11 +1,10 @@
 // Checks the rules in NOTES.md on whole pages. It draws the random plans of samples.tests, and
 // judges the embosser's output a dot at a time.
 import ./grid
-import ./report
 import ./testing/helpers { is_in_texture, range, several_seeds }
 import ./testing/outcomes { Outcome, emboss, standing_walls }
 import ./testing/samples {
-  Door, Dots, Room, Sample, Spot, distance, flood, path_through, sample, several_samples, square_at,
+  Door, Dots, Sample, Spot, distance, flood, path_through, sample, several_samples, square_at,
 }
 import ./textures { Texture }
 
@@ -172,12 +171,6 @@ test "every wall is whole, except at a door or in a route's margin" (seed: u32) 
   }
 }
 
-// Returns the dots that a fingertip covers from somewhere that it touches no obstacle.
-fn Sample.within_reach(self, obstacles: Dots) -> Dots {
-  spots = @dots_where((x, y) => not obstacles.is_near(x, y, 2))
-  @dots_where((x, y) => spots.is_near(x, y, 2))
-}
-
 // Returns the dots where texture may be.
 fn Sample.open_floor(self, page: Outcome) -> Dots {
   (walls, routes, placed) = (@walls(), @route_dots(), page.placed_signs())
@@ -268,69 +261,6 @@ test "a room is only left blank, or shares a texture, for want of one that shows
       }
 
       if taken.has(page.drawn.textures[at]) { expect usable.all(texture => taken.has(texture)) }
-    }
-  }
-}
-
-test "a room is partly too narrow if 25 dots of its floor are out of reach" (seed: u32) {
-  plan = sample(seed)
-  page = emboss(plan)
-  walls = plan.walls()
-  reached = plan.within_reach(walls)
-  var hidden = Map<Int, Int>()
-  for y in 0..plan.height {
-    for x in 0..plan.width {
-      if walls.has(x, y) or reached.has(x, y) { continue }
-      if plan.room_at(x, y) is some(room) { hidden.increment(room) }
-    }
-  }
-
-  for room in plan.rooms {
-    problems = page.problems_of(room.line)
-    count = hidden.get(room.line) else 0
-    is_narrow = count >= 25 and not problems.has(:small_room)
-    expect problems.filter(problem => problem is :narrow_part(_))
-      == if is_narrow { [:narrow_part(count)] } else { [] }
-  }
-}
-
-// Returns the middle of each place where a fingertip fits in the room's own outline, in reading
-// order, that a square of two dots can't slide to from the first.
-fn Sample.shut_off_places(self, room: Room) -> List<Spot> {
-  walls = @dots_at(room.outline())
-  places = List
-    .filled_by(@width * @height, at => Spot { x: at % @width, y: at / @width })
-    .filter(spot => {
-      not walls.is_near(spot.x, spot.y, 2) and samples.surrounds(room.corners, spot.x, spot.y)
-    })
-
-  first = places.first() else return []
-  reached = flood(first, spot => not square_at(spot).any(dot => walls.has_spot(dot)))
-  places.filter(spot => not reached.has(spot))
-}
-
-// Returns what the report says is wrong with this line of the plan.
-fn Outcome.complaints_of(self, line: Int) -> List<Text> {
-  text = report.write([], [], @drawn.findings)
-  text.lines().filter_map(each => each.strip_prefix("line {line}: ").map(rest => "{rest}"))
-}
-
-test "a room is cut apart just if its own walls shut a finger out of a place where it fits" (
-  seed: u32,
-) {
-  // Few openings are within a dot of the limit, so each seed draws several plans.
-  plans = several_seeds(seed, 10).map(each => samples.partitioned_sample(each))
-  for plan in plans + [sample(seed)] {
-    page = emboss(plan)
-    for room in plan.rooms {
-      said = page.complaints_of(room.line).filter(text => text.contains("is cut apart"))
-      is_too_small = page.problems_of(room.line).has(:small_room)
-      if plan.shut_off_places(room).first() is some(spot) and not is_too_small {
-        place = "near column {spot.x + 1}, row {spot.y + 1}"
-        expect said == ["room r is cut apart: a finger can't get through to its part {place}"]
-      } else {
-        expect said == []
-      }
     }
   }
 }

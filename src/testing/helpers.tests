@@ -106,3 +106,6 @@ pub fn pairs_where(count: Int, touch: fn(Int, Int) -> Bool) -> List<(Int, Int)> 
 pub fn range(first: Int, last: Int) -> List<Int> {
   List.filled_by(max(last + 1 - first, 0), at => first + at)
 }
+
+// How far a feature is from a dot, at ten units to a dot.
+pub type Shift = Int where 0 <= it <= 9

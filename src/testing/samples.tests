@@ -505,6 +505,12 @@ pub fn Dots.is_near(self, x: Int, y: Int, reach: Int) -> Bool {
   false
 }
 
+// Returns the dots that a fingertip covers from somewhere that it touches no obstacle.
+pub fn Sample.within_reach(self, obstacles: Dots) -> Dots {
+  spots = @dots_where((x, y) => not obstacles.is_near(x, y, 2))
+  @dots_where((x, y) => spots.is_near(x, y, 2))
+}
+
 // Returns where the top left dot of its picture is, after a move.
 pub fn Sign.top_left(self, x: Int, y: Int) -> Spot {
   Spot { x: @middle.x + x - @picture[0].size / 2, y: @middle.y + y - @picture.size / 2 }
