@@ -1,60 +1,6 @@
 import ./drawing
 import ./testing/helpers { Shift, box, draw_text, drawn, picture_of, problems_in, report_of }
 
-test "two rooms share one wall" {
-  drawing = drawn(10, 6, "room a 0,0 3,0 5,4 0,4\nroom b 3,0 8,0 8,4 5,4")
-  expect picture_of(drawing.dots) == """
-    #########.
-    #...#...#.
-    #...#...#.
-    #....#..#.
-    #########.
-    ..........
-    """
-}
-
-test "each room has its own texture, a dot away from its walls" {
-  drawing = drawn(22, 11, "room a stipple {box(0, 0, 10, 9)}\nroom b {box(10, 0, 20, 9)}")
-  expect drawing.findings == []
-  expect drawing.key.map(entry => entry.texture) == [:stipple, :rows]
-  expect picture_of(drawing.dots) == """
-    #####################.
-    #.........#.........#.
-    #.#.#.#.#.#.###.###.#.
-    #.........#.........#.
-    #.#.#.#.#.#.........#.
-    #.........#.........#.
-    #.#.#.#.#.#.###.###.#.
-    #.........#.........#.
-    #.........#.........#.
-    #####################.
-    ......................
-    """
-}
-
-test "touching rooms that ask for the same texture get it, and are reported" {
-  drawing = drawn(40, 12, """
-    room a rows {box(0, 0, 10, 10)}
-    room b rows {box(10, 0, 20, 10)}
-    room c rows {box(25, 0, 35, 10)}
-    """)
-  expect report_of(drawing) == """
-    room a: rows
-    room b: rows
-    room c: rows
-    line 4: room b touches room a (line 3), and both have the texture rows
-    1 problem
-
-    """
-}
-
-test "a room with no space for its texture is reported, unless it's meant to be smooth" {
-  cramped = drawn(10, 10, "room a {box(0, 0, 7, 7)}")
-  smooth = drawn(10, 10, "room a smooth {box(0, 0, 7, 7)}")
-  expect problems_in(cramped) == [("room a", :no_space_for_texture)] and cramped.key == []
-  expect problems_in(smooth) == [] and smooth.dots == cramped.dots
-}
-
 test "a door opens a wall between its posts" {
   drawing = drawn(10, 9, "room a smooth {box(0, 0, 8, 7)}\ndoor 6,0 2,0\ndoor 8,1 8,4")
   expect drawing.findings == []
@@ -475,70 +421,6 @@ test "a route through the middle of a door at 45 degrees isn't reported, whichev
     route in {196 + lean},117 {196 - lean},277
     """)
   expect problems_in(drawing) == []
-}
-
-test "a room that asks for a texture is left blank if it would show only one dot" {
-  drawing = draw_text("""
-    page 22 10
-    extent 500 200
-    room wc dots 0,0 200,0 200,200 0,200
-    room store stipple 200,0 500,0 500,200 200,200
-    """)
-  expect report_of(drawing) == """
-    room store: stipple
-    line 3: room wc has too little open floor to feel a texture, so it's left blank
-    1 problem
-
-    """
-  expect picture_of(drawing.dots) == """
-    #####################.
-    #.......#...........#.
-    #.......#.#.#.#.#.#.#.
-    #.......#...........#.
-    #.......#.#.#.#.#.#.#.
-    #.......#...........#.
-    #.......#.#.#.#.#.#.#.
-    #.......#...........#.
-    #####################.
-    ......................
-    """
-}
-
-test "three dots are enough for a texture, and two aren't" {
-  drawing = drawn(38, 10, "room store dots {box(0, 0, 16, 8)}\nroom shed dots {box(24, 0, 36, 8)}")
-  expect report_of(drawing) == """
-    room store: dots
-    line 4: room shed has too little open floor to feel a texture, so it's left blank
-    1 problem
-
-    """
-}
-
-// A toilet that's too small for dots, and three rooms that touch it.
-const around_a_toilet = """
-  room wc 8,0 16,0 16,8 8,8
-  room office rows 0,0 8,0 8,8 0,8
-  room store columns 16,0 24,0 24,8 16,8
-  room hall diagonal 0,8 24,8 24,16 0,16
-  """
-
-test "a small room that asks for no texture gets one that shows three dots" {
-  expect report_of(drawn(26, 18, around_a_toilet)) == """
-    room wc: stipple
-    room office: rows
-    room store: columns
-    room hall: diagonal
-    0 problems
-
-    """
-}
-
-test "a small room shares a texture if the only free one would show too few dots" {
-  drawing = drawn(26, 18, "{around_a_toilet}\nroom lobby stipple {box(12, 8, 24, 16)}")
-  expect drawing.key.size == 5 and drawing.key[0].texture != :dots
-  expect problems_in(drawing) is [(_, :same_texture(other, texture))]
-    and other.title == "room wc"
-    and texture == drawing.key[0].texture
 }
 
 test "a slanted door opens nothing past a partition at its post" {

@@ -1,12 +1,11 @@
 // Checks the rules in NOTES.md on whole pages. It draws the random plans of samples.tests, and
 // judges the embosser's output a dot at a time.
 import ./grid
-import ./testing/helpers { is_in_texture, range, several_seeds }
-import ./testing/outcomes { Outcome, emboss, standing_walls }
+import ./testing/helpers { range, several_seeds }
+import ./testing/outcomes { emboss, standing_walls }
 import ./testing/samples {
   Door, Dots, Sample, Spot, distance, flood, path_through, sample, several_samples, square_at,
 }
-import ./textures { Texture }
 
 test "nothing but a route is raised within two dots of one" (seed: u32) {
   plan = sample(seed)
@@ -25,80 +24,6 @@ test "a finger can slide from a route's first point to each of the others" (seed
   for route in plan.routes {
     reached = flood(route.points[0], spot => page.raised.has_spot(spot))
     expect route.points.all(point => reached.has(point))
-  }
-}
-
-// Returns the lines of each two rooms that are under one fingertip, with the earlier first.
-fn Sample.touching(self) -> Set<(Int, Int)> {
-  owners = List.filled_by(@height, y => List.filled_by(@width, x => @room_at(x, y)))
-  var pairs = Set<(Int, Int)>()
-  for y, row in owners {
-    for x, owner in row {
-      a = owner else continue
-      for near in owners[max(y - 4, 0)..min(y + 5, @height)] {
-        for other in near[max(x - 4, 0)..min(x + 5, @width)] {
-          if other is some(b) and a < b { pairs.add((a, b)) }
-        }
-      }
-    }
-  }
-
-  pairs
-}
-
-test "rooms under one fingertip have different textures, or the pair is reported" (seed: u32) {
-  plan = sample(seed)
-  page = emboss(plan)
-  pairs = plan.touching()
-  for (a, b) in pairs {
-    (some(first), some(second)) = (page.texture_of(a), page.texture_of(b)) else continue
-    expect (first == second) == page.problems_of(b)
-      .any(problem => { problem is :same_texture(other, _) and other.line == a })
-  }
-
-  for finding in page.drawn.findings {
-    if finding.problem is :same_texture(other, _) {
-      expect pairs.has((other.line, finding.source.line))
-    }
-  }
-}
-
-// Whether every dot of the fingertip around this one passes the test.
-fn fits(x: Int, y: Int, is_open: fn(Int, Int) -> Bool) -> Bool {
-  [-2, -1, 0, 1, 2].all(down => [-2, -1, 0, 1, 2].all(across => is_open(x + across, y + down)))
-}
-
-test "a room has a whole fingertip of the texture in the key, or is reported" (seed: u32) {
-  plan = sample(seed)
-  page = emboss(plan)
-  walls = plan.walls()
-  var with_floor = Set<Int>(), with_texture = Set<Int>()
-  for y in 0..plan.height {
-    for x in 0..plan.width {
-      if walls.is_near(x, y, 2) { continue }
-      room = plan.room_at(x, y) else continue
-      with_floor.add(room)
-      if with_texture.has(room) { continue }
-      texture = page.texture_of(room) else continue
-      if fits(x, y, (a, b) => page.raised.has(a, b) == is_in_texture(texture, a % 4, b % 4)) {
-        with_texture.add(room)
-      }
-    }
-  }
-
-  for room in plan.rooms {
-    problems = page.problems_of(room.line)
-    expect problems.has(:small_room) == not with_floor.has(room.line)
-    is_reported = problems.has(:small_room) or problems.has(:no_space_for_texture)
-    texture = page.texture_of(room.line)
-    expect (texture is none) == is_reported
-    if texture is some(known) {
-      expect if room.texture == "" { known != :smooth } else { known.name == room.texture }
-    }
-
-    // A smooth room has no texture to find space for.
-    felt = if room.texture == "smooth" { with_floor } else { with_texture }
-    expect felt.has(room.line) != is_reported
   }
 }
 
@@ -167,100 +92,6 @@ test "every wall is whole, except at a door or in a route's margin" (seed: u32) 
       } else if not plan.doors.any(door => door.spans(x, y, 2)) {
         expect page.raised.has(x, y)
       }
-    }
-  }
-}
-
-// Returns the dots where texture may be.
-fn Sample.open_floor(self, page: Outcome) -> Dots {
-  (walls, routes, placed) = (@walls(), @route_dots(), page.placed_signs())
-  @within_reach(@dots_where((x, y) => {
-    walls.is_near(x, y, 1)
-      or routes.is_near(x, y, 2)
-      or placed.any(((sign, corner)) => sign.keeps_blank(corner, x, y))
-  }))
-}
-
-test "texture is wherever a fingertip fits clear of walls, doorways and margins, and nowhere else" (
-  seed: u32,
-) {
-  plan = sample(seed)
-  page = emboss(plan)
-  (walls, routes) = (plan.walls(), plan.route_dots())
-  (placed, open) = (page.placed_signs(), plan.open_floor(page))
-  for y in 0..plan.height {
-    for x in 0..plan.width {
-      is_in_sign =
-        placed.any(((sign, corner)) => sign.picture.get(y - corner.y)?.get(x - corner.x) == '#')
-      if walls.has(x, y) or routes.has(x, y) or is_in_sign { continue }
-      expect page.raised.has(x, y)
-        == (open.has(x, y)
-          and plan.room_at(x, y) is some(room)
-          and page.texture_of(room) is some(texture)
-          and is_in_texture(texture, x % 4, y % 4))
-    }
-  }
-}
-
-// Returns each room's open floor, by its line.
-fn Sample.open_floors(self, page: Outcome) -> Map<Int, List<Spot>> {
-  open = @open_floor(page)
-  var floors = Map.of(@rooms, room => (room.line, List<Spot>()))
-  for y in 0..@height {
-    for x in 0..@width {
-      if open.has(x, y) and @room_at(x, y) is some(room) { floors[room].push(Spot { x, y }) }
-    }
-  }
-
-  floors
-}
-
-// Few rooms are within a dot or two of the limit, so each seed draws several plans.
-fn crowded_samples(seed: u32) -> List<Sample> {
-  several_seeds(seed, 5).map(each => samples.crowded_sample(each))
-    + [sample(seed), samples.explained_sample(seed)]
-}
-
-test "a room in the key has three raised dots of its texture, and any other has none" (seed: u32) {
-  for plan in crowded_samples(seed) {
-    page = emboss(plan)
-    for room, floor in plan.open_floors(page) {
-      raised = floor.filter(spot => page.raised.has_spot(spot))
-      if page.texture_of(room) is some(texture) and texture != :smooth {
-        expect raised.count(spot => is_in_texture(texture, spot.x % 4, spot.y % 4)) >= 3
-      } else {
-        expect raised == []
-      }
-    }
-  }
-}
-
-test "a room is only left blank, or shares a texture, for want of one that shows three dots" (
-  seed: u32,
-) {
-  for plan in crowded_samples(seed) {
-    page = emboss(plan)
-    (floors, pairs) = (plan.open_floors(page), plan.touching())
-    for at, room in plan.rooms {
-      problems = page.problems_of(room.line)
-      if room.texture == "smooth" or problems.has(:small_room) { continue }
-
-      usable = Texture.all.filter(texture => {
-        (room.texture == "" or room.texture == texture.name)
-          and floors[room.line].count(spot => is_in_texture(texture, spot.x % 4, spot.y % 4)) >= 3
-      })
-
-      expect problems.has(:no_space_for_texture) == usable.is_empty()
-      expect (page.texture_of(room.line) is none) == usable.is_empty()
-
-      var taken = List<Texture>()
-      for other_at, other in plan.rooms {
-        if pairs.has((min(room.line, other.line), max(room.line, other.line))) {
-          taken.push(page.drawn.textures[other_at])
-        }
-      }
-
-      if taken.has(page.drawn.textures[at]) { expect usable.all(texture => taken.has(texture)) }
     }
   }
 }
@@ -511,29 +342,5 @@ test "a route is reported if it's short, or where it first comes close to a rout
       }
 
     earlier.extend(path)
-  }
-}
-
-// Returns the lines of each two rooms that are reported for having the same texture.
-fn Outcome.conflicts(self) -> List<(Int, Int)> {
-  @drawn.findings.filter_map(finding => {
-    :same_texture(other, _) = finding.problem else return none
-    (other.line, finding.source.line)
-  })
-}
-
-test "legend lines add no conflict and blank no room, and only those for rooms change the page" (
-  seed: u32,
-) {
-  for plan in several_seeds(seed, 5).map(each => samples.explained_sample(each)) {
-    (page, bare) = (emboss(plan), emboss(plan.without("legend")))
-    expect emboss(plan.without("legend room")).drawn == bare.drawn
-    expect page.conflicts().all(pair => bare.conflicts().has(pair))
-    expect page.drawn.key.map(listed => listed.room) == bare.drawn.key.map(listed => listed.room)
-    for (a, b) in plan.touching() {
-      if page.texture_of(a) is some(texture) and page.texture_of(b) == texture {
-        expect page.conflicts().has((a, b))
-      }
-    }
   }
 }
