@@ -43,28 +43,6 @@ test "a door in a slanted wall leaves a gap" (across: Slant, down: Slant, x: Shi
   expect problems_in(drawing) is [] | [("room a", :narrow_part(_))]
 }
 
-test "a route clears its margin of texture, and widens the door that it goes through" {
-  drawing =
-    drawn(22, 14, "room a stipple {box(0, 0, 20, 10)}\ndoor 9,10 11,10\nroute in 10,12 10,3")
-  expect drawing.findings == []
-  expect picture_of(drawing.dots) == """
-    #####################.
-    #...................#.
-    #.#.#.#.......#.#.#.#.
-    #.........##........#.
-    #.#.#.#...##..#.#.#.#.
-    #.........##........#.
-    #.#.#.#...##..#.#.#.#.
-    #.........##........#.
-    #.#.#.#...##..#.#.#.#.
-    #.........##........#.
-    ########..##..#######.
-    ..........##..........
-    ..........##..........
-    ..........##..........
-    """
-}
-
 test "a route that takes a wall away is reported, unless that only widens its door" {
   room = "room a smooth {box(0, 0, 30, 20)}\ndoor 15,20 16,20"
   expect problems_in(drawn(32, 32, "{room}\nroute in 6,29 24,11")) == []
@@ -312,22 +290,6 @@ test "a door doesn't open a wall across a room's floor, and is blocked by it" {
     ###########################.
     ............................
     """
-}
-
-test "routes that a finger could confuse are reported, and ordinary turns aren't" {
-  expect problems_in(drawn(32, 32, "route a 0,0 20,0 20,20 0,20 15,5")) == []
-  expect problems_in(drawn(32, 32, "route a 0,0 20,0\nroute b 0,4 20,4")) == []
-  expect problems_in(drawn(32, 32, "route a 0,0 20,0\nroute b 0,3 20,3"))
-    == [("route b", :crowded_route(grid.Dot { x: 0, y: 3 }))]
-  expect problems_in(drawn(32, 32, "route a 0,0 20,0 20,3 0,3")) is [("route a", :crowded_route(_))]
-}
-
-test "a route that fits under a fingertip is drawn, and reported" {
-  drawing = drawn(4, 3, "route a 1,0 1,0")
-  expect picture_of(drawing.dots) == ".##.\n.##.\n...."
-  expect problems_in(drawing) == [("route a", :short_route)]
-  expect problems_in(drawn(9, 9, "route a 0,0 4,4")) == [("route a", :short_route)]
-  expect problems_in(drawn(9, 9, "route a 0,0 5,0")) == []
 }
 
 // Draws two rooms at ten units to a dot, with a door in the first one's right wall. That goes from

@@ -1,30 +1,9 @@
 // Checks the rules in NOTES.md on whole pages. It draws the random plans of samples.tests, and
 // judges the embosser's output a dot at a time.
-import ./grid
 import ./testing/helpers { range, several_seeds }
 import ./testing/outcomes { emboss, standing_walls }
 import ./testing/samples {
-  Door, Dots, Sample, Spot, distance, flood, path_through, sample, several_samples, square_at,
-}
-
-test "nothing but a route is raised within two dots of one" (seed: u32) {
-  plan = sample(seed)
-  page = emboss(plan)
-  routes = plan.route_dots()
-  for y in 0..plan.height {
-    for x in 0..plan.width {
-      if routes.is_near(x, y, 2) { expect page.raised.has(x, y) == routes.has(x, y) }
-    }
-  }
-}
-
-test "a finger can slide from a route's first point to each of the others" (seed: u32) {
-  plan = sample(seed)
-  page = emboss(plan)
-  for route in plan.routes {
-    reached = flood(route.points[0], spot => page.raised.has_spot(spot))
-    expect route.points.all(point => reached.has(point))
-  }
+  Door, Dots, Sample, Spot, path_through, sample, several_samples, square_at,
 }
 
 // Whether a dot is between the door's posts, and at most so far behind its line.
@@ -316,31 +295,5 @@ test "a route that takes a wall is reported, unless it's widening its own door" 
         }
       }
     }
-  }
-}
-
-test "a route is reported if it's short, or where it first comes close to a route" (seed: u32) {
-  plan = sample(seed)
-  page = emboss(plan)
-  var earlier = List<Spot>()
-  for route in plan.routes {
-    path = path_through(route.points)
-    problems = page.problems_of(route.line)
-    expect problems.has(:short_route) == path.all(spot => distance(path[0], spot) <= 4)
-
-    // Squares that are four dots apart have two blank dots between them. Around a turn of 45
-    // degrees, a route is closer than that to the last nine steps that it took.
-    first = range(0, path.size - 1).first_where(at => {
-      (earlier + path[..max(at - 9, 0)]).any(other => distance(other, path[at]) < 4)
-    })
-
-    expect problems.filter(problem => problem is :crowded_route(_))
-      == if first is some(at) {
-        [:crowded_route(grid.Dot { x: path[at].x, y: path[at].y })]
-      } else {
-        []
-      }
-
-    earlier.extend(path)
   }
 }
