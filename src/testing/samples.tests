@@ -2,6 +2,7 @@
 // dots by plain arithmetic that shares nothing with the program's.
 import random
 import ./helpers { several_seeds }
+import ./plain_doors { Door }
 
 pub data Spot { x: Int, y: Int }
 
@@ -9,10 +10,6 @@ pub data Spot { x: Int, y: Int }
 // the feature is in the plan's text.
 pub data Room { line: Int, texture: Text, corners: List<Spot>, written: List<Spot> }
 pub data Route { line: Int, points: List<Spot> }
-
-// It goes `steps` columns from its first post if it's closer to level, and otherwise that many
-// rows. Its slope is `rise` in `run`.
-pub data Door { line: Int, post: Spot, steps: Int, is_across: Bool, run: Int, rise: Int }
 
 // A symbol or a label. Its picture has # for each raised dot.
 pub data Sign {
@@ -40,7 +37,9 @@ pub data Sample {
 }
 
 // Divides, and rounds a half up.
-fn rounded(dividend: Int, divisor: Int) -> Int { (2 * dividend + divisor).floor_div(2 * divisor) }
+pub fn rounded(dividend: Int, divisor: Int) -> Int {
+  (2 * dividend + divisor).floor_div(2 * divisor)
+}
 
 // Returns the point that's so many parts of the way from a to b.
 fn part_way(a: Spot, b: Spot, parts: Int, whole: Int) -> Spot {
@@ -535,22 +534,6 @@ pub fn Sign.keeps_blank(self, corner: Spot, x: Int, y: Int) -> Bool {
 pub fn Room.outline(self) -> List<Spot> { path_through(@corners + [@corners[0]]) }
 
 pub fn Sample.walls(self) -> Dots { @dots_at(@rooms.flat_map(room => room.outline())) }
-
-// Returns where a dot is from the door: how many steps along, and how far behind its line.
-pub fn Door.view(self, x: Int, y: Int) -> (Int, Int) {
-  (step, behind) = if @is_across { (x - @post.x, y - @post.y) } else { (y - @post.y, x - @post.x) }
-  (step, behind - rounded(step * @rise, @run))
-}
-
-// The reverse of `view`.
-pub fn Door.spot(self, step: Int, behind: Int) -> Spot {
-  y = behind + rounded(step * @rise, @run)
-  if @is_across {
-    Spot { x: @post.x + step, y: @post.y + y }
-  } else {
-    Spot { x: @post.x + y, y: @post.y + step }
-  }
-}
 
 // A square of four dots is moved along a route.
 pub fn square_at(spot: Spot) -> List<Spot> {
