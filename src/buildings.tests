@@ -1,82 +1,10 @@
 // Checks doors beside partitions, in buildings that are turned by any angle. What's expected comes
 // from the building as it was before it was turned, and is felt on the finished page.
-import math { tau }
 import random
 import ./drawing { Drawing }
+import ./testing/buildings { Building, each_building, is_raised, joins }
 import ./testing/helpers { draw_text }
-import ./testing/samples { Spot, flood, path_through }
-
-// Plans are in centimeters.
-const dot = 25
-const side = 60
-
-// Rooms a and b are side by side, and a hall runs along both. Before it's turned, their wall on the
-// hall is at y = 0, and the hall's is `gap` below that. b starts at x = 0, and a ends `thickness`
-// before that. The far end of the partition between them is `lean` to the right.
-data Building { middle: Spot, angle: F64, is_mirrored: Bool, gap: Int, thickness: Int, lean: Int }
-
-// A third of them are within a few degrees of level or upright.
-fn any_building(edit rng: random.Rng) -> Building {
-  turns = if rng.below(3) == 0 { F64(rng.below(4)) / 4.0 + rng.float() / 80.0 } else { rng.float() }
-  Building {
-    middle: Spot { x: side * dot / 2 + rng.below(dot), y: side * dot / 2 + rng.below(dot) },
-    angle: tau * turns,
-    is_mirrored: rng.below(2) == 0,
-    gap: rng.below(2) * rng.below(41),
-    thickness: rng.below(2) * rng.below(21),
-    lean: rng.below(2) * (rng.below(401) - 200),
-  }
-}
-
-// Returns where a point of the building is in the plan.
-fn Building.turned(self, x: Int, y: Int) -> Spot {
-  (across, down) = (F64(if @is_mirrored { -x } else { x }), F64(y))
-  (cos, sin) = (@angle.cos(), @angle.sin())
-  Spot {
-    x: @middle.x + ((across * cos - down * sin).round().to_int() else panic("it's small")),
-    y: @middle.y + ((across * sin + down * cos).round().to_int() else panic("it's small")),
-  }
-}
-
-fn Building.on_page(self, x: Int, y: Int) -> Spot {
-  point = @turned(x, y)
-  Spot { x: (2 * point.x + dot) / (2 * dot), y: (2 * point.y + dot) / (2 * dot) }
-}
-
-fn Building.line(self, start: Str, points: [(Int, Int)]) -> Text {
-  "{start} {points.map(((x, y)) => @turned(x, y)).map(point => "{point.x},{point.y}").join(" ")}"
-}
-
-// Returns a door between these places along the wall, in the hall's face or the rooms'.
-fn Building.any_door(self, from: Int, to: Int, edit rng: random.Rng) -> Text {
-  y = @gap * rng.below(2)
-  @line("door", [(from, y), (to, y)])
-}
-
-// The features are from line 3 on. The rooms are smooth, so only walls and routes are raised.
-fn Building.drawn(self, features: [Text]) -> Drawing {
-  draw_text("""
-    page {side + 2} {side + 2}
-    extent {side * dot} {side * dot}
-    {features.join("\n")}
-    {@line("room a smooth", [(-450, 0), (-@thickness, 0), (@lean - @thickness, -300), (-450, -300)])}
-    {@line("room b smooth", [(0, 0), (450, 0), (450, -300), (@lean, -300)])}
-    {@line("room hall smooth", [(-450, @gap), (450, @gap), (450, @gap + 350), (-450, @gap + 350)])}
-    """)
-}
-
-fn Drawing.has(self, spot: Spot) -> Bool { @dots.is_raised(spot.x, spot.y) }
-
-// Whether blank dots lead from one to the other, along rows and columns.
-fn Drawing.joins(self, from: Spot, to: Spot) -> Bool {
-  flood(from, spot => 0 <= spot.x <= side and 0 <= spot.y <= side and not @has(spot)).has(to)
-}
-
-// Few buildings are rounded in an awkward way, so each seed draws several.
-fn each_building(seed: u32, check: fn(Building, edit random.Rng)) {
-  var rng = random.new(seed)
-  for _ in 0..20 { check(any_building(edit rng), edit rng) }
-}
+import ./testing/samples { Spot, path_through }
 
 test "a door takes no dot of a partition, except its end if the door goes past that" (seed: u32) {
   each_building(seed, (building, edit rng) => {
@@ -84,7 +12,7 @@ test "a door takes no dot of a partition, except its end if the door goes past t
     page = building.drawn([building.any_door(from, from + 60 + rng.below(120), edit rng)])
     for x in [0, -building.thickness] {
       partition = path_through([building.on_page(x, 0), building.on_page(x + building.lean, -300)])
-      expect partition[Int(from < x)..].all(spot => page.has(spot))
+      expect partition[Int(from < x)..].all(spot => is_raised(page, spot))
     }
   })
 }
@@ -93,7 +21,7 @@ test "a door into one room doesn't open the room next to it, even by one dot" (s
   each_building(seed, (building, edit rng) => {
     from = rng.below(2) * rng.below(40)
     page = building.drawn([building.any_door(from, from + 60 + rng.below(120), edit rng)])
-    expect not page.joins(building.on_page(-350, -150), building.on_page(350, -150))
+    expect not joins(page, building.on_page(-350, -150), building.on_page(350, -150))
   })
 }
 
@@ -102,29 +30,14 @@ test "a door beside a partition is a way through, or the report names it" (seed:
     from = rng.below(2) * rng.below(40)
     page = building.drawn([building.any_door(from, from + 60 + rng.below(120), edit rng)])
     if not page.findings.any(finding => finding.source.line == 3) {
-      expect page.joins(building.on_page(0, 200), building.on_page(350, -150))
+      expect joins(page, building.on_page(0, 200), building.on_page(350, -150))
     }
   })
 }
 
-// Returns one whose wall is from `low` to `high` tenths of a dot thick, along rows or columns.
-fn Building.thickened(self, low: Int, high: Int, edit rng: random.Rng) -> Building {
-  tenths = F64(low) + F64(high - low) * rng.float()
-  gap = tenths / 10.0 * F64(dot) * max(@angle.cos().abs(), @angle.sin().abs())
-  Building { ..self, gap: gap.round().to_int() else panic("it's small") }
+fn is_blocked(page: Drawing) -> Bool {
+  page.findings.any(finding => finding.problem == :blocked_door)
 }
-
-// Returns how far b's corners are from the hall's face on the page, along rows or columns.
-fn Building.drawn_thickness(self) -> F64 {
-  (from, to) = (@on_page(-450, @gap), @on_page(450, @gap))
-  areas = [@on_page(0, 0), @on_page(450, 0)].map(corner => {
-    ((to.x - from.x) * (corner.y - from.y) - (to.y - from.y) * (corner.x - from.x)).abs()
-  })
-
-  F64(max(areas[0], areas[1])) / F64(samples.distance(from, to))
-}
-
-fn Drawing.is_blocked(self) -> Bool { @findings.any(finding => finding.problem == :blocked_door) }
 
 test "a door at the end of a thick wall is a way through, or the report names it" (seed: u32) {
   each_building(seed, (plain, edit rng) => {
@@ -134,7 +47,7 @@ test "a door at the end of a thick wall is a way through, or the report names it
     to = 450 - rng.below(2) * rng.below(50)
     page = building.drawn([building.any_door(to - 60 - rng.below(150), to, edit rng)])
     if not page.findings.any(finding => finding.source.line == 3) {
-      expect page.joins(building.on_page(0, 200), building.on_page(350, -150))
+      expect joins(page, building.on_page(0, 200), building.on_page(350, -150))
     }
   })
 }
@@ -146,8 +59,8 @@ test "a door at the end of a wall isn't blocked if it has a second door, or the 
     (near, far) = (plain.thickened(0, 50, edit rng), plain.thickened(65, 70, edit rng))
     from = 200 - rng.below(50)
     doors = [0, near.gap].map(y => near.line("door", [(from, y), (450, y)]))
-    expect not near.drawn(doors).is_blocked()
-    expect not far.drawn([far.any_door(from, 450, edit rng)]).is_blocked()
+    expect not is_blocked(near.drawn(doors))
+    expect not is_blocked(far.drawn([far.any_door(from, 450, edit rng)]))
   })
 }
 
@@ -161,7 +74,7 @@ test "a route through two narrow doors isn't blocked because they're rounded out
     room a smooth 750,707 1200,617 1140,320 690,410
     room b smooth 762,769 1212,679 1272,980 822,1070
     """)
-  expect not page.is_blocked()
+  expect not is_blocked(page)
 }
 
 // Returns a route from room b through this place in its wall. In the hall it turns toward a's side,
@@ -197,8 +110,8 @@ test "a route that opens a room which has no door is reported" (seed: u32) {
     // next dot of the wall straight across from that one.
     corners = [(-450, 0), (-building.thickness, 0), (building.lean - building.thickness, -300)]
     [far, foot, end] = corners.map(((x, y)) => building.on_page(x, y)) else panic("there are three")
-    expect path_through([foot, end])[1..].all(spot => page.has(spot))
-    expect path_through([foot, far])[2..].all(spot => page.has(spot))
+    expect path_through([foot, end])[1..].all(spot => is_raised(page, spot))
+    expect path_through([foot, far])[2..].all(spot => is_raised(page, spot))
   })
 }
 
@@ -230,7 +143,7 @@ test "a door that's a hair off upright leaves a partition as an upright one does
   // One that's closer to the wall's own direction is still whole, down to a slope of 1 in 4.
   if 4 * away > along.abs() {
     ends = [Spot { x: 24 + gap, y: 23 }, Spot { x: 24 + gap + away, y: 23 + along }]
-    expect path_through(ends)[1..].all(spot => page.has(spot))
+    expect path_through(ends)[1..].all(spot => is_raised(page, spot))
   }
 }
 
@@ -246,7 +159,7 @@ test "one dot that's clear straight ahead is enough for a door at 45 degrees" {
     room a smooth {x},{y} {x - 10},{y + 10} {x - 20},{y} {x - 10},{y - 10}
     room b smooth 28,16 16,28 28,40 40,28
     """)
-  expect page.is_blocked() == (gap <= 4 and x - y >= 10)
+  expect is_blocked(page) == (gap <= 4 and x - y >= 10)
 }
 
 test "a door at 45 degrees isn't blocked by a partition that's beside it" {

@@ -1,127 +1,15 @@
 // Checks the rules for doors on whole pages, a dot at a time and with its own arithmetic. Plans are
 // at one dot to a unit, and their rooms are smooth, so only walls and routes are raised.
 import random
-import ./drawing { Drawing }
-import ./report
-import ./testing/helpers { draw_text, drawn }
+import ./testing/boxes {
+  Box, BoxDoor, BoxPage, box_plans, draw_lines, is_wall, on_page, side, swapped, written,
+}
+import ./testing/helpers { draw_text }
 import ./testing/samples { Spot, flood, square_at }
-
-const side = 48
-
-// Everything here is written for an upright door. A level one is the same with x and y swapped.
-fn swapped(x: Int, y: Int, is_level: Bool) -> (Int, Int) {
-  if is_level { (y, x) } else { (x, y) }
-}
-
-fn written(points: [(Int, Int)], is_level: Bool) -> Text {
-  points.map(((x, y)) => if is_level { "{y},{x}" } else { "{x},{y}" }).join(" ")
-}
-
-fn draw_lines(lines: [Text]) -> Drawing { drawn(side + 2, side + 2, lines.join("\n")) }
-
-fn Drawing.is_raised(self, x: Int, y: Int, is_level: Bool) -> Bool {
-  (column, row) = swapped(x, y, is_level)
-  0 <= column <= side and 0 <= row <= side and @dots.is_raised(column, row)
-}
-
-// Whether there's nothing within four dots, straight ahead of this one or behind it.
-fn Drawing.is_passable(self, x: Int, y: Int, is_level: Bool) -> Bool {
-  List.filled_by(9, at => x - 4 + at).all(near => not @is_raised(near, y, is_level))
-}
-
-// Returns what the report says of the feature at this position in the plan.
-fn Drawing.complaint(self, at: Int) -> Text {
-  findings = @findings.filter(finding => finding.source.line == at + 3)
-  report.write([], [], findings).lines().filter(line => line.starts_with("line")).join("\n")
-}
-
-data Box { left: Int, top: Int, right: Int, bottom: Int }
-
-fn Box.turned(self, is_level: Bool) -> Box {
-  if is_level {
-    Box { left: @top, top: @left, right: @bottom, bottom: @right }
-  } else {
-    self
-  }
-}
-
-fn Box.line(self, is_level: Bool) -> Text {
-  corners = [(@left, @top), (@right, @top), (@right, @bottom), (@left, @bottom)]
-  "room r smooth {written(corners, is_level)}"
-}
-
-// Its posts are at `top` and `bottom`.
-data Door { x: Int, top: Int, bottom: Int, is_level: Bool }
-
-fn Door.line(self) -> Text { "door {written([(@x, @top), (@x, @bottom)], @is_level)}" }
-
-data Sample { rooms: List<Box>, doors: List<Door> }
-
-fn on_page(place: Int) -> Int { place.clamp(0, side) }
-
-// Returns a room that overlaps this one, shares its wall or is a few dots from it. Some are
-// slivers.
-fn any_neighbor(room: Box, edit rng: random.Rng) -> Box {
-  gap = [-2, -1, 0, 1, 1, 2, 2, 3, 4, 5][rng.below(10)]
-  width = [1, 2, 3, 8, 12, 12][rng.below(6)]
-  left = if rng.below(2) == 0 { room.right + gap } else { room.left - gap - width }
-  top = room.top + rng.below(13) - 6
-  Box {
-    left: on_page(left),
-    top: on_page(top),
-    right: on_page(left + width),
-    bottom: on_page(top + 3 + rng.below(16)),
-  }
-}
-
-// Most doors lie along one of the room's walls, and the rest are beside it or run past its end.
-fn any_door(room: Box, is_level: Bool, edit rng: random.Rng) -> Door {
-  wall = [room.left, room.right][rng.below(2)]
-  top = min(room.top + rng.below(max(room.bottom - room.top - 3, 1)), side - 1)
-  x = on_page(wall + [0, 0, 0, 0, 0, 0, -1, 1][rng.below(8)])
-  Door { x, top, bottom: on_page(top + 1 + rng.below(7)), is_level }
-}
-
-fn sample(edit rng: random.Rng) -> Sample {
-  var rooms: List<Box> = [Box { left: 17, top: 17, right: 31, bottom: 31 }], doors = List<Door>()
-  for _ in 0..1 + rng.below(6) {
-    is_level = rng.below(2) == 0
-    room = rooms[rng.below(rooms.size)].turned(is_level)
-    rooms.push(any_neighbor(room, edit rng).turned(is_level))
-  }
-
-  for _ in 0..1 + rng.below(6) {
-    is_level = rng.below(2) == 0
-    doors.push(any_door(rooms[rng.below(rooms.size)].turned(is_level), is_level, edit rng))
-  }
-
-  Sample { rooms, doors }
-}
-
-// A door's position in the plan is its position in `doors`.
-fn Sample.lines(self) -> List<Text> {
-  @doors.map(door => door.line()) + @rooms.map(room => room.line(false))
-}
-
-// One plan seldom has a door at an awkward place, so each seed draws several.
-fn box_plans(seed: u32) -> List<Sample> {
-  var rng = random.new(seed)
-  List.filled_by(20, _ => sample(edit rng))
-}
-
-fn Door.rows(self) -> List<Int> { List.filled_by(@bottom - @top - 1, at => @top + 1 + at) }
-
-fn is_wall(rooms: [Box], x: Int, y: Int) -> Bool {
-  rooms.any(room => {
-    room.left <= x <= room.right
-      and room.top <= y <= room.bottom
-      and (x == room.left or x == room.right or y == room.top or y == room.bottom)
-  })
-}
 
 // Whether the door's wall has a gap of just one dot in this row, in any of its faces. A face that
 // was opened there may go on a dot to either side.
-fn Drawing.is_slit(self, rooms: [Box], x: Int, y: Int, is_level: Bool) -> Bool {
+fn BoxPage.is_slit(self, rooms: [Box], x: Int, y: Int, is_level: Bool) -> Bool {
   [x - 2, x - 1, x, x + 1, x + 2].any(face => {
     columns: List<Int> = if is_wall(rooms, face, y) { [face - 1, face, face + 1] } else { [face] }
     [y - 1, y + 1].all(row => columns.any(column => @is_raised(column, row, is_level)))
@@ -165,7 +53,7 @@ test "a slanted door is a way through, or the report names it" (slope: Slope, ga
 
 // Whether a square of two dots by two can slide from the page's left edge to its right, without
 // touching a raised dot. The page has a wall all around it.
-fn Drawing.can_be_crossed(self, is_level: Bool) -> Bool {
+fn BoxPage.can_be_crossed(self, is_level: Bool) -> Bool {
   reached = flood(Spot { x: 1, y: 1 }, spot => {
     not square_at(spot).any(dot => @is_raised(dot.x, dot.y, is_level))
   })
@@ -176,12 +64,12 @@ fn Drawing.can_be_crossed(self, is_level: Bool) -> Bool {
 // Draws a wall across the page, at any slant up to 40 degrees and up to four dots thick, with a
 // door in one face. It's at ten units to a dot, so the corners and the posts are each rounded their
 // own way.
-fn any_slanted_wall(is_level: Bool, edit rng: random.Rng) -> Drawing {
+fn any_slanted_wall(is_level: Bool, edit rng: random.Rng) -> BoxPage {
   end = 10 * side
   (top, bottom, gap) = (50 + rng.below(340), 50 + rng.below(340), rng.below(41))
   (face, first) = (gap * rng.below(2), 150 + rng.below(100))
   posts = [first, first + 30 + rng.below(50)].map(y => (top + face + (bottom - top) * y / end, y))
-  draw_text("""
+  drawing = draw_text("""
     page {side + 2} {side + 2}
     extent {end} {end}
     door {written(posts, is_level)}
@@ -189,6 +77,7 @@ fn any_slanted_wall(is_level: Bool, edit rng: random.Rng) -> Drawing {
     room b smooth {written([(end, 0), (top + gap, 0), (bottom + gap, end), (end, end)], is_level)}
     room building smooth {written([(0, 0), (end, 0), (end, end), (0, end)], is_level)}
     """)
+  BoxPage { drawing }
 }
 
 test "a door in a wall at any slant is reported just if it has no gap of two dots" (seed: u32) {
@@ -216,62 +105,6 @@ test "a slanted door isn't too small for having a wall behind all but one dot" {
   expect page.complaint(0) == ""
 }
 
-// Whether some of this room's floor is between two columns, at a height that's given in half dots.
-fn Box.has_floor(self, x: Int, other_x: Int, half_y: Int) -> Bool {
-  max(@left, min(x, other_x)) < min(@right, max(x, other_x)) and 2 * @top < half_y < 2 * @bottom
-}
-
-// With no dot between its posts, it's enough that one of them is on a wall.
-fn Door.is_along(self, rooms: [Box]) -> Bool {
-  if @rows().is_empty() {
-    return is_wall(rooms, @x, @top) or is_wall(rooms, @x, @bottom)
-  }
-
-  @rows().all(row => is_wall(rooms, @x, row))
-}
-
-// The plain version of what a door opens. The rooms are turned so that it's upright.
-fn Door.opens(self, rooms: [Box], x: Int, y: Int) -> Bool {
-  @top < y < @bottom and @is_own_wall(rooms, x, y)
-}
-
-// Whether a dot is in one of the faces of the door's wall.
-fn Door.is_own_wall(self, rooms: [Box], x: Int, y: Int) -> Bool {
-  if (x - @x).abs() > 2 { return false }
-  if x == @x { return true }
-
-  is_partition = rooms.any(room => {
-    (y == room.top or y == room.bottom)
-      and room.left <= x <= room.right
-      and room.right - room.left > 1
-  })
-
-  // At a corner, the wall goes on to only one side of the dot.
-  halves = [2 * y - 1, 2 * y + 1].filter(half_y => {
-    rooms.any(
-      room => (x == room.left or x == room.right) and 2 * room.top < half_y < 2 * room.bottom
-    )
-  })
-
-  @is_along(rooms)
-    and not is_partition
-    and not halves.is_empty()
-    and not halves.any(half_y => rooms.any(room => room.has_floor(@x, x, half_y)))
-}
-
-// Returns the rooms, turned so that this door is upright.
-fn Sample.rooms_for(self, door: Door) -> List<Box> {
-  @rooms.map(room => room.turned(door.is_level))
-}
-
-// Whether a dot of the page is a wall that no door opens.
-fn Sample.is_standing(self, column: Int, row: Int) -> Bool {
-  is_wall(@rooms, column, row) and not @doors.any(door => {
-    (x, y) = swapped(column, row, door.is_level)
-    door.opens(@rooms_for(door), x, y)
-  })
-}
-
 test "doors open their walls' whole thickness, and no partition or wall beyond a floor" (
   seed: u32,
 ) {
@@ -287,7 +120,7 @@ test "doors open their walls' whole thickness, and no partition or wall beyond a
 data Route { path: List<(Int, Int)> }
 
 // Returns one that goes across the door's line, either between its posts or a few dots from them.
-fn any_route(door: Door, edit rng: random.Rng) -> Route {
+fn any_route(door: BoxDoor, edit rng: random.Rng) -> Route {
   y = door.top - 6 + rng.below(door.bottom - door.top + 12)
   (start, drift) = (door.x - 6 - rng.below(9), [0, 0, -1, 1][rng.below(4)])
   path = List.filled_by(13, step => (start + step, y + drift * (start + step - door.x)))
@@ -314,11 +147,11 @@ fn Route.dots(self, reach: Int) -> Set<(Int, Int)> {
   dots
 }
 
-fn Door.has_any(self, dots: Set<(Int, Int)>) -> Bool {
+fn BoxDoor.has_any(self, dots: Set<(Int, Int)>) -> Bool {
   ([@top, @bottom] + @rows()).any(y => dots.has(swapped(@x, y, @is_level)))
 }
 
-fn Door.is_in_reach(self, x: Int, y: Int) -> Bool {
+fn BoxDoor.is_in_reach(self, x: Int, y: Int) -> Bool {
   reach = 7 + (x - @x).abs()
   (x - @x).abs() <= 2 and @top - reach < y < @bottom + reach
 }
@@ -328,7 +161,7 @@ data Partition { y: Int, left: Int, right: Int }
 
 // Returns those that come within a dot of the door's wall. That has the faces that the door can
 // open, and any others within four dots that a route's margin takes in the doorway.
-fn Door.partitions(self, rooms: [Box], margins: Set<(Int, Int)>) -> List<Partition> {
+fn BoxDoor.partitions(self, rooms: [Box], margins: Set<(Int, Int)>) -> List<Partition> {
   faces = List.filled_by(9, at => @x - 4 + at).filter(x => {
     x == @x or List.filled_by(side + 1, y => y).any(y => {
       is_taken = @top <= y <= @bottom and margins.has(swapped(x, y, @is_level))
@@ -347,7 +180,13 @@ fn Door.partitions(self, rooms: [Box], margins: Set<(Int, Int)>) -> List<Partiti
 }
 
 // Whether a route that goes through it may take this dot of the page.
-fn Door.may_widen_to(self, rooms: [Box], partitions: [Partition], column: Int, row: Int) -> Bool {
+fn BoxDoor.may_widen_to(
+  self,
+  rooms: [Box],
+  partitions: [Partition],
+  column: Int,
+  row: Int,
+) -> Bool {
   (x, y) = swapped(column, row, @is_level)
   is_past = partitions.any(wall => y < wall.y <= @top or @bottom <= wall.y < y)
   own = partitions.filter(wall => wall.y == y and wall.left <= x <= wall.right)
@@ -393,7 +232,7 @@ test "a route that turns along a face may take seven dots, and one for each that
   (is_level, gap, end) = (each(false, true), each(0, 1, 2), each(26..35))
   page = draw_lines([
     "route r {written([(10, 22), (26 + gap, 22), (26 + gap, end)], is_level)}",
-    Door { x: 24, top: 20, bottom: 26, is_level }.line(),
+    BoxDoor { x: 24, top: 20, bottom: 26, is_level }.line(),
     Box { left: 0, top: 0, right: 24, bottom: side }.line(is_level),
     Box { left: 24 + gap, top: 0, right: side, bottom: side }.line(is_level),
   ])
@@ -420,7 +259,7 @@ test "a route may widen a door just as far as a partition in either room, howeve
       whole.line(is_level),
       Box { ..split, bottom: 29 }.line(is_level),
       Box { ..split, top: 29 }.line(is_level),
-    ] + doors.map(x => Door { x, top: 19, bottom: 26, is_level }.line())
+    ] + doors.map(x => BoxDoor { x, top: 19, bottom: 26, is_level }.line())
   )
 
   expect page.complaint(0).contains("clears away a wall") == (end + 3 > 29)
@@ -430,8 +269,8 @@ test "a route doesn't unblock a door by taking the wall behind it" {
   // The wall behind is widened for the route, which has a door of its own there.
   is_level = each(false, true)
   page = draw_lines([
-    Door { x: 24, top: 20, bottom: 23, is_level }.line(),
-    Door { x: 27, top: 23, bottom: 24, is_level }.line(),
+    BoxDoor { x: 24, top: 20, bottom: 23, is_level }.line(),
+    BoxDoor { x: 27, top: 23, bottom: 24, is_level }.line(),
     Box { left: 0, top: 0, right: 24, bottom: side }.line(is_level),
     Box { left: 27, top: 0, right: side, bottom: side }.line(is_level),
     "route r {written([(10, 22), (40, 22)], is_level)}",
@@ -453,7 +292,7 @@ test "a route through a door isn't reported for any face of its wall" (
     Box { left: 24 + gap, top: 0, right: side, bottom: side }.line(is_level),
   ]
 
-  door = Door { x, top: 20, bottom: 20 + width, is_level }
+  door = BoxDoor { x, top: 20, bottom: 20 + width, is_level }
 
   // A route is two dots wide, so from any of these rows it has a dot at a post or between them.
   for y in door.top - 1..=door.bottom {
@@ -464,7 +303,7 @@ test "a route through a door isn't reported for any face of its wall" (
 }
 
 // Returns the page's dots from column 20 to 28 and row 19 to 27, around an upright door at 24.
-fn Drawing.close_up(self, is_level: Bool) -> Text {
+fn BoxPage.close_up(self, is_level: Bool) -> Text {
   List
     .filled_by(9, y => {
       List.filled_by(9, x => if @is_raised(20 + x, 19 + y, is_level) { "#" } else { "." }).join("")
@@ -473,9 +312,9 @@ fn Drawing.close_up(self, is_level: Bool) -> Text {
 }
 
 // Draws a hall whose right wall has a door from row 20 to 26, and these rooms behind it.
-fn behind_a_door(rooms: [List<(Int, Int)>], is_level: Bool) -> Drawing {
+fn behind_a_door(rooms: [List<(Int, Int)>], is_level: Bool) -> BoxPage {
   var lines: List<Text> = [
-    Door { x: 24, top: 20, bottom: 26, is_level }.line(),
+    BoxDoor { x: 24, top: 20, bottom: 26, is_level }.line(),
     Box { left: 0, top: 0, right: 24, bottom: side }.line(is_level),
   ]
 
@@ -525,7 +364,7 @@ test "a wall behind a door is a partition if it's at 45 degrees or more, and mor
 test "a door is too small if a partition leaves it only gaps of one dot" {
   (is_level, gap, width) = (each(false, true), each(0, 1, 2), each(3, 4, 5))
   page = draw_lines([
-    Door { x: 24, top: 20, bottom: 20 + width, is_level }.line(),
+    BoxDoor { x: 24, top: 20, bottom: 20 + width, is_level }.line(),
     Box { left: 0, top: 0, right: 24, bottom: 40 }.line(is_level),
     Box { left: 24 + gap, top: 0, right: 40, bottom: 22 }.line(is_level),
     Box { left: 24 + gap, top: 22, right: 40, bottom: 40 }.line(is_level),
@@ -538,7 +377,7 @@ test "a door is too small if a partition leaves it only gaps of one dot" {
 test "a narrow door is too small if its route only opens it into a gap of one dot" {
   is_level = each(false, true)
   page = draw_lines([
-    Door { x: 24, top: 29, bottom: 30, is_level }.line(),
+    BoxDoor { x: 24, top: 29, bottom: 30, is_level }.line(),
     "door {written([(17, 29), (24, 29)], is_level)}",
     "route r {written([(24, 33), (24, 29)], is_level)}",
     Box { left: 7, top: 29, right: 24, bottom: 43 }.line(is_level),
@@ -567,7 +406,7 @@ test "a face is opened if it has a jog, or isn't quite parallel to the door" {
 
 test "a slanted face is opened on either side of a door, and a slanted wall beyond a floor isn't" {
   (is_level, way) = (each(false, true), each(-1, 1))
-  door = Door { x: 24, top: 5, bottom: 40, is_level }
+  door = BoxDoor { x: 24, top: 5, bottom: 40, is_level }
   hall = [(24, 0), (24, 45), (24 - 9 * way, 45), (24 - 9 * way, 0)]
   (lean, flip) = ([(24 + way, 0), (24 + 2 * way, 45)], each(false, true))
   face = lean.map(((x, y)) => (x, if flip { 45 - y } else { y }))
