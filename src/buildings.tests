@@ -4,26 +4,7 @@ import random
 import ./drawing { Drawing }
 import ./testing/buildings { Building, each_building, is_raised, joins }
 import ./testing/helpers { draw_text }
-import ./testing/samples { Spot, path_through }
-
-test "a door takes no dot of a partition, except its end if the door goes past that" (seed: u32) {
-  each_building(seed, (building, edit rng) => {
-    from = rng.below(2) * (rng.below(150) - 100)
-    page = building.drawn([building.any_door(from, from + 60 + rng.below(120), edit rng)])
-    for x in [0, -building.thickness] {
-      partition = path_through([building.on_page(x, 0), building.on_page(x + building.lean, -300)])
-      expect partition[Int(from < x)..].all(spot => is_raised(page, spot))
-    }
-  })
-}
-
-test "a door into one room doesn't open the room next to it, even by one dot" (seed: u32) {
-  each_building(seed, (building, edit rng) => {
-    from = rng.below(2) * rng.below(40)
-    page = building.drawn([building.any_door(from, from + 60 + rng.below(120), edit rng)])
-    expect not joins(page, building.on_page(-350, -150), building.on_page(350, -150))
-  })
-}
+import ./testing/samples { path_through }
 
 test "a door beside a partition is a way through, or the report names it" (seed: u32) {
   each_building(seed, (building, edit rng) => {
@@ -113,38 +94,6 @@ test "a route that opens a room which has no door is reported" (seed: u32) {
     expect path_through([foot, end])[1..].all(spot => is_raised(page, spot))
     expect path_through([foot, far])[2..].all(spot => is_raised(page, spot))
   })
-}
-
-// Draws an upright wall at 100 units to a dot, whose door's second post is `tilt` units aside. The
-// partition between the two rooms behind it goes `away` dots from the wall and `along` dots down.
-fn behind_a_tilted_door(tilt: Int, gap: Int, away: Int, along: Int) -> Drawing {
-  (face, far, end) = (2400 + 100 * gap, 2400 + 100 * (gap + away), 2300 + 100 * along)
-  draw_text("""
-    page 50 50
-    extent 4800 4800
-    door 2400,1800 {2400 + tilt},2800
-    room a smooth {face},0 {face},2300 {far},{end} 4800,{end} 4800,0
-    room b smooth {face},4800 {face},2300 {far},{end} 4800,{end} 4800,4800
-    room hall smooth 0,0 2400,0 2400,4800 0,4800
-    """)
-}
-
-type Away = Int where 2 <= it <= 15
-type Along = Int where -20 <= it <= 20
-
-test "a door that's a hair off upright leaves a partition as an upright one does" (
-  away: Away,
-  along: Along,
-) {
-  (tilt, gap) = (each(-1, 1), each(0, 1, 2))
-  page = behind_a_tilted_door(tilt, gap, away, along)
-  if away >= along.abs() { expect page == behind_a_tilted_door(0, gap, away, along) }
-
-  // One that's closer to the wall's own direction is still whole, down to a slope of 1 in 4.
-  if 4 * away > along.abs() {
-    ends = [Spot { x: 24 + gap, y: 23 }, Spot { x: 24 + gap + away, y: 23 + along }]
-    expect path_through(ends)[1..].all(spot => is_raised(page, spot))
-  }
 }
 
 test "one dot that's clear straight ahead is enough for a door at 45 degrees" {

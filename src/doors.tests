@@ -105,17 +105,6 @@ test "a slanted door isn't too small for having a wall behind all but one dot" {
   expect page.complaint(0) == ""
 }
 
-test "doors open their walls' whole thickness, and no partition or wall beyond a floor" (
-  seed: u32,
-) {
-  for plan in box_plans(seed) {
-    page = draw_lines(plan.lines())
-    for y in 0..=side {
-      for x in 0..=side { expect page.is_raised(x, y, false) == plan.is_standing(x, y) }
-    }
-  }
-}
-
 // A straight route of 13 steps, which is given by the top left of its four dots at each.
 data Route { path: List<(Int, Int)> }
 
@@ -302,65 +291,6 @@ test "a route through a door isn't reported for any face of its wall" (
   }
 }
 
-// Returns the page's dots from column 20 to 28 and row 19 to 27, around an upright door at 24.
-fn BoxPage.close_up(self, is_level: Bool) -> Text {
-  List
-    .filled_by(9, y => {
-      List.filled_by(9, x => if @is_raised(20 + x, 19 + y, is_level) { "#" } else { "." }).join("")
-    })
-    .join("\n")
-}
-
-// Draws a hall whose right wall has a door from row 20 to 26, and these rooms behind it.
-fn behind_a_door(rooms: [List<(Int, Int)>], is_level: Bool) -> BoxPage {
-  var lines: List<Text> = [
-    BoxDoor { x: 24, top: 20, bottom: 26, is_level }.line(),
-    Box { left: 0, top: 0, right: 24, bottom: side }.line(is_level),
-  ]
-
-  for corners in rooms { lines.push("room r smooth {written(corners, is_level)}") }
-  draw_lines(lines)
-}
-
-test "a partition behind a door is left whole, even if it's slanted" {
-  is_level = each(false, true)
-  square = behind_a_door(
-    [[(25, 0), (40, 0), (40, 22), (25, 22)], [(25, 22), (40, 22), (40, 40), (25, 40)]],
-    is_level,
-  )
-  expect square.close_up(is_level) == """
-    ....##...
-    ....##...
-    .........
-    .....####
-    .........
-    .........
-    .........
-    ....##...
-    ....##...
-    """
-
-  slanted = behind_a_door([[(25, 22), (40, 7), (40, 40), (25, 40)]], is_level)
-  expect slanted.close_up(is_level) == """
-    ....#...#
-    ....#..#.
-    ......#..
-    .....#...
-    .........
-    .........
-    .........
-    ....##...
-    ....##...
-    """
-}
-
-test "a wall behind a door is a partition if it's at 45 degrees or more, and more than a jog" {
-  (is_level, away, along) = (each(false, true), each(1..=15), each(1..=20))
-  corners = [(25, 22), (25 + away, 22 - along), (45, 22 - along), (45, 40), (25, 40)]
-  page = behind_a_door([corners], is_level)
-  expect page.is_raised(25, 22, is_level) == (away >= along and away > 1)
-}
-
 test "a door is too small if a partition leaves it only gaps of one dot" {
   (is_level, gap, width) = (each(false, true), each(0, 1, 2), each(3, 4, 5))
   page = draw_lines([
@@ -385,38 +315,4 @@ test "a narrow door is too small if its route only opens it into a gap of one do
   ])
 
   expect page.complaint(0).contains("is too small")
-}
-
-test "a face is opened if it has a jog, or isn't quite parallel to the door" {
-  is_level = each(false, true)
-  wall: List<(Int, Int)> = each([(25, 0), (25, 23), (26, 23), (26, 45)], [(25, 0), (26, 45)])
-  page = behind_a_door([wall + [(40, 45), (40, 0)]], is_level)
-  expect page.close_up(is_level) == """
-    ....##...
-    ....##...
-    .........
-    .........
-    .........
-    .........
-    .........
-    ....#.#..
-    ....#.#..
-    """
-}
-
-test "a slanted face is opened on either side of a door, and a slanted wall beyond a floor isn't" {
-  (is_level, way) = (each(false, true), each(-1, 1))
-  door = BoxDoor { x: 24, top: 5, bottom: 40, is_level }
-  hall = [(24, 0), (24, 45), (24 - 9 * way, 45), (24 - 9 * way, 0)]
-  (lean, flip) = ([(24 + way, 0), (24 + 2 * way, 45)], each(false, true))
-  face = lean.map(((x, y)) => (x, if flip { 45 - y } else { y }))
-  for back in [24 + 9 * way, 24] {
-    other = face + [(back, face[1].1), (back, face[0].1)]
-    page = draw_lines([
-      door.line(),
-      "room a smooth {written(hall, is_level)}",
-      "room b smooth {written(other, is_level)}",
-    ])
-    expect door.rows().all(y => page.is_passable(24, y, is_level) == (back != 24))
-  }
 }

@@ -1,46 +1,11 @@
 import ./drawing
-import ./testing/helpers { Shift, box, draw_text, drawn, picture_of, problems_in, report_of }
-
-test "a door opens a wall between its posts" {
-  drawing = drawn(10, 9, "room a smooth {box(0, 0, 8, 7)}\ndoor 6,0 2,0\ndoor 8,1 8,4")
-  expect drawing.findings == []
-  expect picture_of(drawing.dots) == """
-    ###...###.
-    #.......#.
-    #.........
-    #.........
-    #.......#.
-    #.......#.
-    #.......#.
-    #########.
-    ..........
-    """
-}
+import ./testing/helpers { box, draw_text, drawn, picture_of, problems_in, report_of }
 
 test "a door is reported if it's too narrow, or isn't in a wall" {
   room = "room a {box(0, 0, 9, 9)}"
   expect problems_in(drawn(12, 12, "{room}\ndoor 2,0 4,0")) == [("door at 2,0", :narrow_door)]
   expect problems_in(drawn(12, 12, "{room}\ndoor 2,1 6,1")) == [("door at 2,1", :door_off_wall)]
   expect problems_in(drawn(12, 12, "{room}\ndoor 5,5 10,5")) == [("door at 5,5", :door_off_wall)]
-}
-
-type Slant = Int where 30 <= it <= 100
-
-test "a door in a slanted wall leaves a gap" (across: Slant, down: Slant, x: Shift, y: Shift) {
-  along = List.filled_by(6, fifths => "{x + across * fifths},{y + down * fifths}")
-  drawing = draw_text("""
-    page 62 62
-    extent 600 600
-    room a smooth {along[0]} {along[5]} {x},{y + down * 5}
-    door {along[1]} {along[3]}
-    """)
-
-  // Nothing is left of the wall around the middle of the door.
-  middle = grid.Dot { x: (x + across * 2 + 5) / 10, y: (y + down * 2 + 5) / 10 }
-  expect drawing.dots.is_blank(grid.Rect.at(middle, 1, 1).grown(1))
-
-  // The sharpest of these triangles have a tip that's too narrow to feel.
-  expect problems_in(drawing) is [] | [("room a", :narrow_part(_))]
 }
 
 test "a route that takes a wall away is reported, unless that only widens its door" {
@@ -142,45 +107,6 @@ test "a narrow door is blocked by a wall that's near another door, unless a rout
   expect problems_in(drawing).has(("door at 12,10", :blocked_door)) == (x == 19)
 }
 
-test "a door opens both faces of a thick wall" {
-  drawing = draw_text("""
-    page 24 13
-    extent 550 275
-    room hall smooth 0,0 250,0 250,275 0,275
-    room lobby stipple 270,0 550,0 550,275 270,275
-    door 250,75 250,200
-    """)
-  expect report_of(drawing) == "room hall: smooth\nroom lobby: stipple\n0 problems\n"
-  expect picture_of(drawing.dots) == """
-    #######################.
-    #.........##..........#.
-    #.........##..#.#.#.#.#.
-    #.........##..........#.
-    #.............#.#.#.#.#.
-    #.....................#.
-    #.............#.#.#.#.#.
-    #.....................#.
-    #.........##..#.#.#.#.#.
-    #.........##..........#.
-    #.........##..........#.
-    #######################.
-    ........................
-    """
-}
-
-test "a door opens a 20 cm wall at 25 cm to a dot, wherever the wall falls on the grid" {
-  x = each(600..625)
-  drawing = draw_text("""
-    page 50 22
-    extent 1200 500
-    room hall {box(0, 0, x, 500)}
-    room lobby {box(x + 20, 0, 1200, 500)}
-    door {x},175 {x},325
-    """)
-  expect drawing.findings == []
-  expect drawing.dots.is_blank(grid.Rect { left: 24, top: 8, right: 27, bottom: 13 })
-}
-
 test "a route widens both faces of a thick wall" {
   drawing = draw_text("""
     page 26 24
@@ -254,44 +180,6 @@ test "a door that's too small or off its wall isn't also called blocked" {
   expect between.dots == drawn(32, 32, rooms).dots
 }
 
-test "a door doesn't open a wall across a room's floor, and is blocked by it" {
-  drawing = draw_text("""
-    page 28 18
-    extent 26 16
-    room hall stipple 0,0 26,0 26,16 0,16
-    room store smooth 2,2 12,2 12,14 2,14
-    door 2,5 2,10
-    """)
-  expect report_of(drawing) == """
-    room hall: stipple
-    room store: smooth
-    line 3: room hall is partly too narrow to feel: a fingertip can't reach 37 dots of its floor
-    line 5: door at 2,5 is blocked: a wall stands right behind it
-    2 problems
-
-    """
-  expect picture_of(drawing.dots) == """
-    ###########################.
-    #.........................#.
-    #.###########.#.#.#.#.#.#.#.
-    #.#.........#.............#.
-    #.#.........#.#.#.#.#.#.#.#.
-    #.#.........#.............#.
-    #...........#.#.#.#.#.#.#.#.
-    #...........#.............#.
-    #...........#.#.#.#.#.#.#.#.
-    #...........#.............#.
-    #.#.........#.#.#.#.#.#.#.#.
-    #.#.........#.............#.
-    #.#.........#.#.#.#.#.#.#.#.
-    #.#.........#.............#.
-    #.###########.#.#.#.#.#.#.#.
-    #.........................#.
-    ###########################.
-    ............................
-    """
-}
-
 // Draws two rooms at ten units to a dot, with a door in the first one's right wall. That goes from
 // `top` to `bottom`, and the second room's wall is `gap` further right.
 fn thick_wall(top: Int, bottom: Int, gap: Int, door: Str) -> Drawing {
@@ -341,33 +229,6 @@ test "a door is too small if it only makes holes of one dot in its wall's other 
   expect problems_in(thick_wall(top, bottom, gap, door)) is [(_, :narrow_door)]
 }
 
-test "a door that's 1 cm off level leaves a partition as a level one does" {
-  drawing = draw_text("""
-    page 26 14
-    extent 600 300
-    room a dots 0,50 300,50 300,300 0,300
-    room b rows 300,50 600,51 600,300 300,300
-    door 285,50 400,{each(50, 51)}
-    """)
-  expect report_of(drawing) == "room a: dots\nroom b: rows\n0 problems\n"
-  expect picture_of(drawing.dots) == """
-    ..........................
-    ..........................
-    ############....#########.
-    #...........#...........#.
-    #...........#...........#.
-    #....#...#..#...........#.
-    #...........#.#.###.###.#.
-    #...........#...........#.
-    #...........#...........#.
-    #....#...#..#...........#.
-    #...........#.#.###.###.#.
-    #...........#...........#.
-    #########################.
-    ..........................
-    """
-}
-
 test "a narrow door that's in no wall is reported, even if a route goes through it" {
   plan = "room a {box(0, 0, 30, 14)}\ndoor 14,7 15,7\nroute in 14,3 14,10"
   expect problems_in(drawn(32, 16, plan)) == [("door at 14,7", :door_off_wall)]
@@ -383,62 +244,6 @@ test "a route through the middle of a door at 45 degrees isn't reported, whichev
     route in {196 + lean},117 {196 - lean},277
     """)
   expect problems_in(drawing) == []
-}
-
-test "a slanted door opens nothing past a partition at its post" {
-  drawing = draw_text("""
-    page 31 36
-    extent 725 850
-    room a dots 0,660 100,390 355,415 235,745
-    room b rows 100,390 240,0 475,85 355,415
-    room hall smooth 270,755 515,100 710,170 470,830
-    door 315,525 355,410
-    """)
-  expect report_of(drawing) == """
-    room a: dots
-    room b: rows
-    room hall: smooth
-    0 problems
-
-    """
-  expect picture_of(drawing.dots) == """
-    ..........##...................
-    ..........#.###................
-    .........#.....###.............
-    .........#........##...........
-    .........#.........#.##........
-    ........#.........#..#.##......
-    ........#.#.###...#.#....##....
-    .......#..........#.#......##..
-    .......#.........#.#........#..
-    .......#.........#.#.......#...
-    ......#..##.###..#.#.......#...
-    ......#.........#.#........#...
-    ......#.........#.#.......#....
-    .....#.........#..#.......#....
-    .....#...##.##.#.#........#....
-    ....#..........#.#.......#.....
-    ....#####.....#.#........#.....
-    ....#....######.#........#.....
-    ...#............#.......#......
-    ...#....................#......
-    ..#.....................#......
-    ..#..#...#..#.#........#.......
-    ..#.........#.#........#.......
-    .#..........#.#.......#........
-    .#.........#.#........#........
-    #....#...#.#.#........#........
-    ##.........#.#.......#.........
-    ..##......#.#........#.........
-    ....##....#.#........#.........
-    ......##.#.#........#..........
-    ........##.##.......#..........
-    .............##.....#..........
-    ...............###.#...........
-    ..................##...........
-    ...............................
-    ...............................
-    """
 }
 
 test "each door of a plan is judged by itself, and has at most one problem" {

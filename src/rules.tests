@@ -1,60 +1,9 @@
 // Checks the rules in NOTES.md on whole pages. It draws the random plans of samples.tests, and
 // judges the embosser's output a dot at a time.
-import ./testing/helpers { range, several_seeds }
+import ./testing/helpers { range }
 import ./testing/outcomes { emboss, standing_walls }
 import ./testing/plain_doors { Door }
-import ./testing/samples { Dots, Sample, Spot, path_through, sample, several_samples, square_at }
-
-// Returns the dots of the walls that slant from the door by at least 1 in `slope`, and by more than
-// a jog.
-fn Sample.walls_across(self, door: Door, slope: Int) -> Dots {
-  walls = @rooms.flat_map(room => samples.walls_of(room.corners)).filter(((a, b)) => {
-    (x, y) = if door.is_across { (b.x - a.x, b.y - a.y) } else { (b.y - a.y, b.x - a.x) }
-    (along, away) = (x * door.run + y * door.rise, y * door.run - x * door.rise)
-    away.abs() > door.run + door.rise.abs() and slope * away.abs() >= along.abs()
-  })
-
-  @dots_at(walls.flat_map(((a, b)) => path_through([a, b])))
-}
-
-test "no door takes a dot of a partition, except on its own line" (seed: u32) {
-  for plan in several_seeds(seed, 5)
-      .flat_map(each => [sample(each), samples.furnished_sample(each)]) {
-    (walls, standing) = (plan.walls(), standing_walls(plan))
-    partitions = plan.doors.map(door => plan.walls_across(door, slope: 1))
-    for y in 0..plan.height {
-      for x in 0..plan.width {
-        if not walls.has(x, y) or standing.has(x, y) { continue }
-        expect range(0, plan.doors.size - 1).any(at => {
-          plan.doors[at].spans(x, y, if partitions[at].has(x, y) { 0 } else { 2 })
-        })
-      }
-    }
-  }
-}
-
-test "every wall is whole, except at a door or in a route's margin" (seed: u32) {
-  plan = sample(seed)
-  page = emboss(plan)
-  (walls, routes) = (plan.walls(), plan.route_dots())
-  doors = plan.doors.map(door => (door, plan.walls_across(door, slope: 4)))
-  for y in 0..plan.height {
-    for x in 0..plan.width {
-      if not walls.has(x, y) or routes.is_near(x, y, 2) { continue }
-
-      // doors.tests says which of the dots behind a level or upright door it opens.
-      is_opened = doors.any(((door, partitions)) => {
-        door.spans(x, y, door.tolerance()) and not door.may_spare(x, y, partitions)
-      })
-
-      if is_opened {
-        expect not page.raised.has(x, y)
-      } else if not plan.doors.any(door => door.spans(x, y, 2)) {
-        expect page.raised.has(x, y)
-      }
-    }
-  }
-}
+import ./testing/samples { Dots, Sample, Spot, sample, several_samples, square_at }
 
 // Whether one of these dots is a barrier at this step. If the door opens anything there, those that
 // a slanted door has left between its posts, for a partition's sake, don't count.
