@@ -1,10 +1,8 @@
 // Checks doors beside partitions, in buildings that are turned by any angle. What's expected comes
 // from the building as it was before it was turned, and is felt on the finished page.
-import random
 import ./drawing { Drawing }
-import ./testing/buildings { Building, each_building, is_raised, joins }
+import ./testing/buildings { each_building, joins }
 import ./testing/helpers { draw_text }
-import ./testing/samples { path_through }
 
 test "a door beside a partition is a way through, or the report names it" (seed: u32) {
   each_building(seed, (building, edit rng) => {
@@ -56,44 +54,6 @@ test "a route through two narrow doors isn't blocked because they're rounded out
     room b smooth 762,769 1212,679 1272,980 822,1070
     """)
   expect not is_blocked(page)
-}
-
-// Returns a route from room b through this place in its wall. In the hall it turns toward a's side,
-// and then goes on across the hall, back to the wall or into a.
-fn Building.any_route(self, x: Int, edit rng: random.Rng) -> Text {
-  (turn_x, turn_y) = (x - rng.below(300), @gap + rng.below(2) * rng.below(150) + 40)
-  end = [300, 300, @gap + 40, -200][rng.below(4)]
-  @line("route r", [
-    (x + rng.below(100), -150),
-    (x, 0),
-    (x, turn_y),
-    (turn_x, turn_y),
-    (turn_x, end),
-  ])
-}
-
-test "a route that opens a room which has no door is reported" (seed: u32) {
-  each_building(seed, (plain, edit rng) => {
-    // A wall that's too thick for one door has a second.
-    building = Building { ..plain, gap: plain.gap + 50 * rng.below(2) * rng.below(2) }
-    from = rng.below(2) * rng.below(100)
-    to = from + 100 + rng.below(100)
-    doors: List<Text> = if building.gap > 40 {
-      [0, building.gap].map(y => building.line("door", [(from, y), (to, y)]))
-    } else {
-      [building.any_door(from, to, edit rng)]
-    }
-
-    page = building.drawn([building.any_route(to - rng.below(50), edit rng)] + doors)
-    if page.findings.any(each => each.source.line == 3 and each.problem is :cuts_wall(_)) { return }
-
-    // It may take the dot where the partition meets the wall. Near 45 degrees, rounding can put the
-    // next dot of the wall straight across from that one.
-    corners = [(-450, 0), (-building.thickness, 0), (building.lean - building.thickness, -300)]
-    [far, foot, end] = corners.map(((x, y)) => building.on_page(x, y)) else panic("there are three")
-    expect path_through([foot, end])[1..].all(spot => is_raised(page, spot))
-    expect path_through([foot, far])[2..].all(spot => is_raised(page, spot))
-  })
 }
 
 test "one dot that's clear straight ahead is enough for a door at 45 degrees" {

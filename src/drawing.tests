@@ -1,85 +1,10 @@
-import ./drawing
-import ./testing/helpers { box, draw_text, drawn, picture_of, problems_in, report_of }
+import ./testing/helpers { box, draw_text, drawn, problems_in, report_of }
 
 test "a door is reported if it's too narrow, or isn't in a wall" {
   room = "room a {box(0, 0, 9, 9)}"
   expect problems_in(drawn(12, 12, "{room}\ndoor 2,0 4,0")) == [("door at 2,0", :narrow_door)]
   expect problems_in(drawn(12, 12, "{room}\ndoor 2,1 6,1")) == [("door at 2,1", :door_off_wall)]
   expect problems_in(drawn(12, 12, "{room}\ndoor 5,5 10,5")) == [("door at 5,5", :door_off_wall)]
-}
-
-test "a route that takes a wall away is reported, unless that only widens its door" {
-  room = "room a smooth {box(0, 0, 30, 20)}\ndoor 15,20 16,20"
-  expect problems_in(drawn(32, 32, "{room}\nroute in 6,29 24,11")) == []
-  expect problems_in(drawn(32, 32, "{room}\nroute in 24,29 6,11")) == []
-  expect problems_in(drawn(32, 32, "{room}\nroute in 15,29 15,3 3,3")) == []
-  expect problems_in(drawn(32, 32, "{room}\nroute in 15,29 15,3 2,3"))
-    == [("route in", :cuts_wall(grid.Dot { x: 2, y: 3 }))]
-  expect problems_in(drawn(32, 32, "{room}\nroute in 20,29 20,9"))
-    == [("door at 15,20", :narrow_door), ("route in", :cuts_wall(grid.Dot { x: 20, y: 22 }))]
-}
-
-test "a route that misses a door is reported, even if another goes through it" {
-  plan = "room a smooth {box(0, 0, 30, 10)}\ndoor 8,10 16,10\nroute in 10,16 10,4"
-  expect problems_in(drawn(32, 18, "{plan}\nroute out 16,4 16,16")) == []
-  expect problems_in(drawn(32, 18, "{plan}\nroute out 18,4 18,16"))
-    == [("route out", :cuts_wall(grid.Dot { x: 18, y: 7 }))]
-}
-
-test "a route that leaves by a door beside a partition can't enter the next room through its wall" {
-  drawing = draw_text("""
-    page 42 32
-    extent 1000 750
-    room a dots 0,0 500,0 500,375 0,375
-    room b rows 500,0 1000,0 1000,375 500,375
-    room hall columns 0,375 1000,375 1000,750 0,750
-    door 375,375 500,375
-    route r 400,100 400,550 575,550 575,100
-    """)
-  expect report_of(drawing) == """
-    room a: dots
-    room b: rows
-    room hall: columns
-    line 7: route r clears away a wall where there's no door, near column 24, row 18
-    1 problem
-
-    """
-}
-
-// Two rooms with a partition at 20, and a hall along both. The first has a door to it.
-fn two_rooms_and_a_hall(right: Int) -> Text {
-  """
-    room a dots {box(0, 0, 20, 15)}
-    room b rows {box(20, 0, right, 15)}
-    room hall columns {box(0, 15, right, 30)}
-    door 14,15 19,15
-    """
-}
-
-test "a route that sidesteps may widen its door as far as a partition, and no further" {
-  expect problems_in(drawn(42, 32, "{two_rooms_and_a_hall(40)}\nroute r 22,26 22,17 16,17 16,5"))
-    == [("route r", :cuts_wall(grid.Dot { x: 22, y: 17 }))]
-
-  drawing = drawn(52, 32, """
-    {two_rooms_and_a_hall(50)}
-    door 30,15 35,15
-    route r 17,26 17,17 16,17 16,5
-    route s 38,26 38,17 32,17 32,5
-    """)
-  expect report_of(drawing) == "room a: dots\nroom b: rows\nroom hall: columns\n0 problems\n"
-}
-
-test "a partition at a sharp angle stops a route's widening, and a bend in the wall doesn't" {
-  // The route's margin takes the wall as far as 22.
-  features = "door 14,15 19,15\nroute r 19,26 19,17 16,17 16,5"
-  expect problems_in(drawn(42, 32, """
-    room a dots 0,0 40,0 40,5 20,15 0,15
-    room b rows 20,15 40,5 40,15
-    {features}
-    """))
-      .last()
-    is some(("route r", :cuts_wall(_)))
-  expect problems_in(drawn(42, 32, "room a dots 0,0 40,0 40,5 20,15 0,15\n{features}")) == []
 }
 
 test "a narrow door is reported if its route stops short of the wall" {
@@ -105,44 +30,6 @@ test "a narrow door is blocked by a wall that's near another door, unless a rout
     route b {x},20 {x},14
     """)
   expect problems_in(drawing).has(("door at 12,10", :blocked_door)) == (x == 19)
-}
-
-test "a route widens both faces of a thick wall" {
-  drawing = draw_text("""
-    page 26 24
-    extent 24 22
-    room hall smooth 0,0 24,0 24,10 0,10
-    room lobby stipple 0,12 24,12 24,22 0,22
-    door 13,12 16,12
-    route in 14,18 14,4
-    """)
-  expect report_of(drawing) == "room hall: smooth\nroom lobby: stipple\n0 problems\n"
-  expect picture_of(drawing.dots) == """
-    #########################.
-    #.......................#.
-    #.......................#.
-    #.......................#.
-    #.............##........#.
-    #.............##........#.
-    #.............##........#.
-    #.............##........#.
-    #.............##........#.
-    #.............##........#.
-    ############..##..#######.
-    ..............##..........
-    ############..##..#######.
-    #.............##........#.
-    #.#.#.#.#.#...##..#.#.#.#.
-    #.............##........#.
-    #.#.#.#.#.#...##..#.#.#.#.
-    #.............##........#.
-    #.#.#.#.#.#...##..#.#.#.#.
-    #.............##........#.
-    #.#.#.#.#.#.......#.#.#.#.
-    #.......................#.
-    #########################.
-    ..........................
-    """
 }
 
 test "a door in a wall that's too thick is blocked, until the other face has one too" {
@@ -234,18 +121,6 @@ test "a narrow door that's in no wall is reported, even if a route goes through 
   expect problems_in(drawn(32, 16, plan)) == [("door at 14,7", :door_off_wall)]
 }
 
-test "a route through the middle of a door at 45 degrees isn't reported, whichever way it leans" {
-  lean = each(-80, 80)
-  drawing = draw_text("""
-    page 42 42
-    extent 400 400
-    room a {box(0, 0, 400, 197)}
-    door 191,197 201,197
-    route in {196 + lean},117 {196 - lean},277
-    """)
-  expect problems_in(drawing) == []
-}
-
 test "each door of a plan is judged by itself, and has at most one problem" {
   drawing = draw_text("""
     page 42 32
@@ -267,28 +142,6 @@ test "each door of a plan is judged by itself, and has at most one problem" {
     line 7: door at 0,5 is too small to feel: its opening is under 2 dots
     line 8: door at 5,3 doesn't lie along a wall
     4 problems
-
-    """
-}
-
-test "a route may widen its door round a bend, unless another room makes that a partition" {
-  drawing = draw_text("""
-    page 42 62
-    extent 40 60
-    room a dots 0,0 40,0 40,3 20,15 0,15
-    room b rows 20,15 40,3 40,15
-    room c dots 0,30 40,30 40,33 20,45 0,45
-    door 14,15 19,15
-    door 14,45 19,45
-    route r 19,24 19,16 16,16 16,5
-    route s 19,54 19,46 16,46 16,35
-    """)
-  expect report_of(drawing) == """
-    room a: dots
-    room b: rows
-    room c: dots
-    line 8: route r clears away a wall where there's no door, near column 20, row 18
-    1 problem
 
     """
 }

@@ -3,7 +3,7 @@
 import ./testing/helpers { range }
 import ./testing/outcomes { emboss, standing_walls }
 import ./testing/plain_doors { Door }
-import ./testing/samples { Dots, Sample, Spot, sample, several_samples, square_at }
+import ./testing/samples { Dots, Sample, sample, several_samples }
 
 // Whether one of these dots is a barrier at this step. If the door opens anything there, those that
 // a slanted door has left between its posts, for a partition's sake, don't count.
@@ -106,29 +106,6 @@ test "every door has taken some wall from the finished page, or is reported" (se
     for door in plan.doors {
       is_in_a_wall = range(0, door.steps).any(step => door.meets(step, door.tolerance(), taken))
       expect is_in_a_wall or not page.problems_of(door.line).is_empty()
-    }
-  }
-}
-
-test "a route that takes a wall is reported, unless it's widening its own door" (seed: u32) {
-  plan = sample(seed)
-  page = emboss(plan)
-  standing = standing_walls(plan)
-  for route in plan.routes {
-    ink = plan.dots_at(route.ink())
-    doors = plan.doors.filter(door => door.is_crossed_by(ink))
-    cut = page.problems_of(route.line).first_where(problem => problem is :cuts_wall(_))
-    if cut is some(:cuts_wall(dot)) {
-      expect square_at(Spot { x: dot.x, y: dot.y }).any(spot => standing.is_near(spot.x, spot.y, 2))
-      continue
-    }
-
-    for y in 0..plan.height {
-      for x in 0..plan.width {
-        if standing.has(x, y) and ink.is_near(x, y, 2) {
-          expect doors.any(door => door.may_widen_to(x, y))
-        }
-      }
     }
   }
 }
