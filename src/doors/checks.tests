@@ -263,8 +263,8 @@ fn Sample.is_barred(self, door: Door, step: Int, walls: Dots, dots: Dots) -> Boo
   })
 }
 
-// Returns what's left of the standing walls once routes have widened their doors. doors.tests says
-// which other faces of a level or upright door that takes. Here it's either all or none.
+// Returns what's left of the standing walls once routes have widened their doors. widening.tests
+// says which other faces of a level or upright door that takes. Here it's either all or none.
 fn Sample.widened(self, standing: Dots, routes: Dots, takes_faces: Bool) -> Dots {
   doors = @doors.filter(door => door.is_crossed_by(routes))
   @dots_where((x, y) => {

@@ -367,7 +367,7 @@ test "every wall is whole, except at a door or in a route's margin" (seed: u32) 
     for x in 0..plan.width {
       if not walls.has(x, y) or routes.is_near(x, y, 2) { continue }
 
-      // doors.tests says which of the dots behind a level or upright door it opens.
+      // The next test says which of the dots behind a level or upright door it opens.
       is_opened = doors.any(((door, partitions)) => {
         door.spans(x, y, door.tolerance()) and not door.may_spare(x, y, partitions)
       })
