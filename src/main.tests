@@ -101,6 +101,24 @@ test "the report words each kind of problem, in the order of the plan's lines" w
   })
 }
 
+const readme: [u8] = embed "../README.md"
+const hall: [u8] = embed "../examples/hall.plan"
+
+test "README.md shows its first plan, and that plan's report and page, as they are" with scenarios {
+  with_tool(() => {
+    write_file("examples/hall.plan", hall)
+    var session = ""
+    for command in ["draw examples/hall.plan -o hall.dots", "emboss hall.dots"] {
+      ran = run_command(command)
+      expect ran.exit_code == 0
+      session.add("$ out/fingertips {command}\n{ran.stdout}")
+    }
+
+    unindented = readme.replace("\n    ", "\n")
+    expect unindented.contains(hall) and unindented.contains("{session}\n")
+  })
+}
+
 const school: [u8] = embed "../examples/school.plan"
 
 test "the school example has one room that's too small" with scenarios {

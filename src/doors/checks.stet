@@ -33,7 +33,7 @@ table Gap | problem: Problem? {
   enough  | none
 }
 
-// These are the four checks of a door in NOTES.md, in the same order.
+// These are the four checks of a door in README.md, in the same order.
 fn Check.problem(self) -> Problem? {
   if @is_off_wall() { return :door_off_wall }
   @gap_between_posts().problem else @gap_along_grid().problem else @gap_straight_ahead().problem
