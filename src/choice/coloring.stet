@@ -6,7 +6,6 @@ import ../textures { Options, Texture }
 data Guess { room: Int, texture: Texture, trail_size: Int }
 
 type Backtracker {
-  neighbors: [List<Int>],
   left: List<u8>,  // for each room, a bit for each texture that it may still get
   chosen: List<Texture?>,
   trail: List<(Int, u8)> = [],  // rooms, and what they had left before each change
@@ -22,7 +21,6 @@ const max_dead_ends = 2000
 // there's no answer, or if it gives up.
 pub fn find(options: [Options], neighbors: [List<Int>]) -> List<Texture>? {
   var state = Backtracker {
-    neighbors,
     left: options.map(own => u8(own.sum(texture => Int(bit(texture))))),
     chosen: List.filled(options.size, none),
     waiting: List.filled_by(Texture.all.size + 1, _ => Deque<Int>()),
