@@ -11,6 +11,15 @@ import ./doorway { Doorway }
 // A door opens faces that are up to this many dots behind it.
 pub const max_depth = 2
 
+// Returns those of a room's walls that reach the columns from `first` up to `end`, each going
+// right.
+fn walls_in_columns(doorway: Doorway, corners: [Dot], first: Int, end: Int) -> List<Line> {
+  walls_of(corners).filter_map(line => {
+    wall = doorway.view_line(line).rightward()
+    if first <= wall.to.x and wall.from.x < end { wall } else { none }
+  })
+}
+
 // Returns the dot at which a rightward wall crosses column x. That's where it's drawn, but unlike
 // `Line.dot_at` this gives a steep wall just one dot in each column, so that crossings come in
 // pairs.
@@ -28,8 +37,7 @@ data Half { dot: Dot, is_left: Bool }
 // another way than it's drawn.
 fn crossings(outline: [Line], first: Int, end: Int) -> List<Half> {
   var found = List<Half>()
-  for line in outline {
-    wall = line.rightward()
+  for wall in outline {
     for x in max(wall.from.x, first)..min(wall.to.x + 1, end) {
       if x > wall.from.x {
         found.push(Half { dot: dot_in_column(wall, x), is_left: true })
@@ -61,7 +69,7 @@ pub fn find(doorway: Doorway, beyond: Int, rooms: Atlas, outlines: Grid) -> List
 fn find_among(doorway: Doorway, shapes: [[Dot]], first: Int, end: Int) -> List<Dot> {
   var walls = List<Half>(), beyond_floor = Set<Half>(), kept = Set<Dot>()
   for corners in shapes {
-    outline = walls_of(corners).map(wall => doorway.view_line(wall))
+    outline = walls_in_columns(doorway, corners, first, end)
     for wall in outline {
       // Only a steep wall is a partition here. An oblique one is opened like a face, unless there's
       // a floor between it and the door.
